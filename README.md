@@ -1,0 +1,3 @@
+# nearsort
+
+A Stet package that sorts nearly sorted lists, as SPEC.md describes.
