@@ -1,0 +1,64 @@
+// A plain sort to compare with, and lists to try. Nothing here calls the package.
+import random
+
+// Cards are ordered by key alone, so their ids show what happened to ties.
+pub data Card { key: Int, id: Int }
+
+pub fn by_key(a: Card, b: Card) -> Bool { a.key < b.key }
+
+pub fn cards_of(keys: [Int]) -> List<Card> {
+  List.filled_by(keys.size, id => Card { key: keys[id], id })
+}
+
+// Puts each card in turn behind all the earlier ones whose keys aren't larger.
+pub fn plainly_sorted(cards: [Card]) -> List<Card> {
+  var out = List<Card>()
+  for card in cards { out.insert(out.count(other => other.key <= card.key), card) }
+  out
+}
+
+pub fn has_same_cards(a: [Card], b: [Card]) -> Bool {
+  a.sorted_by(card => card.id) == b.sorted_by(card => card.id)
+}
+
+// Every list of this size whose keys are in 0..kinds.
+pub fn all_lists(size: Int, kinds: Int) -> List<List<Card>> {
+  List.filled_by(kinds.pow(size), number => {
+    cards_of(List.filled_by(size, digit => number / kinds.pow(digit) % kinds))
+  })
+}
+
+pub type Shape = shuffled | few_keys | few_edits | jittered | long_runs | falling_with_ties | clumps
+pub type ListSize = Int where 0 <= it <= 400
+
+pub fn shaped(shape: Shape, size: Int, seed: Int) -> List<Card> {
+  var rng = random.new(seed), level = 0, step = 1
+  clump = 1 + rng.below(30)
+  cards_of(List.filled_by(size, at => {
+    if rng.below(60) == 0 { (level, step) = (rng.below(size), rng.below(5) - 2) }
+    level += step
+    match shape {
+      :shuffled => rng.below(size)
+      :few_keys => rng.below(3)
+      :few_edits => if rng.below(50) == 0 { rng.below(size) } else { at }
+      :jittered => at + rng.below(6)
+      :long_runs => level
+      :falling_with_ties => (size - at) / 3
+      :clumps => at % 97 / clump
+    }
+  }))
+}
+
+// Ways for a comparison to be inconsistent.
+pub type Liar = always_true | or_equal | in_a_circle | coin_toss | seldom_wrong | streaky
+
+pub fn Liar.answer(self, a: Card, b: Card, call: Int, edit rng: random.Rng) -> Bool {
+  match self {
+    :always_true => true
+    :or_equal => a.key <= b.key
+    :in_a_circle => (b.key - a.key).floor_mod(3) == 1
+    :coin_toss => rng.below(2) == 0
+    :seldom_wrong => (a.key < b.key) != (rng.below(20) == 0)
+    :streaky => call / 11 % 2 == 0
+  }
+}

@@ -1,0 +1,104 @@
+import nearsort
+import random
+import ./helpers { Card, Liar, ListSize, Shape, by_key, cards_of, plainly_sorted, shaped }
+
+test "it returns the sorted list and the comparisons spent" {
+  result = nearsort.sorted<Text>(["ant", "bee", "cat", "dog"], (a, b) => a > b)
+  expect result.items == ["dog", "cat", "bee", "ant"]
+  expect result.comparisons == 3
+}
+
+test "every short list ends up as a plain stable sort leaves it" {
+  for size in 0..=6 {
+    for cards in helpers.all_lists(size, 4) {
+      expect nearsort.sorted(cards, by_key).items == plainly_sorted(cards)
+    }
+  }
+}
+
+test "longer lists end up as a plain stable sort leaves them" (size: ListSize, seed: u32) {
+  for shape in Shape.all {
+    cards = shaped(shape, size, seed)
+    expect nearsort.sorted(cards, by_key).items == plainly_sorted(cards)
+  }
+}
+
+test "the comparisons that it reports are the calls that it made" (size: ListSize, seed: u32) {
+  for shape in Shape.all {
+    var calls = 0
+    result = nearsort.sorted(shaped(shape, size, seed), (a, b) => {
+      calls += 1
+      by_key(a, b)
+    })
+
+    expect result.comparisons == calls
+  }
+}
+
+test "a sorted or strictly descending list costs one comparison for each neighboring pair" {
+  size = each(0, 1, 2, 3, 31, 32, 33, 1000)
+  rising = List.filled_by(size, at => at)
+  for keys in [rising, rising.reversed(), rising.map(key => key / 3), rising.map(_ => 7)] {
+    expect nearsort.sorted(cards_of(keys), by_key).comparisons == max(size - 1, 0)
+  }
+}
+
+test "an inconsistent comparison loses and repeats nothing" (
+  shape: Shape,
+  size: ListSize,
+  seed: u32,
+) {
+  cards = shaped(shape, size, seed)
+  for liar in Liar.all {
+    var rng = random.new(seed), calls = 0
+    result = nearsort.sorted(cards, (a, b) => {
+      calls += 1
+      liar.answer(a, b, calls, edit rng)
+    })
+
+    expect helpers.has_same_cards(result.items, cards)
+    expect result.comparisons == calls
+    expect calls <= 12 * size
+  }
+}
+
+data Refused {}
+
+test "a comparison that fails leaves the list as it was" {
+  original = shaped(:shuffled, 70, 1)
+  for limit in 0..nearsort.sorted(original, by_key).comparisons {
+    var cards = copy original, calls = 0
+    expect nearsort.sort(edit cards, (a, b) => {
+      if calls == limit { fail Refused {} }
+      calls += 1
+      by_key(a, b)
+    }) fails Refused {}
+
+    expect cards == original
+  }
+}
+
+unique type Ticket { number: Int }
+
+test "items that can't be copied can be sorted" {
+  var tickets = [3, 1, 2].map(number => Ticket { number })
+  nearsort.sort(edit tickets, (a, b) => a.number < b.number)
+  expect tickets.map(ticket => ticket.number) == [1, 2, 3]
+}
+
+// Returns runs of the given sizes, each with random keys from the same range.
+fn runs_of(sizes: [Int]) -> List<Card> {
+  var rng = random.new(1)
+  cards_of(sizes.flat_map(size => List.filled_by(size, _ => rng.below(1_000_000)).sorted()))
+}
+
+test "merges are balanced" {
+  // Finding the runs takes one pass, and 64 equal runs need six rounds of merges.
+  expect nearsort.sorted(runs_of(List.filled(64, 100)), by_key).comparisons <= 6400 * 7
+
+  // A long run is merged once, after the 32 short ones have had their five rounds.
+  short = List.filled(32, 100)
+  for sizes in [[3200] + short, short + [3200]] {
+    expect nearsort.sorted(runs_of(sizes), by_key).comparisons <= 6400 * 2 + 3200 * 5
+  }
+}
