@@ -93,12 +93,37 @@ fn runs_of(sizes: [Int]) -> List<Card> {
 }
 
 test "merges are balanced" {
+  // Each merge begins with two leaps to find the overlap, of some 16 comparisons each on average.
+  per_merge = 32
+
   // Finding the runs takes one pass, and 64 equal runs need six rounds of merges.
-  expect nearsort.sorted(runs_of(List.filled(64, 100)), by_key).comparisons <= 6400 * 7
+  equal = nearsort.sorted(runs_of(List.filled(64, 100)), by_key)
+  expect equal.comparisons <= 6400 * 7 + 63 * per_merge
 
   // A long run is merged once, after the 32 short ones have had their five rounds.
   short = List.filled(32, 100)
   for sizes in [[3200] + short, short + [3200]] {
-    expect nearsort.sorted(runs_of(sizes), by_key).comparisons <= 6400 * 2 + 3200 * 5
+    expect nearsort.sorted(runs_of(sizes), by_key).comparisons
+      <= 6400 * 2 + 3200 * 5 + 32 * per_merge
   }
+}
+
+test "a merge leaps over a long stretch from either run" {
+  // Two runs take turns, in stretches of 500 keys from one and a few or many from the other.
+  turn = 500 + each(1, 500)
+  keys = List.filled_by(turn * 10, at => at)
+  (a, b) = (keys.filter(key => key % turn < 500), keys.filter(key => key % turn >= 500))
+  for list in [a + b, b + a] {
+    result = nearsort.sorted(list, (x, y) => x < y)
+    expect result.items == keys
+    expect result.comparisons <= keys.size + 500
+  }
+}
+
+test "a few edited rows cost little more than checking the order" {
+  var keys = List.filled_by(20_000, at => at), rng = random.new(2)
+  for _ in 0..10 { keys[rng.below(keys.size)] = rng.below(keys.size) }
+  result = nearsort.sorted(keys, (a, b) => a < b)
+  expect result.items == keys.sorted()
+  expect result.comparisons <= 21_000
 }
