@@ -1,5 +1,13 @@
 // Finds the stretches of a list that are already in order, or in the opposite order.
 
+import ./search { bisect, leap_down }
+
+// A shorter run is lengthened by insertion, which is quicker than many tiny merges.
+const shortest_run = 32
+
+// An item that's inserted at most this far back suggests that the next one will be too.
+const nearby = 2
+
 pub data Run { size: Size, is_falling: Bool }
 
 // Returns the longest stretch at the front that never falls, or else that strictly falls. A falling
@@ -25,5 +33,31 @@ pub fn sort_front<T: Plain, E>(
 ) -> Size fails E {
   run = first_run(items, edit comparisons, before)
   if run.is_falling { items[..run.size].reverse() }
-  run.size
+  if run.size >= min(shortest_run, items.size) { return run.size }
+
+  size = min(shortest_run, items.size)
+  insert_rest(edit items[..size], run.size, edit comparisons, before)
+  size
+}
+
+// Inserts each item from `first` on among those ahead of it, which are in order.
+fn insert_rest<T: Plain, E>(
+  edit items: [T],
+  first: Int,
+  edit comparisons: Int,
+  before: fn(T, T) -> Bool fails E,
+) fails E {
+  var was_nearby = true
+  for from in first..items.size {
+    item = items[from]
+    to = if was_nearby {
+      leap_down(0, from, edit comparisons, at => not before(item, items[at]))
+    } else {
+      bisect(0, from, edit comparisons, at => not before(item, items[at]))
+    }
+
+    items.copy_items(to, to + 1, from - to)
+    items[to] = item
+    was_nearby = from - to <= nearby
+  }
 }

@@ -127,3 +127,11 @@ test "a few edited rows cost little more than checking the order" {
   expect result.items == keys.sorted()
   expect result.comparisons <= 21_000
 }
+
+test "a list whose items are all close to their places costs a few comparisons for each" {
+  expect nearsort.sorted(shaped(:jittered, 10_000, 3), by_key).comparisons <= 25_000
+}
+
+test "a shuffled list costs less than n log2 n comparisons" {
+  expect nearsort.sorted(shaped(:shuffled, 1 << 13, 4), by_key).comparisons <= 13 << 13
+}
