@@ -3,13 +3,7 @@
 // Only the positions decide when a loop ends, so a comparison that contradicts itself can't lose an
 // item. One that fails can, since some items are then only in the scratch list.
 
-import ./search { leap_down, leap_up }
-
-// A leap that passes fewer items than this saves no comparisons.
-const useful_leap = 4
-
-// How many times in a row one run has to win before a leap is tried.
-pub type Patience = Int where 1 <= it <= 32
+import ./search { Patience, leap_down, leap_up, scan_down, scan_up }
 
 // What one merge passes on to the next.
 pub data Merger<T: Plain> { scratch: List<T> = [], patience: Patience = 7 }
@@ -45,7 +39,10 @@ pub fn Merger.merge<T: Plain, E>(
 }
 
 // Fills the items from the front. They start as a gap of the left run's size, and then the right
-// run.
+// run, whose first item is known to come first.
+//
+// The runs take turns. A turn ends at an item that loses, so the other run's next item begins its
+// turn with no comparison.
 fn merge_up<T: Plain, E>(
   edit items: [T],
   left_run: [T],
@@ -53,48 +50,31 @@ fn merge_up<T: Plain, E>(
   edit comparisons: Int,
   before: fn(T, T) -> Bool fails E,
 ) fails E {
-  // The next item of each run, the next place to fill, and the wins in a row by one run.
-  var left = 0, right = left_run.size, out = 0, streak = 0, right_won = false
-  while left < left_run.size and right < items.size {
-    if streak < patience {
-      // This step has no branches, since the winner may be impossible to predict.
-      comparisons += 1
-      right_wins = before(items[right], left_run[left])
-      items[out] = if right_wins { items[right] } else { left_run[left] }
-      (left, right, out) = (left + 1 - Int(right_wins), right + Int(right_wins), out + 1)
-      streak = streak * Int(right_wins == right_won) + 1
-      right_won = right_wins
-      continue
-    }
+  // The next item of each run, and the next place to fill.
+  var left = 0, right = left_run.size, out = 0
+  while left < left_run.size {
+    right_end = scan_up(right + 1, items.size, edit patience, edit comparisons, at => {
+      before(items[at], left_run[left])
+    })
 
-    // A leap stops at an item that loses, so the other run's item follows with no comparison.
-    if right_won {
-      stop = leap_up(right, items.size, edit comparisons, at => before(items[at], left_run[left]))
-      size = stop - right
-      items.copy_items(right, out, size)
-      items[out + size] = left_run[left]
-      (left, right, out) = (left + 1, stop, out + size + 1)
-      patience = after_leap(patience, size)
+    items.copy_items(right, out, right_end - right)
+    (right, out) = (right_end, out + right_end - right)
+
+    left_end = if right == items.size {
+      left_run.size
     } else {
-      stop = leap_up(left, left_run.size, edit comparisons, at => {
+      scan_up(left + 1, left_run.size, edit patience, edit comparisons, at => {
         not before(items[right], left_run[at])
       })
-
-      size = stop - left
-      items[out..out + size].copy_from(left_run[left..stop])
-      items[out + size] = items[right]
-      (left, right, out) = (stop, right + 1, out + size + 1)
-      patience = after_leap(patience, size)
     }
 
-    streak = 0
+    items[out..out + left_end - left].copy_from(left_run[left..left_end])
+    (left, out) = (left_end, out + left_end - left)
   }
-
-  items[out..right].copy_from(left_run[left..])
 }
 
-// The mirror image of merge_up. The items start as the left run, and then a gap of the right run's
-// size.
+// The mirror image of merge_up. The items start as the left run, whose last item is known to come
+// last, and then a gap of the right run's size.
 fn merge_down<T: Plain, E>(
   edit items: [T],
   right_run: [T],
@@ -102,43 +82,25 @@ fn merge_down<T: Plain, E>(
   edit comparisons: Int,
   before: fn(T, T) -> Bool fails E,
 ) fails E {
-  // How much of each run remains, where the filled part starts, and the wins in a row by one run.
+  // How much of each run remains, and where the filled part starts.
   var left = items.size - right_run.size, right = right_run.size, out = items.size
-  var streak = 0, left_won = false
-  while left > 0 and right > 0 {
-    if streak < patience {
-      comparisons += 1
-      left_wins = before(right_run[right - 1], items[left - 1])
-      items[out - 1] = if left_wins { items[left - 1] } else { right_run[right - 1] }
-      (left, right, out) = (left - Int(left_wins), right - 1 + Int(left_wins), out - 1)
-      streak = streak * Int(left_wins == left_won) + 1
-      left_won = left_wins
-      continue
-    }
+  while right > 0 {
+    left_start = scan_down(0, left - 1, edit patience, edit comparisons, at => {
+      not before(right_run[right - 1], items[at])
+    })
 
-    if left_won {
-      stop = leap_down(0, left, edit comparisons, at => not before(right_run[right - 1], items[at]))
-      size = left - stop
-      items.copy_items(stop, out - size, size)
-      items[out - size - 1] = right_run[right - 1]
-      (left, right, out) = (stop, right - 1, out - size - 1)
-      patience = after_leap(patience, size)
+    items.copy_items(left_start, left_start + right, left - left_start)
+    (left, out) = (left_start, left_start + right)
+
+    right_start = if left == 0 {
+      0
     } else {
-      stop = leap_down(0, right, edit comparisons, at => before(right_run[at], items[left - 1]))
-      size = right - stop
-      items[out - size..out].copy_from(right_run[stop..right])
-      items[out - size - 1] = items[left - 1]
-      (left, right, out) = (left - 1, stop, out - size - 1)
-      patience = after_leap(patience, size)
+      scan_down(0, right - 1, edit patience, edit comparisons, at => {
+        before(right_run[at], items[left - 1])
+      })
     }
 
-    streak = 0
+    items[left + right_start..out].copy_from(right_run[right_start..right])
+    (right, out) = (right_start, left + right_start)
   }
-
-  items[left..out].copy_from(right_run[..right])
-}
-
-// Leaps come sooner while they pay, and later while they don't.
-fn after_leap(patience: Patience, size: Int) -> Patience {
-  if size >= useful_leap { max(patience / 2, 1) } else { min(patience + 1, 32) }
 }

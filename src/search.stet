@@ -1,6 +1,14 @@
 // Searches that count their comparisons. Each looks in from..to for the first position that isn't
 // ahead, and returns `to` if they all are. Whatever `is_ahead` says, the answer is in from..=to.
 
+// A leap that passes fewer items than this saves no comparisons.
+const useful_leap = 4
+
+const max_patience = 32
+
+// How many positions a scan tries one by one before it leaps.
+pub type Patience = Int where 0 <= it <= max_patience
+
 pub fn bisect<E>(
   from: Int,
   to: Int,
@@ -51,4 +59,49 @@ pub fn leap_down<E>(
   }
 
   bisect(max(probe + 1, from), high, edit comparisons, is_ahead)
+}
+
+// Steps up from the start, and leaps when its patience runs out.
+pub inline fn scan_up<E>(
+  from: Int,
+  to: Int,
+  edit patience: Patience,
+  edit comparisons: Int,
+  is_ahead: fn(Int) -> Bool fails E,
+) -> Int fails E {
+  limit = min(from + patience, to)
+  for at in from..limit {
+    comparisons += 1
+    if not is_ahead(at) { return at }
+  }
+
+  if limit == to { return to }
+  found = leap_up(limit, to, edit comparisons, is_ahead)
+  patience = after_leap(patience, found - limit)
+  found
+}
+
+// Steps down from the end in the same way.
+pub inline fn scan_down<E>(
+  from: Int,
+  to: Int,
+  edit patience: Patience,
+  edit comparisons: Int,
+  is_ahead: fn(Int) -> Bool fails E,
+) -> Int fails E {
+  limit = max(to - patience, from)
+  for at in reverse limit..to {
+    comparisons += 1
+    if is_ahead(at) { return at + 1 }
+  }
+
+  if limit == from { return from }
+  found = leap_down(from, limit, edit comparisons, is_ahead)
+  patience = after_leap(patience, limit - found)
+  found
+}
+
+// Leaps come sooner while they pay, and later while they don't.
+fn after_leap(patience: Patience, distance: Int) -> Patience {
+  if distance >= useful_leap { patience / 2 } else { min(patience + 1, max_patience) }
 }
