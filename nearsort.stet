@@ -7,6 +7,8 @@
 pub module
 
 import ./src/positions
+import ./src/runs
+import ./src/powersort
 
 pub data Sorted<T> { items: List<T>, comparisons: Int }
 
@@ -20,7 +22,22 @@ pub fn sorted<T, E>(take items: List<T>, before: fn(T, T) -> Bool fails E) -> So
 // No item is copied, and if `before` fails, none has moved.
 pub fn sort<T, E>(edit items: [T], before: fn(T, T) -> Bool fails E) -> ignorable Int fails E {
   var comparisons = 0
-  order = positions.sorted_order(items, edit comparisons, before)
-  positions.rearrange(edit items, order)
+  first = runs.first_run(items, edit comparisons, before)
+  if first.size < items.size {
+    order = positions.sorted_order(items, first, edit comparisons, before)
+    positions.rearrange(edit items, order)
+  } else if first.is_falling {
+    items.reverse()
+  }
+
+  comparisons
+}
+
+// Like `sort`, with the same result for the same comparisons, but faster for numbers and small
+// records that own no memory. It merges the items themselves, so `before` isn't allowed to fail.
+pub fn sort_plain<T: Plain>(edit items: [T], before: fn(T, T) -> Bool) -> ignorable Int {
+  var comparisons = 0
+  first = runs.first_run(items, edit comparisons, before)
+  powersort.sort(edit items, first, edit comparisons, before)
   comparisons
 }

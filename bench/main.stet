@@ -30,19 +30,38 @@ fn time(work: fn()) -> Text {
   "{(Clock.monotonic() - start).ms()} ms".pad_start(12)
 }
 
-fn compare<T: Copy + Equal>(shape: Shape, items: [T], before: fn(T, T) -> Bool) {
+// Returns the columns for the two sorts that take any item.
+fn compare<T: Copy + Equal>(items: [T], before: fn(T, T) -> Bool) -> Text {
   var expected = copy items, actual = copy items, comparisons = 0
   standard = time(() => expected.sort_with(before))
   ours = time(() => comparisons = nearsort.sort(edit actual, before))
-  if actual != expected { panic("the sorts disagree") }
+  if actual != expected { panic("sort gave another answer") }
 
   per_item = (F64(comparisons) / F64(items.size)).to_fixed(2)
-  Console.print("{shape.name.pad_end(20)}{standard}{ours}{per_item.pad_start(12)}")
+  "{per_item.pad_start(12)}{standard}{ours}"
 }
 
-fn print_heading(title: Str) {
-  columns = ["sort_with", "sort", "calls/item"].map(name => name.pad_start(12))
-  Console.print("\n{title.pad_end(20)}{columns.join("")}")
+fn print_heading(title: Str, columns: [Str]) {
+  Console.print("\n{title.pad_end(20)}{columns.map(name => name.pad_start(12)).join("")}")
+}
+
+fn time_numbers(size: Int) {
+  print_heading("Numbers", ["calls/item", "sort_with", "sort", "sort_plain"])
+  for shape in Shape.all {
+    keys = keys_for(shape, size)
+    var actual = copy keys
+    plain = time(() => nearsort.sort_plain(edit actual, (a, b) => a < b))
+    if actual != keys.sorted() { panic("sort_plain gave another answer") }
+    Console.print("{shape.name.pad_end(20)}{compare(keys, (a, b) => a < b)}{plain}")
+  }
+}
+
+fn time_rows(size: Int) {
+  print_heading("Rows by name", ["calls/item", "sort_with", "sort"])
+  for shape in Shape.all {
+    rows = keys_for(shape, size).map(row_for)
+    Console.print("{shape.name.pad_end(20)}{compare(rows, (a, b) => a.name < b.name)}")
+  }
 }
 
 fn main() -> u8 {
@@ -57,13 +76,7 @@ fn main() -> u8 {
     return 2
   }
 
-  print_heading("Numbers")
-  for shape in Shape.all { compare(shape, keys_for(shape, size), (a, b) => a < b) }
-
-  print_heading("Rows by name")
-  for shape in Shape.all {
-    compare(shape, keys_for(shape, size).map(row_for), (a, b) => a.name < b.name)
-  }
-
+  time_numbers(size)
+  time_rows(size)
   0
 }

@@ -2,16 +2,18 @@
 // items are, and the items stay where they were until the last comparison has been made.
 
 import ./powersort
+import ./runs { Run }
 
 // Returns the position of the item that belongs first, then of the one that belongs second, and so
-// on.
+// on. `first` is the list's first run.
 pub fn sorted_order<T, E>(
   items: [T],
+  first: Run,
   edit comparisons: Int,
   before: fn(T, T) -> Bool fails E,
 ) -> List<Int> fails E {
   var order = List.filled_by(items.size, position => position)
-  powersort.sort(edit order, edit comparisons, (a, b) => precedes(items, a, b, before))
+  powersort.sort(edit order, first, edit comparisons, (a, b) => precedes(items, a, b, before))
   order
 }
 

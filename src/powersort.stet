@@ -5,18 +5,24 @@
 // first. That keeps the merges balanced even when the runs have very different sizes.
 
 import ./merge { Merger }
-import ./runs
+import ./runs { Run, first_run, sort_front }
 
 // A run that waits to be merged. It ends where the next one starts, at a boundary of this depth.
 data Pending { start: Int, depth: Int }
 
-// A stable sort. If `before` fails, some items may have been overwritten by others.
-pub fn sort<T: Plain, E>(edit items: [T], edit comparisons: Int, before: fn(T, T) -> Bool fails E)
-    fails E {
+// A stable sort of a list whose first run has been found. If `before` fails, some items may have
+// been overwritten by others.
+pub fn sort<T: Plain, E>(
+  edit items: [T],
+  first: Run,
+  edit comparisons: Int,
+  before: fn(T, T) -> Bool fails E,
+) fails E {
   var merger = Merger<T> {}, pending = List<Pending>()
-  var start = 0, end = runs.sort_front(edit items, edit comparisons, before)
+  var start = 0, end = sort_front(edit items, first, edit comparisons, before)
   while start > 0 or end < items.size {
-    next_end = end + runs.sort_front(edit items[end..], edit comparisons, before)
+    next = first_run(items[end..], edit comparisons, before)
+    next_end = end + sort_front(edit items[end..], next, edit comparisons, before)
 
     // The end of the list is shallower than any boundary, so everything is merged there.
     is_last = end == items.size

@@ -25,13 +25,13 @@ pub fn first_run<T, E>(items: [T], edit comparisons: Int, before: fn(T, T) -> Bo
   Run { size, is_falling }
 }
 
-// Puts a stretch at the front in order, and returns its size, which is 0 only for an empty list.
+// Puts a stretch at the front in order, given the list's first run, and returns the stretch's size.
 pub fn sort_front<T: Plain, E>(
   edit items: [T],
+  run: Run,
   edit comparisons: Int,
   before: fn(T, T) -> Bool fails E,
 ) -> Size fails E {
-  run = first_run(items, edit comparisons, before)
   if run.is_falling { items[..run.size].reverse() }
   if run.size >= min(shortest_run, items.size) { return run.size }
 

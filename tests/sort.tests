@@ -62,6 +62,33 @@ test "an inconsistent comparison loses and repeats nothing" (
   }
 }
 
+test "sort_plain gives the same list as sort, for as many comparisons" (size: ListSize, seed: u32) {
+  for shape in Shape.all {
+    var cards = shaped(shape, size, seed)
+    expected = nearsort.sorted(cards, by_key)
+    expect nearsort.sort_plain(edit cards, by_key) == expected.comparisons
+    expect cards == expected.items
+  }
+}
+
+test "an inconsistent comparison loses and repeats nothing in sort_plain" (
+  shape: Shape,
+  size: ListSize,
+  seed: u32,
+) {
+  original = shaped(shape, size, seed)
+  for liar in Liar.all {
+    var cards = copy original, rng = random.new(seed), calls = 0
+    comparisons = nearsort.sort_plain(edit cards, (a, b) => {
+      calls += 1
+      liar.answer(a, b, calls, edit rng)
+    })
+
+    expect helpers.has_same_cards(cards, original)
+    expect comparisons == calls
+  }
+}
+
 data Refused {}
 
 test "a comparison that fails leaves the list as it was" {
