@@ -6,11 +6,27 @@
 
 pub module
 
+import ./src/measures
 import ./src/positions
-import ./src/runs
 import ./src/powersort
+import ./src/runs
 
 pub data Sorted<T> { items: List<T>, comparisons: Int }
+
+// How many runs of each kind a list has. It's split from the left, and each run is as long as it
+// can be.
+pub data Runs {
+  rising: Int,   // These never fall, but may have ties. A single item at the end is one of them.
+  falling: Int,  // These fall at every step.
+}
+
+pub fn Runs.total(self) -> Int { @rising + @falling }
+
+pub data Disorder {
+  runs: Runs,
+  inversions: Int,     // The pairs of items, neighbors or not, that are out of order. A tie isn't.
+  farthest_move: Int,  // The most places that sorting would move any item.
+}
 
 // Returns the items in order, with ties as they were, and the number of calls of `before`.
 pub fn sorted<T, E>(take items: List<T>, before: fn(T, T) -> Bool fails E) -> Sorted<T> fails E {
@@ -40,4 +56,29 @@ pub fn sort_plain<T: Plain>(edit items: [T], before: fn(T, T) -> Bool) -> ignora
   first = runs.first_run(items, edit comparisons, before)
   powersort.sort(edit items, first, edit comparisons, before)
   comparisons
+}
+
+// Counts the runs with one comparison for each neighboring pair.
+pub fn count_runs<T, E>(items: [T], before: fn(T, T) -> Bool fails E) -> Runs fails E {
+  var rising = 0, falling = 0, start = 0, comparisons = 0
+  while start < items.size {
+    run = runs.first_run(items[start..], edit comparisons, before)
+    if run.is_falling { falling += 1 } else { rising += 1 }
+    start += run.size
+  }
+
+  Runs { rising, falling }
+}
+
+// Measures how far the items are from being sorted. It makes the comparisons of a sort and of
+// `count_runs`.
+pub fn measure<T, E>(items: [T], before: fn(T, T) -> Bool fails E) -> Disorder fails E {
+  var comparisons = 0
+  first = runs.first_run(items, edit comparisons, before)
+  order = positions.sorted_order(items, first, edit comparisons, before)
+  Disorder {
+    runs: count_runs(items, before),
+    inversions: measures.count_inversions(order),
+    farthest_move: measures.farthest_move(order),
+  }
 }
