@@ -9,6 +9,7 @@ pub module
 import ./src/measures
 import ./src/positions
 import ./src/powersort
+import ./src/repair as repairs
 import ./src/runs
 
 pub data Sorted<T> { items: List<T>, comparisons: Int }
@@ -26,6 +27,13 @@ pub data Disorder {
   runs: Runs,
   inversions: Int,     // The pairs of items, neighbors or not, that are out of order. A tie isn't.
   farthest_move: Int,  // The most places that sorting would move any item.
+}
+
+// A position that was given to `repair` isn't in the list, which has this size.
+pub data NoSuchPosition { position: Int, size: Int }
+
+NoSuchPosition is Shown {
+  fn text(self) -> Text { "there is no position {@position} in a list of size {@size}" }
 }
 
 // Returns the items in order, with ties as they were, and the number of calls of `before`.
@@ -55,6 +63,27 @@ pub fn sort_plain<T: Plain>(edit items: [T], before: fn(T, T) -> Bool) -> ignora
   var comparisons = 0
   first = runs.first_run(items, edit comparisons, before)
   powersort.sort(edit items, first, edit comparisons, before)
+  comparisons
+}
+
+// Sorts a list in which only the items at the `changed` positions may be out of order, and returns
+// the number of calls of `before`. The positions may be in any order, and may repeat. The result is
+// the same as `sort`'s, but k changes among n items take about k log2 n comparisons.
+//
+// The other items must still be in order. That isn't checked, and if they aren't, they stay out of
+// order. If the call fails, no item has moved.
+pub fn repair<T: Copy, E>(
+  edit items: [T],
+  changed: [Int],
+  before: fn(T, T) -> Bool fails E,
+) -> ignorable Int fails NoSuchPosition | E {
+  for position in changed {
+    if position < 0 or position >= items.size { fail NoSuchPosition { position, size: items.size } }
+  }
+
+  var distinct = changed.sorted(), comparisons = 0
+  distinct.dedup()
+  repairs.repair(edit items, distinct, edit comparisons, before)
   comparisons
 }
 
