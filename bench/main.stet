@@ -24,7 +24,7 @@ fn keys_for(shape: Shape, size: Int) -> List<Int> {
 fn row_for(key: Int) -> Row { Row { name: "part {key.zero_pad(9)}", price: key, stock: 0 } }
 
 // Returns how long the work takes, as a column of the table.
-fn time(work: fn()) -> Text {
+fn time<E>(work: fn() fails E) -> Text fails E {
   start = Clock.monotonic()
   work()
   "{(Clock.monotonic() - start).ms()} ms".pad_start(12)
@@ -64,6 +64,24 @@ fn time_rows(size: Int) {
   }
 }
 
+fn time_repairs(size: Int) {
+  print_heading("Rows edited", ["repair calls", "sort calls", "repair", "sort"])
+  for edits in [1, 10, 1000, 100_000] {
+    var rows = List.filled_by(size, row_for), rng = random.new(1)
+    changed = List.filled_by(edits, _ => rng.below(size))
+    for at in changed { rows[at] = row_for(rng.below(size)) }
+
+    var expected = copy rows, repair_calls = 0, sort_calls = 0
+    repair =
+      time(() => repair_calls = nearsort.repair(edit rows, changed, (a, b) => a.name < b.name))
+    sort = time(() => sort_calls = nearsort.sort(edit expected, (a, b) => a.name < b.name))
+    if rows != expected { panic("repair gave another answer") }
+
+    calls = [repair_calls, sort_calls].map(count => count.with_commas().pad_start(12)).join("")
+    Console.print("{edits.with_commas().pad_end(20)}{calls}{repair}{sort}")
+  }
+}
+
 fn main() -> u8 {
   size = match Env.args() {
     [] => 1_000_000
@@ -78,5 +96,6 @@ fn main() -> u8 {
 
   time_numbers(size)
   time_rows(size)
+  time_repairs(size)
   0
 }
