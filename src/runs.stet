@@ -1,5 +1,6 @@
 // Finds the stretches of a list that are already in order, or in the opposite order.
 
+import ./order { is_chain, may_lead }
 import ./search { bisect, leap_down }
 
 // A shorter run is lengthened by insertion, which is quicker than many tiny merges.
@@ -10,10 +11,25 @@ const nearby = 2
 
 pub data Run { size: Size, is_falling: Bool }
 
+// The run is at the front of the list, and goes the way that it says.
+pub spec fn Run.starts<T: Exact>(self, items: [T], before: fn(T, T) -> Bool) -> Bool {
+  @size <= items.size and every at in 1..@size { before(items[at], items[at - 1]) == @is_falling }
+}
+
 // Returns the longest stretch at the front that never falls, or else that strictly falls. A falling
 // run can't include a tie, because reversing it would swap the tied items.
 pub fn first_run<T, E>(items: [T], edit comparisons: Int, before: fn(T, T) -> Bool fails E) -> Run
     fails E {
+  claim if succeeds { min(items.size, 2) <= result.size <= items.size }
+  claim if succeeds { result.starts(items, before) }
+  claim if succeeds and result.size < items.size {
+    before(items[result.size], items[result.size - 1]) != result.is_falling
+  }
+
+  claim if succeeds {
+    comparisons == old comparisons + min(result.size, max(items.size - 1, 0))
+  }
+
   if items.size < 2 { return Run { size: items.size, is_falling: false } }
 
   is_falling = before(items[1], items[0])
@@ -32,6 +48,11 @@ pub fn sort_front<T: Plain, E>(
   edit comparisons: Int,
   before: fn(T, T) -> Bool fails E,
 ) -> Size fails E {
+  require run.size <= items.size
+  claim if succeeds { run.size <= result <= items.size }
+  claim if succeeds { is_permutation(items, old items) }
+  claim if succeeds and run.starts(old items, before) { is_chain(items, 0, result, before) }
+
   if run.is_falling { items[..run.size].reverse() }
   if run.size >= min(shortest_run, items.size) { return run.size }
 
@@ -43,12 +64,20 @@ pub fn sort_front<T: Plain, E>(
 // Inserts each item from `first` on among those ahead of it, which are in order.
 fn insert_rest<T: Plain, E>(
   edit items: [T],
-  first: Int,
+  first: Size,
   edit comparisons: Int,
   before: fn(T, T) -> Bool fails E,
 ) fails E {
+  claim if succeeds { is_permutation(items, old items) }
+  claim if succeeds and is_chain(old items, 0, first, before) {
+    is_chain(items, 0, items.size, before)
+  }
+
   var was_nearby = true
   for from in first..items.size {
+    invariant is_permutation(items, old items)
+    invariant if is_chain(old items, 0, first, before) { is_chain(items, 0, from, before) }
+
     item = items[from]
     to = if was_nearby {
       leap_down(0, from, edit comparisons, at => not before(item, items[at]))

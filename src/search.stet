@@ -9,14 +9,26 @@ const max_patience = 32
 // How many positions a scan tries one by one before it leaps.
 pub type Patience = Int where 0 <= it <= max_patience
 
+// The position just below `at` is ahead, and `at` isn't, as far as they're in the range.
+pub spec fn is_boundary(at: Int, from: Int, to: Int, is_ahead: fn(Int) -> Bool) -> Bool {
+  (at == from or is_ahead(at - 1)) and (at == to or not is_ahead(at))
+}
+
 pub fn bisect<E>(
-  from: Int,
-  to: Int,
+  from: Size,
+  to: Size,
   edit comparisons: Int,
   is_ahead: fn(Int) -> Bool fails E,
 ) -> Int fails E {
+  require from <= to
+  claim if succeeds { from <= result <= to }
+  claim if succeeds { is_boundary(result, from, to, is_ahead) }
+
   var low = from, high = to
   while low < high {
+    invariant from <= low <= high <= to
+    invariant (low == from or is_ahead(low - 1)) and (high == to or not is_ahead(high))
+
     middle = low + (high - low) / 2
     comparisons += 1
     if is_ahead(middle) { low = middle + 1 } else { high = middle }
@@ -27,13 +39,20 @@ pub fn bisect<E>(
 
 // Leaps up from the start, twice as far each time, so an answer near there is found quickly.
 pub fn leap_up<E>(
-  from: Int,
-  to: Int,
+  from: Size,
+  to: Size,
   edit comparisons: Int,
   is_ahead: fn(Int) -> Bool fails E,
 ) -> Int fails E {
+  require from <= to
+  claim if succeeds { from <= result <= to }
+  claim if succeeds { is_boundary(result, from, to, is_ahead) }
+
   var low = from, probe = from
   while probe < to {
+    invariant from <= low <= to and low <= probe
+    invariant low == from or is_ahead(low - 1)
+
     comparisons += 1
     if not is_ahead(probe) { break }
     low = probe + 1
@@ -45,13 +64,20 @@ pub fn leap_up<E>(
 
 // Leaps down from the end in the same way.
 pub fn leap_down<E>(
-  from: Int,
-  to: Int,
+  from: Size,
+  to: Size,
   edit comparisons: Int,
   is_ahead: fn(Int) -> Bool fails E,
 ) -> Int fails E {
+  require from <= to
+  claim if succeeds { from <= result <= to }
+  claim if succeeds { is_boundary(result, from, to, is_ahead) }
+
   var high = to, probe = to - 1
   while probe >= from {
+    invariant from <= high <= to and probe < high
+    invariant high == to or not is_ahead(high)
+
     comparisons += 1
     if is_ahead(probe) { break }
     high = probe
@@ -63,12 +89,16 @@ pub fn leap_down<E>(
 
 // Steps up from the start, and leaps when its patience runs out.
 pub inline fn scan_up<E>(
-  from: Int,
-  to: Int,
+  from: Size,
+  to: Size,
   edit patience: Patience,
   edit comparisons: Int,
   is_ahead: fn(Int) -> Bool fails E,
 ) -> Int fails E {
+  require from <= to
+  claim if succeeds { from <= result <= to }
+  claim if succeeds { is_boundary(result, from, to, is_ahead) }
+
   limit = min(from + patience, to)
   for at in from..limit {
     comparisons += 1
@@ -83,12 +113,16 @@ pub inline fn scan_up<E>(
 
 // Steps down from the end in the same way.
 pub inline fn scan_down<E>(
-  from: Int,
-  to: Int,
+  from: Size,
+  to: Size,
   edit patience: Patience,
   edit comparisons: Int,
   is_ahead: fn(Int) -> Bool fails E,
 ) -> Int fails E {
+  require from <= to
+  claim if succeeds { from <= result <= to }
+  claim if succeeds { is_boundary(result, from, to, is_ahead) }
+
   limit = max(to - patience, from)
   for at in reverse limit..to {
     comparisons += 1
