@@ -5,10 +5,31 @@
 // first. That keeps the merges balanced even when the runs have very different sizes.
 
 import ./merge { Merger }
+import ./order { chain_moved, is_chain, part_rearranged }
 import ./runs { Run, first_run, sort_front }
 
 // A run that waits to be merged. It ends where the next one starts, at a boundary of this depth.
 data Pending { start: Int, depth: Int }
+
+// The pending runs cover the list up to `end`, with no gaps.
+spec fn covers(pending: [Pending], end: Int) -> Bool {
+  (if pending.is_empty() { end == 0 } else { pending[0].start == 0 }) and every at, run in pending {
+    0 <= run.start <= end_of(pending, at, end) <= end and run.depth >= 0
+  }
+}
+
+spec fn end_of(pending: [Pending], at: Int, end: Int) -> Int {
+  if 0 <= at + 1 < pending.size { pending[at + 1].start } else { end }
+}
+
+spec fn are_chains<T: Exact>(
+  pending: [Pending],
+  end: Int,
+  items: [T],
+  before: fn(T, T) -> Bool,
+) -> Bool {
+  every at, run in pending { is_chain(items, run.start, end_of(pending, at, end), before) }
+}
 
 // A stable sort of a list whose first run has been found. If `before` fails, some items may have
 // been overwritten by others.
@@ -18,17 +39,64 @@ pub fn sort<T: Plain, E>(
   edit comparisons: Int,
   before: fn(T, T) -> Bool fails E,
 ) fails E {
+  spec is_first = first.starts(old items, before)
+
+  require min(items.size, 1) <= first.size <= items.size
+  claim if succeeds { is_permutation(items, old items) }
+  claim if succeeds and is_first { is_chain(items, 0, items.size, before) }
+
   var merger = Merger<T> {}, pending = List<Pending>()
   var start = 0, end = sort_front(edit items, first, edit comparisons, before)
   while start > 0 or end < items.size {
+    invariant 0 <= start <= end <= items.size
+      and (start == 0 or start < end)
+      and covers(pending, start)
+    invariant end > 0 or items.size == 0
+    invariant is_permutation(items, old items)
+    invariant if is_first {
+      are_chains(pending, start, items, before) and is_chain(items, start, end, before)
+    }
+
+    decreases items.size - end
+
+    spec unsorted = items
     next = first_run(items[end..], edit comparisons, before)
     next_end = end + sort_front(edit items[end..], next, edit comparisons, before)
+    proof {
+      part_rearranged(items, unsorted, end, items.size)
+      prove if is_first { is_chain(items, end, next_end, before) } by {
+        chain_moved(items[end..], 0, next_end - end, items, end, before)
+      }
+    }
 
     // The end of the list is shallower than any boundary, so everything is merged there.
     is_last = end == items.size
     depth = if is_last { 0 } else { boundary_depth(start, end, next_end, items.size) }
     while pending.last() is some(run) and run.depth >= depth {
+      invariant 0 <= start < end and covers(pending, start)
+      invariant is_permutation(items, old items)
+      invariant if is_first { are_chains(pending, start, items, before) }
+      invariant if is_first {
+        is_chain(items, start, end, before) and is_chain(items, end, next_end, before)
+      }
+
+      spec unmerged = items
+      prove if is_first {
+        is_chain(items[run.start..end], 0, start - run.start, before)
+      }
+
+      prove if is_first {
+        is_chain(items[run.start..end], start - run.start, end - run.start, before)
+      }
+
       merger.merge(edit items[run.start..end], start - run.start, edit comparisons, before)
+      proof {
+        part_rearranged(items, unmerged, run.start, end)
+        prove if is_first { is_chain(items, run.start, end, before) } by {
+          chain_moved(items[run.start..end], 0, end - run.start, items, run.start, before)
+        }
+      }
+
       start = run.start
       pending.pop()
     }
@@ -41,7 +109,10 @@ pub fn sort<T: Plain, E>(
 
 // The depth of the boundary between the runs start..middle and middle..end. With their midpoints as
 // binary fractions of the list's size, that's the first digit in which they differ.
-fn boundary_depth(start: Int, middle: Int, end: Int, size: Int) -> Int {
+fn boundary_depth(start: Int, middle: Int, end: Int, size: Size) -> Int {
+  require 0 <= start <= middle <= end <= size, size > 0
+  claim result >= 0
+
   scale = u64((1 << 62).ceil_div(size))
   Int(((u64(start + middle) * scale) ^ (u64(middle + end) * scale)).leading_zeros())
 }

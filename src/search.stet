@@ -72,11 +72,12 @@ pub fn leap_down<E>(
   require from <= to
   claim if succeeds { from <= result <= to }
   claim if succeeds { is_boundary(result, from, to, is_ahead) }
+  claim if succeeds and result < to { not is_ahead(to - 1) }
 
   var high = to, probe = to - 1
   while probe >= from {
     invariant from <= high <= to and probe < high
-    invariant high == to or not is_ahead(high)
+    invariant if high == to { probe == to - 1 } else { not is_ahead(high) and not is_ahead(to - 1) }
 
     comparisons += 1
     if is_ahead(probe) { break }
