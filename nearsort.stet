@@ -11,6 +11,7 @@ import ./src/positions
 import ./src/powersort
 import ./src/repair as repairs
 import ./src/runs
+import ./src/stable { is_stable_sort }
 
 pub data Sorted<T> { items: List<T>, comparisons: Int }
 
@@ -38,6 +39,14 @@ NoSuchPosition is Shown {
 
 // Returns the items in order, with ties as they were, and the number of calls of `before`.
 pub fn sorted<T, E>(take items: List<T>, before: fn(T, T) -> Bool fails E) -> Sorted<T> fails E {
+  claim terminates
+  claim if succeeds { is_permutation(result.items, items) }
+  claim if succeeds and is_strict_weak_order(items, before) {
+    is_stable_sort(result.items, items, before)
+  }
+
+  claim if succeeds and is_one_run(items, before) { result.comparisons == max(items.size - 1, 0) }
+
   comparisons = sort(edit items, before)
   Sorted { items, comparisons }
 }
@@ -45,13 +54,28 @@ pub fn sorted<T, E>(take items: List<T>, before: fn(T, T) -> Bool fails E) -> So
 // Sorts the items in place, with ties as they were, and returns the number of calls of `before`.
 // No item is copied, and if `before` fails, none has moved.
 pub fn sort<T, E>(edit items: [T], before: fn(T, T) -> Bool fails E) -> ignorable Int fails E {
+  claim terminates
+  claim is_permutation(items, old items)
+  claim if fails { identical(items, old items) }
+  claim if succeeds and is_strict_weak_order(old items, before) {
+    is_stable_sort(items, old items, before)
+  }
+
+  claim if succeeds and is_one_run(old items, before) { result == max(items.size - 1, 0) }
+
   var comparisons = 0
   first = runs.first_run(items, edit comparisons, before)
   if first.size < items.size {
     order = positions.sorted_order(items, first, edit comparisons, before)
+    spec sources = order
     positions.rearrange(edit items, order)
+    proof stable.order_sorts(items, old items, sources, before)
   } else if first.is_falling {
     items.reverse()
+    proof stable.reversed_range_is_order(items.size)
+    proof stable.order_sorts(items, old items, range_list(0, items.size).reversed(), before)
+  } else {
+    proof stable.order_sorts(items, old items, range_list(0, items.size), before)
   }
 
   comparisons
@@ -60,6 +84,10 @@ pub fn sort<T, E>(edit items: [T], before: fn(T, T) -> Bool fails E) -> ignorabl
 // Like `sort`, with the same result for the same comparisons, but faster for numbers and small
 // records that own no memory. It merges the items themselves, so `before` isn't allowed to fail.
 pub fn sort_plain<T: Plain>(edit items: [T], before: fn(T, T) -> Bool) -> ignorable Int {
+  claim terminates
+  claim is_permutation(items, old items)
+  claim if is_one_run(old items, before) { result == max(items.size - 1, 0) }
+
   var comparisons = 0
   first = runs.first_run(items, edit comparisons, before)
   powersort.sort(edit items, first, edit comparisons, before)
@@ -110,4 +138,10 @@ pub fn measure<T, E>(items: [T], before: fn(T, T) -> Bool fails E) -> Disorder f
     inversions: measures.count_inversions(order),
     farthest_move: measures.farthest_move(order),
   }
+}
+
+// The items are sorted, or strictly descending.
+pub spec fn is_one_run<T: Exact>(items: [T], before: fn(T, T) -> Bool) -> Bool {
+  (every at in 1..items.size { not before(items[at], items[at - 1]) })
+    or every at in 1..items.size { before(items[at], items[at - 1]) }
 }

@@ -3,6 +3,7 @@
 
 import ./powersort
 import ./runs { Run }
+import ./stable { has_neighbors_in_order, is_order, order_has_each_once }
 
 // Returns the position of the item that belongs first, then of the one that belongs second, and so
 // on. `first` is the list's first run.
@@ -12,8 +13,17 @@ pub fn sorted_order<T, E>(
   edit comparisons: Int,
   before: fn(T, T) -> Bool fails E,
 ) -> List<Int> fails E {
+  require min(items.size, 1) <= first.size <= items.size
+  claim if succeeds { is_order(result, items.size) }
+  claim if succeeds and first.starts(items, before) {
+    has_neighbors_in_order(result, items, before)
+  }
+
   var order = List.filled_by(items.size, position => position)
+  prove order == range_list(0, items.size)
   powersort.sort(edit order, first, edit comparisons, (a, b) => precedes(items, a, b, before))
+  prove is_order(order, items.size)
+  proof order_has_each_once(order)
   order
 }
 
@@ -29,12 +39,36 @@ pub inline fn precedes<T, E>(items: [T], a: Int, b: Int, before: fn(T, T) -> Boo
 // It fills the positions from left to right. Following the permutation's cycles would save the
 // second list, but jumps around in memory, and is several times slower on a long list.
 pub fn rearrange<T>(edit items: [T], take order: List<Int>) {
+  proved require is_order(order, items.size)
+  claim is_permutation(items, old items)
+  claim every at in 0..items.size { identical(items[at], (old items)[order[at]]) }
+
+  proof order_has_each_once(order)
+  spec wanted = order
   var destinations = List.filled(items.size, 0)
   for to, from in order {
+    invariant destinations.size == items.size
+    invariant every at in 0..to { order[at] == at or destinations[order[at]] == at }
+
     if from != to { destinations[from] = to }
   }
 
   for to in 0..items.size {
+    invariant order.size == items.size and destinations.size == items.size
+    invariant is_permutation(items, old items)
+    invariant every at in 0..to { identical(items[at], (old items)[wanted[at]]) }
+    invariant every at in to..items.size {
+      to <= order[at] < items.size and identical(items[order[at]], (old items)[wanted[at]])
+    }
+
+    invariant every at in to..items.size {
+      order[at] == at or (order[order[at]] != order[at] and destinations[order[at]] == at)
+    }
+
+    invariant every at in to..items.size {
+      order[at] == at or (to <= destinations[at] < items.size and order[destinations[at]] == at)
+    }
+
     from = order[to]
     if from == to { continue }
 

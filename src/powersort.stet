@@ -31,6 +31,36 @@ spec fn are_chains<T: Exact>(
   every at, run in pending { is_chain(items, run.start, end_of(pending, at, end), before) }
 }
 
+// Changes beyond the pending runs don't affect them.
+proof fn chains_kept<T: Exact>(
+  pending: [Pending],
+  end: Int,
+  items: [T],
+  earlier: [T],
+  before: fn(T, T) -> Bool,
+) {
+  require covers(pending, end), 0 <= end <= items.size, items.size == earlier.size
+  require identical(items[..end], earlier[..end])
+  claim if are_chains(pending, end, earlier, before) { are_chains(pending, end, items, before) }
+}
+
+proof fn last_run_removed<T: Exact>(
+  pending: [Pending],
+  end: Int,
+  items: [T],
+  before: fn(T, T) -> Bool,
+) {
+  spec last = pending[pending.size - 1]
+  spec others = pending[..pending.size - 1]
+
+  require pending.size > 0, covers(pending, end)
+
+  claim covers(others, last.start)
+  claim if are_chains(pending, end, items, before) {
+    are_chains(others, last.start, items, before) and is_chain(items, last.start, end, before)
+  }
+}
+
 // A stable sort of a list whose first run has been found. If `before` fails, some items may have
 // been overwritten by others.
 pub fn sort<T: Plain, E>(
@@ -42,6 +72,7 @@ pub fn sort<T: Plain, E>(
   spec is_first = first.starts(old items, before)
 
   require min(items.size, 1) <= first.size <= items.size
+  claim if succeeds and first.size == items.size { comparisons == old comparisons }
   claim if succeeds { is_permutation(items, old items) }
   claim if succeeds and is_first { is_chain(items, 0, items.size, before) }
 
@@ -51,6 +82,10 @@ pub fn sort<T: Plain, E>(
     invariant 0 <= start <= end <= items.size
       and (start == 0 or start < end)
       and covers(pending, start)
+    invariant if first.size == items.size {
+      start == 0 and end == items.size and comparisons == old comparisons
+    }
+
     invariant end > 0 or items.size == 0
     invariant is_permutation(items, old items)
     invariant if is_first {
@@ -64,6 +99,7 @@ pub fn sort<T: Plain, E>(
     next_end = end + sort_front(edit items[end..], next, edit comparisons, before)
     proof {
       part_rearranged(items, unsorted, end, items.size)
+      chains_kept(pending, start, items, unsorted, before)
       prove if is_first { is_chain(items, end, next_end, before) } by {
         chain_moved(items[end..], 0, next_end - end, items, end, before)
       }
@@ -81,6 +117,7 @@ pub fn sort<T: Plain, E>(
       }
 
       spec unmerged = items
+      proof last_run_removed(pending, start, items, before)
       prove if is_first {
         is_chain(items[run.start..end], 0, start - run.start, before)
       }
@@ -92,6 +129,7 @@ pub fn sort<T: Plain, E>(
       merger.merge(edit items[run.start..end], start - run.start, edit comparisons, before)
       proof {
         part_rearranged(items, unmerged, run.start, end)
+        chains_kept(pending[..pending.size - 1], run.start, items, unmerged, before)
         prove if is_first { is_chain(items, run.start, end, before) } by {
           chain_moved(items[run.start..end], 0, end - run.start, items, run.start, before)
         }

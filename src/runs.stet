@@ -50,6 +50,7 @@ pub fn sort_front<T: Plain, E>(
 ) -> Size fails E {
   require run.size <= items.size
   claim if succeeds { run.size <= result <= items.size }
+  claim if succeeds and run.size == items.size { comparisons == old comparisons }
   claim if succeeds { is_permutation(items, old items) }
   claim if succeeds and run.starts(old items, before) { is_chain(items, 0, result, before) }
 

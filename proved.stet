@@ -1,0 +1,42 @@
+// This file is only here for its proofs. A function that takes a comparison is proved for the ones
+// that the package gives it, so these give it comparisons that can stand for any other.
+import ./nearsort
+
+pub data Row { id: Int, name: Text }
+
+// Any comparison that always gives the same answer for the same rows can be written as a table.
+pub fn is_listed(table: Set<(Int, Int)>, a: Row, b: Row) -> Bool { table.has((a.id, b.id)) }
+
+// If the table is consistent, the result is the one that the standard library's stable sort gives.
+pub fn sort_both_ways(rows: [Row], table: Set<(Int, Int)>) -> (List<Row>, List<Row>) {
+  claim if is_strict_weak_order(rows, (a, b) => is_listed(table, a, b)) {
+    identical(result.0, result.1)
+  }
+
+  ours = nearsort.sorted(copy rows, (a, b) => is_listed(table, a, b)).items
+  var standard = copy rows
+  standard.sort_with((a, b) => is_listed(table, a, b))
+  proof if is_strict_weak_order(rows, (a, b) => is_listed(table, a, b)) {
+    stable_sorts_agree(ours, standard, rows, (a, b) => is_listed(table, a, b))
+  }
+
+  (ours, standard)
+}
+
+pub data OutOfAnswers {}
+
+// This comparison ignores the rows, and may give any answers in any order, or fail at any point.
+pub fn sort_by_script(edit rows: [Row], edit answers: List<Bool>) {
+  claim terminates
+  claim is_permutation(rows, old rows)
+  claim if fails { identical(rows, old rows) }
+
+  nearsort.sort(edit rows, (_, _) => answers.pop() else fail OutOfAnswers {})
+}
+
+pub fn sort_plain_by_script(edit numbers: [Int], edit answers: List<Bool>) {
+  claim terminates
+  claim is_permutation(numbers, old numbers)
+
+  nearsort.sort_plain(edit numbers, (_, _) => answers.pop() else false)
+}

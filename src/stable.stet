@@ -1,0 +1,106 @@
+// What it means to be the stable sort of a list, and how that follows from facts about neighbors.
+
+// In order, with the same items, and with ties as they were. Only one list is all three, and it's
+// what the standard library claims of its own `sort_with`.
+pub spec fn is_stable_sort<T: Exact>(items: [T], original: [T], before: fn(T, T) -> Bool) -> Bool {
+  items.sorted(before) and keeps_ties(items, original, before)
+}
+
+// The order has each position in 0..size exactly once.
+pub spec fn is_order(order: [Int], size: Int) -> Bool {
+  order.size == size
+    and (every at in 0..size { 0 <= order[at] < size })
+    and is_permutation(order, range_list(0, size))
+}
+
+// A stable sort puts the item at position a ahead of the one at b.
+pub spec fn goes_first<T: Exact>(items: [T], a: Int, b: Int, before: fn(T, T) -> Bool) -> Bool {
+  0 <= a < items.size
+    and 0 <= b < items.size
+    and if a < b { not before(items[b], items[a]) } else { before(items[a], items[b]) }
+}
+
+pub spec fn has_neighbors_in_order<T: Exact>(
+  order: [Int],
+  items: [T],
+  before: fn(T, T) -> Bool,
+) -> Bool {
+  every at in 1..order.size { goes_first(items, order[at - 1], order[at], before) }
+}
+
+pub proof fn order_has_each_once(order: [Int]) {
+  require is_order(order, order.size)
+  claim every position in 0..order.size { order.count_of(position) == 1 and order.has(position) }
+  claim order.all_distinct(position => position)
+
+  permutation_distinct(order, range_list(0, order.size), position => position)
+  prove every position in 0..order.size { order.count_of(position) == 1 } by {
+    range_has_once(order.size, position)
+    permutation_count_of(order, range_list(0, order.size), position)
+  }
+}
+
+proof fn range_has_once(size: Int, position: Int) {
+  claim range_list(0, size).count_of(position) == Int(0 <= position < size)
+}
+
+proof fn going_first_is_transitive<T: Exact>(
+  items: [T],
+  a: Int,
+  b: Int,
+  c: Int,
+  before: fn(T, T) -> Bool,
+) {
+  require is_strict_weak_order(items, before)
+  require goes_first(items, a, b, before), goes_first(items, b, c, before)
+  claim goes_first(items, a, c, before)
+}
+
+proof fn neighbors_suffice<T: Exact>(
+  order: [Int],
+  items: [T],
+  i: Int,
+  j: Int,
+  before: fn(T, T) -> Bool,
+) {
+  require is_strict_weak_order(items, before), has_neighbors_in_order(order, items, before)
+  require 0 <= i < j < order.size
+  decreases j
+  claim goes_first(items, order[i], order[j], before)
+
+  if i < j - 1 {
+    neighbors_suffice(order, items, i, j - 1, before)
+    going_first_is_transitive(items, order[i], order[j - 1], order[j], before)
+  }
+}
+
+// Taking the original's items in such an order sorts them.
+pub proof fn order_sorts<T: Exact>(
+  items: [T],
+  original: [T],
+  order: [Int],
+  before: fn(T, T) -> Bool,
+) {
+  require is_order(order, original.size), items.size == original.size
+  require every at in 0..items.size { identical(items[at], original[order[at]]) }
+  claim if is_strict_weak_order(original, before)
+      and has_neighbors_in_order(order, original, before) {
+    is_stable_sort(items, original, before)
+  }
+
+  if is_strict_weak_order(original, before) and has_neighbors_in_order(order, original, before) {
+    order_has_each_once(order)
+    prove every j in 0..order.size {
+      every i in 0..j { goes_first(original, order[i], order[j], before) }
+    } by {
+      neighbors_suffice(order, original, i, j, before)
+    }
+
+    keeps_ties_by_indexes(items, original, order, before)
+  }
+}
+
+pub proof fn reversed_range_is_order(size: Int) {
+  require size >= 0
+  claim is_order(range_list(0, size).reversed(), size)
+}
