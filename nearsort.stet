@@ -86,11 +86,13 @@ pub fn sort<T, E>(edit items: [T], before: fn(T, T) -> Bool fails E) -> ignorabl
 pub fn sort_plain<T: Plain>(edit items: [T], before: fn(T, T) -> Bool) -> ignorable Int {
   claim terminates
   claim is_permutation(items, old items)
+  claim if is_strict_weak_order(old items, before) { items.sorted(before) }
   claim if is_one_run(old items, before) { result == max(items.size - 1, 0) }
 
   var comparisons = 0
   first = runs.first_run(items, edit comparisons, before)
   powersort.sort(edit items, first, edit comparisons, before)
+  proof stable.chain_is_sorted(items, old items, before)
   comparisons
 }
 

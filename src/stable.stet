@@ -1,5 +1,7 @@
 // What it means to be the stable sort of a list, and how that follows from facts about neighbors.
 
+import ./order { is_chain }
+
 // In order, with the same items, and with ties as they were. Only one list is all three, and it's
 // what the standard library claims of its own `sort_with`.
 pub spec fn is_stable_sort<T: Exact>(items: [T], original: [T], before: fn(T, T) -> Bool) -> Bool {
@@ -103,4 +105,23 @@ pub proof fn order_sorts<T: Exact>(
 pub proof fn reversed_range_is_order(size: Int) {
   require size >= 0
   claim is_order(range_list(0, size).reversed(), size)
+}
+
+// With a consistent comparison, a list whose neighbors are in order is sorted.
+pub proof fn chain_is_sorted<T: Exact>(items: [T], original: [T], before: fn(T, T) -> Bool) {
+  require is_permutation(items, original)
+  claim if is_strict_weak_order(original, before) and is_chain(items, 0, items.size, before) {
+    items.sorted(before)
+  }
+
+  if is_strict_weak_order(original, before) and is_chain(items, 0, items.size, before) {
+    order = range_list(0, items.size)
+    prove is_strict_weak_order(items, before)
+    prove has_neighbors_in_order(order, items, before)
+    prove every j in 0..items.size {
+      every i in 0..j { not before(items[j], items[i]) }
+    } by {
+      neighbors_suffice(order, items, i, j, before)
+    }
+  }
 }
