@@ -11,7 +11,7 @@ import ./src/positions
 import ./src/powersort
 import ./src/repair as repairs
 import ./src/runs
-import ./src/stable { is_stable_sort }
+import ./src/stable { is_sorted_except, is_stable_sort }
 
 pub data Sorted<T> { items: List<T>, comparisons: Int }
 
@@ -107,6 +107,16 @@ pub fn repair<T: Copy, E>(
   changed: [Int],
   before: fn(T, T) -> Bool fails E,
 ) -> ignorable Int fails NoSuchPosition | E {
+  claim terminates
+  claim is_permutation(items, old items)
+  claim if fails { identical(items, old items) }
+  claim (fails NoSuchPosition) == changed.any(position => position < 0 or position >= items.size)
+  claim if succeeds
+      and is_strict_weak_order(old items, before)
+      and is_sorted_except(old items, changed, before) {
+    is_stable_sort(items, old items, before)
+  }
+
   for position in changed {
     if position < 0 or position >= items.size { fail NoSuchPosition { position, size: items.size } }
   }

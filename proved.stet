@@ -40,3 +40,15 @@ pub fn sort_plain_by_script(edit numbers: [Int], edit answers: List<Bool>) {
 
   nearsort.sort_plain(edit numbers, (_, _) => answers.pop() else false)
 }
+
+pub fn repair_by_table(edit rows: [Row], changed: [Int], table: Set<(Int, Int)>) {
+  nearsort.repair(edit rows, changed, (a, b) => is_listed(table, a, b))
+}
+
+pub fn repair_by_script(edit rows: [Row], changed: [Int], edit answers: List<Bool>) {
+  claim terminates
+  claim is_permutation(rows, old rows)
+  claim if fails { identical(rows, old rows) }
+
+  nearsort.repair(edit rows, changed, (_, _) => answers.pop() else fail OutOfAnswers {})
+}

@@ -3,8 +3,12 @@
 
 import ./positions { precedes }
 import ./powersort
+import ./ranks {
+  are_positions, are_ranks, came_from, fit_between, kept_places, place_behind, place_of,
+}
 import ./runs
 import ./search { bisect }
+import ./stable { goes_first, has_neighbors_in_order, is_sorted_except, is_stable_sort }
 
 // Kept items that are neighbors both before and after the repair.
 data Block { from: Int, to: Int, size: Int }
@@ -16,20 +20,68 @@ pub fn repair<T: Copy, E>(
   edit comparisons: Int,
   before: fn(T, T) -> Bool fails E,
 ) fails E {
-  if changed.is_empty() { return }
+  spec is_ready =
+    is_strict_weak_order(old items, before) and is_sorted_except(old items, changed, before)
+
+  proved require are_positions(changed, items.size)
+  claim is_permutation(items, old items)
+  claim if fails { identical(items, old items) }
+  claim if succeeds and is_ready { is_stable_sort(items, old items, before) }
+
+  if changed.is_empty() {
+    proof stable.order_sorts(items, old items, range_list(0, items.size), before)
+    return
+  }
 
   var order = copy changed
   first = runs.first_run(order, edit comparisons, (a, b) => precedes(items, a, b, before))
   powersort.sort(edit order, first, edit comparisons, (a, b) => precedes(items, a, b, before))
+  proof permutation_distinct(order, changed, position => position)
+  prove every position in order { 0 <= position < items.size }
 
   // How many kept items are ahead of each changed one, now and after the repair.
   old_ranks = List.filled_by(changed.size, at => changed[at] - at)
+  proof ranks.positions_give_ranks(changed, old_ranks, items.size)
+  proof ranks.kept_are_unchanged(changed, old_ranks, items.size - changed.size)
   new_ranks = find_ranks(items, order, old_ranks, edit comparisons, before)
 
   // The comparisons are done, so nothing can fail while the changed items are set aside.
   set_aside = order.map(position => copy items[position])
-  shift(edit items, blocks(old_ranks, new_ranks, items.size - changed.size))
-  for at, item in take set_aside { items[new_ranks[at] + at] = item }
+  kept = items.size - changed.size
+  spec places = kept_places(kept, old_ranks)
+  shift(edit items, blocks(old_ranks, new_ranks, kept))
+  for at, item in take set_aside {
+    invariant every rank in 0..kept {
+      came_from(items, place_of(rank, new_ranks), old items, places[rank])
+    }
+
+    invariant every done in 0..at {
+      came_from(items, new_ranks[done] + done, old items, order[done])
+    }
+
+    prove every rank in 0..kept { place_of(rank, new_ranks) != new_ranks[at] + at } by {
+      ranks.places_differ(rank, new_ranks, kept, at)
+    }
+
+    items[new_ranks[at] + at] = item
+  }
+
+  spec sources = ranks.woven(places, order, new_ranks)
+  proof {
+    ranks.rewoven_is_order(changed, order, old_ranks, new_ranks, kept)
+    ranks.woven_gathers(items, old items, places, order, new_ranks)
+    stable.order_permutes(items, old items, sources)
+  }
+
+  // These steps call the comparison, so they're kept apart from those that hold for any.
+  proof {
+    prove if is_ready { has_neighbors_in_order(sources, old items, before) } by {
+      ranks.kept_are_in_order(old items, changed, old_ranks, before)
+      ranks.woven_is_in_order(places, order, new_ranks, old items, before)
+    }
+
+    stable.order_sorts(items, old items, sources, before)
+  }
 }
 
 // Finds how many kept items belong ahead of each changed one. Each search starts where the last one
@@ -41,13 +93,33 @@ fn find_ranks<T, E>(
   edit comparisons: Int,
   before: fn(T, T) -> Bool fails E,
 ) -> List<Int> fails E {
+  spec places = kept_places(items.size - order.size, old_ranks)
+
+  proved require 0 < order.size <= items.size, old_ranks.size == order.size
+  proved require are_ranks(old_ranks, items.size - order.size)
+  proved require every position in order { 0 <= position < items.size and not places.has(position) }
+
+  claim if succeeds {
+    result.size == order.size and are_ranks(result, items.size - order.size)
+  }
+
+  claim if succeeds { fit_between(places, order, result, items, before) }
+
   // Strides of the average gap take k steps in all for k items, and leave little to bisect.
   kept = items.size - order.size
   stride = kept / order.size + 1
 
-  var ranks = List<Int>(), low = 0
-  for position in order {
+  var found = List<Int>(), low = 0
+  for done, position in order {
+    invariant found.size == done and are_ranks(found, kept)
+    invariant low == if done == 0 { 0 } else { found[done - 1] }
+    invariant fit_between(places, order, found, items, before)
+
+    spec start = low
     while low + stride <= kept {
+      invariant start <= low <= kept
+      invariant low == start or goes_first(items, places[low - 1], position, before)
+
       comparisons += 1
       if not precedes(items, kept_position(low + stride - 1, old_ranks), position, before) { break }
       low += stride
@@ -57,25 +129,48 @@ fn find_ranks<T, E>(
       precedes(items, kept_position(rank, old_ranks), position, before)
     })
 
-    ranks.push(low)
+    found.push(low)
   }
 
-  ranks
+  found
 }
 
 // The position of the kept item with this rank, if the changed items have the given ranks.
 fn kept_position(rank: Int, changed_ranks: [Int]) -> Int {
+  claim if changed_ranks.sorted((a, b) => a < b) { result == place_of(rank, changed_ranks) }
+
   rank + changed_ranks.partition_point(changed_rank => changed_rank <= rank)
 }
 
 // Cuts the kept items wherever a changed item leaves or arrives.
 fn blocks(old_ranks: [Int], new_ranks: [Int], kept: Int) -> List<Block> {
+  proved require kept >= 0, are_ranks(old_ranks, kept), are_ranks(new_ranks, kept)
+  claim are_apart(result, kept + old_ranks.size, kept + new_ranks.size)
+  claim every rank in 0..kept {
+    carries(result, place_of(rank, old_ranks), place_of(rank, new_ranks))
+  }
+
   var found = List<Block>(), start = 0, left = 0, arrived = 0
   while start < kept {
+    invariant 0 <= start <= kept and 0 <= left <= old_ranks.size and 0 <= arrived <= new_ranks.size
+    invariant (left == 0 or old_ranks[left - 1] <= start)
+      and (arrived == 0 or new_ranks[arrived - 1] <= start)
+    invariant are_apart(found, start + left, start + arrived)
+    invariant every rank in 0..start {
+      carries(found, place_of(rank, old_ranks), place_of(rank, new_ranks))
+    }
+
     while left < old_ranks.size and old_ranks[left] <= start { left += 1 }
     while arrived < new_ranks.size and new_ranks[arrived] <= start { arrived += 1 }
     end = min(old_ranks.get(left) else kept, new_ranks.get(arrived) else kept)
     found.push(Block { from: start + left, to: start + arrived, size: end - start })
+    prove every rank in start..end {
+      found[found.size - 1].carries(place_of(rank, old_ranks), place_of(rank, new_ranks))
+    } by {
+      place_behind(rank, old_ranks, kept, left)
+      place_behind(rank, new_ranks, kept, arrived)
+    }
+
     start = end
   }
 
@@ -85,15 +180,79 @@ fn blocks(old_ranks: [Int], new_ranks: [Int], kept: Int) -> List<Block> {
 // Moves each block to its place, and doesn't touch one that's already there. Each pass goes against
 // the way that its blocks move, so only changed items are ever in the way.
 fn shift<T>(edit items: [T], blocks: [Block]) {
-  for Block { from, to, size } in blocks {
-    if to < from {
-      for at in 0..size { items.swap(to + at, from + at) }
+  proved require are_apart(blocks, items.size, items.size)
+  claim every block in blocks { block.is_at(block.to, items, old items) }
+
+  for done, block in blocks {
+    invariant every at, other in blocks {
+      other.is_at(if at < done { min(other.from, other.to) } else { other.from }, items, old items)
     }
+
+    if block.to < block.from { move_down(edit items, block) }
   }
 
-  for Block { from, to, size } in reverse blocks {
-    if to > from {
-      for at in reverse 0..size { items.swap(to + at, from + at) }
+  for left, block in reverse blocks {
+    invariant every at, other in blocks {
+      other.is_at(if at < left { min(other.from, other.to) } else { other.to }, items, old items)
     }
+
+    if block.to > block.from { move_up(edit items, block) }
   }
+}
+
+fn move_down<T>(edit items: [T], block: Block) {
+  proved require 0 <= block.to < block.from, 0 <= block.size <= items.size - block.from
+  claim block.is_at(block.to, items, old items)
+  claim is_same_outside(items, old items, block.to, block.from + block.size)
+
+  for done in 0..block.size {
+    invariant every at in 0..done { came_from(items, block.to + at, old items, block.from + at) }
+    invariant is_same_outside(items, old items, block.to, block.from + done)
+
+    items.swap(block.to + done, block.from + done)
+  }
+}
+
+fn move_up<T>(edit items: [T], block: Block) {
+  proved require 0 <= block.from < block.to, 0 <= block.size <= items.size - block.to
+  claim block.is_at(block.to, items, old items)
+  claim is_same_outside(items, old items, block.from, block.to + block.size)
+
+  for left in reverse 0..block.size {
+    invariant every at in left..block.size {
+      came_from(items, block.to + at, old items, block.from + at)
+    }
+
+    invariant is_same_outside(items, old items, block.from + left, block.to + block.size)
+
+    items.swap(block.to + left, block.from + left)
+  }
+}
+
+// The blocks are in order, don't overlap, and end by the given positions, before and after moving.
+spec fn are_apart(blocks: [Block], from_end: Int, to_end: Int) -> Bool {
+  every j, block in blocks {
+    0 <= block.from <= block.from + block.size <= from_end
+      and 0 <= block.to <= block.to + block.size <= to_end
+      and every i in 0..j {
+        blocks[i].from + blocks[i].size <= block.from and blocks[i].to + blocks[i].size <= block.to
+      }
+  }
+}
+
+spec fn Block.carries(self, from: Int, to: Int) -> Bool {
+  @from <= from < @from + @size and to - @to == from - @from
+}
+
+spec fn carries(blocks: [Block], from: Int, to: Int) -> Bool {
+  any block in blocks { block.carries(from, to) }
+}
+
+// The items that the block had in the original list now start at this position.
+spec fn Block.is_at<T: Exact>(self, start: Int, items: [T], original: [T]) -> Bool {
+  every at in 0..@size { came_from(items, start + at, original, @from + at) }
+}
+
+spec fn is_same_outside<T: Exact>(items: [T], original: [T], from: Int, to: Int) -> Bool {
+  every at in 0..items.size { from <= at < to or came_from(items, at, original, at) }
 }

@@ -8,6 +8,19 @@ pub spec fn is_stable_sort<T: Exact>(items: [T], original: [T], before: fn(T, T)
   items.sorted(before) and keeps_ties(items, original, before)
 }
 
+// The items are in order, apart from those at the given positions.
+pub spec fn is_sorted_except<T: Exact>(
+  items: [T],
+  positions: [Int],
+  before: fn(T, T) -> Bool,
+) -> Bool {
+  every j in 0..items.size {
+    every i in 0..j {
+      positions.has(i) or positions.has(j) or not before(items[j], items[i])
+    }
+  }
+}
+
 // The order has each position in 0..size exactly once.
 pub spec fn is_order(order: [Int], size: Int) -> Bool {
   order.size == size
@@ -99,6 +112,19 @@ pub proof fn order_sorts<T: Exact>(
     }
 
     keeps_ties_by_indexes(items, original, order, before)
+  }
+}
+
+pub proof fn order_permutes<T: Exact>(items: [T], original: [T], order: [Int]) {
+  require is_order(order, original.size), items.size == original.size
+  require every at in 0..items.size { identical(items[at], original[order[at]]) }
+  claim is_permutation(items, original)
+
+  if not original.is_empty() {
+    all = range_list(0, original.size)
+    permutation_map(order, all, at => original.get(at) else original[0])
+    prove identical(order.map(at => original.get(at) else original[0]), items)
+    prove identical(all.map(at => original.get(at) else original[0]), original)
   }
 }
 
