@@ -129,6 +129,8 @@ pub fn repair<T: Copy, E>(
 
 // Counts the runs with one comparison for each neighboring pair.
 pub fn count_runs<T, E>(items: [T], before: fn(T, T) -> Bool fails E) -> Runs fails E {
+  claim terminates
+
   var rising = 0, falling = 0, start = 0, comparisons = 0
   while start < items.size {
     run = runs.first_run(items[start..], edit comparisons, before)
@@ -142,6 +144,8 @@ pub fn count_runs<T, E>(items: [T], before: fn(T, T) -> Bool fails E) -> Runs fa
 // Measures how far the items are from being sorted. It makes the comparisons of a sort and of
 // `count_runs`.
 pub fn measure<T, E>(items: [T], before: fn(T, T) -> Bool fails E) -> Disorder fails E {
+  claim terminates
+
   var comparisons = 0
   first = runs.first_run(items, edit comparisons, before)
   order = positions.sorted_order(items, first, edit comparisons, before)

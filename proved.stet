@@ -9,6 +9,7 @@ pub fn is_listed(table: Set<(Int, Int)>, a: Row, b: Row) -> Bool { table.has((a.
 
 // If the table is consistent, the result is the one that the standard library's stable sort gives.
 pub fn sort_both_ways(rows: [Row], table: Set<(Int, Int)>) -> (List<Row>, List<Row>) {
+  claim result.0.size == rows.size
   claim if is_strict_weak_order(rows, (a, b) => is_listed(table, a, b)) {
     identical(result.0, result.1)
   }
@@ -21,6 +22,15 @@ pub fn sort_both_ways(rows: [Row], table: Set<(Int, Int)>) -> (List<Row>, List<R
   }
 
   (ours, standard)
+}
+
+// The next two need no claims. Making the calls is what has the callees' claims proved for a table.
+pub fn sort_plain_by_table(edit numbers: [Int], table: Set<(Int, Int)>) {
+  nearsort.sort_plain(edit numbers, (a, b) => table.has((a, b)))
+}
+
+pub fn repair_by_table(edit rows: [Row], changed: [Int], table: Set<(Int, Int)>) {
+  nearsort.repair(edit rows, changed, (a, b) => is_listed(table, a, b))
 }
 
 pub data OutOfAnswers {}
@@ -41,14 +51,16 @@ pub fn sort_plain_by_script(edit numbers: [Int], edit answers: List<Bool>) {
   nearsort.sort_plain(edit numbers, (_, _) => answers.pop() else false)
 }
 
-pub fn repair_by_table(edit rows: [Row], changed: [Int], table: Set<(Int, Int)>) {
-  nearsort.repair(edit rows, changed, (a, b) => is_listed(table, a, b))
-}
-
 pub fn repair_by_script(edit rows: [Row], changed: [Int], edit answers: List<Bool>) {
   claim terminates
   claim is_permutation(rows, old rows)
   claim if fails { identical(rows, old rows) }
 
   nearsort.repair(edit rows, changed, (_, _) => answers.pop() else fail OutOfAnswers {})
+}
+
+pub fn measure_by_script(rows: [Row], edit answers: List<Bool>) -> nearsort.Disorder {
+  claim terminates
+
+  nearsort.measure(rows, (_, _) => answers.pop() else fail OutOfAnswers {})
 }

@@ -30,4 +30,8 @@ pub fn count_inversions(order: [Int]) -> Int {
   inversions
 }
 
-fn lowest_bit(number: Int) -> Int { number & -number }
+fn lowest_bit(number: Size) -> Int {
+  claim if number > 0 { 0 < result <= number }
+
+  number & -number
+}

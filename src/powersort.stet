@@ -11,56 +11,6 @@ import ./runs { Run, first_run, sort_front }
 // A run that waits to be merged. It ends where the next one starts, at a boundary of this depth.
 data Pending { start: Int, depth: Int }
 
-// The pending runs cover the list up to `end`, with no gaps.
-spec fn covers(pending: [Pending], end: Int) -> Bool {
-  (if pending.is_empty() { end == 0 } else { pending[0].start == 0 }) and every at, run in pending {
-    0 <= run.start <= end_of(pending, at, end) <= end and run.depth >= 0
-  }
-}
-
-spec fn end_of(pending: [Pending], at: Int, end: Int) -> Int {
-  if 0 <= at + 1 < pending.size { pending[at + 1].start } else { end }
-}
-
-spec fn are_chains<T: Exact>(
-  pending: [Pending],
-  end: Int,
-  items: [T],
-  before: fn(T, T) -> Bool,
-) -> Bool {
-  every at, run in pending { is_chain(items, run.start, end_of(pending, at, end), before) }
-}
-
-// Changes beyond the pending runs don't affect them.
-proof fn chains_kept<T: Exact>(
-  pending: [Pending],
-  end: Int,
-  items: [T],
-  earlier: [T],
-  before: fn(T, T) -> Bool,
-) {
-  require covers(pending, end), 0 <= end <= items.size, items.size == earlier.size
-  require identical(items[..end], earlier[..end])
-  claim if are_chains(pending, end, earlier, before) { are_chains(pending, end, items, before) }
-}
-
-proof fn last_run_removed<T: Exact>(
-  pending: [Pending],
-  end: Int,
-  items: [T],
-  before: fn(T, T) -> Bool,
-) {
-  spec last = pending[pending.size - 1]
-  spec others = pending[..pending.size - 1]
-
-  require pending.size > 0, covers(pending, end)
-
-  claim covers(others, last.start)
-  claim if are_chains(pending, end, items, before) {
-    are_chains(others, last.start, items, before) and is_chain(items, last.start, end, before)
-  }
-}
-
 // A stable sort of a list whose first run has been found. If `before` fails, some items may have
 // been overwritten by others.
 pub fn sort<T: Plain, E>(
@@ -161,4 +111,56 @@ test boundary_depth {
   3, 4, 5, 8 => 1
   6, 7, 8, 8 => 3
   0, 7, 8, 8 => 1
+}
+
+// The rest is for the proof of `sort`.
+
+// The pending runs cover the list up to `end`, with no gaps.
+spec fn covers(pending: [Pending], end: Int) -> Bool {
+  (if pending.is_empty() { end == 0 } else { pending[0].start == 0 }) and every at, run in pending {
+    0 <= run.start <= end_of(pending, at, end) <= end and run.depth >= 0
+  }
+}
+
+spec fn end_of(pending: [Pending], at: Int, end: Int) -> Int {
+  if 0 <= at + 1 < pending.size { pending[at + 1].start } else { end }
+}
+
+spec fn are_chains<T: Exact>(
+  pending: [Pending],
+  end: Int,
+  items: [T],
+  before: fn(T, T) -> Bool,
+) -> Bool {
+  every at, run in pending { is_chain(items, run.start, end_of(pending, at, end), before) }
+}
+
+// Changes beyond the pending runs don't affect them.
+proof fn chains_kept<T: Exact>(
+  pending: [Pending],
+  end: Int,
+  items: [T],
+  earlier: [T],
+  before: fn(T, T) -> Bool,
+) {
+  require covers(pending, end), 0 <= end <= items.size, items.size == earlier.size
+  require identical(items[..end], earlier[..end])
+  claim if are_chains(pending, end, earlier, before) { are_chains(pending, end, items, before) }
+}
+
+proof fn last_run_removed<T: Exact>(
+  pending: [Pending],
+  end: Int,
+  items: [T],
+  before: fn(T, T) -> Bool,
+) {
+  spec last = pending[pending.size - 1]
+  spec others = pending[..pending.size - 1]
+
+  require pending.size > 0, covers(pending, end)
+
+  claim covers(others, last.start)
+  claim if are_chains(pending, end, items, before) {
+    are_chains(others, last.start, items, before) and is_chain(items, last.start, end, before)
+  }
 }

@@ -229,6 +229,8 @@ fn move_up<T>(edit items: [T], block: Block) {
   }
 }
 
+// The rest is for the proofs above.
+
 // The blocks are in order, don't overlap, and end by the given positions, before and after moving.
 spec fn are_apart(blocks: [Block], from_end: Int, to_end: Int) -> Bool {
   every j, block in blocks {
