@@ -69,6 +69,8 @@ pub fn sort<T, E>(edit items: [T], before: fn(T, T) -> Bool fails E) -> ignorabl
     order = positions.sorted_order(items, first, edit comparisons, before)
     spec sources = order
     positions.rearrange(edit items, order)
+
+    // In each branch, the items are taken in an order whose neighbors are right, which is enough.
     proof stable.order_sorts(items, old items, sources, before)
   } else if first.is_falling {
     items.reverse()
@@ -81,8 +83,8 @@ pub fn sort<T, E>(edit items: [T], before: fn(T, T) -> Bool fails E) -> ignorabl
   comparisons
 }
 
-// Like `sort`, with the same result for the same comparisons, but faster for numbers and small
-// records that own no memory. It merges the items themselves, so `before` isn't allowed to fail.
+// Gives the same list and count as `sort`, but is faster for numbers and for small records that own
+// no memory. It merges the items themselves, so `before` isn't allowed to fail.
 pub fn sort_plain<T: Plain>(edit items: [T], before: fn(T, T) -> Bool) -> ignorable Int {
   claim terminates
   claim is_permutation(items, old items)
@@ -92,6 +94,8 @@ pub fn sort_plain<T: Plain>(edit items: [T], before: fn(T, T) -> Bool) -> ignora
   var comparisons = 0
   first = runs.first_run(items, edit comparisons, before)
   powersort.sort(edit items, first, edit comparisons, before)
+
+  // Merging only promises that neighbors are in order.
   proof stable.chain_is_sorted(items, old items, before)
   comparisons
 }

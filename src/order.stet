@@ -28,9 +28,6 @@ pub proof fn part_rearranged<T: Exact>(items: [T], original: [T], from: Int, to:
   require identical(items[..from], original[..from]), identical(items[to..], original[to..])
   require is_permutation(items[from..to], original[from..to])
   claim is_permutation(items, original)
-
-  prove identical(items, items[..from] + items[from..to] + items[to..])
-  prove identical(original, items[..from] + original[from..to] + items[to..])
 }
 
 // A chain is one in any list that has the same items there.

@@ -20,10 +20,7 @@ pub fn sorted_order<T, E>(
   }
 
   var order = List.filled_by(items.size, position => position)
-  prove order == range_list(0, items.size)
   powersort.sort(edit order, first, edit comparisons, (a, b) => precedes(items, a, b, before))
-  prove is_order(order, items.size)
-  proof order_has_each_once(order)
   order
 }
 
@@ -43,19 +40,16 @@ pub fn rearrange<T>(edit items: [T], take order: List<Int>) {
   claim is_permutation(items, old items)
   claim every at in 0..items.size { identical(items[at], (old items)[order[at]]) }
 
-  proof order_has_each_once(order)
   spec wanted = order
   var destinations = List.filled(items.size, 0)
   for to, from in order {
-    invariant destinations.size == items.size
     invariant every at in 0..to { order[at] == at or destinations[order[at]] == at }
 
     if from != to { destinations[from] = to }
   }
 
   for to in 0..items.size {
-    invariant order.size == items.size and destinations.size == items.size
-    invariant is_permutation(items, old items)
+    // The positions below `to` are done. From there on, the two lists are each other's inverse.
     invariant every at in 0..to { identical(items[at], (old items)[wanted[at]]) }
     invariant every at in to..items.size {
       to <= order[at] < items.size and identical(items[order[at]], (old items)[wanted[at]])

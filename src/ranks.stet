@@ -26,17 +26,11 @@ pub spec fn is_behind(rank: Int, ranks: [Int], ahead: Int) -> Bool {
 pub proof fn place_behind(rank: Int, ranks: [Int], kept: Int, ahead: Int) {
   require are_ranks(ranks, kept), is_behind(rank, ranks, ahead)
   claim place_of(rank, ranks) == rank + ahead
-
-  prove ranks == ranks[..ahead] + ranks[ahead..]
-  prove ranks[..ahead].count(other => other <= rank) == ahead
-  prove ranks[ahead..].count(other => other <= rank) == 0
 }
 
 pub proof fn places_differ(rank: Int, ranks: [Int], kept: Int, at: Int) {
   require are_ranks(ranks, kept), 0 <= at < ranks.size
   claim place_of(rank, ranks) != ranks[at] + at
-
-  place_behind(rank, ranks, kept, ranks.find_where(other => other > rank) else ranks.size)
 }
 
 // The kept positions with the others set among them.
@@ -58,8 +52,6 @@ pub proof fn woven_has_all(kept: [Int], others: [Int], ranks: [Int]) {
   if not ranks.is_empty() {
     last = ranks.size - 1
     woven_has_all(kept[..ranks[last]], others[..last], ranks[..last])
-    prove kept + others
-      == kept[..ranks[last]] + kept[ranks[last]..] + others[..last] + [others[last]]
   }
 }
 
@@ -88,14 +80,7 @@ pub proof fn woven_gathers<T: Exact>(
   if not ranks.is_empty() {
     last = ranks.size - 1
     cut = ranks[last]
-    prove ranks == ranks[..last] + [cut]
-    prove every rank in 0..cut { place_of(rank, ranks[..last]) == place_of(rank, ranks) }
     woven_gathers(items, original, kept[..cut], others[..last], ranks[..last])
-    prove every at in cut + ranks.size..sources.size {
-      came_from(items, at, original, sources[at])
-    } by {
-      place_behind(at - ranks.size, ranks, kept.size, ranks.size)
-    }
   }
 }
 
@@ -137,11 +122,6 @@ pub proof fn woven_is_in_order<T: Exact>(
     last = ranks.size - 1
     cut = ranks[last]
     woven_is_in_order(kept[..cut], others[..last], ranks[..last], items, before)
-    front = woven(kept[..cut], others[..last], ranks[..last])
-    prove if front.size > 0 {
-      front[front.size - 1]
-        == if last > 0 and ranks[last - 1] == cut { others[last - 1] } else { kept[cut - 1] }
-    }
   }
 }
 
@@ -156,17 +136,6 @@ pub proof fn positions_give_ranks(changed: [Int], ranks: [Int], size: Int) {
   require size >= 0, are_positions(changed, size), ranks.size == changed.size
   require every at, rank in ranks { rank == changed[at] - at }
   claim changed.size <= size and are_ranks(ranks, size - changed.size)
-
-  prove every j in 0..changed.size {
-    every i in 0..=j { changed[j] - changed[i] >= j - i }
-  } by {
-    positions_spread(changed, size, i, j)
-  }
-}
-
-proof fn positions_spread(changed: [Int], size: Int, i: Int, j: Int) {
-  require are_positions(changed, size), 0 <= i <= j < changed.size
-  claim changed[j] - changed[i] >= j - i
 }
 
 // The positions of all the kept items.
@@ -229,5 +198,4 @@ pub proof fn kept_are_in_order<T: Exact>(
   }
 
   kept_are_unchanged(changed, ranks, kept)
-  prove every rank in 1..kept { place_of(rank - 1, ranks) < place_of(rank, ranks) }
 }

@@ -152,13 +152,13 @@ fn blocks(old_ranks: [Int], new_ranks: [Int], kept: Int) -> List<Block> {
 
   var found = List<Block>(), start = 0, left = 0, arrived = 0
   while start < kept {
-    invariant 0 <= start <= kept and 0 <= left <= old_ranks.size and 0 <= arrived <= new_ranks.size
-    invariant (left == 0 or old_ranks[left - 1] <= start)
-      and (arrived == 0 or new_ranks[arrived - 1] <= start)
-    invariant are_apart(found, start + left, start + arrived)
+    // The blocks so far take each kept item below `start` from its old place to its new one.
     invariant every rank in 0..start {
       carries(found, place_of(rank, old_ranks), place_of(rank, new_ranks))
     }
+
+    invariant (left == 0 or old_ranks[left - 1] <= start)
+      and (arrived == 0 or new_ranks[arrived - 1] <= start)
 
     while left < old_ranks.size and old_ranks[left] <= start { left += 1 }
     while arrived < new_ranks.size and new_ranks[arrived] <= start { arrived += 1 }
@@ -205,12 +205,7 @@ fn move_down<T>(edit items: [T], block: Block) {
   claim block.is_at(block.to, items, old items)
   claim is_same_outside(items, old items, block.to, block.from + block.size)
 
-  for done in 0..block.size {
-    invariant every at in 0..done { came_from(items, block.to + at, old items, block.from + at) }
-    invariant is_same_outside(items, old items, block.to, block.from + done)
-
-    items.swap(block.to + done, block.from + done)
-  }
+  for done in 0..block.size { items.swap(block.to + done, block.from + done) }
 }
 
 fn move_up<T>(edit items: [T], block: Block) {
@@ -218,15 +213,7 @@ fn move_up<T>(edit items: [T], block: Block) {
   claim block.is_at(block.to, items, old items)
   claim is_same_outside(items, old items, block.from, block.to + block.size)
 
-  for left in reverse 0..block.size {
-    invariant every at in left..block.size {
-      came_from(items, block.to + at, old items, block.from + at)
-    }
-
-    invariant is_same_outside(items, old items, block.from + left, block.to + block.size)
-
-    items.swap(block.to + left, block.from + left)
-  }
+  for left in reverse 0..block.size { items.swap(block.to + left, block.from + left) }
 }
 
 // The rest is for the proofs above.

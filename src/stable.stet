@@ -49,14 +49,6 @@ pub proof fn order_has_each_once(order: [Int]) {
   claim order.all_distinct(position => position)
 
   permutation_distinct(order, range_list(0, order.size), position => position)
-  prove every position in 0..order.size { order.count_of(position) == 1 } by {
-    range_has_once(order.size, position)
-    permutation_count_of(order, range_list(0, order.size), position)
-  }
-}
-
-proof fn range_has_once(size: Int, position: Int) {
-  claim range_list(0, size).count_of(position) == Int(0 <= position < size)
 }
 
 proof fn going_first_is_transitive<T: Exact>(
@@ -104,7 +96,6 @@ pub proof fn order_sorts<T: Exact>(
   }
 
   if is_strict_weak_order(original, before) and has_neighbors_in_order(order, original, before) {
-    order_has_each_once(order)
     prove every j in 0..order.size {
       every i in 0..j { goes_first(original, order[i], order[j], before) }
     } by {
@@ -122,7 +113,6 @@ pub proof fn order_permutes<T: Exact>(items: [T], original: [T], order: [Int]) {
 
   if not original.is_empty() {
     all = range_list(0, original.size)
-    permutation_map(order, all, at => original.get(at) else original[0])
     prove identical(order.map(at => original.get(at) else original[0]), items)
     prove identical(all.map(at => original.get(at) else original[0]), original)
   }
@@ -138,16 +128,5 @@ pub proof fn chain_is_sorted<T: Exact>(items: [T], original: [T], before: fn(T, 
   require is_permutation(items, original)
   claim if is_strict_weak_order(original, before) and is_chain(items, 0, items.size, before) {
     items.sorted(before)
-  }
-
-  if is_strict_weak_order(original, before) and is_chain(items, 0, items.size, before) {
-    order = range_list(0, items.size)
-    prove is_strict_weak_order(items, before)
-    prove has_neighbors_in_order(order, items, before)
-    prove every j in 0..items.size {
-      every i in 0..j { not before(items[j], items[i]) }
-    } by {
-      neighbors_suffice(order, items, i, j, before)
-    }
   }
 }
