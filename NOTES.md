@@ -16,3 +16,13 @@
 5. The number of comparisons that I'm told is the number of times that my comparison was called.
 6. A repair gives the list that a full sort would, and is cheap when few items changed.
 7. The measures of disorder are exact, and taking them doesn't change my list.
+
+## Other rules
+- Runs are split from the left, so `[3, 2, 2, 1]` is two falling runs. A single item left at the end
+  is a rising run, and an empty list has no runs.
+- Tied items aren't an out-of-order pair, and the farthest move is to an item's place in the stable
+  order.
+- A repair breaks ties by the items' positions in the list that it's given, as a sort would. Its
+  positions may come in any order, and may repeat.
+- With an inconsistent comparison, the order of the result and the measures are unspecified.
+- The count of out-of-order pairs is an Int, so `measure` can panic on a list of over 2^32 items.
