@@ -12,6 +12,7 @@ import ./src/powersort
 import ./src/repair as repairs
 import ./src/runs
 import ./src/stable { is_sorted_except, is_stable_sort }
+import ./src/tally { Tally }
 
 pub data Sorted<T> { items: List<T>, comparisons: Int }
 
@@ -63,10 +64,10 @@ pub fn sort<T, E>(edit items: [T], before: fn(T, T) -> Bool fails E) -> ignorabl
 
   claim if succeeds and is_one_run(old items, before) { result == max(items.size - 1, 0) }
 
-  var comparisons = 0
-  first = runs.first_run(items, edit comparisons, before)
+  var tally = Tally {}
+  first = runs.first_run(items, edit tally.comparisons, before)
   if first.size < items.size {
-    order = positions.sorted_order(items, first, edit comparisons, before)
+    order = positions.sorted_order(items, first, edit tally, before)
     spec sources = order
     positions.rearrange(edit items, order)
 
@@ -80,7 +81,7 @@ pub fn sort<T, E>(edit items: [T], before: fn(T, T) -> Bool fails E) -> ignorabl
     proof stable.order_sorts(items, old items, range_list(0, items.size), before)
   }
 
-  comparisons
+  tally.comparisons
 }
 
 // Gives the same list and count as `sort`, but is faster for numbers and for small records that own
@@ -91,13 +92,13 @@ pub fn sort_plain<T: Plain>(edit items: [T], before: fn(T, T) -> Bool) -> ignora
   claim if is_strict_weak_order(old items, before) { items.sorted(before) }
   claim if is_one_run(old items, before) { result == max(items.size - 1, 0) }
 
-  var comparisons = 0
-  first = runs.first_run(items, edit comparisons, before)
-  powersort.sort(edit items, first, edit comparisons, before)
+  var tally = Tally {}
+  first = runs.first_run(items, edit tally.comparisons, before)
+  powersort.sort(edit items, first, edit tally, before)
 
   // Merging only promises that neighbors are in order.
   proof stable.chain_is_sorted(items, old items, before)
-  comparisons
+  tally.comparisons
 }
 
 // Sorts a list in which only the items at the `changed` positions may be out of order, and returns
@@ -125,10 +126,10 @@ pub fn repair<T: Copy, E>(
     if position < 0 or position >= items.size { fail NoSuchPosition { position, size: items.size } }
   }
 
-  var distinct = changed.sorted(), comparisons = 0
+  var distinct = changed.sorted(), tally = Tally {}
   distinct.dedup()
-  repairs.repair(edit items, distinct, edit comparisons, before)
-  comparisons
+  repairs.repair(edit items, distinct, edit tally, before)
+  tally.comparisons
 }
 
 // Counts the runs with one comparison for each neighboring pair.
@@ -150,12 +151,12 @@ pub fn count_runs<T, E>(items: [T], before: fn(T, T) -> Bool fails E) -> Runs fa
 pub fn measure<T, E>(items: [T], before: fn(T, T) -> Bool fails E) -> Disorder fails E {
   claim terminates
 
-  var comparisons = 0
-  first = runs.first_run(items, edit comparisons, before)
-  order = positions.sorted_order(items, first, edit comparisons, before)
+  var tally = Tally {}
+  first = runs.first_run(items, edit tally.comparisons, before)
+  order = positions.sorted_order(items, first, edit tally, before)
   Disorder {
     runs: count_runs(items, before),
-    inversions: measures.count_inversions(order),
+    inversions: Int(tally.inversions),
     farthest_move: measures.farthest_move(order),
   }
 }

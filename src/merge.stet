@@ -5,6 +5,7 @@
 
 import ./order { chain_moved, is_chain, may_lead, merged_more, part_rearranged }
 import ./search { Patience, leap_down, leap_up, scan_down, scan_up }
+import ./tally { Tally }
 
 // What one merge passes on to the next.
 pub data Merger<T: Plain> { scratch: List<T> = [], patience: Patience = 7 }
@@ -14,7 +15,7 @@ pub fn Merger.merge<T: Plain, E>(
   edit self,
   edit items: [T],
   middle: Int,
-  edit comparisons: Int,
+  edit tally: Tally,
   before: fn(T, T) -> Bool fails E,
 ) fails E {
   spec are_runs =
@@ -26,12 +27,12 @@ pub fn Merger.merge<T: Plain, E>(
 
   // Only the part where the runs overlap has to move. In a nearly sorted list, that's close to the
   // middle, so the searches start there.
-  start = leap_down(0, middle, edit comparisons, at => not before(items[middle], items[at]))
+  start = leap_down(0, middle, edit tally.comparisons, at => not before(items[middle], items[at]))
   if start == middle { return }
   end = leap_up(
     middle + 1,
     items.size,
-    edit comparisons,
+    edit tally.comparisons,
     at => before(items[at], items[middle - 1]),
   )
 
@@ -50,11 +51,11 @@ pub fn Merger.merge<T: Plain, E>(
   if middle - start <= end - middle {
     @scratch.extend(items[start..middle])
     prove if are_runs { is_chain(@scratch, 0, cut, before) }
-    merge_up(edit items[start..end], @scratch, edit @patience, edit comparisons, before)
+    merge_up(edit items[start..end], @scratch, edit @patience, edit tally, before)
   } else {
     @scratch.extend(items[middle..end])
     prove if are_runs { is_chain(@scratch, 0, @scratch.size, before) }
-    merge_down(edit items[start..end], @scratch, edit @patience, edit comparisons, before)
+    merge_down(edit items[start..end], @scratch, edit @patience, edit tally, before)
   }
 
   proof {
@@ -80,7 +81,7 @@ fn merge_up<T: Plain, E>(
   edit items: [T],
   left_run: [T],
   edit patience: Patience,
-  edit comparisons: Int,
+  edit tally: Tally,
   before: fn(T, T) -> Bool fails E,
 ) fails E {
   spec right_run = (old items)[left_run.size..]
@@ -117,18 +118,19 @@ fn merge_up<T: Plain, E>(
     spec merged = items[..out]
     spec taken_left = left_run[..left]
     spec taken_right = (old items)[left_run.size..right]
-    right_end = scan_up(right + 1, items.size, edit patience, edit comparisons, at => {
+    right_end = scan_up(right + 1, items.size, edit patience, edit tally.comparisons, at => {
       before(items[at], left_run[left])
     })
 
     spec more_right = (old items)[right..right_end]
     items.copy_items(right, out, right_end - right)
+    tally.add_passes(right_end - right, left_run.size - left)
     (right, out) = (right_end, out + right_end - right)
 
     left_end = if right == items.size {
       left_run.size
     } else {
-      scan_up(left + 1, left_run.size, edit patience, edit comparisons, at => {
+      scan_up(left + 1, left_run.size, edit patience, edit tally.comparisons, at => {
         not before(items[right], left_run[at])
       })
     }
@@ -152,7 +154,7 @@ fn merge_down<T: Plain, E>(
   edit items: [T],
   right_run: [T],
   edit patience: Patience,
-  edit comparisons: Int,
+  edit tally: Tally,
   before: fn(T, T) -> Bool fails E,
 ) fails E {
   spec left_run = (old items)[..items.size - right_run.size]
@@ -195,18 +197,19 @@ fn merge_down<T: Plain, E>(
     spec merged = items[out..]
     spec taken_left = left_run[left..]
     spec taken_right = right_run[right..]
-    left_start = scan_down(0, left - 1, edit patience, edit comparisons, at => {
+    left_start = scan_down(0, left - 1, edit patience, edit tally.comparisons, at => {
       not before(right_run[right - 1], items[at])
     })
 
     spec more_left = left_run[left_start..left]
     items.copy_items(left_start, left_start + right, left - left_start)
+    tally.add_passes(left - left_start, right)
     (left, out) = (left_start, left_start + right)
 
     right_start = if left == 0 {
       0
     } else {
-      scan_down(0, right - 1, edit patience, edit comparisons, at => {
+      scan_down(0, right - 1, edit patience, edit tally.comparisons, at => {
         before(right_run[at], items[left - 1])
       })
     }

@@ -4,13 +4,14 @@
 import ./powersort
 import ./runs { Run }
 import ./stable { has_neighbors_in_order, is_order, order_has_each_once }
+import ./tally { Tally }
 
 // Returns the position of the item that belongs first, then of the one that belongs second, and so
 // on. `first` is the list's first run.
 pub fn sorted_order<T, E>(
   items: [T],
   first: Run,
-  edit comparisons: Int,
+  edit tally: Tally,
   before: fn(T, T) -> Bool fails E,
 ) -> List<Int> fails E {
   require min(items.size, 1) <= first.size <= items.size
@@ -20,7 +21,7 @@ pub fn sorted_order<T, E>(
   }
 
   var order = List.filled_by(items.size, position => position)
-  powersort.sort(edit order, first, edit comparisons, (a, b) => precedes(items, a, b, before))
+  powersort.sort(edit order, first, edit tally, (a, b) => precedes(items, a, b, before))
   order
 }
 

@@ -7,6 +7,7 @@
 import ./merge { Merger }
 import ./order { chain_moved, is_chain, part_rearranged }
 import ./runs { Run, first_run, sort_front }
+import ./tally { Tally }
 
 // A run that waits to be merged. It ends where the next one starts, at a boundary of this depth.
 data Pending { start: Int, depth: Int }
@@ -16,24 +17,24 @@ data Pending { start: Int, depth: Int }
 pub fn sort<T: Plain, E>(
   edit items: [T],
   first: Run,
-  edit comparisons: Int,
+  edit tally: Tally,
   before: fn(T, T) -> Bool fails E,
 ) fails E {
   spec is_first = first.starts(old items, before)
 
   require min(items.size, 1) <= first.size <= items.size
-  claim if succeeds and first.size == items.size { comparisons == old comparisons }
+  claim if succeeds and first.size == items.size { tally.comparisons == old tally.comparisons }
   claim if succeeds { is_permutation(items, old items) }
   claim if succeeds and is_first { is_chain(items, 0, items.size, before) }
 
   var merger = Merger<T> {}, pending = List<Pending>()
-  var start = 0, end = sort_front(edit items, first, edit comparisons, before)
+  var start = 0, end = sort_front(edit items, first, edit tally, before)
   while start > 0 or end < items.size {
     invariant 0 <= start <= end <= items.size
       and (start == 0 or start < end)
       and covers(pending, start)
     invariant if first.size == items.size {
-      start == 0 and end == items.size and comparisons == old comparisons
+      start == 0 and end == items.size and tally.comparisons == old tally.comparisons
     }
 
     invariant end > 0 or items.size == 0
@@ -45,8 +46,8 @@ pub fn sort<T: Plain, E>(
     decreases items.size - end
 
     spec unsorted = items
-    next = first_run(items[end..], edit comparisons, before)
-    next_end = end + sort_front(edit items[end..], next, edit comparisons, before)
+    next = first_run(items[end..], edit tally.comparisons, before)
+    next_end = end + sort_front(edit items[end..], next, edit tally, before)
     proof {
       part_rearranged(items, unsorted, end, items.size)
       chains_kept(pending, start, items, unsorted, before)
@@ -76,7 +77,7 @@ pub fn sort<T: Plain, E>(
         is_chain(items[run.start..end], start - run.start, end - run.start, before)
       }
 
-      merger.merge(edit items[run.start..end], start - run.start, edit comparisons, before)
+      merger.merge(edit items[run.start..end], start - run.start, edit tally, before)
       proof {
         part_rearranged(items, unmerged, run.start, end)
         chains_kept(pending[..pending.size - 1], run.start, items, unmerged, before)

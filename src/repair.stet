@@ -9,6 +9,7 @@ import ./ranks {
 import ./runs
 import ./search { bisect }
 import ./stable { goes_first, has_neighbors_in_order, is_sorted_except, is_stable_sort }
+import ./tally { Tally }
 
 // Kept items that are neighbors both before and after the repair.
 data Block { from: Int, to: Int, size: Int }
@@ -17,7 +18,7 @@ data Block { from: Int, to: Int, size: Int }
 pub fn repair<T: Copy, E>(
   edit items: [T],
   changed: [Int],
-  edit comparisons: Int,
+  edit tally: Tally,
   before: fn(T, T) -> Bool fails E,
 ) fails E {
   spec is_ready =
@@ -34,8 +35,8 @@ pub fn repair<T: Copy, E>(
   }
 
   var order = copy changed
-  first = runs.first_run(order, edit comparisons, (a, b) => precedes(items, a, b, before))
-  powersort.sort(edit order, first, edit comparisons, (a, b) => precedes(items, a, b, before))
+  first = runs.first_run(order, edit tally.comparisons, (a, b) => precedes(items, a, b, before))
+  powersort.sort(edit order, first, edit tally, (a, b) => precedes(items, a, b, before))
   proof permutation_distinct(order, changed, position => position)
   prove every position in order { 0 <= position < items.size }
 
@@ -43,7 +44,7 @@ pub fn repair<T: Copy, E>(
   old_ranks = List.filled_by(changed.size, at => changed[at] - at)
   proof ranks.positions_give_ranks(changed, old_ranks, items.size)
   proof ranks.kept_are_unchanged(changed, old_ranks, items.size - changed.size)
-  new_ranks = find_ranks(items, order, old_ranks, edit comparisons, before)
+  new_ranks = find_ranks(items, order, old_ranks, edit tally.comparisons, before)
 
   // The comparisons are done, so nothing can fail while the changed items are set aside.
   set_aside = order.map(position => copy items[position])

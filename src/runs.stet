@@ -2,6 +2,7 @@
 
 import ./order { is_chain, may_lead }
 import ./search { bisect, leap_down }
+import ./tally { Tally }
 
 // A shorter run is lengthened by insertion, which is quicker than many tiny merges.
 const shortest_run = 32
@@ -45,20 +46,24 @@ pub fn first_run<T, E>(items: [T], edit comparisons: Int, before: fn(T, T) -> Bo
 pub fn sort_front<T: Plain, E>(
   edit items: [T],
   run: Run,
-  edit comparisons: Int,
+  edit tally: Tally,
   before: fn(T, T) -> Bool fails E,
 ) -> Size fails E {
   require run.size <= items.size
   claim if succeeds { run.size <= result <= items.size }
-  claim if succeeds and run.size == items.size { comparisons == old comparisons }
+  claim if succeeds and run.size == items.size { tally.comparisons == old tally.comparisons }
   claim if succeeds { is_permutation(items, old items) }
   claim if succeeds and run.starts(old items, before) { is_chain(items, 0, result, before) }
 
-  if run.is_falling { items[..run.size].reverse() }
+  if run.is_falling {
+    items[..run.size].reverse()
+    tally.inversions += i128(run.size) * i128(run.size - 1) / 2
+  }
+
   if run.size >= min(shortest_run, items.size) { return run.size }
 
   size = min(shortest_run, items.size)
-  insert_rest(edit items[..size], run.size, edit comparisons, before)
+  insert_rest(edit items[..size], run.size, edit tally, before)
   size
 }
 
@@ -66,7 +71,7 @@ pub fn sort_front<T: Plain, E>(
 fn insert_rest<T: Plain, E>(
   edit items: [T],
   first: Size,
-  edit comparisons: Int,
+  edit tally: Tally,
   before: fn(T, T) -> Bool fails E,
 ) fails E {
   claim if succeeds { is_permutation(items, old items) }
@@ -81,13 +86,14 @@ fn insert_rest<T: Plain, E>(
 
     item = items[from]
     to = if was_nearby {
-      leap_down(0, from, edit comparisons, at => not before(item, items[at]))
+      leap_down(0, from, edit tally.comparisons, at => not before(item, items[at]))
     } else {
-      bisect(0, from, edit comparisons, at => not before(item, items[at]))
+      bisect(0, from, edit tally.comparisons, at => not before(item, items[at]))
     }
 
     items.copy_items(to, to + 1, from - to)
     items[to] = item
+    tally.add_passes(1, from - to)
     was_nearby = from - to <= nearby
   }
 }

@@ -1,0 +1,13 @@
+// What a sort counts as it goes.
+
+pub data Tally {
+  comparisons: Int = 0,
+  inversions: i128 = 0,  // Each time that an item passes another, one pair has been put in order.
+}
+
+// This many items have each passed that many others.
+pub fn Tally.add_passes(edit self, movers: Int, passed: Int) {
+  claim @comparisons == old @comparisons
+
+  @inversions += i128(movers) * i128(passed)
+}
