@@ -41,12 +41,14 @@ NoSuchPosition is Shown {
 // Returns the items in order, with ties as they were, and the number of calls of `before`.
 pub fn sorted<T, E>(take items: List<T>, before: fn(T, T) -> Bool fails E) -> Sorted<T> fails E {
   claim terminates
-  claim if succeeds { is_permutation(result.items, items) }
-  claim if succeeds and is_strict_weak_order(items, before) {
+  tested claim if succeeds { is_permutation(result.items, items) }
+  tested claim if succeeds and is_strict_weak_order(items, before) {
     is_stable_sort(result.items, items, before)
   }
 
-  claim if succeeds and is_one_run(items, before) { result.comparisons == max(items.size - 1, 0) }
+  tested claim if succeeds and is_one_run(items, before) {
+    result.comparisons == max(items.size - 1, 0)
+  }
 
   comparisons = sort(edit items, before)
   Sorted { items, comparisons }
@@ -56,29 +58,28 @@ pub fn sorted<T, E>(take items: List<T>, before: fn(T, T) -> Bool fails E) -> So
 // No item is copied, and if `before` fails, none has moved.
 pub fn sort<T, E>(edit items: [T], before: fn(T, T) -> Bool fails E) -> ignorable Int fails E {
   claim terminates
-  claim is_permutation(items, old items)
-  claim if fails { identical(items, old items) }
-  claim if succeeds and is_strict_weak_order(old items, before) {
+  tested claim is_permutation(items, old items)
+  tested claim if fails { identical(items, old items) }
+  tested claim if succeeds and is_strict_weak_order(old items, before) {
     is_stable_sort(items, old items, before)
   }
 
-  claim if succeeds and is_one_run(old items, before) { result == max(items.size - 1, 0) }
+  tested claim if succeeds and is_one_run(old items, before) { result == max(items.size - 1, 0) }
 
   var tally = Tally {}
   first = runs.first_run(items, edit tally.comparisons, before)
-  if first.size < items.size {
-    order = positions.sorted_order(items, first, edit tally, before)
-    spec sources = order
-    positions.rearrange(edit items, order)
-
-    // In each branch, the items are taken in an order whose neighbors are right, which is enough.
-    proof stable.order_sorts(items, old items, sources, before)
-  } else if first.is_falling {
-    items.reverse()
-    proof stable.reversed_range_is_order(items.size)
-    proof stable.order_sorts(items, old items, range_list(0, items.size).reversed(), before)
+  if first.size == items.size {
+    if first.is_falling { items.reverse() }
+  } else if positions.fit_u32(items.size) {
+    positions.rearrange(
+      edit items,
+      positions.sorted_order<u32, T, E>(items, first, edit tally, before),
+    )
   } else {
-    proof stable.order_sorts(items, old items, range_list(0, items.size), before)
+    positions.rearrange(
+      edit items,
+      positions.sorted_order<Int, T, E>(items, first, edit tally, before),
+    )
   }
 
   tally.comparisons
@@ -88,9 +89,9 @@ pub fn sort<T, E>(edit items: [T], before: fn(T, T) -> Bool fails E) -> ignorabl
 // no memory. It merges the items themselves, so `before` isn't allowed to fail.
 pub fn sort_plain<T: Plain>(edit items: [T], before: fn(T, T) -> Bool) -> ignorable Int {
   claim terminates
-  claim is_permutation(items, old items)
-  claim if is_strict_weak_order(old items, before) { items.sorted(before) }
-  claim if is_one_run(old items, before) { result == max(items.size - 1, 0) }
+  tested claim is_permutation(items, old items)
+  tested claim if is_strict_weak_order(old items, before) { items.sorted(before) }
+  tested claim if is_one_run(old items, before) { result == max(items.size - 1, 0) }
 
   var tally = Tally {}
   first = runs.first_run(items, edit tally.comparisons, before)
@@ -113,10 +114,11 @@ pub fn repair<T: Copy, E>(
   before: fn(T, T) -> Bool fails E,
 ) -> ignorable Int fails NoSuchPosition | E {
   claim terminates
-  claim is_permutation(items, old items)
-  claim if fails { identical(items, old items) }
-  claim (fails NoSuchPosition) == changed.any(position => position < 0 or position >= items.size)
-  claim if succeeds
+  tested claim is_permutation(items, old items)
+  tested claim if fails { identical(items, old items) }
+  tested claim (fails NoSuchPosition)
+    == changed.any(position => position < 0 or position >= items.size)
+  tested claim if succeeds
       and is_strict_weak_order(old items, before)
       and is_sorted_except(old items, changed, before) {
     is_stable_sort(items, old items, before)
@@ -153,12 +155,13 @@ pub fn measure<T, E>(items: [T], before: fn(T, T) -> Bool fails E) -> Disorder f
 
   var tally = Tally {}
   first = runs.first_run(items, edit tally.comparisons, before)
-  order = positions.sorted_order(items, first, edit tally, before)
-  Disorder {
-    runs: count_runs(items, before),
-    inversions: Int(tally.inversions),
-    farthest_move: measures.farthest_move(order),
+  farthest_move = if positions.fit_u32(items.size) {
+    measures.farthest_move(positions.sorted_order<u32, T, E>(items, first, edit tally, before))
+  } else {
+    measures.farthest_move(positions.sorted_order<Int, T, E>(items, first, edit tally, before))
   }
+
+  Disorder { runs: count_runs(items, before), inversions: Int(tally.inversions), farthest_move }
 }
 
 // The items are sorted, or strictly descending.

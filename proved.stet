@@ -9,8 +9,8 @@ pub fn is_listed(table: Set<(Int, Int)>, a: Row, b: Row) -> Bool { table.has((a.
 
 // If the table is consistent, the result is the one that the standard library's stable sort gives.
 pub fn sort_both_ways(rows: [Row], table: Set<(Int, Int)>) -> (List<Row>, List<Row>) {
-  claim result.0.size == rows.size
-  claim if is_strict_weak_order(rows, (a, b) => is_listed(table, a, b)) {
+  tested claim result.0.size == rows.size
+  tested claim if is_strict_weak_order(rows, (a, b) => is_listed(table, a, b)) {
     identical(result.0, result.1)
   }
 
@@ -38,23 +38,23 @@ pub data OutOfAnswers {}
 // This comparison ignores the rows, and may give any answers in any order, or fail at any point.
 pub fn sort_by_script(edit rows: [Row], edit answers: List<Bool>) {
   claim terminates
-  claim is_permutation(rows, old rows)
-  claim if fails { identical(rows, old rows) }
+  tested claim is_permutation(rows, old rows)
+  tested claim if fails { identical(rows, old rows) }
 
   nearsort.sort(edit rows, (_, _) => answers.pop() else fail OutOfAnswers {})
 }
 
 pub fn sort_plain_by_script(edit numbers: [Int], edit answers: List<Bool>) {
   claim terminates
-  claim is_permutation(numbers, old numbers)
+  tested claim is_permutation(numbers, old numbers)
 
   nearsort.sort_plain(edit numbers, (_, _) => answers.pop() else false)
 }
 
 pub fn repair_by_script(edit rows: [Row], changed: [Int], edit answers: List<Bool>) {
   claim terminates
-  claim is_permutation(rows, old rows)
-  claim if fails { identical(rows, old rows) }
+  tested claim is_permutation(rows, old rows)
+  tested claim if fails { identical(rows, old rows) }
 
   nearsort.repair(edit rows, changed, (_, _) => answers.pop() else fail OutOfAnswers {})
 }

@@ -3,74 +3,98 @@
 
 import ./powersort
 import ./runs { Run }
-import ./stable { has_neighbors_in_order, is_order, order_has_each_once }
+import ./stable { has_neighbors_in_order, is_order }
 import ./tally { Tally }
+
+// How many steps ahead `rearrange` asks for the memory that it will need.
+const lookahead = 24
+
+// `rearrange` passes over this many items at once if they're all in place.
+const stride = 16
+
+// A way to store a position. A u32 halves the memory, and an Int serves for any list.
+pub trait Position: Plain {
+  at(index: Size) -> Self
+  index(self) -> Int
+}
+
+pub u32 is Position {
+  fn at(index: Size) -> u32 { u32(index) }
+  fn index(self) -> Int { self }
+}
+
+pub Int is Position {
+  fn at(index: Size) -> Int { index }
+  fn index(self) -> Int { self }
+}
+
+pub fn fit_u32(size: Size) -> Bool { size <= 1 << 32 }
 
 // Returns the position of the item that belongs first, then of the one that belongs second, and so
 // on. `first` is the list's first run.
-pub fn sorted_order<T, E>(
+pub fn sorted_order<P: Position, T, E>(
   items: [T],
   first: Run,
   edit tally: Tally,
   before: fn(T, T) -> Bool fails E,
-) -> List<Int> fails E {
+) -> List<P> fails E {
   require min(items.size, 1) <= first.size <= items.size
-  claim if succeeds { is_order(result, items.size) }
-  claim if succeeds and first.starts(items, before) {
-    has_neighbors_in_order(result, items, before)
+  tested claim if succeeds {
+    is_order(result.map(position => position.index()), items.size)
   }
 
-  var order = List.filled_by(items.size, position => position)
-  powersort.sort(edit order, first, edit tally, (a, b) => precedes(items, a, b, before))
-  order
-}
+  tested claim if succeeds and first.starts(items, before) {
+    has_neighbors_in_order(result.map(position => position.index()), items, before)
+  }
 
-// Whether a stable sort puts the item at position a ahead of the one at b. It takes one comparison,
-// since the positions say who wins a tie.
-pub inline fn precedes<T, E>(items: [T], a: Int, b: Int, before: fn(T, T) -> Bool fails E) -> Bool
-    fails E {
-  if a < b { not before(items[b], items[a]) } else { before(items[a], items[b]) }
+  var order = List.filled_by(items.size, index => P.at(index))
+  powersort.sort(
+    edit order,
+    first,
+    edit tally,
+    (a, b) => before(items[a.index()], items[b.index()]),
+  )
+  order
 }
 
 // Moves the item at order[i] to position i, for every i.
 //
 // It fills the positions from left to right. Following the permutation's cycles would save the
 // second list, but jumps around in memory, and is several times slower on a long list.
-pub fn rearrange<T>(edit items: [T], take order: List<Int>) {
-  proved require is_order(order, items.size)
-  claim is_permutation(items, old items)
-  claim every at in 0..items.size { identical(items[at], (old items)[order[at]]) }
-
-  spec wanted = order
-  var destinations = List.filled(items.size, 0)
-  for to, from in order {
-    invariant every at in 0..to { order[at] == at or destinations[order[at]] == at }
-
-    if from != to { destinations[from] = to }
+pub fn rearrange<P: Position, T>(edit items: [T], take order: List<P>) {
+  require order.size == items.size
+  tested claim is_permutation(items, old items)
+  tested claim if is_order(order.map(position => position.index()), items.size) {
+    every at in 0..items.size { identical(items[at], (old items)[order[at].index()]) }
   }
 
-  for to in 0..items.size {
-    // The positions below `to` are done. From there on, the two lists are each other's inverse.
-    invariant every at in 0..to { identical(items[at], (old items)[wanted[at]]) }
-    invariant every at in to..items.size {
-      to <= order[at] < items.size and identical(items[order[at]], (old items)[wanted[at]])
-    }
-
-    invariant every at in to..items.size {
-      order[at] == at or (order[order[at]] != order[at] and destinations[order[at]] == at)
-    }
-
-    invariant every at in to..items.size {
-      order[at] == at or (to <= destinations[at] < items.size and order[destinations[at]] == at)
-    }
-
-    from = order[to]
-    if from == to { continue }
-
-    // The item that was in the way now waits where the wanted one was.
-    items.swap(to, from)
-    destination = destinations[to]
-    destinations[from] = destination
-    order[destination] = from
+  var destinations = List.filled(items.size, P.at(0))
+  for start in 0..items.size by stride {
+    end = min(start + stride, items.size)
+    if is_in_place(order[start..end], start) { continue }
+    for to in start..end { destinations[order[to].index()] = P.at(to) }
   }
+
+  // The positions below `to` are done. From there on, the two lists are each other's inverse.
+  for start in 0..items.size by stride {
+    end = min(start + stride, items.size)
+    if is_in_place(order[start..end], start) { continue }
+    for to in start..end {
+      if to + lookahead < items.size { items.prefetch(order[to + lookahead].index()) }
+
+      // The item that was in the way now waits where the wanted one was.
+      (from, destination) = (order[to], destinations[to])
+      items.swap(to, from.index())
+      destinations[from.index()] = destination
+      order[destination.index()] = from
+    }
+  }
+}
+
+inline fn is_in_place<P: Position>(order: [P], start: Size) -> Bool {
+  for at, position in order {
+    if position.index() != start + at { return false }
+  }
+
+  true
 }

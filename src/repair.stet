@@ -1,7 +1,6 @@
 // Puts a few changed items back among the others, which are still in order. Those are called the
 // kept items, and one's rank is the number of kept items that are ahead of it.
 
-import ./positions { precedes }
 import ./powersort
 import ./ranks {
   are_positions, are_ranks, came_from, fit_between, kept_places, place_behind, place_of,
@@ -83,6 +82,13 @@ pub fn repair<T: Copy, E>(
 
     stable.order_sorts(items, old items, sources, before)
   }
+}
+
+// Whether a stable sort puts the item at position a ahead of the one at b. It takes one comparison,
+// since the positions say who wins a tie.
+inline fn precedes<T, E>(items: [T], a: Int, b: Int, before: fn(T, T) -> Bool fails E) -> Bool
+    fails E {
+  if a < b { not before(items[b], items[a]) } else { before(items[a], items[b]) }
 }
 
 // Finds how many kept items belong ahead of each changed one. Each search starts where the last one
