@@ -4,14 +4,87 @@
 // item. One that fails can, since some items are then only in the scratch list.
 
 import ./order { chain_moved, is_chain, may_lead, merged_more, part_rearranged }
-import ./search { Patience, leap_down, leap_up, scan_down, scan_up }
+import ./search { Patience, bisect, leap_down, leap_up, scan_down, scan_up }
 import ./tally { Tally }
+import ./weave { weave }
 
 // What one merge passes on to the next.
 pub data Merger<T: Plain> { scratch: List<T> = [], patience: Patience = 7 }
 
+// Shorter runs are always merged by turns.
+const shortest_woven = 32
+
+// So are runs whose turns are this long.
+const long_turn = 15
+
 // Merges the runs items[..middle] and items[middle..]. The left one wins ties.
 pub fn Merger.merge<T: Plain, E>(
+  edit self,
+  edit items: [T],
+  middle: Int,
+  edit tally: Tally,
+  before: fn(T, T) -> Bool fails E,
+) fails E {
+  require 0 <= middle < items.size
+  tested claim if succeeds { is_permutation(items, old items) }
+  tested claim if succeeds
+      and is_strict_weak_order(old items, before)
+      and is_chain(old items, 0, middle, before)
+      and is_chain(old items, middle, items.size, before) {
+    is_chain(items, 0, items.size, before)
+  }
+
+  (left_cut, right_cut) = cuts_for_weaving(items, middle, edit tally.comparisons, before) else {
+    @merge_by_turns(edit items, middle, edit tally, before)
+    return
+  }
+
+  @scratch.clear()
+  @scratch.extend(items)
+  for rest in weave(@scratch, middle, left_cut, right_cut, edit items, edit tally, before) {
+    if rest.left == rest.left_end or rest.right == rest.right_end { continue }
+    (start, end) = (rest.left + rest.right - middle, rest.left_end + rest.right_end - middle)
+    @merge_by_turns(edit items[start..end], rest.left_end - rest.left, edit tally, before)
+  }
+}
+
+// If the runs seem to take short turns, returns where each is when the left one is half merged.
+fn cuts_for_weaving<T, E>(
+  items: [T],
+  middle: Size,
+  edit comparisons: Int,
+  before: fn(T, T) -> Bool fails E,
+) -> (Size, Size)? fails E {
+  require middle < items.size
+
+  if not are_mingled(items[..middle], items[middle..], edit comparisons, before) { return none }
+  left_cut = middle / 2
+  right_cut = bisect(middle, items.size, edit comparisons, at => before(items[at], items[left_cut]))
+  if right_cut == items.size { return none }
+
+  comparisons += 1
+  if before(items[right_cut], items[left_cut + long_turn]) { (left_cut, right_cut) } else { none }
+}
+
+// Guesses whether two runs overlap for most of their length: they're of similar sizes, and each has
+// a quarter of its items ahead of the other's middle one.
+pub fn are_mingled<T, E>(
+  left: [T],
+  right: [T],
+  edit comparisons: Int,
+  before: fn(T, T) -> Bool fails E,
+) -> Bool fails E {
+  (shorter, longer) = (min(left.size, right.size), max(left.size, right.size))
+  if shorter < shortest_woven or shorter < longer / 8 { return false }
+
+  comparisons += 1
+  if not before(right[right.size / 4], left[left.size / 2]) { return false }
+  comparisons += 1
+  not before(right[right.size / 2], left[left.size / 4])
+}
+
+// Merges by turns, which is quickest if the runs barely overlap or if the turns are long.
+fn Merger.merge_by_turns<T: Plain, E>(
   edit self,
   edit items: [T],
   middle: Int,

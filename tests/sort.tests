@@ -147,6 +147,19 @@ test "a merge leaps over a long stretch from either run" {
   }
 }
 
+test "a merge still leaps when short turns give way to long ones" {
+  // The runs alternate in the middle of the keys, and take turns of 1,000 on either side.
+  keys = List.filled_by(21_000, at => at)
+  in_first =
+    keys.map(key => if 10_000 <= key < 11_000 { key % 2 == 0 } else { key / 1000 % 2 == 0 })
+  result = nearsort.sorted(
+    keys.filter(key => in_first[key]) + keys.filter(key => not in_first[key]),
+    (x, y) => x < y,
+  )
+  expect result.items == keys
+  expect result.comparisons <= keys.size + 1000 + 1000
+}
+
 test "a few edited rows cost little more than checking the order" {
   var keys = List.filled_by(20_000, at => at), rng = random.new(2)
   for _ in 0..10 { keys[rng.below(keys.size)] = rng.below(keys.size) }
