@@ -95,7 +95,7 @@ pub fn sort_plain<T: Plain>(edit items: [T], before: fn(T, T) -> Bool) -> ignora
 
   var tally = Tally {}
   first = runs.first_run(items, edit tally.comparisons, before)
-  powersort.sort(edit items, first, edit tally, before)
+  powersort.sort(edit items, first, edit tally, _ => {}, before)
 
   // Merging only promises that neighbors are in order.
   proof stable.chain_is_sorted(items, old items, before)

@@ -84,7 +84,7 @@ pub fn are_mingled<T, E>(
 }
 
 // Merges by turns, which is quickest if the runs barely overlap or if the turns are long.
-fn Merger.merge_by_turns<T: Plain, E>(
+pub fn Merger.merge_by_turns<T: Plain, E>(
   edit self,
   edit items: [T],
   middle: Int,

@@ -52,6 +52,7 @@ pub fn sorted_order<P: Position, T, E>(
     edit order,
     first,
     edit tally,
+    position => items.prefetch(position.index()),
     (a, b) => before(items[a.index()], items[b.index()]),
   )
   order

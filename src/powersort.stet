@@ -4,13 +4,22 @@
 // the depth of the first cut that separates their midpoints, and deeper boundaries are merged
 // first. That keeps the merges balanced even when the runs have very different sizes.
 
-import ./merge { Merger }
+import ./merge { Merger, are_mingled }
+import ./multiway { merge_all }
 import ./order { is_chain }
 import ./runs { Run, first_run, sort_front }
 import ./tally { Tally }
 
-// A run that waits to be merged. It ends where the next one starts, at a boundary of this depth.
-data Pending { start: Int, depth: Int }
+// A group of runs that waits to be merged with the next group, across a boundary of this depth. A
+// group is one run, unless some of its merges have been put off to be done together.
+data Pending { start: Int, runs: Int, depth: Int }
+
+// These only affect the speed. Tests make them small, to reach every path with short lists.
+pub data Tuning {
+  longest_pair: Size = 32_768,  // A longer merge of mingled runs is put off.
+  most_runs: Size = 64,         // A group is merged when it has more runs than this.
+  cacheful: Size = 4096,        // A group's items are merged this many at a time.
+}
 
 // A stable sort of a list whose first run has been found. If `before` fails, some items may have
 // been overwritten by others.
@@ -18,7 +27,9 @@ pub fn sort<T: Plain, E>(
   edit items: [T],
   first: Run,
   edit tally: Tally,
+  fetch: fn(T),
   before: fn(T, T) -> Bool fails E,
+  tuning: Tuning = Tuning {},
 ) fails E {
   require min(items.size, 1) <= first.size <= items.size
   tested claim if succeeds and first.size == items.size {
@@ -32,25 +43,64 @@ pub fn sort<T: Plain, E>(
     is_chain(items, 0, items.size, before)
   }
 
-  var merger = Merger<T> {}, pending = List<Pending>()
-  var start = 0, end = sort_front(edit items, first, edit tally, before)
-  while start > 0 or end < items.size {
+  var end = sort_front(edit items, first, edit tally, before)
+  if end == items.size { return }
+
+  // The last group is start..end, and has the last `runs` of these sizes.
+  var merger = Merger<T> {}
+  var pending = List<Pending>()
+  var sizes: List<Int> = [end]
+  var start = 0
+  var runs = 1
+  loop {
     next = first_run(items[end..], edit tally.comparisons, before)
     next_end = end + sort_front(edit items[end..], next, edit tally, before)
 
     // The end of the list is shallower than any boundary, so everything is merged there.
     is_last = end == items.size
     depth = if is_last { 0 } else { boundary_depth(start, end, next_end, items.size) }
-    while pending.last() is some(run) and run.depth >= depth {
-      merger.merge(edit items[run.start..end], start - run.start, edit tally, before)
-      start = run.start
+    while pending.last() is some(left) and left.depth >= depth {
+      middle = start
+      (start, runs) = (left.start, left.runs + runs)
       pending.pop()
+
+      if runs > tuning.most_runs {
+        merge_all(
+          edit items[start..end],
+          sizes[sizes.size - runs..],
+          tuning.cacheful,
+          edit merger,
+          edit tally,
+          fetch,
+          before,
+        )
+      } else if runs > 2 {
+        continue
+      } else if end - start <= tuning.longest_pair {
+        merger.merge(edit items[start..end], middle - start, edit tally, before)
+      } else if are_mingled(
+        items[start..middle],
+        items[middle..end],
+        edit tally.comparisons,
+        before,
+      ) {
+        continue
+      } else {
+        merger.merge_by_turns(edit items[start..end], middle - start, edit tally, before)
+      }
+
+      sizes.truncate(sizes.size - runs)
+      sizes.push(end - start)
+      runs = 1
     }
 
-    if is_last { return }
-    pending.push(Pending { start, depth })
-    (start, end) = (end, next_end)
+    if is_last { break }
+    pending.push(Pending { start, runs, depth })
+    sizes.push(next_end - end)
+    (start, end, runs) = (end, next_end, 1)
   }
+
+  merge_all(edit items, sizes, tuning.cacheful, edit merger, edit tally, fetch, before)
 }
 
 // The depth of the boundary between the runs start..middle and middle..end. With their midpoints as

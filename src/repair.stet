@@ -35,7 +35,13 @@ pub fn repair<T: Copy, E>(
 
   var order = copy changed
   first = runs.first_run(order, edit tally.comparisons, (a, b) => precedes(items, a, b, before))
-  powersort.sort(edit order, first, edit tally, (a, b) => precedes(items, a, b, before))
+  powersort.sort(
+    edit order,
+    first,
+    edit tally,
+    position => items.prefetch(position),
+    (a, b) => precedes(items, a, b, before),
+  )
   proof permutation_distinct(order, changed, position => position)
   prove every position in order { 0 <= position < items.size }
 

@@ -17,6 +17,17 @@ pub fn plainly_sorted(cards: [Card]) -> List<Card> {
   out
 }
 
+// Counts the pairs that are out of order: those inside each half, and those across the two.
+pub fn plain_inversions(keys: [Int]) -> Int {
+  decreases keys.size
+
+  if keys.size < 2 { return 0 }
+  (left, right) = (keys[..keys.size / 2], keys[keys.size / 2..])
+  in_order = right.sorted()
+  across = left.sum(key => in_order.partition_point(other => other < key))
+  plain_inversions(left) + plain_inversions(right) + across
+}
+
 pub fn has_same_cards(a: [Card], b: [Card]) -> Bool {
   a.sorted_by(card => card.id) == b.sorted_by(card => card.id)
 }
@@ -28,7 +39,17 @@ pub fn all_lists(size: Int, kinds: Int) -> List<List<Card>> {
   })
 }
 
-pub type Shape = shuffled | few_keys | few_edits | jittered | long_runs | falling_with_ties | clumps
+pub type Shape =
+  | shuffled
+  | few_keys
+  | few_edits
+  | jittered
+  | long_runs
+  | falling_with_ties
+  | clumps
+  | batches
+  | half_shuffled
+
 pub type ListSize = Int where 0 <= it <= 400
 
 pub fn shaped(shape: Shape, size: Int, seed: Int) -> List<Card> {
@@ -45,6 +66,8 @@ pub fn shaped(shape: Shape, size: Int, seed: Int) -> List<Card> {
       :long_runs => level
       :falling_with_ties => (size - at) / 3
       :clumps => at % 97 / clump
+      :batches => at % (40 + 3 * clump) * 5 + rng.below(5)
+      :half_shuffled => if at / 250 % 2 == clump % 2 { rng.below(size) } else { at }
     }
   }))
 }
