@@ -7,7 +7,8 @@
 import ./merge { Merger, are_mingled }
 import ./multiway { merge_all }
 import ./order { is_chain }
-import ./runs { Run, first_run, sort_front }
+import ./runs { Run, first_run }
+import ./stretches { Pace, sort_stretch }
 import ./tally { Tally }
 
 // A group of runs that waits to be merged with the next group, across a boundary of this depth. A
@@ -43,18 +44,16 @@ pub fn sort<T: Plain, E>(
     is_chain(items, 0, items.size, before)
   }
 
-  var end = sort_front(edit items, first, edit tally, before)
+  var merger = Merger<T> {}, pace = Pace {}
+  var end = sort_stretch(edit items, first, edit pace, edit merger, edit tally, before)
   if end == items.size { return }
 
   // The last group is start..end, and has the last `runs` of these sizes.
-  var merger = Merger<T> {}
-  var pending = List<Pending>()
-  var sizes: List<Int> = [end]
-  var start = 0
-  var runs = 1
+  var pending = List<Pending>(), sizes: List<Int> = [end], start = 0, runs = 1
   loop {
     next = first_run(items[end..], edit tally.comparisons, before)
-    next_end = end + sort_front(edit items[end..], next, edit tally, before)
+    next_end =
+      end + sort_stretch(edit items[end..], next, edit pace, edit merger, edit tally, before)
 
     // The end of the list is shallower than any boundary, so everything is merged there.
     is_last = end == items.size

@@ -5,7 +5,7 @@ import ./search { bisect, leap_down }
 import ./tally { Tally }
 
 // A shorter run is lengthened by insertion, which is quicker than many tiny merges.
-const shortest_run = 32
+pub const shortest_run = 32
 
 // An item that's inserted at most this far back suggests that the next one will be too.
 const nearby = 2

@@ -88,7 +88,7 @@ inline fn is_lopsided(was: Rest, now: Rest) -> Bool {
 // An item that's taken from the right run passes the left ones from that position to
 // `was.left_end`, and one that remains has passed those that were taken at the back. The steps that
 // took a left item are in the sum too, but their positions are consecutive, and are added back.
-inline fn passes(was: Rest, now: Rest) -> Int {
+pub inline fn passes(was: Rest, now: Rest) -> Int {
   (at_front, at_back) = (now.left - was.left, was.left_end - now.left_end)
   remaining = now.right_end - now.right
   taken = was.right_end - was.right - remaining
@@ -149,7 +149,7 @@ inline fn has_room(rest: Rest, steps: Int, middle: Size, size: Size) -> Bool {
     and steps <= rest.right_end - rest.right
 }
 
-inline fn take_first<T: Plain, E>(
+pub inline fn take_first<T: Plain, E>(
   from: [T],
   middle: Size,
   edit to: [T],
@@ -163,7 +163,7 @@ inline fn take_first<T: Plain, E>(
   rest.right += Int(is_right)
 }
 
-inline fn take_last<T: Plain, E>(
+pub inline fn take_last<T: Plain, E>(
   from: [T],
   middle: Size,
   edit to: [T],

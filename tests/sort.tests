@@ -172,6 +172,14 @@ test "a list whose items are all close to their places costs a few comparisons f
   expect nearsort.sorted(shaped(:jittered, 10_000, 3), by_key).comparisons <= 25_000
 }
 
+test "items that stray a few dozen places cost fewer comparisons than shuffled ones" {
+  var rng = random.new(5)
+  keys = List.filled_by(10_000, at => at + rng.below(40))
+  result = nearsort.sorted(keys, (a, b) => a < b)
+  expect result.items == keys.sorted()
+  expect result.comparisons <= 70_000
+}
+
 test "a shuffled list costs less than n log2 n comparisons" {
   expect nearsort.sorted(shaped(:shuffled, 1 << 13, 4), by_key).comparisons <= 13 << 13
 }
