@@ -6,8 +6,8 @@
 
 pub module
 
-import ./src/measures
-import ./src/positions
+import ./src/measures { RunCounter }
+import ./src/positions { Ranking }
 import ./src/powersort
 import ./src/repair as repairs
 import ./src/runs
@@ -71,15 +71,9 @@ pub fn sort<T, E>(edit items: [T], before: fn(T, T) -> Bool fails E) -> ignorabl
   if first.size == items.size {
     if first.is_falling { items.reverse() }
   } else if positions.fit_u32(items.size) {
-    positions.rearrange(
-      edit items,
-      positions.sorted_order<u32, T, E>(items, first, edit tally, before),
-    )
+    positions.sort(edit items, Ranking<u32>.new(items.size), first, edit tally, before)
   } else {
-    positions.rearrange(
-      edit items,
-      positions.sorted_order<Int, T, E>(items, first, edit tally, before),
-    )
+    positions.sort(edit items, Ranking<Int>.new(items.size), first, edit tally, before)
   }
 
   tally.comparisons
@@ -94,11 +88,7 @@ pub fn sort_plain<T: Plain>(edit items: [T], before: fn(T, T) -> Bool) -> ignora
   tested claim if is_one_run(old items, before) { result == max(items.size - 1, 0) }
 
   var tally = Tally {}
-  first = runs.first_run(items, edit tally.comparisons, before)
-  powersort.sort(edit items, first, edit tally, _ => {}, before)
-
-  // Merging only promises that neighbors are in order.
-  proof stable.chain_is_sorted(items, old items, before)
+  powersort.sort(edit items, edit tally, _ => {}, before)
   tally.comparisons
 }
 
@@ -148,20 +138,41 @@ pub fn count_runs<T, E>(items: [T], before: fn(T, T) -> Bool fails E) -> Runs fa
   Runs { rising, falling }
 }
 
-// Measures how far the items are from being sorted. It makes the comparisons of a sort and of
-// `count_runs`.
+// Measures how far the items are from being sorted. It makes about the comparisons of a sort, and
+// those of `count_runs` too where the runs are short.
 pub fn measure<T, E>(items: [T], before: fn(T, T) -> Bool fails E) -> Disorder fails E {
   claim terminates
 
-  var tally = Tally {}
-  first = runs.first_run(items, edit tally.comparisons, before)
-  farthest_move = if positions.fit_u32(items.size) {
-    measures.farthest_move(positions.sorted_order<u32, T, E>(items, first, edit tally, before))
+  var counter = RunCounter {}, tally = Tally {}
+  first = counter.run_at(items, 0, before)
+  farthest_move = if first.size == items.size {
+    if first.is_falling { tally.add_reversal(items.size) }
+    if first.is_falling { items.size - 1 } else { 0 }
+  } else if positions.fit_u32(items.size) {
+    measures.farthest_move(
+      items,
+      Ranking<u32>.new(items.size),
+      first,
+      edit counter,
+      edit tally,
+      before,
+    )
   } else {
-    measures.farthest_move(positions.sorted_order<Int, T, E>(items, first, edit tally, before))
+    measures.farthest_move(
+      items,
+      Ranking<Int>.new(items.size),
+      first,
+      edit counter,
+      edit tally,
+      before,
+    )
   }
 
-  Disorder { runs: count_runs(items, before), inversions: Int(tally.inversions), farthest_move }
+  Disorder {
+    runs: Runs { rising: counter.total - counter.falling, falling: counter.falling },
+    inversions: Int(tally.inversions),
+    farthest_move,
+  }
 }
 
 // The items are sorted, or strictly descending.

@@ -1,10 +1,80 @@
-// Measures of disorder that can be read from a list's sorted order, with no more comparisons.
-// In each, `order` has every position once, starting with that of the item which belongs first.
+// Measures of disorder that are taken along with a sort. The inversions are in its Tally.
 
-import ./positions { Position }
+import ./positions { Position, Ranking }
+import ./runs { Run, first_run }
+import ./tally { Tally }
 
-pub fn farthest_move<P: Position>(order: [P]) -> Int {
+// Sorts the items' positions, which fills the counter and the tally too, and returns the most
+// places that one of them moved.
+pub fn farthest_move<P: Position, T, E>(
+  items: [T],
+  take ranking: Ranking<P>,
+  first: Run,
+  edit counter: RunCounter,
+  edit tally: Tally,
+  before: fn(T, T) -> Bool fails E,
+) -> Int fails E {
+  var run = first
+  while ranking.sorter.end < items.size {
+    ranking.add(items, run, edit tally, before)
+    run = counter.run_at(items, ranking.sorter.end, before)
+  }
+
+  farthest_in(ranking.order)
+}
+
+// `order` has every position once, starting with that of the item which belongs first.
+fn farthest_in<P: Position>(order: [P]) -> Int {
   var farthest = 0
   for to, from in order { farthest = max(farthest, (to - from.index()).abs()) }
   farthest
+}
+
+// Counts a list's runs as it finds them for a sort, so that the two share one scan.
+pub data RunCounter {
+  total: Int = 0,
+  falling: Int = 0,
+  end: Size = 0,  // The runs that were counted end here.
+}
+
+// Returns the rest of the run that has the item at `start`, and counts the runs up to its end. The
+// calls must go from left to right, and the counts are complete after one at the end of the list.
+pub fn RunCounter.run_at<T, E>(
+  edit self,
+  items: [T],
+  start: Size,
+  before: fn(T, T) -> Bool fails E,
+) -> Run fails E {
+  require @end <= start <= items.size
+
+  // The sort passes over short runs, whose ends a branch can't predict. `direction` is that of the
+  // run which has the item at `at`: 1 if it rises, 2 if it falls, and 0 if it starts there.
+  var direction = 0, total = 0, falling = 0
+  for at in @end + 1..min(start + 1, items.size) {
+    falls = Int(before(items[at], items[at - 1]))
+    is_new = Int(direction == 0)
+    total += is_new
+    falling += is_new & falls
+    direction = if direction == 2 - falls { 0 } else { 1 + falls }
+  }
+
+  @total += total
+  @falling += falling
+  run = if start == items.size {
+    if @end < start and direction == 0 { @total += 1 }
+    Run { size: 0, is_falling: false }
+  } else if direction == 0 {
+    var comparisons = 0
+    found = first_run(items[start..], edit comparisons, before)
+    @total += 1
+    @falling += Int(found.is_falling)
+    found
+  } else {
+    var end = start + 1
+    while end < items.size and before(items[end], items[end - 1]) == (direction == 2) { end += 1 }
+    Run { size: end - start, is_falling: direction == 2 }
+  }
+
+  @end = start + run.size
+  run
 }

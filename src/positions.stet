@@ -1,9 +1,9 @@
 // Sorts items of any type by way of their positions. Positions are cheap to merge however large the
 // items are, and the items stay where they were until the last comparison has been made.
 
-import ./powersort
-import ./runs { Run }
-import ./stable { has_neighbors_in_order, is_order }
+import ./powersort { Sorter }
+import ./runs { Run, first_run }
+import ./stable { is_order }
 import ./tally { Tally }
 
 // How many steps ahead `rearrange` asks for the memory that it will need.
@@ -30,32 +30,46 @@ pub Int is Position {
 
 pub fn fit_u32(size: Size) -> Bool { size <= 1 << 32 }
 
-// Returns the position of the item that belongs first, then of the one that belongs second, and so
-// on. `first` is the list's first run.
-pub fn sorted_order<P: Position, T, E>(
+// The positions of a list's items, as they're being sorted. At the end, `order` has the position of
+// the item that belongs first, then of the one that belongs second, and so on.
+pub data Ranking<P: Position> { order: List<P>, sorter: Sorter<P> }
+
+pub fn Ranking.new(size: Size) -> Ranking<P> {
+  Ranking { order: List.filled_by(size, index => P.at(index)), sorter: Sorter.new() }
+}
+
+// Takes in the run of items that starts at `sorter.end`.
+pub fn Ranking.add<P: Position, T, E>(
+  edit self,
   items: [T],
-  first: Run,
+  run: Run,
   edit tally: Tally,
   before: fn(T, T) -> Bool fails E,
-) -> List<P> fails E {
-  require min(items.size, 1) <= first.size <= items.size
-  tested claim if succeeds {
-    is_order(result.map(position => position.index()), items.size)
-  }
-
-  tested claim if succeeds and first.starts(items, before) {
-    has_neighbors_in_order(result.map(position => position.index()), items, before)
-  }
-
-  var order = List.filled_by(items.size, index => P.at(index))
-  powersort.sort(
-    edit order,
-    first,
+) fails E {
+  @sorter.add(
+    edit @order,
+    run,
     edit tally,
     position => items.prefetch(position.index()),
     (a, b) => before(items[a.index()], items[b.index()]),
   )
-  order
+}
+
+// Sorts the items, given their first run and a new ranking.
+pub fn sort<P: Position, T, E>(
+  edit items: [T],
+  take ranking: Ranking<P>,
+  first: Run,
+  edit tally: Tally,
+  before: fn(T, T) -> Bool fails E,
+) fails E {
+  var run = first
+  while ranking.sorter.end < items.size {
+    ranking.add(items, run, edit tally, before)
+    run = first_run(items[ranking.sorter.end..], edit tally.comparisons, before)
+  }
+
+  rearrange(edit items, take ranking.order)
 }
 
 // Moves the item at order[i] to position i, for every i.

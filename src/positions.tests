@@ -1,10 +1,7 @@
-import ./runs
-
 fn sorted_by_way_of<P: Position>(keys: [u8]) -> List<u8> {
   var items = copy keys, tally = Tally {}
-  first = runs.first_run(items, edit tally.comparisons, (a, b) => a < b)
-  order: List<P> = sorted_order(items, first, edit tally, (a, b) => a < b)
-  rearrange(edit items, order)
+  first = first_run(items, edit tally.comparisons, (a, b) => a < b)
+  sort(edit items, Ranking<P>.new(items.size), first, edit tally, (a, b) => a < b)
   items
 }
 

@@ -22,84 +22,117 @@ pub data Tuning {
   cacheful: Size = 4096,        // A group's items are merged this many at a time.
 }
 
-// A stable sort of a list whose first run has been found. If `before` fails, some items may have
-// been overwritten by others.
+// A sort that's under way. The caller finds each run, so that it can look at the items in the way
+// that suits it.
+pub type Sorter<T: Plain> {
+  tuning: Tuning,
+  merger: Merger<T> = Merger {},
+  pace: Pace = Pace {},
+  pending: List<Pending> = [],
+  sizes: List<Int> = [],       // The sizes of all the runs below `end`.
+  start: Size = 0,             // The last group starts here,
+  runs: Int = 0,               // and has this many runs.
+  pub readonly end: Size = 0,  // The items from here on haven't been touched.
+}
+
+pub fn Sorter.new(tuning: Tuning = Tuning {}) -> Sorter<T> { Sorter { tuning } }
+
+// Takes in a run that starts at `end`. When that reaches the end of the list, the list is sorted.
+// If `before` fails, some items may have been overwritten by others.
+//
+// `fetch` is told of items that will soon be compared.
+pub fn Sorter.add<T: Plain, E>(
+  edit self,
+  edit items: [T],
+  run: Run,
+  edit tally: Tally,
+  fetch: fn(T),
+  before: fn(T, T) -> Bool fails E,
+) fails E {
+  require 0 < run.size <= items.size - @end
+
+  size = sort_stretch(edit items[@end..], run, edit @pace, edit @merger, edit tally, before)
+  if size == items.size {
+    @end = size
+    return
+  }
+
+  if @end > 0 {
+    depth = boundary_depth(@start, @end, @end + size, items.size)
+    @merge_down_to(depth, edit items, edit tally, fetch, before)
+    @pending.push(Pending { start: @start, runs: @runs, depth })
+  }
+
+  @sizes.push(size)
+  (@start, @end, @runs) = (@end, @end + size, 1)
+
+  // The end of the list is shallower than any boundary, so everything is merged there.
+  if @end == items.size {
+    @merge_down_to(0, edit items, edit tally, fetch, before)
+    merge_all(edit items, @sizes, @tuning.cacheful, edit @merger, edit tally, fetch, before)
+  }
+}
+
+// Joins the last group with those before it, across each boundary that's at least this deep.
+fn Sorter.merge_down_to<T: Plain, E>(
+  edit self,
+  depth: Int,
+  edit items: [T],
+  edit tally: Tally,
+  fetch: fn(T),
+  before: fn(T, T) -> Bool fails E,
+) fails E {
+  while @pending.last() is some(left) and left.depth >= depth {
+    middle = @start - left.start
+    (@start, @runs) = (left.start, left.runs + @runs)
+    @pending.pop()
+
+    edit group = items[@start..@end]
+    others = @sizes.size - @runs
+    if @runs > @tuning.most_runs {
+      merge_all(
+        edit group,
+        @sizes[others..],
+        @tuning.cacheful,
+        edit @merger,
+        edit tally,
+        fetch,
+        before,
+      )
+    } else if @runs > 2 {
+      continue
+    } else if group.size <= @tuning.longest_pair {
+      @merger.merge(edit group, middle, edit tally, before)
+    } else if are_mingled(group[..middle], group[middle..], edit tally.comparisons, before) {
+      continue
+    } else {
+      @merger.merge_by_turns(edit group, middle, edit tally, before)
+    }
+
+    @sizes.truncate(others)
+    @sizes.push(group.size)
+    @runs = 1
+  }
+}
+
+// A stable sort. If `before` fails, some items may have been overwritten by others.
 pub fn sort<T: Plain, E>(
   edit items: [T],
-  first: Run,
   edit tally: Tally,
   fetch: fn(T),
   before: fn(T, T) -> Bool fails E,
   tuning: Tuning = Tuning {},
 ) fails E {
-  require min(items.size, 1) <= first.size <= items.size
-  tested claim if succeeds and first.size == items.size {
-    tally.comparisons == old tally.comparisons
-  }
-
   tested claim if succeeds { is_permutation(items, old items) }
-  tested claim if succeeds
-      and is_strict_weak_order(old items, before)
-      and first.starts(old items, before) {
+  tested claim if succeeds and is_strict_weak_order(old items, before) {
     is_chain(items, 0, items.size, before)
   }
 
-  var merger = Merger<T> {}, pace = Pace {}
-  var end = sort_stretch(edit items, first, edit pace, edit merger, edit tally, before)
-  if end == items.size { return }
-
-  // The last group is start..end, and has the last `runs` of these sizes.
-  var pending = List<Pending>(), sizes: List<Int> = [end], start = 0, runs = 1
-  loop {
-    next = first_run(items[end..], edit tally.comparisons, before)
-    next_end =
-      end + sort_stretch(edit items[end..], next, edit pace, edit merger, edit tally, before)
-
-    // The end of the list is shallower than any boundary, so everything is merged there.
-    is_last = end == items.size
-    depth = if is_last { 0 } else { boundary_depth(start, end, next_end, items.size) }
-    while pending.last() is some(left) and left.depth >= depth {
-      middle = start
-      (start, runs) = (left.start, left.runs + runs)
-      pending.pop()
-
-      if runs > tuning.most_runs {
-        merge_all(
-          edit items[start..end],
-          sizes[sizes.size - runs..],
-          tuning.cacheful,
-          edit merger,
-          edit tally,
-          fetch,
-          before,
-        )
-      } else if runs > 2 {
-        continue
-      } else if end - start <= tuning.longest_pair {
-        merger.merge(edit items[start..end], middle - start, edit tally, before)
-      } else if are_mingled(
-        items[start..middle],
-        items[middle..end],
-        edit tally.comparisons,
-        before,
-      ) {
-        continue
-      } else {
-        merger.merge_by_turns(edit items[start..end], middle - start, edit tally, before)
-      }
-
-      sizes.truncate(sizes.size - runs)
-      sizes.push(end - start)
-      runs = 1
-    }
-
-    if is_last { break }
-    pending.push(Pending { start, runs, depth })
-    sizes.push(next_end - end)
-    (start, end, runs) = (end, next_end, 1)
+  var sorter = Sorter<T>.new(tuning)
+  while sorter.end < items.size {
+    run = first_run(items[sorter.end..], edit tally.comparisons, before)
+    sorter.add(edit items, run, edit tally, fetch, before)
   }
-
-  merge_all(edit items, sizes, tuning.cacheful, edit merger, edit tally, fetch, before)
 }
 
 // The depth of the boundary between the runs start..middle and middle..end. With their midpoints as

@@ -5,7 +5,6 @@ import ./powersort
 import ./ranks {
   are_positions, are_ranks, came_from, fit_between, kept_places, place_behind, place_of,
 }
-import ./runs
 import ./search { bisect }
 import ./stable { goes_first, has_neighbors_in_order, is_sorted_except, is_stable_sort }
 import ./tally { Tally }
@@ -34,10 +33,8 @@ pub fn repair<T: Copy, E>(
   }
 
   var order = copy changed
-  first = runs.first_run(order, edit tally.comparisons, (a, b) => precedes(items, a, b, before))
   powersort.sort(
     edit order,
-    first,
     edit tally,
     position => items.prefetch(position),
     (a, b) => precedes(items, a, b, before),

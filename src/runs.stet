@@ -57,7 +57,7 @@ pub fn sort_front<T: Plain, E>(
 
   if run.is_falling {
     items[..run.size].reverse()
-    tally.inversions += i128(run.size) * i128(run.size - 1) / 2
+    tally.add_reversal(run.size)
   }
 
   if run.size >= min(shortest_run, items.size) { return run.size }

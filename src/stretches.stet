@@ -58,7 +58,7 @@ pub fn sort_stretch<T: Plain, E>(
 }
 
 // Inserts items from `first` on among those ahead of them, which are in order, for as long as
-// that's cheap. Returns how many are then in order.
+// that's cheap and needed. Returns how many are then in order.
 fn insert_nearby<T: Plain, E>(
   edit items: [T],
   first: Size,
@@ -67,12 +67,13 @@ fn insert_nearby<T: Plain, E>(
 ) -> Size fails E {
   require 0 < first <= items.size
 
-  var from = first, last_stayed = first, moves = 0, stops = 0
+  var from = first, last_stayed = first, last_moved = first, moves = 0, stops = 0
   while from < items.size and from - last_stayed < longest_streak {
     item = items[from]
     if not before(item, items[from - 1]) {
       from += 1
       (last_stayed, stops) = (from, stops + 1)
+      if from - last_moved == shortest_run { break }
       continue
     }
 
@@ -87,6 +88,7 @@ fn insert_nearby<T: Plain, E>(
     items[to] = item
     moves += from - to
     from += 1
+    last_moved = from
     if to > limit {
       stops += 1
     } else if to > 0 {

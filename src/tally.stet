@@ -11,3 +11,10 @@ pub fn Tally.add_passes(edit self, movers: Int, passed: Int) {
 
   @inversions += i128(movers) * i128(passed)
 }
+
+// Each of this many items has passed all the others.
+pub fn Tally.add_reversal(edit self, size: Size) {
+  claim @comparisons == old @comparisons
+
+  @inversions += i128(size) * i128(size - 1) / 2
+}
