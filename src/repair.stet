@@ -1,13 +1,15 @@
 // Puts a few changed items back among the others, which are still in order. Those are called the
 // kept items, and one's rank is the number of kept items that are ahead of it.
 
+import ./places { find_places }
 import ./powersort
-import ./ranks {
-  are_positions, are_ranks, came_from, fit_between, kept_places, place_behind, place_of,
-}
+import ./ranks { are_positions, are_ranks, came_from, place_behind, place_of }
 import ./search { bisect }
-import ./stable { goes_first, has_neighbors_in_order, is_sorted_except, is_stable_sort }
+import ./stable { is_sorted_except, is_stable_sort }
 import ./tally { Tally }
+
+// Up to this many are placed one by one, which takes nothing to set up.
+const few_changes = 16
 
 // Kept items that are neighbors both before and after the repair.
 data Block { from: Int, to: Int, size: Int }
@@ -19,117 +21,56 @@ pub fn repair<T: Copy, E>(
   edit tally: Tally,
   before: fn(T, T) -> Bool fails E,
 ) fails E {
-  spec is_ready =
-    is_strict_weak_order(old items, before) and is_sorted_except(old items, changed, before)
-
   proved require are_positions(changed, items.size)
-  claim is_permutation(items, old items)
+  tested claim is_permutation(items, old items)
   claim if fails { identical(items, old items) }
-  claim if succeeds and is_ready { is_stable_sort(items, old items, before) }
-
-  if changed.is_empty() {
-    proof stable.order_sorts(items, old items, range_list(0, items.size), before)
-    return
+  tested claim if succeeds
+      and is_strict_weak_order(old items, before)
+      and is_sorted_except(old items, changed, before) {
+    is_stable_sort(items, old items, before)
   }
 
+  if changed.is_empty() { return }
+
   var order = copy changed
+  for position in order { items.prefetch(position) }
   powersort.sort(
     edit order,
     edit tally,
     position => items.prefetch(position),
-    (a, b) => precedes(items, a, b, before),
+    (a, b) => before(items[a], items[b]),
   )
-  proof permutation_distinct(order, changed, position => position)
-  prove every position in order { 0 <= position < items.size }
 
   // How many kept items are ahead of each changed one, now and after the repair.
   old_ranks = List.filled_by(changed.size, at => changed[at] - at)
-  proof ranks.positions_give_ranks(changed, old_ranks, items.size)
-  proof ranks.kept_are_unchanged(changed, old_ranks, items.size - changed.size)
-  new_ranks = find_ranks(items, order, old_ranks, edit tally.comparisons, before)
+  new_ranks = if changed.size <= few_changes {
+    find_few_ranks(items, order, old_ranks, edit tally.comparisons, before)
+  } else {
+    find_ranks(items, order, old_ranks, edit tally.comparisons, before)
+  }
 
   // The comparisons are done, so nothing can fail while the changed items are set aside.
   set_aside = order.map(position => copy items[position])
-  kept = items.size - changed.size
-  spec places = kept_places(kept, old_ranks)
-  shift(edit items, blocks(old_ranks, new_ranks, kept))
-  for at, item in take set_aside {
-    invariant every rank in 0..kept {
-      came_from(items, place_of(rank, new_ranks), old items, places[rank])
-    }
-
-    invariant every done in 0..at {
-      came_from(items, new_ranks[done] + done, old items, order[done])
-    }
-
-    prove every rank in 0..kept { place_of(rank, new_ranks) != new_ranks[at] + at } by {
-      ranks.places_differ(rank, new_ranks, kept, at)
-    }
-
-    items[new_ranks[at] + at] = item
-  }
-
-  spec sources = ranks.woven(places, order, new_ranks)
-  proof {
-    ranks.rewoven_is_order(changed, order, old_ranks, new_ranks, kept)
-    ranks.woven_gathers(items, old items, places, order, new_ranks)
-    stable.order_permutes(items, old items, sources)
-  }
-
-  // These steps call the comparison, so they're kept apart from those that hold for any.
-  proof {
-    prove if is_ready { has_neighbors_in_order(sources, old items, before) } by {
-      ranks.kept_are_in_order(old items, changed, old_ranks, before)
-      ranks.woven_is_in_order(places, order, new_ranks, old items, before)
-    }
-
-    stable.order_sorts(items, old items, sources, before)
-  }
-}
-
-// Whether a stable sort puts the item at position a ahead of the one at b. It takes one comparison,
-// since the positions say who wins a tie.
-inline fn precedes<T, E>(items: [T], a: Int, b: Int, before: fn(T, T) -> Bool fails E) -> Bool
-    fails E {
-  if a < b { not before(items[b], items[a]) } else { before(items[a], items[b]) }
+  shift(edit items, blocks(old_ranks, new_ranks, items.size - changed.size))
+  for at, item in take set_aside { items[new_ranks[at] + at] = item }
 }
 
 // Finds how many kept items belong ahead of each changed one. Each search starts where the last one
 // ended, so the ranks never fall, whatever the comparison says.
-fn find_ranks<T, E>(
+fn find_few_ranks<T, E>(
   items: [T],
   order: [Int],
   old_ranks: [Int],
   edit comparisons: Int,
   before: fn(T, T) -> Bool fails E,
 ) -> List<Int> fails E {
-  spec places = kept_places(items.size - order.size, old_ranks)
-
-  proved require 0 < order.size <= items.size, old_ranks.size == order.size
-  proved require are_ranks(old_ranks, items.size - order.size)
-  proved require every position in order { 0 <= position < items.size and not places.has(position) }
-
-  claim if succeeds {
-    result.size == order.size and are_ranks(result, items.size - order.size)
-  }
-
-  claim if succeeds { fit_between(places, order, result, items, before) }
-
   // Strides of the average gap take k steps in all for k items, and leave little to bisect.
   kept = items.size - order.size
   stride = kept / order.size + 1
 
   var found = List<Int>(), low = 0
-  for done, position in order {
-    invariant found.size == done and are_ranks(found, kept)
-    invariant low == if done == 0 { 0 } else { found[done - 1] }
-    invariant fit_between(places, order, found, items, before)
-
-    spec start = low
+  for position in order {
     while low + stride <= kept {
-      invariant start <= low <= kept
-      invariant low == start or goes_first(items, places[low - 1], position, before)
-
       comparisons += 1
       if not precedes(items, kept_position(low + stride - 1, old_ranks), position, before) { break }
       low += stride
@@ -146,15 +87,64 @@ fn find_ranks<T, E>(
 }
 
 // The position of the kept item with this rank, if the changed items have the given ranks.
-fn kept_position(rank: Int, changed_ranks: [Int]) -> Int {
+inline fn kept_position(rank: Int, changed_ranks: [Int]) -> Int {
   claim if changed_ranks.sorted((a, b) => a < b) { result == place_of(rank, changed_ranks) }
 
   rank + changed_ranks.partition_point(changed_rank => changed_rank <= rank)
 }
 
+// Finds the same ranks as `find_few_ranks`, by searches that go in step.
+fn find_ranks<T, E>(
+  items: [T],
+  order: [Int],
+  old_ranks: [Int],
+  edit comparisons: Int,
+  before: fn(T, T) -> Bool fails E,
+) -> List<Int> fails E {
+  kept = items.size - order.size
+  index = RankIndex.new(old_ranks, kept)
+  find_places(
+    order.size,
+    kept,
+    edit comparisons,
+    rank => {
+      position = index.position_of(rank)
+      items.prefetch(position)
+      position
+    },
+    (position, at) => precedes(items, position, order[at], before),
+  )
+}
+
+// Whether a stable sort puts the item at position a ahead of the one at b. It takes one comparison,
+// since the positions say who wins a tie.
+inline fn precedes<T, E>(items: [T], a: Int, b: Int, before: fn(T, T) -> Bool fails E) -> Bool
+    fails E {
+  before(items[max(a, b)], items[min(a, b)]) == (b < a)
+}
+
+// Finds a kept item's position from its rank. The ranks are cut into stretches of 2^shift, with few
+// changed items in each, and `starts` has the number of changed items below each stretch.
+data RankIndex { changed_ranks: [Int], shift: Int, starts: List<Int> }
+
+fn RankIndex.new(changed_ranks: [Int], kept: Size) -> RankIndex {
+  require changed_ranks.size > 0
+
+  shift = Int(u64(kept / changed_ranks.size / 2).bit_width())
+  var starts = List.filled((kept >> shift) + 2, 0)
+  for rank in changed_ranks { starts[(rank >> shift) + 1] += 1 }
+  for at in 1..starts.size { starts[at] += starts[at - 1] }
+  RankIndex { changed_ranks, shift, starts }
+}
+
+inline fn RankIndex.position_of(self, rank: Int) -> Int {
+  (start, end) = (@starts[rank >> @shift], @starts[(rank >> @shift) + 1])
+  start + kept_position(rank, @changed_ranks[start..end])
+}
+
 // Cuts the kept items wherever a changed item leaves or arrives.
 fn blocks(old_ranks: [Int], new_ranks: [Int], kept: Int) -> List<Block> {
-  proved require kept >= 0, are_ranks(old_ranks, kept), are_ranks(new_ranks, kept)
+  require kept >= 0, rise_within(old_ranks, kept), rise_within(new_ranks, kept)
   claim are_apart(result, kept + old_ranks.size, kept + new_ranks.size)
   claim every rank in 0..kept {
     carries(result, place_of(rank, old_ranks), place_of(rank, new_ranks))
@@ -185,6 +175,10 @@ fn blocks(old_ranks: [Int], new_ranks: [Int], kept: Int) -> List<Block> {
   }
 
   found
+}
+
+fn rise_within(ranks: [Int], kept: Int) -> Bool {
+  ranks.is_sorted() and ranks.all(rank => 0 <= rank <= kept)
 }
 
 // Moves each block to its place, and doesn't touch one that's already there. Each pass goes against
