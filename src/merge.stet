@@ -4,6 +4,7 @@
 // item. One that fails can, since some items are then only in the scratch list.
 
 import ./order { chain_moved, is_chain, may_lead, merged_more, part_rearranged }
+import ./places { find_places }
 import ./search { Patience, bisect, leap_down, leap_up, scan_down, scan_up }
 import ./tally { Tally }
 import ./weave { weave }
@@ -16,6 +17,9 @@ const shortest_woven = 32
 
 // So are runs whose turns are this long.
 const long_turn = 15
+
+// Fewer items than this aren't worth placing by searches that go in step.
+const fewest_placed = 16
 
 // Merges the runs items[..middle] and items[middle..]. The left one wins ties.
 pub fn Merger.merge<T: Plain, E>(
@@ -45,6 +49,47 @@ pub fn Merger.merge<T: Plain, E>(
     if rest.left == rest.left_end or rest.right == rest.right_end { continue }
     (start, end) = (rest.left + rest.right - middle, rest.left_end + rest.right_end - middle)
     @merge_by_turns(edit items[start..end], rest.left_end - rest.left, edit tally, before)
+  }
+}
+
+// Merges runs that are too long for the cache, and aren't mingled. `fetch` is told of items that
+// will soon be compared.
+pub fn Merger.merge_long<T: Plain, E>(
+  edit self,
+  edit items: [T],
+  middle: Int,
+  edit tally: Tally,
+  fetch: fn(T),
+  before: fn(T, T) -> Bool fails E,
+) fails E {
+  require 0 <= middle < items.size
+
+  // A right run that's much the shorter, as appended items are, is placed item by item.
+  count = items.size - middle
+  if count < fewest_placed or count >= middle / 8 {
+    @merge_by_turns(edit items, middle, edit tally, before)
+    return
+  }
+
+  places = find_places(
+    count,
+    middle,
+    edit tally.comparisons,
+    at => {
+      fetch(items[at])
+      at
+    },
+    (at, item) => not before(items[middle + item], items[at]),
+  )
+
+  @scratch.clear()
+  @scratch.extend(items[middle..])
+  var end = middle
+  for item, place in reverse places {
+    items.copy_items(place, place + item + 1, end - place)
+    items[place + item] = @scratch[item]
+    tally.add_passes(1, middle - place)
+    end = place
   }
 }
 

@@ -31,7 +31,7 @@ pub fn merge_all<T: Plain, E>(
 
   if sizes.size == 2
       and not are_mingled(items[..sizes[0]], items[sizes[0]..], edit tally.comparisons, before) {
-    merger.merge_by_turns(edit items, sizes[0], edit tally, before)
+    merger.merge_long(edit items, sizes[0], edit tally, fetch, before)
     return
   }
 
@@ -79,7 +79,7 @@ pub fn merge_all<T: Plain, E>(
       fetch,
       before,
     )
-    merger.merge_by_turns(edit items, middle, edit tally, before)
+    merger.merge_long(edit items, middle, edit tally, fetch, before)
   }
 }
 

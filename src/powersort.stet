@@ -106,7 +106,7 @@ fn Sorter.merge_down_to<T: Plain, E>(
     } else if are_mingled(group[..middle], group[middle..], edit tally.comparisons, before) {
       continue
     } else {
-      @merger.merge_by_turns(edit group, middle, edit tally, before)
+      @merger.merge_long(edit group, middle, edit tally, fetch, before)
     }
 
     @sizes.truncate(others)

@@ -49,6 +49,7 @@ pub type Shape =
   | clumps
   | batches
   | half_shuffled
+  | appended
 
 pub type ListSize = Int where 0 <= it <= 400
 
@@ -67,6 +68,7 @@ pub fn shaped(shape: Shape, size: Int, seed: Int) -> List<Card> {
       :falling_with_ties => (size - at) / 3
       :clumps => at % 97 / clump
       :batches => at % (40 + 3 * clump) * 5 + rng.below(5)
+      :appended => if at < size - size / 12 { at / clump } else { rng.below(size / clump + 1) }
       :half_shuffled => if at / 250 % 2 == clump % 2 { rng.below(size) } else { at }
     }
   }))
