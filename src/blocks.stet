@@ -47,28 +47,29 @@ inline fn sort_four<T: Plain, E>(edit items: [T], before: fn(T, T) -> Bool fails
 
   left_falls = Int(before(items[1], items[0]))
   right_falls = Int(before(items[3], items[2]))
-  (a, b) = (items[left_falls], items[1 - left_falls])
-  (c, d) = (items[2 + right_falls], items[3 - right_falls])
-
-  c_is_first = before(c, a)
-  b_is_last = before(d, b)
+  (a, b, c, d) = (left_falls, 1 - left_falls, 2 + right_falls, 3 - right_falls)
+  c_is_first = before(items[c], items[a])
+  b_is_last = before(items[d], items[b])
 
   // The other two, with the one from further left as `p`. If they're from the same pair, their
   // order is known, but skipping the comparison would take a branch.
-  p = if c_is_first { a } else if b_is_last { c } else { b }
-  q = if b_is_last { d } else if c_is_first { b } else { c }
-  falls = before(q, p) & (c_is_first == b_is_last)
+  p = pick(c_is_first, a, pick(b_is_last, c, b))
+  q = pick(b_is_last, d, pick(c_is_first, b, c))
+  falls = before(items[q], items[p]) & (c_is_first == b_is_last)
 
-  items[0] = if c_is_first { c } else { a }
-  items[1] = if falls { q } else { p }
-  items[2] = if falls { p } else { q }
-  items[3] = if b_is_last { b } else { d }
+  (first, last) = (items[pick(c_is_first, c, a)], items[pick(b_is_last, b, d)])
+  (second, third) = (items[pick(falls, q, p)], items[pick(falls, p, q)])
+  items.copy_from([first, second, third, last])
   left_falls
     + right_falls
     + Int(falls)
     + Int(c_is_first) * 2
     + Int(b_is_last) * 2
     - Int(c_is_first & b_is_last)
+}
+
+inline fn pick(is_first: Bool, first: Int, second: Int) -> Int {
+  if is_first { first } else { second }
 }
 
 // Merges each pair of runs of this width, two pairs at a time, and returns the inversions.

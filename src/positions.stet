@@ -55,6 +55,9 @@ pub fn Ranking.add<P: Position, T, E>(
   )
 }
 
+// Frees the sorter's scratch list.
+fn Ranking.into_order(take self) -> List<P> { take @order }
+
 // Sorts the items, given their first run and a new ranking.
 pub fn sort<P: Position, T, E>(
   edit items: [T],
@@ -69,7 +72,7 @@ pub fn sort<P: Position, T, E>(
     run = first_run(items[ranking.sorter.end..], edit tally.comparisons, before)
   }
 
-  rearrange(edit items, take ranking.order)
+  rearrange(edit items, ranking.into_order())
 }
 
 // Moves the item at order[i] to position i, for every i.

@@ -149,6 +149,7 @@ inline fn has_room(rest: Rest, steps: Int, middle: Size, size: Size) -> Bool {
     and steps <= rest.right_end - rest.right
 }
 
+// These choose a position and then read it, because a choice between two records becomes a branch.
 pub inline fn take_first<T: Plain, E>(
   from: [T],
   middle: Size,
@@ -156,9 +157,8 @@ pub inline fn take_first<T: Plain, E>(
   edit rest: Rest,
   before: fn(T, T) -> Bool fails E,
 ) fails E {
-  (a, b) = (from[rest.left], from[rest.right])
-  is_right = before(b, a)
-  to[rest.left + rest.right - middle] = if is_right { b } else { a }
+  is_right = before(from[rest.right], from[rest.left])
+  to[rest.left + rest.right - middle] = from[if is_right { rest.right } else { rest.left }]
   rest.left += 1 - Int(is_right)
   rest.right += Int(is_right)
 }
@@ -170,9 +170,9 @@ pub inline fn take_last<T: Plain, E>(
   edit rest: Rest,
   before: fn(T, T) -> Bool fails E,
 ) fails E {
-  (a, b) = (from[rest.left_end - 1], from[rest.right_end - 1])
-  is_left = before(b, a)
-  to[rest.left_end + rest.right_end - middle - 1] = if is_left { a } else { b }
+  is_left = before(from[rest.right_end - 1], from[rest.left_end - 1])
+  to[rest.left_end + rest.right_end - middle - 1] =
+    from[(if is_left { rest.left_end } else { rest.right_end }) - 1]
   rest.left_end -= Int(is_left)
   rest.right_end -= 1 - Int(is_left)
 }
