@@ -46,9 +46,12 @@ pub fn sort_stretch<T: Plain, E>(
     insert_nearby(edit items, run.size, edit tally, before)
   }
 
-  // A shuffled stretch has about size² / 4 inversions.
+  // A shuffled stretch has about size² / 4 inversions. One that mostly falls has twice that, and
+  // is best kept short, since merging it with its neighbors takes few comparisons.
   (found, square) = (tally.inversions - earlier, i128(size) * i128(size))
-  if 6 * found > square {
+  if 5 * found > 2 * square {
+    pace.block = shortest_run
+  } else if 6 * found > square {
     pace.block = min(2 * pace.block, largest_block)
   } else if 10 * found < square {
     pace.block = max(pace.block / 2, shortest_run / 2)

@@ -180,6 +180,10 @@ test "items that stray a few dozen places cost fewer comparisons than shuffled o
   expect result.comparisons <= 70_000
 }
 
+test "a list that falls with ties costs a few comparisons for each item" {
+  expect nearsort.sorted(shaped(:falling_with_ties, 10_000, 1), by_key).comparisons <= 50_000
+}
+
 test "a shuffled list costs less than n log2 n comparisons" {
   expect nearsort.sorted(shaped(:shuffled, 1 << 13, 4), by_key).comparisons <= 13 << 13
 }
