@@ -41,14 +41,12 @@ NoSuchPosition is Shown {
 // Returns the items in order, with ties as they were, and the number of calls of `before`.
 pub fn sorted<T, E>(take items: List<T>, before: fn(T, T) -> Bool fails E) -> Sorted<T> fails E {
   claim terminates
-  tested claim if succeeds { is_permutation(result.items, items) }
+  claim if succeeds { is_permutation(result.items, items) }
   tested claim if succeeds and is_strict_weak_order(items, before) {
     is_stable_sort(result.items, items, before)
   }
 
-  tested claim if succeeds and is_one_run(items, before) {
-    result.comparisons == max(items.size - 1, 0)
-  }
+  claim if succeeds and is_one_run(items, before) { result.comparisons == max(items.size - 1, 0) }
 
   comparisons = sort(edit items, before)
   Sorted { items, comparisons }
@@ -58,13 +56,13 @@ pub fn sorted<T, E>(take items: List<T>, before: fn(T, T) -> Bool fails E) -> So
 // No item is copied, and if `before` fails, none has moved.
 pub fn sort<T, E>(edit items: [T], before: fn(T, T) -> Bool fails E) -> ignorable Int fails E {
   claim terminates
-  tested claim is_permutation(items, old items)
-  tested claim if fails { identical(items, old items) }
+  claim is_permutation(items, old items)
+  claim if fails { identical(items, old items) }
   tested claim if succeeds and is_strict_weak_order(old items, before) {
     is_stable_sort(items, old items, before)
   }
 
-  tested claim if succeeds and is_one_run(old items, before) { result == max(items.size - 1, 0) }
+  claim if succeeds and is_one_run(old items, before) { result == max(items.size - 1, 0) }
 
   var tally = Tally {}
   first = runs.first_run(items, edit tally.comparisons, before)
@@ -85,10 +83,16 @@ pub fn sort_plain<T: Plain>(edit items: [T], before: fn(T, T) -> Bool) -> ignora
   claim terminates
   tested claim is_permutation(items, old items)
   tested claim if is_strict_weak_order(old items, before) { items.sorted(before) }
-  tested claim if is_one_run(old items, before) { result == max(items.size - 1, 0) }
+  claim if is_one_run(old items, before) { result == max(items.size - 1, 0) }
 
   var tally = Tally {}
-  powersort.sort(edit items, edit tally, _ => {}, before)
+  first = runs.first_run(items, edit tally.comparisons, before)
+  if first.size < items.size {
+    powersort.sort(edit items, first, edit tally, _ => {}, before)
+  } else if first.is_falling {
+    items.reverse()
+  }
+
   tally.comparisons
 }
 
@@ -105,9 +109,8 @@ pub fn repair<T: Copy, E>(
 ) -> ignorable Int fails NoSuchPosition | E {
   claim terminates
   tested claim is_permutation(items, old items)
-  tested claim if fails { identical(items, old items) }
-  tested claim (fails NoSuchPosition)
-    == changed.any(position => position < 0 or position >= items.size)
+  claim if fails { identical(items, old items) }
+  claim (fails NoSuchPosition) == changed.any(position => position < 0 or position >= items.size)
   tested claim if succeeds
       and is_strict_weak_order(old items, before)
       and is_sorted_except(old items, changed, before) {

@@ -9,7 +9,7 @@ pub fn is_listed(table: Set<(Int, Int)>, a: Row, b: Row) -> Bool { table.has((a.
 
 // If the table is consistent, the result is the one that the standard library's stable sort gives.
 pub fn sort_both_ways(rows: [Row], table: Set<(Int, Int)>) -> (List<Row>, List<Row>) {
-  tested claim result.0.size == rows.size
+  claim result.0.size == rows.size
   tested claim if is_strict_weak_order(rows, (a, b) => is_listed(table, a, b)) {
     identical(result.0, result.1)
   }
@@ -17,10 +17,6 @@ pub fn sort_both_ways(rows: [Row], table: Set<(Int, Int)>) -> (List<Row>, List<R
   ours = nearsort.sorted(copy rows, (a, b) => is_listed(table, a, b)).items
   var standard = copy rows
   standard.sort_with((a, b) => is_listed(table, a, b))
-  proof if is_strict_weak_order(rows, (a, b) => is_listed(table, a, b)) {
-    stable_sorts_agree(ours, standard, rows, (a, b) => is_listed(table, a, b))
-  }
-
   (ours, standard)
 }
 
@@ -38,8 +34,8 @@ pub data OutOfAnswers {}
 // This comparison ignores the rows, and may give any answers in any order, or fail at any point.
 pub fn sort_by_script(edit rows: [Row], edit answers: List<Bool>) {
   claim terminates
-  tested claim is_permutation(rows, old rows)
-  tested claim if fails { identical(rows, old rows) }
+  claim is_permutation(rows, old rows)
+  claim if fails { identical(rows, old rows) }
 
   nearsort.sort(edit rows, (_, _) => answers.pop() else fail OutOfAnswers {})
 }
@@ -54,7 +50,7 @@ pub fn sort_plain_by_script(edit numbers: [Int], edit answers: List<Bool>) {
 pub fn repair_by_script(edit rows: [Row], changed: [Int], edit answers: List<Bool>) {
   claim terminates
   tested claim is_permutation(rows, old rows)
-  tested claim if fails { identical(rows, old rows) }
+  claim if fails { identical(rows, old rows) }
 
   nearsort.repair(edit rows, changed, (_, _) => answers.pop() else fail OutOfAnswers {})
 }

@@ -16,6 +16,8 @@ pub fn farthest_move<P: Position, T, E>(
 ) -> Int fails E {
   var run = first
   while ranking.sorter.end < items.size {
+    decreases items.size - ranking.sorter.end
+
     ranking.add(items, run, edit tally, before)
     run = counter.run_at(items, ranking.sorter.end, before)
   }

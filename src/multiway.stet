@@ -40,6 +40,8 @@ pub fn merge_all<T: Plain, E>(
   if min(low_total, items.size - low_total) >= max(items.size / 4, 1) {
     highs = List.filled_by(sizes.size, run => sizes[run] - lows[run])
     separate(edit items, lows, highs, edit merger.scratch, edit tally)
+
+    // allow(deep-input): each level sheds a quarter of the items, or some of the few dozen runs.
     merge_all(
       edit items[..low_total],
       lows.filter(size => size > 0),
@@ -94,6 +96,8 @@ fn merge_in_pairs<T: Plain, E>(
 
   if sizes.size < 2 { return }
   (count, middle) = halve(sizes, items.size)
+
+  // allow(deep-input): there are only a few dozen runs.
   merge_in_pairs(edit items[..middle], sizes[..count], edit merger, edit tally, before)
   merge_in_pairs(edit items[middle..], sizes[count..], edit merger, edit tally, before)
   merger.merge(edit items, middle, edit tally, before)
@@ -123,6 +127,8 @@ fn cut<T: Plain, E>(
   edit comparisons: Int,
   before: fn(T, T) -> Bool fails E,
 ) -> List<Int> fails E {
+  claim if succeeds { result.size <= sizes.size }
+
   longest = sizes.find_max_by(size => size) else return []
   var searches = List<Search>(), start = 0
   searches.reserve_exact(sizes.size)

@@ -22,6 +22,8 @@ pub fn find_places<E>(
   locate: fn(Int) -> Int,
   is_ahead: fn(located: Int, item: Int) -> Bool fails E,
 ) -> List<Int> fails E {
+  claim if succeeds { result.size == count }
+
   var places = List.filled(count, 0), searches = List<Search>()
   searches.reserve_exact(min(batch, count))
   for level in reverse 0..u64(count).bit_width() {
@@ -36,7 +38,9 @@ pub fn find_places<E>(
         }
       }
 
-      while not searches.is_empty() {
+      // Each pass at least halves every search.
+      for _ in 0..u64(size).bit_width() {
+        if searches.is_empty() { break }
         comparisons += searches.size
         var open = 0
         for at in 0..searches.size {

@@ -46,6 +46,8 @@ pub fn Ranking.add<P: Position, T, E>(
   edit tally: Tally,
   before: fn(T, T) -> Bool fails E,
 ) fails E {
+  claim if succeeds { @sorter.end > old @sorter.end }
+
   @sorter.add(
     edit @order,
     run,
@@ -66,8 +68,13 @@ pub fn sort<P: Position, T, E>(
   edit tally: Tally,
   before: fn(T, T) -> Bool fails E,
 ) fails E {
+  claim is_permutation(items, old items)
+  claim if fails { identical(items, old items) }
+
   var run = first
   while ranking.sorter.end < items.size {
+    decreases items.size - ranking.sorter.end
+
     ranking.add(items, run, edit tally, before)
     run = first_run(items[ranking.sorter.end..], edit tally.comparisons, before)
   }
@@ -81,7 +88,7 @@ pub fn sort<P: Position, T, E>(
 // second list, but jumps around in memory, and is several times slower on a long list.
 pub fn rearrange<P: Position, T>(edit items: [T], take order: List<P>) {
   require order.size == items.size
-  tested claim is_permutation(items, old items)
+  claim is_permutation(items, old items)
   tested claim if is_order(order.map(position => position.index()), items.size) {
     every at in 0..items.size { identical(items[at], (old items)[order[at].index()]) }
   }

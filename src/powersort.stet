@@ -50,6 +50,7 @@ pub fn Sorter.add<T: Plain, E>(
   before: fn(T, T) -> Bool fails E,
 ) fails E {
   require 0 < run.size <= items.size - @end
+  claim if succeeds { @end > old @end }
 
   size = sort_stretch(edit items[@end..], run, edit @pace, edit @merger, edit tally, before)
   if size == items.size {
@@ -115,23 +116,28 @@ fn Sorter.merge_down_to<T: Plain, E>(
   }
 }
 
-// A stable sort. If `before` fails, some items may have been overwritten by others.
+// A stable sort of a list whose first run has been found. If `before` fails, some items may have
+// been overwritten by others.
 pub fn sort<T: Plain, E>(
   edit items: [T],
+  first: Run,
   edit tally: Tally,
   fetch: fn(T),
   before: fn(T, T) -> Bool fails E,
   tuning: Tuning = Tuning {},
 ) fails E {
+  require min(items.size, 1) <= first.size <= items.size
   tested claim if succeeds { is_permutation(items, old items) }
-  tested claim if succeeds and is_strict_weak_order(old items, before) {
+  tested claim if succeeds
+      and is_strict_weak_order(old items, before)
+      and first.starts(old items, before) {
     is_chain(items, 0, items.size, before)
   }
 
-  var sorter = Sorter<T>.new(tuning)
+  var sorter = Sorter<T>.new(tuning), run = first
   while sorter.end < items.size {
-    run = first_run(items[sorter.end..], edit tally.comparisons, before)
     sorter.add(edit items, run, edit tally, fetch, before)
+    run = first_run(items[sorter.end..], edit tally.comparisons, before)
   }
 }
 

@@ -12,7 +12,8 @@ fn sort_tuned(edit cards: [Card], seed: Int, before: fn(Card, Card) -> Bool) -> 
     cacheful: rng.below(300),
   }
 
-  sort(edit cards, edit tally, _ => {}, before, tuning)
+  first = first_run(cards, edit tally.comparisons, before)
+  sort(edit cards, first, edit tally, _ => {}, before, tuning)
   tally
 }
 

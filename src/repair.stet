@@ -4,6 +4,7 @@
 import ./places { find_places }
 import ./powersort
 import ./ranks { are_positions, are_ranks, came_from, place_behind, place_of }
+import ./runs
 import ./search { bisect }
 import ./stable { is_sorted_except, is_stable_sort }
 import ./tally { Tally }
@@ -34,8 +35,10 @@ pub fn repair<T: Copy, E>(
 
   var order = copy changed
   for position in order { items.prefetch(position) }
+  first = runs.first_run(order, edit tally.comparisons, (a, b) => before(items[a], items[b]))
   powersort.sort(
     edit order,
+    first,
     edit tally,
     position => items.prefetch(position),
     (a, b) => before(items[a], items[b]),
@@ -64,6 +67,8 @@ fn find_few_ranks<T, E>(
   edit comparisons: Int,
   before: fn(T, T) -> Bool fails E,
 ) -> List<Int> fails E {
+  claim if succeeds { result.size == order.size }
+
   // Strides of the average gap take k steps in all for k items, and leave little to bisect.
   kept = items.size - order.size
   stride = kept / order.size + 1
@@ -101,6 +106,8 @@ fn find_ranks<T, E>(
   edit comparisons: Int,
   before: fn(T, T) -> Bool fails E,
 ) -> List<Int> fails E {
+  claim if succeeds { result.size == order.size }
+
   kept = items.size - order.size
   index = RankIndex.new(old_ranks, kept)
   find_places(

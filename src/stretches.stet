@@ -30,7 +30,8 @@ pub fn sort_stretch<T: Plain, E>(
   edit tally: Tally,
   before: fn(T, T) -> Bool fails E,
 ) -> Size fails E {
-  require run.size <= items.size
+  require 0 < run.size <= items.size
+  claim if succeeds { 0 < result <= items.size }
 
   if run.size >= shortest_run or items.size <= shortest_run {
     return sort_front(edit items, run, edit tally, before)
@@ -69,6 +70,7 @@ fn insert_nearby<T: Plain, E>(
   before: fn(T, T) -> Bool fails E,
 ) -> Size fails E {
   require 0 < first <= items.size
+  claim if succeeds { first <= result <= items.size }
 
   var from = first, last_stayed = first, last_moved = first, moves = 0, stops = 0
   while from < items.size and from - last_stayed < longest_streak {

@@ -17,6 +17,8 @@ const few_steps = 4
 // What remains of each run, as positions in the copy.
 pub data Rest { left: Int, left_end: Int, right: Int, right_end: Int }
 
+spec fn Rest.size(self) -> Int { @left_end - @left + @right_end - @right }
+
 // How many steps each end can take without running off a run. It's negative if the two ends have
 // taken the same item, which only an inconsistent comparison can make them do.
 fn Rest.steps(self) -> Int { min(round, min(@left_end - @left, @right_end - @right)) }
@@ -41,6 +43,8 @@ pub fn weave<T: Plain, E>(
 
   var is_even = true
   while is_even {
+    decreases low.size()
+
     steps = min(low.steps(), high.steps())
     if steps <= 0 { break }
     (new_low, new_high, lefts) = step_both(from, middle, edit to, low, high, steps, before)
@@ -56,6 +60,8 @@ pub fn weave<T: Plain, E>(
   var rests = [low, high]
   for edit rest in rests {
     while is_even {
+      decreases rest.size()
+
       steps = rest.steps()
       if steps <= 0 { break }
       (next, lefts) = step_one(from, middle, edit to, rest, steps, before)
@@ -108,10 +114,13 @@ fn step_both<T: Plain, E>(
 ) -> (Rest, Rest, Int) fails E {
   require to.size == from.size, steps <= round
   require has_room(low, steps, middle, from.size), has_room(high, steps, middle, from.size)
+  claim if succeeds and steps > 0 { result.0.size() == low.size() - 2 * steps }
 
   hint.no_inline()  // The loop needs every register.
   var lefts = 0
-  for _ in 0..steps {
+  for done in 0..steps {
+    invariant low.size() == (old low).size() - 2 * done
+
     take_first(from, middle, edit to, edit low, before)
     take_last(from, middle, edit to, edit low, before)
     take_first(from, middle, edit to, edit high, before)
@@ -132,9 +141,12 @@ fn step_one<T: Plain, E>(
   before: fn(T, T) -> Bool fails E,
 ) -> (Rest, Int) fails E {
   require to.size == from.size, steps <= round, has_room(rest, steps, middle, from.size)
+  claim if succeeds and steps > 0 { result.0.size() == rest.size() - 2 * steps }
 
   var lefts = 0
-  for _ in 0..steps {
+  for done in 0..steps {
+    invariant rest.size() == (old rest).size() - 2 * done
+
     take_first(from, middle, edit to, edit rest, before)
     take_last(from, middle, edit to, edit rest, before)
     lefts += rest.left + rest.left_end
