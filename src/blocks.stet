@@ -1,7 +1,6 @@
 // Sorts a block of shuffled items without branches. Its size is a power of two, so each merge is of
 // two equal runs, and takes a known number of steps from each end.
 
-import hint
 import ./merge { Merger }
 import ./tally { Tally }
 import ./weave { Rest, passes, take_first, take_last }
@@ -81,7 +80,6 @@ fn merge_level<T: Plain, E>(
 ) -> Int fails E {
   require to.size == from.size, 0 < width <= 1024
 
-  hint.no_inline()
   var inversions = 0
   for start in 0..from.size by 4 * width {
     source = from[start..start + 4 * width]

@@ -5,7 +5,6 @@
 // The runs are read from a copy, `from`, in which the right one starts at `middle`. If they've got
 // to the positions l and r there, the next item goes to l + r - middle.
 
-import hint
 import ./tally { Tally }
 
 // After this many steps at each end, we look at whether one run has won them all.
@@ -116,7 +115,6 @@ fn step_both<T: Plain, E>(
   require has_room(low, steps, middle, from.size), has_room(high, steps, middle, from.size)
   claim if succeeds and steps > 0 { result.0.size() == low.size() - 2 * steps }
 
-  hint.no_inline()  // The loop needs every register.
   var lefts = 0
   for done in 0..steps {
     invariant low.size() == (old low).size() - 2 * done
