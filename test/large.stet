@@ -12,18 +12,87 @@ fn insist(holds: Bool, what: Str) {
   if not holds { panic("not so: {what}") }
 }
 
+// Counts the pairs that are out of order with a Fenwick tree, given the cards in their stable
+// order.
+fn plain_inversions(in_order: [Card]) -> Int {
+  var seen = List.filled(in_order.size + 1, 0), inversions = 0
+  for done, card in in_order {
+    var smaller = 0, node = card.id
+    while node > 0 {
+      smaller += seen[node]
+      node -= node & -node
+    }
+
+    inversions += done - smaller
+    node = card.id + 1
+    while node < seen.size {
+      seen[node] += 1
+      node += node & -node
+    }
+  }
+
+  inversions
+}
+
+// Each card's id must be its position.
 fn check_sorts(cards: [Card]) {
   expected = cards.sorted_by(card => card.key)
-  var plain = copy cards
-  nearsort.sort_plain(edit plain, by_key)
+  var plain = copy cards, calls = 0
+  comparisons = nearsort.sort_plain(edit plain, (a, b) => {
+    calls += 1
+    by_key(a, b)
+  })
+
   insist(plain == expected, "sort_plain is a stable sort")
-  insist(nearsort.sorted(cards, by_key).items == expected, "sorted is a stable sort")
+  insist(comparisons == calls, "the comparisons are the calls")
+
+  result = nearsort.sorted(cards, by_key)
+  insist(result.items == expected, "sorted is a stable sort")
+  insist(result.comparisons == comparisons, "both sorts make as many comparisons")
+
+  var farthest_move = 0
+  for at, card in expected { farthest_move = max(farthest_move, (at - card.id).abs()) }
+  disorder = nearsort.measure(cards, by_key)
+  insist(disorder.runs == nearsort.count_runs(cards, by_key), "measure counts the runs")
+  insist(disorder.inversions == plain_inversions(expected), "measure counts the inversions")
+  insist(disorder.farthest_move == farthest_move, "measure finds the farthest move")
+}
+
+type Shape =
+  | nudged
+  | appended
+  | prepended
+  | near
+  | far
+  | batches
+  | uneven_batches
+  | patchy
+  | falling
+
+fn key_for(shape: Shape, at: Int, edit rng: random.Rng) -> Int {
+  match shape {
+    :nudged => if rng.below(100) == 0 { at + rng.below(17) } else { at + 8 }
+    :appended => if at < size - size / 100 { at } else { rng.below(size) }
+    :prepended => if at >= size / 100 { at } else { rng.below(size) }
+    :near => at + rng.below(11)
+    :far => at + rng.below(100_000)
+    :batches => at % (size / 16) * 16 + rng.below(16)
+    :uneven_batches => (at - at.isqrt() / 9 * 9 * (at.isqrt() / 9 * 9)) * 50 + rng.below(50)
+    :patchy => if at / 70_000 % 3 == 1 { rng.below(size) } else { at }
+    :falling => size - at + rng.below(3)
+  }
 }
 
 fn main() {
   var rng = random.new(1)
   shuffled = List.filled_by(size, id => Card { key: rng.below(size / 4), id })
   check_sorts(shuffled)
+  check_sorts(shuffled.map(card => Card { ..card, key: card.key % 5 }))
+  for shape in Shape.all {
+    for ties in [1, 100] {
+      check_sorts(List.filled_by(size, id => Card { key: key_for(shape, id, edit rng) / ties, id }))
+    }
+  }
 
   var cards = List.filled_by(size, id => Card { key: id / 3, id })
   insist(nearsort.sort(edit cards, by_key) == size - 1, "a sorted list is only scanned")
@@ -41,4 +110,10 @@ fn main() {
 
   tossed = nearsort.sorted(shuffled, (_, _) => rng.below(2) == 0).items
   insist(tossed.sorted_by(card => card.id) == shuffled, "a random comparison keeps every item")
+
+  // One that's seldom wrong gets as far as the long merges.
+  var misled = copy shuffled
+  nearsort.sort_plain(edit misled, (a, b) => by_key(a, b) != (rng.below(1000) == 0))
+  nearsort.repair(edit misled, changed, (_, _) => rng.below(2) == 0)
+  insist(misled.sorted_by(card => card.id) == shuffled, "so do sort_plain and repair")
 }

@@ -105,6 +105,20 @@ test "a comparison that fails leaves the list as it was" {
   }
 }
 
+test "so does one that fails in a long list" {
+  original = shaped(each(Shape.all), 600, 1)
+  for limit in 0..nearsort.sorted(original, by_key).comparisons by 97 {
+    var cards = copy original, calls = 0
+    expect nearsort.sort(edit cards, (a, b) => {
+      if calls == limit { fail Refused {} }
+      calls += 1
+      by_key(a, b)
+    }) fails Refused {}
+
+    expect cards == original
+  }
+}
+
 unique type Ticket { number: Int }
 
 test "items that can't be copied can be sorted" {
