@@ -24,5 +24,7 @@
   order.
 - A repair breaks ties by the items' positions in the list that it's given, as a sort would. Its
   positions may come in any order, and may repeat.
+- The number of comparisons isn't always the fewest possible, since a few more are made where that
+  saves time. It's the same for `sort` and `sort_plain`, but may differ between versions.
 - With an inconsistent comparison, the order of the result and the measures are unspecified.
 - The count of out-of-order pairs is an Int, so `measure` can panic on a list of over 2^32 items.

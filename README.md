@@ -47,44 +47,52 @@ unsorted. If you aren't sure, use `sort`.
 
 ## Speed
 
-The sort finds the runs, lengthens short ones by insertion, merges them in Powersort's balanced
-order, and leaps ahead when one side keeps winning. These times are from bench/main.stet, for a
-million items on one machine. `sort_with` is the standard library's sort.
+The sort finds the runs, lengthens short ones, merges them in Powersort's balanced order, and leaps
+ahead when one side keeps winning. Runs that take short turns are merged without branches, and long
+ones a cacheful at a time. These times are from bench/main.stet, for a million items on one machine.
+`sort_with` is the standard library's sort.
 
 | List | Comparisons per item | Rows by name: `sort_with` | `sort` | Numbers: `sort_with` | `sort` | `sort_plain` |
 |-|-:|-:|-:|-:|-:|-:|
-| Sorted | 1.00 | 8 ms | 7 ms | 1 ms | 1 ms | 1 ms |
-| Ten edits | 1.00 | 69 ms | 21 ms | 17 ms | 13 ms | 2 ms |
-| 1% edited | 1.65 | 175 ms | 67 ms | 16 ms | 26 ms | 15 ms |
-| All within ten places | 2.72 | 173 ms | 55 ms | 17 ms | 34 ms | 17 ms |
-| Shuffled | 19.48 | 429 ms | 917 ms | 21 ms | 268 ms | 147 ms |
+| Sorted | 1.00 | 2 ms | 2 ms | <1 ms | <1 ms | <1 ms |
+| Ten edits | 1.00 | 32 ms | 8 ms | 4 ms | 2 ms | <1 ms |
+| 1% edited | 1.67 | 87 ms | 27 ms | 7 ms | 7 ms | 5 ms |
+| All within ten places | 2.20 | 83 ms | 24 ms | 5 ms | 15 ms | 10 ms |
+| Shuffled | 19.17 | 249 ms | 190 ms | 8 ms | 58 ms | 23 ms |
 
-So for a list with no order in it, use `sort_with`. Repairing the ten edited rows takes about 200
-comparisons and 7 ms. `sort` and `measure` need room for about two Ints for each item, and
-`sort_plain` for about half of the items. What `repair` needs depends only on the number of changes.
+So for plain numbers with little order in them, use `sort_with`. Repairing the ten edited rows takes
+about 200 comparisons and 2 ms. bench/daily.stet times all the calls, `measure` too, on three kinds
+of table in nine shapes.
+
+`sort` needs room for 8 bytes an item, and `measure` for about 6, or twice that in a list of over
+2^32 items. `sort_plain` needs room for about half of the items, or for all of them in a list of up
+to 32,768. What `repair` needs depends only on the number of changes.
 
 ## What's proved
 
-With a consistent comparison that has no side effects and can't fail:
-- `sort` and `sorted` give exactly the list that a plain stable sort does. So does `repair`, if the
-  unchanged items are in order.
-- `sort_plain` leaves the items in order. That it keeps ties as they were is only tested.
-- The three sorts report one comparison for each neighboring pair of a sorted or strictly descending
-  list. That the reported number is the number of calls is only tested.
-
 With any comparison, even one that answers at random:
-- The three sorts and `repair` lose no item and repeat none.
+- `sort` and `sorted` lose no item and repeat none.
 - Every call ends, as long as the comparison does.
 - If `sort` or `repair` fails, the list is as it was. `repair` fails with `NoSuchPosition` exactly
   when a position is outside the list.
+
+With a comparison that has no side effects and can't fail:
+- The three sorts report one comparison for each neighboring pair of a sorted or strictly descending
+  list. That the reported number is the number of calls is only tested.
 
 The proofs are checked for lists of Int or of a sample record, with comparisons that stand for any
 other (proved.stet). They're about the calls that don't panic.
 
 ## What's only tested
 
+The first two are written as `tested claim`s, apart from the ties of `sort_plain`, which have a plain
+test. Lemmas toward proving them are in src/stable.stet and src/ranks.stet.
+- That `sort`, `sorted` and `sort_plain` give exactly the list that a plain stable sort does, and
+  that `repair` does if the unchanged items are in order.
+- That `sort_plain` and `repair` lose no item and repeat none, with any comparison.
 - The values of the measures, against plain counting.
 - That merges are balanced, that leaps and repairs save comparisons, and that a shuffled list takes
   fewer than n log2 n.
 - That nothing panics, with consistent and inconsistent comparisons, on up to two million items.
-  Indexes and sums that aren't proved safe are checked as the program runs.
+  Indexes and sums that aren't proved safe are checked as the program runs. The wider positions for
+  a list of over 2^32 items are only tried on short lists.
