@@ -216,7 +216,12 @@ fn move_down<T>(edit items: [T], block: Block) {
   claim block.is_at(block.to, items, old items)
   claim is_same_outside(items, old items, block.to, block.from + block.size)
 
-  for done in 0..block.size { items.swap(block.to + done, block.from + done) }
+  for done in 0..block.size {
+    invariant every at in 0..done { came_from(items, block.to + at, old items, block.from + at) }
+    invariant is_same_outside(items, old items, block.to, block.from + done)
+
+    items.swap(block.to + done, block.from + done)
+  }
 }
 
 fn move_up<T>(edit items: [T], block: Block) {
@@ -224,7 +229,15 @@ fn move_up<T>(edit items: [T], block: Block) {
   claim block.is_at(block.to, items, old items)
   claim is_same_outside(items, old items, block.from, block.to + block.size)
 
-  for left in reverse 0..block.size { items.swap(block.to + left, block.from + left) }
+  for left in reverse 0..block.size {
+    invariant every at in left..block.size {
+      came_from(items, block.to + at, old items, block.from + at)
+    }
+
+    invariant is_same_outside(items, old items, block.from + left, block.to + block.size)
+
+    items.swap(block.to + left, block.from + left)
+  }
 }
 
 // The rest is for the proofs above.
