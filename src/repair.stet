@@ -217,6 +217,7 @@ fn move_down<T>(edit items: [T], block: Block) {
   claim is_same_outside(items, old items, block.to, block.from + block.size)
 
   for done in 0..block.size {
+    // The first items have arrived, and those still to move are untouched.
     invariant every at in 0..done { came_from(items, block.to + at, old items, block.from + at) }
     invariant is_same_outside(items, old items, block.to, block.from + done)
 
@@ -230,6 +231,7 @@ fn move_up<T>(edit items: [T], block: Block) {
   claim is_same_outside(items, old items, block.from, block.to + block.size)
 
   for left in reverse 0..block.size {
+    // The last items have arrived, and those still to move are untouched.
     invariant every at in left..block.size {
       came_from(items, block.to + at, old items, block.from + at)
     }

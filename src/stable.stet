@@ -75,6 +75,7 @@ proof fn neighbors_suffice<T: Exact>(
   decreases j
   claim goes_first(items, order[i], order[j], before)
 
+  // By induction, i goes ahead of j's neighbor, which goes ahead of j.
   if i < j - 1 {
     neighbors_suffice(order, items, i, j - 1, before)
     going_first_is_transitive(items, order[i], order[j - 1], order[j], before)
