@@ -117,6 +117,14 @@ fn halve(sizes: [Int], total: Size) -> (Int, Int) {
   (count, below)
 }
 
+test halve {
+  [5, 5], 10             => (1, 5)
+  [5, 5, 5, 5], 20       => (2, 10)
+  [1, 1, 1, 1, 9], 13    => (4, 4)
+  [9, 1, 1, 1, 1], 13    => (1, 9)
+  [4, 3, 1, 1, 1, 2], 12 => (2, 7)
+}
+
 // Where a search has narrowed to, in one run.
 data Search { low: Int, high: Int }
 

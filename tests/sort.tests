@@ -149,6 +149,20 @@ test "merges are balanced" {
   }
 }
 
+test "merges that are put off in a long list are balanced too" {
+  // Finding the runs takes one pass, and each doubling of their number takes one more. Cutting them
+  // into cachefuls may add a fifth of a pass.
+  (count, rounds) = each((16, 4), (128, 7))
+  cards = runs_of(List.filled(count, 200_000 / count))
+  expect nearsort.sorted(cards, by_key).comparisons <= cards.size * (1 + rounds) + cards.size / 5
+}
+
+test "a long run is merged once, even if the merges of the short ones are put off" {
+  short = List.filled(16, 5000)
+  cards = runs_of(each([80_000] + short, short + [80_000]))
+  expect nearsort.sorted(cards, by_key).comparisons <= cards.size * 2 + 80_000 * 4 + cards.size / 5
+}
+
 test "a merge leaps over a long stretch from either run" {
   // Two runs take turns, in stretches of 500 keys from one and a few or many from the other.
   turn = 500 + each(1, 500)
