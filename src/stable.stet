@@ -1,6 +1,8 @@
 // What it means to be the stable sort of a list, and how that follows from facts about neighbors.
 
 import ./order { is_chain }
+import ./scale { consistent_order_fits, scale_for, weigh }
+import ./sorting { sorted_has_sources }
 
 // In order, with the same items, and with ties as they were. Only one list is all three, and it's
 // what the standard library claims of its own `sort_with`.
@@ -129,5 +131,28 @@ pub proof fn chain_is_sorted<T: Exact>(items: [T], original: [T], before: fn(T, 
   require is_permutation(items, original)
   claim if is_strict_weak_order(original, before) and is_chain(items, 0, items.size, before) {
     items.sorted(before)
+  }
+}
+
+// Sorting by the weights of a consistent comparison gives its stable sort.
+pub proof fn weights_sort<T: Exact>(items: [T], original: [T], before: fn(T, T) -> Bool) {
+  spec scale = scale_for(original, before)
+
+  claim if is_strict_weak_order(original, before) and identical(items, scale.sorted(original)) {
+    is_stable_sort(items, original, before)
+  }
+
+  if is_strict_weak_order(original, before) and identical(items, scale.sorted(original)) {
+    sources = scale.sources(original)
+    consistent_order_fits(original, before)
+    sorted_has_sources(scale, original)
+    prove every at in 1..sources.size {
+      goes_first(original, sources[at - 1], sources[at], before)
+    } by {
+      weigh(scale, original[sources[at - 1]], original[sources[at]], before)
+      weigh(scale, original[sources[at]], original[sources[at - 1]], before)
+    }
+
+    order_sorts(items, original, sources, before)
   }
 }
