@@ -88,7 +88,7 @@ pub fn sort_plain<T: Plain>(edit items: [T], before: fn(T, T) -> Bool) -> ignora
   var tally = Tally {}
   first = runs.first_run(items, edit tally.comparisons, before)
   if first.size < items.size {
-    powersort.sort(edit items, first, edit tally, _ => {}, before)
+    powersort.sort(edit items, first, edit tally, _ => {}, proof_only(items), before)
   } else if first.is_falling {
     items.reverse()
   }

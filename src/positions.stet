@@ -3,6 +3,7 @@
 
 import ./powersort { Sorter }
 import ./runs { Run, first_run }
+import ./scale { All }
 import ./stable { is_order }
 import ./tally { Tally }
 
@@ -32,10 +33,11 @@ pub fn fit_u32(size: Size) -> Bool { size <= 1 << 32 }
 
 // The positions of a list's items, as they're being sorted. At the end, `order` has the position of
 // the item that belongs first, then of the one that belongs second, and so on.
-pub data Ranking<P: Position> { order: List<P>, sorter: Sorter<P> }
+pub data Ranking<P: Position> { order: List<P>, sorter: Sorter<P>, unsorted: All<P> }
 
 pub fn Ranking.new(size: Size) -> Ranking<P> {
-  Ranking { order: List.filled_by(size, index => P.at(index)), sorter: Sorter.new() }
+  order = List.filled_by(size, index => P.at(index))
+  Ranking { unsorted: proof_only(order), order, sorter: Sorter.new() }
 }
 
 // Takes in the run of items that starts at `sorter.end`.
@@ -53,6 +55,7 @@ pub fn Ranking.add<P: Position, T, E>(
     run,
     edit tally,
     position => items.prefetch(position.index()),
+    @unsorted,
     (a, b) => before(items[a.index()], items[b.index()]),
   )
 }

@@ -8,6 +8,7 @@ import ./merge { Merger, are_mingled }
 import ./multiway { merge_all }
 import ./order { is_chain }
 import ./runs { Run, first_run }
+import ./scale { All }
 import ./stretches { Pace, sort_stretch }
 import ./tally { Tally }
 
@@ -47,12 +48,13 @@ pub fn Sorter.add<T: Plain, E>(
   run: Run,
   edit tally: Tally,
   fetch: fn(T),
+  all: All<T>,
   before: fn(T, T) -> Bool fails E,
 ) fails E {
   require 0 < run.size <= items.size - @end
   claim if succeeds { @end > old @end }
 
-  size = sort_stretch(edit items[@end..], run, edit @pace, edit @merger, edit tally, before)
+  size = sort_stretch(edit items[@end..], run, edit @pace, edit @merger, edit tally, all, before)
   if size == items.size {
     @end = size
     return
@@ -123,6 +125,7 @@ pub fn sort<T: Plain, E>(
   first: Run,
   edit tally: Tally,
   fetch: fn(T),
+  all: All<T>,
   before: fn(T, T) -> Bool fails E,
   tuning: Tuning = Tuning {},
 ) fails E {
@@ -136,7 +139,7 @@ pub fn sort<T: Plain, E>(
 
   var sorter = Sorter<T>.new(tuning), run = first
   while sorter.end < items.size {
-    sorter.add(edit items, run, edit tally, fetch, before)
+    sorter.add(edit items, run, edit tally, fetch, all, before)
     run = first_run(items[sorter.end..], edit tally.comparisons, before)
   }
 }

@@ -41,6 +41,7 @@ pub fn repair<T: Copy, E>(
     first,
     edit tally,
     position => items.prefetch(position),
+    proof_only(changed),
     (a, b) => before(items[a], items[b]),
   )
 

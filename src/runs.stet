@@ -1,6 +1,7 @@
 // Finds the stretches of a list that are already in order, or in the opposite order.
 
-import ./order { is_chain, may_lead }
+import ./moves { is_same_outside }
+import ./scale { All, scale_for, weigh, weigh_against }
 import ./search { bisect, leap_down }
 import ./tally { Tally }
 
@@ -47,23 +48,49 @@ pub fn sort_front<T: Plain, E>(
   edit items: [T],
   run: Run,
   edit tally: Tally,
+  all: All<T>,
   before: fn(T, T) -> Bool fails E,
 ) -> Size fails E {
+  spec scale = scale_for(all, before)
+  spec is_ready = scale.fit(before) and scale.has_all(old items) and run.starts(old items, before)
+
   require run.size <= items.size
   claim if succeeds { run.size <= result <= items.size }
   claim if succeeds and run.size == items.size { tally.comparisons == old tally.comparisons }
   claim if succeeds { is_permutation(items, old items) }
-  claim if succeeds and run.starts(old items, before) { is_chain(items, 0, result, before) }
+  claim if succeeds { is_same_outside(items, old items, 0, result) }
+  claim if succeeds and is_ready {
+    scale.advances(items, old items, tally.inversions - old tally.inversions)
+      and scale.has_all(items)
+      and scale.is_run(items, 0, result)
+  }
+
+  prove every at in 1..run.size {
+    if is_ready {
+      (scale.of(items[at]) < scale.of(items[at - 1])) == run.is_falling
+    }
+  } by {
+    weigh(scale, items[at], items[at - 1], before)
+  }
 
   if run.is_falling {
     items[..run.size].reverse()
     tally.add_reversal(run.size)
+    proof if is_ready {
+      moves.falling_reversed(scale, (old items)[..run.size])
+      moves.part_sorted(scale, items, old items, 0, run.size)
+    }
+  } else {
+    proof if is_ready { moves.rising_is_run(scale, items, run.size) }
   }
 
   if run.size >= min(shortest_run, items.size) { return run.size }
 
   size = min(shortest_run, items.size)
-  insert_rest(edit items[..size], run.size, edit tally, before)
+  spec earlier = items
+  insert_rest(edit items[..size], run.size, edit tally, all, before)
+  proof moves.part_rearranged(items, earlier, 0, size)
+  proof if is_ready { moves.part_advanced(scale, items, earlier, 0, size) }
   size
 }
 
@@ -72,19 +99,32 @@ fn insert_rest<T: Plain, E>(
   edit items: [T],
   first: Size,
   edit tally: Tally,
+  all: All<T>,
   before: fn(T, T) -> Bool fails E,
 ) fails E {
+  spec scale = scale_for(all, before)
+  spec is_ready =
+    scale.fit(before) and scale.has_all(old items) and scale.is_run(old items, 0, first)
+
+  require first <= items.size
   claim if succeeds { is_permutation(items, old items) }
-  claim if succeeds and is_chain(old items, 0, first, before) {
-    is_chain(items, 0, items.size, before)
+  claim if succeeds and is_ready {
+    scale.advances(items, old items, tally.inversions - old tally.inversions)
+      and scale.is_run(items, 0, items.size)
   }
 
   var was_nearby = true
   for from in first..items.size {
     invariant is_permutation(items, old items)
-    invariant if is_chain(old items, 0, first, before) { is_chain(items, 0, from, before) }
+    invariant if is_ready {
+      scale.advances(items, old items, tally.inversions - old tally.inversions)
+        and scale.has_all(items)
+        and scale.is_run(items, 0, from)
+    }
 
+    spec earlier = items
     item = items[from]
+    proof if is_ready { weigh_against(scale, item, items, before) }
     to = if was_nearby {
       leap_down(0, from, edit tally.comparisons, at => not before(item, items[at]))
     } else {
@@ -95,5 +135,8 @@ fn insert_rest<T: Plain, E>(
     items[to] = item
     tally.add_passes(1, from - to)
     was_nearby = from - to <= nearby
+
+    proof moves.insertion_permutes(items, earlier, from, to)
+    proof if is_ready { moves.insertion_advances(scale, items, earlier, from, to) }
   }
 }

@@ -37,6 +37,7 @@ pub spec fn Weights.fit(self, before: fn(T, T) -> Bool) -> Bool {
 
 // The items in from..to are in order.
 pub spec fn Weights.is_run(self, items: [T], from: Int, to: Int) -> Bool {
+  opaque
   0 <= from <= to <= items.size
     and (every at in from..to { @has(items[at]) })
     and every j in from..to {
@@ -125,6 +126,22 @@ pub proof fn weigh<T: Exact>(scale: Weights<T>, a: T, b: T, before: fn(T, T) -> 
   }
 }
 
+pub proof fn weigh_against<T: Exact>(
+  scale: Weights<T>,
+  item: T,
+  items: [T],
+  before: fn(T, T) -> Bool,
+) {
+  require scale.fit(before), scale.has(item), scale.has_all(items)
+  claim every at in 0..items.size {
+    before(item, items[at]) == (scale.of(item) < scale.of(items[at]))
+      and before(items[at], item) == (scale.of(items[at]) < scale.of(item))
+  } by {
+    weigh(scale, item, items[at], before)
+    weigh(scale, items[at], item, before)
+  }
+}
+
 // Weighs each item by the number that come before it.
 pub spec fn scale_for<T: Exact>(items: [T], before: fn(T, T) -> Bool) -> Weights<T> {
   opaque
@@ -143,26 +160,27 @@ pub proof fn consistent_order_fits<T: Exact>(items: [T], before: fn(T, T) -> Boo
       unfold scale.of(item)
     }
 
-    prove every a in items {
-      every b in items { before(a, b) == (scale.of(a) < scale.of(b)) }
-    } by {
-      if before(a, b) {
-        fewer_before(items, a, b, before)
-      } else {
-        fewer_before(items, b, a, before)
+    prove every i in 0..items.size {
+      every j in 0..items.size {
+        before(items[i], items[j]) == (scale.of(items[i]) < scale.of(items[j]))
       }
+    } by {
+      fewer_before(items, i, j, before)
+      fewer_before(items, j, i, before)
     }
   }
 }
 
-proof fn fewer_before<T: Exact>(items: [T], a: T, b: T, before: fn(T, T) -> Bool) {
-  spec gap = items.count(other => before(other, b)) - items.count(other => before(other, a))
+proof fn fewer_before<T: Exact>(items: [T], i: Int, j: Int, before: fn(T, T) -> Bool) {
+  spec (a, b) = (items[i], items[j])
 
-  require every other in items { not before(other, a) or before(other, b) }
-  decreases items.size
+  require 0 <= i < items.size, 0 <= j < items.size, is_strict_weak_order(items, before)
 
-  claim gap >= 0
-  claim if any other in items { before(other, b) and not before(other, a) } { gap > 0 }
+  claim if not before(b, a) {
+    items.count(other => before(other, a)) <= items.count(other => before(other, b))
+  }
 
-  if not items.is_empty() { fewer_before(items[..items.size - 1], a, b, before) }
+  claim if before(a, b) {
+    items.count(other => before(other, a)) < items.count(other => before(other, b))
+  }
 }

@@ -5,8 +5,9 @@
 
 import ./blocks { sort_block }
 import ./merge { Merger }
-import ./order { is_chain }
+import ./moves { is_insertion, is_same_outside }
 import ./runs { Run, shortest_run, sort_front }
+import ./scale { All, scale_for, weigh_against }
 import ./search { bisect }
 import ./tally { Tally }
 
@@ -28,13 +29,14 @@ pub fn sort_stretch<T: Plain, E>(
   edit pace: Pace,
   edit merger: Merger<T>,
   edit tally: Tally,
+  all: All<T>,
   before: fn(T, T) -> Bool fails E,
 ) -> Size fails E {
   require 0 < run.size <= items.size
   claim if succeeds { 0 < result <= items.size }
 
   if run.size >= shortest_run or items.size <= shortest_run {
-    return sort_front(edit items, run, edit tally, before)
+    return sort_front(edit items, run, edit tally, all, before)
   }
 
   while pace.block > items.size { pace.block /= 2 }
@@ -43,8 +45,8 @@ pub fn sort_stretch<T: Plain, E>(
     sort_block(edit items[..pace.block], edit merger, edit tally, before)
     pace.block
   } else {
-    _ = sort_front(edit items[..run.size], run, edit tally, before)
-    insert_nearby(edit items, run.size, edit tally, before)
+    _ = sort_front(edit items[..run.size], run, edit tally, all, before)
+    insert_nearby(edit items, run.size, edit tally, all, before)
   }
 
   // A shuffled stretch has about size² / 4 inversions. One that mostly falls has twice that, and
@@ -67,15 +69,38 @@ fn insert_nearby<T: Plain, E>(
   edit items: [T],
   first: Size,
   edit tally: Tally,
+  all: All<T>,
   before: fn(T, T) -> Bool fails E,
 ) -> Size fails E {
+  spec scale = scale_for(all, before)
+  spec is_ready =
+    scale.fit(before) and scale.has_all(old items) and scale.is_run(old items, 0, first)
+
   require 0 < first <= items.size
   claim if succeeds { first <= result <= items.size }
+  claim if succeeds { is_permutation(items, old items) }
+  claim if succeeds { is_same_outside(items, old items, 0, result) }
+  claim if succeeds and is_ready {
+    scale.advances(items, old items, tally.inversions - old tally.inversions)
+      and scale.has_all(items)
+      and scale.is_run(items, 0, result)
+  }
 
-  var from = first, last_stayed = first, last_moved = first, moves = 0, stops = 0
+  var from = first, last_stayed = first, last_moved = first, passes = 0, stops = 0
   while from < items.size and from - last_stayed < longest_streak {
+    invariant first <= from <= items.size and tally.inversions == old tally.inversions
+    invariant is_permutation(items, old items) and is_same_outside(items, old items, 0, from)
+    invariant if is_ready {
+      scale.advances(items, old items, passes)
+        and scale.has_all(items)
+        and scale.is_run(items, 0, from)
+    }
+
+    spec earlier = items
     item = items[from]
+    proof if is_ready { weigh_against(scale, item, items, before) }
     if not before(item, items[from - 1]) {
+      proof if is_ready { moves.insertion_advances(scale, items, items, from, from) }
       from += 1
       (last_stayed, stops) = (from, stops + 1)
       if from - last_moved == shortest_run { break }
@@ -85,27 +110,46 @@ fn insert_nearby<T: Plain, E>(
     limit = max(from - reach, 0)
     var to = from
     loop {
+      // The item's place is a gap at `to`, and it's lighter than the one below the gap.
+      invariant limit < to <= from and is_same_outside(items, earlier, to, from + 1)
+      invariant every at in to + 1..from + 1 { identical(items[at], earlier[at - 1]) }
+      invariant if is_ready { scale.of(item) < scale.of(earlier[to - 1]) }
+
       items[to] = items[to - 1]
       to -= 1
+      prove if to > limit { identical(items[to - 1], earlier[to - 1]) }
       if to == limit or not before(item, items[to - 1]) { break }
     }
 
     items[to] = item
-    moves += from - to
+    passes += from - to
     from += 1
     last_moved = from
     if to > limit {
       stops += 1
     } else if to > 0 {
       place = bisect(0, to, edit tally.comparisons, at => not before(item, items[at]))
+      prove if place > 0 { identical(items[place - 1], earlier[place - 1]) }
+      prove if place < to { identical(items[place], earlier[place]) }
       items.copy_items(place, place + 1, to - place)
       items[place] = item
       tally.add_passes(1, to - place)
+
+      proof moves.insertion_permutes(items, earlier, from - 1, place)
+      proof if is_ready {
+        moves.insertion_advances(scale, items, earlier, from - 1, place)
+      }
+
       break
+    }
+
+    proof moves.insertion_permutes(items, earlier, from - 1, to)
+    proof if is_ready {
+      moves.insertion_advances(scale, items, earlier, from - 1, to)
     }
   }
 
-  tally.comparisons += moves + stops
-  tally.add_passes(1, moves)
+  tally.comparisons += passes + stops
+  tally.add_passes(1, passes)
   from
 }

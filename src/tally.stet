@@ -8,6 +8,7 @@ pub data Tally {
 // This many items have each passed that many others.
 pub fn Tally.add_passes(edit self, movers: Int, passed: Int) {
   claim @comparisons == old @comparisons
+  claim @inversions == old @inversions + movers * passed
 
   @inversions += i128(movers) * i128(passed)
 }
@@ -15,6 +16,7 @@ pub fn Tally.add_passes(edit self, movers: Int, passed: Int) {
 // Each of this many items has passed all the others.
 pub fn Tally.add_reversal(edit self, size: Size) {
   claim @comparisons == old @comparisons
+  claim @inversions == old @inversions + size * (size - 1) / 2
 
   @inversions += i128(size) * i128(size - 1) / 2
 }
