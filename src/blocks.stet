@@ -2,6 +2,7 @@
 // two equal runs, and takes a known number of steps from each end.
 
 import ./merge { Merger }
+import ./scale { All }
 import ./tally { Tally }
 import ./weave { Rest, passes, take_first, take_last }
 
@@ -9,6 +10,7 @@ pub fn sort_block<T: Plain, E>(
   edit items: [T],
   edit merger: Merger<T>,
   edit tally: Tally,
+  all: All<T>,
   before: fn(T, T) -> Bool fails E,
 ) fails E {
   require items.size >= 8, items.size.is_power_of_two()
@@ -37,7 +39,7 @@ pub fn sort_block<T: Plain, E>(
   }
 
   tally.inversions += inversions
-  merger.merge(edit items, width, edit tally, before)
+  merger.merge(edit items, width, edit tally, all, before)
 }
 
 // Takes five comparisons, and returns the inversions.

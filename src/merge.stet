@@ -3,9 +3,13 @@
 // Only the positions decide when a loop ends, so a comparison that contradicts itself can't lose an
 // item. One that fails can, since some items are then only in the scratch list.
 
-import ./order { chain_moved, is_chain, may_lead, merged_more, part_rearranged }
+import ./cuts { merge_at }
+import ./moves
+import ./order { is_chain, merged_more }
 import ./places { find_places }
+import ./scale { All, scale_for, weigh_against }
 import ./search { Patience, bisect, leap_down, leap_up, scan_down, scan_up }
+import ./sorting
 import ./tally { Tally }
 import ./weave { weave }
 
@@ -27,6 +31,7 @@ pub fn Merger.merge<T: Plain, E>(
   edit items: [T],
   middle: Int,
   edit tally: Tally,
+  all: All<T>,
   before: fn(T, T) -> Bool fails E,
 ) fails E {
   require 0 <= middle < items.size
@@ -39,7 +44,7 @@ pub fn Merger.merge<T: Plain, E>(
   }
 
   (left_cut, right_cut) = cuts_for_weaving(items, middle, edit tally.comparisons, before) else {
-    @merge_by_turns(edit items, middle, edit tally, before)
+    @merge_by_turns(edit items, middle, edit tally, all, before)
     return
   }
 
@@ -48,7 +53,7 @@ pub fn Merger.merge<T: Plain, E>(
   for rest in weave(@scratch, middle, left_cut, right_cut, edit items, edit tally, before) {
     if rest.left == rest.left_end or rest.right == rest.right_end { continue }
     (start, end) = (rest.left + rest.right - middle, rest.left_end + rest.right_end - middle)
-    @merge_by_turns(edit items[start..end], rest.left_end - rest.left, edit tally, before)
+    @merge_by_turns(edit items[start..end], rest.left_end - rest.left, edit tally, all, before)
   }
 }
 
@@ -60,6 +65,7 @@ pub fn Merger.merge_long<T: Plain, E>(
   middle: Int,
   edit tally: Tally,
   fetch: fn(T),
+  all: All<T>,
   before: fn(T, T) -> Bool fails E,
 ) fails E {
   require 0 <= middle < items.size
@@ -67,7 +73,7 @@ pub fn Merger.merge_long<T: Plain, E>(
   // A right run that's much the shorter, as appended items are, is placed item by item.
   count = items.size - middle
   if count < fewest_placed or count >= middle / 8 {
-    @merge_by_turns(edit items, middle, edit tally, before)
+    @merge_by_turns(edit items, middle, edit tally, all, before)
     return
   }
 
@@ -134,19 +140,36 @@ pub fn Merger.merge_by_turns<T: Plain, E>(
   edit items: [T],
   middle: Int,
   edit tally: Tally,
+  all: All<T>,
   before: fn(T, T) -> Bool fails E,
 ) fails E {
-  spec are_runs =
-    is_chain(old items, 0, middle, before) and is_chain(old items, middle, items.size, before)
+  spec scale = scale_for(all, before)
+  spec is_ready = scale.fit(before) and merge_at(scale, old items, middle).has_runs()
 
   require 0 <= middle < items.size
   claim if succeeds { is_permutation(items, old items) }
-  claim if succeeds and are_runs { is_chain(items, 0, items.size, before) }
+  claim if succeeds and is_ready {
+    scale.sorts(items, old items, tally.inversions - old tally.inversions)
+  }
+
+  proof if is_ready {
+    cuts.whole_merge(scale, items, middle)
+    weigh_against(scale, items[middle], items, before)
+    if middle > 0 { weigh_against(scale, items[middle - 1], items, before) }
+  }
 
   // Only the part where the runs overlap has to move. In a nearly sorted list, that's close to the
   // middle, so the searches start there.
   start = leap_down(0, middle, edit tally.comparisons, at => not before(items[middle], items[at]))
-  if start == middle { return }
+  if start == middle {
+    proof if is_ready {
+      sorting.run_is_sorted(scale, items[start..middle])
+      cuts.overlap_merged(scale, items, items, start, middle, middle)
+    }
+
+    return
+  }
+
   end = leap_up(
     middle + 1,
     items.size,
@@ -155,38 +178,27 @@ pub fn Merger.merge_by_turns<T: Plain, E>(
   )
 
   spec overlap = items[start..end]
-  spec cut = middle - start
-  prove if are_runs {
-    before(overlap[cut], overlap[0]) and before(overlap[overlap.size - 1], overlap[cut - 1])
-  }
-
-  prove if are_runs {
-    is_chain(overlap, 0, cut, before) and is_chain(overlap, cut, overlap.size, before)
+  proof if is_ready {
+    cuts.overlap_has_runs(scale, items, start, middle, end)
+    prove scale.of(items[middle]) < scale.of(items[start])
+    prove scale.of(items[end - 1]) < scale.of(items[middle - 1])
   }
 
   // The shorter side is set aside, which leaves a gap to merge into.
   @scratch.clear()
   if middle - start <= end - middle {
     @scratch.extend(items[start..middle])
-    prove if are_runs { is_chain(@scratch, 0, cut, before) }
-    merge_up(edit items[start..end], @scratch, edit @patience, edit tally, before)
+    prove identical(@scratch + overlap[@scratch.size..], overlap)
+    merge_up(edit items[start..end], @scratch, edit @patience, edit tally, all, before)
   } else {
     @scratch.extend(items[middle..end])
-    prove if are_runs { is_chain(@scratch, 0, @scratch.size, before) }
-    merge_down(edit items[start..end], @scratch, edit @patience, edit tally, before)
+    prove identical(overlap[..overlap.size - @scratch.size] + @scratch, overlap)
+    merge_down(edit items[start..end], @scratch, edit @patience, edit tally, all, before)
   }
 
-  proof {
-    prove identical(overlap, (old items)[start..middle] + (old items)[middle..end])
-    part_rearranged(items, old items, start, end)
-    prove if are_runs { is_chain(items[start..end], 0, overlap.size, before) }
-    chain_moved(items[start..end], 0, overlap.size, items, start, before)
-    prove identical(items[start], (old items)[start])
-      or identical(items[start], (old items)[middle])
-    prove identical(items[end - 1], (old items)[end - 1])
-      or identical(items[end - 1], (old items)[middle - 1])
-    prove if are_runs and start > 0 { may_lead(items[start - 1], items[start], before) }
-    prove if are_runs and end < items.size { may_lead(items[end - 1], items[end], before) }
+  proof moves.part_rearranged(items, old items, start, end)
+  proof if is_ready {
+    cuts.overlap_merged(scale, items, old items, start, middle, end)
   }
 }
 
@@ -200,20 +212,22 @@ fn merge_up<T: Plain, E>(
   left_run: [T],
   edit patience: Patience,
   edit tally: Tally,
+  all: All<T>,
   before: fn(T, T) -> Bool fails E,
 ) fails E {
   spec right_run = (old items)[left_run.size..]
-  spec is_ready = is_chain(left_run, 0, left_run.size, before)
-    and is_chain(old items, left_run.size, items.size, before)
-    and before(right_run[0], left_run[0])
+  spec scale = scale_for(all, before)
+  spec runs = left_run + right_run
+  spec merge = merge_at(scale, runs, left_run.size)
+  spec is_ready = scale.fit(before) and merge.has_runs() and not merge.leads(0, left_run.size)
 
   require 0 < left_run.size < items.size
-  claim if succeeds { is_permutation(items, left_run + right_run) }
-  claim if succeeds and is_ready { is_chain(items, 0, items.size, before) }
-  claim if succeeds { identical(items[0], right_run[0]) }
-  claim if succeeds {
-    identical(items.last(), left_run.last()) or identical(items.last(), right_run.last())
+  claim if succeeds { is_permutation(items, runs) }
+  claim if succeeds and is_ready {
+    scale.sorts(items, runs, tally.inversions - old tally.inversions)
   }
+
+  proof if is_ready { cuts.whole_merge(scale, runs, left_run.size) }
 
   // The next item of each run, and the next place to fill.
   var left = 0, right = left_run.size, out = 0
@@ -223,16 +237,15 @@ fn merge_up<T: Plain, E>(
     invariant left == left_run.size or right < items.size
     invariant every at in right..items.size { identical(items[at], (old items)[at]) }
     invariant is_permutation(items[..out], left_run[..left] + (old items)[left_run.size..right])
-    invariant if left == 0 {
-      out == 0
-    } else {
-      identical(items[0], right_run[0]) and identical(items[out - 1], left_run[left - 1])
+    invariant if is_ready {
+      merge.is_cut(left, right)
+        and (left == left_run.size or not merge.leads(left, right))
+        and identical(items[..out], merge.merged()[..out])
+        and tally.inversions - old tally.inversions + merge.above(left, right)
+          == scale.inversions(runs)
     }
 
-    invariant if is_ready { is_chain(items, 0, out, before) }
-    invariant if is_ready and left < left_run.size { before(items[right], left_run[left]) }
-    invariant if left > 0 and right < items.size { not before(items[right], left_run[left - 1]) }
-
+    proof if is_ready { weigh_against(scale, left_run[left], runs, before) }
     spec merged = items[..out]
     spec taken_left = left_run[..left]
     spec taken_right = (old items)[left_run.size..right]
@@ -240,6 +253,9 @@ fn merge_up<T: Plain, E>(
       before(items[at], left_run[left])
     })
 
+    prove identical(items[right_end - 1], runs[right_end - 1])
+    prove if right_end < items.size { identical(items[right_end], runs[right_end]) }
+    proof if is_ready { cuts.rights_win(merge, left, right, right_end) }
     spec more_right = (old items)[right..right_end]
     items.copy_items(right, out, right_end - right)
     tally.add_passes(right_end - right, left_run.size - left)
@@ -253,6 +269,14 @@ fn merge_up<T: Plain, E>(
       })
     }
 
+    prove if right < items.size { identical(items[right], runs[right]) }
+    prove identical(left_run[left_end - 1], runs[left_end - 1])
+    prove if left_end < left_run.size { identical(left_run[left_end], runs[left_end]) }
+    proof if is_ready {
+      if right < items.size { weigh_against(scale, runs[right], runs, before) }
+      cuts.lefts_win(merge, left, left_end, right)
+    }
+
     spec more_left = left_run[left..left_end]
     items[out..out + left_end - left].copy_from(left_run[left..left_end])
     (left, out) = (left_end, out + left_end - left)
@@ -264,6 +288,8 @@ fn merge_up<T: Plain, E>(
       merged_more(merged, taken_left, taken_right, more_left, more_right)
     }
   }
+
+  proof if is_ready { cuts.rights_win(merge, left, right, items.size) }
 }
 
 // The mirror image of merge_up. The items start as the left run, whose last item is known to come
@@ -273,23 +299,24 @@ fn merge_down<T: Plain, E>(
   right_run: [T],
   edit patience: Patience,
   edit tally: Tally,
+  all: All<T>,
   before: fn(T, T) -> Bool fails E,
 ) fails E {
   spec left_run = (old items)[..items.size - right_run.size]
-  spec is_ready = is_chain(old items, 0, left_run.size, before)
-    and is_chain(right_run, 0, right_run.size, before)
-    and before(right_run[right_run.size - 1], left_run[left_run.size - 1])
+  spec scale = scale_for(all, before)
+  spec runs = left_run + right_run
+  spec middle = left_run.size
+  spec merge = merge_at(scale, runs, middle)
+  spec is_ready =
+    scale.fit(before) and merge.has_runs() and not merge.leads(middle - 1, runs.size - 1)
 
   require 0 < right_run.size < items.size
-  claim if succeeds { is_permutation(items, left_run + right_run) }
-  claim if succeeds and is_ready { is_chain(items, 0, items.size, before) }
-  claim if succeeds {
-    identical(items[items.size - 1], left_run[left_run.size - 1])
+  claim if succeeds { is_permutation(items, runs) }
+  claim if succeeds and is_ready {
+    scale.sorts(items, runs, tally.inversions - old tally.inversions)
   }
 
-  claim if succeeds {
-    identical(items[0], left_run[0]) or identical(items[0], right_run[0])
-  }
+  proof if is_ready { cuts.whole_merge(scale, runs, middle) }
 
   // How much of each run remains, and where the filled part starts.
   var left = items.size - right_run.size, right = right_run.size, out = items.size
@@ -299,19 +326,16 @@ fn merge_down<T: Plain, E>(
     invariant right == 0 or left > 0
     invariant every at in 0..left { identical(items[at], (old items)[at]) }
     invariant is_permutation(items[out..], left_run[left..] + right_run[right..])
-    invariant if right == right_run.size {
-      out == items.size
-    } else {
-      identical(items[items.size - 1], left_run[left_run.size - 1])
-        and identical(items[out], right_run[right])
+    invariant if is_ready {
+      merge.is_cut(left, middle + right)
+        and (right == 0 or not merge.leads(left - 1, middle + right - 1))
+        and identical(items[out..], merge.merged()[out..])
+        and tally.inversions - old tally.inversions + merge.below(left, middle + right)
+          == scale.inversions(runs)
     }
 
-    invariant if is_ready { is_chain(items, out, items.size, before) }
-    invariant if is_ready and right > 0 { before(right_run[right - 1], items[left - 1]) }
-    invariant if right < right_run.size and left > 0 {
-      not before(right_run[right], items[left - 1])
-    }
-
+    prove identical(right_run[right - 1], runs[middle + right - 1])
+    proof if is_ready { weigh_against(scale, right_run[right - 1], runs, before) }
     spec merged = items[out..]
     spec taken_left = left_run[left..]
     spec taken_right = right_run[right..]
@@ -319,6 +343,9 @@ fn merge_down<T: Plain, E>(
       not before(right_run[right - 1], items[at])
     })
 
+    prove identical(items[left_start], runs[left_start])
+    prove if left_start > 0 { identical(items[left_start - 1], runs[left_start - 1]) }
+    proof if is_ready { cuts.lefts_win(merge, left_start, left, middle + right) }
     spec more_left = left_run[left_start..left]
     items.copy_items(left_start, left_start + right, left - left_start)
     tally.add_passes(left - left_start, right)
@@ -332,6 +359,17 @@ fn merge_down<T: Plain, E>(
       })
     }
 
+    prove if left > 0 { identical(items[left - 1], runs[left - 1]) }
+    prove identical(right_run[right_start], runs[middle + right_start])
+    prove if right_start > 0 {
+      identical(right_run[right_start - 1], runs[middle + right_start - 1])
+    }
+
+    proof if is_ready {
+      if left > 0 { weigh_against(scale, runs[left - 1], runs, before) }
+      cuts.rights_win(merge, left, middle + right_start, middle + right)
+    }
+
     spec more_right = right_run[right_start..right]
     items[left + right_start..out].copy_from(right_run[right_start..right])
     (right, out) = (right_start, left + right_start)
@@ -343,4 +381,6 @@ fn merge_down<T: Plain, E>(
       merged_more(merged, taken_left, taken_right, more_left, more_right)
     }
   }
+
+  proof if is_ready { cuts.lefts_win(merge, 0, left, middle) }
 }

@@ -6,7 +6,7 @@
 // once.
 
 import ./merge { Merger, are_mingled }
-import ./order { is_chain }
+import ./scale { All }
 import ./tally { Tally }
 
 // Merges runs of the given sizes, which lie end to end. An earlier one wins ties. `fetch` is told
@@ -18,6 +18,7 @@ pub fn merge_all<T: Plain, E>(
   edit merger: Merger<T>,
   edit tally: Tally,
   fetch: fn(T),
+  all: All<T>,
   before: fn(T, T) -> Bool fails E,
 ) fails E {
   decreases items.size + sizes.size
@@ -25,13 +26,13 @@ pub fn merge_all<T: Plain, E>(
   if sizes.size < 2 { return }
   if items.size <= cacheful {
     for item in items { fetch(item) }
-    merge_in_pairs(edit items, sizes, edit merger, edit tally, before)
+    merge_in_pairs(edit items, sizes, edit merger, edit tally, all, before)
     return
   }
 
   if sizes.size == 2
       and not are_mingled(items[..sizes[0]], items[sizes[0]..], edit tally.comparisons, before) {
-    merger.merge_long(edit items, sizes[0], edit tally, fetch, before)
+    merger.merge_long(edit items, sizes[0], edit tally, fetch, all, before)
     return
   }
 
@@ -49,6 +50,7 @@ pub fn merge_all<T: Plain, E>(
       edit merger,
       edit tally,
       fetch,
+      all,
       before,
     )
     merge_all(
@@ -58,6 +60,7 @@ pub fn merge_all<T: Plain, E>(
       edit merger,
       edit tally,
       fetch,
+      all,
       before,
     )
   } else {
@@ -70,6 +73,7 @@ pub fn merge_all<T: Plain, E>(
       edit merger,
       edit tally,
       fetch,
+      all,
       before,
     )
     merge_all(
@@ -79,9 +83,10 @@ pub fn merge_all<T: Plain, E>(
       edit merger,
       edit tally,
       fetch,
+      all,
       before,
     )
-    merger.merge_long(edit items, middle, edit tally, fetch, before)
+    merger.merge_long(edit items, middle, edit tally, fetch, all, before)
   }
 }
 
@@ -90,6 +95,7 @@ fn merge_in_pairs<T: Plain, E>(
   sizes: [Int],
   edit merger: Merger<T>,
   edit tally: Tally,
+  all: All<T>,
   before: fn(T, T) -> Bool fails E,
 ) fails E {
   decreases sizes.size
@@ -98,9 +104,9 @@ fn merge_in_pairs<T: Plain, E>(
   (count, middle) = halve(sizes, items.size)
 
   // allow(deep-input): there are only a few dozen runs.
-  merge_in_pairs(edit items[..middle], sizes[..count], edit merger, edit tally, before)
-  merge_in_pairs(edit items[middle..], sizes[count..], edit merger, edit tally, before)
-  merger.merge(edit items, middle, edit tally, before)
+  merge_in_pairs(edit items[..middle], sizes[..count], edit merger, edit tally, all, before)
+  merge_in_pairs(edit items[middle..], sizes[count..], edit merger, edit tally, all, before)
+  merger.merge(edit items, middle, edit tally, all, before)
 }
 
 // Finds the boundary that's nearest to the middle. Returns the numbers of runs and items below it.

@@ -62,7 +62,7 @@ pub fn Sorter.add<T: Plain, E>(
 
   if @end > 0 {
     depth = boundary_depth(@start, @end, @end + size, items.size)
-    @merge_down_to(depth, edit items, edit tally, fetch, before)
+    @merge_down_to(depth, edit items, edit tally, fetch, all, before)
     @pending.push(Pending { start: @start, runs: @runs, depth })
   }
 
@@ -71,8 +71,8 @@ pub fn Sorter.add<T: Plain, E>(
 
   // The end of the list is shallower than any boundary, so everything is merged there.
   if @end == items.size {
-    @merge_down_to(0, edit items, edit tally, fetch, before)
-    merge_all(edit items, @sizes, @tuning.cacheful, edit @merger, edit tally, fetch, before)
+    @merge_down_to(0, edit items, edit tally, fetch, all, before)
+    merge_all(edit items, @sizes, @tuning.cacheful, edit @merger, edit tally, fetch, all, before)
   }
 }
 
@@ -83,6 +83,7 @@ fn Sorter.merge_down_to<T: Plain, E>(
   edit items: [T],
   edit tally: Tally,
   fetch: fn(T),
+  all: All<T>,
   before: fn(T, T) -> Bool fails E,
 ) fails E {
   while @pending.last() is some(left) and left.depth >= depth {
@@ -100,16 +101,17 @@ fn Sorter.merge_down_to<T: Plain, E>(
         edit @merger,
         edit tally,
         fetch,
+        all,
         before,
       )
     } else if @runs > 2 {
       continue
     } else if group.size <= @tuning.longest_pair {
-      @merger.merge(edit group, middle, edit tally, before)
+      @merger.merge(edit group, middle, edit tally, all, before)
     } else if are_mingled(group[..middle], group[middle..], edit tally.comparisons, before) {
       continue
     } else {
-      @merger.merge_long(edit group, middle, edit tally, fetch, before)
+      @merger.merge_long(edit group, middle, edit tally, fetch, all, before)
     }
 
     @sizes.truncate(others)

@@ -182,5 +182,18 @@ proof fn fewer_before<T: Exact>(items: [T], i: Int, j: Int, before: fn(T, T) -> 
 
   claim if before(a, b) {
     items.count(other => before(other, a)) < items.count(other => before(other, b))
+  } by {
+    strictly_fewer_before(items, i, j, before)
   }
+}
+
+proof fn strictly_fewer_before<T: Exact>(items: [T], i: Int, j: Int, before: fn(T, T) -> Bool) {
+  spec (a, b) = (items[i], items[j])
+
+  require 0 <= i < items.size,
+    0 <= j < items.size,
+    is_strict_weak_order(items, before),
+    before(a, b)
+
+  claim items.count(other => before(other, a)) < items.count(other => before(other, b))
 }

@@ -42,7 +42,7 @@ pub fn sort_stretch<T: Plain, E>(
   while pace.block > items.size { pace.block /= 2 }
   earlier = tally.inversions
   size = if pace.block >= shortest_run {
-    sort_block(edit items[..pace.block], edit merger, edit tally, before)
+    sort_block(edit items[..pace.block], edit merger, edit tally, all, before)
     pace.block
   } else {
     _ = sort_front(edit items[..run.size], run, edit tally, all, before)
