@@ -1,10 +1,18 @@
 // Sorts a block of shuffled items without branches. Its size is a power of two, so each merge is of
 // two equal runs, and takes a known number of steps from each end.
 
+part blocking
+
+import ./cuts { merge_at }
 import ./merge { Merger }
-import ./scale { All }
+import ./moves { is_same_outside }
+import ./scale { All, Weights, scale_for, weigh_against }
+import ./sorting
 import ./tally { Tally }
-import ./weave { Rest, passes, take_first, take_last }
+import ./weave { Rest, earned, is_dealing, is_merging, passes, take_both, take_first }
+
+// No block is longer than this.
+const widest = 1024
 
 pub fn sort_block<T: Plain, E>(
   edit items: [T],
@@ -13,38 +21,108 @@ pub fn sort_block<T: Plain, E>(
   all: All<T>,
   before: fn(T, T) -> Bool fails E,
 ) fails E {
-  require items.size >= 8, items.size.is_power_of_two()
+  spec scale = scale_for(all, before)
+  spec is_ready = scale.fit(before) and scale.has_all(old items)
 
-  var inversions = 0
-  for start in 0..items.size by 4 {
-    inversions += sort_four(edit items[start..start + 4], before)
+  require 8 <= items.size <= widest, items.size.is_power_of_two()
+  claim if succeeds { is_permutation(items, old items) }
+  claim if succeeds and is_ready {
+    scale.sorts(items, old items, tally.inversions - old tally.inversions)
   }
 
+  prove is_block_size(items.size) by bits
+  var inversions = sort_fours(edit items, all, before)
   tally.comparisons += items.size / 4 * 5
 
   // The runs go back and forth between the items and the scratch list, and start in whichever
   // has them end in the items.
   merger.scratch.clear()
   merger.scratch.extend(items)
+  prove identical(merger.scratch, items)
   var width = 4, in_scratch = u64(items.size).trailing_zeros() % 2 == 0
+  prove in_scratch == is_in_scratch(width, items.size) by { cases items.size }
   while 4 * width <= items.size {
+    spec runs = if in_scratch { merger.scratch[..] } else { items }
+
+    invariant merger.scratch.size == items.size and is_width(width, items.size)
+    invariant in_scratch == is_in_scratch(width, items.size) and is_permutation(runs, old items)
+    invariant if is_ready {
+      scale.advances(runs, old items, inversions) and are_even_runs(scale, runs, width, runs.size)
+    }
+
     inversions += if in_scratch {
-      merge_level(merger.scratch, edit items, width, before)
+      merge_level(merger.scratch, edit items, width, all, before)
     } else {
-      merge_level(items, edit merger.scratch, width, before)
+      merge_level(items, edit merger.scratch, width, all, before)
     }
 
     tally.comparisons += items.size - items.size / (2 * width)
     (width, in_scratch) = (2 * width, not in_scratch)
   }
 
+  prove not in_scratch and items.size == 2 * width
+  proof if is_ready { two_runs(scale, items, width, 0) }
   tally.inversions += inversions
   merger.merge(edit items, width, edit tally, all, before)
 }
 
+// Sorts each four items, and returns the inversions.
+inline fn sort_fours<T: Plain, E>(
+  edit items: [T],
+  all: All<T>,
+  before: fn(T, T) -> Bool fails E,
+) -> Int fails E {
+  spec scale = scale_for(all, before)
+  spec is_ready = scale.fit(before) and scale.has_all(old items)
+
+  proved require items.size % 4 == 0
+  claim if succeeds { is_permutation(items, old items) }
+  claim if succeeds and is_ready {
+    scale.advances(items, old items, result) and are_even_runs(scale, items, 4, items.size)
+  }
+
+  var inversions = 0, start = 0
+  while start < items.size {
+    invariant 0 <= start <= items.size and start % 4 == 0 and is_permutation(items, old items)
+    invariant if is_ready {
+      scale.advances(items, old items, inversions)
+        and scale.has_all(items)
+        and are_even_runs(scale, items, 4, start)
+    }
+
+    spec earlier = items
+    inversions += sort_four(edit items[start..start + 4], all, before)
+    proof moves.part_rearranged(items, earlier, start, start + 4)
+    proof if is_ready {
+      moves.part_sorted(scale, items, earlier, start, start + 4)
+      one_more_run(scale, items, earlier, 4, start)
+    }
+
+    start += 4
+  }
+
+  inversions
+}
+
 // Takes five comparisons, and returns the inversions.
-inline fn sort_four<T: Plain, E>(edit items: [T], before: fn(T, T) -> Bool fails E) -> Int fails E {
+inline fn sort_four<T: Plain, E>(
+  edit items: [T],
+  all: All<T>,
+  before: fn(T, T) -> Bool fails E,
+) -> Int fails E {
+  spec scale = scale_for(all, before)
+  spec is_ready = scale.fit(before) and scale.has_all(old items)
+
   require items.size == 4
+  claim if succeeds { is_permutation(items, old items) }
+  claim if succeeds and is_ready { scale.sorts(items, old items, result) }
+
+  proof if is_ready {
+    weigh_against(scale, items[0], items, before)
+    weigh_against(scale, items[1], items, before)
+    weigh_against(scale, items[2], items, before)
+    weigh_against(scale, items[3], items, before)
+  }
 
   left_falls = Int(before(items[1], items[0]))
   right_falls = Int(before(items[3], items[2]))
@@ -58,9 +136,12 @@ inline fn sort_four<T: Plain, E>(edit items: [T], before: fn(T, T) -> Bool fails
   q = pick(b_is_last, d, pick(c_is_first, b, c))
   falls = before(items[q], items[p]) & (c_is_first == b_is_last)
 
+  spec order = [pick(c_is_first, c, a), pick(falls, q, p), pick(falls, p, q), pick(b_is_last, b, d)]
   (first, last) = (items[pick(c_is_first, c, a)], items[pick(b_is_last, b, d)])
   (second, third) = (items[pick(falls, q, p)], items[pick(falls, p, q)])
   items.copy_from([first, second, third, last])
+  proof four_permuted(items, old items, order)
+  proof if is_ready { four_sorted(scale, items, old items, order) }
   left_falls
     + right_falls
     + Int(falls)
@@ -78,29 +159,99 @@ fn merge_level<T: Plain, E>(
   from: [T],
   edit to: [T],
   width: Size,
+  all: All<T>,
   before: fn(T, T) -> Bool fails E,
 ) -> Int fails E {
-  require to.size == from.size, 0 < width <= 1024
+  spec scale = scale_for(all, before)
+  spec is_ready = scale.fit(before) and are_even_runs(scale, from, width, from.size)
 
-  var inversions = 0
-  for start in 0..from.size by 4 * width {
-    source = from[start..start + 4 * width]
-    edit target = to[start..start + 4 * width]
-    var low = whole(0, width), high = whole(2 * width, width), low_lefts = 0, high_lefts = 0
-    for _ in 1..width {
-      take_first(source, width, edit target, edit low, before)
-      take_last(source, width, edit target, edit low, before)
-      take_first(source, 3 * width, edit target, edit high, before)
-      take_last(source, 3 * width, edit target, edit high, before)
-      low_lefts += low.left + low.left_end
-      high_lefts += high.left + high.left_end
+  require to.size == from.size, 0 < width <= widest
+  proved require from.size % (4 * width) == 0
+  claim if succeeds { is_permutation(to, from) }
+  claim if succeeds and is_ready {
+    scale.advances(to, from, result) and are_even_runs(scale, to, 2 * width, to.size)
+  }
+
+  var inversions = 0, start = 0
+  while start < from.size {
+    invariant 0 <= start <= from.size and start % (4 * width) == 0
+    invariant is_permutation(to[..start], from[..start])
+    invariant if is_ready {
+      scale.advances(to[..start], from[..start], inversions)
+        and are_even_runs(scale, to, 2 * width, start)
     }
 
-    inversions += finish(source, edit target, 0, width, edit low, low_lefts, before)
-    inversions += finish(source, edit target, 2 * width, width, edit high, high_lefts, before)
+    spec earlier = to
+    end = start + 4 * width
+    proof next_multiple(start, from.size, 4 * width)
+    proof if is_ready { four_runs(scale, from, width, start) }
+    inversions += merge_two_pairs(from[start..end], edit to[start..end], width, all, before)
+    proof level_permuted(to, earlier, from, start, end)
+    proof if is_ready { level_advanced(scale, to, earlier, from, width, start) }
+    start = end
   }
 
   inversions
+}
+
+inline fn merge_two_pairs<T: Plain, E>(
+  from: [T],
+  edit to: [T],
+  width: Size,
+  all: All<T>,
+  before: fn(T, T) -> Bool fails E,
+) -> Int fails E {
+  spec scale = scale_for(all, before)
+  spec is_ready = scale.fit(before) and are_two_pairs(scale, from, width)
+
+  proved require 0 < width <= widest, from.size == 4 * width, to.size == from.size
+  claim if succeeds { is_permutation(to, from) }
+  claim if succeeds and is_ready {
+    identical(to, scale.sorted(from[..2 * width]) + scale.sorted(from[2 * width..]))
+      and result == scale.inversions(from[..2 * width]) + scale.inversions(from[2 * width..])
+  }
+
+  (lower, upper) = (whole(0, width), whole(2 * width, width))
+  proof {
+    weave.starts_dealing(to, from, width, lower)
+    weave.starts_dealing(to, from, 3 * width, upper)
+  }
+
+  proof if is_ready {
+    weave.starts_merging(scale, to, from, width, lower)
+    weave.starts_merging(scale, to, from, 3 * width, upper)
+  }
+
+  var low = lower, high = upper, low_lefts = 0, high_lefts = 0
+  for step in 1..width {
+    invariant low.follows(lower, step - 1) and high.follows(upper, step - 1)
+    invariant is_dealing(to, from, width, lower, low)
+      and is_dealing(to, from, 3 * width, upper, high)
+    invariant if is_ready {
+      is_merging(scale, to, from, width, lower, low)
+        and is_merging(scale, to, from, 3 * width, upper, high)
+        and 2 * low_lefts == earned(scale, from, lower, lower, low)
+        and 2 * high_lefts == earned(scale, from, upper, upper, high)
+    }
+
+    spec earlier = to
+    take_both(from, width, edit to, edit low, proof_only(lower), all, before)
+    proof weave.done_is_kept(to, earlier, 3 * width, upper, high, 0, 2 * width)
+    spec halfway = to
+    take_both(from, 3 * width, edit to, edit high, proof_only(upper), all, before)
+    proof weave.done_is_kept(to, halfway, width, lower, low, 2 * width, 4 * width)
+    low_lefts += low.left + low.left_end
+    high_lefts += high.left + high.left_end
+  }
+
+  spec unfinished = to
+  low_inversions = finish(from, edit to, 0, width, low, low_lefts, all, before)
+  proof weave.done_is_kept(to, unfinished, 3 * width, upper, high, 0, 2 * width)
+  spec low_merged = to[..2 * width]
+  high_inversions = finish(from, edit to, 2 * width, width, high, high_lefts, all, before)
+  prove identical(to, low_merged + to[2 * width..])
+    and identical(from, from[..2 * width] + from[2 * width..])
+  low_inversions + high_inversions
 }
 
 inline fn whole(start: Size, width: Size) -> Rest {
@@ -113,12 +264,27 @@ inline fn finish<T: Plain, E>(
   edit to: [T],
   start: Size,
   width: Size,
-  edit rest: Rest,
+  take rest: Rest,
   lefts: Int,
+  all: All<T>,
   before: fn(T, T) -> Bool fails E,
 ) -> Int fails E {
+  spec scale = scale_for(all, before)
+  spec pair = whole(start, width)
+  spec end = start + 2 * width
+  spec is_ready = scale.fit(before)
+    and is_merging(scale, old to, from, start + width, pair, old rest)
+    and 2 * lefts == earned(scale, from, pair, pair, old rest)
+
+  proved require width > 0, end <= from.size, to.size == from.size, rest.follows(pair, width - 1)
+  proved require is_dealing(to, from, start + width, pair, rest)
+  claim if succeeds { is_same_outside(to, old to, start, end) }
+  claim if succeeds { is_permutation(to[start..end], from[start..end]) }
+  claim if succeeds and is_ready { scale.sorts(to[start..end], from[start..end], result) }
+
   middle = start + width
-  take_first(from, middle, edit to, edit rest, before)
+  take_first(from, middle, edit to, edit rest, proof_only(pair), all, before)
+  proof if is_ready { weave.all_passes(scale, to, from, middle, pair, rest) }
   remaining = rest.left_end - rest.left
   if remaining < 0 or remaining > 1 {
     // The comparison is inconsistent, and both ends have taken the same item.
@@ -126,6 +292,19 @@ inline fn finish<T: Plain, E>(
     return 0
   }
 
+  spec earlier = to
   to[middle] = from[if remaining == 1 { rest.left } else { rest.right }]
+  proof {
+    prove identical(pair.items(from), from[start..end])
+    prove identical(to[middle..middle + 1], rest.items(from))
+    weave.done_is_kept(to, earlier, middle, pair, rest, middle, middle + 1)
+    weave.dealt_all(to, from, middle, pair, rest)
+  }
+
+  proof if is_ready {
+    sorting.run_is_sorted(scale, rest.items(from))
+    weave.merged_all(scale, to, from, middle, pair, rest)
+  }
+
   passes(whole(start, width), rest) - lefts - rest.left
 }

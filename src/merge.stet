@@ -4,14 +4,14 @@
 // item. One that fails can, since some items are then only in the scratch list.
 
 import ./cuts { merge_at }
-import ./moves
-import ./order { is_chain, merged_more }
+import ./moves { is_same_outside }
+import ./order { merged_more }
 import ./places { find_places }
 import ./scale { All, scale_for, weigh_against }
 import ./search { Patience, bisect, leap_down, leap_up, scan_down, scan_up }
 import ./sorting
 import ./tally { Tally }
-import ./weave { weave }
+import ./weave { Rest, gaps_merged, weave }
 
 // What one merge passes on to the next.
 pub data Merger<T: Plain> { scratch: List<T> = [], patience: Patience = 7 }
@@ -34,27 +34,72 @@ pub fn Merger.merge<T: Plain, E>(
   all: All<T>,
   before: fn(T, T) -> Bool fails E,
 ) fails E {
+  spec scale = scale_for(all, before)
+  spec is_ready = scale.fit(before) and merge_at(scale, old items, middle).has_runs()
+
   require 0 <= middle < items.size
-  tested claim if succeeds { is_permutation(items, old items) }
-  tested claim if succeeds
-      and is_strict_weak_order(old items, before)
-      and is_chain(old items, 0, middle, before)
-      and is_chain(old items, middle, items.size, before) {
-    is_chain(items, 0, items.size, before)
+  claim if succeeds { is_permutation(items, old items) }
+  claim if succeeds and is_ready {
+    scale.sorts(items, old items, tally.inversions - old tally.inversions)
   }
 
-  (left_cut, right_cut) = cuts_for_weaving(items, middle, edit tally.comparisons, before) else {
+  (left_cut, right_cut) = cuts_for_weaving(
+    items,
+    middle,
+    edit tally.comparisons,
+    all,
+    before,
+  ) else {
     @merge_by_turns(edit items, middle, edit tally, all, before)
     return
   }
 
   @scratch.clear()
   @scratch.extend(items)
-  for rest in weave(@scratch, middle, left_cut, right_cut, edit items, edit tally, before) {
-    if rest.left == rest.left_end or rest.right == rest.right_end { continue }
-    (start, end) = (rest.left + rest.right - middle, rest.left_end + rest.right_end - middle)
-    @merge_by_turns(edit items[start..end], rest.left_end - rest.left, edit tally, all, before)
+  prove identical(@scratch, old items)
+  (low, high) = weave(@scratch, middle, left_cut, right_cut, edit items, edit tally, all, before)
+  spec (woven, passes) = (items, tally.inversions - old tally.inversions)
+  @merge_rest(edit items, middle, low, edit tally, all, before)
+  spec halfway = items
+  prove identical(high.gap(items, middle), high.gap(woven, middle))
+  @merge_rest(edit items, middle, high, edit tally, all, before)
+  proof if is_ready {
+    gaps_merged(scale, items, halfway, woven, old items, middle, low, high, passes)
   }
+}
+
+// Merges what weaving has left in a gap.
+inline fn Merger.merge_rest<T: Plain, E>(
+  edit self,
+  edit items: [T],
+  middle: Int,
+  rest: Rest,
+  edit tally: Tally,
+  all: All<T>,
+  before: fn(T, T) -> Bool fails E,
+) fails E {
+  spec scale = scale_for(all, before)
+  spec gap = rest.gap(old items, middle)
+  spec is_ready = scale.fit(before) and merge_at(scale, gap, rest.left_end - rest.left).has_runs()
+
+  proved require rest.fits(middle, items.size)
+  claim if succeeds { is_permutation(items, old items) }
+  claim if succeeds {
+    is_same_outside(items, old items, rest.start(middle), rest.end(middle))
+  }
+
+  claim if succeeds and is_ready {
+    scale.sorts(rest.gap(items, middle), gap, tally.inversions - old tally.inversions)
+  }
+
+  if rest.left == rest.left_end or rest.right == rest.right_end {
+    proof if is_ready { sorting.run_is_sorted(scale, gap) }
+    return
+  }
+
+  (start, end) = (rest.left + rest.right - middle, rest.left_end + rest.right_end - middle)
+  @merge_by_turns(edit items[start..end], rest.left_end - rest.left, edit tally, all, before)
+  proof moves.part_rearranged(items, old items, start, end)
 }
 
 // Merges runs that are too long for the cache, and aren't mingled. `fetch` is told of items that
@@ -104,12 +149,24 @@ fn cuts_for_weaving<T, E>(
   items: [T],
   middle: Size,
   edit comparisons: Int,
+  all: All<T>,
   before: fn(T, T) -> Bool fails E,
 ) -> (Size, Size)? fails E {
+  spec scale = scale_for(all, before)
+  spec merge = merge_at(scale, items, middle)
+  spec is_ready = scale.fit(before) and merge.has_runs()
+
   require middle < items.size
+  claim if succeeds and result is some((left, right)) { left < middle <= right < items.size }
+  claim if succeeds and is_ready and result is some((left, right)) { merge.is_cut(left, right) }
 
   if not are_mingled(items[..middle], items[middle..], edit comparisons, before) { return none }
   left_cut = middle / 2
+  proof if is_ready {
+    cuts.whole_merge(scale, items, middle)
+    weigh_against(scale, items[left_cut], items, before)
+  }
+
   right_cut = bisect(middle, items.size, edit comparisons, at => before(items[at], items[left_cut]))
   if right_cut == items.size { return none }
 
@@ -125,6 +182,8 @@ pub fn are_mingled<T, E>(
   edit comparisons: Int,
   before: fn(T, T) -> Bool fails E,
 ) -> Bool fails E {
+  claim if succeeds and result { min(left.size, right.size) >= shortest_woven }
+
   (shorter, longer) = (min(left.size, right.size), max(left.size, right.size))
   if shorter < shortest_woven or shorter < longer / 8 { return false }
 
