@@ -7,7 +7,7 @@ import ./cuts { merge_at }
 import ./moves { is_same_outside }
 import ./order { merged_more }
 import ./places { find_places }
-import ./scale { All, scale_for, weigh_against }
+import ./scale { All, scale_for, weigh_against, weigh_all }
 import ./search { Patience, bisect, leap_down, leap_up, scan_down, scan_up }
 import ./sorting
 import ./tally { Tally }
@@ -113,13 +113,26 @@ pub fn Merger.merge_long<T: Plain, E>(
   all: All<T>,
   before: fn(T, T) -> Bool fails E,
 ) fails E {
+  spec scale = scale_for(all, before)
+  spec merge = merge_at(scale, old items, middle)
+  spec is_ready = scale.fit(before) and merge.has_runs()
+
   require 0 <= middle < items.size
+  claim if succeeds { is_permutation(items, old items) }
+  claim if succeeds and is_ready {
+    scale.sorts(items, old items, tally.inversions - old tally.inversions)
+  }
 
   // A right run that's much the shorter, as appended items are, is placed item by item.
   count = items.size - middle
   if count < fewest_placed or count >= middle / 8 {
     @merge_by_turns(edit items, middle, edit tally, all, before)
     return
+  }
+
+  proof if is_ready {
+    cuts.whole_merge(scale, items, middle)
+    weigh_all(scale, items, before)
   }
 
   places = find_places(
@@ -133,15 +146,46 @@ pub fn Merger.merge_long<T: Plain, E>(
     (at, item) => not before(items[middle + item], items[at]),
   )
 
+  prove every item, place in places {
+    if is_ready {
+      merge.is_cut(place, middle + item) and merge.is_cut(place, middle + item + 1)
+    }
+  }
+
   @scratch.clear()
   @scratch.extend(items[middle..])
   var end = middle
   for item, place in reverse places {
+    invariant end == if item == count { middle } else { places[item] }
+    invariant identical(items[..end], (old items)[..end])
+    invariant is_permutation(items[end + item..], (old items)[end..middle] + @scratch[item..])
+    invariant if is_ready {
+      identical(items[end + item..], merge.merged()[end + item..])
+        and tally.inversions - old tally.inversions == merge.above(end, middle + item)
+    }
+
+    proof if is_ready {
+      cuts.lefts_win(merge, place, end, middle + item + 1)
+      cuts.rights_win(merge, place, middle + item, middle + item + 1)
+    }
+
+    spec (merged, passed) = (items[end + item + 1..], (old items)[place..end])
     items.copy_items(place, place + item + 1, end - place)
     items[place + item] = @scratch[item]
     tally.add_passes(1, middle - place)
+    proof {
+      prove identical(items[place + item..], [@scratch[item]] + passed + merged)
+      prove identical((old items)[place..middle], passed + (old items)[end..middle])
+      prove identical(@scratch[item..], [@scratch[item]] + @scratch[item + 1..])
+      merged_more(merged, (old items)[end..middle], @scratch[item + 1..], passed, [@scratch[item]])
+    }
+
     end = place
   }
+
+  prove identical((old items)[end..middle] + @scratch, (old items)[end..])
+  proof moves.part_rearranged(items, old items, end, items.size)
+  proof if is_ready { cuts.lefts_win(merge, 0, end, middle) }
 }
 
 // If the runs seem to take short turns, returns where each is when the left one is half merged.

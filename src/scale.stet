@@ -142,20 +142,41 @@ pub proof fn weigh_against<T: Exact>(
   }
 }
 
+pub proof fn weigh_all<T: Exact>(scale: Weights<T>, items: [T], before: fn(T, T) -> Bool) {
+  require scale.fit(before), scale.has_all(items)
+  claim every i in 0..items.size {
+    every j in 0..items.size {
+      before(items[i], items[j]) == (scale.of(items[i]) < scale.of(items[j]))
+    }
+  } by {
+    weigh(scale, items[i], items[j], before)
+  }
+}
+
 // Weighs each item by the number that come before it.
 pub spec fn scale_for<T: Exact>(items: [T], before: fn(T, T) -> Bool) -> Weights<T> {
   opaque
   Weights { items, weights: items.map(item => items.count(other => before(other, item))) }
 }
 
-pub proof fn consistent_order_fits<T: Exact>(items: [T], before: fn(T, T) -> Bool) {
+// The comparison doesn't panic on any two of the items, so its answers can be counted.
+pub spec fn can_compare<T>(items: [T], before: fn(T, T) -> Bool) -> Bool {
+  every i in 0..items.size {
+    every j in 0..items.size { compare(items[i], items[j], before) returns _ }
+  }
+}
+
+// A claim can only ask whether a named function returns.
+fn compare<T>(a: T, b: T, before: fn(T, T) -> Bool) -> Bool { before(a, b) }
+
+pub proof fn consistent_order_fits<T>(items: [T], before: fn(T, T) -> Bool) {
   spec scale = scale_for(items, before)
 
   claim scale.has_all(items)
-  claim if is_strict_weak_order(items, before) { scale.fit(before) }
+  claim if can_compare(items, before) and is_strict_weak_order(items, before) { scale.fit(before) }
 
   unfold scale_for(items, before)
-  if is_strict_weak_order(items, before) {
+  if can_compare(items, before) and is_strict_weak_order(items, before) {
     prove every item in items { scale.of(item) == items.count(other => before(other, item)) } by {
       unfold scale.of(item)
     }
@@ -171,7 +192,7 @@ pub proof fn consistent_order_fits<T: Exact>(items: [T], before: fn(T, T) -> Boo
   }
 }
 
-proof fn fewer_before<T: Exact>(items: [T], i: Int, j: Int, before: fn(T, T) -> Bool) {
+proof fn fewer_before<T>(items: [T], i: Int, j: Int, before: fn(T, T) -> Bool) {
   spec (a, b) = (items[i], items[j])
 
   require 0 <= i < items.size, 0 <= j < items.size, is_strict_weak_order(items, before)
@@ -180,20 +201,7 @@ proof fn fewer_before<T: Exact>(items: [T], i: Int, j: Int, before: fn(T, T) -> 
     items.count(other => before(other, a)) <= items.count(other => before(other, b))
   }
 
-  claim if before(a, b) {
+  claim if compare(a, b, before) returns _ and compare(a, b, before) {
     items.count(other => before(other, a)) < items.count(other => before(other, b))
-  } by {
-    strictly_fewer_before(items, i, j, before)
   }
-}
-
-proof fn strictly_fewer_before<T: Exact>(items: [T], i: Int, j: Int, before: fn(T, T) -> Bool) {
-  spec (a, b) = (items[i], items[j])
-
-  require 0 <= i < items.size,
-    0 <= j < items.size,
-    is_strict_weak_order(items, before),
-    before(a, b)
-
-  claim items.count(other => before(other, a)) < items.count(other => before(other, b))
 }

@@ -135,7 +135,7 @@ pub proof fn chain_is_sorted<T: Exact>(items: [T], original: [T], before: fn(T, 
 }
 
 // Sorting by the weights of a consistent comparison gives its stable sort.
-pub proof fn weights_sort<T: Exact>(items: [T], original: [T], before: fn(T, T) -> Bool) {
+pub proof fn weights_sort<T>(items: [T], original: [T], before: fn(T, T) -> Bool) {
   spec scale = scale_for(original, before)
 
   claim if is_strict_weak_order(original, before) and identical(items, scale.sorted(original)) {
