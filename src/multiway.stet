@@ -5,8 +5,12 @@
 // ahead of the high ones. When the parts fit in the cache, they go through all their rounds at
 // once.
 
+part cutting
+
+import ./groups { are_runs, are_sizes, offset }
 import ./merge { Merger, are_mingled }
-import ./scale { All }
+import ./scale { All, Weights, scale_for, weigh_against }
+import ./sorting
 import ./tally { Tally }
 
 // Merges runs of the given sizes, which lie end to end. An earlier one wins ties. `fetch` is told
@@ -21,26 +25,57 @@ pub fn merge_all<T: Plain, E>(
   all: All<T>,
   before: fn(T, T) -> Bool fails E,
 ) fails E {
+  spec scale = scale_for(all, before)
+  spec is_ready = scale.fit(before) and are_runs(scale, old items, sizes)
+
+  proved require are_sizes(sizes, items.size)
+  claim if succeeds { is_permutation(items, old items) }
+  claim if succeeds and is_ready {
+    scale.sorts(items, old items, tally.inversions - old tally.inversions)
+  }
+
   decreases items.size + sizes.size
 
-  if sizes.size < 2 { return }
+  if sizes.size < 2 {
+    proof if is_ready { groups.already_merged(scale, items, sizes) }
+    return
+  }
+
   if items.size <= cacheful {
     for item in items { fetch(item) }
     merge_in_pairs(edit items, sizes, edit merger, edit tally, all, before)
     return
   }
 
+  proof groups.sizes_split(sizes, items.size, 1)
   if sizes.size == 2
       and not are_mingled(items[..sizes[0]], items[sizes[0]..], edit tally.comparisons, before) {
+    proof if is_ready { groups.two_runs(scale, items, sizes) }
     merger.merge_long(edit items, sizes[0], edit tally, fetch, all, before)
     return
   }
 
-  lows = cut(items, sizes, edit tally.comparisons, before)
+  lows = cut(items, sizes, edit tally.comparisons, all, before)
   low_total = lows.sum()
   if min(low_total, items.size - low_total) >= max(items.size / 4, 1) {
     highs = List.filled_by(sizes.size, run => sizes[run] - lows[run])
-    separate(edit items, lows, highs, edit merger.scratch, edit tally)
+    separate(edit items, sizes, lows, edit merger.scratch, edit tally)
+
+    spec separated = items
+    spec both = parts(old items, sizes, lows, sizes.size)
+    proof {
+      prove highs == highs_of(sizes, lows)
+      parts_permute(old items, sizes, lows, sizes.size)
+      prove identical(items[..low_total], both.lows) and identical(items[low_total..], both.highs)
+      groups.sizes_filtered(lows)
+      groups.sizes_filtered(highs)
+    }
+
+    proof if is_ready {
+      unfold is_clean_cut(scale, old items, sizes, lows)
+      groups.runs_fill(scale, both.lows, lows.filter(size => size > 0))
+      groups.runs_fill(scale, both.highs, highs.filter(size => size > 0))
+    }
 
     // allow(deep-input): each level sheds a quarter of the items, or some of the few dozen runs.
     merge_all(
@@ -63,9 +98,14 @@ pub fn merge_all<T: Plain, E>(
       all,
       before,
     )
+
+    proof groups.sides_permuted(items, separated, low_total)
+    proof if is_ready { groups.sides_sorted(scale, items, separated, low_total) }
   } else {
     // The runs are unalike, so cutting them gets nowhere.
     (count, middle) = halve(sizes, items.size)
+    proof groups.sizes_split(sizes, items.size, count)
+    proof if is_ready { groups.runs_split(scale, items, sizes, count) }
     merge_all(
       edit items[..middle],
       sizes[..count],
@@ -86,6 +126,9 @@ pub fn merge_all<T: Plain, E>(
       all,
       before,
     )
+
+    proof groups.sides_permuted(items, old items, middle)
+    proof if is_ready { groups.sides_sorted(scale, items, old items, middle) }
     merger.merge_long(edit items, middle, edit tally, fetch, all, before)
   }
 }
@@ -98,26 +141,61 @@ fn merge_in_pairs<T: Plain, E>(
   all: All<T>,
   before: fn(T, T) -> Bool fails E,
 ) fails E {
+  spec scale = scale_for(all, before)
+  spec is_ready = scale.fit(before) and are_runs(scale, old items, sizes)
+
+  proved require are_sizes(sizes, items.size)
+  claim if succeeds { is_permutation(items, old items) }
+  claim if succeeds and is_ready {
+    scale.sorts(items, old items, tally.inversions - old tally.inversions)
+  }
+
   decreases sizes.size
 
-  if sizes.size < 2 { return }
+  if sizes.size < 2 {
+    proof if is_ready { groups.already_merged(scale, items, sizes) }
+    return
+  }
+
   (count, middle) = halve(sizes, items.size)
+  proof groups.sizes_split(sizes, items.size, count)
+  proof if is_ready { groups.runs_split(scale, items, sizes, count) }
 
   // allow(deep-input): there are only a few dozen runs.
   merge_in_pairs(edit items[..middle], sizes[..count], edit merger, edit tally, all, before)
   merge_in_pairs(edit items[middle..], sizes[count..], edit merger, edit tally, all, before)
+
+  proof groups.sides_permuted(items, old items, middle)
+  proof if is_ready { groups.sides_sorted(scale, items, old items, middle) }
   merger.merge(edit items, middle, edit tally, all, before)
 }
 
 // Finds the boundary that's nearest to the middle. Returns the numbers of runs and items below it.
 fn halve(sizes: [Int], total: Size) -> (Int, Int) {
   require sizes.size >= 2
-  claim 0 < result.0 < sizes.size
+  proved require are_sizes(sizes, total)
+  claim 0 < result.0 < sizes.size and result.1 == offset(sizes, result.0)
+  claim every count in 1..sizes.size {
+    (2 * result.1 - total).abs() <= (2 * offset(sizes, count) - total).abs()
+  }
 
   var count = 1, below = sizes[0]
   while count + 1 < sizes.size and 2 * below + sizes[count] < total {
+    invariant 0 < count < sizes.size and below == offset(sizes, count)
+    invariant count == 1 or 2 * below - sizes[count - 1] < total
+
     below += sizes[count]
     count += 1
+  }
+
+  prove every other in 1..sizes.size {
+    if other < count {
+      offset(sizes, other) <= below - sizes[count - 1]
+    } else {
+      other == count or offset(sizes, other) >= below + sizes[count]
+    }
+  } by {
+    groups.offsets_rise(sizes, total, min(other, count + 1), max(other, count - 1))
   }
 
   (count, below)
@@ -139,14 +217,28 @@ fn cut<T: Plain, E>(
   items: [T],
   sizes: [Int],
   edit comparisons: Int,
+  all: All<T>,
   before: fn(T, T) -> Bool fails E,
 ) -> List<Int> fails E {
-  claim if succeeds { result.size <= sizes.size }
+  spec scale = scale_for(all, before)
+  spec is_ready = scale.fit(before) and are_runs(scale, items, sizes)
 
-  longest = sizes.find_max_by(size => size) else return []
+  proved require are_sizes(sizes, items.size), sizes.size > 0
+  claim if succeeds { are_lows(result, sizes) }
+  claim if succeeds and is_ready { is_clean_cut(scale, items, sizes, result) }
+
+  longest = sizes.find_max_by(size => size) else panic("a group has a run")
   var searches = List<Search>(), start = 0
   searches.reserve_exact(sizes.size)
-  for size in sizes {
+  for run, size in sizes {
+    invariant searches.size == run and start == offset(sizes, run)
+    invariant every at, search in searches {
+      search.low == offset(sizes, at)
+        and search.high == search.low + sizes[at]
+        and search.is_inside(sizes, at, sizes[longest] + 1)
+    }
+
+    proof groups.sizes_split(sizes, items.size, run)
     searches.push(Search { low: start, high: start + size })
     start += size
   }
@@ -155,26 +247,94 @@ fn cut<T: Plain, E>(
   searches[longest] = Search { low: middle, high: middle }
   pivot = items[middle]
 
-  // The searches go in step, so that they wait for memory at the same time.
-  for _ in 0..u64(sizes[longest]).bit_width() {
-    for edit search in searches[..longest] {
-      search.narrow(edit comparisons, at => not before(pivot, items[at]))
+  prove every run in 0..sizes.size {
+    if run < longest {
+      offset(sizes, run) + sizes[run] <= middle
+    } else {
+      run == longest or middle < offset(sizes, run)
     }
-
-    for edit search in searches[longest + 1..] {
-      search.narrow(edit comparisons, at => before(items[at], pivot))
+  } by {
+    groups.sizes_split(sizes, items.size, min(run, longest))
+    if run != longest {
+      groups.offsets_rise(sizes, items.size, min(run, longest) + 1, max(run, longest))
     }
   }
 
+  proof if is_ready {
+    groups.runs_fill(scale, items, sizes)
+    groups.run_at(scale, items, sizes, longest)
+    weigh_against(scale, pivot, items, before)
+  }
+
+  // The searches go in step, so that they wait for memory at the same time.
+  for left in reverse 0..u64(sizes[longest]).bit_width() {
+    invariant searches.size == sizes.size
+    invariant every run, search in searches { search.is_inside(sizes, run, 1 << left) }
+    invariant searches[longest].low == searches[longest].high
+    invariant if is_ready {
+      every run, search in searches {
+        brackets(
+          scale,
+          items,
+          middle,
+          offset(sizes, run),
+          search.low,
+          search.high,
+          offset(sizes, run) + sizes[run],
+        )
+      }
+    }
+
+    spec earlier = searches
+    narrow_all(edit searches[..longest], edit comparisons, at => not before(pivot, items[at]))
+    narrow_all(edit searches[longest + 1..], edit comparisons, at => before(items[at], pivot))
+    prove every run, search in searches { search.is_within(earlier[run]) }
+  }
+
+  var lows = List<Int>()
+  lows.reserve_exact(sizes.size)
   start = 0
-  List.filled_by(sizes.size, run => {
-    start += sizes[run]
-    searches[run].low - (start - sizes[run])
-  })
+  for run, size in sizes {
+    invariant lows.size == run and start == offset(sizes, run)
+    invariant every at, low in lows { low == searches[at].low - offset(sizes, at) }
+
+    lows.push(searches[run].low - start)
+    start += size
+  }
+
+  proof if is_ready { pivot_cuts_cleanly(scale, items, sizes, lows, middle) }
+  lows
+}
+
+inline fn narrow_all<E>(
+  edit searches: [Search],
+  edit comparisons: Int,
+  is_ahead: fn(Int) -> Bool fails E,
+) fails E {
+  proved require every search in searches { 0 <= search.low <= search.high }
+  claim if succeeds {
+    every at, search in searches { search.is_within((old searches)[at]) }
+  }
+
+  claim if succeeds {
+    every at, search in searches { search.follows((old searches)[at], is_ahead) }
+  }
+
+  for done, edit search in searches {
+    invariant every at in done..searches.size { searches[at] == (old searches)[at] }
+    invariant every at in 0..done { searches[at].is_within((old searches)[at]) }
+    invariant every at in 0..done { searches[at].follows((old searches)[at], is_ahead) }
+
+    search.narrow(edit comparisons, is_ahead)
+  }
 }
 
 inline fn Search.narrow<E>(edit self, edit comparisons: Int, is_ahead: fn(Int) -> Bool fails E)
     fails E {
+  proved require 0 <= @low <= @high
+  claim if succeeds { @is_within(old self) }
+  claim if succeeds { @follows(old self, is_ahead) }
+
   if @low == @high { return }
   middle = @low + (@high - @low) / 2
   comparisons += 1
@@ -186,24 +346,49 @@ inline fn Search.narrow<E>(edit self, edit comparisons: Int, is_ahead: fn(Int) -
 // Moves the low part of each run ahead of all the high parts.
 fn separate<T: Plain>(
   edit items: [T],
+  sizes: [Int],
   lows: [Int],
-  highs: [Int],
   edit scratch: List<T>,
   edit tally: Tally,
 ) {
+  spec both = parts(old items, sizes, lows, sizes.size)
+
+  proved require are_sizes(sizes, items.size), are_lows(lows, sizes), sizes.size > 0
+  claim identical(items, both.lows + both.highs)
+  claim tally.inversions == old tally.inversions + both.passes
+
   // The last run's high part is already in its place.
   last = lows.size - 1
   scratch.clear()
-  scratch.reserve_exact(highs[..last].sum())
+  scratch.reserve_exact(sizes[..last].sum() - lows[..last].sum())
 
+  proof parts_grow(items, sizes, lows, 0)
   var from = lows[0], to = lows[0]
-  for run in 1..=last {
-    scratch.extend(items[from..from + highs[run - 1]])
-    from += highs[run - 1]
+  for run in 1..lows.size {
+    invariant 0 <= to <= from <= items.size and from == to + scratch.size
+    invariant from == offset(sizes, run - 1) + lows[run - 1]
+    invariant identical(items[..to], parts(old items, sizes, lows, run).lows)
+    invariant identical(scratch, parts(old items, sizes, lows, run - 1).highs)
+    invariant identical(items[from..], (old items)[from..])
+    invariant tally.inversions == old tally.inversions + parts(old items, sizes, lows, run).passes
+
+    proof {
+      parts_grow(old items, sizes, lows, run - 1)
+      parts_grow(old items, sizes, lows, run)
+    }
+
+    high = sizes[run - 1] - lows[run - 1]
+    prove identical(items[from..from + high], (old items)[from..from + high])
+    scratch.extend(items[from..from + high])
+    from += high
+    spec gathered = items[..to] + (old items)[from..from + lows[run]]
     items.copy_items(from, to, lows[run])
     tally.add_passes(lows[run], scratch.size)
     (from, to) = (from + lows[run], to + lows[run])
+    prove identical(items[..to], gathered)
   }
 
+  proof parts_grow(old items, sizes, lows, last)
   items[to..from].copy_from(scratch)
+  prove identical(items, both.lows + (scratch + (old items)[from..]))
 }
