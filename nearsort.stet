@@ -11,6 +11,7 @@ import ./src/positions { Ranking }
 import ./src/powersort
 import ./src/repair as repairs
 import ./src/runs
+import ./src/scale
 import ./src/stable { is_sorted_except, is_stable_sort }
 import ./src/tally { Tally }
 
@@ -81,16 +82,19 @@ pub fn sort<T, E>(edit items: [T], before: fn(T, T) -> Bool fails E) -> ignorabl
 // no memory. It merges the items themselves, so `before` isn't allowed to fail.
 pub fn sort_plain<T: Plain>(edit items: [T], before: fn(T, T) -> Bool) -> ignorable Int {
   claim terminates
-  tested claim is_permutation(items, old items)
-  tested claim if is_strict_weak_order(old items, before) { items.sorted(before) }
+  claim is_permutation(items, old items)
+  claim if is_strict_weak_order(old items, before) { is_stable_sort(items, old items, before) }
   claim if is_one_run(old items, before) { result == max(items.size - 1, 0) }
 
   var tally = Tally {}
   first = runs.first_run(items, edit tally.comparisons, before)
   if first.size < items.size {
+    proof scale.consistent_order_fits(items, before)
     powersort.sort(edit items, first, edit tally, _ => {}, proof_only(items), before)
-  } else if first.is_falling {
-    items.reverse()
+    proof stable.weights_sort(items, old items, before)
+  } else {
+    if first.is_falling { items.reverse() }
+    proof stable.one_run_sorts(items, old items, first.is_falling, before)
   }
 
   tally.comparisons

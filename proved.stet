@@ -42,7 +42,7 @@ pub fn sort_by_script(edit rows: [Row], edit answers: List<Bool>) {
 
 pub fn sort_plain_by_script(edit numbers: [Int], edit answers: List<Bool>) {
   claim terminates
-  tested claim is_permutation(numbers, old numbers)
+  claim is_permutation(numbers, old numbers)
 
   nearsort.sort_plain(edit numbers, (_, _) => answers.pop() else false)
 }

@@ -4,11 +4,14 @@
 // the depth of the first cut that separates their midpoints, and deeper boundaries are merged
 // first. That keeps the merges balanced even when the runs have very different sizes.
 
+part grouping
+
+import ./groups { are_runs, are_sizes, offset }
 import ./merge { Merger, are_mingled }
+import ./moves { is_same_outside }
 import ./multiway { merge_all }
-import ./order { is_chain }
 import ./runs { Run, first_run }
-import ./scale { All }
+import ./scale { All, Weights, scale_for }
 import ./stretches { Pace, sort_stretch }
 import ./tally { Tally }
 
@@ -36,7 +39,11 @@ pub type Sorter<T: Plain> {
   pub readonly end: Size = 0,  // The items from here on haven't been touched.
 }
 
-pub fn Sorter.new(tuning: Tuning = Tuning {}) -> Sorter<T> { Sorter { tuning } }
+pub fn Sorter.new(tuning: Tuning = Tuning {}) -> Sorter<T> {
+  claim result.is_valid() and result.end == 0
+
+  Sorter { tuning }
+}
 
 // Takes in a run that starts at `end`. When that reaches the end of the list, the list is sorted.
 // If `before` fails, some items may have been overwritten by others.
@@ -51,28 +58,63 @@ pub fn Sorter.add<T: Plain, E>(
   all: All<T>,
   before: fn(T, T) -> Bool fails E,
 ) fails E {
+  spec scale = scale_for(all, before)
+  spec is_ready = scale.fit(before)
+    and (old self).has_sorted(scale, old items)
+    and run.starts((old items)[old @end..], before)
+
   require 0 < run.size <= items.size - @end
-  claim if succeeds { @end > old @end }
+  proved require @is_valid()
+  claim if succeeds {
+    old @end < @end <= items.size and (@end == items.size or @is_valid())
+  }
+
+  claim if succeeds { is_permutation(items, old items) }
+  claim if succeeds { is_same_outside(items, old items, 0, @end) }
+  claim if succeeds and is_ready {
+    scale.advances(items, old items, tally.inversions - old tally.inversions)
+      and @has_sorted(scale, items)
+  }
 
   size = sort_stretch(edit items[@end..], run, edit @pace, edit @merger, edit tally, all, before)
+  proof moves.part_rearranged(items, old items, @end, items.size)
+  proof if is_ready {
+    moves.part_advanced(scale, items, old items, @end, items.size)
+    moves.run_of_part(scale, items, @end, items.size, 0, size)
+    prove identical(items[..@end], (old items)[..@end])
+  }
+
   if size == items.size {
     @end = size
     return
   }
 
+  spec stretched = items
   if @end > 0 {
+    proof groups.sizes_split(@sizes, @end, @sizes.size - @runs)
     depth = boundary_depth(@start, @end, @end + size, items.size)
     @merge_down_to(depth, edit items, edit tally, fetch, all, before)
+    proof group_waits(@pending, @sizes, Pending { start: @start, runs: @runs, depth })
     @pending.push(Pending { start: @start, runs: @runs, depth })
   }
 
+  prove are_groups(@pending, @sizes)
+  proof if is_ready {
+    prove identical(items[@end..@end + size], stretched[@end..@end + size])
+    run_added(scale, items, stretched, @sizes, @end, size)
+  }
+
+  spec earlier_sizes = @sizes
   @sizes.push(size)
   (@start, @end, @runs) = (@end, @end + size, 1)
+  prove @sizes[..@sizes.size - 1] == earlier_sizes and @is_valid()
 
   // The end of the list is shallower than any boundary, so everything is merged there.
   if @end == items.size {
     @merge_down_to(0, edit items, edit tally, fetch, all, before)
+    spec grouped = items
     merge_all(edit items, @sizes, @tuning.cacheful, edit @merger, edit tally, fetch, all, before)
+    proof if is_ready { moves.part_sorted(scale, items, grouped, 0, items.size) }
   }
 }
 
@@ -86,38 +128,115 @@ fn Sorter.merge_down_to<T: Plain, E>(
   all: All<T>,
   before: fn(T, T) -> Bool fails E,
 ) fails E {
+  spec scale = scale_for(all, before)
+  spec is_ready = scale.fit(before)
+    and scale.has_all(old items)
+    and are_runs(scale, (old items)[..old @end], old @sizes)
+
+  proved require @is_valid(), 0 < @end <= items.size
+  claim if succeeds { @is_valid() and @end == old @end }
+  claim if succeeds { is_permutation(items, old items) }
+  claim if succeeds { is_same_outside(items, old items, 0, @end) }
+  claim if succeeds and is_ready {
+    scale.advances(items, old items, tally.inversions - old tally.inversions)
+      and scale.has_all(items)
+      and are_runs(scale, items[..@end], @sizes)
+  }
+
   while @pending.last() is some(left) and left.depth >= depth {
+    invariant @is_valid() and @end == old @end
+    invariant is_permutation(items, old items) and is_same_outside(items, old items, 0, @end)
+    invariant if is_ready {
+      scale.advances(items, old items, tally.inversions - old tally.inversions)
+        and scale.has_all(items)
+        and are_runs(scale, items[..@end], @sizes)
+    }
+
+    decreases @pending.size
+
+    proof groups_join(@pending, @sizes, @runs, @end)
     middle = @start - left.start
     (@start, @runs) = (left.start, left.runs + @runs)
     @pending.pop()
 
-    edit group = items[@start..@end]
     others = @sizes.size - @runs
-    if @runs > @tuning.most_runs {
-      merge_all(
-        edit group,
-        @sizes[others..],
-        @tuning.cacheful,
-        edit @merger,
-        edit tally,
-        fetch,
-        all,
-        before,
-      )
-    } else if @runs > 2 {
+    spec (earlier, earlier_sizes) = (items, @sizes)
+    proof if is_ready {
+      groups.runs_split(scale, items[..@end], @sizes, others)
+      prove identical(items[..@end][@start..], items[@start..@end])
+    }
+
+    was_merged = merge_group(
+      edit items[@start..@end],
+      @sizes[others..],
+      middle,
+      @tuning,
+      edit @merger,
+      edit tally,
+      fetch,
+      all,
+      before,
+    )
+    if not was_merged {
+      prove identical(items, earlier)
       continue
-    } else if group.size <= @tuning.longest_pair {
-      @merger.merge(edit group, middle, edit tally, all, before)
-    } else if are_mingled(group[..middle], group[middle..], edit tally.comparisons, before) {
-      continue
-    } else {
-      @merger.merge_long(edit group, middle, edit tally, fetch, all, before)
     }
 
     @sizes.truncate(others)
-    @sizes.push(group.size)
+    @sizes.push(@end - @start)
     @runs = 1
+
+    prove @sizes[..others] == earlier_sizes[..others]
+      and @sizes == earlier_sizes[..others] + [@end - @start]
+    proof moves.part_rearranged(items, earlier, @start, @end)
+    proof if is_ready {
+      moves.part_sorted(scale, items, earlier, @start, @end)
+      prove identical(items[..@start], earlier[..@end][..@start])
+      run_added(scale, items, items, earlier_sizes[..others], @start, @end - @start)
+    }
   }
+}
+
+// Merges a group that has just been joined at `middle`, or returns false to put that off.
+inline fn merge_group<T: Plain, E>(
+  edit group: [T],
+  sizes: [Int],
+  middle: Int,
+  tuning: Tuning,
+  edit merger: Merger<T>,
+  edit tally: Tally,
+  fetch: fn(T),
+  all: All<T>,
+  before: fn(T, T) -> Bool fails E,
+) -> Bool fails E {
+  spec scale = scale_for(all, before)
+  spec is_ready = scale.fit(before) and are_runs(scale, old group, sizes)
+
+  proved require are_sizes(sizes, group.size),
+    sizes.size > 2 or (sizes.size == 2 and middle == sizes[0])
+  claim if succeeds { is_permutation(group, old group) }
+  claim if succeeds and not result {
+    identical(group, old group) and tally.inversions == old tally.inversions
+  }
+
+  claim if succeeds and is_ready and result {
+    scale.sorts(group, old group, tally.inversions - old tally.inversions)
+  }
+
+  proof if is_ready and sizes.size == 2 { groups.two_runs(scale, group, sizes) }
+  if sizes.size > tuning.most_runs {
+    merge_all(edit group, sizes, tuning.cacheful, edit merger, edit tally, fetch, all, before)
+  } else if sizes.size > 2 {
+    return false
+  } else if group.size <= tuning.longest_pair {
+    merger.merge(edit group, middle, edit tally, all, before)
+  } else if are_mingled(group[..middle], group[middle..], edit tally.comparisons, before) {
+    return false
+  } else {
+    merger.merge_long(edit group, middle, edit tally, fetch, all, before)
+  }
+
+  true
 }
 
 // A stable sort of a list whose first run has been found. If `before` fails, some items may have
@@ -131,19 +250,34 @@ pub fn sort<T: Plain, E>(
   before: fn(T, T) -> Bool fails E,
   tuning: Tuning = Tuning {},
 ) fails E {
+  spec scale = scale_for(all, before)
+  spec is_ready = scale.fit(before) and scale.has_all(old items) and first.starts(old items, before)
+
   require min(items.size, 1) <= first.size <= items.size
-  tested claim if succeeds { is_permutation(items, old items) }
-  tested claim if succeeds
-      and is_strict_weak_order(old items, before)
-      and first.starts(old items, before) {
-    is_chain(items, 0, items.size, before)
+  claim if succeeds { is_permutation(items, old items) }
+  claim if succeeds and is_ready {
+    scale.sorts(items, old items, tally.inversions - old tally.inversions)
   }
 
   var sorter = Sorter<T>.new(tuning), run = first
+  proof if is_ready { sorter_starts(sorter, scale, items) }
   while sorter.end < items.size {
+    invariant sorter.end == items.size
+      or (sorter.is_valid() and 0 < run.size <= items.size - sorter.end)
+    invariant is_permutation(items, old items)
+    invariant if is_ready {
+      scale.advances(items, old items, tally.inversions - old tally.inversions)
+        and sorter.has_sorted(scale, items)
+        and run.starts(items[sorter.end..], before)
+    }
+
+    decreases items.size - sorter.end
+
     sorter.add(edit items, run, edit tally, fetch, all, before)
     run = first_run(items[sorter.end..], edit tally.comparisons, before)
   }
+
+  proof if is_ready { moves.arrived(scale, items, old items) }
 }
 
 // The depth of the boundary between the runs start..middle and middle..end. With their midpoints as

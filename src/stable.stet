@@ -1,7 +1,6 @@
 // What it means to be the stable sort of a list, and how that follows from facts about neighbors.
 
-import ./order { is_chain }
-import ./scale { consistent_order_fits, scale_for, weigh }
+import ./scale { can_compare, consistent_order_fits, scale_for, weigh }
 import ./sorting { sorted_has_sources }
 
 // In order, with the same items, and with ties as they were. Only one list is all three, and it's
@@ -126,23 +125,36 @@ pub proof fn reversed_range_is_order(size: Int) {
   claim is_order(range_list(0, size).reversed(), size)
 }
 
-// With a consistent comparison, a list whose neighbors are in order is sorted.
-pub proof fn chain_is_sorted<T: Exact>(items: [T], original: [T], before: fn(T, T) -> Bool) {
-  require is_permutation(items, original)
-  claim if is_strict_weak_order(original, before) and is_chain(items, 0, items.size, before) {
-    items.sorted(before)
-  }
+// A list that's one run is sorted as it is, or when it's reversed.
+pub proof fn one_run_sorts<T: Exact>(
+  items: [T],
+  original: [T],
+  is_falling: Bool,
+  before: fn(T, T) -> Bool,
+) {
+  spec is_ready = is_strict_weak_order(original, before)
+    and every at in 1..original.size { before(original[at], original[at - 1]) == is_falling }
+
+  require identical(items, if is_falling { original.reversed() } else { original })
+
+  claim if is_ready { is_stable_sort(items, original, before) }
+
+  positions = range_list(0, items.size)
+  reversed_range_is_order(items.size)
+  order_sorts(items, original, if is_falling { positions.reversed() } else { positions }, before)
 }
 
 // Sorting by the weights of a consistent comparison gives its stable sort.
 pub proof fn weights_sort<T>(items: [T], original: [T], before: fn(T, T) -> Bool) {
   spec scale = scale_for(original, before)
 
-  claim if is_strict_weak_order(original, before) and identical(items, scale.sorted(original)) {
-    is_stable_sort(items, original, before)
-  }
+  spec is_ready = can_compare(original, before)
+    and is_strict_weak_order(original, before)
+    and identical(items, scale.sorted(original))
 
-  if is_strict_weak_order(original, before) and identical(items, scale.sorted(original)) {
+  claim if is_ready { is_stable_sort(items, original, before) }
+
+  if is_ready {
     sources = scale.sources(original)
     consistent_order_fits(original, before)
     sorted_has_sources(scale, original)

@@ -5,7 +5,7 @@
 
 import ./blocks { sort_block }
 import ./merge { Merger }
-import ./moves { is_insertion, is_same_outside }
+import ./moves { is_same_outside }
 import ./runs { Run, shortest_run, sort_front }
 import ./scale { All, scale_for, weigh_against }
 import ./search { bisect }
@@ -32,8 +32,18 @@ pub fn sort_stretch<T: Plain, E>(
   all: All<T>,
   before: fn(T, T) -> Bool fails E,
 ) -> Size fails E {
+  spec scale = scale_for(all, before)
+  spec is_ready = scale.fit(before) and scale.has_all(old items) and run.starts(old items, before)
+
   require 0 < run.size <= items.size
   claim if succeeds { 0 < result <= items.size }
+  claim if succeeds { is_permutation(items, old items) }
+  claim if succeeds { is_same_outside(items, old items, 0, result) }
+  claim if succeeds and is_ready {
+    scale.advances(items, old items, tally.inversions - old tally.inversions)
+      and scale.has_all(items)
+      and scale.is_run(items, 0, result)
+  }
 
   if run.size >= shortest_run or items.size <= shortest_run {
     return sort_front(edit items, run, edit tally, all, before)
@@ -43,9 +53,13 @@ pub fn sort_stretch<T: Plain, E>(
   earlier = tally.inversions
   size = if pace.block >= shortest_run {
     sort_block(edit items[..pace.block], edit merger, edit tally, all, before)
+    proof moves.part_rearranged(items, old items, 0, pace.block)
+    proof if is_ready { moves.part_sorted(scale, items, old items, 0, pace.block) }
     pace.block
   } else {
     _ = sort_front(edit items[..run.size], run, edit tally, all, before)
+    proof moves.part_rearranged(items, old items, 0, run.size)
+    proof if is_ready { moves.part_advanced(scale, items, old items, 0, run.size) }
     insert_nearby(edit items, run.size, edit tally, all, before)
   }
 

@@ -1,0 +1,100 @@
+// The words and lemmas for the proof of a Sorter.
+
+part of powersort
+
+// The runs fill the list up to `end`. The last few are the last group, and the pending groups have
+// the others.
+pub spec fn Sorter.is_valid(self) -> Bool {
+  others = @sizes.size - @runs
+  are_sizes(@sizes, @end)
+    and min(@sizes.size, 1) <= @runs <= @sizes.size
+    and @start == offset(@sizes, others)
+    and are_groups(@pending, @sizes[..others])
+}
+
+// The runs are in order, and at the end of the list there's only one.
+pub spec fn Sorter.has_sorted(self, scale: Weights<T>, items: [T]) -> Bool {
+  @end <= items.size
+    and scale.has_all(items)
+    and if @end == items.size {
+      scale.is_run(items, 0, @end)
+    } else {
+      are_runs(scale, items[..@end], @sizes)
+    }
+}
+
+// These groups have just these runs.
+spec fn are_groups(pending: [Pending], sizes: [Int]) -> Bool {
+  opaque
+
+  decreases pending.size
+
+  last = pending.last() else return sizes.is_empty()
+  0 < last.runs <= sizes.size
+    and last.start == offset(sizes, sizes.size - last.runs)
+    and are_groups(pending[..pending.size - 1], sizes[..sizes.size - last.runs])
+}
+
+pub proof fn sorter_starts<T: Plain>(sorter: Sorter<T>, scale: Weights<T>, items: [T]) {
+  require sorter.is_valid(), sorter.end == 0, scale.has_all(items)
+  claim sorter.has_sorted(scale, items)
+
+  groups.sizes_split(sorter.sizes, 0, 0)
+  unfold are_runs(scale, items[..0], sorter.sizes)
+}
+
+proof fn group_waits(pending: [Pending], sizes: [Int], last: Pending) {
+  require 0 < last.runs <= sizes.size, last.start == offset(sizes, sizes.size - last.runs)
+  require are_groups(pending, sizes[..sizes.size - last.runs])
+  claim are_groups(pending + [last], sizes)
+
+  prove (pending + [last])[..pending.size] == pending
+
+  unfold are_groups(pending + [last], sizes)
+}
+
+// The last pending group takes in the one after it, which has this many runs.
+proof fn groups_join(pending: [Pending], sizes: [Int], runs: Int, end: Int) {
+  spec left = pending[pending.size - 1]
+  spec others = sizes.size - runs - left.runs
+
+  require pending.size > 0, are_sizes(sizes, end), 0 < runs <= sizes.size
+  require are_groups(pending, sizes[..sizes.size - runs])
+
+  claim left.runs > 0
+    and others >= 0
+    and left.start == offset(sizes, others)
+    and 0 <= left.start < end
+    and are_groups(pending[..pending.size - 1], sizes[..others])
+    and are_sizes(sizes[..others], left.start)
+    and are_sizes(sizes[others..], end - left.start)
+  claim if left.runs == 1 {
+    offset(sizes, sizes.size - runs) - left.start == sizes[others]
+  }
+
+  unfold are_groups(pending, sizes[..sizes.size - runs])
+  prove sizes[..sizes.size - runs][..others] == sizes[..others]
+  groups.sizes_split(sizes, end, others)
+}
+
+// The stretch at `start` is one more run, if it's as it was when it was sorted.
+proof fn run_added<T: Exact>(
+  scale: Weights<T>,
+  items: [T],
+  earlier: [T],
+  sizes: [Int],
+  start: Int,
+  size: Int,
+) {
+  spec end = start + size
+
+  require scale.is_run(earlier, start, end), items.size == earlier.size
+  require identical(items[start..end], earlier[start..end]), are_runs(scale, items[..start], sizes)
+
+  claim are_runs(scale, items[..end], sizes + [size])
+
+  moves.run_of_part(scale, earlier, start, end, 0, size)
+  groups.one_run(scale, items[start..end])
+  groups.runs_join(scale, items[..start], sizes, items[start..end], [size])
+  prove identical(items[..end], items[..start] + items[start..end])
+}
