@@ -43,7 +43,7 @@ NoSuchPosition is Shown {
 pub fn sorted<T, E>(take items: List<T>, before: fn(T, T) -> Bool fails E) -> Sorted<T> fails E {
   claim terminates
   claim if succeeds { is_permutation(result.items, items) }
-  tested claim if succeeds and is_strict_weak_order(items, before) {
+  claim if succeeds and is_strict_weak_order(items, before) {
     is_stable_sort(result.items, items, before)
   }
 
@@ -59,7 +59,7 @@ pub fn sort<T, E>(edit items: [T], before: fn(T, T) -> Bool fails E) -> ignorabl
   claim terminates
   claim is_permutation(items, old items)
   claim if fails { identical(items, old items) }
-  tested claim if succeeds and is_strict_weak_order(old items, before) {
+  claim if succeeds and is_strict_weak_order(old items, before) {
     is_stable_sort(items, old items, before)
   }
 
@@ -69,6 +69,7 @@ pub fn sort<T, E>(edit items: [T], before: fn(T, T) -> Bool fails E) -> ignorabl
   first = runs.first_run(items, edit tally.comparisons, before)
   if first.size == items.size {
     if first.is_falling { items.reverse() }
+    proof stable.one_run_sorts(items, old items, first.is_falling, before)
   } else if positions.fit_u32(items.size) {
     positions.sort(edit items, Ranking<u32>.new(items.size), first, edit tally, before)
   } else {

@@ -10,7 +10,7 @@ pub fn is_listed(table: Set<(Int, Int)>, a: Row, b: Row) -> Bool { table.has((a.
 // If the table is consistent, the result is the one that the standard library's stable sort gives.
 pub fn sort_both_ways(rows: [Row], table: Set<(Int, Int)>) -> (List<Row>, List<Row>) {
   claim result.0.size == rows.size
-  tested claim if is_strict_weak_order(rows, (a, b) => is_listed(table, a, b)) {
+  claim if is_strict_weak_order(rows, (a, b) => is_listed(table, a, b)) {
     identical(result.0, result.1)
   }
 

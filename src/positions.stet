@@ -1,10 +1,14 @@
 // Sorts items of any type by way of their positions. Positions are cheap to merge however large the
 // items are, and the items stay where they were until the last comparison has been made.
 
+part rearranging
+
+import ./indirect { indexes, weighs_items }
+import ./moves
 import ./powersort { Sorter }
 import ./runs { Run, first_run }
-import ./scale { All }
-import ./stable { is_order }
+import ./scale { All, Weights, scale_for }
+import ./stable { has_neighbors_in_order, is_order, is_stable_sort }
 import ./tally { Tally }
 
 // How many steps ahead `rearrange` asks for the memory that it will need.
@@ -16,6 +20,8 @@ const stride = 16
 // A way to store a position. A u32 halves the memory, and an Int serves for any list.
 pub trait Position: Plain {
   at(index: Size) -> Self
+    claim result.index() == index
+
   index(self) -> Int
 }
 
@@ -36,8 +42,19 @@ pub fn fit_u32(size: Size) -> Bool { size <= 1 << 32 }
 pub data Ranking<P: Position> { order: List<P>, sorter: Sorter<P>, unsorted: All<P> }
 
 pub fn Ranking.new(size: Size) -> Ranking<P> {
+  claim result.is_new(size)
+
   order = List.filled_by(size, index => P.at(index))
   Ranking { unsorted: proof_only(order), order, sorter: Sorter.new() }
+}
+
+pub inline fn is_before_at<P: Position, T, E>(
+  items: [T],
+  a: P,
+  b: P,
+  before: fn(T, T) -> Bool fails E,
+) -> Bool fails E {
+  before(items[a.index()], items[b.index()])
 }
 
 // Takes in the run of items that starts at `sorter.end`.
@@ -48,7 +65,23 @@ pub fn Ranking.add<P: Position, T, E>(
   edit tally: Tally,
   before: fn(T, T) -> Bool fails E,
 ) fails E {
-  claim if succeeds { @sorter.end > old @sorter.end }
+  spec scale = scale_for(old @unsorted, (a, b) => is_before_at(items, a, b, before))
+  spec is_ready = is_strict_weak_order(items, before)
+    and (old @sorter).has_sorted(scale, old @order)
+    and run.starts(items[old @sorter.end..], before)
+
+  proved require @is_valid(items.size), 0 < run.size <= items.size - @sorter.end
+  claim if succeeds { @is_valid(items.size) and @sorter.end > old @sorter.end }
+  claim identical(@unsorted, old @unsorted)
+  claim if succeeds and is_ready {
+    scale.advances(@order, old @order, tally.inversions - old tally.inversions)
+      and @sorter.has_sorted(scale, @order)
+  }
+
+  proof indirect.positions_fit(@unsorted, items, before)
+  prove if is_ready {
+    run.starts(@order[@sorter.end..], (a, b) => is_before_at(items, a, b, before))
+  }
 
   @sorter.add(
     edit @order,
@@ -56,7 +89,7 @@ pub fn Ranking.add<P: Position, T, E>(
     edit tally,
     position => items.prefetch(position.index()),
     @unsorted,
-    (a, b) => before(items[a.index()], items[b.index()]),
+    (a, b) => is_before_at(items, a, b, before),
   )
 }
 
@@ -71,18 +104,40 @@ pub fn sort<P: Position, T, E>(
   edit tally: Tally,
   before: fn(T, T) -> Bool fails E,
 ) fails E {
+  spec unsorted = (old ranking).unsorted
+  spec scale = scale_for(unsorted, (a, b) => is_before_at(old items, a, b, before))
+  spec is_ready = is_strict_weak_order(old items, before) and first.starts(old items, before)
+
+  proved require ranking.is_new(items.size), min(items.size, 1) <= first.size <= items.size
   claim is_permutation(items, old items)
   claim if fails { identical(items, old items) }
+  claim if succeeds and is_ready { is_stable_sort(items, old items, before) }
+
+  proof indirect.positions_fit(unsorted, items, before)
+  proof if is_ready {
+    powersort.sorter_starts(ranking.sorter, scale, ranking.order)
+  }
 
   var run = first
   while ranking.sorter.end < items.size {
+    invariant ranking.is_valid(items.size) and identical(ranking.unsorted, unsorted)
+    invariant min(items.size - ranking.sorter.end, 1) <= run.size <= items.size - ranking.sorter.end
+    invariant if is_ready {
+      ranking.has_sorted(scale, tally.inversions - old tally.inversions)
+        and run.starts(items[ranking.sorter.end..], before)
+    }
+
     decreases items.size - ranking.sorter.end
 
     ranking.add(items, run, edit tally, before)
     run = first_run(items[ranking.sorter.end..], edit tally.comparisons, before)
   }
 
+  spec order = indexes(ranking.order)
+  proof ranking_is_order(ranking, items.size)
+  proof if is_ready { ranking_is_done(ranking, scale, items, before) }
   rearrange(edit items, ranking.into_order())
+  proof stable.order_sorts(items, old items, order, before)
 }
 
 // Moves the item at order[i] to position i, for every i.
@@ -90,36 +145,69 @@ pub fn sort<P: Position, T, E>(
 // It fills the positions from left to right. Following the permutation's cycles would save the
 // second list, but jumps around in memory, and is several times slower on a long list.
 pub fn rearrange<P: Position, T>(edit items: [T], take order: List<P>) {
-  require order.size == items.size
-  claim is_permutation(items, old items)
-  tested claim if is_order(order.map(position => position.index()), items.size) {
-    every at in 0..items.size { identical(items[at], (old items)[order[at].index()]) }
-  }
+  spec wanted = indexes(old order)
 
-  var destinations = List.filled(items.size, P.at(0))
-  for start in 0..items.size by stride {
+  require order.size == items.size
+  proved require is_order(indexes(order), items.size)
+  claim is_permutation(items, old items)
+  claim every at in 0..items.size { identical(items[at], (old items)[wanted[at]]) }
+
+  var destinations = List.filled(items.size, P.at(0)), start = 0
+  proof stable.order_has_each_once(wanted)
+  while start < items.size {
+    invariant 0 <= start <= items.size and (start % stride == 0 or start == items.size)
+    invariant destinations.size == items.size and are_noted(destinations, wanted, start)
+
     end = min(start + stride, items.size)
-    if is_in_place(order[start..end], start) { continue }
-    for to in start..end { destinations[order[to].index()] = P.at(to) }
+    if not is_in_place(order[start..end], start) {
+      for to in start..end {
+        invariant destinations.size == items.size and are_noted(destinations, wanted, to)
+
+        destinations[order[to].index()] = P.at(to)
+      }
+    } else {
+      proof stride_stays(wanted, start, end)
+    }
+
+    start = end
   }
 
   // The positions below `to` are done. From there on, the two lists are each other's inverse.
-  for start in 0..items.size by stride {
-    end = min(start + stride, items.size)
-    if is_in_place(order[start..end], start) { continue }
-    for to in start..end {
-      if to + lookahead < items.size { items.prefetch(order[to + lookahead].index()) }
+  proof noted_are_inverse(order, destinations, wanted)
+  start = 0
+  while start < items.size {
+    invariant 0 <= start <= items.size and (start % stride == 0 or start == items.size)
+    invariant is_permutation(items, old items) and are_inverse(order, destinations, wanted, start)
+    invariant are_waiting(items, old items, order, wanted, start)
 
-      // The item that was in the way now waits where the wanted one was.
-      (from, destination) = (order[to], destinations[to])
-      items.swap(to, from.index())
-      destinations[from.index()] = destination
-      order[destination.index()] = from
+    end = min(start + stride, items.size)
+    if not is_in_place(order[start..end], start) {
+      proof stride_moves(order, destinations, wanted, start, end)
+      for to in start..end {
+        invariant is_permutation(items, old items) and are_inverse(order, destinations, wanted, to)
+        invariant are_waiting(items, old items, order, wanted, to)
+
+        if to + lookahead < items.size { items.prefetch(order[to + lookahead].index()) }
+
+        // The item that was in the way now waits where the wanted one was.
+        (from, destination) = (order[to], destinations[to])
+        items.swap(to, from.index())
+        destinations[from.index()] = destination
+        order[destination.index()] = from
+      }
+    } else {
+      prove every at in start..end {
+        order[start..end][at - start].index() == order[at].index() == at
+      }
     }
+
+    start = end
   }
 }
 
 inline fn is_in_place<P: Position>(order: [P], start: Size) -> Bool {
+  claim result == every at, position in order { position.index() == start + at }
+
   for at, position in order {
     if position.index() != start + at { return false }
   }
