@@ -11,7 +11,6 @@ import ./src/positions { Ranking }
 import ./src/powersort
 import ./src/repair as repairs
 import ./src/runs
-import ./src/scale
 import ./src/stable { is_sorted_except, is_stable_sort }
 import ./src/tally { Tally }
 
@@ -90,9 +89,7 @@ pub fn sort_plain<T: Plain>(edit items: [T], before: fn(T, T) -> Bool) -> ignora
   var tally = Tally {}
   first = runs.first_run(items, edit tally.comparisons, before)
   if first.size < items.size {
-    proof scale.consistent_order_fits(items, before)
-    powersort.sort(edit items, first, edit tally, _ => {}, proof_only(items), before)
-    proof stable.weights_sort(items, old items, before)
+    powersort.sort(edit items, first, edit tally, _ => {}, before)
   } else {
     if first.is_falling { items.reverse() }
     proof stable.one_run_sorts(items, old items, first.is_falling, before)
@@ -113,10 +110,10 @@ pub fn repair<T: Copy, E>(
   before: fn(T, T) -> Bool fails E,
 ) -> ignorable Int fails NoSuchPosition | E {
   claim terminates
-  tested claim is_permutation(items, old items)
+  claim is_permutation(items, old items)
   claim if fails { identical(items, old items) }
   claim (fails NoSuchPosition) == changed.any(position => position < 0 or position >= items.size)
-  tested claim if succeeds
+  claim if succeeds
       and is_strict_weak_order(old items, before)
       and is_sorted_except(old items, changed, before) {
     is_stable_sort(items, old items, before)

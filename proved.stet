@@ -17,6 +17,10 @@ pub fn sort_both_ways(rows: [Row], table: Set<(Int, Int)>) -> (List<Row>, List<R
   ours = nearsort.sorted(copy rows, (a, b) => is_listed(table, a, b)).items
   var standard = copy rows
   standard.sort_with((a, b) => is_listed(table, a, b))
+  proof if is_strict_weak_order(rows, (a, b) => is_listed(table, a, b)) {
+    stable_sorts_agree(ours, standard, rows, (a, b) => is_listed(table, a, b))
+  }
+
   (ours, standard)
 }
 
@@ -49,7 +53,7 @@ pub fn sort_plain_by_script(edit numbers: [Int], edit answers: List<Bool>) {
 
 pub fn repair_by_script(edit rows: [Row], changed: [Int], edit answers: List<Bool>) {
   claim terminates
-  tested claim is_permutation(rows, old rows)
+  claim is_permutation(rows, old rows)
   claim if fails { identical(rows, old rows) }
 
   nearsort.repair(edit rows, changed, (_, _) => answers.pop() else fail OutOfAnswers {})

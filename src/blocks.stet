@@ -222,7 +222,7 @@ inline fn merge_two_pairs<T: Plain, E>(
     weave.starts_merging(scale, to, from, 3 * width, upper)
   }
 
-  var low = lower, high = upper, low_lefts = 0, high_lefts = 0
+  var low = copy lower, high = copy upper, low_lefts = 0, high_lefts = 0
   for step in 1..width {
     invariant low.follows(lower, step - 1) and high.follows(upper, step - 1)
     invariant is_dealing(to, from, width, lower, low)
@@ -245,10 +245,10 @@ inline fn merge_two_pairs<T: Plain, E>(
   }
 
   spec unfinished = to
-  low_inversions = finish(from, edit to, 0, width, low, low_lefts, all, before)
+  low_inversions = finish(from, edit to, 0, width, edit low, low_lefts, all, before)
   proof weave.done_is_kept(to, unfinished, 3 * width, upper, high, 0, 2 * width)
   spec low_merged = to[..2 * width]
-  high_inversions = finish(from, edit to, 2 * width, width, high, high_lefts, all, before)
+  high_inversions = finish(from, edit to, 2 * width, width, edit high, high_lefts, all, before)
   prove identical(to, low_merged + to[2 * width..])
     and identical(from, from[..2 * width] + from[2 * width..])
   low_inversions + high_inversions
@@ -264,7 +264,7 @@ inline fn finish<T: Plain, E>(
   edit to: [T],
   start: Size,
   width: Size,
-  take rest: Rest,
+  edit rest: Rest,
   lefts: Int,
   all: All<T>,
   before: fn(T, T) -> Bool fails E,

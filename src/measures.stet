@@ -14,8 +14,12 @@ pub fn farthest_move<P: Position, T, E>(
   edit tally: Tally,
   before: fn(T, T) -> Bool fails E,
 ) -> Int fails E {
+  proved require ranking.is_new(items.size), min(items.size, 1) <= first.size <= items.size
+
   var run = first
   while ranking.sorter.end < items.size {
+    invariant ranking.is_valid(items.size)
+    invariant min(items.size - ranking.sorter.end, 1) <= run.size <= items.size - ranking.sorter.end
     decreases items.size - ranking.sorter.end
 
     ranking.add(items, run, edit tally, before)
@@ -48,6 +52,9 @@ pub fn RunCounter.run_at<T, E>(
   before: fn(T, T) -> Bool fails E,
 ) -> Run fails E {
   require @end <= start <= items.size
+  claim if succeeds {
+    min(items.size - start, 1) <= result.size <= items.size - start
+  }
 
   // The sort passes over short runs, whose ends a branch can't predict. `direction` is that of the
   // run which has the item at `at`: 1 if it rises, 2 if it falls, and 0 if it starts there.

@@ -11,7 +11,8 @@ import ./merge { Merger, are_mingled }
 import ./moves { is_same_outside }
 import ./multiway { merge_all }
 import ./runs { Run, first_run }
-import ./scale { All, Weights, scale_for }
+import ./scale { All, Weights, can_compare, consistent_order_fits, scale_for }
+import ./stable { is_stable_sort }
 import ./stretches { Pace, sort_stretch }
 import ./tally { Tally }
 
@@ -246,19 +247,20 @@ pub fn sort<T: Plain, E>(
   first: Run,
   edit tally: Tally,
   fetch: fn(T),
-  all: All<T>,
   before: fn(T, T) -> Bool fails E,
   tuning: Tuning = Tuning {},
 ) fails E {
-  spec scale = scale_for(all, before)
-  spec is_ready = scale.fit(before) and scale.has_all(old items) and first.starts(old items, before)
+  spec scale = scale_for(old items, before)
+  spec is_ready = can_compare(old items, before)
+    and is_strict_weak_order(old items, before)
+    and first.starts(old items, before)
 
   require min(items.size, 1) <= first.size <= items.size
   claim if succeeds { is_permutation(items, old items) }
-  claim if succeeds and is_ready {
-    scale.sorts(items, old items, tally.inversions - old tally.inversions)
-  }
+  claim if succeeds and is_ready { is_stable_sort(items, old items, before) }
 
+  all: All<T> = proof_only(items)
+  proof consistent_order_fits(items, before)
   var sorter = Sorter<T>.new(tuning), run = first
   proof if is_ready { sorter_starts(sorter, scale, items) }
   while sorter.end < items.size {
@@ -278,6 +280,7 @@ pub fn sort<T: Plain, E>(
   }
 
   proof if is_ready { moves.arrived(scale, items, old items) }
+  proof stable.weights_sort(items, old items, before)
 }
 
 // The depth of the boundary between the runs start..middle and middle..end. With their midpoints as

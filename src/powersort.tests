@@ -13,7 +13,7 @@ fn sort_tuned(edit cards: [Card], seed: Int, before: fn(Card, Card) -> Bool) -> 
   }
 
   first = first_run(cards, edit tally.comparisons, before)
-  sort(edit cards, first, edit tally, _ => {}, proof_only(cards), before, tuning)
+  sort(edit cards, first, edit tally, _ => {}, before, tuning)
   tally
 }
 

@@ -3,10 +3,13 @@
 
 import ./places { find_places }
 import ./powersort
-import ./ranks { are_positions, are_ranks, came_from, place_behind, place_of }
+import ./ranks {
+  are_positions, are_ranks, came_from, fit_between, kept_places, place_behind, place_of,
+}
 import ./runs
+import ./scale { can_compare }
 import ./search { bisect }
-import ./stable { is_sorted_except, is_stable_sort }
+import ./stable { goes_first, has_neighbors_in_order, is_sorted_except, is_stable_sort }
 import ./tally { Tally }
 
 // Up to this many are placed one by one, which takes nothing to set up.
@@ -22,31 +25,25 @@ pub fn repair<T: Copy, E>(
   edit tally: Tally,
   before: fn(T, T) -> Bool fails E,
 ) fails E {
+  spec is_ready =
+    is_strict_weak_order(old items, before) and is_sorted_except(old items, changed, before)
+
   proved require are_positions(changed, items.size)
-  tested claim is_permutation(items, old items)
+  claim is_permutation(items, old items)
   claim if fails { identical(items, old items) }
-  tested claim if succeeds
-      and is_strict_weak_order(old items, before)
-      and is_sorted_except(old items, changed, before) {
-    is_stable_sort(items, old items, before)
+  claim if succeeds and is_ready { is_stable_sort(items, old items, before) }
+
+  if changed.is_empty() {
+    proof stable.order_sorts(items, old items, range_list(0, items.size), before)
+    return
   }
-
-  if changed.is_empty() { return }
-
-  var order = copy changed
-  for position in order { items.prefetch(position) }
-  first = runs.first_run(order, edit tally.comparisons, (a, b) => before(items[a], items[b]))
-  powersort.sort(
-    edit order,
-    first,
-    edit tally,
-    position => items.prefetch(position),
-    proof_only(changed),
-    (a, b) => before(items[a], items[b]),
-  )
 
   // How many kept items are ahead of each changed one, now and after the repair.
   old_ranks = List.filled_by(changed.size, at => changed[at] - at)
+  proof ranks.positions_give_ranks(changed, old_ranks, items.size)
+  proof ranks.kept_are_unchanged(changed, old_ranks, items.size - changed.size)
+  order = sorted_positions(items, changed, edit tally, before)
+  prove every position in order { changed.has(position) and 0 <= position < items.size }
   new_ranks = if changed.size <= few_changes {
     find_few_ranks(items, order, old_ranks, edit tally.comparisons, before)
   } else {
@@ -54,9 +51,100 @@ pub fn repair<T: Copy, E>(
   }
 
   // The comparisons are done, so nothing can fail while the changed items are set aside.
+  kept = items.size - changed.size
+  move_all(edit items, order, old_ranks, new_ranks, kept)
+
+  spec places = kept_places(kept, old_ranks)
+  spec sources = ranks.woven(places, order, new_ranks)
+  proof {
+    ranks.rewoven_is_order(changed, order, old_ranks, new_ranks, kept)
+    ranks.woven_gathers(items, old items, places, order, new_ranks)
+    stable.order_permutes(items, old items, sources)
+  }
+
+  // These steps call the comparison, so they're kept apart from those that hold for any.
+  proof {
+    prove if is_ready { has_neighbors_in_order(sources, old items, before) } by {
+      ranks.kept_are_in_order(old items, changed, old_ranks, before)
+      ranks.woven_is_in_order(places, order, new_ranks, old items, before)
+    }
+
+    stable.order_sorts(items, old items, sources, before)
+  }
+}
+
+// Returns the changed positions in the order of their items.
+inline fn sorted_positions<T, E>(
+  items: [T],
+  changed: [Int],
+  edit tally: Tally,
+  before: fn(T, T) -> Bool fails E,
+) -> List<Int> fails E {
+  proved require are_positions(changed, items.size)
+  claim if succeeds { is_permutation(result, changed) }
+  claim if succeeds and is_strict_weak_order(items, before) {
+    has_neighbors_in_order(result, items, before)
+  }
+
+  var order = copy changed
+  for position in order { items.prefetch(position) }
+  first = runs.first_run(order, edit tally.comparisons, (a, b) => is_before_at(items, a, b, before))
+  proof positions_are_consistent(changed, items, before)
+  powersort.sort(
+    edit order,
+    first,
+    edit tally,
+    position => items.prefetch(position),
+    (a, b) => is_before_at(items, a, b, before),
+  )
+
+  proof positions_in_order(order, changed, items, before)
+  order
+}
+
+fn is_before_at<T, E>(items: [T], a: Int, b: Int, before: fn(T, T) -> Bool fails E) -> Bool
+    fails E {
+  before(items[a], items[b])
+}
+
+// Moves the kept items to their new places, and puts the changed ones in the gaps.
+inline fn move_all<T: Copy>(
+  edit items: [T],
+  order: [Int],
+  old_ranks: [Int],
+  new_ranks: [Int],
+  kept: Int,
+) {
+  spec places = kept_places(kept, old_ranks)
+
+  proved require kept >= 0, are_ranks(old_ranks, kept), are_ranks(new_ranks, kept)
+  proved require items.size == kept + order.size,
+    old_ranks.size == order.size,
+    new_ranks.size == order.size
+  proved require every position in order { 0 <= position < items.size }
+  claim every rank in 0..kept {
+    came_from(items, place_of(rank, new_ranks), old items, places[rank])
+  }
+
+  claim every at in 0..order.size { came_from(items, new_ranks[at] + at, old items, order[at]) }
+
   set_aside = order.map(position => copy items[position])
-  shift(edit items, blocks(old_ranks, new_ranks, items.size - changed.size))
-  for at, item in take set_aside { items[new_ranks[at] + at] = item }
+  shift(edit items, blocks(old_ranks, new_ranks, kept))
+  for at, item in take set_aside {
+    invariant every rank in 0..kept {
+      came_from(items, place_of(rank, new_ranks), old items, places[rank])
+    }
+
+    invariant every done in 0..at {
+      came_from(items, new_ranks[done] + done, old items, order[done])
+    }
+
+    prove every rank in 0..kept { place_of(rank, new_ranks) != new_ranks[at] + at } by {
+      ranks.places_differ(rank, new_ranks, kept, at)
+    }
+
+    items[new_ranks[at] + at] = item
+  }
 }
 
 // Finds how many kept items belong ahead of each changed one. Each search starts where the last one
@@ -68,15 +156,33 @@ fn find_few_ranks<T, E>(
   edit comparisons: Int,
   before: fn(T, T) -> Bool fails E,
 ) -> List<Int> fails E {
-  claim if succeeds { result.size == order.size }
+  spec places = kept_places(items.size - order.size, old_ranks)
+
+  proved require 0 < order.size <= items.size, old_ranks.size == order.size
+  proved require are_ranks(old_ranks, items.size - order.size)
+  proved require every position in order { 0 <= position < items.size and not places.has(position) }
+
+  claim if succeeds {
+    result.size == order.size and are_ranks(result, items.size - order.size)
+  }
+
+  claim if succeeds { fit_between(places, order, result, items, before) }
 
   // Strides of the average gap take k steps in all for k items, and leave little to bisect.
   kept = items.size - order.size
   stride = kept / order.size + 1
 
   var found = List<Int>(), low = 0
-  for position in order {
+  for done, position in order {
+    invariant found.size == done and are_ranks(found, kept)
+    invariant low == if done == 0 { 0 } else { found[done - 1] }
+    invariant fit_between(places, order, found, items, before)
+
+    spec start = low
     while low + stride <= kept {
+      invariant start <= low <= kept
+      invariant low == start or goes_first(items, places[low - 1], position, before)
+
       comparisons += 1
       if not precedes(items, kept_position(low + stride - 1, old_ranks), position, before) { break }
       low += stride
@@ -107,10 +213,36 @@ fn find_ranks<T, E>(
   edit comparisons: Int,
   before: fn(T, T) -> Bool fails E,
 ) -> List<Int> fails E {
-  claim if succeeds { result.size == order.size }
+  spec is_ready =
+    is_strict_weak_order(items, before) and has_neighbors_in_order(order, items, before)
+  spec places = kept_places(items.size - order.size, old_ranks)
+
+  proved require 0 < order.size <= items.size, old_ranks.size == order.size
+  proved require are_ranks(old_ranks, items.size - order.size)
+  proved require every position in order { 0 <= position < items.size and not places.has(position) }
+
+  claim if succeeds {
+    result.size == order.size and are_ranks(result, items.size - order.size)
+  }
+
+  claim if succeeds and is_ready { fit_between(places, order, result, items, before) }
 
   kept = items.size - order.size
   index = RankIndex.new(old_ranks, kept)
+  prove every rank in 0..kept { index.position_of(rank) == places[rank] }
+  prove every rank in 0..kept {
+    every j in 0..order.size {
+      every i in 0..j {
+        if is_ready and goes_first(items, places[rank], order[i], before) {
+          goes_first(items, places[rank], order[j], before)
+        }
+      }
+    }
+  } by {
+    stable.neighbors_suffice(order, items, i, j, before)
+    stable.going_first_is_transitive(items, places[rank], order[i], order[j], before)
+  }
+
   find_places(
     order.size,
     kept,
@@ -128,6 +260,8 @@ fn find_ranks<T, E>(
 // since the positions say who wins a tie.
 inline fn precedes<T, E>(items: [T], a: Int, b: Int, before: fn(T, T) -> Bool fails E) -> Bool
     fails E {
+  claim if succeeds and a != b { result == goes_first(items, a, b, before) }
+
   before(items[max(a, b)], items[min(a, b)]) == (b < a)
 }
 
@@ -137,22 +271,48 @@ data RankIndex { changed_ranks: [Int], shift: Int, starts: List<Int> }
 
 fn RankIndex.new(changed_ranks: [Int], kept: Size) -> RankIndex {
   require changed_ranks.size > 0
+  proved require are_ranks(changed_ranks, kept)
+  claim result.changed_ranks == changed_ranks and result.is_valid()
 
   shift = Int(u64(kept / changed_ranks.size / 2).bit_width())
   var starts = List.filled((kept >> shift) + 2, 0)
-  for rank in changed_ranks { starts[(rank >> shift) + 1] += 1 }
-  for at in 1..starts.size { starts[at] += starts[at - 1] }
+  for done, rank in changed_ranks {
+    invariant starts.size == (kept >> shift) + 2
+    invariant every at, count in starts {
+      count
+        == count_below(changed_ranks[..done], shift, at)
+          - count_below(changed_ranks[..done], shift, at - 1)
+    }
+
+    prove changed_ranks[..done + 1] == changed_ranks[..done] + [rank]
+    starts[(rank >> shift) + 1] += 1
+  }
+
+  spec counts = starts
+  prove count_below(changed_ranks, shift, -1) == 0
+  for at in 1..starts.size {
+    invariant starts.size == counts.size
+    invariant every i, start in starts {
+      start == if i < at { count_below(changed_ranks, shift, i) } else { counts[i] }
+    }
+
+    starts[at] += starts[at - 1]
+  }
+
   RankIndex { changed_ranks, shift, starts }
 }
 
 inline fn RankIndex.position_of(self, rank: Int) -> Int {
+  claim if rank >= 0 and @is_valid() { result == place_of(rank, @changed_ranks) }
+
   (start, end) = (@starts[rank >> @shift], @starts[(rank >> @shift) + 1])
+  proof stretch_has_place(@changed_ranks, @shift, rank)
   start + kept_position(rank, @changed_ranks[start..end])
 }
 
 // Cuts the kept items wherever a changed item leaves or arrives.
 fn blocks(old_ranks: [Int], new_ranks: [Int], kept: Int) -> List<Block> {
-  require kept >= 0, rise_within(old_ranks, kept), rise_within(new_ranks, kept)
+  proved require kept >= 0, are_ranks(old_ranks, kept), are_ranks(new_ranks, kept)
   claim are_apart(result, kept + old_ranks.size, kept + new_ranks.size)
   claim every rank in 0..kept {
     carries(result, place_of(rank, old_ranks), place_of(rank, new_ranks))
@@ -183,10 +343,6 @@ fn blocks(old_ranks: [Int], new_ranks: [Int], kept: Int) -> List<Block> {
   }
 
   found
-}
-
-fn rise_within(ranks: [Int], kept: Int) -> Bool {
-  ranks.is_sorted() and ranks.all(rank => 0 <= rank <= kept)
 }
 
 // Moves each block to its place, and doesn't touch one that's already there. Each pass goes against
@@ -244,6 +400,78 @@ fn move_up<T>(edit items: [T], block: Block) {
 }
 
 // The rest is for the proofs above.
+
+proof fn positions_are_consistent<T>(changed: [Int], items: [T], before: fn(T, T) -> Bool) {
+  require are_positions(changed, items.size)
+  claim if is_strict_weak_order(items, before) {
+    can_compare(changed, (a, b) => is_before_at(items, a, b, before))
+      and is_strict_weak_order(changed, (a, b) => is_before_at(items, a, b, before))
+  }
+}
+
+// A stable sort leaves tied positions rising, as they were.
+proof fn positions_in_order<T>(order: [Int], changed: [Int], items: [T], before: fn(T, T) -> Bool) {
+  spec is_sorted = is_stable_sort(order, changed, (a, b) => is_before_at(items, a, b, before))
+
+  require are_positions(changed, items.size), is_permutation(order, changed)
+
+  claim if is_sorted { has_neighbors_in_order(order, items, before) }
+
+  prove every position in order { 0 <= position < items.size }
+  prove every j in 0..changed.size {
+    every i in 0..j { changed[i] < changed[j] }
+  }
+
+  if is_sorted {
+    prove every at in 1..order.size { goes_first(items, order[at - 1], order[at], before) } by {
+      tied_items_kept_order(order, changed, at - 1, at, (a, b) => is_before_at(items, a, b, before))
+    }
+  }
+}
+
+// How many of the ranks are in the stretches below this one.
+spec fn count_below(ranks: [Int], shift: Int, stretch: Int) -> Int {
+  ranks.count(rank => 0 <= shift < 64 and rank >> shift < stretch)
+}
+
+spec fn RankIndex.is_valid(self) -> Bool {
+  0 <= @shift < 64
+    and @changed_ranks.sorted((a, b) => a < b)
+    and every stretch, start in @starts { start == count_below(@changed_ranks, @shift, stretch) }
+}
+
+// Only the changed ranks in a rank's own stretch have to be searched.
+proof fn stretch_has_place(ranks: [Int], shift: Int, rank: Int) {
+  spec start = count_below(ranks, shift, rank >> shift)
+  spec end = count_below(ranks, shift, (rank >> shift) + 1)
+
+  require 0 <= shift < 64
+
+  claim if ranks.sorted((a, b) => a < b) {
+    0 <= start <= end <= ranks.size
+      and place_of(rank, ranks) == start + place_of(rank, ranks[start..end])
+  }
+
+  if ranks.sorted((a, b) => a < b) {
+    lowest_are_below(ranks, shift, rank >> shift)
+    lowest_are_below(ranks, shift, (rank >> shift) + 1)
+    prove every at in 0..start { ranks[at] <= rank }
+    prove every at in end..ranks.size { ranks[at] > rank }
+    prove ranks == ranks[..start] + ranks[start..end] + ranks[end..]
+    prove ranks[..start].count(other => other <= rank) == start
+    prove ranks[end..].count(other => other <= rank) == 0
+  }
+}
+
+proof fn lowest_are_below(ranks: [Int], shift: Int, stretch: Int) {
+  require 0 <= shift < 64, ranks.sorted((a, b) => a < b)
+  decreases ranks.size
+  claim every at, rank in ranks {
+    (rank >> shift < stretch) == (at < count_below(ranks, shift, stretch))
+  }
+
+  if not ranks.is_empty() { lowest_are_below(ranks[..ranks.size - 1], shift, stretch) }
+}
 
 // The blocks are in order, don't overlap, and end by the given positions, before and after moving.
 spec fn are_apart(blocks: [Block], from_end: Int, to_end: Int) -> Bool {

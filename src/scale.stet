@@ -195,7 +195,8 @@ pub proof fn consistent_order_fits<T>(items: [T], before: fn(T, T) -> Bool) {
 proof fn fewer_before<T>(items: [T], i: Int, j: Int, before: fn(T, T) -> Bool) {
   spec (a, b) = (items[i], items[j])
 
-  require 0 <= i < items.size, 0 <= j < items.size, is_strict_weak_order(items, before)
+  require 0 <= i < items.size, 0 <= j < items.size
+  require can_compare(items, before), is_strict_weak_order(items, before)
 
   claim if not before(b, a) {
     items.count(other => before(other, a)) <= items.count(other => before(other, b))

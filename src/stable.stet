@@ -52,7 +52,7 @@ pub proof fn order_has_each_once(order: [Int]) {
   permutation_distinct(order, range_list(0, order.size), position => position)
 }
 
-proof fn going_first_is_transitive<T: Exact>(
+pub proof fn going_first_is_transitive<T: Exact>(
   items: [T],
   a: Int,
   b: Int,
@@ -64,7 +64,7 @@ proof fn going_first_is_transitive<T: Exact>(
   claim goes_first(items, a, c, before)
 }
 
-proof fn neighbors_suffice<T: Exact>(
+pub proof fn neighbors_suffice<T: Exact>(
   order: [Int],
   items: [T],
   i: Int,
