@@ -13,6 +13,7 @@ import ./src/repair as repairs
 import ./src/runs
 import ./src/stable { is_sorted_except, is_stable_sort }
 import ./src/tally { Tally }
+import ./src/turns { are_counts, falls_in, starts_run }
 
 pub data Sorted<T> { items: List<T>, comparisons: Int }
 
@@ -131,11 +132,28 @@ pub fn repair<T: Copy, E>(
 
 // Counts the runs with one comparison for each neighboring pair.
 pub fn count_runs<T, E>(items: [T], before: fn(T, T) -> Bool fails E) -> Runs fails E {
-  claim terminates
+  spec falls = falls_in(items, before)
 
+  claim terminates
+  claim if succeeds { are_runs_of(result, items, before) }
+
+  proof turns.none_counted(falls)
   var rising = 0, falling = 0, start = 0, comparisons = 0
   while start < items.size {
+    invariant 0 <= start <= items.size
+    invariant are_counts(falls, start, rising + falling, falling)
+    invariant start == items.size or starts_run(falls, start)
+
     run = runs.first_run(items[start..], edit comparisons, before)
+    proof {
+      turns.falls_are(items, before)
+      prove every at in start + 1..start + run.size { falls[at] == run.is_falling } by {
+        prove before(items[start..][at - start], items[start..][at - start - 1]) == run.is_falling
+      }
+
+      turns.run_counted(falls, start, start + run.size, run.is_falling, rising + falling, falling)
+    }
+
     if run.is_falling { falling += 1 } else { rising += 1 }
     start += run.size
   }
@@ -147,8 +165,10 @@ pub fn count_runs<T, E>(items: [T], before: fn(T, T) -> Bool fails E) -> Runs fa
 // those of `count_runs` too where the runs are short.
 pub fn measure<T, E>(items: [T], before: fn(T, T) -> Bool fails E) -> Disorder fails E {
   claim terminates
+  claim if succeeds { are_runs_of(result.runs, items, before) }
 
   var counter = RunCounter {}, tally = Tally {}
+  proof turns.none_counted(falls_in(items, before))
   first = counter.run_at(items, 0, before)
   farthest_move = if first.size == items.size {
     if first.is_falling { tally.add_reversal(items.size) }
@@ -184,4 +204,9 @@ pub fn measure<T, E>(items: [T], before: fn(T, T) -> Bool fails E) -> Disorder f
 pub spec fn is_one_run<T: Exact>(items: [T], before: fn(T, T) -> Bool) -> Bool {
   (every at in 1..items.size { not before(items[at], items[at - 1]) })
     or every at in 1..items.size { before(items[at], items[at - 1]) }
+}
+
+// These are the numbers of the list's runs, as src/turns.stet defines them.
+pub spec fn are_runs_of<T: Exact>(counts: Runs, items: [T], before: fn(T, T) -> Bool) -> Bool {
+  are_counts(falls_in(items, before), items.size, counts.rising + counts.falling, counts.falling)
 }

@@ -24,13 +24,19 @@ pub fn sort_both_ways(rows: [Row], table: Set<(Int, Int)>) -> (List<Row>, List<R
   (ours, standard)
 }
 
-// The next two need no claims. Making the calls is what has the callees' claims proved for a table.
+// The next three need no claims. Making the calls is what has the callees' claims proved for a
+// table.
 pub fn sort_plain_by_table(edit numbers: [Int], table: Set<(Int, Int)>) {
   nearsort.sort_plain(edit numbers, (a, b) => table.has((a, b)))
 }
 
 pub fn repair_by_table(edit rows: [Row], changed: [Int], table: Set<(Int, Int)>) {
   nearsort.repair(edit rows, changed, (a, b) => is_listed(table, a, b))
+}
+
+pub fn measure_by_table(rows: [Row], table: Set<(Int, Int)>) -> (nearsort.Runs, nearsort.Disorder) {
+  runs = nearsort.count_runs(rows, (a, b) => is_listed(table, a, b))
+  (runs, nearsort.measure(rows, (a, b) => is_listed(table, a, b)))
 }
 
 pub data OutOfAnswers {}
@@ -63,4 +69,10 @@ pub fn measure_by_script(rows: [Row], edit answers: List<Bool>) -> nearsort.Diso
   claim terminates
 
   nearsort.measure(rows, (_, _) => answers.pop() else fail OutOfAnswers {})
+}
+
+pub fn count_runs_by_script(rows: [Row], edit answers: List<Bool>) -> nearsort.Runs {
+  claim terminates
+
+  nearsort.count_runs(rows, (_, _) => answers.pop() else fail OutOfAnswers {})
 }

@@ -3,6 +3,7 @@
 import ./positions { Position, Ranking }
 import ./runs { Run, first_run }
 import ./tally { Tally }
+import ./turns { are_counts, falls_in, starts_run }
 
 // Sorts the items' positions, which fills the counter and the tally too, and returns the most
 // places that one of them moved.
@@ -14,12 +15,19 @@ pub fn farthest_move<P: Position, T, E>(
   edit tally: Tally,
   before: fn(T, T) -> Bool fails E,
 ) -> Int fails E {
-  proved require ranking.is_new(items.size), min(items.size, 1) <= first.size <= items.size
+  spec falls = falls_in(items, before)
+
+  proved require ranking.is_new(items.size), 0 < first.size < items.size, counter.end == first.size
+  claim if succeeds and (old counter).is_right(falls) {
+    counter.is_right(falls) and counter.end == items.size
+  }
 
   var run = first
   while ranking.sorter.end < items.size {
     invariant ranking.is_valid(items.size)
     invariant min(items.size - ranking.sorter.end, 1) <= run.size <= items.size - ranking.sorter.end
+    invariant counter.end == ranking.sorter.end + run.size
+    invariant if (old counter).is_right(falls) { counter.is_right(falls) }
     decreases items.size - ranking.sorter.end
 
     ranking.add(items, run, edit tally, before)
@@ -43,6 +51,10 @@ pub data RunCounter {
   end: Size = 0,  // The runs that were counted end here.
 }
 
+pub spec fn RunCounter.is_right(self, falls: [Bool]) -> Bool {
+  are_counts(falls, @end, @total, @falling) and (@end == falls.size or starts_run(falls, @end))
+}
+
 // Returns the rest of the run that has the item at `start`, and counts the runs up to its end. The
 // calls must go from left to right, and the counts are complete after one at the end of the list.
 pub fn RunCounter.run_at<T, E>(
@@ -51,36 +63,72 @@ pub fn RunCounter.run_at<T, E>(
   start: Size,
   before: fn(T, T) -> Bool fails E,
 ) -> Run fails E {
+  spec falls = falls_in(items, before)
+  spec was_right = (old self).is_right(falls)
+
   require @end <= start <= items.size
   claim if succeeds {
     min(items.size - start, 1) <= result.size <= items.size - start
   }
 
+  claim if succeeds { @end == start + result.size }
+  claim if succeeds { result.starts(items[start..], before) }
+  claim if succeeds and was_right { @is_right(falls) }
+
+  proof turns.falls_are(items, before)
+
   // The sort passes over short runs, whose ends a branch can't predict. `direction` is that of the
   // run which has the item at `at`: 1 if it rises, 2 if it falls, and 0 if it starts there.
   var direction = 0, total = 0, falling = 0
   for at in @end + 1..min(start + 1, items.size) {
-    falls = Int(before(items[at], items[at - 1]))
+    invariant 0 <= direction <= 2 and 0 <= falling <= total < at
+    invariant if at == @end + 1 { direction == 0 and total == 0 }
+    invariant if was_right and at <= items.size {
+      direction == (if starts_run(falls, at - 1) { 0 } else { 1 + Int(falls[at - 1]) })
+        and are_counts(falls, at - 1, @total + total, @falling + falling)
+    }
+
+    proof if was_right {
+      turns.item_counted(falls, at - 1, @total + total, @falling + falling)
+    }
+
+    step = Int(before(items[at], items[at - 1]))
     is_new = Int(direction == 0)
     total += is_new
-    falling += is_new & falls
-    direction = if direction == 2 - falls { 0 } else { 1 + falls }
+    falling += is_new & step
+    direction = if direction == 2 - step { 0 } else { 1 + step }
   }
 
   @total += total
   @falling += falling
   run = if start == items.size {
+    proof if was_right and @end < start { turns.item_counted(falls, start - 1, @total, @falling) }
     if @end < start and direction == 0 { @total += 1 }
     Run { size: 0, is_falling: false }
   } else if direction == 0 {
     var comparisons = 0
     found = first_run(items[start..], edit comparisons, before)
+    proof if was_right {
+      prove every at in start + 1..start + found.size { falls[at] == found.is_falling } by {
+        prove before(items[start..][at - start], items[start..][at - start - 1]) == found.is_falling
+      }
+
+      turns.run_counted(falls, start, start + found.size, found.is_falling, @total, @falling)
+    }
+
     @total += 1
     @falling += Int(found.is_falling)
     found
   } else {
     var end = start + 1
-    while end < items.size and before(items[end], items[end - 1]) == (direction == 2) { end += 1 }
+    while end < items.size and before(items[end], items[end - 1]) == (direction == 2) {
+      invariant start < end <= items.size
+      invariant every at in start + 1..end { before(items[at], items[at - 1]) == (direction == 2) }
+
+      end += 1
+    }
+
+    proof if was_right { turns.rest_counted(falls, start, end, @total, @falling) }
     Run { size: end - start, is_falling: direction == 2 }
   }
 

@@ -28,6 +28,7 @@ pub fn first_run<T, E>(items: [T], edit comparisons: Int, before: fn(T, T) -> Bo
     before(items[result.size], items[result.size - 1]) != result.is_falling
   }
 
+  claim if succeeds and result.is_falling { result.size >= 2 }
   claim if succeeds {
     comparisons == old comparisons + min(result.size, max(items.size - 1, 0))
   }
