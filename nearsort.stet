@@ -6,6 +6,7 @@
 
 pub module
 
+import ./src/disorder { inverted_pairs, is_farthest }
 import ./src/measures { RunCounter }
 import ./src/positions { Ranking }
 import ./src/powersort
@@ -166,11 +167,16 @@ pub fn count_runs<T, E>(items: [T], before: fn(T, T) -> Bool fails E) -> Runs fa
 pub fn measure<T, E>(items: [T], before: fn(T, T) -> Bool fails E) -> Disorder fails E {
   claim terminates
   claim if succeeds { are_runs_of(result.runs, items, before) }
+  claim if succeeds and is_strict_weak_order(items, before) {
+    result.inversions == inverted_pairs(items, items.size, before)
+      and is_farthest(result.farthest_move, items, before)
+  }
 
   var counter = RunCounter {}, tally = Tally {}
   proof turns.none_counted(falls_in(items, before))
   first = counter.run_at(items, 0, before)
   farthest_move = if first.size == items.size {
+    proof disorder.one_run_measured(items, first.is_falling, before)
     if first.is_falling { tally.add_reversal(items.size) }
     if first.is_falling { items.size - 1 } else { 0 }
   } else if positions.fit_u32(items.size) {

@@ -1,7 +1,11 @@
 // Measures of disorder that are taken along with a sort. The inversions are in its Tally.
 
-import ./positions { Position, Ranking }
+import ./disorder { inverted_pairs, is_farthest, is_farthest_in }
+import ./indirect { indexes }
+import ./positions { Position, Ranking, is_before_at }
+import ./powersort
 import ./runs { Run, first_run }
+import ./scale { scale_for }
 import ./tally { Tally }
 import ./turns { are_counts, falls_in, starts_run }
 
@@ -16,31 +20,65 @@ pub fn farthest_move<P: Position, T, E>(
   before: fn(T, T) -> Bool fails E,
 ) -> Int fails E {
   spec falls = falls_in(items, before)
+  spec unsorted = (old ranking).unsorted
+  spec scale = scale_for(unsorted, (a, b) => is_before_at(items, a, b, before))
+  spec is_ready = is_strict_weak_order(items, before) and first.starts(items, before)
 
   proved require ranking.is_new(items.size), 0 < first.size < items.size, counter.end == first.size
   claim if succeeds and (old counter).is_right(falls) {
     counter.is_right(falls) and counter.end == items.size
   }
 
+  claim if succeeds and is_ready {
+    is_farthest(result, items, before)
+      and tally.inversions - old tally.inversions == inverted_pairs(items, items.size, before)
+  }
+
+  proof indirect.positions_fit(unsorted, items, before)
+  proof if is_ready {
+    powersort.sorter_starts(ranking.sorter, scale, ranking.order)
+  }
+
   var run = first
   while ranking.sorter.end < items.size {
-    invariant ranking.is_valid(items.size)
+    invariant ranking.is_valid(items.size) and identical(ranking.unsorted, unsorted)
     invariant min(items.size - ranking.sorter.end, 1) <= run.size <= items.size - ranking.sorter.end
     invariant counter.end == ranking.sorter.end + run.size
     invariant if (old counter).is_right(falls) { counter.is_right(falls) }
+    invariant if is_ready {
+      ranking.has_sorted(scale, tally.inversions - old tally.inversions)
+        and run.starts(items[ranking.sorter.end..], before)
+    }
+
     decreases items.size - ranking.sorter.end
 
     ranking.add(items, run, edit tally, before)
     run = counter.run_at(items, ranking.sorter.end, before)
   }
 
-  farthest_in(ranking.order)
+  farthest = farthest_in(ranking.order)
+  proof positions.ranking_is_order(ranking, items.size)
+  proof if is_ready {
+    positions.ranking_is_done(ranking, scale, items, before)
+    disorder.inversions_are_pairs(scale, unsorted, items, items.size, before)
+    disorder.farthest_travels(farthest, indexes(ranking.order), items, before)
+  }
+
+  farthest
 }
 
 // `order` has every position once, starting with that of the item which belongs first.
 fn farthest_in<P: Position>(order: [P]) -> Int {
+  claim is_farthest_in(result, indexes(order))
+
   var farthest = 0
-  for to, from in order { farthest = max(farthest, (to - from.index()).abs()) }
+  for to, from in order {
+    invariant every at in 0..to { (at - indexes(order)[at]).abs() <= farthest }
+    invariant farthest == 0 or any at in 0..to { (at - indexes(order)[at]).abs() == farthest }
+
+    farthest = max(farthest, (to - from.index()).abs())
+  }
+
   farthest
 }
 
