@@ -92,6 +92,7 @@ pub fn sort_plain<T: Plain>(edit items: [T], before: fn(T, T) -> Bool) -> ignora
   first = runs.first_run(items, edit tally.comparisons, before)
   if first.size < items.size {
     powersort.sort(edit items, first, edit tally, _ => {}, before)
+    proof stable.weights_sort(items, old items, before)
   } else {
     if first.is_falling { items.reverse() }
     proof stable.one_run_sorts(items, old items, first.is_falling, before)

@@ -1,7 +1,7 @@
 // Lemmas about sorting some of a list's positions by the items that are there.
 
 import ./positions { Position, is_before_at }
-import ./scale { Weights, can_compare, consistent_order_fits, scale_for, weigh_all }
+import ./scale { Weights, can_compare, consistent_order_fits, scale_for }
 import ./sorting { sorted_has_sources }
 import ./stable { has_neighbors_in_order }
 
@@ -50,7 +50,7 @@ pub proof fn positions_fit<P: Position, T>(positions: [P], items: [T], before: f
     prove can_compare(positions, (a, b) => is_before_at(items, a, b, before))
     prove is_strict_weak_order(positions, (a, b) => is_before_at(items, a, b, before))
     consistent_order_fits(positions, (a, b) => is_before_at(items, a, b, before))
-    weigh_all(scale, positions, (a, b) => is_before_at(items, a, b, before))
+    unfold scale.fit((a, b) => is_before_at(items, a, b, before))
   }
 }
 

@@ -12,7 +12,7 @@ import ./moves { is_same_outside }
 import ./multiway { merge_all }
 import ./runs { Run, first_run }
 import ./scale { All, Weights, can_compare, consistent_order_fits, scale_for }
-import ./stable { is_stable_sort }
+import ./stable { has_stable_neighbors }
 import ./stretches { Pace, sort_stretch }
 import ./tally { Tally }
 
@@ -257,7 +257,9 @@ pub fn sort<T: Plain, E>(
 
   require min(items.size, 1) <= first.size <= items.size
   claim if succeeds { is_permutation(items, old items) }
-  claim if succeeds and is_ready { is_stable_sort(items, old items, before) }
+  claim if succeeds and is_ready {
+    identical(items, scale.sorted(old items)) and has_stable_neighbors(items, old items, before)
+  }
 
   all: All<T> = proof_only(items)
   proof consistent_order_fits(items, before)
@@ -280,7 +282,7 @@ pub fn sort<T: Plain, E>(
   }
 
   proof if is_ready { moves.arrived(scale, items, old items) }
-  proof stable.weights_sort(items, old items, before)
+  proof stable.weights_order_neighbors(scale, old items, before)
 }
 
 // The depth of the boundary between the runs start..middle and middle..end. With their midpoints as

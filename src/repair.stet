@@ -9,7 +9,9 @@ import ./ranks {
 import ./runs
 import ./scale { can_compare }
 import ./search { bisect }
-import ./stable { goes_first, has_neighbors_in_order, is_sorted_except, is_stable_sort }
+import ./stable {
+  goes_first, has_neighbors_in_order, has_stable_neighbors, is_sorted_except, is_stable_sort,
+}
 import ./tally { Tally }
 
 // Up to this many are placed one by one, which takes nothing to set up.
@@ -411,7 +413,7 @@ proof fn positions_are_consistent<T>(changed: [Int], items: [T], before: fn(T, T
 
 // A stable sort leaves tied positions rising, as they were.
 proof fn positions_in_order<T>(order: [Int], changed: [Int], items: [T], before: fn(T, T) -> Bool) {
-  spec is_sorted = is_stable_sort(order, changed, (a, b) => is_before_at(items, a, b, before))
+  spec is_sorted = has_stable_neighbors(order, changed, (a, b) => is_before_at(items, a, b, before))
 
   require are_positions(changed, items.size), is_permutation(order, changed)
 
@@ -420,12 +422,6 @@ proof fn positions_in_order<T>(order: [Int], changed: [Int], items: [T], before:
   prove every position in order { 0 <= position < items.size }
   prove every j in 0..changed.size {
     every i in 0..j { changed[i] < changed[j] }
-  }
-
-  if is_sorted {
-    prove every at in 1..order.size { goes_first(items, order[at - 1], order[at], before) } by {
-      tied_items_kept_order(order, changed, at - 1, at, (a, b) => is_before_at(items, a, b, before))
-    }
   }
 }
 

@@ -1,6 +1,6 @@
 // What it means to be the stable sort of a list, and how that follows from facts about neighbors.
 
-import ./scale { can_compare, consistent_order_fits, scale_for, weigh }
+import ./scale { Weights, can_compare, consistent_order_fits, scale_for, weigh, weigh_all }
 import ./sorting { sorted_has_sources }
 
 // In order, with the same items, and with ties as they were. Only one list is all three, and it's
@@ -166,5 +166,39 @@ pub proof fn weights_sort<T>(items: [T], original: [T], before: fn(T, T) -> Bool
     }
 
     order_sorts(items, original, sources, before)
+  }
+}
+
+// Each item is strictly ahead of the next, or ties with it and came earlier in the original.
+pub spec fn has_stable_neighbors<T: Exact>(
+  items: [T],
+  original: [T],
+  before: fn(T, T) -> Bool,
+) -> Bool {
+  every at in 1..items.size {
+    not before(items[at], items[at - 1])
+      and (before(items[at - 1], items[at]) or appears_before(original, items[at - 1], items[at]))
+  }
+}
+
+pub proof fn weights_order_neighbors<T: Exact>(
+  scale: Weights<T>,
+  original: [T],
+  before: fn(T, T) -> Bool,
+) {
+  spec (items, sources) = (scale.sorted(original), scale.sources(original))
+
+  claim if scale.fit(before) and scale.has_all(original) {
+    has_stable_neighbors(items, original, before)
+  }
+
+  sorted_has_sources(scale, original)
+  prove every at in 1..items.size {
+    sources[at - 1] >= sources[at] or appears_before(original, items[at - 1], items[at])
+  }
+
+  if scale.fit(before) and scale.has_all(original) {
+    sorting.sorted_is_run(scale, original)
+    weigh_all(scale, items, before)
   }
 }
