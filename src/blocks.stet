@@ -8,7 +8,7 @@ import ./merge { Merger }
 import ./moves { is_same_outside }
 import ./scale { All, Weights, scale_for, weigh_against }
 import ./sorting
-import ./tally { Tally }
+import ./tally { Calls, Tally, counted, no_calls }
 import ./weave { Rest, earned, is_dealing, is_merging, passes, take_both, take_first }
 
 // No block is longer than this.
@@ -31,7 +31,8 @@ pub fn sort_block<T: Plain, E>(
   }
 
   prove is_block_size(items.size) by bits
-  var inversions = sort_fours(edit items, all, before)
+  var calls = no_calls()
+  var inversions = sort_fours(edit items, edit calls, all, before)
   tally.comparisons += items.size / 4 * 5
 
   // The runs go back and forth between the items and the scratch list, and start in whichever
@@ -44,6 +45,7 @@ pub fn sort_block<T: Plain, E>(
   while 4 * width <= items.size {
     spec runs = if in_scratch { merger.scratch[..] } else { items }
 
+    invariant tally.comparisons == old tally.comparisons + calls.count
     invariant merger.scratch.size == items.size and is_width(width, items.size)
     invariant in_scratch == is_in_scratch(width, items.size) and is_permutation(runs, old items)
     invariant if is_ready {
@@ -51,15 +53,16 @@ pub fn sort_block<T: Plain, E>(
     }
 
     inversions += if in_scratch {
-      merge_level(merger.scratch, edit items, width, all, before)
+      merge_level(merger.scratch, edit items, width, edit calls, all, before)
     } else {
-      merge_level(items, edit merger.scratch, width, all, before)
+      merge_level(items, edit merger.scratch, width, edit calls, all, before)
     }
 
     tally.comparisons += items.size - items.size / (2 * width)
     (width, in_scratch) = (2 * width, not in_scratch)
   }
 
+  prove tally.comparisons == old tally.comparisons + calls.count  // The sum is the number of calls.
   prove not in_scratch and items.size == 2 * width
   proof if is_ready { two_runs(scale, items, width, 0) }
   tally.inversions += inversions
@@ -69,6 +72,7 @@ pub fn sort_block<T: Plain, E>(
 // Sorts each four items, and returns the inversions.
 inline fn sort_fours<T: Plain, E>(
   edit items: [T],
+  edit calls: Calls,
   all: All<T>,
   before: fn(T, T) -> Bool fails E,
 ) -> Int fails E {
@@ -76,6 +80,7 @@ inline fn sort_fours<T: Plain, E>(
   spec is_ready = scale.fit(before) and scale.has_all(old items)
 
   proved require items.size % 4 == 0
+  claim if succeeds { calls.count == old calls.count + items.size / 4 * 5 }
   claim if succeeds { is_permutation(items, old items) }
   claim if succeeds and is_ready {
     scale.advances(items, old items, result) and are_even_runs(scale, items, 4, items.size)
@@ -83,6 +88,7 @@ inline fn sort_fours<T: Plain, E>(
 
   var inversions = 0, start = 0
   while start < items.size {
+    invariant calls.count == old calls.count + start / 4 * 5
     invariant 0 <= start <= items.size and start % 4 == 0 and is_permutation(items, old items)
     invariant if is_ready {
       scale.advances(items, old items, inversions)
@@ -91,7 +97,7 @@ inline fn sort_fours<T: Plain, E>(
     }
 
     spec earlier = items
-    inversions += sort_four(edit items[start..start + 4], all, before)
+    inversions += sort_four(edit items[start..start + 4], edit calls, all, before)
     proof moves.part_rearranged(items, earlier, start, start + 4)
     proof if is_ready {
       moves.part_sorted(scale, items, earlier, start, start + 4)
@@ -107,6 +113,7 @@ inline fn sort_fours<T: Plain, E>(
 // Takes five comparisons, and returns the inversions.
 inline fn sort_four<T: Plain, E>(
   edit items: [T],
+  edit calls: Calls,
   all: All<T>,
   before: fn(T, T) -> Bool fails E,
 ) -> Int fails E {
@@ -114,6 +121,7 @@ inline fn sort_four<T: Plain, E>(
   spec is_ready = scale.fit(before) and scale.has_all(old items)
 
   require items.size == 4
+  claim if succeeds { calls.count == old calls.count + 5 }
   claim if succeeds { is_permutation(items, old items) }
   claim if succeeds and is_ready { scale.sorts(items, old items, result) }
 
@@ -124,17 +132,17 @@ inline fn sort_four<T: Plain, E>(
     weigh_against(scale, items[3], items, before)
   }
 
-  left_falls = Int(before(items[1], items[0]))
-  right_falls = Int(before(items[3], items[2]))
+  left_falls = Int(counted(before(items[1], items[0]), edit calls))
+  right_falls = Int(counted(before(items[3], items[2]), edit calls))
   (a, b, c, d) = (left_falls, 1 - left_falls, 2 + right_falls, 3 - right_falls)
-  c_is_first = before(items[c], items[a])
-  b_is_last = before(items[d], items[b])
+  c_is_first = counted(before(items[c], items[a]), edit calls)
+  b_is_last = counted(before(items[d], items[b]), edit calls)
 
   // The other two, with the one from further left as `p`. If they're from the same pair, their
   // order is known, but skipping the comparison would take a branch.
   p = pick(c_is_first, a, pick(b_is_last, c, b))
   q = pick(b_is_last, d, pick(c_is_first, b, c))
-  falls = before(items[q], items[p]) & (c_is_first == b_is_last)
+  falls = counted(before(items[q], items[p]), edit calls) & (c_is_first == b_is_last)
 
   spec order = [pick(c_is_first, c, a), pick(falls, q, p), pick(falls, p, q), pick(b_is_last, b, d)]
   (first, last) = (items[pick(c_is_first, c, a)], items[pick(b_is_last, b, d)])
@@ -159,6 +167,7 @@ fn merge_level<T: Plain, E>(
   from: [T],
   edit to: [T],
   width: Size,
+  edit calls: Calls,
   all: All<T>,
   before: fn(T, T) -> Bool fails E,
 ) -> Int fails E {
@@ -167,6 +176,10 @@ fn merge_level<T: Plain, E>(
 
   require to.size == from.size, 0 < width <= widest
   proved require from.size % (4 * width) == 0
+  claim if succeeds {
+    calls.count == old calls.count + from.size - from.size / (2 * width)
+  }
+
   claim if succeeds { is_permutation(to, from) }
   claim if succeeds and is_ready {
     scale.advances(to, from, result) and are_even_runs(scale, to, 2 * width, to.size)
@@ -174,6 +187,7 @@ fn merge_level<T: Plain, E>(
 
   var inversions = 0, start = 0
   while start < from.size {
+    invariant calls.count == old calls.count + start - start / (2 * width)
     invariant 0 <= start <= from.size and start % (4 * width) == 0
     invariant is_permutation(to[..start], from[..start])
     invariant if is_ready {
@@ -185,9 +199,17 @@ fn merge_level<T: Plain, E>(
     end = start + 4 * width
     proof next_multiple(start, from.size, 4 * width)
     proof if is_ready { four_runs(scale, from, width, start) }
-    inversions += merge_two_pairs(from[start..end], edit to[start..end], width, all, before)
+    inversions += merge_two_pairs(
+      from[start..end],
+      edit to[start..end],
+      width,
+      edit calls,
+      all,
+      before,
+    )
     proof level_permuted(to, earlier, from, start, end)
     proof if is_ready { level_advanced(scale, to, earlier, from, width, start) }
+    prove end / (2 * width) == start / (2 * width) + 2
     start = end
   }
 
@@ -198,6 +220,7 @@ inline fn merge_two_pairs<T: Plain, E>(
   from: [T],
   edit to: [T],
   width: Size,
+  edit calls: Calls,
   all: All<T>,
   before: fn(T, T) -> Bool fails E,
 ) -> Int fails E {
@@ -205,6 +228,7 @@ inline fn merge_two_pairs<T: Plain, E>(
   spec is_ready = scale.fit(before) and are_two_pairs(scale, from, width)
 
   proved require 0 < width <= widest, from.size == 4 * width, to.size == from.size
+  claim if succeeds { calls.count == old calls.count + 4 * width - 2 }
   claim if succeeds { is_permutation(to, from) }
   claim if succeeds and is_ready {
     identical(to, scale.sorted(from[..2 * width]) + scale.sorted(from[2 * width..]))
@@ -224,6 +248,7 @@ inline fn merge_two_pairs<T: Plain, E>(
 
   var low = copy lower, high = copy upper, low_lefts = 0, high_lefts = 0
   for step in 1..width {
+    invariant calls.count == old calls.count + 4 * (step - 1)
     invariant low.follows(lower, step - 1) and high.follows(upper, step - 1)
     invariant is_dealing(to, from, width, lower, low)
       and is_dealing(to, from, 3 * width, upper, high)
@@ -235,20 +260,21 @@ inline fn merge_two_pairs<T: Plain, E>(
     }
 
     spec earlier = to
-    take_both(from, width, edit to, edit low, proof_only(lower), all, before)
+    take_both(from, width, edit to, edit low, edit calls, proof_only(lower), all, before)
     proof weave.done_is_kept(to, earlier, 3 * width, upper, high, 0, 2 * width)
     spec halfway = to
-    take_both(from, 3 * width, edit to, edit high, proof_only(upper), all, before)
+    take_both(from, 3 * width, edit to, edit high, edit calls, proof_only(upper), all, before)
     proof weave.done_is_kept(to, halfway, width, lower, low, 2 * width, 4 * width)
     low_lefts += low.left + low.left_end
     high_lefts += high.left + high.left_end
   }
 
   spec unfinished = to
-  low_inversions = finish(from, edit to, 0, width, edit low, low_lefts, all, before)
+  low_inversions = finish(from, edit to, 0, width, edit low, low_lefts, edit calls, all, before)
   proof weave.done_is_kept(to, unfinished, 3 * width, upper, high, 0, 2 * width)
   spec low_merged = to[..2 * width]
-  high_inversions = finish(from, edit to, 2 * width, width, edit high, high_lefts, all, before)
+  high_inversions =
+    finish(from, edit to, 2 * width, width, edit high, high_lefts, edit calls, all, before)
   prove identical(to, low_merged + to[2 * width..])
     and identical(from, from[..2 * width] + from[2 * width..])
   low_inversions + high_inversions
@@ -266,6 +292,7 @@ inline fn finish<T: Plain, E>(
   width: Size,
   edit rest: Rest,
   lefts: Int,
+  edit calls: Calls,
   all: All<T>,
   before: fn(T, T) -> Bool fails E,
 ) -> Int fails E {
@@ -278,12 +305,13 @@ inline fn finish<T: Plain, E>(
 
   proved require width > 0, end <= from.size, to.size == from.size, rest.follows(pair, width - 1)
   proved require is_dealing(to, from, start + width, pair, rest)
+  claim if succeeds { calls.count == old calls.count + 1 }
   claim if succeeds { is_same_outside(to, old to, start, end) }
   claim if succeeds { is_permutation(to[start..end], from[start..end]) }
   claim if succeeds and is_ready { scale.sorts(to[start..end], from[start..end], result) }
 
   middle = start + width
-  take_first(from, middle, edit to, edit rest, proof_only(pair), all, before)
+  take_first(from, middle, edit to, edit rest, edit calls, proof_only(pair), all, before)
   proof if is_ready { weave.all_passes(scale, to, from, middle, pair, rest) }
   remaining = rest.left_end - rest.left
   if remaining < 0 or remaining > 1 {

@@ -7,6 +7,7 @@
 part placing
 
 import ./ranks { are_ranks }
+import ./tally { counted, no_calls }
 
 // This many searches go in step.
 const batch = 64
@@ -193,8 +194,9 @@ inline fn halve_searches<E>(
   }
 
   comparisons += searches.size
-  var open = 0
+  var open = 0, calls = no_calls()
   for at in 0..searches.size {
+    invariant calls.count == at
     invariant 0 <= open <= at and searches.size == (old searches).size
     invariant every later in at..searches.size { identical(searches[later], (old searches)[later]) }
     invariant level.has_moved(places, old places)
@@ -220,7 +222,7 @@ inline fn halve_searches<E>(
     spec kept = searches[..open]
     Search { item, low, high, probe } = searches[at]
     middle = (low + high) / 2
-    ahead = Int(is_ahead(probe, item))
+    ahead = Int(counted(is_ahead(probe, item), edit calls))
     (new_low, new_high) = (low + ahead * (middle + 1 - low), middle + ahead * (high - middle))
     prove (new_low, new_high) == if ahead == 1 { (middle + 1, high) } else { (low, middle) }
     prove if is_ready { brackets(item, new_low, new_high, size, locate, is_ahead) }
@@ -231,6 +233,7 @@ inline fn halve_searches<E>(
     prove if new_low < new_high { searches[..open][open - 1].item == item }
   }
 
+  prove comparisons == old comparisons + calls.count  // The sum is the number of calls.
   searches.truncate(open)
   spec narrowed = searches
   for at, edit search in searches {

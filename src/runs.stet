@@ -3,7 +3,7 @@
 import ./moves { is_same_outside }
 import ./scale { All, scale_for, weigh, weigh_against }
 import ./search { bisect, leap_down }
-import ./tally { Tally }
+import ./tally { Tally, counted, no_calls }
 
 // A shorter run is lengthened by insertion, which is quicker than many tiny merges.
 pub const shortest_run = 32
@@ -35,12 +35,18 @@ pub fn first_run<T, E>(items: [T], edit comparisons: Int, before: fn(T, T) -> Bo
 
   if items.size < 2 { return Run { size: items.size, is_falling: false } }
 
-  is_falling = before(items[1], items[0])
-  var size = 2
-  while size < items.size and before(items[size], items[size - 1]) == is_falling { size += 1 }
+  var size = 2, calls = no_calls()
+  is_falling = counted(before(items[1], items[0]), edit calls)
+  while size < items.size
+      and counted(before(items[size], items[size - 1]), edit calls) == is_falling {
+    invariant calls.count == size - 1
+
+    size += 1
+  }
 
   // Each pair inside the run was compared, and so was the pair that ended it, if one did.
   comparisons += min(size, items.size - 1)
+  prove comparisons == old comparisons + calls.count  // The sum is the number of calls.
   Run { size, is_falling }
 }
 

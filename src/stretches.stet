@@ -9,7 +9,7 @@ import ./moves { is_same_outside }
 import ./runs { Run, shortest_run, sort_front }
 import ./scale { All, scale_for, weigh_against }
 import ./search { bisect }
-import ./tally { Tally }
+import ./tally { Tally, counted, no_calls }
 
 // Insertion ends with an item that goes back further than this.
 const reach = 12
@@ -101,7 +101,9 @@ fn insert_nearby<T: Plain, E>(
   }
 
   var from = first, last_stayed = first, last_moved = first, passes = 0, stops = 0
+  var calls = no_calls()
   while from < items.size and from - last_stayed < longest_streak {
+    invariant calls.count == passes + stops
     invariant first <= from <= items.size and tally.inversions == old tally.inversions
     invariant is_permutation(items, old items) and is_same_outside(items, old items, 0, from)
     invariant if is_ready {
@@ -113,7 +115,7 @@ fn insert_nearby<T: Plain, E>(
     spec earlier = items
     item = items[from]
     proof if is_ready { weigh_against(scale, item, items, before) }
-    if not before(item, items[from - 1]) {
+    if not counted(before(item, items[from - 1]), edit calls) {
       proof if is_ready { moves.insertion_advances(scale, items, items, from, from) }
       from += 1
       (last_stayed, stops) = (from, stops + 1)
@@ -125,6 +127,7 @@ fn insert_nearby<T: Plain, E>(
     var to = from
     loop {
       // The item's place is a gap at `to`, and it's lighter than the one below the gap.
+      invariant calls.count == passes + stops + from - to + 1
       invariant limit < to <= from and is_same_outside(items, earlier, to, from + 1)
       invariant every at in to + 1..from + 1 { identical(items[at], earlier[at - 1]) }
       invariant if is_ready { scale.of(item) < scale.of(earlier[to - 1]) }
@@ -132,7 +135,7 @@ fn insert_nearby<T: Plain, E>(
       items[to] = items[to - 1]
       to -= 1
       prove if to > limit { identical(items[to - 1], earlier[to - 1]) }
-      if to == limit or not before(item, items[to - 1]) { break }
+      if to == limit or not counted(before(item, items[to - 1]), edit calls) { break }
     }
 
     items[to] = item
@@ -163,6 +166,8 @@ fn insert_nearby<T: Plain, E>(
     }
   }
 
+  // The sum is the number of calls, apart from those that the search has counted itself.
+  prove passes + stops == calls.count
   tally.comparisons += passes + stops
   tally.add_passes(1, passes)
   from

@@ -20,3 +20,23 @@ pub fn Tally.add_reversal(edit self, size: Size) {
 
   @inversions += i128(size) * i128(size - 1) / 2
 }
+
+// Where comparisons are added up in bulk, proofs count each call as it's made, to check the sum.
+// The program itself doesn't keep this.
+pub type Calls = ProofOnly<CallCount>
+
+pub spec data CallCount { count: Int }
+
+pub inline fn no_calls() -> Calls {
+  claim result.count == 0
+
+  proof_only(CallCount { count: 0 })
+}
+
+// Passes on a comparison's answer.
+pub inline fn counted(answer: Bool, edit calls: Calls) -> Bool {
+  claim result == answer and calls.count == old calls.count + 1
+
+  calls = proof_only(CallCount { count: calls.count + 1 })
+  answer
+}

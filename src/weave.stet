@@ -11,7 +11,7 @@ import ./cuts { Merge, both, merge_at }
 import ./moves { is_same_outside }
 import ./scale { All, Weights, scale_for, weigh }
 import ./sorting
-import ./tally { Tally }
+import ./tally { Calls, Tally, counted, no_calls }
 
 // After this many steps at each end, we look at whether one run has won them all.
 const round = 32
@@ -79,7 +79,8 @@ pub fn weave<T: Plain, E>(
 
     steps = min(low.steps(), high.steps())
     if steps <= 0 { break }
-    spec earlier = to
+    spec (earlier, spent) = (to, tally.comparisons)
+    var calls = no_calls()
     (new_low, new_high, lefts) = step_both(
       from,
       middle,
@@ -87,12 +88,14 @@ pub fn weave<T: Plain, E>(
       low,
       high,
       steps,
+      edit calls,
       proof_only(lower),
       proof_only(upper),
       all,
       before,
     )
     tally.comparisons += 4 * steps
+    prove tally.comparisons == spent + calls.count  // The sum is the number of calls.
     if new_low.steps() < 0 or new_high.steps() < 0 { break }
 
     proof if is_ready {
@@ -175,9 +178,11 @@ inline fn weave_one<T: Plain, E>(
 
     steps = rest.steps()
     if steps <= 0 { break }
-    spec earlier = to
-    (next, lefts) = step_one(from, middle, edit to, rest, steps, whole, all, before)
+    spec (earlier, spent) = (to, tally.comparisons)
+    var calls = no_calls()
+    (next, lefts) = step_one(from, middle, edit to, rest, steps, edit calls, whole, all, before)
     tally.comparisons += 2 * steps
+    prove tally.comparisons == spent + calls.count  // The sum is the number of calls.
     proof done_is_kept(to, earlier, middle, whole, rest, rest.start(middle), rest.end(middle))
     if next.steps() < 0 { break }
 
@@ -229,6 +234,7 @@ fn step_both<T: Plain, E>(
   take low: Rest,
   take high: Rest,
   steps: Int,
+  edit calls: Calls,
   lower: ProofOnly<Rest>,
   upper: ProofOnly<Rest>,
   all: All<T>,
@@ -245,6 +251,7 @@ fn step_both<T: Plain, E>(
     low.remains_of(lower),
     high.remains_of(upper)
   proved require is_dealing(to, from, middle, lower, low), is_dealing(to, from, middle, upper, high)
+  claim if succeeds { calls.count == old calls.count + 4 * steps }
   claim if succeeds {
     result.0.follows(low, steps) and result.1.follows(high, steps)
   }
@@ -267,6 +274,7 @@ fn step_both<T: Plain, E>(
 
   var lefts = 0
   for step in 0..steps {
+    invariant calls.count == old calls.count + 4 * step
     invariant low.follows(old low, step) and high.follows(old high, step)
     invariant is_dealing(to, from, middle, lower, low) and is_dealing(to, from, middle, upper, high)
     invariant identical(done(to, middle, lower, old low), done(old to, middle, lower, old low))
@@ -279,10 +287,10 @@ fn step_both<T: Plain, E>(
     }
 
     spec earlier = to
-    take_both(from, middle, edit to, edit low, lower, all, before)
+    take_both(from, middle, edit to, edit low, edit calls, lower, all, before)
     proof other_is_kept(to, earlier, middle, lower, old low, upper, old high, high)
     spec halfway = to
-    take_both(from, middle, edit to, edit high, upper, all, before)
+    take_both(from, middle, edit to, edit high, edit calls, upper, all, before)
     proof other_is_kept(to, halfway, middle, upper, old high, lower, old low, low)
     lefts += low.left + low.left_end + high.left + high.left_end
   }
@@ -297,6 +305,7 @@ fn step_one<T: Plain, E>(
   edit to: [T],
   take rest: Rest,
   steps: Int,
+  edit calls: Calls,
   whole: ProofOnly<Rest>,
   all: All<T>,
   before: fn(T, T) -> Bool fails E,
@@ -307,6 +316,7 @@ fn step_one<T: Plain, E>(
   require to.size == from.size, 0 <= steps <= round, has_room(rest, steps, middle, from.size)
   proved require whole.fits(middle, from.size), rest.remains_of(whole)
   proved require is_dealing(to, from, middle, whole, rest)
+  claim if succeeds { calls.count == old calls.count + 2 * steps }
   claim if succeeds {
     result.0.follows(rest, steps) and is_dealing(to, from, middle, whole, result.0)
   }
@@ -322,6 +332,7 @@ fn step_one<T: Plain, E>(
 
   var lefts = 0
   for step in 0..steps {
+    invariant calls.count == old calls.count + 2 * step
     invariant rest.follows(old rest, step) and is_dealing(to, from, middle, whole, rest)
     invariant is_same_outside(to, old to, (old rest).start(middle), (old rest).end(middle))
     invariant if is_ready {
@@ -329,7 +340,7 @@ fn step_one<T: Plain, E>(
         and 2 * lefts == earned(scale, from, whole, old rest, rest)
     }
 
-    take_both(from, middle, edit to, edit rest, whole, all, before)
+    take_both(from, middle, edit to, edit rest, edit calls, whole, all, before)
     lefts += rest.left + rest.left_end
   }
 
@@ -348,6 +359,7 @@ pub inline fn take_both<T: Plain, E>(
   middle: Size,
   edit to: [T],
   edit rest: Rest,
+  edit calls: Calls,
   whole: ProofOnly<Rest>,
   all: All<T>,
   before: fn(T, T) -> Bool fails E,
@@ -358,6 +370,7 @@ pub inline fn take_both<T: Plain, E>(
   proved require rest.size() >= 2, rest.left < whole.left_end, rest.right < whole.right_end
   proved require whole.left < rest.left_end, whole.right < rest.right_end
   proved require is_dealing(to, from, middle, whole, rest)
+  claim if succeeds { calls.count == old calls.count + 2 }
   claim if succeeds {
     rest.follows(old rest, 1) and is_dealing(to, from, middle, whole, rest)
   }
@@ -373,8 +386,8 @@ pub inline fn take_both<T: Plain, E>(
       and earned(scale, from, whole, old rest, rest) == 2 * (rest.left + rest.left_end)
   }
 
-  take_first(from, middle, edit to, edit rest, whole, all, before)
-  take_last(from, middle, edit to, edit rest, whole, all, before)
+  take_first(from, middle, edit to, edit rest, edit calls, whole, all, before)
+  take_last(from, middle, edit to, edit rest, edit calls, whole, all, before)
 }
 
 // These choose a position and then read it, because a choice between two records becomes a branch.
@@ -383,6 +396,7 @@ pub inline fn take_first<T: Plain, E>(
   middle: Size,
   edit to: [T],
   edit rest: Rest,
+  edit calls: Calls,
   whole: ProofOnly<Rest>,
   all: All<T>,
   before: fn(T, T) -> Bool fails E,
@@ -393,6 +407,7 @@ pub inline fn take_first<T: Plain, E>(
   proved require to.size == from.size, whole.fits(middle, from.size), rest.is_within(whole)
   proved require rest.size() > 0, rest.left < whole.left_end, rest.right < whole.right_end
   proved require is_dealing(to, from, middle, whole, rest)
+  claim if succeeds { calls.count == old calls.count + 1 }
   claim if succeeds {
     rest.has_taken(old rest, 1, 0) and is_dealing(to, from, middle, whole, rest)
   }
@@ -407,7 +422,7 @@ pub inline fn take_first<T: Plain, E>(
   }
 
   proof if is_ready { weigh(scale, from[rest.right], from[rest.left], before) }
-  is_right = before(from[rest.right], from[rest.left])
+  is_right = counted(before(from[rest.right], from[rest.left]), edit calls)
   to[rest.left + rest.right - middle] = from[if is_right { rest.right } else { rest.left }]
   rest.left += 1 - Int(is_right)
   rest.right += Int(is_right)
@@ -423,6 +438,7 @@ inline fn take_last<T: Plain, E>(
   middle: Size,
   edit to: [T],
   edit rest: Rest,
+  edit calls: Calls,
   whole: ProofOnly<Rest>,
   all: All<T>,
   before: fn(T, T) -> Bool fails E,
@@ -433,6 +449,7 @@ inline fn take_last<T: Plain, E>(
   proved require to.size == from.size, whole.fits(middle, from.size), rest.is_within(whole)
   proved require rest.size() > 0, whole.left < rest.left_end, whole.right < rest.right_end
   proved require is_dealing(to, from, middle, whole, rest)
+  claim if succeeds { calls.count == old calls.count + 1 }
   claim if succeeds {
     rest.has_taken(old rest, 0, 1) and is_dealing(to, from, middle, whole, rest)
   }
@@ -450,7 +467,7 @@ inline fn take_last<T: Plain, E>(
     weigh(scale, from[rest.right_end - 1], from[rest.left_end - 1], before)
   }
 
-  is_left = before(from[rest.right_end - 1], from[rest.left_end - 1])
+  is_left = counted(before(from[rest.right_end - 1], from[rest.left_end - 1]), edit calls)
   to[rest.left_end + rest.right_end - middle - 1] =
     from[(if is_left { rest.left_end } else { rest.right_end }) - 1]
   rest.left_end -= Int(is_left)
