@@ -14,7 +14,7 @@ pub spec fn is_boundary(at: Int, from: Int, to: Int, is_ahead: fn(Int) -> Bool) 
   (at == from or is_ahead(at - 1)) and (at == to or not is_ahead(at))
 }
 
-pub fn bisect<E>(
+pub inline fn bisect<E>(
   from: Size,
   to: Size,
   edit comparisons: Int,
@@ -38,7 +38,7 @@ pub fn bisect<E>(
 }
 
 // Leaps up from the start, twice as far each time, so an answer near there is found quickly.
-pub fn leap_up<E>(
+pub inline fn leap_up<E>(
   from: Size,
   to: Size,
   edit comparisons: Int,
@@ -63,7 +63,7 @@ pub fn leap_up<E>(
 }
 
 // Leaps down from the end in the same way.
-pub fn leap_down<E>(
+pub inline fn leap_down<E>(
   from: Size,
   to: Size,
   edit comparisons: Int,

@@ -24,7 +24,7 @@ pub data Rest { left: Int, left_end: Int, right: Int, right_end: Int }
 
 // How many steps each end can take without running off a run. It's negative if the two ends have
 // taken the same item, which only an inconsistent comparison can make them do.
-fn Rest.steps(self) -> Int { min(round, min(@left_end - @left, @right_end - @right)) }
+inline fn Rest.steps(self) -> Int { min(round, min(@left_end - @left, @right_end - @right)) }
 
 // Merges until one run is nearly used up or keeps winning, and returns what remains of each half.
 // That's put back in its gap, with the left run's part first. The items below the cuts are the low
@@ -65,7 +65,9 @@ pub fn weave<T: Plain, E>(
 
   spec crossed = tally.inversions
   var low = lower, high = upper, is_even = true
-  while is_even {
+
+  // Each round takes some items, so there are fewer rounds than items.
+  for _ in 0..from.size {
     invariant low.remains_of(lower) and high.remains_of(upper)
     invariant is_dealing(to, from, middle, lower, low) and is_dealing(to, from, middle, upper, high)
     invariant if is_ready {
@@ -75,10 +77,8 @@ pub fn weave<T: Plain, E>(
           == lower.inversions(scale, from) + upper.inversions(scale, from)
     }
 
-    decreases low.size()
-
     steps = min(low.steps(), high.steps())
-    if steps <= 0 { break }
+    if not is_even or steps <= 0 { break }
     spec (earlier, spent) = (to, tally.comparisons)
     var calls = no_calls()
     (new_low, new_high, lefts) = step_both(
@@ -165,7 +165,7 @@ inline fn weave_one<T: Plain, E>(
         == rest.inversions(scale, from)
   }
 
-  while is_even {
+  for _ in 0..from.size {
     invariant rest.remains_of(whole) and is_dealing(to, from, middle, whole, rest)
     invariant is_same_outside(to, old to, whole.start(middle), whole.end(middle))
     invariant if is_ready {
@@ -174,10 +174,8 @@ inline fn weave_one<T: Plain, E>(
           == (old rest).inversions(scale, from)
     }
 
-    decreases rest.size()
-
     steps = rest.steps()
-    if steps <= 0 { break }
+    if not is_even or steps <= 0 { break }
     spec (earlier, spent) = (to, tally.comparisons)
     var calls = no_calls()
     (next, lefts) = step_one(from, middle, edit to, rest, steps, edit calls, whole, all, before)
