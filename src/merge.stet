@@ -4,8 +4,7 @@
 // item. One that fails can, since some items are then only in the scratch list.
 
 import ./cuts { merge_at }
-import ./moves { is_same_outside }
-import ./order { merged_more }
+import ./moves { is_same_outside, merged_more }
 import ./places { find_places }
 import ./scale { All, scale_for, weigh_against, weigh_all }
 import ./search { Patience, bisect, leap_down, leap_up, scan_down, scan_up }

@@ -22,6 +22,13 @@ pub proof fn part_rearranged<T: Exact>(items: [T], earlier: [T], from: Int, to: 
   prove identical(items, earlier[..from] + items[from..to] + earlier[to..])
 }
 
+// Taking more from each of two lists keeps a merged list a permutation of what has been taken.
+pub proof fn merged_more<T: Exact>(merged: [T], a: [T], b: [T], more_a: [T], more_b: [T]) {
+  require is_permutation(merged, a + b)
+  claim is_permutation(merged + more_b + more_a, (a + more_a) + (b + more_b))
+  claim is_permutation(more_b + more_a + merged, (more_a + a) + (more_b + b))
+}
+
 pub proof fn part_advanced<T: Exact>(
   scale: Weights<T>,
   items: [T],
