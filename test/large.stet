@@ -58,6 +58,18 @@ fn check_sorts(cards: [Card]) {
   insist(disorder.farthest_move == farthest_move, "measure finds the farthest move")
 }
 
+// The comparison is wrong once in `one_in` calls, so 2 is a coin toss. One that's seldom wrong gets
+// as far as the long merges.
+fn check_misled_measure(cards: [Card], one_in: Int, edit rng: random.Rng) {
+  disorder = nearsort.measure(cards, (a, b) => by_key(a, b) != (rng.below(one_in) == 0))
+  insist(1 <= disorder.runs.total() <= size / 2, "some list has so many runs")
+  insist(0 <= disorder.farthest_move < size, "the farthest move is within the list")
+  insist(
+    disorder.farthest_move <= disorder.inversions <= size * (size - 1) / 2,
+    "some list has so many inversions",
+  )
+}
+
 type Shape =
   | nudged
   | appended
@@ -88,7 +100,10 @@ fn main() {
   shuffled = List.filled_by(size, id => Card { key: rng.below(size / 4), id })
   check_sorts(shuffled)
   check_sorts(shuffled.map(card => Card { ..card, key: card.key % 5 }))
+  for one_in in [2, 1000, 100_000] { check_misled_measure(shuffled, one_in, edit rng) }
   for shape in Shape.all {
+    shaped = List.filled_by(size, id => Card { key: key_for(shape, id, edit rng), id })
+    for one_in in [1000, 100_000] { check_misled_measure(shaped, one_in, edit rng) }
     for ties in [1, 100] {
       check_sorts(List.filled_by(size, id => Card { key: key_for(shape, id, edit rng) / ties, id }))
     }

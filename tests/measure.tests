@@ -75,8 +75,21 @@ test "an inconsistent comparison gives measures that some list could have" (
   size: ListSize,
   seed: u32,
 ) {
+  expect_possible_measures(liar, :shuffled, size, seed)
+}
+
+test "so it does in a list that's long enough for merges to be put off" {
+  set_time_limit(120s)
+  for liar in Liar.all {
+    for shape in [Shape.shuffled, Shape.long_runs] {
+      expect_possible_measures(liar, shape, 70_000, 1)
+    }
+  }
+}
+
+fn expect_possible_measures(liar: Liar, shape: Shape, size: Int, seed: Int) {
   var rng = random.new(seed), calls = 0
-  disorder = nearsort.measure(shaped(:shuffled, size, seed), (a, b) => {
+  disorder = nearsort.measure(shaped(shape, size, seed), (a, b) => {
     calls += 1
     liar.answer(a, b, calls, edit rng)
   })
