@@ -70,29 +70,51 @@ to 32,768. What `repair` needs depends only on the number of changes.
 
 ## What's proved
 
+The claims are on the functions of nearsort.stet.
+
 With any comparison, even one that answers at random:
-- `sort` and `sorted` lose no item and repeat none.
+- `sort`, `sorted`, `sort_plain` and `repair` lose no item and repeat none.
 - Every call ends, as long as the comparison does.
 - If `sort` or `repair` fails, the list is as it was. `repair` fails with `NoSuchPosition` exactly
   when a position is outside the list.
 
 With a comparison that has no side effects and can't fail:
+- `count_runs` and `measure` count each kind of run exactly.
 - The three sorts report one comparison for each neighboring pair of a sorted or strictly descending
-  list. That the reported number is the number of calls is only tested.
+  list.
 
-The proofs are checked for lists of Int or of a sample record, with comparisons that stand for any
-other (proved.stet). They're about the calls that don't panic.
+If it's also consistent (a strict weak order):
+- `sort`, `sorted` and `sort_plain` give the stable sort: in order, with ties as they were.
+- So does `repair`, if the unchanged items are in order.
+- `measure` gives the exact number of out-of-order pairs, and the exact farthest move.
+
+### Where the proofs stop
+- They're about the calls that don't panic.
+- They're checked for lists of Int or of a sample record, with comparisons that stand for any other
+  (proved.stet). To use a claim about order in a proof of your own, your comparison has to be one
+  that provably can't panic.
+- Wherever comparisons are added up by arithmetic, the sum is proved to equal a count that goes up
+  beside each call. Elsewhere there's a plain `+= 1` beside the call. No claim covers a whole sort's
+  total, so a call that nobody counted would only be caught by the tests.
+- Merges that were put off are split at the boundary between runs that's nearest to their middle.
+  That's proved, but what it saves is only tested.
+
+The proofs are done again for each program here, the benchmarks too, so `stet prove` is slow the
+first time. While you work, use `stet prove proved.stet`. To read them, start at src/scale.stet,
+which gives each item a weight, and defines the plain stable sort that the fast one is compared to.
 
 ## What's only tested
 
-The first two are written as `tested claim`s, apart from the ties of `sort_plain`, which have a plain
-test. Lemmas toward proving them are in src/stable.stet and src/ranks.stet.
-- That `sort`, `sorted` and `sort_plain` give exactly the list that a plain stable sort does, and
-  that `repair` does if the unchanged items are in order.
-- That `sort_plain` and `repair` lose no item and repeat none, with any comparison.
-- The values of the measures, against plain counting.
-- That merges are balanced, that leaps and repairs save comparisons, and that a shuffled list takes
-  fewer than n log2 n.
-- That nothing panics, with consistent and inconsistent comparisons, on up to two million items.
-  Indexes and sums that aren't proved safe are checked as the program runs. The wider positions for
-  a list of over 2^32 items are only tried on short lists.
+- That the reported number of comparisons is the number of calls.
+- That merges are balanced, in long lists too, that leaps and repairs save comparisons, and that a
+  shuffled list takes fewer than n log2 n.
+- That `sort` and `sort_plain` make as many comparisons as each other.
+- That nothing panics. The sorts, `repair` and `measure` are tried on up to two million items, with
+  consistent and inconsistent comparisons (test/large.stet). The wider positions for a list of over
+  2^32 items are only tried on short lists.
+
+## What's checked as it runs
+
+About 160 indexes, sums and preconditions aren't proved safe by a build. They're checked on every
+call, and one that failed would panic. `stet add` tells you of them, and of 3 loops that may not
+end. It doesn't try the claims, which prove that every call ends.
