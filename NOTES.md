@@ -17,6 +17,7 @@
 6. A repair gives the list that a full sort would, and is cheap when few items changed.
 7. The measures of disorder are exact, and taking them doesn't change my list.
 8. I can release my program with any comparison, without having to prove the package's claims.
+   So no `pub` function has a `proved require`, even in src/. Make it private or `internal`.
 
 ## Other rules
 - Runs are split from the left, so `[3, 2, 2, 1]` is two falling runs. A single item left at the end

@@ -11,7 +11,35 @@ import ./turns { are_counts, falls_in, starts_run }
 
 // Sorts the items' positions, which fills the counter and the tally too, and returns the most
 // places that one of them moved.
-pub fn farthest_move<P: Position, T, E>(
+pub fn farthest_move<T, E>(
+  items: [T],
+  first: Run,
+  edit counter: RunCounter,
+  edit tally: Tally,
+  before: fn(T, T) -> Bool fails E,
+) -> Int fails E {
+  spec falls = falls_in(items, before)
+  spec is_ready = is_strict_weak_order(items, before) and first.starts(items, before)
+
+  require 0 < first.size < items.size, counter.end == first.size
+  claim if succeeds and (old counter).is_right(falls) {
+    counter.is_right(falls) and counter.end == items.size
+  }
+
+  claim if succeeds and is_ready {
+    is_farthest(result, items, before)
+      and tally.inversions - old tally.inversions == inverted_pairs(items, items.size, before)
+  }
+
+  size = items.size
+  if positions.fit_u32(size) {
+    farthest_by_ranking(items, Ranking<u32>.new(size), first, edit counter, edit tally, before)
+  } else {
+    farthest_by_ranking(items, Ranking<Int>.new(size), first, edit counter, edit tally, before)
+  }
+}
+
+fn farthest_by_ranking<P: Position, T, E>(
   items: [T],
   take ranking: Ranking<P>,
   first: Run,

@@ -15,7 +15,7 @@ import ./tally { Tally }
 
 // Merges runs of the given sizes, which lie end to end. An earlier one wins ties. `fetch` is told
 // of items that will soon be compared.
-pub fn merge_all<T: Plain, E>(
+internal fn merge_all<T: Plain, E>(
   edit items: [T],
   sizes: [Int],
   cacheful: Size,

@@ -35,7 +35,7 @@ pub Int is Position {
   fn index(self) -> Int { self }
 }
 
-pub fn fit_u32(size: Size) -> Bool { size <= 1 << 32 }
+internal fn fit_u32(size: Size) -> Bool { size <= 1 << 32 }
 
 // The positions of a list's items, as they're being sorted. At the end, `order` has the position of
 // the item that belongs first, then of the one that belongs second, and so on.
@@ -58,7 +58,7 @@ pub inline fn is_before_at<P: Position, T, E>(
 }
 
 // Takes in the run of items that starts at `sorter.end`.
-pub fn Ranking.add<P: Position, T, E>(
+internal fn Ranking.add<P: Position, T, E>(
   edit self,
   items: [T],
   run: Run,
@@ -96,8 +96,24 @@ pub fn Ranking.add<P: Position, T, E>(
 // Frees the sorter's scratch list.
 fn Ranking.into_order(take self) -> List<P> { take @order }
 
-// Sorts the items, given their first run and a new ranking.
-pub fn sort<P: Position, T, E>(
+// Sorts the items, given their first run.
+pub fn sort<T, E>(edit items: [T], first: Run, edit tally: Tally, before: fn(T, T) -> Bool fails E)
+    fails E {
+  spec is_ready = is_strict_weak_order(old items, before) and first.starts(old items, before)
+
+  require min(items.size, 1) <= first.size <= items.size
+  claim is_permutation(items, old items)
+  claim if fails { identical(items, old items) }
+  claim if succeeds and is_ready { is_stable_sort(items, old items, before) }
+
+  if fit_u32(items.size) {
+    sort_by_ranking(edit items, Ranking<u32>.new(items.size), first, edit tally, before)
+  } else {
+    sort_by_ranking(edit items, Ranking<Int>.new(items.size), first, edit tally, before)
+  }
+}
+
+fn sort_by_ranking<P: Position, T, E>(
   edit items: [T],
   take ranking: Ranking<P>,
   first: Run,
@@ -144,7 +160,7 @@ pub fn sort<P: Position, T, E>(
 //
 // It fills the positions from left to right. Following the permutation's cycles would save the
 // second list, but jumps around in memory, and is several times slower on a long list.
-pub fn rearrange<P: Position, T>(edit items: [T], take order: List<P>) {
+fn rearrange<P: Position, T>(edit items: [T], take order: List<P>) {
   spec wanted = indexes(old order)
 
   require order.size == items.size

@@ -50,7 +50,7 @@ pub fn Sorter.new(tuning: Tuning = Tuning {}) -> Sorter<T> {
 // If `before` fails, some items may have been overwritten by others.
 //
 // `fetch` is told of items that will soon be compared.
-pub fn Sorter.add<T: Plain, E>(
+internal fn Sorter.add<T: Plain, E>(
   edit self,
   edit items: [T],
   run: Run,

@@ -20,8 +20,28 @@ const few_changes = 16
 // Kept items that are neighbors both before and after the repair.
 data Block { from: Int, to: Int, size: Int }
 
-// `changed` has the positions of the changed items, in order and with no repeats.
+// `changed` has the positions of the changed items, which may be in any order, and may repeat.
 pub fn repair<T: Copy, E>(
+  edit items: [T],
+  changed: [Int],
+  edit tally: Tally,
+  before: fn(T, T) -> Bool fails E,
+) fails E {
+  spec is_ready =
+    is_strict_weak_order(old items, before) and is_sorted_except(old items, changed, before)
+
+  require changed.all(position => 0 <= position < items.size)
+  claim is_permutation(items, old items)
+  claim if fails { identical(items, old items) }
+  claim if succeeds and is_ready { is_stable_sort(items, old items, before) }
+
+  var distinct = changed.sorted()
+  distinct.dedup()
+  repair_distinct(edit items, distinct, edit tally, before)
+}
+
+// The same, for positions that are in order and have no repeats.
+fn repair_distinct<T: Copy, E>(
   edit items: [T],
   changed: [Int],
   edit tally: Tally,

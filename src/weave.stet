@@ -352,7 +352,7 @@ inline fn has_room(rest: Rest, steps: Int, middle: Size, size: Size) -> Bool {
 }
 
 // Takes a step at each end.
-pub inline fn take_both<T: Plain, E>(
+internal inline fn take_both<T: Plain, E>(
   from: [T],
   middle: Size,
   edit to: [T],
@@ -389,7 +389,7 @@ pub inline fn take_both<T: Plain, E>(
 }
 
 // These choose a position and then read it, because a choice between two records becomes a branch.
-pub inline fn take_first<T: Plain, E>(
+internal inline fn take_first<T: Plain, E>(
   from: [T],
   middle: Size,
   edit to: [T],

@@ -14,19 +14,20 @@ stet add "$package" local/nearsort
 cat >src/main.stet <<'END'
 import local/nearsort
 
+fn make_each_call(players: [Int], before: fn(Int, Int) -> Bool) {
+  var in_place = copy players, plain = copy players, repaired = copy players
+  nearsort.sort(edit in_place, before)
+  nearsort.sort_plain(edit plain, before)
+  nearsort.repair(edit repaired, [0], before)
+  Console.print("{in_place} {plain} {repaired} {nearsort.sorted(copy players, before).items}")
+
+  runs = nearsort.count_runs(players, before)
+  Console.print("{runs.total()} {nearsort.measure(players, before).inversions}")
+}
+
 fn main() {
   scores = Env.args().map(arg => arg.to_int() else 0)
-  players = List.filled_by(scores.size, player => player)
-  var in_place = copy players, plain = copy players, repaired = copy players
-  nearsort.sort(edit in_place, (a, b) => scores[a] > scores[b])
-  nearsort.sort_plain(edit plain, (a, b) => scores[a] > scores[b])
-  nearsort.repair(edit repaired, [0], (a, b) => scores[a] > scores[b])
-  result = nearsort.sorted(players, (a, b) => scores[a] > scores[b])
-  Console.print("{in_place} {plain} {repaired} {result.items}")
-
-  runs = nearsort.count_runs(players, (a, b) => scores[a] > scores[b])
-  disorder = nearsort.measure(players, (a, b) => scores[a] > scores[b])
-  Console.print("{runs.total()} {disorder.inversions}")
+  make_each_call(List.filled_by(scores.size, player => player), (a, b) => scores[a] > scores[b])
 }
 END
 
