@@ -50,6 +50,13 @@ pub fn sort_by_script(edit rows: [Row], edit answers: List<Bool>) {
   nearsort.sort(edit rows, (_, _) => answers.pop() else fail OutOfAnswers {})
 }
 
+pub fn sorted_by_script(rows: [Row], edit answers: List<Bool>) -> List<Row> {
+  claim terminates
+  claim if succeeds { is_permutation(result, rows) }
+
+  nearsort.sorted(copy rows, (_, _) => answers.pop() else fail OutOfAnswers {}).items
+}
+
 pub fn sort_plain_by_script(edit numbers: [Int], edit answers: List<Bool>) {
   claim terminates
   claim is_permutation(numbers, old numbers)
