@@ -39,8 +39,16 @@ test "a sorted or strictly descending list costs one comparison for each neighbo
   size = each(0, 1, 2, 3, 31, 32, 33, 1000)
   rising = List.filled_by(size, at => at)
   for keys in [rising, rising.reversed(), rising.map(key => key / 3), rising.map(_ => 7)] {
-    expect nearsort.sorted(cards_of(keys), by_key).comparisons == max(size - 1, 0)
+    var cards = cards_of(keys), calls = 0, plain_calls = 0
+    expect nearsort.sorted(cards, (a, b) => counting(a, b, edit calls)).comparisons == calls
+    expect nearsort.sort_plain(edit cards, (a, b) => counting(a, b, edit plain_calls)) == calls
+    expect calls == max(size - 1, 0) and plain_calls == calls
   }
+}
+
+fn counting(a: Card, b: Card, edit calls: Int) -> Bool {
+  calls += 1
+  by_key(a, b)
 }
 
 test "an inconsistent comparison loses and repeats nothing" (
@@ -212,6 +220,7 @@ test "a list that falls with ties costs a few comparisons for each item" {
   expect nearsort.sorted(shaped(:falling_with_ties, 10_000, 1), by_key).comparisons <= 50_000
 }
 
-test "a shuffled list costs less than n log2 n comparisons" {
-  expect nearsort.sorted(shaped(:shuffled, 1 << 13, 4), by_key).comparisons <= 13 << 13
+test "a shuffled list of hundreds or more costs less than n log2 n comparisons" {
+  bits = each(8..=13)
+  expect nearsort.sorted(shaped(:shuffled, 1 << bits, 4), by_key).comparisons <= bits << bits
 }
