@@ -34,7 +34,7 @@ demo/main.stet is a longer example. Build it with `stet build demo/main.stet -o 
 
 | Call | What it does |
 |-|-|
-| `sorted(items, before)` | Returns the sorted `items` and the `comparisons` spent. |
+| `sorted(items, before)` | Returns the sorted `items` and the `comparisons` spent. It takes the list, so if `before` may fail and you need the items back, use `sort`. |
 | `sort(edit items, before)` | Sorts in place, and returns the comparisons spent. It copies no item. |
 | `sort_plain(edit items, before)` | The same, but faster, for numbers and small records that own no memory. |
 | `repair(edit items, changed, before)` | Sorts a list in which only the positions in `changed` may be out of order, and returns the comparisons spent. It copies just those items. It fails with `NoSuchPosition` if one isn't in the list. |
@@ -43,7 +43,8 @@ demo/main.stet is a longer example. Build it with `stet build demo/main.stet -o 
 
 For `repair`, list the positions as they are now, after any inserts and removals. A removal needs no
 repair. **It doesn't check the other items,** so if you leave out a change, the list may stay
-unsorted. If you aren't sure, use `sort`.
+unsorted. If you aren't sure, use `sort`. That can also be the cheaper call if you list a quarter of
+the positions or more.
 
 ## Speed
 
@@ -65,15 +66,17 @@ about 200 comparisons and 2 ms. bench/daily.stet times all the calls, `measure` 
 of table in nine shapes.
 
 `sort` needs room for 8 bytes an item, and `measure` for about 6, or twice that in a list of over
-2^32 items. `sort_plain` needs room for about half of the items, or for all of them in a list of up
-to 32,768. What `repair` needs depends only on the number of changes.
+2^32 items. `sort_plain` usually needs room for about half of the items, but for some lists it
+needs nearly as much as all of them. What `repair` needs depends only on the number of changes.
+
+The count of out-of-order pairs is an Int, so `measure` can panic on a list of over 2^32 items.
 
 ## What's proved
 
 The claims are on the functions of nearsort.stet.
 
 With any comparison, even one that answers at random:
-- `sort`, `sorted`, `sort_plain` and `repair` lose no item and repeat none.
+- `sort`, `sort_plain` and `repair` lose no item and repeat none. Nor does `sorted`, if it succeeds.
 - Every call ends, as long as the comparison does.
 - If `sort` or `repair` fails, the list is as it was. `repair` fails with `NoSuchPosition` exactly
   when a position is outside the list.
@@ -91,14 +94,16 @@ If it's also consistent (a strict weak order):
 ### Where the proofs stop
 - They're about the calls that don't panic.
 - They're checked for lists of Int or of a sample record, with comparisons that stand for any other
-  (proved.stet). To use a claim about order in a proof of your own, your comparison has to be one
-  that provably can't panic.
-- Wherever comparisons are added up by arithmetic, the sum is proved to equal a count that goes up
-  beside each call. Elsewhere there's a plain `+= 1` beside the call. No claim covers a whole sort's
-  total, so a call that nobody counted would only be caught by the tests.
-- Merges that were put off are split at the boundary between runs that's nearest to their middle.
-  That's proved, but what it saves is only tested.
+  (proved.stet).
+- Parts of the count of comparisons are proved, but a whole sort's total isn't.
 
+### In your own proofs
+If your program has any claim of its own, its release proves the package's claims again for your
+comparisons. That takes a minute or more, and **it can fail, which stops the release.** It's
+likeliest to if a comparison might panic, as `scores[a] > scores[b]` might, but a long one can be
+too much for the prover too. A program with no claims has nothing to prove.
+
+### Working on the proofs
 The proofs are done again for each program here, the benchmarks too, so `stet prove` is slow the
 first time. While you work, use `stet prove proved.stet`. To read them, start at src/scale.stet,
 which gives each item a weight, and defines the plain stable sort that the fast one is compared to.
@@ -106,15 +111,19 @@ which gives each item a weight, and defines the plain stable sort that the fast 
 ## What's only tested
 
 - That the reported number of comparisons is the number of calls.
-- That merges are balanced, in long lists too, that leaps and repairs save comparisons, and that a
-  shuffled list takes fewer than n log2 n.
+- That a comparison's failure is passed on to you.
+- That merges are balanced, in long lists too, and that leaps and repairs save comparisons.
+- That a shuffled list of a few hundred items or more takes fewer than n log2 n comparisons. A
+  shorter one can take more.
 - That `sort` and `sort_plain` make as many comparisons as each other.
 - That nothing panics. The sorts, `repair` and `measure` are tried on up to two million items, with
   consistent and inconsistent comparisons (test/large.stet). The wider positions for a list of over
   2^32 items are only tried on short lists.
+- That a program with no claims of its own is released with nothing to prove (test/release.sh).
 
 ## What's checked as it runs
 
 About 160 indexes, sums and preconditions aren't proved safe by a build. They're checked on every
 call, and one that failed would panic. `stet add` tells you of them, and of 3 loops that may not
-end. It doesn't try the claims, which prove that every call ends.
+end. It doesn't try the claims, which prove that every call ends. The three are the loops that take
+in one run after another, in src/positions.stet, src/measures.stet and src/powersort.stet.
