@@ -10,7 +10,8 @@ stet new "$program" tool empty >/dev/null
 cd "$program"
 stet add "$package" local/nearsort
 
-# It makes every call, and nothing proves that the indexes in its comparison are in range.
+# It makes every call, and nothing proves that the indexes in its comparison are in range. Like most
+# programs, it has a claim, which isn't about sorting.
 cat >src/main.stet <<'END'
 import local/nearsort
 
@@ -25,8 +26,14 @@ fn make_each_call(players: [Int], before: fn(Int, Int) -> Bool) {
   Console.print("{runs.total()} {nearsort.measure(players, before).inversions}")
 }
 
+fn score_of(points: Int) -> Int {
+  claim result >= 0
+
+  max(points, 0)
+}
+
 fn main() {
-  scores = Env.args().map(arg => arg.to_int() else 0)
+  scores = Env.args().map(arg => score_of(arg.to_int() else 0))
   make_each_call(List.filled_by(scores.size, player => player), (a, b) => scores[a] > scores[b])
 }
 END
@@ -36,9 +43,10 @@ summary=$(stet release 2>&1) || {
   exit 1
 }
 
-# A proof that's done again for a user's comparison may fail, and the user can't mend it. This
-# program claims nothing, so whatever its comparison, its release must have nothing to prove.
-if echo "$summary" | grep '^Proved'; then
+# A proof that's done again for a user's comparison may fail, and the user can't mend it. So
+# whatever the comparison, the release must have just the program's own claim to prove.
+if ! echo "$summary" | grep -q '^Proved  *1 claim,'; then
+  echo "$summary"
   echo "A user's release has to prove the package's claims. See the rules in NOTES.md."
   exit 1
 fi
