@@ -98,15 +98,18 @@ If it's also consistent (a strict weak order):
 - Parts of the count of comparisons are proved, but a whole sort's total isn't.
 
 ### In your own proofs
-If your program has any claim of its own, its release proves the package's claims again for your
-comparisons. That takes a minute or more, and **it can fail, which stops the release.** It's
-likeliest to if a comparison might panic, as `scores[a] > scores[b]` might, but a long one can be
-too much for the prover too. A program with no claims has nothing to prove.
+If a function of yours has a claim and calls this package, even through a helper, your release
+proves the package's claims again for your comparison. That takes a minute or more, and **it can
+fail, which stops the release.** It's likeliest to if the comparison might panic, as
+`scores[a] > scores[b]` might, but a long one can be too much for the prover too. If it fails,
+simplify the comparison, or sort before you call the function that has the claim.
 
 ### Working on the proofs
 The proofs are done again for each program here, the benchmarks too, so `stet prove` is slow the
 first time. While you work, use `stet prove proved.stet`. To read them, start at src/scale.stet,
 which gives each item a weight, and defines the plain stable sort that the fast one is compared to.
+A helper's `is_proper` is what it expects of its caller, and its `is_ready` adds what it needs to
+put the items in order.
 
 ## What's only tested
 
@@ -119,11 +122,10 @@ which gives each item a weight, and defines the plain stable sort that the fast 
 - That nothing panics. The sorts, `repair` and `measure` are tried on up to two million items, with
   consistent and inconsistent comparisons (test/large.stet). The wider positions for a list of over
   2^32 items are only tried on short lists.
-- That a program with no claims of its own is released with nothing to prove (test/release.sh).
+- That your release proves none of the package's claims unless your own claims reach a call of it
+  (test/release.sh).
 
 ## What's checked as it runs
 
 About 160 indexes, sums and preconditions aren't proved safe by a build. They're checked on every
-call, and one that failed would panic. `stet add` tells you of them, and of 3 loops that may not
-end. It doesn't try the claims, which prove that every call ends. The three are the loops that take
-in one run after another, in src/positions.stet, src/measures.stet and src/powersort.stet.
+call, and one that failed would panic. `stet add` tells you of them.

@@ -8,7 +8,7 @@ pub module
 
 import ./src/disorder { inverted_pairs, is_farthest }
 import ./src/measures { RunCounter }
-import ./src/positions
+import ./src/positions { Ranking }
 import ./src/powersort
 import ./src/repair as repairs
 import ./src/runs
@@ -71,8 +71,10 @@ pub fn sort<T, E>(edit items: [T], before: fn(T, T) -> Bool fails E) -> ignorabl
   if first.size == items.size {
     if first.is_falling { items.reverse() }
     proof stable.one_run_sorts(items, old items, first.is_falling, before)
+  } else if positions.fit_u32(items.size) {
+    positions.sort(edit items, Ranking<u32>.new(items.size), first, edit tally, before)
   } else {
-    positions.sort(edit items, first, edit tally, before)
+    positions.sort(edit items, Ranking<Int>.new(items.size), first, edit tally, before)
   }
 
   tally.comparisons
@@ -124,8 +126,9 @@ pub fn repair<T: Copy, E>(
     if position < 0 or position >= items.size { fail NoSuchPosition { position, size: items.size } }
   }
 
-  var tally = Tally {}
-  repairs.repair(edit items, changed, edit tally, before)
+  var distinct = changed.sorted(), tally = Tally {}
+  distinct.dedup()
+  repairs.repair(edit items, distinct, edit tally, before)
   tally.comparisons
 }
 
@@ -177,8 +180,24 @@ pub fn measure<T, E>(items: [T], before: fn(T, T) -> Bool fails E) -> Disorder f
     proof disorder.one_run_measured(items, first.is_falling, before)
     if first.is_falling { tally.add_reversal(items.size) }
     if first.is_falling { items.size - 1 } else { 0 }
+  } else if positions.fit_u32(items.size) {
+    measures.farthest_move(
+      items,
+      Ranking<u32>.new(items.size),
+      first,
+      edit counter,
+      edit tally,
+      before,
+    )
   } else {
-    measures.farthest_move(items, first, edit counter, edit tally, before)
+    measures.farthest_move(
+      items,
+      Ranking<Int>.new(items.size),
+      first,
+      edit counter,
+      edit tally,
+      before,
+    )
   }
 
   Disorder {

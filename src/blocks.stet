@@ -77,19 +77,22 @@ inline fn sort_fours<T: Plain, E>(
   before: fn(T, T) -> Bool fails E,
 ) -> Int fails E {
   spec scale = scale_for(all, before)
-  spec is_ready = scale.fit(before) and scale.has_all(old items)
+  spec is_proper = items.size % 4 == 0
+  spec is_ready = is_proper and scale.fit(before) and scale.has_all(old items)
 
-  proved require items.size % 4 == 0
-  claim if succeeds { calls.count == old calls.count + items.size / 4 * 5 }
-  claim if succeeds { is_permutation(items, old items) }
+  claim if succeeds and is_proper { calls.count == old calls.count + items.size / 4 * 5 }
+  claim if succeeds and is_proper { is_permutation(items, old items) }
   claim if succeeds and is_ready {
     scale.advances(items, old items, result) and are_even_runs(scale, items, 4, items.size)
   }
 
   var inversions = 0, start = 0
   while start < items.size {
-    invariant calls.count == old calls.count + start / 4 * 5
-    invariant 0 <= start <= items.size and start % 4 == 0 and is_permutation(items, old items)
+    invariant if is_proper { calls.count == old calls.count + start / 4 * 5 }
+    invariant if is_proper {
+      0 <= start <= items.size and start % 4 == 0 and is_permutation(items, old items)
+    }
+
     invariant if is_ready {
       scale.advances(items, old items, inversions)
         and scale.has_all(items)
@@ -98,7 +101,7 @@ inline fn sort_fours<T: Plain, E>(
 
     spec earlier = items
     inversions += sort_four(edit items[start..start + 4], edit calls, all, before)
-    proof moves.part_rearranged(items, earlier, start, start + 4)
+    proof if is_proper { moves.part_rearranged(items, earlier, start, start + 4) }
     proof if is_ready {
       moves.part_sorted(scale, items, earlier, start, start + 4)
       one_more_run(scale, items, earlier, 4, start)
@@ -172,24 +175,24 @@ fn merge_level<T: Plain, E>(
   before: fn(T, T) -> Bool fails E,
 ) -> Int fails E {
   spec scale = scale_for(all, before)
-  spec is_ready = scale.fit(before) and are_even_runs(scale, from, width, from.size)
+  spec is_proper = from.size % (4 * width) == 0
+  spec is_ready = is_proper and scale.fit(before) and are_even_runs(scale, from, width, from.size)
 
   require to.size == from.size, 0 < width <= widest
-  proved require from.size % (4 * width) == 0
-  claim if succeeds {
+  claim if succeeds and is_proper {
     calls.count == old calls.count + from.size - from.size / (2 * width)
   }
 
-  claim if succeeds { is_permutation(to, from) }
+  claim if succeeds and is_proper { is_permutation(to, from) }
   claim if succeeds and is_ready {
     scale.advances(to, from, result) and are_even_runs(scale, to, 2 * width, to.size)
   }
 
   var inversions = 0, start = 0
   while start < from.size {
-    invariant calls.count == old calls.count + start - start / (2 * width)
-    invariant 0 <= start <= from.size and start % (4 * width) == 0
-    invariant is_permutation(to[..start], from[..start])
+    invariant if is_proper { calls.count == old calls.count + start - start / (2 * width) }
+    invariant if is_proper { 0 <= start <= from.size and start % (4 * width) == 0 }
+    invariant if is_proper { is_permutation(to[..start], from[..start]) }
     invariant if is_ready {
       scale.advances(to[..start], from[..start], inversions)
         and are_even_runs(scale, to, 2 * width, start)
@@ -197,7 +200,7 @@ fn merge_level<T: Plain, E>(
 
     spec earlier = to
     end = start + 4 * width
-    proof next_multiple(start, from.size, 4 * width)
+    proof if is_proper { next_multiple(start, from.size, 4 * width) }
     proof if is_ready { four_runs(scale, from, width, start) }
     inversions += merge_two_pairs(
       from[start..end],
@@ -207,9 +210,9 @@ fn merge_level<T: Plain, E>(
       all,
       before,
     )
-    proof level_permuted(to, earlier, from, start, end)
+    proof if is_proper { level_permuted(to, earlier, from, start, end) }
     proof if is_ready { level_advanced(scale, to, earlier, from, width, start) }
-    prove end / (2 * width) == start / (2 * width) + 2
+    prove if is_proper { end / (2 * width) == start / (2 * width) + 2 }
     start = end
   }
 
@@ -227,7 +230,7 @@ inline fn merge_two_pairs<T: Plain, E>(
   spec scale = scale_for(all, before)
   spec is_ready = scale.fit(before) and are_two_pairs(scale, from, width)
 
-  proved require 0 < width <= widest, from.size == 4 * width, to.size == from.size
+  require 0 < width <= widest, from.size == 4 * width, to.size == from.size
   claim if succeeds { calls.count == old calls.count + 4 * width - 2 }
   claim if succeeds { is_permutation(to, from) }
   claim if succeeds and is_ready {
@@ -299,15 +302,19 @@ inline fn finish<T: Plain, E>(
   spec scale = scale_for(all, before)
   spec pair = whole(start, width)
   spec end = start + 2 * width
-  spec is_ready = scale.fit(before)
+  spec is_proper = width > 0
+    and end <= from.size
+    and to.size == from.size
+    and (old rest).follows(pair, width - 1)
+    and is_dealing(old to, from, start + width, pair, old rest)
+  spec is_ready = is_proper
+    and scale.fit(before)
     and is_merging(scale, old to, from, start + width, pair, old rest)
     and 2 * lefts == earned(scale, from, pair, pair, old rest)
 
-  proved require width > 0, end <= from.size, to.size == from.size, rest.follows(pair, width - 1)
-  proved require is_dealing(to, from, start + width, pair, rest)
   claim if succeeds { calls.count == old calls.count + 1 }
-  claim if succeeds { is_same_outside(to, old to, start, end) }
-  claim if succeeds { is_permutation(to[start..end], from[start..end]) }
+  claim if succeeds and is_proper { is_same_outside(to, old to, start, end) }
+  claim if succeeds and is_proper { is_permutation(to[start..end], from[start..end]) }
   claim if succeeds and is_ready { scale.sorts(to[start..end], from[start..end], result) }
 
   middle = start + width
@@ -322,7 +329,7 @@ inline fn finish<T: Plain, E>(
 
   spec earlier = to
   to[middle] = from[if remaining == 1 { rest.left } else { rest.right }]
-  proof {
+  proof if is_proper {
     prove identical(pair.items(from), from[start..end])
     prove identical(to[middle..middle + 1], rest.items(from))
     weave.done_is_kept(to, earlier, middle, pair, rest, middle, middle + 1)

@@ -11,35 +11,7 @@ import ./turns { are_counts, falls_in, starts_run }
 
 // Sorts the items' positions, which fills the counter and the tally too, and returns the most
 // places that one of them moved.
-pub fn farthest_move<T, E>(
-  items: [T],
-  first: Run,
-  edit counter: RunCounter,
-  edit tally: Tally,
-  before: fn(T, T) -> Bool fails E,
-) -> Int fails E {
-  spec falls = falls_in(items, before)
-  spec is_ready = is_strict_weak_order(items, before) and first.starts(items, before)
-
-  require 0 < first.size < items.size, counter.end == first.size
-  claim if succeeds and (old counter).is_right(falls) {
-    counter.is_right(falls) and counter.end == items.size
-  }
-
-  claim if succeeds and is_ready {
-    is_farthest(result, items, before)
-      and tally.inversions - old tally.inversions == inverted_pairs(items, items.size, before)
-  }
-
-  size = items.size
-  if positions.fit_u32(size) {
-    farthest_by_ranking(items, Ranking<u32>.new(size), first, edit counter, edit tally, before)
-  } else {
-    farthest_by_ranking(items, Ranking<Int>.new(size), first, edit counter, edit tally, before)
-  }
-}
-
-fn farthest_by_ranking<P: Position, T, E>(
+pub fn farthest_move<P: Position, T, E>(
   items: [T],
   take ranking: Ranking<P>,
   first: Run,
@@ -50,10 +22,12 @@ fn farthest_by_ranking<P: Position, T, E>(
   spec falls = falls_in(items, before)
   spec unsorted = (old ranking).unsorted
   spec scale = scale_for(unsorted, (a, b) => is_before_at(items, a, b, before))
-  spec is_ready = is_strict_weak_order(items, before) and first.starts(items, before)
+  spec is_proper = (old ranking).is_new(items.size)
+    and 0 < first.size < items.size
+    and (old counter).end == first.size
+  spec is_ready = is_proper and is_strict_weak_order(items, before) and first.starts(items, before)
 
-  proved require ranking.is_new(items.size), 0 < first.size < items.size, counter.end == first.size
-  claim if succeeds and (old counter).is_right(falls) {
+  claim if succeeds and is_proper and (old counter).is_right(falls) {
     counter.is_right(falls) and counter.end == items.size
   }
 
@@ -62,17 +36,23 @@ fn farthest_by_ranking<P: Position, T, E>(
       and tally.inversions - old tally.inversions == inverted_pairs(items, items.size, before)
   }
 
-  proof indirect.positions_fit(unsorted, items, before)
+  proof if is_proper { indirect.positions_fit(unsorted, items, before) }
   proof if is_ready {
     powersort.sorter_starts(ranking.sorter, scale, ranking.order)
   }
 
   var run = first
   while ranking.sorter.end < items.size {
-    invariant ranking.is_valid(items.size) and identical(ranking.unsorted, unsorted)
-    invariant min(items.size - ranking.sorter.end, 1) <= run.size <= items.size - ranking.sorter.end
-    invariant counter.end == ranking.sorter.end + run.size
-    invariant if (old counter).is_right(falls) { counter.is_right(falls) }
+    invariant if is_proper {
+      ranking.is_valid(items.size) and identical(ranking.unsorted, unsorted)
+    }
+
+    invariant if is_proper {
+      min(items.size - ranking.sorter.end, 1) <= run.size <= items.size - ranking.sorter.end
+    }
+
+    invariant if is_proper { counter.end == ranking.sorter.end + run.size }
+    invariant if is_proper and (old counter).is_right(falls) { counter.is_right(falls) }
     invariant if is_ready {
       ranking.has_sorted(scale, tally.inversions - old tally.inversions)
         and run.starts(items[ranking.sorter.end..], before)
@@ -85,7 +65,7 @@ fn farthest_by_ranking<P: Position, T, E>(
   }
 
   farthest = farthest_in(ranking.order)
-  proof positions.ranking_is_order(ranking, items.size)
+  proof if is_proper { positions.ranking_is_order(ranking, items.size) }
   proof if is_ready {
     positions.ranking_is_done(ranking, scale, items, before)
     disorder.inversions_are_pairs(scale, unsorted, items, items.size, before)

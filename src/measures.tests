@@ -12,7 +12,7 @@ test "wide positions give the same measures as plain counting" (
   if first.size == size { return }  // `measure` doesn't rank a list that's one run.
 
   ranking = Ranking<Int>.new(size)
-  farthest = farthest_by_ranking(cards, ranking, first, edit counter, edit tally, by_key)
+  farthest = farthest_move(cards, ranking, first, edit counter, edit tally, by_key)
 
   in_order = cards.sorted_by(card => card.key)
   expect List.filled_by(size, at => (at - in_order[at].id).abs()).max() == farthest

@@ -79,11 +79,12 @@ inline fn Merger.merge_rest<T: Plain, E>(
 ) fails E {
   spec scale = scale_for(all, before)
   spec gap = rest.gap(old items, middle)
-  spec is_ready = scale.fit(before) and merge_at(scale, gap, rest.left_end - rest.left).has_runs()
+  spec is_proper = rest.fits(middle, items.size)
+  spec is_ready =
+    is_proper and scale.fit(before) and merge_at(scale, gap, rest.left_end - rest.left).has_runs()
 
-  proved require rest.fits(middle, items.size)
-  claim if succeeds { is_permutation(items, old items) }
-  claim if succeeds {
+  claim if succeeds and is_proper { is_permutation(items, old items) }
+  claim if succeeds and is_proper {
     is_same_outside(items, old items, rest.start(middle), rest.end(middle))
   }
 
@@ -98,7 +99,7 @@ inline fn Merger.merge_rest<T: Plain, E>(
 
   (start, end) = (rest.left + rest.right - middle, rest.left_end + rest.right_end - middle)
   @merge_by_turns(edit items[start..end], rest.left_end - rest.left, edit tally, all, before)
-  proof moves.part_rearranged(items, old items, start, end)
+  proof if is_proper { moves.part_rearranged(items, old items, start, end) }
 }
 
 // Merges runs that are too long for the cache, and aren't mingled. `fetch` is told of items that

@@ -15,7 +15,7 @@ import ./tally { Tally }
 
 // Merges runs of the given sizes, which lie end to end. An earlier one wins ties. `fetch` is told
 // of items that will soon be compared.
-internal fn merge_all<T: Plain, E>(
+pub fn merge_all<T: Plain, E>(
   edit items: [T],
   sizes: [Int],
   cacheful: Size,
@@ -26,10 +26,10 @@ internal fn merge_all<T: Plain, E>(
   before: fn(T, T) -> Bool fails E,
 ) fails E {
   spec scale = scale_for(all, before)
-  spec is_ready = scale.fit(before) and are_runs(scale, old items, sizes)
+  spec is_proper = are_sizes(sizes, items.size)
+  spec is_ready = is_proper and scale.fit(before) and are_runs(scale, old items, sizes)
 
-  proved require are_sizes(sizes, items.size)
-  claim if succeeds { is_permutation(items, old items) }
+  claim if succeeds and is_proper { is_permutation(items, old items) }
   claim if succeeds and is_ready {
     scale.sorts(items, old items, tally.inversions - old tally.inversions)
   }
@@ -47,7 +47,7 @@ internal fn merge_all<T: Plain, E>(
     return
   }
 
-  proof groups.sizes_split(sizes, items.size, 1)
+  proof if is_proper { groups.sizes_split(sizes, items.size, 1) }
   if sizes.size == 2
       and not are_mingled(items[..sizes[0]], items[sizes[0]..], edit tally.comparisons, before) {
     proof if is_ready { groups.two_runs(scale, items, sizes) }
@@ -62,8 +62,8 @@ internal fn merge_all<T: Plain, E>(
     separate(edit items, sizes, lows, edit merger.scratch, edit tally)
 
     spec separated = items
-    spec both = parts(old items, sizes, lows, sizes.size)
-    proof {
+    proof if is_proper {
+      both = parts(old items, sizes, lows, sizes.size)
       prove highs == highs_of(sizes, lows)
       parts_permute(old items, sizes, lows, sizes.size)
       prove identical(items[..low_total], both.lows) and identical(items[low_total..], both.highs)
@@ -72,6 +72,7 @@ internal fn merge_all<T: Plain, E>(
     }
 
     proof if is_ready {
+      both = parts(old items, sizes, lows, sizes.size)
       unfold is_clean_cut(scale, old items, sizes, lows)
       groups.runs_fill(scale, both.lows, lows.filter(size => size > 0))
       groups.runs_fill(scale, both.highs, highs.filter(size => size > 0))
@@ -99,12 +100,12 @@ internal fn merge_all<T: Plain, E>(
       before,
     )
 
-    proof groups.sides_permuted(items, separated, low_total)
+    proof if is_proper { groups.sides_permuted(items, separated, low_total) }
     proof if is_ready { groups.sides_sorted(scale, items, separated, low_total) }
   } else {
     // The runs are unalike, so cutting them gets nowhere.
     (count, middle) = halve(sizes, items.size)
-    proof groups.sizes_split(sizes, items.size, count)
+    proof if is_proper { groups.sizes_split(sizes, items.size, count) }
     proof if is_ready { groups.runs_split(scale, items, sizes, count) }
     merge_all(
       edit items[..middle],
@@ -127,7 +128,7 @@ internal fn merge_all<T: Plain, E>(
       before,
     )
 
-    proof groups.sides_permuted(items, old items, middle)
+    proof if is_proper { groups.sides_permuted(items, old items, middle) }
     proof if is_ready { groups.sides_sorted(scale, items, old items, middle) }
     merger.merge_long(edit items, middle, edit tally, fetch, all, before)
   }
@@ -142,10 +143,10 @@ fn merge_in_pairs<T: Plain, E>(
   before: fn(T, T) -> Bool fails E,
 ) fails E {
   spec scale = scale_for(all, before)
-  spec is_ready = scale.fit(before) and are_runs(scale, old items, sizes)
+  spec is_proper = are_sizes(sizes, items.size)
+  spec is_ready = is_proper and scale.fit(before) and are_runs(scale, old items, sizes)
 
-  proved require are_sizes(sizes, items.size)
-  claim if succeeds { is_permutation(items, old items) }
+  claim if succeeds and is_proper { is_permutation(items, old items) }
   claim if succeeds and is_ready {
     scale.sorts(items, old items, tally.inversions - old tally.inversions)
   }
@@ -158,25 +159,28 @@ fn merge_in_pairs<T: Plain, E>(
   }
 
   (count, middle) = halve(sizes, items.size)
-  proof groups.sizes_split(sizes, items.size, count)
+  proof if is_proper { groups.sizes_split(sizes, items.size, count) }
   proof if is_ready { groups.runs_split(scale, items, sizes, count) }
 
   // allow(deep-input): there are only a few dozen runs.
   merge_in_pairs(edit items[..middle], sizes[..count], edit merger, edit tally, all, before)
   merge_in_pairs(edit items[middle..], sizes[count..], edit merger, edit tally, all, before)
 
-  proof groups.sides_permuted(items, old items, middle)
+  proof if is_proper { groups.sides_permuted(items, old items, middle) }
   proof if is_ready { groups.sides_sorted(scale, items, old items, middle) }
   merger.merge(edit items, middle, edit tally, all, before)
 }
 
 // Finds the boundary that's nearest to the middle. Returns the numbers of runs and items below it.
 fn halve(sizes: [Int], total: Size) -> (Int, Int) {
+  spec is_proper = are_sizes(sizes, total)
+
   require sizes.size >= 2
-  proved require are_sizes(sizes, total)
   claim 0 < result.0 < sizes.size and result.1 == offset(sizes, result.0)
-  claim every count in 1..sizes.size {
-    (2 * result.1 - total).abs() <= (2 * offset(sizes, count) - total).abs()
+  claim if is_proper {
+    every count in 1..sizes.size {
+      (2 * result.1 - total).abs() <= (2 * offset(sizes, count) - total).abs()
+    }
   }
 
   var count = 1, below = sizes[0]
@@ -188,14 +192,16 @@ fn halve(sizes: [Int], total: Size) -> (Int, Int) {
     count += 1
   }
 
-  prove every other in 1..sizes.size {
-    if other < count {
-      offset(sizes, other) <= below - sizes[count - 1]
-    } else {
-      other == count or offset(sizes, other) >= below + sizes[count]
+  proof if is_proper {
+    prove every other in 1..sizes.size {
+      if other < count {
+        offset(sizes, other) <= below - sizes[count - 1]
+      } else {
+        other == count or offset(sizes, other) >= below + sizes[count]
+      }
+    } by {
+      groups.offsets_rise(sizes, total, min(other, count + 1), max(other, count - 1))
     }
-  } by {
-    groups.offsets_rise(sizes, total, min(other, count + 1), max(other, count - 1))
   }
 
   (count, below)
@@ -221,10 +227,11 @@ fn cut<T: Plain, E>(
   before: fn(T, T) -> Bool fails E,
 ) -> List<Int> fails E {
   spec scale = scale_for(all, before)
-  spec is_ready = scale.fit(before) and are_runs(scale, items, sizes)
+  spec is_proper = are_sizes(sizes, items.size) and sizes.size > 0
+  spec is_ready = is_proper and scale.fit(before) and are_runs(scale, items, sizes)
 
-  proved require are_sizes(sizes, items.size), sizes.size > 0
-  claim if succeeds { are_lows(result, sizes) }
+  claim if succeeds { result.size == sizes.size }
+  claim if succeeds and is_proper { are_lows(result, sizes) }
   claim if succeeds and is_ready { is_clean_cut(scale, items, sizes, result) }
 
   longest = sizes.find_max_by(size => size) else panic("a group has a run")
@@ -232,13 +239,15 @@ fn cut<T: Plain, E>(
   searches.reserve_exact(sizes.size)
   for run, size in sizes {
     invariant searches.size == run and start == offset(sizes, run)
-    invariant every at, search in searches {
-      search.low == offset(sizes, at)
-        and search.high == search.low + sizes[at]
-        and search.is_inside(sizes, at, sizes[longest] + 1)
+    invariant if is_proper {
+      every at, search in searches {
+        search.low == offset(sizes, at)
+          and search.high == search.low + sizes[at]
+          and search.is_inside(sizes, at, sizes[longest] + 1)
+      }
     }
 
-    proof groups.sizes_split(sizes, items.size, run)
+    proof if is_proper { groups.sizes_split(sizes, items.size, run) }
     searches.push(Search { low: start, high: start + size })
     start += size
   }
@@ -247,16 +256,18 @@ fn cut<T: Plain, E>(
   searches[longest] = Search { low: middle, high: middle }
   pivot = items[middle]
 
-  prove every run in 0..sizes.size {
-    if run < longest {
-      offset(sizes, run) + sizes[run] <= middle
-    } else {
-      run == longest or middle < offset(sizes, run)
-    }
-  } by {
-    groups.sizes_split(sizes, items.size, min(run, longest))
-    if run != longest {
-      groups.offsets_rise(sizes, items.size, min(run, longest) + 1, max(run, longest))
+  proof if is_proper {
+    prove every run in 0..sizes.size {
+      if run < longest {
+        offset(sizes, run) + sizes[run] <= middle
+      } else {
+        run == longest or middle < offset(sizes, run)
+      }
+    } by {
+      groups.sizes_split(sizes, items.size, min(run, longest))
+      if run != longest {
+        groups.offsets_rise(sizes, items.size, min(run, longest) + 1, max(run, longest))
+      }
     }
   }
 
@@ -269,8 +280,11 @@ fn cut<T: Plain, E>(
   // The searches go in step, so that they wait for memory at the same time.
   for left in reverse 0..u64(sizes[longest]).bit_width() {
     invariant searches.size == sizes.size
-    invariant every run, search in searches { search.is_inside(sizes, run, 1 << left) }
-    invariant searches[longest].low == searches[longest].high
+    invariant if is_proper {
+      every run, search in searches { search.is_inside(sizes, run, 1 << left) }
+    }
+
+    invariant if is_proper { searches[longest].low == searches[longest].high }
     invariant if is_ready {
       every run, search in searches {
         brackets(
@@ -288,7 +302,9 @@ fn cut<T: Plain, E>(
     spec earlier = searches
     narrow_all(edit searches[..longest], edit comparisons, at => not before(pivot, items[at]))
     narrow_all(edit searches[longest + 1..], edit comparisons, at => before(items[at], pivot))
-    prove every run, search in searches { search.is_within(earlier[run]) }
+    prove if is_proper {
+      every run, search in searches { search.is_within(earlier[run]) }
+    }
   }
 
   var lows = List<Int>()
@@ -296,7 +312,9 @@ fn cut<T: Plain, E>(
   start = 0
   for run, size in sizes {
     invariant lows.size == run and start == offset(sizes, run)
-    invariant every at, low in lows { low == searches[at].low - offset(sizes, at) }
+    invariant if is_proper {
+      every at, low in lows { low == searches[at].low - offset(sizes, at) }
+    }
 
     lows.push(searches[run].low - start)
     start += size
@@ -311,19 +329,28 @@ inline fn narrow_all<E>(
   edit comparisons: Int,
   is_ahead: fn(Int) -> Bool fails E,
 ) fails E {
-  proved require every search in searches { 0 <= search.low <= search.high }
-  claim if succeeds {
+  spec is_proper = every search in old searches { 0 <= search.low <= search.high }
+
+  claim if succeeds and is_proper {
     every at, search in searches { search.is_within((old searches)[at]) }
   }
 
-  claim if succeeds {
+  claim if succeeds and is_proper {
     every at, search in searches { search.follows((old searches)[at], is_ahead) }
   }
 
   for done, edit search in searches {
-    invariant every at in done..searches.size { searches[at] == (old searches)[at] }
-    invariant every at in 0..done { searches[at].is_within((old searches)[at]) }
-    invariant every at in 0..done { searches[at].follows((old searches)[at], is_ahead) }
+    invariant if is_proper {
+      every at in done..searches.size { searches[at] == (old searches)[at] }
+    }
+
+    invariant if is_proper {
+      every at in 0..done { searches[at].is_within((old searches)[at]) }
+    }
+
+    invariant if is_proper {
+      every at in 0..done { searches[at].follows((old searches)[at], is_ahead) }
+    }
 
     search.narrow(edit comparisons, is_ahead)
   }
@@ -331,9 +358,10 @@ inline fn narrow_all<E>(
 
 inline fn Search.narrow<E>(edit self, edit comparisons: Int, is_ahead: fn(Int) -> Bool fails E)
     fails E {
-  proved require 0 <= @low <= @high
-  claim if succeeds { @is_within(old self) }
-  claim if succeeds { @follows(old self, is_ahead) }
+  spec is_proper = 0 <= old @low <= old @high
+
+  claim if succeeds and is_proper { @is_within(old self) }
+  claim if succeeds and is_proper { @follows(old self, is_ahead) }
 
   if @low == @high { return }
   middle = @low + (@high - @low) / 2
@@ -352,43 +380,56 @@ fn separate<T: Plain>(
   edit tally: Tally,
 ) {
   spec both = parts(old items, sizes, lows, sizes.size)
+  spec is_proper = are_sizes(sizes, items.size) and are_lows(lows, sizes) and sizes.size > 0
 
-  proved require are_sizes(sizes, items.size), are_lows(lows, sizes), sizes.size > 0
-  claim identical(items, both.lows + both.highs)
-  claim tally.inversions == old tally.inversions + both.passes
+  claim if is_proper { identical(items, both.lows + both.highs) }
+  claim if is_proper { tally.inversions == old tally.inversions + both.passes }
 
   // The last run's high part is already in its place.
   last = lows.size - 1
   scratch.clear()
   scratch.reserve_exact(sizes[..last].sum() - lows[..last].sum())
 
-  proof parts_grow(items, sizes, lows, 0)
+  proof if is_proper { parts_grow(items, sizes, lows, 0) }
   var from = lows[0], to = lows[0]
   for run in 1..lows.size {
-    invariant 0 <= to <= from <= items.size and from == to + scratch.size
-    invariant from == offset(sizes, run - 1) + lows[run - 1]
-    invariant identical(items[..to], parts(old items, sizes, lows, run).lows)
-    invariant identical(scratch, parts(old items, sizes, lows, run - 1).highs)
-    invariant identical(items[from..], (old items)[from..])
-    invariant tally.inversions == old tally.inversions + parts(old items, sizes, lows, run).passes
+    invariant if is_proper { 0 <= to <= from <= items.size and from == to + scratch.size }
+    invariant if is_proper { from == offset(sizes, run - 1) + lows[run - 1] }
+    invariant if is_proper {
+      identical(items[..to], parts(old items, sizes, lows, run).lows)
+    }
 
-    proof {
+    invariant if is_proper {
+      identical(scratch, parts(old items, sizes, lows, run - 1).highs)
+    }
+
+    invariant if is_proper { identical(items[from..], (old items)[from..]) }
+    invariant if is_proper {
+      tally.inversions == old tally.inversions + parts(old items, sizes, lows, run).passes
+    }
+
+    proof if is_proper {
       parts_grow(old items, sizes, lows, run - 1)
       parts_grow(old items, sizes, lows, run)
     }
 
     high = sizes[run - 1] - lows[run - 1]
-    prove identical(items[from..from + high], (old items)[from..from + high])
+    prove if is_proper {
+      identical(items[from..from + high], (old items)[from..from + high])
+    }
+
     scratch.extend(items[from..from + high])
     from += high
-    spec gathered = items[..to] + (old items)[from..from + lows[run]]
+    spec gathered = if is_proper { items[..to] + (old items)[from..from + lows[run]] } else { [] }
     items.copy_items(from, to, lows[run])
     tally.add_passes(lows[run], scratch.size)
     (from, to) = (from + lows[run], to + lows[run])
-    prove identical(items[..to], gathered)
+    prove if is_proper { identical(items[..to], gathered) }
   }
 
-  proof parts_grow(old items, sizes, lows, last)
+  proof if is_proper { parts_grow(old items, sizes, lows, last) }
   items[to..from].copy_from(scratch)
-  prove identical(items, both.lows + (scratch + (old items)[from..]))
+  prove if is_proper {
+    identical(items, both.lows + (scratch + (old items)[from..]))
+  }
 }

@@ -60,20 +60,21 @@ inline fn place_level<E>(
   locate: fn(Int) -> Int,
   is_ahead: fn(located: Int, item: Int) -> Bool fails E,
 ) fails E {
-  spec is_ready = cannot_fail(is_ahead)
+  spec is_proper = are_placed(old places, 2 * gap, size)
+  spec is_ready = is_proper
+    and cannot_fail(is_ahead)
     and are_in_order(places.size, size, locate, is_ahead)
     and are_found(old places, 2 * gap, size, locate, is_ahead)
 
   require 0 < gap <= places.size
-  proved require are_placed(places, 2 * gap, size)
-  claim if succeeds { are_placed(places, gap, size) }
+  claim if succeeds and is_proper { are_placed(places, gap, size) }
   claim if succeeds and is_ready { are_found(places, gap, size, locate, is_ahead) }
 
   level = Level { gap, size, earlier: proof_only(places) }
   var item = gap - 1
   proof first_is_due(gap)
   while item < places.size {
-    invariant is_due(item, gap) and level.has_placed(places, item)
+    invariant if is_proper { is_due(item, gap) and level.has_placed(places, item) }
     invariant if is_ready {
       every other in 0..min(item, places.size) {
         not is_due(other, gap) or is_place(other, places[other], size, locate, is_ahead)
@@ -86,8 +87,14 @@ inline fn place_level<E>(
     end = min(item + 2 * gap * batch, places.size)
     searches.clear()
     while item < end {
-      invariant first <= item and is_due(item, gap) and level.has_placed(places, item)
-      invariant every search in searches { level.allows(search) }
+      invariant if is_proper {
+        first <= item and is_due(item, gap) and level.has_placed(places, item)
+      }
+
+      invariant if is_proper {
+        every search in searches { level.allows(search) }
+      }
+
       invariant if is_ready {
         (every search in searches { search.is_open(size, locate, is_ahead) })
           and every other in 0..min(item, places.size) {
@@ -97,7 +104,7 @@ inline fn place_level<E>(
           }
       }
 
-      proof neighbors_are_placed(level, item)
+      proof if is_proper { neighbors_are_placed(level, item) }
       low = if item < gap { 0 } else { places[item - gap] }
       high = if item + gap < places.size { places[item + gap] } else { size }
       prove if is_ready { brackets(item, low, high, size, locate, is_ahead) }
@@ -112,7 +119,7 @@ inline fn place_level<E>(
     finish_searches(edit places, level, edit searches, edit comparisons, locate, is_ahead)
   }
 
-  proof level_is_placed(level, places, item)
+  proof if is_proper { level_is_placed(level, places, item) }
 }
 
 // Narrows all the searches in step, and writes down where each one ends.
@@ -125,21 +132,24 @@ inline fn finish_searches<E>(
   is_ahead: fn(located: Int, item: Int) -> Bool fails E,
 ) fails E {
   spec size = level.size
-  spec is_ready = cannot_fail(is_ahead)
+  spec is_proper = level.earlier.size == places.size
+    and every search in old searches { level.allows(search) }
+  spec is_ready = is_proper
+    and cannot_fail(is_ahead)
     and every search in old searches { search.is_open(size, locate, is_ahead) }
 
-  proved require level.earlier.size == places.size,
-    every search in searches { level.allows(search) }
-  claim if succeeds { level.has_moved(places, old places) }
+  claim if succeeds and is_proper { level.has_moved(places, old places) }
   claim if succeeds and is_ready {
     is_heading(places, [], old places, old searches, size, locate, is_ahead)
   }
 
   // Each pass at least halves every search.
   for left in reverse 0..u64(level.size).bit_width() {
-    invariant level.has_moved(places, old places)
-    invariant every search in searches {
-      level.allows(search) and search.high - search.low < 1 << left
+    invariant if is_proper { level.has_moved(places, old places) }
+    invariant if is_proper {
+      every search in searches {
+        level.allows(search) and search.high - search.low < 1 << left
+      }
     }
 
     invariant if is_ready {
@@ -159,8 +169,10 @@ inline fn finish_searches<E>(
     )
   }
 
-  prove searches.is_empty() by {
-    if not searches.is_empty() { prove searches[0].low < searches[0].high }
+  proof if is_proper {
+    prove searches.is_empty() by {
+      if not searches.is_empty() { prove searches[0].low < searches[0].high }
+    }
   }
 }
 
@@ -175,16 +187,16 @@ inline fn halve_searches<E>(
   is_ahead: fn(located: Int, item: Int) -> Bool fails E,
 ) fails E {
   spec size = level.size
-  spec is_ready = cannot_fail(is_ahead)
-    and every search in old searches { search.is_open(size, locate, is_ahead) }
-
-  proved require level.earlier.size == places.size
-  proved require every search in searches {
+  spec is_proper = level.earlier.size == places.size and every search in old searches {
     level.allows(search) and search.high - search.low < 2 * limit
   }
 
-  claim if succeeds { level.has_moved(places, old places) }
-  claim if succeeds {
+  spec is_ready = is_proper
+    and cannot_fail(is_ahead)
+    and every search in old searches { search.is_open(size, locate, is_ahead) }
+
+  claim if succeeds and is_proper { level.has_moved(places, old places) }
+  claim if succeeds and is_proper {
     every search in searches { level.allows(search) and search.high - search.low < limit }
   }
 
@@ -198,10 +210,13 @@ inline fn halve_searches<E>(
   for at in 0..searches.size {
     invariant calls.count == at
     invariant 0 <= open <= at and searches.size == (old searches).size
-    invariant every later in at..searches.size { identical(searches[later], (old searches)[later]) }
-    invariant level.has_moved(places, old places)
-    invariant every search in searches[..open] {
-      level.allows(search) and search.high - search.low < limit
+    invariant if is_proper {
+      every later in at..searches.size { identical(searches[later], (old searches)[later]) }
+    }
+
+    invariant if is_proper { level.has_moved(places, old places) }
+    invariant if is_proper {
+      every search in searches[..open] { level.allows(search) and search.high - search.low < limit }
     }
 
     invariant if is_ready {
@@ -229,8 +244,11 @@ inline fn halve_searches<E>(
     places[item] = new_low
     searches[open] = Search { item, low: new_low, high: new_high, probe }
     open += Int(new_low < new_high)
-    prove every i in 0..kept.size { identical(searches[..open][i], kept[i]) }
-    prove if new_low < new_high { searches[..open][open - 1].item == item }
+    prove if is_proper {
+      every i in 0..kept.size { identical(searches[..open][i], kept[i]) }
+    }
+
+    prove if is_proper and new_low < new_high { searches[..open][open - 1].item == item }
   }
 
   prove comparisons == old comparisons + calls.count  // The sum is the number of calls.
@@ -238,8 +256,8 @@ inline fn halve_searches<E>(
   spec narrowed = searches
   for at, edit search in searches {
     invariant searches.size == narrowed.size
-    invariant every i, other in narrowed {
-      searches[i] == Search { ..other, probe: searches[i].probe }
+    invariant if is_proper {
+      every i, other in narrowed { searches[i] == Search { ..other, probe: searches[i].probe } }
     }
 
     invariant if is_ready {

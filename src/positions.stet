@@ -35,7 +35,7 @@ pub Int is Position {
   fn index(self) -> Int { self }
 }
 
-internal fn fit_u32(size: Size) -> Bool { size <= 1 << 32 }
+pub fn fit_u32(size: Size) -> Bool { size <= 1 << 32 }
 
 // The positions of a list's items, as they're being sorted. At the end, `order` has the position of
 // the item that belongs first, then of the one that belongs second, and so on.
@@ -58,7 +58,7 @@ pub inline fn is_before_at<P: Position, T, E>(
 }
 
 // Takes in the run of items that starts at `sorter.end`.
-internal fn Ranking.add<P: Position, T, E>(
+pub fn Ranking.add<P: Position, T, E>(
   edit self,
   items: [T],
   run: Run,
@@ -66,19 +66,21 @@ internal fn Ranking.add<P: Position, T, E>(
   before: fn(T, T) -> Bool fails E,
 ) fails E {
   spec scale = scale_for(old @unsorted, (a, b) => is_before_at(items, a, b, before))
-  spec is_ready = is_strict_weak_order(items, before)
+  spec is_proper = (old self).is_valid(items.size) and 0 < run.size <= items.size - old @sorter.end
+  spec is_ready = is_proper
+    and is_strict_weak_order(items, before)
     and (old @sorter).has_sorted(scale, old @order)
     and run.starts(items[old @sorter.end..], before)
 
-  proved require @is_valid(items.size), 0 < run.size <= items.size - @sorter.end
-  claim if succeeds { @is_valid(items.size) and @sorter.end > old @sorter.end }
+  claim if succeeds { @sorter.end > old @sorter.end }
+  claim if succeeds and is_proper { @is_valid(items.size) }
   claim identical(@unsorted, old @unsorted)
   claim if succeeds and is_ready {
     scale.advances(@order, old @order, tally.inversions - old tally.inversions)
       and @sorter.has_sorted(scale, @order)
   }
 
-  proof indirect.positions_fit(@unsorted, items, before)
+  proof if is_proper { indirect.positions_fit(@unsorted, items, before) }
   prove if is_ready {
     run.starts(@order[@sorter.end..], (a, b) => is_before_at(items, a, b, before))
   }
@@ -96,24 +98,8 @@ internal fn Ranking.add<P: Position, T, E>(
 // Frees the sorter's scratch list.
 fn Ranking.into_order(take self) -> List<P> { take @order }
 
-// Sorts the items, given their first run.
-pub fn sort<T, E>(edit items: [T], first: Run, edit tally: Tally, before: fn(T, T) -> Bool fails E)
-    fails E {
-  spec is_ready = is_strict_weak_order(old items, before) and first.starts(old items, before)
-
-  require min(items.size, 1) <= first.size <= items.size
-  claim is_permutation(items, old items)
-  claim if fails { identical(items, old items) }
-  claim if succeeds and is_ready { is_stable_sort(items, old items, before) }
-
-  if fit_u32(items.size) {
-    sort_by_ranking(edit items, Ranking<u32>.new(items.size), first, edit tally, before)
-  } else {
-    sort_by_ranking(edit items, Ranking<Int>.new(items.size), first, edit tally, before)
-  }
-}
-
-fn sort_by_ranking<P: Position, T, E>(
+// Sorts the items, given their first run and a new ranking.
+pub fn sort<P: Position, T, E>(
   edit items: [T],
   take ranking: Ranking<P>,
   first: Run,
@@ -122,22 +108,30 @@ fn sort_by_ranking<P: Position, T, E>(
 ) fails E {
   spec unsorted = (old ranking).unsorted
   spec scale = scale_for(unsorted, (a, b) => is_before_at(old items, a, b, before))
-  spec is_ready = is_strict_weak_order(old items, before) and first.starts(old items, before)
+  spec is_proper =
+    (old ranking).is_new(items.size) and min(items.size, 1) <= first.size <= items.size
+  spec is_ready =
+    is_proper and is_strict_weak_order(old items, before) and first.starts(old items, before)
 
-  proved require ranking.is_new(items.size), min(items.size, 1) <= first.size <= items.size
-  claim is_permutation(items, old items)
+  claim if is_proper { is_permutation(items, old items) }
   claim if fails { identical(items, old items) }
   claim if succeeds and is_ready { is_stable_sort(items, old items, before) }
 
-  proof indirect.positions_fit(unsorted, items, before)
+  proof if is_proper { indirect.positions_fit(unsorted, items, before) }
   proof if is_ready {
     powersort.sorter_starts(ranking.sorter, scale, ranking.order)
   }
 
   var run = first
   while ranking.sorter.end < items.size {
-    invariant ranking.is_valid(items.size) and identical(ranking.unsorted, unsorted)
-    invariant min(items.size - ranking.sorter.end, 1) <= run.size <= items.size - ranking.sorter.end
+    invariant if is_proper {
+      ranking.is_valid(items.size) and identical(ranking.unsorted, unsorted)
+    }
+
+    invariant if is_proper {
+      min(items.size - ranking.sorter.end, 1) <= run.size <= items.size - ranking.sorter.end
+    }
+
     invariant if is_ready {
       ranking.has_sorted(scale, tally.inversions - old tally.inversions)
         and run.starts(items[ranking.sorter.end..], before)
@@ -150,58 +144,70 @@ fn sort_by_ranking<P: Position, T, E>(
   }
 
   spec order = indexes(ranking.order)
-  proof ranking_is_order(ranking, items.size)
+  proof if is_proper { ranking_is_order(ranking, items.size) }
   proof if is_ready { ranking_is_done(ranking, scale, items, before) }
   rearrange(edit items, ranking.into_order())
-  proof stable.order_sorts(items, old items, order, before)
+  proof if is_proper { stable.order_sorts(items, old items, order, before) }
 }
 
 // Moves the item at order[i] to position i, for every i.
 //
 // It fills the positions from left to right. Following the permutation's cycles would save the
 // second list, but jumps around in memory, and is several times slower on a long list.
-fn rearrange<P: Position, T>(edit items: [T], take order: List<P>) {
+pub fn rearrange<P: Position, T>(edit items: [T], take order: List<P>) {
   spec wanted = indexes(old order)
+  spec is_proper = is_order(indexes(old order), items.size)
 
   require order.size == items.size
-  proved require is_order(indexes(order), items.size)
-  claim is_permutation(items, old items)
-  claim every at in 0..items.size { identical(items[at], (old items)[wanted[at]]) }
+  claim if is_proper { is_permutation(items, old items) }
+  claim if is_proper {
+    every at in 0..items.size { identical(items[at], (old items)[wanted[at]]) }
+  }
 
   var destinations = List.filled(items.size, P.at(0)), start = 0
-  proof stable.order_has_each_once(wanted)
+  proof if is_proper { stable.order_has_each_once(wanted) }
   while start < items.size {
     invariant 0 <= start <= items.size and (start % stride == 0 or start == items.size)
-    invariant destinations.size == items.size and are_noted(destinations, wanted, start)
+    invariant if is_proper {
+      destinations.size == items.size and are_noted(destinations, wanted, start)
+    }
 
     end = min(start + stride, items.size)
     if not is_in_place(order[start..end], start) {
       for to in start..end {
-        invariant destinations.size == items.size and are_noted(destinations, wanted, to)
+        invariant if is_proper {
+          destinations.size == items.size and are_noted(destinations, wanted, to)
+        }
 
         destinations[order[to].index()] = P.at(to)
       }
     } else {
-      proof stride_stays(wanted, start, end)
+      proof if is_proper { stride_stays(wanted, start, end) }
     }
 
     start = end
   }
 
   // The positions below `to` are done. From there on, the two lists are each other's inverse.
-  proof noted_are_inverse(order, destinations, wanted)
+  proof if is_proper { noted_are_inverse(order, destinations, wanted) }
   start = 0
   while start < items.size {
     invariant 0 <= start <= items.size and (start % stride == 0 or start == items.size)
-    invariant is_permutation(items, old items) and are_inverse(order, destinations, wanted, start)
-    invariant are_waiting(items, old items, order, wanted, start)
+    invariant if is_proper {
+      is_permutation(items, old items) and are_inverse(order, destinations, wanted, start)
+    }
+
+    invariant if is_proper { are_waiting(items, old items, order, wanted, start) }
 
     end = min(start + stride, items.size)
     if not is_in_place(order[start..end], start) {
-      proof stride_moves(order, destinations, wanted, start, end)
+      proof if is_proper { stride_moves(order, destinations, wanted, start, end) }
       for to in start..end {
-        invariant is_permutation(items, old items) and are_inverse(order, destinations, wanted, to)
-        invariant are_waiting(items, old items, order, wanted, to)
+        invariant if is_proper {
+          is_permutation(items, old items) and are_inverse(order, destinations, wanted, to)
+        }
+
+        invariant if is_proper { are_waiting(items, old items, order, wanted, to) }
 
         if to + lookahead < items.size { items.prefetch(order[to + lookahead].index()) }
 
@@ -212,8 +218,10 @@ fn rearrange<P: Position, T>(edit items: [T], take order: List<P>) {
         order[destination.index()] = from
       }
     } else {
-      prove every at in start..end {
-        order[start..end][at - start].index() == order[at].index() == at
+      prove if is_proper {
+        every at in start..end {
+          order[start..end][at - start].index() == order[at].index() == at
+        }
       }
     }
 

@@ -1,7 +1,7 @@
 fn sorted_by_way_of<P: Position>(keys: [u8]) -> List<u8> {
   var items = copy keys, tally = Tally {}
   first = first_run(items, edit tally.comparisons, (a, b) => a < b)
-  sort_by_ranking(edit items, Ranking<P>.new(items.size), first, edit tally, (a, b) => a < b)
+  sort(edit items, Ranking<P>.new(items.size), first, edit tally, (a, b) => a < b)
   items
 }
 

@@ -50,7 +50,7 @@ pub fn Sorter.new(tuning: Tuning = Tuning {}) -> Sorter<T> {
 // If `before` fails, some items may have been overwritten by others.
 //
 // `fetch` is told of items that will soon be compared.
-internal fn Sorter.add<T: Plain, E>(
+pub fn Sorter.add<T: Plain, E>(
   edit self,
   edit items: [T],
   run: Run,
@@ -60,25 +60,24 @@ internal fn Sorter.add<T: Plain, E>(
   before: fn(T, T) -> Bool fails E,
 ) fails E {
   spec scale = scale_for(all, before)
-  spec is_ready = scale.fit(before)
+  spec is_proper = (old self).is_valid()
+  spec is_ready = is_proper
+    and scale.fit(before)
     and (old self).has_sorted(scale, old items)
     and run.starts((old items)[old @end..], before)
 
   require 0 < run.size <= items.size - @end
-  proved require @is_valid()
-  claim if succeeds {
-    old @end < @end <= items.size and (@end == items.size or @is_valid())
-  }
-
-  claim if succeeds { is_permutation(items, old items) }
-  claim if succeeds { is_same_outside(items, old items, 0, @end) }
+  claim if succeeds { old @end < @end <= items.size }
+  claim if succeeds and is_proper { @end == items.size or @is_valid() }
+  claim if succeeds and is_proper { is_permutation(items, old items) }
+  claim if succeeds and is_proper { is_same_outside(items, old items, 0, @end) }
   claim if succeeds and is_ready {
     scale.advances(items, old items, tally.inversions - old tally.inversions)
       and @has_sorted(scale, items)
   }
 
   size = sort_stretch(edit items[@end..], run, edit @pace, edit @merger, edit tally, all, before)
-  proof moves.part_rearranged(items, old items, @end, items.size)
+  proof if is_proper { moves.part_rearranged(items, old items, @end, items.size) }
   proof if is_ready {
     moves.part_advanced(scale, items, old items, @end, items.size)
     moves.run_of_part(scale, items, @end, items.size, 0, size)
@@ -92,14 +91,17 @@ internal fn Sorter.add<T: Plain, E>(
 
   spec stretched = items
   if @end > 0 {
-    proof groups.sizes_split(@sizes, @end, @sizes.size - @runs)
+    proof if is_proper { groups.sizes_split(@sizes, @end, @sizes.size - @runs) }
     depth = boundary_depth(@start, @end, @end + size, items.size)
     @merge_down_to(depth, edit items, edit tally, fetch, all, before)
-    proof group_waits(@pending, @sizes, Pending { start: @start, runs: @runs, depth })
+    proof if is_proper {
+      group_waits(@pending, @sizes, Pending { start: @start, runs: @runs, depth })
+    }
+
     @pending.push(Pending { start: @start, runs: @runs, depth })
   }
 
-  prove are_groups(@pending, @sizes)
+  prove if is_proper { are_groups(@pending, @sizes) }
   proof if is_ready {
     prove identical(items[@end..@end + size], stretched[@end..@end + size])
     run_added(scale, items, stretched, @sizes, @end, size)
@@ -108,7 +110,7 @@ internal fn Sorter.add<T: Plain, E>(
   spec earlier_sizes = @sizes
   @sizes.push(size)
   (@start, @end, @runs) = (@end, @end + size, 1)
-  prove @sizes[..@sizes.size - 1] == earlier_sizes and @is_valid()
+  prove if is_proper { @sizes[..@sizes.size - 1] == earlier_sizes and @is_valid() }
 
   // The end of the list is shallower than any boundary, so everything is merged there.
   if @end == items.size {
@@ -130,14 +132,16 @@ fn Sorter.merge_down_to<T: Plain, E>(
   before: fn(T, T) -> Bool fails E,
 ) fails E {
   spec scale = scale_for(all, before)
-  spec is_ready = scale.fit(before)
+  spec is_proper = (old self).is_valid() and 0 < old @end <= items.size
+  spec is_ready = is_proper
+    and scale.fit(before)
     and scale.has_all(old items)
     and are_runs(scale, (old items)[..old @end], old @sizes)
 
-  proved require @is_valid(), 0 < @end <= items.size
-  claim if succeeds { @is_valid() and @end == old @end }
-  claim if succeeds { is_permutation(items, old items) }
-  claim if succeeds { is_same_outside(items, old items, 0, @end) }
+  claim if succeeds { @end == old @end }
+  claim if succeeds and is_proper { @is_valid() }
+  claim if succeeds and is_proper { is_permutation(items, old items) }
+  claim if succeeds and is_proper { is_same_outside(items, old items, 0, @end) }
   claim if succeeds and is_ready {
     scale.advances(items, old items, tally.inversions - old tally.inversions)
       and scale.has_all(items)
@@ -145,8 +149,12 @@ fn Sorter.merge_down_to<T: Plain, E>(
   }
 
   while @pending.last() is some(left) and left.depth >= depth {
-    invariant @is_valid() and @end == old @end
-    invariant is_permutation(items, old items) and is_same_outside(items, old items, 0, @end)
+    invariant @end == old @end
+    invariant if is_proper { @is_valid() }
+    invariant if is_proper {
+      is_permutation(items, old items) and is_same_outside(items, old items, 0, @end)
+    }
+
     invariant if is_ready {
       scale.advances(items, old items, tally.inversions - old tally.inversions)
         and scale.has_all(items)
@@ -155,7 +163,7 @@ fn Sorter.merge_down_to<T: Plain, E>(
 
     decreases @pending.size
 
-    proof groups_join(@pending, @sizes, @runs, @end)
+    proof if is_proper { groups_join(@pending, @sizes, @runs, @end) }
     middle = @start - left.start
     (@start, @runs) = (left.start, left.runs + @runs)
     @pending.pop()
@@ -179,7 +187,7 @@ fn Sorter.merge_down_to<T: Plain, E>(
       before,
     )
     if not was_merged {
-      prove identical(items, earlier)
+      prove if is_proper { identical(items, earlier) }
       continue
     }
 
@@ -187,9 +195,12 @@ fn Sorter.merge_down_to<T: Plain, E>(
     @sizes.push(@end - @start)
     @runs = 1
 
-    prove @sizes[..others] == earlier_sizes[..others]
-      and @sizes == earlier_sizes[..others] + [@end - @start]
-    proof moves.part_rearranged(items, earlier, @start, @end)
+    prove if is_proper {
+      @sizes[..others] == earlier_sizes[..others]
+        and @sizes == earlier_sizes[..others] + [@end - @start]
+    }
+
+    proof if is_proper { moves.part_rearranged(items, earlier, @start, @end) }
     proof if is_ready {
       moves.part_sorted(scale, items, earlier, @start, @end)
       prove identical(items[..@start], earlier[..@end][..@start])
@@ -211,12 +222,12 @@ inline fn merge_group<T: Plain, E>(
   before: fn(T, T) -> Bool fails E,
 ) -> Bool fails E {
   spec scale = scale_for(all, before)
-  spec is_ready = scale.fit(before) and are_runs(scale, old group, sizes)
+  spec is_proper =
+    are_sizes(sizes, group.size) and (sizes.size > 2 or (sizes.size == 2 and middle == sizes[0]))
+  spec is_ready = is_proper and scale.fit(before) and are_runs(scale, old group, sizes)
 
-  proved require are_sizes(sizes, group.size),
-    sizes.size > 2 or (sizes.size == 2 and middle == sizes[0])
-  claim if succeeds { is_permutation(group, old group) }
-  claim if succeeds and not result {
+  claim if succeeds and is_proper { is_permutation(group, old group) }
+  claim if succeeds and is_proper and not result {
     identical(group, old group) and tally.inversions == old tally.inversions
   }
 

@@ -20,52 +20,42 @@ const few_changes = 16
 // Kept items that are neighbors both before and after the repair.
 data Block { from: Int, to: Int, size: Int }
 
-// `changed` has the positions of the changed items, which may be in any order, and may repeat.
+// `changed` has the positions of the changed items, in order and with no repeats.
 pub fn repair<T: Copy, E>(
   edit items: [T],
   changed: [Int],
   edit tally: Tally,
   before: fn(T, T) -> Bool fails E,
 ) fails E {
-  spec is_ready =
-    is_strict_weak_order(old items, before) and is_sorted_except(old items, changed, before)
+  spec is_proper = are_positions(changed, items.size)
+  spec is_ready = is_proper
+    and is_strict_weak_order(old items, before)
+    and is_sorted_except(old items, changed, before)
 
-  require changed.all(position => 0 <= position < items.size)
-  claim is_permutation(items, old items)
-  claim if fails { identical(items, old items) }
-  claim if succeeds and is_ready { is_stable_sort(items, old items, before) }
-
-  var distinct = changed.sorted()
-  distinct.dedup()
-  repair_distinct(edit items, distinct, edit tally, before)
-}
-
-// The same, for positions that are in order and have no repeats.
-fn repair_distinct<T: Copy, E>(
-  edit items: [T],
-  changed: [Int],
-  edit tally: Tally,
-  before: fn(T, T) -> Bool fails E,
-) fails E {
-  spec is_ready =
-    is_strict_weak_order(old items, before) and is_sorted_except(old items, changed, before)
-
-  proved require are_positions(changed, items.size)
-  claim is_permutation(items, old items)
+  claim if is_proper { is_permutation(items, old items) }
   claim if fails { identical(items, old items) }
   claim if succeeds and is_ready { is_stable_sort(items, old items, before) }
 
   if changed.is_empty() {
-    proof stable.order_sorts(items, old items, range_list(0, items.size), before)
+    proof if is_proper {
+      stable.order_sorts(items, old items, range_list(0, items.size), before)
+    }
+
     return
   }
 
   // How many kept items are ahead of each changed one, now and after the repair.
   old_ranks = List.filled_by(changed.size, at => changed[at] - at)
-  proof ranks.positions_give_ranks(changed, old_ranks, items.size)
-  proof ranks.kept_are_unchanged(changed, old_ranks, items.size - changed.size)
+  proof if is_proper { ranks.positions_give_ranks(changed, old_ranks, items.size) }
+  proof if is_proper {
+    ranks.kept_are_unchanged(changed, old_ranks, items.size - changed.size)
+  }
+
   order = sorted_positions(items, changed, edit tally, before)
-  prove every position in order { changed.has(position) and 0 <= position < items.size }
+  prove if is_proper {
+    every position in order { changed.has(position) and 0 <= position < items.size }
+  }
+
   new_ranks = if changed.size <= few_changes {
     find_few_ranks(items, order, old_ranks, edit tally.comparisons, before)
   } else {
@@ -77,15 +67,15 @@ fn repair_distinct<T: Copy, E>(
   move_all(edit items, order, old_ranks, new_ranks, kept)
 
   spec places = kept_places(kept, old_ranks)
-  spec sources = ranks.woven(places, order, new_ranks)
-  proof {
+  spec sources = if is_proper { ranks.woven(places, order, new_ranks) } else { [] }
+  proof if is_proper {
     ranks.rewoven_is_order(changed, order, old_ranks, new_ranks, kept)
     ranks.woven_gathers(items, old items, places, order, new_ranks)
     stable.order_permutes(items, old items, sources)
   }
 
   // These steps call the comparison, so they're kept apart from those that hold for any.
-  proof {
+  proof if is_proper {
     prove if is_ready { has_neighbors_in_order(sources, old items, before) } by {
       ranks.kept_are_in_order(old items, changed, old_ranks, before)
       ranks.woven_is_in_order(places, order, new_ranks, old items, before)
@@ -102,16 +92,17 @@ inline fn sorted_positions<T, E>(
   edit tally: Tally,
   before: fn(T, T) -> Bool fails E,
 ) -> List<Int> fails E {
-  proved require are_positions(changed, items.size)
-  claim if succeeds { is_permutation(result, changed) }
-  claim if succeeds and is_strict_weak_order(items, before) {
+  spec is_proper = are_positions(changed, items.size)
+
+  claim if succeeds and is_proper { is_permutation(result, changed) }
+  claim if succeeds and is_proper and is_strict_weak_order(items, before) {
     has_neighbors_in_order(result, items, before)
   }
 
   var order = copy changed
   for position in order { items.prefetch(position) }
   first = runs.first_run(order, edit tally.comparisons, (a, b) => is_before_at(items, a, b, before))
-  proof positions_are_consistent(changed, items, before)
+  proof if is_proper { positions_are_consistent(changed, items, before) }
   powersort.sort(
     edit order,
     first,
@@ -120,7 +111,7 @@ inline fn sorted_positions<T, E>(
     (a, b) => is_before_at(items, a, b, before),
   )
 
-  proof positions_in_order(order, changed, items, before)
+  proof if is_proper { positions_in_order(order, changed, items, before) }
   order
 }
 
@@ -138,31 +129,43 @@ inline fn move_all<T: Copy>(
   kept: Int,
 ) {
   spec places = kept_places(kept, old_ranks)
+  spec is_proper = kept >= 0
+    and are_ranks(old_ranks, kept)
+    and are_ranks(new_ranks, kept)
+    and items.size == kept + order.size
+    and old_ranks.size == order.size
+    and new_ranks.size == order.size
+    and every position in order { 0 <= position < items.size }
 
-  proved require kept >= 0, are_ranks(old_ranks, kept), are_ranks(new_ranks, kept)
-  proved require items.size == kept + order.size,
-    old_ranks.size == order.size,
-    new_ranks.size == order.size
-  proved require every position in order { 0 <= position < items.size }
-  claim every rank in 0..kept {
-    came_from(items, place_of(rank, new_ranks), old items, places[rank])
+  claim if is_proper {
+    every rank in 0..kept {
+      came_from(items, place_of(rank, new_ranks), old items, places[rank])
+    }
   }
 
-  claim every at in 0..order.size { came_from(items, new_ranks[at] + at, old items, order[at]) }
+  claim if is_proper {
+    every at in 0..order.size { came_from(items, new_ranks[at] + at, old items, order[at]) }
+  }
 
   set_aside = order.map(position => copy items[position])
   shift(edit items, blocks(old_ranks, new_ranks, kept))
   for at, item in take set_aside {
-    invariant every rank in 0..kept {
-      came_from(items, place_of(rank, new_ranks), old items, places[rank])
+    invariant if is_proper {
+      every rank in 0..kept {
+        came_from(items, place_of(rank, new_ranks), old items, places[rank])
+      }
     }
 
-    invariant every done in 0..at {
-      came_from(items, new_ranks[done] + done, old items, order[done])
+    invariant if is_proper {
+      every done in 0..at {
+        came_from(items, new_ranks[done] + done, old items, order[done])
+      }
     }
 
-    prove every rank in 0..kept { place_of(rank, new_ranks) != new_ranks[at] + at } by {
-      ranks.places_differ(rank, new_ranks, kept, at)
+    proof if is_proper {
+      prove every rank in 0..kept { place_of(rank, new_ranks) != new_ranks[at] + at } by {
+        ranks.places_differ(rank, new_ranks, kept, at)
+      }
     }
 
     items[new_ranks[at] + at] = item
@@ -179,16 +182,16 @@ fn find_few_ranks<T, E>(
   before: fn(T, T) -> Bool fails E,
 ) -> List<Int> fails E {
   spec places = kept_places(items.size - order.size, old_ranks)
+  spec is_proper = 0 < order.size <= items.size
+    and old_ranks.size == order.size
+    and are_ranks(old_ranks, items.size - order.size)
+    and every position in order { 0 <= position < items.size and not places.has(position) }
 
-  proved require 0 < order.size <= items.size, old_ranks.size == order.size
-  proved require are_ranks(old_ranks, items.size - order.size)
-  proved require every position in order { 0 <= position < items.size and not places.has(position) }
-
-  claim if succeeds {
+  claim if succeeds and is_proper {
     result.size == order.size and are_ranks(result, items.size - order.size)
   }
 
-  claim if succeeds { fit_between(places, order, result, items, before) }
+  claim if succeeds and is_proper { fit_between(places, order, result, items, before) }
 
   // Strides of the average gap take k steps in all for k items, and leave little to bisect.
   kept = items.size - order.size
@@ -196,14 +199,19 @@ fn find_few_ranks<T, E>(
 
   var found = List<Int>(), low = 0
   for done, position in order {
-    invariant found.size == done and are_ranks(found, kept)
-    invariant low == if done == 0 { 0 } else { found[done - 1] }
-    invariant fit_between(places, order, found, items, before)
+    invariant if is_proper { found.size == done and are_ranks(found, kept) }
+    invariant if is_proper {
+      low == if done == 0 { 0 } else { found[done - 1] }
+    }
+
+    invariant if is_proper { fit_between(places, order, found, items, before) }
 
     spec start = low
     while low + stride <= kept {
-      invariant start <= low <= kept
-      invariant low == start or goes_first(items, places[low - 1], position, before)
+      invariant if is_proper { start <= low <= kept }
+      invariant if is_proper {
+        low == start or goes_first(items, places[low - 1], position, before)
+      }
 
       comparisons += 1
       if not precedes(items, kept_position(low + stride - 1, old_ranks), position, before) { break }
@@ -235,15 +243,16 @@ fn find_ranks<T, E>(
   edit comparisons: Int,
   before: fn(T, T) -> Bool fails E,
 ) -> List<Int> fails E {
-  spec is_ready =
-    is_strict_weak_order(items, before) and has_neighbors_in_order(order, items, before)
   spec places = kept_places(items.size - order.size, old_ranks)
+  spec is_proper = 0 < order.size <= items.size
+    and old_ranks.size == order.size
+    and are_ranks(old_ranks, items.size - order.size)
+    and every position in order { 0 <= position < items.size and not places.has(position) }
+  spec is_ready = is_proper
+    and is_strict_weak_order(items, before)
+    and has_neighbors_in_order(order, items, before)
 
-  proved require 0 < order.size <= items.size, old_ranks.size == order.size
-  proved require are_ranks(old_ranks, items.size - order.size)
-  proved require every position in order { 0 <= position < items.size and not places.has(position) }
-
-  claim if succeeds {
+  claim if succeeds and is_proper {
     result.size == order.size and are_ranks(result, items.size - order.size)
   }
 
@@ -251,18 +260,23 @@ fn find_ranks<T, E>(
 
   kept = items.size - order.size
   index = RankIndex.new(old_ranks, kept)
-  prove every rank in 0..kept { index.position_of(rank) == places[rank] }
-  prove every rank in 0..kept {
-    every j in 0..order.size {
-      every i in 0..j {
-        if is_ready and goes_first(items, places[rank], order[i], before) {
-          goes_first(items, places[rank], order[j], before)
+  prove if is_proper {
+    every rank in 0..kept { index.position_of(rank) == places[rank] }
+  }
+
+  proof if is_proper {
+    prove every rank in 0..kept {
+      every j in 0..order.size {
+        every i in 0..j {
+          if is_ready and goes_first(items, places[rank], order[i], before) {
+            goes_first(items, places[rank], order[j], before)
+          }
         }
       }
+    } by {
+      stable.neighbors_suffice(order, items, i, j, before)
+      stable.going_first_is_transitive(items, places[rank], order[i], order[j], before)
     }
-  } by {
-    stable.neighbors_suffice(order, items, i, j, before)
-    stable.going_first_is_transitive(items, places[rank], order[i], order[j], before)
   }
 
   find_places(
@@ -292,30 +306,35 @@ inline fn precedes<T, E>(items: [T], a: Int, b: Int, before: fn(T, T) -> Bool fa
 data RankIndex { changed_ranks: [Int], shift: Int, starts: List<Int> }
 
 fn RankIndex.new(changed_ranks: [Int], kept: Size) -> RankIndex {
+  spec is_proper = are_ranks(changed_ranks, kept)
+
   require changed_ranks.size > 0
-  proved require are_ranks(changed_ranks, kept)
-  claim result.changed_ranks == changed_ranks and result.is_valid()
+  claim if is_proper { result.changed_ranks == changed_ranks and result.is_valid() }
 
   shift = Int(u64(kept / changed_ranks.size / 2).bit_width())
   var starts = List.filled((kept >> shift) + 2, 0)
   for done, rank in changed_ranks {
-    invariant starts.size == (kept >> shift) + 2
-    invariant every at, count in starts {
-      count
-        == count_below(changed_ranks[..done], shift, at)
-          - count_below(changed_ranks[..done], shift, at - 1)
+    invariant if is_proper { starts.size == (kept >> shift) + 2 }
+    invariant if is_proper {
+      every at, count in starts {
+        count
+          == count_below(changed_ranks[..done], shift, at)
+            - count_below(changed_ranks[..done], shift, at - 1)
+      }
     }
 
-    prove changed_ranks[..done + 1] == changed_ranks[..done] + [rank]
+    prove if is_proper { changed_ranks[..done + 1] == changed_ranks[..done] + [rank] }
     starts[(rank >> shift) + 1] += 1
   }
 
   spec counts = starts
-  prove count_below(changed_ranks, shift, -1) == 0
+  prove if is_proper { count_below(changed_ranks, shift, -1) == 0 }
   for at in 1..starts.size {
-    invariant starts.size == counts.size
-    invariant every i, start in starts {
-      start == if i < at { count_below(changed_ranks, shift, i) } else { counts[i] }
+    invariant if is_proper { starts.size == counts.size }
+    invariant if is_proper {
+      every i, start in starts {
+        start == if i < at { count_below(changed_ranks, shift, i) } else { counts[i] }
+      }
     }
 
     starts[at] += starts[at - 1]
@@ -334,31 +353,43 @@ inline fn RankIndex.position_of(self, rank: Int) -> Int {
 
 // Cuts the kept items wherever a changed item leaves or arrives.
 fn blocks(old_ranks: [Int], new_ranks: [Int], kept: Int) -> List<Block> {
-  proved require kept >= 0, are_ranks(old_ranks, kept), are_ranks(new_ranks, kept)
-  claim are_apart(result, kept + old_ranks.size, kept + new_ranks.size)
-  claim every rank in 0..kept {
-    carries(result, place_of(rank, old_ranks), place_of(rank, new_ranks))
+  spec is_proper = kept >= 0 and are_ranks(old_ranks, kept) and are_ranks(new_ranks, kept)
+
+  claim if is_proper {
+    are_apart(result, kept + old_ranks.size, kept + new_ranks.size)
+  }
+
+  claim if is_proper {
+    every rank in 0..kept {
+      carries(result, place_of(rank, old_ranks), place_of(rank, new_ranks))
+    }
   }
 
   var found = List<Block>(), start = 0, left = 0, arrived = 0
   while start < kept {
     // The blocks so far take each kept item below `start` from its old place to its new one.
-    invariant every rank in 0..start {
-      carries(found, place_of(rank, old_ranks), place_of(rank, new_ranks))
+    invariant if is_proper {
+      every rank in 0..start {
+        carries(found, place_of(rank, old_ranks), place_of(rank, new_ranks))
+      }
     }
 
-    invariant (left == 0 or old_ranks[left - 1] <= start)
-      and (arrived == 0 or new_ranks[arrived - 1] <= start)
+    invariant if is_proper {
+      (left == 0 or old_ranks[left - 1] <= start)
+        and (arrived == 0 or new_ranks[arrived - 1] <= start)
+    }
 
     while left < old_ranks.size and old_ranks[left] <= start { left += 1 }
     while arrived < new_ranks.size and new_ranks[arrived] <= start { arrived += 1 }
     end = min(old_ranks.get(left) else kept, new_ranks.get(arrived) else kept)
     found.push(Block { from: start + left, to: start + arrived, size: end - start })
-    prove every rank in start..end {
-      found[found.size - 1].carries(place_of(rank, old_ranks), place_of(rank, new_ranks))
-    } by {
-      place_behind(rank, old_ranks, kept, left)
-      place_behind(rank, new_ranks, kept, arrived)
+    proof if is_proper {
+      prove every rank in start..end {
+        found[found.size - 1].carries(place_of(rank, old_ranks), place_of(rank, new_ranks))
+      } by {
+        place_behind(rank, old_ranks, kept, left)
+        place_behind(rank, new_ranks, kept, arrived)
+      }
     }
 
     start = end
@@ -370,20 +401,31 @@ fn blocks(old_ranks: [Int], new_ranks: [Int], kept: Int) -> List<Block> {
 // Moves each block to its place, and doesn't touch one that's already there. Each pass goes against
 // the way that its blocks move, so only changed items are ever in the way.
 fn shift<T>(edit items: [T], blocks: [Block]) {
-  proved require are_apart(blocks, items.size, items.size)
-  claim every block in blocks { block.is_at(block.to, items, old items) }
+  spec is_proper = are_apart(blocks, items.size, items.size)
+
+  claim if is_proper {
+    every block in blocks { block.is_at(block.to, items, old items) }
+  }
 
   for done, block in blocks {
-    invariant every at, other in blocks {
-      other.is_at(if at < done { min(other.from, other.to) } else { other.from }, items, old items)
+    invariant if is_proper {
+      every at, other in blocks {
+        other.is_at(
+          if at < done { min(other.from, other.to) } else { other.from },
+          items,
+          old items,
+        )
+      }
     }
 
     if block.to < block.from { move_down(edit items, block) }
   }
 
   for left, block in reverse blocks {
-    invariant every at, other in blocks {
-      other.is_at(if at < left { min(other.from, other.to) } else { other.to }, items, old items)
+    invariant if is_proper {
+      every at, other in blocks {
+        other.is_at(if at < left { min(other.from, other.to) } else { other.to }, items, old items)
+      }
     }
 
     if block.to > block.from { move_up(edit items, block) }
@@ -391,31 +433,44 @@ fn shift<T>(edit items: [T], blocks: [Block]) {
 }
 
 fn move_down<T>(edit items: [T], block: Block) {
-  proved require 0 <= block.to < block.from, 0 <= block.size <= items.size - block.from
-  claim block.is_at(block.to, items, old items)
-  claim is_same_outside(items, old items, block.to, block.from + block.size)
+  spec is_proper = 0 <= block.to < block.from and 0 <= block.size <= items.size - block.from
+
+  claim if is_proper { block.is_at(block.to, items, old items) }
+  claim if is_proper {
+    is_same_outside(items, old items, block.to, block.from + block.size)
+  }
 
   for done in 0..block.size {
     // The first items have arrived, and those still to move are untouched.
-    invariant every at in 0..done { came_from(items, block.to + at, old items, block.from + at) }
-    invariant is_same_outside(items, old items, block.to, block.from + done)
+    invariant if is_proper {
+      every at in 0..done { came_from(items, block.to + at, old items, block.from + at) }
+    }
+
+    invariant if is_proper {
+      is_same_outside(items, old items, block.to, block.from + done)
+    }
 
     items.swap(block.to + done, block.from + done)
   }
 }
 
 fn move_up<T>(edit items: [T], block: Block) {
-  proved require 0 <= block.from < block.to, 0 <= block.size <= items.size - block.to
-  claim block.is_at(block.to, items, old items)
-  claim is_same_outside(items, old items, block.from, block.to + block.size)
+  spec is_proper = 0 <= block.from < block.to and 0 <= block.size <= items.size - block.to
+
+  claim if is_proper { block.is_at(block.to, items, old items) }
+  claim if is_proper {
+    is_same_outside(items, old items, block.from, block.to + block.size)
+  }
 
   for left in reverse 0..block.size {
     // The last items have arrived, and those still to move are untouched.
-    invariant every at in left..block.size {
-      came_from(items, block.to + at, old items, block.from + at)
+    invariant if is_proper {
+      every at in left..block.size { came_from(items, block.to + at, old items, block.from + at) }
     }
 
-    invariant is_same_outside(items, old items, block.from + left, block.to + block.size)
+    invariant if is_proper {
+      is_same_outside(items, old items, block.from + left, block.to + block.size)
+    }
 
     items.swap(block.to + left, block.from + left)
   }

@@ -146,19 +146,22 @@ inline fn weave_one<T: Plain, E>(
   before: fn(T, T) -> Bool fails E,
 ) -> Rest fails E {
   spec scale = scale_for(all, before)
-  spec is_ready = scale.fit(before) and is_merging(scale, old to, from, middle, whole, old rest)
+  spec is_proper = to.size == from.size
+    and whole.fits(middle, from.size)
+    and (old rest).remains_of(whole)
+    and is_dealing(old to, from, middle, whole, old rest)
+  spec is_ready =
+    is_proper and scale.fit(before) and is_merging(scale, old to, from, middle, whole, old rest)
 
-  proved require to.size == from.size, whole.fits(middle, from.size), rest.remains_of(whole)
-  proved require is_dealing(to, from, middle, whole, rest)
-  claim if succeeds {
+  claim if succeeds and is_proper {
     result.remains_of(whole) and result.is_put_back(to, from, middle)
   }
 
-  claim if succeeds {
+  claim if succeeds and is_proper {
     is_same_outside(to, old to, whole.start(middle), whole.end(middle))
   }
 
-  claim if succeeds { is_dealing(to, from, middle, whole, result) }
+  claim if succeeds and is_proper { is_dealing(to, from, middle, whole, result) }
   claim if succeeds and is_ready {
     is_merging(scale, to, from, middle, whole, result)
       and tally.inversions - old tally.inversions + result.inversions(scale, from)
@@ -166,8 +169,14 @@ inline fn weave_one<T: Plain, E>(
   }
 
   for _ in 0..from.size {
-    invariant rest.remains_of(whole) and is_dealing(to, from, middle, whole, rest)
-    invariant is_same_outside(to, old to, whole.start(middle), whole.end(middle))
+    invariant if is_proper {
+      rest.remains_of(whole) and is_dealing(to, from, middle, whole, rest)
+    }
+
+    invariant if is_proper {
+      is_same_outside(to, old to, whole.start(middle), whole.end(middle))
+    }
+
     invariant if is_ready {
       is_merging(scale, to, from, middle, whole, rest)
         and tally.inversions - old tally.inversions + rest.inversions(scale, from)
@@ -181,7 +190,10 @@ inline fn weave_one<T: Plain, E>(
     (next, lefts) = step_one(from, middle, edit to, rest, steps, edit calls, whole, all, before)
     tally.comparisons += 2 * steps
     prove tally.comparisons == spent + calls.count  // The sum is the number of calls.
-    proof done_is_kept(to, earlier, middle, whole, rest, rest.start(middle), rest.end(middle))
+    proof if is_proper {
+      done_is_kept(to, earlier, middle, whole, rest, rest.start(middle), rest.end(middle))
+    }
+
     if next.steps() < 0 { break }
 
     proof if is_ready {
@@ -198,7 +210,10 @@ inline fn weave_one<T: Plain, E>(
   (start, cut) = (rest.left + rest.right - middle, rest.left_end + rest.right - middle)
   to[start..cut].copy_from(from[rest.left..rest.left_end])
   to[cut..cut + rest.right_end - rest.right].copy_from(from[rest.right..rest.right_end])
-  proof done_is_kept(to, woven, middle, whole, rest, start, rest.end(middle))
+  proof if is_proper {
+    done_is_kept(to, woven, middle, whole, rest, start, rest.end(middle))
+  }
+
   rest
 }
 
@@ -239,26 +254,28 @@ fn step_both<T: Plain, E>(
   before: fn(T, T) -> Bool fails E,
 ) -> (Rest, Rest, Int) fails E {
   spec scale = scale_for(all, before)
-  spec is_ready = scale.fit(before)
+  spec is_proper = are_apart(lower, upper, middle, from.size)
+    and (old low).remains_of(lower)
+    and (old high).remains_of(upper)
+    and is_dealing(old to, from, middle, lower, old low)
+    and is_dealing(old to, from, middle, upper, old high)
+  spec is_ready = is_proper
+    and scale.fit(before)
     and is_merging(scale, old to, from, middle, lower, old low)
     and is_merging(scale, old to, from, middle, upper, old high)
 
   require to.size == from.size, 0 <= steps <= round
   require has_room(low, steps, middle, from.size), has_room(high, steps, middle, from.size)
-  proved require are_apart(lower, upper, middle, from.size),
-    low.remains_of(lower),
-    high.remains_of(upper)
-  proved require is_dealing(to, from, middle, lower, low), is_dealing(to, from, middle, upper, high)
   claim if succeeds { calls.count == old calls.count + 4 * steps }
-  claim if succeeds {
+  claim if succeeds and is_proper {
     result.0.follows(low, steps) and result.1.follows(high, steps)
   }
 
-  claim if succeeds {
+  claim if succeeds and is_proper {
     is_dealing(to, from, middle, lower, result.0) and is_dealing(to, from, middle, upper, result.1)
   }
 
-  claim if succeeds {
+  claim if succeeds and is_proper {
     identical(done(to, middle, lower, low), done(old to, middle, lower, low))
       and identical(done(to, middle, upper, high), done(old to, middle, upper, high))
   }
@@ -273,10 +290,19 @@ fn step_both<T: Plain, E>(
   var lefts = 0
   for step in 0..steps {
     invariant calls.count == old calls.count + 4 * step
-    invariant low.follows(old low, step) and high.follows(old high, step)
-    invariant is_dealing(to, from, middle, lower, low) and is_dealing(to, from, middle, upper, high)
-    invariant identical(done(to, middle, lower, old low), done(old to, middle, lower, old low))
-    invariant identical(done(to, middle, upper, old high), done(old to, middle, upper, old high))
+    invariant if is_proper { low.follows(old low, step) and high.follows(old high, step) }
+    invariant if is_proper {
+      is_dealing(to, from, middle, lower, low) and is_dealing(to, from, middle, upper, high)
+    }
+
+    invariant if is_proper {
+      identical(done(to, middle, lower, old low), done(old to, middle, lower, old low))
+    }
+
+    invariant if is_proper {
+      identical(done(to, middle, upper, old high), done(old to, middle, upper, old high))
+    }
+
     invariant if is_ready {
       is_merging(scale, to, from, middle, lower, low)
         and is_merging(scale, to, from, middle, upper, high)
@@ -286,10 +312,16 @@ fn step_both<T: Plain, E>(
 
     spec earlier = to
     take_both(from, middle, edit to, edit low, edit calls, lower, all, before)
-    proof other_is_kept(to, earlier, middle, lower, old low, upper, old high, high)
+    proof if is_proper {
+      other_is_kept(to, earlier, middle, lower, old low, upper, old high, high)
+    }
+
     spec halfway = to
     take_both(from, middle, edit to, edit high, edit calls, upper, all, before)
-    proof other_is_kept(to, halfway, middle, upper, old high, lower, old low, low)
+    proof if is_proper {
+      other_is_kept(to, halfway, middle, upper, old high, lower, old low, low)
+    }
+
     lefts += low.left + low.left_end + high.left + high.left_end
   }
 
@@ -309,17 +341,19 @@ fn step_one<T: Plain, E>(
   before: fn(T, T) -> Bool fails E,
 ) -> (Rest, Int) fails E {
   spec scale = scale_for(all, before)
-  spec is_ready = scale.fit(before) and is_merging(scale, old to, from, middle, whole, old rest)
+  spec is_proper = whole.fits(middle, from.size)
+    and (old rest).remains_of(whole)
+    and is_dealing(old to, from, middle, whole, old rest)
+  spec is_ready =
+    is_proper and scale.fit(before) and is_merging(scale, old to, from, middle, whole, old rest)
 
   require to.size == from.size, 0 <= steps <= round, has_room(rest, steps, middle, from.size)
-  proved require whole.fits(middle, from.size), rest.remains_of(whole)
-  proved require is_dealing(to, from, middle, whole, rest)
   claim if succeeds { calls.count == old calls.count + 2 * steps }
-  claim if succeeds {
+  claim if succeeds and is_proper {
     result.0.follows(rest, steps) and is_dealing(to, from, middle, whole, result.0)
   }
 
-  claim if succeeds {
+  claim if succeeds and is_proper {
     is_same_outside(to, old to, rest.start(middle), rest.end(middle))
   }
 
@@ -331,8 +365,14 @@ fn step_one<T: Plain, E>(
   var lefts = 0
   for step in 0..steps {
     invariant calls.count == old calls.count + 2 * step
-    invariant rest.follows(old rest, step) and is_dealing(to, from, middle, whole, rest)
-    invariant is_same_outside(to, old to, (old rest).start(middle), (old rest).end(middle))
+    invariant if is_proper {
+      rest.follows(old rest, step) and is_dealing(to, from, middle, whole, rest)
+    }
+
+    invariant if is_proper {
+      is_same_outside(to, old to, (old rest).start(middle), (old rest).end(middle))
+    }
+
     invariant if is_ready {
       is_merging(scale, to, from, middle, whole, rest)
         and 2 * lefts == earned(scale, from, whole, old rest, rest)
@@ -352,7 +392,7 @@ inline fn has_room(rest: Rest, steps: Int, middle: Size, size: Size) -> Bool {
 }
 
 // Takes a step at each end.
-internal inline fn take_both<T: Plain, E>(
+pub inline fn take_both<T: Plain, E>(
   from: [T],
   middle: Size,
   edit to: [T],
@@ -363,21 +403,27 @@ internal inline fn take_both<T: Plain, E>(
   before: fn(T, T) -> Bool fails E,
 ) fails E {
   spec scale = scale_for(all, before)
+  spec is_proper = to.size == from.size
+    and whole.fits(middle, from.size)
+    and (old rest).is_within(whole)
+    and (old rest).size() >= 2
+    and (old rest).left < whole.left_end
+    and (old rest).right < whole.right_end
+    and whole.left < (old rest).left_end
+    and whole.right < (old rest).right_end
+    and is_dealing(old to, from, middle, whole, old rest)
 
-  proved require to.size == from.size, whole.fits(middle, from.size), rest.is_within(whole)
-  proved require rest.size() >= 2, rest.left < whole.left_end, rest.right < whole.right_end
-  proved require whole.left < rest.left_end, whole.right < rest.right_end
-  proved require is_dealing(to, from, middle, whole, rest)
   claim if succeeds { calls.count == old calls.count + 2 }
-  claim if succeeds {
+  claim if succeeds and is_proper {
     rest.follows(old rest, 1) and is_dealing(to, from, middle, whole, rest)
   }
 
-  claim if succeeds {
+  claim if succeeds and is_proper {
     is_same_outside(to, old to, (old rest).start(middle), (old rest).end(middle))
   }
 
   claim if succeeds
+      and is_proper
       and scale.fit(before)
       and is_merging(scale, old to, from, middle, whole, old rest) {
     is_merging(scale, to, from, middle, whole, rest)
@@ -389,7 +435,7 @@ internal inline fn take_both<T: Plain, E>(
 }
 
 // These choose a position and then read it, because a choice between two records becomes a branch.
-internal inline fn take_first<T: Plain, E>(
+pub inline fn take_first<T: Plain, E>(
   from: [T],
   middle: Size,
   edit to: [T],
@@ -400,17 +446,22 @@ internal inline fn take_first<T: Plain, E>(
   before: fn(T, T) -> Bool fails E,
 ) fails E {
   spec scale = scale_for(all, before)
-  spec is_ready = scale.fit(before) and is_merging(scale, old to, from, middle, whole, old rest)
+  spec is_proper = to.size == from.size
+    and whole.fits(middle, from.size)
+    and (old rest).is_within(whole)
+    and (old rest).size() > 0
+    and (old rest).left < whole.left_end
+    and (old rest).right < whole.right_end
+    and is_dealing(old to, from, middle, whole, old rest)
+  spec is_ready =
+    is_proper and scale.fit(before) and is_merging(scale, old to, from, middle, whole, old rest)
 
-  proved require to.size == from.size, whole.fits(middle, from.size), rest.is_within(whole)
-  proved require rest.size() > 0, rest.left < whole.left_end, rest.right < whole.right_end
-  proved require is_dealing(to, from, middle, whole, rest)
   claim if succeeds { calls.count == old calls.count + 1 }
-  claim if succeeds {
+  claim if succeeds and is_proper {
     rest.has_taken(old rest, 1, 0) and is_dealing(to, from, middle, whole, rest)
   }
 
-  claim if succeeds {
+  claim if succeeds and is_proper {
     is_same_outside(to, old to, rest.start(middle) - 1, rest.start(middle))
   }
 
@@ -425,7 +476,7 @@ internal inline fn take_first<T: Plain, E>(
   rest.left += 1 - Int(is_right)
   rest.right += Int(is_right)
 
-  proof step_deals(to, old to, from, middle, whole, old rest, rest)
+  proof if is_proper { step_deals(to, old to, from, middle, whole, old rest, rest) }
   proof if is_ready {
     front_merges(scale, to, old to, from, middle, whole, old rest, rest)
   }
@@ -442,17 +493,22 @@ inline fn take_last<T: Plain, E>(
   before: fn(T, T) -> Bool fails E,
 ) fails E {
   spec scale = scale_for(all, before)
-  spec is_ready = scale.fit(before) and is_merging(scale, old to, from, middle, whole, old rest)
+  spec is_proper = to.size == from.size
+    and whole.fits(middle, from.size)
+    and (old rest).is_within(whole)
+    and (old rest).size() > 0
+    and whole.left < (old rest).left_end
+    and whole.right < (old rest).right_end
+    and is_dealing(old to, from, middle, whole, old rest)
+  spec is_ready =
+    is_proper and scale.fit(before) and is_merging(scale, old to, from, middle, whole, old rest)
 
-  proved require to.size == from.size, whole.fits(middle, from.size), rest.is_within(whole)
-  proved require rest.size() > 0, whole.left < rest.left_end, whole.right < rest.right_end
-  proved require is_dealing(to, from, middle, whole, rest)
   claim if succeeds { calls.count == old calls.count + 1 }
-  claim if succeeds {
+  claim if succeeds and is_proper {
     rest.has_taken(old rest, 0, 1) and is_dealing(to, from, middle, whole, rest)
   }
 
-  claim if succeeds {
+  claim if succeeds and is_proper {
     is_same_outside(to, old to, rest.end(middle), rest.end(middle) + 1)
   }
 
@@ -471,7 +527,7 @@ inline fn take_last<T: Plain, E>(
   rest.left_end -= Int(is_left)
   rest.right_end -= 1 - Int(is_left)
 
-  proof step_deals(to, old to, from, middle, whole, old rest, rest)
+  proof if is_proper { step_deals(to, old to, from, middle, whole, old rest, rest) }
   proof if is_ready {
     back_merges(scale, to, old to, from, middle, whole, old rest, rest)
   }
