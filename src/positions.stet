@@ -80,7 +80,7 @@ pub fn Ranking.add<P: Position, T, E>(
       and @sorter.has_sorted(scale, @order)
   }
 
-  proof if is_proper { indirect.positions_fit(@unsorted, items, before) }
+  proof if is_ready { indirect.positions_fit(@unsorted, items, before) }
   prove if is_ready {
     run.starts(@order[@sorter.end..], (a, b) => is_before_at(items, a, b, before))
   }
