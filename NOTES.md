@@ -12,7 +12,7 @@
   list costs 1.75 comparisons an item. It could first check whether each is still between its
   neighbors, at a small cost to every repair.
 - **Should the claims about order ask for a comparison that can't panic?** They don't, so proving
-  them for one that might can fail, and stop the release of a user whose claims reach a call.
+  them for one that might can fail, and stop the release of a user whose claims rely on them.
   Asking for it should mend much of that, but each user who relies on them would have to show it.
 
 ## Rules that must always hold
@@ -24,8 +24,8 @@
 5. The number of comparisons that I'm told is the number of times that my comparison was called.
 6. A repair gives the list that a full sort would, and is cheap when few items changed.
 7. The measures of disorder are exact, and taking them doesn't change my list.
-8. Unless my own claims reach a call of the package, I can release my program with any comparison,
-   and prove none of the package's claims. So it has no `proved require`: write `claim if` instead.
+8. I can release my program with any comparison, and need only prove the package's claims if my own
+   rely on them. So the package has no `proved require`. Write `claim if` instead.
 
 ## Other rules
 - Runs are split from the left, so `[3, 2, 2, 1]` is two falling runs. A single item left at the end

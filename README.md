@@ -98,11 +98,10 @@ If it's also consistent (a strict weak order):
 - Parts of the count of comparisons are proved, but a whole sort's total isn't.
 
 ### In your own proofs
-If a function of yours has a claim and calls this package, even through a helper, your release
-proves the package's claims again for your comparison. That takes a minute or more, and **it can
-fail, which stops the release.** It's likeliest to if the comparison might panic, as
-`scores[a] > scores[b]` might, but a long one can be too much for the prover too. If it fails,
-simplify the comparison, or sort before you call the function that has the claim.
+If a claim of yours relies on one of these, your release proves it again for your comparison, which
+can take a minute or two. **That proof can fail,** even if you only rely on no item being lost. It's
+likeliest to if the comparison might panic, as `scores[a] > scores[b]` might, but a long one can be
+too much for the prover too. Then simplify the comparison, or test your rule instead.
 
 ### Working on the proofs
 The proofs are done again for each program here, the benchmarks too, so `stet prove` is slow the
@@ -122,7 +121,7 @@ put the items in order.
 - That nothing panics. The sorts, `repair` and `measure` are tried on up to two million items, with
   consistent and inconsistent comparisons (test/large.stet). The wider positions for a list of over
   2^32 items are only tried on short lists.
-- That your release proves none of the package's claims unless your own claims reach a call of it
+- That your release proves none of the package's claims unless your own rely on them
   (test/release.sh).
 
 ## What's checked as it runs
