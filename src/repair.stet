@@ -10,7 +10,8 @@ import ./runs
 import ./scale { can_compare }
 import ./search { bisect }
 import ./stable {
-  goes_first, has_neighbors_in_order, has_stable_neighbors, is_sorted_except, is_stable_sort,
+  goes_first, has_neighbors_in_order, has_stable_neighbors, is_order, is_sorted_except,
+  is_stable_sort,
 }
 import ./tally { Tally }
 
@@ -19,6 +20,14 @@ const few_changes = 16
 
 // Kept items that are neighbors both before and after the repair.
 data Block { from: Int, to: Int, size: Int }
+
+// Where a repair puts each item. Making one takes all of the comparisons, and moves nothing.
+pub data Plan {
+  kept: Int,
+  order: List<Int> = [],      // The changed positions, in the order of their items.
+  old_ranks: List<Int> = [],  // How many kept items are ahead of each changed one now,
+  new_ranks: List<Int> = [],  // and how many will be ahead of each one in `order`.
+}
 
 // `changed` has the positions of the changed items, in order and with no repeats.
 pub fn repair<T: Copy, E>(
@@ -44,12 +53,29 @@ pub fn repair<T: Copy, E>(
     return
   }
 
-  // How many kept items are ahead of each changed one, now and after the repair.
+  plan = plan_for(items, changed, edit tally, before)
+  plan.apply(edit items)
+  proof if is_proper { stable.order_sorts(items, old items, plan.sources(), before) }
+}
+
+// Plans the repair of at least one changed item.
+pub fn plan_for<T, E>(
+  items: [T],
+  changed: [Int],
+  edit tally: Tally,
+  before: fn(T, T) -> Bool fails E,
+) -> Plan fails E {
+  spec is_proper = are_positions(changed, items.size) and changed.size > 0
+  spec is_ready =
+    is_proper and is_strict_weak_order(items, before) and is_sorted_except(items, changed, before)
+
+  claim if succeeds and is_proper { result.is_for(changed, items.size) }
+  claim if succeeds and is_ready { has_neighbors_in_order(result.sources(), items, before) }
+
+  kept = items.size - changed.size
   old_ranks = List.filled_by(changed.size, at => changed[at] - at)
   proof if is_proper { ranks.positions_give_ranks(changed, old_ranks, items.size) }
-  proof if is_proper {
-    ranks.kept_are_unchanged(changed, old_ranks, items.size - changed.size)
-  }
+  proof if is_proper { ranks.kept_are_unchanged(changed, old_ranks, kept) }
 
   order = sorted_positions(items, changed, edit tally, before)
   prove if is_proper {
@@ -62,26 +88,32 @@ pub fn repair<T: Copy, E>(
     find_ranks(items, order, old_ranks, edit tally.comparisons, before)
   }
 
-  // The comparisons are done, so nothing can fail while the changed items are set aside.
-  kept = items.size - changed.size
-  move_all(edit items, order, old_ranks, new_ranks, kept)
-
-  spec places = kept_places(kept, old_ranks)
-  spec sources = if is_proper { ranks.woven(places, order, new_ranks) } else { [] }
   proof if is_proper {
     ranks.rewoven_is_order(changed, order, old_ranks, new_ranks, kept)
-    ranks.woven_gathers(items, old items, places, order, new_ranks)
-    stable.order_permutes(items, old items, sources)
   }
 
   // These steps call the comparison, so they're kept apart from those that hold for any.
-  proof if is_proper {
-    prove if is_ready { has_neighbors_in_order(sources, old items, before) } by {
-      ranks.kept_are_in_order(old items, changed, old_ranks, before)
-      ranks.woven_is_in_order(places, order, new_ranks, old items, before)
-    }
+  proof if is_ready {
+    ranks.kept_are_in_order(items, changed, old_ranks, before)
+    ranks.woven_is_in_order(kept_places(kept, old_ranks), order, new_ranks, items, before)
+  }
 
-    stable.order_sorts(items, old items, sources, before)
+  Plan { kept, order, old_ranks, new_ranks }
+}
+
+// Rearranges the list that the plan was made for, or any other of that size.
+pub fn Plan.apply<T: Copy>(self, edit items: [T]) {
+  spec is_proper = @is_valid(items.size)
+
+  claim if is_proper { is_permutation(items, old items) }
+  claim if is_proper {
+    every at in 0..items.size { came_from(items, at, old items, @sources()[at]) }
+  }
+
+  move_all(edit items, @order, @old_ranks, @new_ranks, @kept)
+  proof if is_proper {
+    ranks.woven_gathers(items, old items, kept_places(@kept, @old_ranks), @order, @new_ranks)
+    stable.order_permutes(items, old items, @sources())
   }
 }
 
@@ -477,6 +509,29 @@ fn move_up<T>(edit items: [T], block: Block) {
 }
 
 // The rest is for the proofs above.
+
+// For each position after the repair, the one that its item comes from.
+pub spec fn Plan.sources(self) -> [Int] {
+  if @order.size != @new_ranks.size or not are_ranks(@new_ranks, max(@kept, 0)) { return [] }
+  ranks.woven(kept_places(@kept, @old_ranks), @order, @new_ranks)
+}
+
+// It rearranges a list of this size.
+pub spec fn Plan.is_valid(self, size: Int) -> Bool {
+  0 <= @kept == size - @order.size
+    and @old_ranks.size == @new_ranks.size == @order.size
+    and are_ranks(@old_ranks, @kept)
+    and are_ranks(@new_ranks, @kept)
+    and (every position in @order { 0 <= position < size })
+    and is_order(@sources(), size)
+}
+
+pub spec fn Plan.is_for(self, changed: [Int], size: Int) -> Bool {
+  @is_valid(size)
+    and is_permutation(@order, changed)
+    and @old_ranks.size == changed.size
+    and every at, rank in @old_ranks { rank == changed[at] - at }
+}
 
 proof fn positions_are_consistent<T>(changed: [Int], items: [T], before: fn(T, T) -> Bool) {
   require are_positions(changed, items.size)
