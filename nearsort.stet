@@ -6,7 +6,10 @@
 
 pub module
 
+part src/tables
+
 import ./src/disorder { inverted_pairs, is_farthest }
+import ./src/marks { Marks }
 import ./src/measures { RunCounter }
 import ./src/positions { Ranking }
 import ./src/powersort
@@ -33,11 +36,15 @@ pub data Disorder {
   farthest_move: Int,  // The most places that sorting would move any item.
 }
 
-// A position that was given to `repair` isn't in the list, which has this size.
+// A position isn't in the list or the table, which has this size.
 pub data NoSuchPosition { position: Int, size: Int }
 
 NoSuchPosition is Shown {
   fn text(self) -> Text { "there is no position {@position} in a list of size {@size}" }
+}
+
+inline fn check_position(position: Int, size: Int) fails NoSuchPosition {
+  if position < 0 or position >= size { fail NoSuchPosition { position, size } }
 }
 
 // Returns the items in order, with ties as they were, and the number of calls of `before`.
@@ -122,9 +129,7 @@ pub fn repair<T: Copy, E>(
     is_stable_sort(items, old items, before)
   }
 
-  for position in changed {
-    if position < 0 or position >= items.size { fail NoSuchPosition { position, size: items.size } }
-  }
+  for position in changed { check_position(position, items.size) }
 
   var distinct = changed.sorted(), tally = Tally {}
   distinct.dedup()
