@@ -13,7 +13,7 @@ import ./src/marks { Marks }
 import ./src/measures { RunCounter }
 import ./src/positions { Ranking }
 import ./src/powersort
-import ./src/repair as repairs
+import ./src/repair as repairs { Plan }
 import ./src/runs
 import ./src/stable { is_sorted_except, is_stable_sort }
 import ./src/tally { Tally }

@@ -43,3 +43,43 @@ pub fn Table.remove(edit self, position: Int) -> ignorable T fails NoSuchPositio
   @marks.remove(position)
   @rows.remove(position)
 }
+
+pub data Settled { comparisons: Int, moves: Moves }
+
+// Puts the rows in order, with ties as they stood, and leaves none pending. If `before` fails, the
+// table is as it was.
+//
+// Give a table the same comparison each time, since the rows that aren't pending are trusted to be
+// in its order.
+pub fn Table.settle<T: Copy, E>(edit self, before: fn(T, T) -> Bool fails E) -> ignorable Settled
+    fails E {
+  var tally = Tally {}
+  pending = @marks.positions()
+  plan = if pending.is_empty() {
+    Plan { kept: @rows.size }
+  } else {
+    repairs.plan_for(@rows, pending, edit tally, before)
+  }
+
+  // The comparisons are done, so nothing can fail from here on.
+  plan.apply(edit @rows)
+  @marks.clear(pending)
+  Settled { comparisons: tally.comparisons, moves: Moves.new(plan) }
+}
+
+// A pending row's position just before settling and just after, which may be the same.
+pub data Move { from: Int, to: Int }
+
+// What a settling did. The rows that weren't pending kept their order, and filled the places left.
+pub type Moves {
+  pub readonly list: List<Move>,  // One for each pending row, in order of `from`.
+}
+
+fn Moves.new(plan: Plan) -> Moves {
+  var list = List.filled_by(plan.order.size, at => {
+    Move { from: plan.order[at], to: plan.new_ranks[at] + at }
+  })
+
+  list.sort_by_int(move => move.from)
+  Moves { list }
+}
