@@ -29,6 +29,8 @@ pub data Plan {
   new_ranks: List<Int> = [],  // and how many will be ahead of each one in `order`.
 }
 
+pub fn Plan.size(self) -> Int { @kept + @order.size }
+
 // `changed` has the positions of the changed items, in order and with no repeats.
 pub fn repair<T: Copy, E>(
   edit items: [T],
@@ -261,7 +263,7 @@ fn find_few_ranks<T, E>(
 }
 
 // The position of the kept item with this rank, if the changed items have the given ranks.
-inline fn kept_position(rank: Int, changed_ranks: [Int]) -> Int {
+pub inline fn kept_position(rank: Int, changed_ranks: [Int]) -> Int {
   claim if changed_ranks.sorted((a, b) => a < b) { result == place_of(rank, changed_ranks) }
 
   rank + changed_ranks.partition_point(changed_rank => changed_rank <= rank)

@@ -73,13 +73,37 @@ pub data Move { from: Int, to: Int }
 // What a settling did. The rows that weren't pending kept their order, and filled the places left.
 pub type Moves {
   pub readonly list: List<Move>,  // One for each pending row, in order of `from`.
+  plan: Plan,
 }
 
-fn Moves.new(plan: Plan) -> Moves {
+fn Moves.new(take plan: Plan) -> Moves {
   var list = List.filled_by(plan.order.size, at => {
     Move { from: plan.order[at], to: plan.new_ranks[at] + at }
   })
 
   list.sort_by_int(move => move.from)
-  Moves { list }
+  Moves { list, plan }
+}
+
+// A list can't follow a table's moves unless it has an item for each row.
+pub data WrongSize { size: Int, expected: Int }
+
+WrongSize is Shown {
+  fn text(self) -> Text {
+    "the moves are for a list of size {@expected}, and not {@size}"
+  }
+}
+
+// Moves another list's items as the table's rows were moved. It copies just the pending ones.
+pub fn Moves.rearrange<T: Copy>(self, edit items: [T]) fails WrongSize {
+  if items.size != @plan.size() { fail WrongSize { size: items.size, expected: @plan.size() } }
+  @plan.apply(edit items)
+}
+
+// Returns where the row that was at this position went, whether it was pending or not.
+pub fn Moves.destination(self, position: Int) -> Int fails NoSuchPosition {
+  check_position(position, @plan.size())
+  ahead = @list.partition_point(move => move.from < position)
+  if @list.get(ahead) is some(move) and move.from == position { return move.to }
+  repairs.kept_position(position - ahead, @plan.new_ranks)
 }

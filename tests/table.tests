@@ -1,4 +1,4 @@
-import nearsort { Moves, NoSuchPosition, Table }
+import nearsort { Moves, NoSuchPosition, Table, WrongSize }
 
 // Rows are compared by their number alone, and the letter tells ties apart.
 data Row { number: Int, letter: Text }
@@ -74,6 +74,33 @@ test "a row stays pending as others come and go" {
   expect table.rows == rows("45y 10a 30c 5x 50e 30z") and table.pending_count() == 3
   expect shown(table.settle(by_number).moves) == "0→4 3→0 5→3"
   expect table.rows == rows("5x 10a 30c 30z 45y 50e")
+}
+
+test "the moves rearrange another list, and say where any row went" {
+  var table = edited(), column = "p q r s t u".words().list()
+  moves = table.settle(by_number).moves
+  moves.rearrange(edit column)
+  expect column == ["s", "q", "r", "u", "p", "t"]
+  expect List.filled_by(6, position => moves.destination(position)) == [4, 1, 2, 0, 5, 3]
+}
+
+test "the moves refuse a list of another size" {
+  var table = edited()
+  moves = table.settle(by_number).moves
+  size = each(0, 5, 7)
+  var column = List.filled_by(size, at => at)
+  expect moves.rearrange(edit column) fails WrongSize(e) and e == WrongSize { size, expected: 6 }
+  expect column == List.filled_by(size, at => at)
+}
+
+expect "{WrongSize { size: 5, expected: 6 }}" == "the moves are for a list of size 6, and not 5"
+
+test "the moves refuse a position that's outside" {
+  var table = edited()
+  moves = table.settle(by_number).moves
+  position = each(6, -1, Int.min_value(), Int.max_value())
+  expect moves.destination(position) fails NoSuchPosition(e)
+    and e == NoSuchPosition { position, size: 6 }
 }
 
 test "ties keep the order that they stood in" {
