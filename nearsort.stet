@@ -15,6 +15,7 @@ import ./src/positions { Ranking }
 import ./src/powersort
 import ./src/repair as repairs { Plan }
 import ./src/runs
+import ./src/settling
 import ./src/stable { is_sorted_except, is_stable_sort }
 import ./src/tally { Tally }
 import ./src/turns { are_counts, falls_in, starts_run }

@@ -6,7 +6,7 @@ import ./powersort
 import ./ranks {
   are_positions, are_ranks, came_from, fit_between, kept_places, place_behind, place_of,
 }
-import ./runs
+import ./runs { Run }
 import ./scale { can_compare }
 import ./search { bisect }
 import ./stable {
@@ -24,9 +24,9 @@ data Block { from: Int, to: Int, size: Int }
 // Where a repair puts each item. Making one takes all of the comparisons, and moves nothing.
 pub data Plan {
   kept: Int,
-  order: List<Int> = [],      // The changed positions, in the order of their items.
-  old_ranks: List<Int> = [],  // How many kept items are ahead of each changed one now,
-  new_ranks: List<Int> = [],  // and how many will be ahead of each one in `order`.
+  order: List<Int>,      // The changed positions, in the order of their items.
+  old_ranks: List<Int>,  // How many kept items are ahead of each changed one now,
+  new_ranks: List<Int>,  // and how many will be ahead of each one in `order`.
 }
 
 pub fn Plan.size(self) -> Int { @kept + @order.size }
@@ -55,15 +55,16 @@ pub fn repair<T: Copy, E>(
     return
   }
 
-  plan = plan_for(items, changed, edit tally, before)
+  plan = plan_for(items, changed, Run { size: 0, is_falling: false }, edit tally, before)
   plan.apply(edit items)
   proof if is_proper { stable.order_sorts(items, old items, plan.sources(), before) }
 }
 
-// Plans the repair of at least one changed item.
+// Plans the repair of at least one changed item. The first few may be `known` to make a run.
 pub fn plan_for<T, E>(
   items: [T],
   changed: [Int],
+  known: Run,
   edit tally: Tally,
   before: fn(T, T) -> Bool fails E,
 ) -> Plan fails E {
@@ -75,11 +76,11 @@ pub fn plan_for<T, E>(
   claim if succeeds and is_ready { has_neighbors_in_order(result.sources(), items, before) }
 
   kept = items.size - changed.size
-  old_ranks = List.filled_by(changed.size, at => changed[at] - at)
+  old_ranks = ranks_of(changed)
   proof if is_proper { ranks.positions_give_ranks(changed, old_ranks, items.size) }
   proof if is_proper { ranks.kept_are_unchanged(changed, old_ranks, kept) }
 
-  order = sorted_positions(items, changed, edit tally, before)
+  order = sorted_positions(items, changed, known, edit tally, before)
   prove if is_proper {
     every position in order { changed.has(position) and 0 <= position < items.size }
   }
@@ -103,6 +104,11 @@ pub fn plan_for<T, E>(
   Plan { kept, order, old_ranks, new_ranks }
 }
 
+// How many kept items are ahead of each changed one.
+pub fn ranks_of(changed: [Int]) -> List<Int> {
+  List.filled_by(changed.size, at => changed[at] - at)
+}
+
 // Rearranges the list that the plan was made for, or any other of that size.
 pub fn Plan.apply<T: Copy>(self, edit items: [T]) {
   spec is_proper = @is_valid(items.size)
@@ -123,6 +129,7 @@ pub fn Plan.apply<T: Copy>(self, edit items: [T]) {
 inline fn sorted_positions<T, E>(
   items: [T],
   changed: [Int],
+  known: Run,
   edit tally: Tally,
   before: fn(T, T) -> Bool fails E,
 ) -> List<Int> fails E {
@@ -135,7 +142,12 @@ inline fn sorted_positions<T, E>(
 
   var order = copy changed
   for position in order { items.prefetch(position) }
-  first = runs.first_run(order, edit tally.comparisons, (a, b) => is_before_at(items, a, b, before))
+  first = runs.first_run_from(
+    order,
+    known,
+    edit tally.comparisons,
+    (a, b) => is_before_at(items, a, b, before),
+  )
   proof if is_proper { positions_are_consistent(changed, items, before) }
   powersort.sort(
     edit order,

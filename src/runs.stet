@@ -50,6 +50,24 @@ pub fn first_run<T, E>(items: [T], edit comparisons: Int, before: fn(T, T) -> Bo
   Run { size, is_falling }
 }
 
+// Returns the first run, without comparing the items of a `known` start of it again.
+pub fn first_run_from<T, E>(
+  items: [T],
+  known: Run,
+  edit comparisons: Int,
+  before: fn(T, T) -> Bool fails E,
+) -> Run fails E {
+  require known.size <= items.size
+
+  if known.size < 2 { return first_run(items, edit comparisons, before) }
+  for size in known.size..items.size {
+    comparisons += 1
+    if before(items[size], items[size - 1]) != known.is_falling { return Run { ..known, size } }
+  }
+
+  Run { ..known, size: items.size }
+}
+
 // Puts a stretch at the front in order, given the list's first run, and returns the stretch's size.
 pub fn sort_front<T: Plain, E>(
   edit items: [T],

@@ -55,11 +55,7 @@ pub fn Table.settle<T: Copy, E>(edit self, before: fn(T, T) -> Bool fails E) -> 
     fails E {
   var tally = Tally {}
   pending = @marks.positions()
-  plan = if pending.is_empty() {
-    Plan { kept: @rows.size }
-  } else {
-    repairs.plan_for(@rows, pending, edit tally, before)
-  }
+  plan = settling.plan_for(@rows, pending, edit tally, before)
 
   // The comparisons are done, so nothing can fail from here on.
   plan.apply(edit @rows)

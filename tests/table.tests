@@ -112,6 +112,15 @@ test "ties keep the order that they stood in" {
   expect table.rows == rows("10a 20x 20b 20z 20c 20y")
 }
 
+test "descending rows cost a comparison for each pair, though one of them isn't pending" {
+  var table = settled("10a 20b 30c")
+  table.replace(0, row("40x"))
+  table.replace(1, row("35y"))
+  result = table.settle(by_number)
+  expect table.rows == rows("30c 35y 40x") and result.comparisons <= 2
+  expect shown(result.moves) == "0→2 1→1" and result.moves.destination(2) == 0
+}
+
 test "a row is pending once however often it's replaced, and not once it's removed" {
   var table = settled("10a 20b 30c")
   table.replace(1, row("99x"))
