@@ -1,5 +1,6 @@
-// Runs each call on lists of two million items, which is too many for the ordinary tests.
-import nearsort
+// Runs each call on lists of two million items, and tables of one million, which is too many for
+// the ordinary tests.
+import nearsort { Table }
 import random
 
 const size = 2_000_000
@@ -95,6 +96,85 @@ fn key_for(shape: Shape, at: Int, edit rng: random.Rng) -> Int {
   }
 }
 
+const table_size = 1_000_000
+
+// A settled table whose keys are 0, 10, 20 and so on.
+fn tens() -> Table<Card> {
+  var table = Table.new(List.filled_by(table_size, id => Card { key: 10 * id, id }))
+  insist(table.settle(by_key).comparisons == table_size - 1, "a sorted table is only scanned")
+  table
+}
+
+fn check_table_counts(edit rng: random.Rng) {
+  var table = tens()
+  for (gap, most) in [(100, 20_000), (2, 999_999)] {
+    for at in 0..table_size by gap { table.replace(at, table.rows[at]) }
+    result = table.settle(by_key)
+    insist(result.comparisons <= most, "rows that are still in order are cheap to settle")
+    insist(result.moves.list.size == table_size / gap, "each pending row has a move")
+    insist(result.moves.list.all(move => move.from == move.to), "no row has moved")
+  }
+
+  for id in 0..10 {
+    table.replace(rng.below(table_size), Card { key: rng.below(10 * table_size), id })
+  }
+
+  expected = table.rows.sorted_by(card => card.key)
+  insist(table.settle(by_key).comparisons < 300, "ten edits are cheap to settle")
+  insist(table.rows == expected, "ten edits settle as a stable sort")
+}
+
+fn check_many_edits(is_consistent: Bool, edit rng: random.Rng) {
+  var table = tens()
+  start = Clock.monotonic()
+  for _ in 0..100_000 {
+    id = rng.below(table_size)
+    table.replace(id, Card { key: rng.below(10 * table_size), id })
+  }
+
+  for _ in 0..100_000 {
+    table.push(Card { key: rng.below(10 * table_size), id: table.size() })
+  }
+
+  unsettled = copy table.rows
+  moves = table.settle((a, b) => if is_consistent { by_key(a, b) } else { rng.below(2) == 0 }).moves
+  var ids = unsettled.map(card => card.id)
+  moves.rearrange(edit ids)
+  places = List.filled_by(table.size(), position => moves.destination(position))
+  insist(Clock.monotonic() - start < 5s, "many edits are quick to make, settle and follow")
+
+  insist(table.rows.sorted_by(card => card.id) == unsettled, "settling keeps every row")
+  insist(ids == table.rows.map(card => card.id), "a column follows its rows")
+  insist(places.map(place => table.rows[place]) == unsettled, "so do the positions")
+  if is_consistent {
+    insist(table.rows == unsettled.sorted_by(card => card.key), "settling is a stable sort")
+  }
+}
+
+// This would take minutes if an edit went over every row or every pending one, or a settling did.
+fn check_table_speed(edit rng: random.Rng) {
+  var table = tens()
+  start = Clock.monotonic()
+  for _ in 0..200_000 {
+    at = rng.below(table_size - 2)
+    table.replace(at, table.rows[at + 2])
+    table.settle(by_key)
+  }
+
+  for at in reverse 0..table_size {
+    table.replace(at, table.rows[at])
+    insist(table.pending_count() == table_size - at, "each replaced row is pending")
+  }
+
+  for id in 0..table_size {
+    table.push(Card { key: 0, id })
+    table.insert(table.size() - 3, Card { key: 0, id })
+    table.remove(table.size() - 2)
+  }
+
+  insist(Clock.monotonic() - start < 10s, "small changes to a long table are quick")
+}
+
 fn main() {
   var rng = random.new(1)
   shuffled = List.filled_by(size, id => Card { key: rng.below(size / 4), id })
@@ -131,4 +211,8 @@ fn main() {
   nearsort.sort_plain(edit misled, (a, b) => by_key(a, b) != (rng.below(1000) == 0))
   nearsort.repair(edit misled, changed, (_, _) => rng.below(2) == 0)
   insist(misled.sorted_by(card => card.id) == shuffled, "so do sort_plain and repair")
+
+  check_table_counts(edit rng)
+  for is_consistent in [true, false] { check_many_edits(is_consistent, edit rng) }
+  check_table_speed(edit rng)
 }

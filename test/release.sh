@@ -24,6 +24,16 @@ fn make_each_call(players: [Int], before: fn(Int, Int) -> Bool) {
 
   runs = nearsort.count_runs(players, before)
   Console.print("{runs.total()} {nearsort.measure(players, before).inversions}")
+
+  var table = nearsort.Table.new(copy players)
+  table.settle(before)
+  table.insert(0, table.remove(3))
+  table.replace(1, 0)
+  table.push(1)
+  var column = copy table.rows
+  moves = table.settle(before).moves
+  moves.rearrange(edit column)
+  Console.print("{column} {moves.destination(0)} {table.into_list()}")
 }
 
 fn score_of(points: Int) -> Int {
@@ -52,4 +62,5 @@ if ! echo "$summary" | grep -q '^Proved  *1 claim,'; then
 fi
 
 test "$(out/main 20 30 20 10)" = "[1, 0, 2, 3] [1, 0, 2, 3] [1, 0, 2, 3] [1, 0, 2, 3]
-2 1"
+2 1
+[1, 0, 0, 2, 3] 4 [1, 0, 0, 2, 3]"
