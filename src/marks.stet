@@ -2,8 +2,8 @@
 //
 // Each row has a flag, which moves along with it. Reading all the flags would make a long table
 // slow to settle, so the pending positions are listed too. An insert or a removal would have to
-// renumber that list, so it only notes where the list stops being right. The flags from there on
-// are read later, which takes about as long as moving their rows did.
+// renumber that list, so it only notes where the list stops being right. Settling reads the flags
+// from there on, which are no more than the rows that were shifted or added.
 
 pub type Marks {
   pub readonly flags: List<Bool>,
@@ -38,8 +38,10 @@ pub fn Marks.remove(edit self, position: Int) {
 pub fn Marks.positions(self) -> List<Int> {
   var found = @listed.filter(position => position < @listed_below)
   found.sort()
-  for position in @listed_below..@flags.size {
-    if @flags[position] { found.push(position) }
+  var start = @listed_below
+  while @flags[start..].find(true) is some(offset) {
+    found.push(start + offset)
+    start += offset + 1
   }
 
   found
