@@ -1,6 +1,6 @@
 // This file is only here for its proofs. A function that takes a comparison is proved for the ones
 // that the package gives it, so these give it comparisons that can stand for any other.
-import ./nearsort
+import ./nearsort { Table }
 
 pub data Row { id: Int, name: Text }
 
@@ -82,4 +82,22 @@ pub fn count_runs_by_script(rows: [Row], edit answers: List<Bool>) -> nearsort.R
   claim terminates
 
   nearsort.count_runs(rows, (_, _) => answers.pop() else fail OutOfAnswers {})
+}
+
+pub type Edit = replace(Int, Row) | insert(Int, Row) | push(Row) | remove(Int)
+
+// No edit, even one that's refused, can leave a row out of order and not pending.
+pub fn make_edit(edit table: Table<Row>, change: Edit, order: Set<(Int, Int)>) {
+  claim if is_sound(old table, order) { is_sound(table, order) }
+
+  match change {
+    :replace(position, row) => table.replace(position, row)
+    :insert(position, row) => table.insert(position, row)
+    :push(row) => table.push(row)
+    :remove(position) => table.remove(position)
+  }
+}
+
+pub spec fn is_sound(table: Table<Row>, order: Set<(Int, Int)>) -> Bool {
+  table.is_valid() and table.is_in_order((a, b) => is_listed(order, a, b))
 }

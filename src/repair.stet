@@ -69,8 +69,10 @@ pub fn plan_for<T, E>(
   before: fn(T, T) -> Bool fails E,
 ) -> Plan fails E {
   spec is_proper = are_positions(changed, items.size) and changed.size > 0
-  spec is_ready =
-    is_proper and is_strict_weak_order(items, before) and is_sorted_except(items, changed, before)
+  spec is_ready = is_proper
+    and is_strict_weak_order(items, before)
+    and is_sorted_except(items, changed, before)
+    and starts_changed(known, changed, items, before)
 
   claim if succeeds and is_proper { result.is_for(changed, items.size) }
   claim if succeeds and is_ready { has_neighbors_in_order(result.sources(), items, before) }
@@ -106,6 +108,8 @@ pub fn plan_for<T, E>(
 
 // How many kept items are ahead of each changed one.
 pub fn ranks_of(changed: [Int]) -> List<Int> {
+  claim result.size == changed.size and every at, rank in result { rank == changed[at] - at }
+
   List.filled_by(changed.size, at => changed[at] - at)
 }
 
@@ -136,7 +140,10 @@ inline fn sorted_positions<T, E>(
   spec is_proper = are_positions(changed, items.size)
 
   claim if succeeds and is_proper { is_permutation(result, changed) }
-  claim if succeeds and is_proper and is_strict_weak_order(items, before) {
+  claim if succeeds
+      and is_proper
+      and is_strict_weak_order(items, before)
+      and starts_changed(known, changed, items, before) {
     has_neighbors_in_order(result, items, before)
   }
 
@@ -523,6 +530,18 @@ fn move_up<T>(edit items: [T], block: Block) {
 }
 
 // The rest is for the proofs above.
+
+// The first few changed items make this run, if the kept ones between them are left out.
+pub spec fn starts_changed<T: Exact>(
+  run: Run,
+  changed: [Int],
+  items: [T],
+  before: fn(T, T) -> Bool,
+) -> Bool {
+  are_positions(changed, items.size) and run.size <= changed.size and every at in 1..run.size {
+    before(items[changed[at]], items[changed[at - 1]]) == run.is_falling
+  }
+}
 
 // For each position after the repair, the one that its item comes from.
 pub spec fn Plan.sources(self) -> [Int] {

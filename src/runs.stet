@@ -58,9 +58,13 @@ pub fn first_run_from<T, E>(
   before: fn(T, T) -> Bool fails E,
 ) -> Run fails E {
   require known.size <= items.size
+  claim if succeeds { min(items.size, 2) <= result.size <= items.size }
+  claim if succeeds and known.starts(items, before) { result.starts(items, before) }
 
   if known.size < 2 { return first_run(items, edit comparisons, before) }
   for size in known.size..items.size {
+    invariant every at in known.size..size { before(items[at], items[at - 1]) == known.is_falling }
+
     comparisons += 1
     if before(items[size], items[size - 1]) != known.is_falling { return Run { ..known, size } }
   }

@@ -8,18 +8,33 @@ pub type Table<T> { pub readonly rows: List<T>, marks: Marks }
 
 // The rows may be in any order, and all of them start pending.
 pub fn Table.new(take rows: List<T>) -> Table<T> {
+  claim result.is_valid() and identical(result.rows, rows)
+  claim result.pending().all(is_pending => is_pending)
+
   marks = Marks.new(rows.size)
   Table { rows, marks }
 }
 
 pub fn Table.size(self) -> Size { @rows.size }
 
-pub fn Table.pending_count(self) -> Int { @marks.count }
+pub fn Table.pending_count(self) -> Int {
+  claim if @is_valid() { result == @pending().count(is_pending => is_pending) }
+
+  @marks.count
+}
 
 // Gives back the rows as they stand.
 pub fn Table.into_list(take self) -> List<T> { take @rows }
 
 pub fn Table.replace(edit self, position: Int, take row: T) fails NoSuchPosition {
+  claim fails == (position < 0 or position >= old @rows.size)
+  claim if fails { identical(self, old self) }
+  claim if succeeds and (old self).is_valid() {
+    @is_valid()
+      and identical(@rows, (old @rows).with_item_at(position, row))
+      and @pending() == (old self).pending().with_item_at(position, true)
+  }
+
   check_position(position, @rows.size)
   @rows[position] = row
   @marks.mark(position)
@@ -27,6 +42,14 @@ pub fn Table.replace(edit self, position: Int, take row: T) fails NoSuchPosition
 
 // Inserts the row before the one at this position, or at the end if that's the table's size.
 pub fn Table.insert(edit self, position: Int, take row: T) fails NoSuchPosition {
+  claim fails == (position < 0 or position > old @rows.size)
+  claim if fails { identical(self, old self) }
+  claim if succeeds and (old self).is_valid() {
+    @is_valid()
+      and identical(@rows, (old @rows)[..position] + [row] + (old @rows)[position..])
+      and @pending() == (old self).pending()[..position] + [true] + (old self).pending()[position..]
+  }
+
   if position != @rows.size { check_position(position, @rows.size) }
   @rows.insert(position, row)
   @marks.insert(position)
@@ -34,11 +57,26 @@ pub fn Table.insert(edit self, position: Int, take row: T) fails NoSuchPosition 
 
 // Inserts the row at the end.
 pub fn Table.push(edit self, take row: T) {
+  claim if (old self).is_valid() {
+    @is_valid()
+      and identical(@rows, old @rows + [row])
+      and @pending() == (old self).pending() + [true]
+  }
+
   @marks.insert(@rows.size)
   @rows.push(row)
 }
 
 pub fn Table.remove(edit self, position: Int) -> ignorable T fails NoSuchPosition {
+  claim fails == (position < 0 or position >= old @rows.size)
+  claim if fails { identical(self, old self) }
+  claim if succeeds and (old self).is_valid() {
+    @is_valid()
+      and identical(result, (old @rows)[position])
+      and identical(@rows, (old @rows).without(position))
+      and @pending() == (old self).pending().without(position)
+  }
+
   check_position(position, @rows.size)
   @marks.remove(position)
   @rows.remove(position)
@@ -102,4 +140,21 @@ pub fn Moves.destination(self, position: Int) -> Int fails NoSuchPosition {
   ahead = @list.partition_point(move => move.from < position)
   if @list.get(ahead) is some(move) and move.from == position { return move.to }
   repairs.kept_position(position - ahead, @plan.new_ranks)
+}
+
+// The rest are the words for the claims above.
+
+// Whether each row is pending.
+pub spec fn Table.pending(self) -> [Bool] { @marks.flags }
+
+// Every table is valid, since each call keeps it so.
+pub spec fn Table.is_valid(self) -> Bool { @marks.is_valid() and @marks.flags.size == @rows.size }
+
+// The rows that aren't pending are in order.
+pub spec fn Table.is_in_order(self, before: fn(T, T) -> Bool) -> Bool {
+  @pending().size == @rows.size and every j in 0..@rows.size {
+    every i in 0..j {
+      @pending()[i] or @pending()[j] or not before(@rows[j], @rows[i])
+    }
+  }
 }
