@@ -9,13 +9,13 @@ pub module
 part src/tables
 
 import ./src/disorder { inverted_pairs, is_farthest }
-import ./src/marks { Marks }
+import ./src/marks { Marks, are_set }
 import ./src/measures { RunCounter }
 import ./src/positions { Ranking }
 import ./src/powersort
 import ./src/repair as repairs { Plan }
 import ./src/runs
-import ./src/settling
+import ./src/settling { is_run }
 import ./src/stable { is_sorted_except, is_stable_sort }
 import ./src/tally { Tally }
 import ./src/turns { are_counts, falls_in, starts_run }

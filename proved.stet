@@ -101,3 +101,51 @@ pub fn make_edit(edit table: Table<Row>, change: Edit, order: Set<(Int, Int)>) {
 pub spec fn is_sound(table: Table<Row>, order: Set<(Int, Int)>) -> Bool {
   table.is_valid() and table.is_in_order((a, b) => is_listed(order, a, b))
 }
+
+// A table's whole life: any rows, and any edits before each settling. As long as the comparison is
+// consistent, each settling gives what the standard library's stable sort does.
+pub fn settles_as_sort(
+  rows: [Row],
+  rounds: [List<Edit>],
+  order: Set<(Int, Int)>,
+) -> ProofOnly<Bool> {
+  claim result
+
+  var table = Table.new(copy rows)
+  spec var was_consistent = true
+  spec var has_agreed = true
+  for edits in rounds {
+    invariant if was_consistent { is_sound(table, order) and has_agreed }
+
+    for change in edits {
+      invariant if was_consistent { is_sound(table, order) }
+
+      make_edit(edit table, change, order) catch _ {}  // A refused edit is passed over.
+    }
+
+    spec edited = table.rows
+    spec was_consistent =
+      was_consistent and is_strict_weak_order(edited, (a, b) => is_listed(order, a, b))
+    var standard = copy table.rows
+    standard.sort_with((a, b) => is_listed(order, a, b))
+    table.settle((a, b) => is_listed(order, a, b))
+    proof if was_consistent {
+      stable_sorts_agree(table.rows, standard, edited, (a, b) => is_listed(order, a, b))
+    }
+
+    spec has_agreed = has_agreed and identical(table.rows, standard)
+  }
+
+  proof_only(not was_consistent or has_agreed)
+}
+
+pub fn settle_by_script(edit table: Table<Row>, edit answers: List<Bool>) {
+  claim terminates
+  claim if (old table).is_valid() {
+    table.is_valid() and is_permutation(table.rows, (old table).rows)
+  }
+
+  claim if fails { identical(table, old table) }
+
+  table.settle((_, _) => answers.pop() else fail OutOfAnswers {})
+}

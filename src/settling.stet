@@ -1,8 +1,10 @@
 // Plans how to settle a table. That's a repair, which first looks whether the rows are one run
 // already. If they aren't, the pending rows that it has passed needn't be compared again.
 
-import ./repair { Plan }
+import ./ranks { are_positions, kept_places, place_of }
+import ./repair { Plan, starts_changed }
 import ./runs { Run, first_run }
+import ./stable { has_neighbors_in_order, is_sorted_except }
 import ./tally { Tally }
 
 // `pending` has the positions of the pending rows, in order and with no repeats.
@@ -12,6 +14,24 @@ pub fn plan_for<T, E>(
   edit tally: Tally,
   before: fn(T, T) -> Bool fails E,
 ) -> Plan fails E {
+  spec is_proper = are_positions(pending, rows.size)
+  spec is_ready =
+    is_proper and is_strict_weak_order(rows, before) and is_sorted_except(rows, pending, before)
+  spec pairs = max(rows.size - 1, 0)
+
+  claim if succeeds and is_proper { result.is_for(pending, rows.size) }
+  claim if succeeds and is_ready { has_neighbors_in_order(result.sources(), rows, before) }
+  claim if pending.is_empty() { succeeds and tally.comparisons == old tally.comparisons }
+  claim if succeeds and is_proper and is_run(rows, false, before) {
+    tally.comparisons - old tally.comparisons <= min(2 * pending.size, pairs)
+  }
+
+  claim if succeeds and is_ready and is_run(rows, true, before) {
+    tally.comparisons - old tally.comparisons <= pairs
+  }
+
+  proof if is_ready and is_run(rows, true, before) { few_are_kept(rows, pending, before) }
+
   // Rows that aren't pending are in order, so with two of those the table can't strictly descend.
   run = if rows.size - pending.size < 2 {
     first_run(rows, edit tally.comparisons, before)
@@ -19,8 +39,17 @@ pub fn plan_for<T, E>(
     Run { size: rising_size(rows, pending, edit tally.comparisons, before), is_falling: false }
   }
 
+  prove if is_ready { run.starts(rows, before) }
   if run.size < rows.size {
     known = Run { ..run, size: pending.partition_point(position => position < run.size) }
+    prove if is_ready { starts_changed(known, pending, rows, before) } by {
+      prove every at in 1..known.size {
+        before(rows[pending[at]], rows[pending[at - 1]]) == run.is_falling
+      } by {
+        run_is_ordered(rows, run, pending[at - 1], pending[at], before)
+      }
+    }
+
     repair.plan_for(rows, pending, known, edit tally, before)
   } else if run.is_falling {
     reversing(pending, rows.size)
@@ -37,9 +66,35 @@ fn rising_size<T, E>(
   edit comparisons: Int,
   before: fn(T, T) -> Bool fails E,
 ) -> Size fails E {
+  spec is_proper = are_positions(pending, rows.size)
+
+  claim if pending.is_empty() {
+    succeeds and result == rows.size and comparisons == old comparisons
+  }
+
+  claim if succeeds and is_proper { min(rows.size, 1) <= result <= rows.size }
+  claim if succeeds and is_proper {
+    comparisons - old comparisons <= min(2 * pending.size, max(rows.size - 1, 0))
+  }
+
+  claim if succeeds and is_proper { rises_around(rows, pending, result, before) }
+  claim if succeeds and result < rows.size { before(rows[result], rows[result - 1]) }
+
   var size = 1
-  for position in pending {
+  for done, position in pending {
+    invariant size == if done == 0 { 1 } else { pending[done - 1] + 2 }
+    invariant if done == 0 { comparisons == old comparisons }
+    invariant if is_proper {
+      comparisons - old comparisons <= min(2 * done, max(min(size, rows.size) - 1, 0))
+    }
+
+    invariant if is_proper { rises_around(rows, pending, size, before) }
+
+    spec earlier = comparisons
     for at in max(position, size)..min(position + 2, rows.size) {
+      invariant if is_proper { comparisons == earlier + at - max(position, size) }
+      invariant if is_proper { rises_around(rows, pending, at, before) }
+
       comparisons += 1
       if before(rows[at], rows[at - 1]) { return at }
     }
@@ -51,14 +106,90 @@ fn rising_size<T, E>(
 }
 
 fn staying(pending: [Int], size: Size) -> Plan {
+  spec is_proper = are_positions(pending, size)
+
+  claim if is_proper {
+    result.is_for(pending, size) and result.sources() == range_list(0, size)
+  }
+
   old_ranks = repair.ranks_of(pending)
+  proof if is_proper {
+    all = range_list(0, size)
+    ranks.positions_give_ranks(pending, old_ranks, size)
+    ranks.woven_gathers(all, all, kept_places(size - pending.size, old_ranks), pending, old_ranks)
+  }
+
   Plan { kept: size - pending.size, order: pending, old_ranks, new_ranks: old_ranks }
 }
 
 // At most one row may be kept, since the kept rows stay in their order.
 fn reversing(pending: [Int], size: Size) -> Plan {
+  spec is_proper = are_positions(pending, size) and size - pending.size < 2
+
+  claim if is_proper {
+    result.is_for(pending, size) and result.sources() == range_list(0, size).reversed()
+  }
+
   kept = size - pending.size
   old_ranks = repair.ranks_of(pending)
   new_ranks = old_ranks.reversed().map(rank => kept - rank)
+  proof if is_proper {
+    all = range_list(0, size)
+    places = kept_places(kept, old_ranks)
+    ranks.positions_give_ranks(pending, old_ranks, size)
+    if kept == 1 {
+      ahead = old_ranks.count(rank => rank <= 0)
+      prove ranks.is_behind(0, old_ranks, ahead)
+      ranks.place_behind(0, new_ranks, kept, pending.size - ahead)
+    }
+
+    ranks.woven_gathers(all.reversed(), all, places, pending.reversed(), new_ranks)
+    stable.reversed_range_is_order(size)
+  }
+
   Plan { kept, order: pending.reversed(), old_ranks, new_ranks }
+}
+
+// The rest is for the proofs above.
+
+// All the rows strictly fall, or else none does.
+pub spec fn is_run<T: Exact>(rows: [T], is_falling: Bool, before: fn(T, T) -> Bool) -> Bool {
+  every at in 1..rows.size { before(rows[at], rows[at - 1]) == is_falling }
+}
+
+// Below `end`, the rows don't fall on either side of a pending one.
+spec fn rises_around<T: Exact>(
+  rows: [T],
+  pending: [Int],
+  end: Int,
+  before: fn(T, T) -> Bool,
+) -> Bool {
+  every at in 1..min(end, rows.size) {
+    not (pending.has(at - 1) or pending.has(at)) or not before(rows[at], rows[at - 1])
+  }
+}
+
+proof fn run_is_ordered<T: Exact>(rows: [T], run: Run, i: Int, j: Int, before: fn(T, T) -> Bool) {
+  require is_strict_weak_order(rows, before), run.starts(rows, before), 0 <= i < j < run.size
+  decreases j
+  claim before(rows[j], rows[i]) == run.is_falling
+
+  if i < j - 1 { run_is_ordered(rows, run, i, j - 1, before) }
+}
+
+proof fn few_are_kept<T>(rows: [T], pending: [Int], before: fn(T, T) -> Bool) {
+  spec kept = rows.size - pending.size
+
+  require are_positions(pending, rows.size), is_sorted_except(rows, pending, before)
+  require is_strict_weak_order(rows, before), is_run(rows, true, before)
+
+  claim kept < 2
+
+  if kept >= 2 {
+    old_ranks = range_list(0, pending.size).map(at => pending[at] - at)
+    ranks.positions_give_ranks(pending, old_ranks, rows.size)
+    ranks.kept_are_unchanged(pending, old_ranks, kept)
+    run = Run { size: rows.size, is_falling: true }
+    run_is_ordered(rows, run, place_of(0, old_ranks), place_of(1, old_ranks), before)
+  }
 }

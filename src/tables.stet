@@ -91,12 +91,32 @@ pub data Settled { comparisons: Int, moves: Moves }
 // in its order.
 pub fn Table.settle<T: Copy, E>(edit self, before: fn(T, T) -> Bool fails E) -> ignorable Settled
     fails E {
+  spec is_proper = (old self).is_valid()
+  spec is_ready =
+    is_proper and is_strict_weak_order(old @rows, before) and (old self).is_in_order(before)
+  spec waiting = (old self).pending_count()
+  spec pairs = max(old @rows.size - 1, 0)
+
+  claim terminates
+  claim if fails { identical(self, old self) }
+  claim if is_proper { is_permutation(@rows, old @rows) }
+  claim if succeeds and is_proper { @is_valid() and @pending().all(is_pending => not is_pending) }
+  claim if succeeds and is_ready { is_stable_sort(@rows, old @rows, before) }
+  claim if is_proper and waiting == 0 { succeeds and result.comparisons == 0 }
+  claim if succeeds and is_proper and is_run(old @rows, false, before) {
+    result.comparisons <= min(2 * waiting, pairs)
+  }
+
+  claim if succeeds and is_ready and is_run(old @rows, true, before) { result.comparisons <= pairs }
+
   var tally = Tally {}
   pending = @marks.positions()
+  prove if is_ready { is_sorted_except(@rows, pending, before) }
   plan = settling.plan_for(@rows, pending, edit tally, before)
 
   // The comparisons are done, so nothing can fail from here on.
   plan.apply(edit @rows)
+  proof if is_proper { stable.order_sorts(@rows, old @rows, plan.sources(), before) }
   @marks.clear(pending)
   Settled { comparisons: tally.comparisons, moves: Moves.new(plan) }
 }
