@@ -13,6 +13,7 @@ import ./src/marks { Marks, are_set }
 import ./src/measures { RunCounter }
 import ./src/positions { Ranking }
 import ./src/powersort
+import ./src/ranks { are_positions, came_from, kept_places, rise_except }
 import ./src/repair as repairs { Plan }
 import ./src/runs
 import ./src/settling { is_run }

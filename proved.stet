@@ -149,3 +149,23 @@ pub fn settle_by_script(edit table: Table<Row>, edit answers: List<Bool>) {
 
   table.settle((_, _) => answers.pop() else fail OutOfAnswers {})
 }
+
+// Whatever the answers, the moves are true: a copy of the rows that they rearrange is the settled
+// table, and the row at any position is where they say that it went.
+pub fn moves_by_script(
+  edit table: Table<Row>,
+  position: Int,
+  edit answers: List<Bool>,
+) -> (List<Row>, Int) {
+  spec is_proper = (old table).is_valid() and 0 <= position < (old table).rows.size
+
+  claim if is_proper { succeeds or fails OutOfAnswers }
+  claim if succeeds and is_proper {
+    identical(result.0, table.rows) and identical(table.rows[result.1], (old table).rows[position])
+  }
+
+  var column = copy table.rows
+  moves = table.settle((_, _) => answers.pop() else fail OutOfAnswers {}).moves
+  moves.rearrange(edit column)
+  (column, moves.destination(position))
+}

@@ -55,6 +55,42 @@ pub proof fn woven_has_all(kept: [Int], others: [Int], ranks: [Int]) {
   }
 }
 
+pub proof fn woven_places(kept: [Int], others: [Int], ranks: [Int]) {
+  spec sources = woven(kept, others, ranks)
+
+  require others.size == ranks.size, are_ranks(ranks, kept.size)
+  decreases ranks.size
+
+  claim every rank in 0..kept.size { sources[place_of(rank, ranks)] == kept[rank] }
+  claim every at in 0..others.size { sources[ranks[at] + at] == others[at] }
+
+  if not ranks.is_empty() {
+    last = ranks.size - 1
+    woven_places(kept[..ranks[last]], others[..last], ranks[..last])
+  }
+}
+
+// The positions rise, apart from the given ones.
+pub spec fn rise_except(positions: [Int], others: [Int]) -> Bool {
+  every j in 0..positions.size {
+    every i in 0..j {
+      others.has(positions[i]) or others.has(positions[j]) or positions[i] < positions[j]
+    }
+  }
+}
+
+pub proof fn woven_rises(kept: [Int], others: [Int], ranks: [Int]) {
+  require others.size == ranks.size, are_ranks(ranks, kept.size), rise_except(kept, [])
+  decreases ranks.size
+  claim rise_except(woven(kept, others, ranks), others)
+
+  if not ranks.is_empty() {
+    last = ranks.size - 1
+    woven_has_all(kept[..ranks[last]], others[..last], ranks[..last])
+    woven_rises(kept[..ranks[last]], others[..last], ranks[..last])
+  }
+}
+
 // A list that has the right item in each kept place and each other place has it everywhere.
 pub proof fn woven_gathers<T: Exact>(
   items: [T],

@@ -101,6 +101,12 @@ pub fn Table.settle<T: Copy, E>(edit self, before: fn(T, T) -> Bool fails E) -> 
   claim if fails { identical(self, old self) }
   claim if is_proper { is_permutation(@rows, old @rows) }
   claim if succeeds and is_proper { @is_valid() and @pending().all(is_pending => not is_pending) }
+  claim if succeeds and is_proper {
+    result.moves.is_valid()
+      and result.moves.turn(old @rows, @rows)
+      and are_set(result.moves.list.map(move => move.from), (old self).pending())
+  }
+
   claim if succeeds and is_ready { is_stable_sort(@rows, old @rows, before) }
   claim if is_proper and waiting == 0 { succeeds and result.comparisons == 0 }
   claim if succeeds and is_proper and is_run(old @rows, false, before) {
@@ -118,7 +124,7 @@ pub fn Table.settle<T: Copy, E>(edit self, before: fn(T, T) -> Bool fails E) -> 
   plan.apply(edit @rows)
   proof if is_proper { stable.order_sorts(@rows, old @rows, plan.sources(), before) }
   @marks.clear(pending)
-  Settled { comparisons: tally.comparisons, moves: Moves.new(plan) }
+  Settled { comparisons: tally.comparisons, moves: Moves.new(plan, proof_only(pending)) }
 }
 
 // A pending row's position just before settling and just after, which may be the same.
@@ -130,12 +136,34 @@ pub type Moves {
   plan: Plan,
 }
 
-fn Moves.new(take plan: Plan) -> Moves {
+fn Moves.new(take plan: Plan, pending: ProofOnly<List<Int>>) -> Moves {
+  spec size = (old plan).kept + (old plan).order.size
+  spec is_proper = are_positions(pending, size) and (old plan).is_for(pending, size)
+
+  claim identical(result.plan, plan)
+  claim if is_proper {
+    result.is_valid() and result.list.map(move => move.from) == pending
+  }
+
   var list = List.filled_by(plan.order.size, at => {
     Move { from: plan.order[at], to: plan.new_ranks[at] + at }
   })
 
+  spec unsorted = list
   list.sort_by_int(move => move.from)
+  proof if is_proper {
+    places = kept_places(plan.kept, plan.old_ranks)
+    ranks.woven_places(places, plan.order, plan.new_ranks)
+    ranks.woven_rises(places, plan.order, plan.new_ranks)
+    prove unsorted.map(move => move.from) == plan.order
+    permutation_map(list, unsorted, move => move.from)
+    listed = list.map(move => move.from)
+    prove is_permutation(listed, pending)
+    prove listed.sorted((a, b) => a < b) and pending.sorted((a, b) => a < b)
+    permutation_sorted(listed, pending, (a, b) => a < b)
+    prove listed == pending
+  }
+
   Moves { list, plan }
 }
 
@@ -150,15 +178,29 @@ WrongSize is Shown {
 
 // Moves another list's items as the table's rows were moved. It copies just the pending ones.
 pub fn Moves.rearrange<T: Copy>(self, edit items: [T]) fails WrongSize {
+  claim terminates
+  claim fails == (items.size != @size())
+  claim if fails { identical(items, old items) }
+  claim if succeeds and @is_valid() { @turn(old items, items) }
+
   if items.size != @plan.size() { fail WrongSize { size: items.size, expected: @plan.size() } }
   @plan.apply(edit items)
 }
 
 // Returns where the row that was at this position went, whether it was pending or not.
 pub fn Moves.destination(self, position: Int) -> Int fails NoSuchPosition {
+  claim terminates
+  claim fails == (position < 0 or position >= @size())
+  claim if succeeds and @is_valid() { @carry(position, result) }
+
   check_position(position, @plan.size())
   ahead = @list.partition_point(move => move.from < position)
   if @list.get(ahead) is some(move) and move.from == position { return move.to }
+  proof if @is_valid() {
+    ranks.place_behind(position - ahead, @plan.old_ranks, @plan.kept, ahead)
+    ranks.woven_places(kept_places(@plan.kept, @plan.old_ranks), @plan.order, @plan.new_ranks)
+  }
+
   repairs.kept_position(position - ahead, @plan.new_ranks)
 }
 
@@ -177,4 +219,28 @@ pub spec fn Table.is_in_order(self, before: fn(T, T) -> Bool) -> Bool {
       @pending()[i] or @pending()[j] or not before(@rows[j], @rows[i])
     }
   }
+}
+
+// The size of the table that was settled.
+pub spec fn Moves.size(self) -> Int { @plan.kept + @plan.order.size }
+
+// They take the row at the one position to the other.
+pub spec fn Moves.carry(self, from: Int, to: Int) -> Bool {
+  0 <= to < @plan.sources().size and @plan.sources()[to] == from
+}
+
+// They turn the one list into the other.
+pub spec fn Moves.turn<T: Exact>(self, original: [T], items: [T]) -> Bool {
+  original.size == items.size == @size() == @plan.sources().size
+    and every at in 0..items.size { came_from(items, at, original, @plan.sources()[at]) }
+}
+
+// The listed moves are true, and the other rows keep their order. That holds of all the moves that
+// a settling returns.
+pub spec fn Moves.is_valid(self) -> Bool {
+  pending = @list.map(move => move.from)
+  are_positions(pending, @size())
+    and @plan.is_for(pending, @size())
+    and (every move in @list { @carry(move.from, move.to) })
+    and rise_except(@plan.sources(), pending)
 }
