@@ -5,8 +5,8 @@
   store a closure, and a stored function can't count its calls, fail just once or answer at random.
   So each settling is given the comparison, and trusts that it's the same one.
 - **Does "any list" include rows that can't be copied,** such as those of a `unique` type? We take it
-  to mean a list in any order. Settling and rearranging copy the pending rows, as a repair does,
-  which is what makes them as fast as one. So they don't compile for such rows.
+  to mean a list in any order, since rule 11 speaks of a copy of the rows. Settling and rearranging
+  copy the pending rows, as a repair does, so they don't compile for such rows.
 
 ## Rules that must always hold
 1. My list comes back just as a plain stable sort would leave it: in order, with ties as they were.

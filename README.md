@@ -2,7 +2,8 @@
 
 A Stet package for lists that are already almost in order, such as yesterday's table with a few rows
 edited. It has a stable merge sort that exploits the order that's there, measures of how disordered
-a list is, and a cheap repair for when you know which items changed.
+a list is, a cheap repair for when you know which items changed, and a table that remembers that for
+you.
 
 Add it with `stet add PATH/TO/THIS/FOLDER local/nearsort`, and then:
 
@@ -43,8 +44,63 @@ demo/main.stet is a longer example. Build it with `stet build demo/main.stet -o 
 
 For `repair`, list the positions as they are now, after any inserts and removals. A removal needs no
 repair. **It doesn't check the other items,** so if you leave out a change, the list may stay
-unsorted. If you aren't sure, use `sort`. That can also be the cheaper call if you list a quarter of
-the positions or more.
+unsorted. If you aren't sure, use a table or `sort`. A sort can also be the cheaper call if you list
+a quarter of the positions or more.
+
+## A table that remembers its edits
+
+A row that you replace or insert is *pending* until you settle the table. Settling puts the rows in
+order and says where they went, so that a second column or a selected row can follow them.
+
+```stet
+import local/nearsort
+
+fn main() {
+  var table = nearsort.Table.new([30, 10, 20].list())
+  var names: List<Text> = ["Cy", "Al", "Bo"]
+  table.settle((a, b) => a < b).moves.rearrange(edit names)
+  Console.print("{table.rows} {names}")  // [10, 20, 30] ["Al", "Bo", "Cy"]
+
+  table.replace(0, 25)
+  table.push(5)
+  names.push("Di")
+  Console.print("{table.rows}, {table.pending_count()} pending")  // [25, 20, 30, 5], 2 pending
+
+  moves = table.settle((a, b) => a < b).moves
+  moves.rearrange(edit names)
+  Console.print("{table.rows} {names}")  // [5, 20, 25, 30] ["Di", "Bo", "Al", "Cy"]
+  Console.print("The row at 2 went to {moves.destination(2)}")  // The row at 2 went to 3
+}
+```
+
+| Call | What it does |
+|-|-|
+| `Table.new(rows)` | Takes a list in any order. All its rows start pending. |
+| `table.rows`, `.size()`, `.pending_count()` | Read the table as it stands. You can't change a row through `rows`. |
+| `table.into_list()` | Gives back the rows as they stand. |
+| `table.replace(position, row)` | Replaces a row. |
+| `table.insert(position, row)`, `.push(row)` | Insert a row before a position, or at the end. The table's size counts as a position for `insert`. |
+| `table.remove(position)` | Removes a row and returns it. |
+| `table.settle(before)` | Sorts the rows, with ties as they stood, and returns the `comparisons` spent and the `moves`. If `before` fails, the table is as it was. |
+| `moves.list` | Has a `from` and a `to` for each pending row, even if they're equal, in order of `from`. The other rows kept their order. |
+| `moves.rearrange(edit items)` | Moves another list's items in the same way. It fails with `WrongSize` unless there's one for each row. |
+| `moves.destination(position)` | Says where the row at any position went. |
+
+A position that's outside fails with `NoSuchPosition`, and a call that fails changes nothing. Only
+`settle` makes comparisons. **Give it the same comparison for the table's whole life,** since it
+trusts that the rows which aren't pending are still in that order. To change the order, make a new
+table from `into_list()`. Like `repair`, `settle` and `rearrange` copy the pending items, so those
+can't be of a `unique` type.
+
+| The rows | Comparisons to settle them |
+|-|-|
+| None is pending | None |
+| Still in order | At most two for each pending row |
+| Sorted or strictly descending | At most one for each neighboring pair |
+| Any others | What `repair` would take, and at most one more for each stretch of pending rows, and two besides |
+
+Reading, replacing and appending don't slow down as the table or its pending rows grow. Inserting
+and removing shift the later rows, as in a list, and a byte for each.
 
 ## Speed
 
@@ -73,22 +129,37 @@ The count of out-of-order pairs is an Int, so `measure` can panic on a list of o
 
 ## What's proved
 
-The claims are on the functions of nearsort.stet.
+The claims are on the functions of nearsort.stet and src/tables.stet, and those about several calls
+are in proved.stet.
+
+An edit of a table changes just the row that it names. A replaced or inserted row becomes pending,
+and every other row stays pending or not, as it was. An edit fails exactly when its position is
+outside, and then changes nothing.
 
 With any comparison, even one that answers at random:
-- `sort`, `sort_plain` and `repair` lose no item and repeat none. Nor does `sorted`, if it succeeds.
+- `sort`, `sort_plain`, `repair` and `settle` lose no item and repeat none. Nor does `sorted`, if it
+  succeeds.
 - Every call ends, as long as the comparison does.
 - If `sort` or `repair` fails, the list is as it was. `repair` fails with `NoSuchPosition` exactly
   when a position is outside the list.
+- If `settle` fails, the table is as it was. Otherwise no row is left pending. With none pending to
+  begin with, it reports no comparison.
+- The moves are true. They list just the pending rows, the others keep their order, a copy of the
+  rows that they rearrange equals the settled table, and each row is at its `destination`. They
+  refuse just a list of another size, which is left as it was, and a position that's outside.
 
 With a comparison that has no side effects and can't fail:
 - `count_runs` and `measure` count each kind of run exactly.
 - The three sorts report one comparison for each neighboring pair of a sorted or strictly descending
   list.
+- For rows that are in order, `settle` reports at most two comparisons for each pending row, and at
+  most one for each neighboring pair.
 
 If it's also consistent (a strict weak order):
 - `sort`, `sorted` and `sort_plain` give the stable sort: in order, with ties as they were.
 - So does `repair`, if the unchanged items are in order.
+- So does `settle`, after any edits and any earlier settlings by that comparison. For strictly
+  descending rows, it reports at most one comparison for each neighboring pair.
 - `measure` gives the exact number of out-of-order pairs, and the exact farthest move.
 
 ### Where the proofs stop
@@ -115,16 +186,18 @@ put the items in order.
 - That the reported number of comparisons is the number of calls.
 - That a comparison's failure is passed on to you.
 - That merges are balanced, in long lists too, and that leaps and repairs save comparisons.
+- That settling other rows costs about what a repair would, and that a table's edits are quick.
+- That a table's rows can't be changed in any other way (test/readonly.sh).
 - That a shuffled list of a few hundred items or more takes fewer than n log2 n comparisons. A
   shorter one can take more.
 - That `sort` and `sort_plain` make as many comparisons as each other.
-- That nothing panics. The sorts, `repair` and `measure` are tried on up to two million items, with
-  consistent and inconsistent comparisons (test/large.stet). The wider positions for a list of over
-  2^32 items are only tried on short lists.
+- That nothing panics. The sorts, `repair` and `measure` are tried on up to two million items, and
+  a table on over a million, with consistent and inconsistent comparisons (test/large.stet). The
+  wider positions for a list of over 2^32 items are only tried on short lists.
 - That your release proves none of the package's claims unless your own rely on them
   (test/release.sh).
 
 ## What's checked as it runs
 
-About 160 indexes, sums and preconditions aren't proved safe by a build. They're checked on every
+About 180 indexes, sums and preconditions aren't proved safe by a build. They're checked on every
 call, and one that failed would panic. `stet add` tells you of them.
