@@ -139,15 +139,16 @@ pub fn settles_as_sort(
   proof_only(not was_consistent or has_agreed)
 }
 
-pub fn settle_by_script(edit table: Table<Row>, edit answers: List<Bool>) {
+pub fn settle_by_script(edit table: Table<Row>, edit answers: List<Bool>) -> Int {
   claim terminates
   claim if (old table).is_valid() {
     table.is_valid() and is_permutation(table.rows, (old table).rows)
   }
 
   claim if fails { identical(table, old table) }
+  claim if (old table).is_valid() and (old table).pending_count() == 0 { succeeds and result == 0 }
 
-  table.settle((_, _) => answers.pop() else fail OutOfAnswers {})
+  table.settle((_, _) => answers.pop() else fail OutOfAnswers {}).comparisons
 }
 
 // Whatever the answers, the moves are true: a copy of the rows that they rearrange is the settled
