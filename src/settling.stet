@@ -46,7 +46,7 @@ pub fn plan_for<T, E>(
       prove every at in 1..known.size {
         before(rows[pending[at]], rows[pending[at - 1]]) == run.is_falling
       } by {
-        run_is_ordered(rows, run, pending[at - 1], pending[at], before)
+        run_is_ordered(rows, run.is_falling, pending[at - 1], pending[at], before)
       }
     }
 
@@ -138,8 +138,8 @@ fn reversing(pending: [Int], size: Size) -> Plan {
     places = kept_places(kept, old_ranks)
     ranks.positions_give_ranks(pending, old_ranks, size)
     if kept == 1 {
-      ahead = old_ranks.count(rank => rank <= 0)
-      prove ranks.is_behind(0, old_ranks, ahead)
+      ahead = old_ranks.partition_point(rank => rank <= 0)
+      ranks.place_behind(0, old_ranks, kept, ahead)
       ranks.place_behind(0, new_ranks, kept, pending.size - ahead)
     }
 
@@ -169,12 +169,19 @@ spec fn rises_around<T: Exact>(
   }
 }
 
-proof fn run_is_ordered<T: Exact>(rows: [T], run: Run, i: Int, j: Int, before: fn(T, T) -> Bool) {
-  require is_strict_weak_order(rows, before), run.starts(rows, before), 0 <= i < j < run.size
+proof fn run_is_ordered<T: Exact>(
+  rows: [T],
+  is_falling: Bool,
+  i: Int,
+  j: Int,
+  before: fn(T, T) -> Bool,
+) {
+  require is_strict_weak_order(rows, before), 0 <= i < j < rows.size
+  require every at in i + 1..j + 1 { before(rows[at], rows[at - 1]) == is_falling }
   decreases j
-  claim before(rows[j], rows[i]) == run.is_falling
+  claim before(rows[j], rows[i]) == is_falling
 
-  if i < j - 1 { run_is_ordered(rows, run, i, j - 1, before) }
+  if i < j - 1 { run_is_ordered(rows, is_falling, i, j - 1, before) }
 }
 
 proof fn few_are_kept<T>(rows: [T], pending: [Int], before: fn(T, T) -> Bool) {
@@ -189,7 +196,6 @@ proof fn few_are_kept<T>(rows: [T], pending: [Int], before: fn(T, T) -> Bool) {
     old_ranks = range_list(0, pending.size).map(at => pending[at] - at)
     ranks.positions_give_ranks(pending, old_ranks, rows.size)
     ranks.kept_are_unchanged(pending, old_ranks, kept)
-    run = Run { size: rows.size, is_falling: true }
-    run_is_ordered(rows, run, place_of(0, old_ranks), place_of(1, old_ranks), before)
+    run_is_ordered(rows, true, place_of(0, old_ranks), place_of(1, old_ranks), before)
   }
 }
