@@ -118,8 +118,6 @@ pub fn settles_as_sort(
     invariant if was_consistent { is_sound(table, order) and has_agreed }
 
     for change in edits {
-      invariant if was_consistent { is_sound(table, order) }
-
       make_edit(edit table, change, order) catch _ {}  // A refused edit is passed over.
     }
 

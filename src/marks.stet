@@ -91,7 +91,6 @@ pub fn Marks.clear(edit self, positions: [Int]) {
   claim if are_set(positions, old @flags) { @is_valid() and @flags.all(is_set => not is_set) }
 
   for done, position in positions {
-    invariant @flags.size == (old @flags).size
     invariant every at in 0..@flags.size {
       @flags[at] == ((old @flags)[at] and not positions[..done].has(at))
     }

@@ -194,7 +194,6 @@ proof fn few_are_kept<T>(rows: [T], pending: [Int], before: fn(T, T) -> Bool) {
 
   if kept >= 2 {
     old_ranks = range_list(0, pending.size).map(at => pending[at] - at)
-    ranks.positions_give_ranks(pending, old_ranks, rows.size)
     ranks.kept_are_unchanged(pending, old_ranks, kept)
     run_is_ordered(rows, true, place_of(0, old_ranks), place_of(1, old_ranks), before)
   }

@@ -158,10 +158,8 @@ fn Moves.new(take plan: Plan, pending: ProofOnly<List<Int>>) -> Moves {
     prove unsorted.map(move => move.from) == plan.order
     permutation_map(list, unsorted, move => move.from)
     listed = list.map(move => move.from)
-    prove is_permutation(listed, pending)
     prove listed.sorted((a, b) => a < b) and pending.sorted((a, b) => a < b)
     permutation_sorted(listed, pending, (a, b) => a < b)
-    prove listed == pending
   }
 
   Moves { list, plan }
