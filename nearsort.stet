@@ -19,6 +19,7 @@ import ./src/runs
 import ./src/settling { is_run }
 import ./src/stable { is_sorted_except, is_stable_sort }
 import ./src/tally { Tally }
+import ./src/turning
 import ./src/turns { are_counts, falls_in, starts_run }
 
 pub data Sorted<T> { items: List<T>, comparisons: Int }

@@ -87,8 +87,8 @@ pub data Settled { comparisons: Int, moves: Moves }
 // Puts the rows in order, with ties as they stood, and leaves none pending. If `before` fails, the
 // table is as it was.
 //
-// Give a table the same comparison each time, since the rows that aren't pending are trusted to be
-// in its order.
+// Give a table the same comparison each time, until you turn it, since the rows that aren't pending
+// are trusted to be in its order.
 pub fn Table.settle<T: Copy, E>(edit self, before: fn(T, T) -> Bool fails E) -> ignorable Settled
     fails E {
   spec is_proper = (old self).is_valid()
@@ -127,12 +127,29 @@ pub fn Table.settle<T: Copy, E>(edit self, before: fn(T, T) -> Bool fails E) -> 
   Settled { comparisons: tally.comparisons, moves: Moves.new(plan, proof_only(pending)) }
 }
 
-// A pending row's position just before settling and just after, which may be the same.
+// Settles the table the other way round, with ties as they stood. The moves list every row. If
+// `before` fails, the table is as it was, in its old order.
+//
+// `before` is trusted to be the opposite of the table's comparison, and takes its place.
+pub fn Table.turn<T: Copy, E>(edit self, before: fn(T, T) -> Bool fails E) -> ignorable Settled
+    fails E {
+  var tally = Tally {}
+  pending = @marks.positions()
+  plan = turning.plan_for(@rows, pending, edit tally, before)
+
+  // The comparisons are done, so nothing can fail from here on.
+  plan.apply(edit @rows)
+  @marks.clear(pending)
+  moves = Moves.new(plan, proof_only(range_list(0, @rows.size)))
+  Settled { comparisons: tally.comparisons, moves }
+}
+
+// A row's position just before settling and just after, which may be the same.
 pub data Move { from: Int, to: Int }
 
-// What a settling did. The rows that weren't pending kept their order, and filled the places left.
+// What a settling did. The rows that aren't listed kept their order, and filled the places left.
 pub type Moves {
-  pub readonly list: List<Move>,  // One for each pending row, in order of `from`.
+  pub readonly list: List<Move>,  // Each pending row's, or every row's for a turn, by `from`.
   plan: Plan,
 }
 
@@ -174,7 +191,7 @@ WrongSize is Shown {
   }
 }
 
-// Moves another list's items as the table's rows were moved. It copies just the pending ones.
+// Moves another list's items as the table's rows were moved. It copies just the listed ones.
 pub fn Moves.rearrange<T: Copy>(self, edit items: [T]) fails WrongSize {
   claim terminates
   claim fails == (items.size != @size())

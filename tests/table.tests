@@ -152,10 +152,91 @@ test "if the comparison fails, the table is as it was, and can be settled again"
   expect table.rows == rows("5x 10a 30c 30z 45y 50e")
 }
 
+fn highest_first(a: Row, b: Row) -> Bool { a.number > b.number }
+
+test "turning a settled table reverses it, and turning it back restores it" {
+  var table = settled("10a 20b 30c 40d"), column = "p q r s".words().list()
+  result = table.turn(highest_first)
+  expect table.rows == rows("40d 30c 20b 10a") and result.comparisons <= 3
+  expect shown(result.moves) == "0→3 1→2 2→1 3→0" and result.moves.destination(1) == 2
+  result.moves.rearrange(edit column)
+  expect column == ["s", "r", "q", "p"]
+
+  again = table.settle(highest_first)
+  expect again.comparisons == 0 and again.moves.list.is_empty()
+
+  table.turn(by_number)
+  expect table.rows == rows("10a 20b 30c 40d")
+}
+
+test "a turned table is edited and settled in its new order" {
+  var table = settled("10a 20b 30c 40d")
+  table.turn(highest_first)
+  table.push(row("25x"))
+  table.replace(0, row("5y"))
+  expect table.rows == rows("5y 30c 20b 10a 25x") and table.pending_count() == 2
+  expect shown(table.settle(highest_first).moves) == "0→4 4→1"
+  expect table.rows == rows("30c 25x 20b 10a 5y")
+}
+
+fn with_two_pending() -> Table<Row> {
+  var table = settled("10a 20b 30c 40d 50e")
+  table.replace(1, row("45x"))
+  table.insert(0, row("35y"))
+  expect table.rows == rows("35y 10a 45x 30c 40d 50e")
+  table
+}
+
+test "turning puts the pending rows in their places, and lists every row's move" {
+  var table = with_two_pending()
+  expect shown(table.turn(highest_first).moves) == "0→3 1→5 2→1 3→4 4→2 5→0"
+  expect table.rows == rows("50e 45x 40d 35y 30c 10a") and table.pending_count() == 0
+}
+
+test "if a turn's comparison fails, the table is as it was, in its old order" {
+  var table = with_two_pending(), calls = 0
+  expect table.turn((a, b) => {
+    calls += 1
+    if calls == 2 { fail Refused {} }
+    highest_first(a, b)
+  }) fails Refused {}
+
+  expect table.rows == rows("35y 10a 45x 30c 40d 50e") and table.pending_count() == 2
+  expect shown(table.settle(by_number).moves) == "0→2 2→4"
+  expect table.rows == rows("10a 30c 35y 40d 45x 50e")
+}
+
+test "turning a table of no rows or one makes no comparison" {
+  (text, moves) = each(("", ""), ("7a", "0→0"))
+  var table = each(settled(text), Table.new(rows(text)))
+  result = table.turn(highest_first)
+  expect result.comparisons == 0 and shown(result.moves) == moves
+  expect table.rows == rows(text) and table.pending_count() == 0
+}
+
+test "a table that was never settled can be turned" {
+  var table = Table.new(rows("20a 30b 10c"))
+  expect shown(table.turn(highest_first).moves) == "0→1 1→0 2→2"
+  expect table.rows == rows("30b 20a 10c")
+}
+
+test "turning leaves ties as they stood, pending or not" {
+  var table = settled("10a 10b 20c 30d 30e")
+  expect shown(table.turn(highest_first).moves) == "0→3 1→4 2→2 3→0 4→1"
+  expect table.rows == rows("30d 30e 20c 10a 10b")
+
+  table.insert(0, row("10x"))
+  table.push(row("30y"))
+  table.turn(by_number)
+  expect table.rows == rows("10x 10a 10b 20c 30d 30e 30y")
+}
+
 test "a table's rows may borrow" {
   var table = Table.new("pear fig apple".words().list())
   table.settle((a, b) => a < b)
   table.replace(0, "quince")
   table.settle((a, b) => a < b)
   expect table.rows == ["fig", "pear", "quince"]
+  table.turn((a, b) => a > b)
+  expect table.rows == ["quince", "pear", "fig"]
 }
