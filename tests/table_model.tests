@@ -1,7 +1,7 @@
 // Makes the same edits in a table and in a plain list with a flag for each row.
 import nearsort { Move, Moves, Table }
 import random
-import ./helpers { Card, Liar, ListSize, Shape, by_key, plainly_sorted, shaped }
+import ./helpers { Card, Liar, ListSize, Shape, by_key, plainly_sorted, scaled, shaped }
 
 type Edit = replace | annotate | insert | push | remove
 
@@ -50,8 +50,26 @@ fn Model.settle(edit self, edit table: Table<Card>, before: fn(Card, Card) -> Bo
   })
 
   expect result.comparisons == calls
+  @follow(result.moves, table)
+}
+
+// A turn's moves list every row, as if all were pending.
+fn Model.turn(edit self, edit table: Table<Card>, before: fn(Card, Card) -> Bool) {
+  var calls = 0
+  result = table.turn((a, b) => {
+    calls += 1
+    before(a, b)
+  })
+
+  expect result.comparisons == calls
+  if not @pending.has(true) { expect calls <= max(@cards.size - 1, 0) }
+  @pending.fill(true)
+  @follow(result.moves, table)
+}
+
+fn Model.follow(edit self, moves: Moves, table: Table<Card>) {
   expect helpers.has_same_cards(table.rows, @cards)
-  @expect_moves(result.moves, table.rows)
+  @expect_moves(moves, table.rows)
   @cards = table.rows
   @pending.fill(false)
   @expect_same(table)
@@ -111,6 +129,52 @@ test "an inconsistent comparison loses no row, and the moves are still true" (
   }
 }
 
+data Round { edits: List<Edit>, turns: Bool }
+
+test "whatever the edits and turns, each settling gives the plain stable sort and true moves" (
+  shape: Shape,
+  size: ListSize,
+  rounds: List<Round>,
+  seed: u32,
+) {
+  for cards in [shaped(shape, size, seed), shaped(shape, size % 5, seed)] {
+    var table = Table.new(cards), model = Model.new(cards), rng = random.new(seed), sign = 1
+    for round in rounds {
+      for change in round.edits { model.make(change, edit table, edit rng) }
+      if round.turns { sign = -sign }
+      expected = scaled(plainly_sorted(scaled(model.cards, sign)), sign)
+      if round.turns {
+        model.turn(edit table, (a, b) => sign * a.key < sign * b.key)
+      } else {
+        model.settle(edit table, (a, b) => sign * a.key < sign * b.key)
+      }
+
+      expect table.rows == expected
+    }
+  }
+}
+
+test "a turn by an inconsistent comparison loses no row, and the moves are still true" (
+  size: ListSize,
+  edits: u8,
+  seed: u32,
+) {
+  cards = shaped(:few_edits, size, seed)
+  for liar in Liar.all {
+    var table = Table.new(cards), model = Model.new(cards), rng = random.new(seed), calls = 0
+    for count in [0, Int(edits), 0, 3] {
+      for _ in 0..count {
+        model.make(Edit.all[rng.below(Edit.all.size)], edit table, edit rng)
+      }
+
+      model.turn(edit table, (a, b) => {
+        calls += 1
+        liar.answer(a, b, calls, edit rng)
+      })
+    }
+  }
+}
+
 data Refused { call: Int }
 
 test "whenever the comparison fails, the table is as it was" {
@@ -135,5 +199,31 @@ test "whenever the comparison fails, the table is as it was" {
 
     model.settle(edit table, by_key)
     expect table.rows == trial.rows
+  }
+}
+
+test "whenever a turn's comparison fails, the table is as it was" {
+  cards = shaped(:shuffled, 70, 1)
+  var table = Table.new(cards), model = Model.new(cards), rng = random.new(2)
+  for count in [0, 0, 8, 40] {
+    for _ in 0..count {
+      model.make(Edit.all[rng.below(Edit.all.size)], edit table, edit rng)
+    }
+
+    var trial = copy table
+    for limit in 0..trial.turn((a, b) => by_key(b, a)).comparisons {
+      var calls = 0
+      expect table.turn((a, b) => {
+        if calls == limit { fail Refused { call: calls } }
+        calls += 1
+        by_key(b, a)
+      }) fails Refused(e) and e.call == limit
+
+      model.expect_same(table)
+    }
+
+    expected = plainly_sorted(model.cards)
+    model.settle(edit table, by_key)
+    expect table.rows == expected
   }
 }
