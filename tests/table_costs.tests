@@ -1,6 +1,6 @@
 import nearsort { Table }
 import random
-import ./helpers { Card, ListSize, Shape, by_key, cards_of, plainly_sorted, shaped }
+import ./helpers { Card, ListSize, Shape, by_key, cards_of, plainly_sorted, scaled, shaped }
 
 // Makes a table of these cards, in which just the given positions are pending. They must rise, and
 // the other cards must be in order.
@@ -38,9 +38,31 @@ fn expect_costs(cards: [Card], pending: [Int]) {
     expect calls <= repairing + stretches + 2
     expect calls <= repairing + repairing / 2 + 3
   }
+
+  expect_turning_costs(cards, pending, settling: calls)
 }
 
-test "every short table settles within its costs, whichever rows are pending" {
+// `settling` is what an ordinary settling of the same table costs.
+fn expect_turning_costs(cards: [Card], pending: [Int], settling: Int) {
+  var table = table_of(cards, pending), calls = 0
+  result = table.turn((a, b) => {
+    calls += 1
+    by_key(b, a)
+  })
+
+  expect table.rows == scaled(plainly_sorted(scaled(cards, -1)), -1) and result.comparisons == calls
+  expect result.moves.list.map(move => table.rows[move.to]) == cards
+
+  pairs = max(cards.size - 1, 0)
+  rises = List.filled_by(pairs, at => by_key(cards[at], cards[at + 1])).count(does => does)
+  if pending.is_empty() or rises == 0 or rises == pairs {
+    expect calls <= pairs
+  } else {
+    expect calls <= cards.size + settling
+  }
+}
+
+test "every short table settles and turns within its costs, whichever rows are pending" {
   for (size, kinds) in [(0, 1), (1, 1), (2, 2), (3, 3), (4, 4), (5, 5), (6, 3)] {
     for cards in helpers.all_lists(size, kinds) {
       for mask in 0..1 << size {
@@ -53,7 +75,7 @@ test "every short table settles within its costs, whichever rows are pending" {
   }
 }
 
-test "a longer table settles within its costs, with few rows pending or nearly all" (
+test "a longer table settles and turns within its costs, with few rows pending or nearly all" (
   shape: Shape,
   size: ListSize,
   seed: u32,
