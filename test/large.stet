@@ -175,6 +175,68 @@ fn check_table_speed(edit rng: random.Rng) {
   insist(Clock.monotonic() - start < 10s, "small changes to a long table are quick")
 }
 
+fn highest_first(a: Card, b: Card) -> Bool { a.key > b.key }
+
+// Returns the comparisons spent. Each card's id must be its position.
+fn check_turn(edit table: Table<Card>, before: fn(Card, Card) -> Bool) -> Int {
+  unturned = copy table.rows
+  var ids = unturned.map(card => card.id)
+  start = Clock.monotonic()
+  result = table.turn(before)
+  result.moves.rearrange(edit ids)
+  insist(Clock.monotonic() - start < 5s, "a table is quick to turn and follow")
+
+  insist(table.rows.sorted_by(card => card.id) == unturned, "turning keeps every row")
+  insist(ids == table.rows.map(card => card.id), "a column follows its turned rows")
+  insist(result.moves.list.map(move => table.rows[move.to]) == unturned, "every row has its move")
+  result.comparisons
+}
+
+fn check_turns(edit rng: random.Rng) {
+  for (edits, most) in [(0, 999_999), (10, 1_000_999)] {
+    var table = tens()
+    for tenth in 0..edits {
+      id = rng.below(table_size)
+      table.replace(id, Card { key: tenth * table_size + 10 * rng.below(table_size / 10) + 5, id })
+    }
+
+    var tossed = copy table
+    _ = check_turn(edit tossed, (_, _) => rng.below(2) == 0)
+
+    expected = table.rows.sorted_by(card => -card.key)
+    insist(check_turn(edit table, highest_first) <= most, "a turn takes about a comparison a row")
+    insist(table.rows == expected, "the turned rows are highest first")
+  }
+
+  // A leaderboard, where many players have the same score.
+  players = List.filled_by(table_size, id => Card { key: id / 3, id })
+  var board = Table.new(players)
+  board.settle(by_key)
+  insist(check_turn(edit board, highest_first) < table_size, "ties cost a turn no more")
+  insist(board.rows == players.sorted_by(card => -card.key), "a turn leaves ties as they stood")
+
+  shuffled = List.filled_by(table_size, id => Card { key: rng.below(table_size), id })
+  var unsettled = Table.new(shuffled), tossed = Table.new(shuffled)
+  _ = check_turn(edit unsettled, highest_first)
+  insist(unsettled.rows == shuffled.sorted_by(card => -card.key), "a new table can be turned")
+  _ = check_turn(edit tossed, (_, _) => rng.below(2) == 0)
+}
+
+// This would take minutes if settling a turned table went over every row.
+fn check_turned_speed(edit rng: random.Rng) {
+  var table = tens()
+  table.turn(highest_first)
+  start = Clock.monotonic()
+  for _ in 0..200_000 {
+    at = rng.below(table_size - 2)
+    table.replace(at, table.rows[at + 2])
+    insist(table.settle(highest_first).comparisons < 30, "a turned table is cheap to settle")
+  }
+
+  insist(Clock.monotonic() - start < 10s, "small changes to a turned table are quick")
+  insist(table.rows.is_sorted_by(card => -card.key), "it stays highest first")
+}
+
 fn main() {
   var rng = random.new(1)
   shuffled = List.filled_by(size, id => Card { key: rng.below(size / 4), id })
@@ -215,4 +277,6 @@ fn main() {
   check_table_counts(edit rng)
   for is_consistent in [true, false] { check_many_edits(is_consistent, edit rng) }
   check_table_speed(edit rng)
+  check_turns(edit rng)
+  check_turned_speed(edit rng)
 }

@@ -33,7 +33,10 @@ fn make_each_call(players: [Int], before: fn(Int, Int) -> Bool) {
   var column = copy table.rows
   moves = table.settle(before).moves
   moves.rearrange(edit column)
-  Console.print("{column} {moves.destination(0)} {table.into_list()}")
+  Console.print("{column} {moves.destination(0)} {table.rows}")
+
+  table.turn((a, b) => before(b, a))
+  Console.print("{table.into_list()}")
 }
 
 fn score_of(points: Int) -> Int {
@@ -63,4 +66,5 @@ fi
 
 test "$(out/main 20 30 20 10)" = "[1, 0, 2, 3] [1, 0, 2, 3] [1, 0, 2, 3] [1, 0, 2, 3]
 2 1
-[1, 0, 0, 2, 3] 4 [1, 0, 0, 2, 3]"
+[1, 0, 0, 2, 3] 4 [1, 0, 0, 2, 3]
+[3, 0, 0, 2, 1]"
