@@ -82,15 +82,16 @@ fn main() {
 | `table.insert(position, row)`, `.push(row)` | Insert a row before a position, or at the end. The table's size counts as a position for `insert`. |
 | `table.remove(position)` | Removes a row and returns it. |
 | `table.settle(before)` | Sorts the rows, with ties as they stood, and returns the `comparisons` spent and the `moves`. If `before` fails, the table is as it was. |
-| `moves.list` | Has a `from` and a `to` for each pending row, even if they're equal, in order of `from`. The other rows kept their order. |
+| `table.turn(before)` | Settles the table the other way round, given the opposite of its comparison. It returns and fails as `settle` does. |
+| `moves.list` | Has a `from` and a `to` for each pending row, or for every row after a turn, even if they're equal, in order of `from`. The other rows kept their order. |
 | `moves.rearrange(edit items)` | Moves another list's items in the same way. It fails with `WrongSize` unless there's one for each row. |
 | `moves.destination(position)` | Says where the row at any position went. |
 
 A position that's outside fails with `NoSuchPosition`, and a call that fails changes nothing. Only
-`settle` makes comparisons. **Give it the same comparison for the table's whole life,** since it
-trusts that the rows which aren't pending are still in that order. To change the order, make a new
-table from `into_list()`. Like `repair`, `settle` and `rearrange` copy the pending items, so those
-can't be of a `unique` type.
+`settle` and `turn` make comparisons. **Give `settle` the same comparison until you turn the
+table,** since it trusts that the rows which aren't pending are still in that order. To sort by
+something else, make a new table from `into_list()`. `settle`, `turn` and `rearrange` copy the items
+whose moves are listed, so those can't be of a `unique` type.
 
 | The rows | Comparisons to settle them |
 |-|-|
@@ -101,6 +102,38 @@ can't be of a `unique` type.
 
 Reading, replacing and appending don't slow down as the table or its pending rows grow. Inserting
 and removing shift the later rows, as in a list, and a byte for each.
+
+### Turning a table
+
+To go from lowest first to highest first, or back, give `turn` the new comparison. **It's trusted to
+be the opposite of the present one,** and it's the one to settle by from then on. Pending rows go to
+their places in the new order. As in any stable sort, **tied rows stay as they stood,** so Bo is
+still ahead of Cy here.
+
+```stet
+import local/nearsort
+
+fn main() {
+  var table = nearsort.Table.new([10, 20, 20, 30].list())
+  var names: List<Text> = ["Al", "Bo", "Cy", "Di"]
+  table.settle((a, b) => a < b).moves.rearrange(edit names)
+
+  turned = table.turn((a, b) => a > b)
+  turned.moves.rearrange(edit names)
+  Console.print("{table.rows} {names}")  // [30, 20, 20, 10] ["Di", "Bo", "Cy", "Al"]
+  Console.print("{turned.comparisons} comparisons")  // 3 comparisons
+
+  table.push(25)
+  table.settle((a, b) => a > b)
+  Console.print("{table.rows}")  // [30, 25, 20, 20, 10]
+}
+```
+
+| The rows | Comparisons to turn them |
+|-|-|
+| None is pending | At most one for each neighboring pair |
+| Sorted or strictly descending in the new order | At most one for each neighboring pair |
+| Any others | What `settle` would take, and at most one more for each row |
 
 ## Speed
 
@@ -187,6 +220,7 @@ put the items in order.
 - That a comparison's failure is passed on to you.
 - That merges are balanced, in long lists too, and that leaps and repairs save comparisons.
 - That settling other rows costs about what a repair would, and that a table's edits are quick.
+- All that's said of `turn`.
 - That a table's rows can't be changed in any other way (test/readonly.sh).
 - That a shuffled list of a few hundred items or more takes fewer than n log2 n comparisons. A
   shorter one can take more.
