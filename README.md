@@ -170,16 +170,18 @@ and every other row stays pending or not, as it was. An edit fails exactly when 
 outside, and then changes nothing.
 
 With any comparison, even one that answers at random:
-- `sort`, `sort_plain`, `repair` and `settle` lose no item and repeat none. Nor does `sorted`, if it
-  succeeds.
+- `sort`, `sort_plain`, `repair`, `settle` and `turn` lose no item and repeat none. Nor does
+  `sorted`, if it succeeds.
 - Every call ends, as long as the comparison does.
 - If `sort` or `repair` fails, the list is as it was. `repair` fails with `NoSuchPosition` exactly
   when a position is outside the list.
-- If `settle` fails, the table is as it was. Otherwise no row is left pending. With none pending to
-  begin with, it reports no comparison.
-- The moves are true. They list just the pending rows, the others keep their order, a copy of the
-  rows that they rearrange equals the settled table, and each row is at its `destination`. They
-  refuse just a list of another size, which is left as it was, and a position that's outside.
+- If `settle` or `turn` fails, the table is as it was. Otherwise no row is left pending. With none
+  pending to begin with, `settle` reports no comparison, and `turn` at most one for each neighboring
+  pair.
+- The moves are true. They list just the pending rows, or every row for a turn, the others keep
+  their order, a copy of the rows that they rearrange equals the settled table, and each row is at
+  its `destination`. They refuse just a list of another size, which is left as it was, and a
+  position that's outside.
 
 With a comparison that has no side effects and can't fail:
 - `count_runs` and `measure` count each kind of run exactly.
@@ -187,12 +189,16 @@ With a comparison that has no side effects and can't fail:
   list.
 - For rows that are in order, `settle` reports at most two comparisons for each pending row, and at
   most one for each neighboring pair.
+- For rows that are sorted or strictly descending in the new order, `turn` reports at most one
+  comparison for each neighboring pair.
 
 If it's also consistent (a strict weak order):
 - `sort`, `sorted` and `sort_plain` give the stable sort: in order, with ties as they were.
 - So does `repair`, if the unchanged items are in order.
 - So does `settle`, after any edits and any earlier settlings by that comparison. For strictly
   descending rows, it reports at most one comparison for each neighboring pair.
+- So does `turn`, if the rows that aren't pending are in the opposite order. The table can then be
+  edited, settled and turned from its new order, with the same results.
 - `measure` gives the exact number of out-of-order pairs, and the exact farthest move.
 
 ### Where the proofs stop
@@ -220,7 +226,8 @@ put the items in order.
 - That a comparison's failure is passed on to you.
 - That merges are balanced, in long lists too, and that leaps and repairs save comparisons.
 - That settling other rows costs about what a repair would, and that a table's edits are quick.
-- All that's said of `turn`.
+- That turning other rows costs what settling them would and at most one more for each row, and that
+  a turn is quick.
 - That a table's rows can't be changed in any other way (test/readonly.sh).
 - That a shuffled list of a few hundred items or more takes fewer than n log2 n comparisons. A
   shorter one can take more.

@@ -137,6 +137,32 @@ pub fn settles_as_sort(
   proof_only(not was_consistent or has_agreed)
 }
 
+// A turn gives what the standard library's stable sort does too, and leaves the table sound in its
+// new order. So edits, settlings and turns can go on from there.
+pub fn turn_as_sort(
+  edit table: Table<Row>,
+  order: Set<(Int, Int)>,
+  opposite: Set<(Int, Int)>,
+) -> List<Row> {
+  spec rows = (old table).rows
+  spec is_ready = is_sound(old table, order)
+    and is_strict_weak_order(rows, (a, b) => is_listed(opposite, a, b))
+    and every a in rows {
+      every b in rows { is_listed(opposite, a, b) == is_listed(order, b, a) }
+    }
+
+  claim if is_ready { identical(table.rows, result) and is_sound(table, opposite) }
+
+  var standard = copy table.rows
+  standard.sort_with((a, b) => is_listed(opposite, a, b))
+  table.turn((a, b) => is_listed(opposite, a, b))
+  proof if is_ready {
+    stable_sorts_agree(table.rows, standard, rows, (a, b) => is_listed(opposite, a, b))
+  }
+
+  standard
+}
+
 pub fn settle_by_script(edit table: Table<Row>, edit answers: List<Bool>) -> Int {
   claim terminates
   claim if (old table).is_valid() {
@@ -165,6 +191,33 @@ pub fn moves_by_script(
 
   var column = copy table.rows
   moves = table.settle((_, _) => answers.pop() else fail OutOfAnswers {}).moves
+  moves.rearrange(edit column)
+  (column, moves.destination(position))
+}
+
+// Whatever the answers, a turn loses no row, its moves are true, and its failure changes nothing.
+pub fn turn_by_script(
+  edit table: Table<Row>,
+  position: Int,
+  edit answers: List<Bool>,
+) -> (List<Row>, Int) {
+  spec is_proper = (old table).is_valid() and 0 <= position < (old table).rows.size
+
+  claim terminates
+  claim if (old table).is_valid() {
+    table.is_valid() and is_permutation(table.rows, (old table).rows)
+  }
+
+  claim if is_proper {
+    succeeds or (fails OutOfAnswers and identical(table, old table))
+  }
+
+  claim if succeeds and is_proper {
+    identical(result.0, table.rows) and identical(table.rows[result.1], (old table).rows[position])
+  }
+
+  var column = copy table.rows
+  moves = table.turn((_, _) => answers.pop() else fail OutOfAnswers {}).moves
   moves.rearrange(edit column)
   (column, moves.destination(position))
 }

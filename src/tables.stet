@@ -133,12 +133,37 @@ pub fn Table.settle<T: Copy, E>(edit self, before: fn(T, T) -> Bool fails E) -> 
 // `before` is trusted to be the opposite of the table's comparison, and takes its place.
 pub fn Table.turn<T: Copy, E>(edit self, before: fn(T, T) -> Bool fails E) -> ignorable Settled
     fails E {
+  spec is_proper = (old self).is_valid()
+  spec is_ready = is_proper
+    and is_strict_weak_order(old @rows, before)
+    and (old self).is_in_order((a, b) => before(b, a))
+  spec pairs = max(old @rows.size - 1, 0)
+
+  claim terminates
+  claim if fails { identical(self, old self) }
+  claim if is_proper { is_permutation(@rows, old @rows) }
+  claim if succeeds and is_proper { @is_valid() and @pending().all(is_pending => not is_pending) }
+  claim if succeeds and is_proper {
+    result.moves.is_valid()
+      and result.moves.turn(old @rows, @rows)
+      and result.moves.list.map(move => move.from) == range_list(0, @rows.size)
+  }
+
+  claim if succeeds and is_ready { is_stable_sort(@rows, old @rows, before) }
+  claim if succeeds and is_proper and (old self).pending_count() == 0 {
+    result.comparisons <= pairs
+  }
+
+  claim if succeeds and is_one_run(old @rows, before) { result.comparisons <= pairs }
+
   var tally = Tally {}
   pending = @marks.positions()
+  prove if is_ready { is_sorted_except(@rows, pending, (a, b) => before(b, a)) }
   plan = turning.plan_for(@rows, pending, edit tally, before)
 
   // The comparisons are done, so nothing can fail from here on.
   plan.apply(edit @rows)
+  proof if is_proper { stable.order_sorts(@rows, old @rows, plan.sources(), before) }
   @marks.clear(pending)
   moves = Moves.new(plan, proof_only(range_list(0, @rows.size)))
   Settled { comparisons: tally.comparisons, moves }
