@@ -197,8 +197,8 @@ If it's also consistent (a strict weak order):
 - So does `repair`, if the unchanged items are in order.
 - So does `settle`, after any edits and any earlier settlings by that comparison. For strictly
   descending rows, it reports at most one comparison for each neighboring pair.
-- So does `turn`, if the rows that aren't pending are in the opposite order. The table can then be
-  edited, settled and turned from its new order, with the same results.
+- So does `turn`, if the rows that aren't pending are in the opposite order. All of this goes on
+  holding for later edits, settlings and turns, in the new order.
 - `measure` gives the exact number of out-of-order pairs, and the exact farthest move.
 
 ### Where the proofs stop
