@@ -175,37 +175,44 @@ With any comparison, even one that answers at random:
 - Every call ends, as long as the comparison does.
 - If `sort` or `repair` fails, the list is as it was. `repair` fails with `NoSuchPosition` exactly
   when a position is outside the list.
-- If `settle` or `turn` fails, the table is as it was. Otherwise no row is left pending. With none
-  pending to begin with, `settle` reports no comparison, and `turn` at most one for each neighboring
+- If `settle` or `turn` fails, the table is as it was. Otherwise no row is left pending.
+- With no row pending, `settle` reports no comparison, and `turn` at most one for each neighboring
   pair.
-- The moves are true. They list just the pending rows, or every row for a turn, the others keep
-  their order, a copy of the rows that they rearrange equals the settled table, and each row is at
-  its `destination`. They refuse just a list of another size, which is left as it was, and a
-  position that's outside.
+- The moves are true: rearranging a copy of the old rows gives the new ones, and each row is at its
+  `destination`.
+- A turn's moves list every row. A settling's list just the pending rows, and the others keep their
+  order.
+- `rearrange` fails exactly when the list is of another size, and then leaves it as it was.
+  `destination` fails exactly when the position is outside.
 
 With a comparison that has no side effects and can't fail:
 - `count_runs` and `measure` count each kind of run exactly.
-- The three sorts report one comparison for each neighboring pair of a sorted or strictly descending
-  list.
+- `sort`, `sorted` and `sort_plain` report one comparison for each neighboring pair of a sorted or
+  strictly descending list.
 - For rows that are in order, `settle` reports at most two comparisons for each pending row, and at
   most one for each neighboring pair.
 - For rows that are sorted or strictly descending in the new order, `turn` reports at most one
   comparison for each neighboring pair.
 
-If it's also consistent (a strict weak order):
+If it's also consistent (a strict weak order, which `<=` isn't, nor `<` among floats with a NaN):
 - `sort`, `sorted` and `sort_plain` give the stable sort: in order, with ties as they were.
 - So does `repair`, if the unchanged items are in order.
-- So does `settle`, after any edits and any earlier settlings by that comparison. For strictly
-  descending rows, it reports at most one comparison for each neighboring pair.
-- So does `turn`, if the rows that aren't pending are in the opposite order. All of this goes on
-  holding for later edits, settlings and turns, in the new order.
+- So does `settle`, if the rows that aren't pending are in order. If the table strictly descends, it
+  then reports at most one comparison for each neighboring pair.
+- So does `turn`, if the rows that aren't pending are in the opposite order, by every key that you
+  compare.
+- No edit, settling or turn puts the rows that aren't pending out of order, so you can go on making
+  them. But that needs the comparison to have been consistent every time, and to keep its answers
+  between turns. If it reads other data, as `scores[a] > scores[b]` does, replace a row when its
+  score changes.
 - `measure` gives the exact number of out-of-order pairs, and the exact farthest move.
 
 ### Where the proofs stop
-- They're about the calls that don't panic.
-- They're checked for lists of Int or of a sample record, with comparisons that stand for any other
-  (proved.stet).
-- Parts of the count of comparisons are proved, but a whole sort's total isn't.
+- They're about the calls that don't panic. That nothing panics is only tested.
+- They're done for lists of Int or of a sample record, with comparisons that take their answers from
+  an arbitrary set or list, and so stand for any other (proved.stet).
+- The bounds on comparisons are about the number that's reported. That it's the number of calls made
+  is only tested.
 
 ### In your own proofs
 If a claim of yours relies on one of these, your release proves it again for your comparison, which
