@@ -48,3 +48,72 @@ All of it was from programs that added the package as a user would.
 - A release under `must only panic explicitly`, with comparisons that toss a coin and read a file.
 
 Not tried: lists of over 2^32 items, and the README's figures for memory.
+
+## 2027-01-07, second review, at c8bdad4
+
+**One bug found,** in what a user's release has to prove. No answer was wrong and no item was lost.
+
+### 1. A claim that doesn't rely on the package makes a release prove the package's claims
+**The input.** Make a new program, add the package as `local/nearsort`, and run `stet release` with
+this as src/main.stet. The claim is true whatever the turn does.
+
+```stet
+import local/nearsort
+
+fn top_ten(edit table: nearsort.Table<Int>, scores: [Int], games: [Int]) -> List<Int> {
+  claim result.size <= 10
+
+  table.turn((a, b) => scores[a] * games[b] > scores[b] * games[a])
+  copy table.rows.first_items(10)
+}
+
+fn main() {
+  scores = Env.args().map(arg => arg.to_int() else 0)
+  games = scores.map(_ => 1)
+  var table = nearsort.Table.new(List.filled_by(scores.size, player => player))
+  Console.print("{top_ten(edit table, scores, games)}")
+}
+```
+
+**The right answer** is a release in seconds, which proves just that claim. Rule 8 of NOTES.md says
+that I "need only prove the package's claims if my own rely on them", and README.md says that "your
+release proves none of the package's claims unless your own rely on them".
+
+**What it did.** The release took 154 seconds (95 and 107 in other runs). It takes 5 without the
+claim, and 5 with the claim kept and the turn moved into `main`. Its progress shows it proving the
+package's `find_ranks` and `reversed_but_for_ties`, and it saves proofs of the package's functions
+in the user's proofs/found/. It still ends with "Proved 1 claim", the line that test/release.sh
+accepts. Changing the comparison's `>` to `<` cost another 138 seconds, though changing the printed
+text cost just one.
+
+Other claims that don't rely on the package do the same:
+- A record `Board { table: nearsort.Table<Int>, edits: Int }` with `claim @edits >= 0`, and a method
+  that only makes that turn, took 154 seconds, and 6 without the claim.
+- A function that returns `max(nearsort.sort(edit players, (a, b) => scores[a] > scores[b]), 0)`,
+  with `claim result >= 0`, took 53 seconds.
+
+All of these releases passed in the end, as did one with a much longer comparison.
+
+### For the owner to decide
+Nothing new. The six gaps above weren't tried again.
+
+### What was tried
+This review looked where the last one didn't, again from programs that added the package.
+- 4,642 lists of up to two million items, built natively, with `--dev`, for JavaScript and for Wasm.
+  The sorts, measures, settlings and turns were right in each, with the same counts of comparisons.
+- A list of 4.39 billion bytes, which is over 2^32 items. `sort_plain`, `repair` and `count_runs`
+  were right, as were `sort` and `measure` of the sorted list. Each took under 8 seconds.
+- The README's figures for memory, on 13 shapes of up to 20 million Ints. `sort` took 8 to 9 bytes
+  an item, `measure` under 7, and `sort_plain` under 5. The README gives none for a table, whose
+  first settling peaked at about 57 bytes a row.
+- 20,000 shuffles at each of 21 sizes from 100 to 5,000. From 256 items up, none took over
+  n log2 n comparisons.
+- A table inside a record inside a map, with 10,000 and a million rows of text, before and after a
+  turn. Edits didn't slow down with its size.
+- Comparisons that wait or that themselves sort, eight tasks sorting at once, a sort in a `const`,
+  and copies of a table. A sort or a settling that a deadline cut short changed nothing.
+- Releases whose claims do rely on the package, with four simple comparisons. Each passed within
+  33 seconds.
+
+Not tried: a table, or `sort` or `measure` of an unsorted list, with over 2^32 items, for lack of
+memory; a comparison that throws in a JavaScript or Python host; and the README's table of times.
