@@ -222,6 +222,21 @@ fn check_turns(edit rng: random.Rng) {
   _ = check_turn(edit tossed, (_, _) => rng.below(2) == 0)
 }
 
+// The turn reverses the scores, and leaves the players' numbers rising within each.
+fn check_turn_of_first_key() {
+  var board = Table.new(List.filled_by(table_size, id => Card { key: id % 100_000, id }))
+  board.settle(by_key)  // The numbers rise already, so this is by score and then number.
+  for id in 500_000..500_010 {
+    position = board.rows.find_where(card => card.id == id) else panic("every player has a row")
+    board.replace(position, Card { key: id - 450_000, id })
+  }
+
+  expected = board.rows.sorted_by(card => (-card.key, card.id))
+  result = board.turn((a, b) => (b.key, a.id) < (a.key, b.id))
+  insist(board.rows == expected, "a turn of the first key is a stable sort")
+  insist(result.comparisons < 1_001_000, "it takes about a comparison a row")
+}
+
 // This would take minutes if settling a turned table went over every row.
 fn check_turned_speed(edit rng: random.Rng) {
   var table = tens()
@@ -278,5 +293,6 @@ fn main() {
   for is_consistent in [true, false] { check_many_edits(is_consistent, edit rng) }
   check_table_speed(edit rng)
   check_turns(edit rng)
+  check_turn_of_first_key()
   check_turned_speed(edit rng)
 }

@@ -231,6 +231,55 @@ test "turning leaves ties as they stood, pending or not" {
   expect table.rows == rows("10x 10a 10b 20c 30d 30e 30y")
 }
 
+data Player { name: Text, score: Int }
+
+fn low_scores_first(a: Player, b: Player) -> Bool { (a.score, a.name) < (b.score, b.name) }
+
+fn high_scores_first(a: Player, b: Player) -> Bool { (b.score, a.name) < (a.score, b.name) }
+
+fn names(board: Table<Player>) -> Text { board.rows.map(player => player.name).join(" ") }
+
+fn leaderboard() -> Table<Player> {
+  players = [("Al", 10), ("Bo", 20), ("Cy", 20), ("Ed", 20), ("Fi", 30)]
+  var board = Table.new(players.map(((name, score)) => Player { name, score }))
+  board.settle(low_scores_first)
+  board
+}
+
+test "a turn of just the first key puts a pending row in its place by the second" {
+  var board = leaderboard()
+  board.push(Player { name: "Di", score: 20 })
+  moves = board.turn(high_scores_first).moves
+  expect names(board) == "Fi Bo Cy Di Ed Al" and board.pending_count() == 0
+  expect shown(moves) == "0→5 1→1 2→2 3→4 4→0 5→3"
+
+  board.push(Player { name: "Ab", score: 20 })
+  expect shown(board.turn(low_scores_first).moves) == "0→6 1→2 2→3 3→4 4→5 5→0 6→1"
+  expect names(board) == "Al Ab Bo Cy Di Ed Fi"
+}
+
+test "a turn of just the first key leaves ties as they stood, and changes nothing if it fails" {
+  var board = leaderboard(), calls = 0
+  board.replace(2, Player { name: "Cy", score: 50 })
+  board.insert(0, Player { name: "Ed", score: 20 })
+  expect board.turn((a, b) => {
+    calls += 1
+    if calls == 3 { fail Refused {} }
+    high_scores_first(a, b)
+  }) fails Refused {}
+
+  expect names(board) == "Ed Al Bo Cy Ed Fi" and board.pending_count() == 2
+  expect shown(board.turn(high_scores_first).moves) == "0→3 1→5 2→2 3→0 4→4 5→1"
+  expect names(board) == "Cy Fi Bo Ed Ed Al"
+}
+
+test "a turn that reverses no key settles the table" {
+  var table = settled("10a 20b 30c 40d")
+  table.push(row("25x"))
+  moves = table.turn(by_number).moves
+  expect table.rows == rows("10a 20b 25x 30c 40d") and shown(moves) == "0→0 1→1 2→3 3→4 4→2"
+}
+
 test "a table's rows may borrow" {
   var table = Table.new("pear fig apple".words().list())
   table.settle((a, b) => a < b)
