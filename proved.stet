@@ -137,27 +137,51 @@ pub fn settles_as_sort(
   proof_only(not was_consistent or has_agreed)
 }
 
-// A turn gives what the standard library's stable sort does too, and leaves the table sound in its
-// new order. So edits, settlings and turns can go on from there.
+// `leading` compares rows by some of their first keys. Where those differ, they decide `order`, and
+// `turned` says the opposite. Where they tie, `turned` says what `order` does.
+pub spec fn reverses_keys(
+  rows: [Row],
+  order: Set<(Int, Int)>,
+  leading: Set<(Int, Int)>,
+  turned: Set<(Int, Int)>,
+) -> Bool {
+  is_strict_weak_order(rows, (a, b) => is_listed(leading, a, b)) and every a in rows {
+    every b in rows {
+      if is_listed(leading, a, b) or is_listed(leading, b, a) {
+        is_listed(order, a, b) == is_listed(leading, a, b)
+          and is_listed(turned, a, b) == is_listed(leading, b, a)
+      } else {
+        is_listed(turned, a, b) == is_listed(order, a, b)
+      }
+    }
+  }
+}
+
+// A turn gives what the standard library's stable sort does too, whether it reverses all the keys
+// or just the leading ones. It leaves the table sound in its new order, so edits, settlings and
+// turns can go on from there.
 pub fn turn_as_sort(
   edit table: Table<Row>,
   order: Set<(Int, Int)>,
-  opposite: Set<(Int, Int)>,
+  leading: Set<(Int, Int)>,
+  turned: Set<(Int, Int)>,
 ) -> List<Row> {
   spec rows = (old table).rows
-  spec is_ready = is_sound(old table, order)
-    and is_strict_weak_order(rows, (a, b) => is_listed(opposite, a, b))
-    and every a in rows {
-      every b in rows { is_listed(opposite, a, b) == is_listed(order, b, a) }
-    }
+  spec is_opposite = every a in rows {
+    every b in rows { is_listed(turned, a, b) == is_listed(order, b, a) }
+  }
 
-  claim if is_ready { identical(table.rows, result) and is_sound(table, opposite) }
+  spec is_ready = is_sound(old table, order)
+    and is_strict_weak_order(rows, (a, b) => is_listed(turned, a, b))
+    and (is_opposite or reverses_keys(rows, order, leading, turned))
+
+  claim if is_ready { identical(table.rows, result) and is_sound(table, turned) }
 
   var standard = copy table.rows
-  standard.sort_with((a, b) => is_listed(opposite, a, b))
-  table.turn((a, b) => is_listed(opposite, a, b))
+  standard.sort_with((a, b) => is_listed(turned, a, b))
+  table.turn((a, b) => is_listed(turned, a, b))
   proof if is_ready {
-    stable_sorts_agree(table.rows, standard, rows, (a, b) => is_listed(opposite, a, b))
+    stable_sorts_agree(table.rows, standard, rows, (a, b) => is_listed(turned, a, b))
   }
 
   standard

@@ -154,6 +154,38 @@ test "whatever the edits and turns, each settling gives the plain stable sort an
   }
 }
 
+// How many of a table's three keys a turn reverses.
+type Leading = Int where 0 <= it <= 3
+
+// Splits a card's key into three, each of which rises or falls as its sign says.
+fn keys_of(card: Card, signs: [Int]) -> (Int, Int, Int) {
+  (signs[0] * (card.key / 12), signs[1] * (card.key / 2 % 6), signs[2] * (card.key % 2))
+}
+
+test "however many leading keys each turn reverses, it gives the stable sort and true moves" (
+  shape: Shape,
+  size: ListSize,
+  rounds: List<(List<Edit>, Leading?)>,
+  seed: u32,
+) {
+  for cards in [shaped(shape, size, seed), shaped(shape, size % 8, seed)] {
+    var table = Table.new(cards), model = Model.new(cards), rng = random.new(seed)
+    var signs = [1, 1, 1]
+    for (edits, leading) in rounds {
+      for change in edits { model.make(change, edit table, edit rng) }
+      for edit sign in signs[..leading else 0] { sign = -sign }
+      expected = model.cards.sorted_by(card => keys_of(card, signs))
+      if leading is none {
+        model.settle(edit table, (a, b) => keys_of(a, signs) < keys_of(b, signs))
+      } else {
+        model.turn(edit table, (a, b) => keys_of(a, signs) < keys_of(b, signs))
+      }
+
+      expect table.rows == expected
+    }
+  }
+}
+
 test "a turn by an inconsistent comparison loses no row, and the moves are still true" (
   size: ListSize,
   edits: u8,
