@@ -1,10 +1,7 @@
 # Notes
 
 ## Open questions about the spec
-- **Should turning a table reverse its ties too?** The ticket has the last row come first, but rules
-  1 and 10 keep ties as they stood, and it doesn't name them. So tied rows keep their order:
-  `[10a, 20b, 20c]` turns to `[20b, 20c, 10a]`. Finding the ties is what a turn's comparison for
-  each neighboring pair is spent on.
+None.
 
 ## Rules that must always hold
 1. My list comes back just as a plain stable sort would leave it: in order, with ties as they were.
@@ -21,9 +18,9 @@
    rely on them. So the package has no `proved require`. Write `claim if` instead.
 9. The claims about order don't ask for a comparison that can't panic.
 10. Whatever edits I make to a table, settling leaves the rows just as a plain stable sort of them
-    would. Rules 2, 3, 5 and 8 hold for settling too. To *turn* a table is to settle it the other
-    way round, so these and rules 11 and 12 hold for a turn, and a turn that fails leaves the table
-    in its old order.
+    would. Rules 2, 3, 5 and 8 hold for settling too. To *turn* a table is to settle it in a new
+    order, so these and rules 11 and 12 hold for a turn, whichever rows are pending. It keeps tied
+    rows as they stood, and if it fails, it leaves the table in its old order.
 11. The moves are true, even if my comparison contradicts itself: a copy of the rows, rearranged by
     them, equals the settled table.
 12. A replaced or inserted row is pending until the table is next settled, and no row can be changed
@@ -33,8 +30,10 @@
     neighboring pair. Otherwise it costs about what repairing the pending rows would.
 14. Reading, replacing and appending don't slow down as a table or its pending rows grow. Inserting
     and removing take about as long as in a plain list.
-15. Each settling is given the table's comparison, and trusts it. A turn is given the opposite one,
-    and trusts that. It's then the table's comparison until the next turn.
+15. Each settling is given the table's comparison, and trusts it. A turn is given one that reverses
+    any number of the table's leading keys, from none to all, and leaves the later keys as they
+    were. It trusts that, and with any other the order is unspecified. That's then the table's
+    comparison until the next turn.
 16. Settling, turning and rearranging need rows that can be copied.
 17. A turn makes at most one comparison for each neighboring pair if nothing is pending, or if the
     rows are sorted or strictly descending in the new order. Otherwise pending rows add about what

@@ -82,7 +82,7 @@ fn main() {
 | `table.insert(position, row)`, `.push(row)` | Insert a row before a position, or at the end. The table's size counts as a position for `insert`. |
 | `table.remove(position)` | Removes a row and returns it. |
 | `table.settle(before)` | Sorts the rows, with ties as they stood, and returns the `comparisons` spent and the `moves`. If `before` fails, the table is as it was. |
-| `table.turn(before)` | Settles the table the other way round, given the opposite of its comparison. It returns and fails as `settle` does. |
+| `table.turn(before)` | Settles the table by a new comparison, which reverses its leading keys. It returns and fails as `settle` does. |
 | `moves.list` | Has a `from` and a `to` for each pending row, or for every row after a turn, even if they're equal, in order of `from`. The other rows kept their order. |
 | `moves.rearrange(edit items)` | Moves another list's items in the same way. It fails with `WrongSize` unless there's one for each row. |
 | `moves.destination(position)` | Says where the row at any position went. |
@@ -105,10 +105,9 @@ and removing shift the later rows, as in a list, and a byte for each.
 
 ### Turning a table
 
-To go from lowest first to highest first, or back, give `turn` the new comparison. **It's trusted to
-be the opposite of the present one,** and it's the one to settle by from then on. Pending rows go to
-their places in the new order. As in any stable sort, **tied rows stay as they stood,** so Bo is
-still ahead of Cy here.
+To go from lowest first to highest first, or back, give `turn` the new comparison. It's the one to
+settle by from then on. Pending rows go to their places in the new order. As in any stable sort,
+**tied rows stay as they stood,** so Bo is still ahead of Cy here.
 
 ```stet
 import local/nearsort
@@ -129,11 +128,22 @@ fn main() {
 }
 ```
 
+The new comparison may reverse any number of the table's leading keys, from none to all, and must
+leave the later keys as they were. So a table that's by score and then name can be turned to highest
+score first, with names still from A to Z: `(a, b) => (b.score, a.name) < (a.score, b.name)`. **With
+any other comparison the order is unspecified,** and you aren't warned. To reverse just the names,
+or to sort by another key, make a new table.
+
 | The rows | Comparisons to turn them |
 |-|-|
 | None is pending | At most one for each neighboring pair |
 | Sorted or strictly descending in the new order | At most one for each neighboring pair |
-| Any others | What `settle` would take, and at most one more for each row |
+| Still in the old order | What `settle` would take, and at most one more for each neighboring pair |
+| Any others | About what `settle` would take, and one more for each row |
+
+That last figure is close for scattered edits, but it isn't a limit. A turn hasn't the old
+comparison, so it can take a few more for each pending row, mostly where those are nearly in order
+among themselves.
 
 ## Speed
 
@@ -199,8 +209,8 @@ If it's also consistent (a strict weak order, which `<=` isn't, nor `<` among fl
 - So does `repair`, if the unchanged items are in order.
 - So does `settle`, if the rows that aren't pending are in order. If the table strictly descends, it
   then reports at most one comparison for each neighboring pair.
-- So does `turn`, if the rows that aren't pending are in the opposite order, by every key that you
-  compare.
+- So does `turn`, if the rows that aren't pending are in the old order, and the new comparison
+  reverses any number of its leading keys and leaves the rest.
 - No edit, settling or turn puts the rows that aren't pending out of order, so you can go on making
   them. But that needs the comparison to have been consistent every time, and to keep its answers
   between turns. If it reads other data, as `scores[a] > scores[b]` does, replace a row when its
@@ -233,7 +243,7 @@ put the items in order.
 - That a comparison's failure is passed on to you.
 - That merges are balanced, in long lists too, and that leaps and repairs save comparisons.
 - That settling other rows costs about what a repair would, and that a table's edits are quick.
-- That turning other rows costs what settling them would and at most one more for each row, and that
+- That turning other rows costs about what settling them would and one more for each row, and that
   a turn is quick.
 - That a table's rows can't be changed in any other way (test/readonly.sh).
 - That a shuffled list of a few hundred items or more takes fewer than n log2 n comparisons. A

@@ -18,6 +18,7 @@ import ./src/repair as repairs { Plan }
 import ./src/runs
 import ./src/settling { is_run }
 import ./src/stable { is_sorted_except, is_stable_sort }
+import ./src/stairs { are_stairs_except }
 import ./src/tally { Tally }
 import ./src/turning
 import ./src/turns { are_counts, falls_in, starts_run }

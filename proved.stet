@@ -177,6 +177,8 @@ pub fn turn_as_sort(
 
   claim if is_ready { identical(table.rows, result) and is_sound(table, turned) }
 
+  proof if is_ready and not is_opposite { reversed_keys_can_turn(table, order, leading, turned) }
+  prove if is_ready { table.can_turn((a, b) => is_listed(turned, a, b)) }
   var standard = copy table.rows
   standard.sort_with((a, b) => is_listed(turned, a, b))
   table.turn((a, b) => is_listed(turned, a, b))
@@ -185,6 +187,29 @@ pub fn turn_as_sort(
   }
 
   standard
+}
+
+proof fn reversed_keys_can_turn(
+  table: Table<Row>,
+  order: Set<(Int, Int)>,
+  leading: Set<(Int, Int)>,
+  turned: Set<(Int, Int)>,
+) {
+  spec (rows, pending) = (table.rows, table.pending())
+
+  require is_sound(table, order), reverses_keys(rows, order, leading, turned)
+
+  claim table.can_turn((a, b) => is_listed(turned, a, b))
+
+  // Two rows that aren't pending fall just if their leading keys differ.
+  prove every j in 0..rows.size {
+    every i in 0..j {
+      if not (pending[i] or pending[j]) {
+        not is_listed(leading, rows[j], rows[i])
+          and is_listed(turned, rows[j], rows[i]) == is_listed(leading, rows[i], rows[j])
+      }
+    }
+  }
 }
 
 pub fn settle_by_script(edit table: Table<Row>, edit answers: List<Bool>) -> Int {

@@ -23,6 +23,66 @@ pub spec fn Sorter.has_sorted(self, scale: Weights<T>, items: [T]) -> Bool {
     }
 }
 
+// It says the same in terms of the comparison, for a caller that has no scale.
+pub spec fn Sorter.has_runs(self, items: [T], before: fn(T, T) -> Bool) -> Bool {
+  @end <= items.size and every at in 1..@end {
+    not before(items[at], items[at - 1]) or (@end < items.size and starts_run(@sizes, @end, at))
+  }
+}
+
+spec fn starts_run(sizes: [Int], end: Int, at: Int) -> Bool {
+  decreases sizes.size
+
+  last = sizes.last() else return false
+  if at >= end - last {
+    at == end - last
+  } else {
+    starts_run(sizes[..sizes.size - 1], end - last, at)
+  }
+}
+
+proof fn runs_are_weighed<T: Plain>(
+  sorter: Sorter<T>,
+  scale: Weights<T>,
+  items: [T],
+  before: fn(T, T) -> Bool,
+) {
+  require scale.fit(before), scale.has_all(items)
+  require sorter.end == items.size or (sorter.end < items.size and sorter.is_valid())
+  claim if sorter.has_runs(items, before) { sorter.has_sorted(scale, items) }
+  claim if sorter.has_sorted(scale, items) { sorter.has_runs(items, before) }
+
+  weigh_all(scale, items, before)
+  if sorter.end < items.size {
+    runs_rise(scale, items[..sorter.end], sorter.sizes)
+  } else if sorter.has_runs(items, before) {
+    moves.rising_is_run(scale, items, items.size)
+  }
+}
+
+proof fn runs_rise<T: Exact>(scale: Weights<T>, items: [T], sizes: [Int]) {
+  spec do_rise = every at in 1..items.size {
+    scale.of(items[at - 1]) <= scale.of(items[at]) or starts_run(sizes, items.size, at)
+  }
+
+  require scale.has_all(items), are_sizes(sizes, items.size)
+  decreases sizes.size
+
+  claim if do_rise { are_runs(scale, items, sizes) }
+  claim if are_runs(scale, items, sizes) { do_rise }
+
+  unfold are_runs(scale, items, sizes)
+  if sizes.last() is some(last) {
+    start = items.size - last
+    groups.sizes_split(sizes, items.size, sizes.size - 1)
+    runs_rise(scale, items[..start], sizes[..sizes.size - 1])
+    if do_rise {
+      moves.rising_is_run(scale, items[start..], last)
+      moves.run_of_part(scale, items, start, items.size, 0, last)
+    }
+  }
+}
+
 // These groups have just these runs.
 spec fn are_groups(pending: [Pending], sizes: [Int]) -> Bool {
   opaque

@@ -11,7 +11,7 @@ import ./merge { Merger, are_mingled }
 import ./moves { is_same_outside }
 import ./multiway { merge_all }
 import ./runs { Run, first_run }
-import ./scale { All, Weights, can_compare, consistent_order_fits, scale_for }
+import ./scale { All, Weights, can_compare, consistent_order_fits, scale_for, weigh_all }
 import ./stable { has_stable_neighbors }
 import ./stretches { Pace, sort_stretch }
 import ./tally { Tally }
@@ -67,7 +67,7 @@ pub fn Sorter.add<T: Plain, E>(
     and run.starts((old items)[old @end..], before)
 
   require 0 < run.size <= items.size - @end
-  claim if succeeds { old @end < @end <= items.size }
+  claim if succeeds { old @end + run.size <= @end <= items.size }
   claim if succeeds and is_proper { @end == items.size or @is_valid() }
   claim if succeeds and is_proper { is_permutation(items, old items) }
   claim if succeeds and is_proper { is_same_outside(items, old items, 0, @end) }
@@ -119,6 +119,48 @@ pub fn Sorter.add<T: Plain, E>(
     merge_all(edit items, @sizes, @tuning.cacheful, edit @merger, edit tally, fetch, all, before)
     proof if is_ready { moves.part_sorted(scale, items, grouped, 0, items.size) }
   }
+}
+
+// Takes in the next few items, which the caller has put in order in a copy of them.
+pub fn Sorter.add_sorted<T: Plain, E>(
+  edit self,
+  edit items: [T],
+  sorted: [T],
+  edit tally: Tally,
+  fetch: fn(T),
+  all: All<T>,
+  before: fn(T, T) -> Bool fails E,
+) fails E {
+  spec scale = scale_for(all, before)
+  spec start = old @end
+  spec end = start + sorted.size
+  spec is_proper = (old self).is_valid() and is_permutation(sorted, (old items)[start..end])
+  spec is_ready = is_proper
+    and is_permutation(old items, all)
+    and can_compare(all, before)
+    and is_strict_weak_order(all, before)
+    and (old self).has_runs(old items, before)
+    and every at in 1..sorted.size { not before(sorted[at], sorted[at - 1]) }
+
+  require 0 < sorted.size <= items.size - @end
+  claim if succeeds { end <= @end <= items.size }
+  claim if succeeds and is_proper { @end == items.size or @is_valid() }
+  claim if succeeds and is_proper { is_permutation(items, old items) }
+  claim if succeeds and is_proper { is_same_outside(items, old items, 0, @end) }
+  claim if succeeds and is_ready { @has_runs(items, before) }
+
+  items[@end..@end + sorted.size].copy_from(sorted)
+  run = Run { size: sorted.size, is_falling: false }
+  proof if is_proper { moves.part_rearranged(items, old items, start, end) }
+  proof if is_ready {
+    consistent_order_fits(all, before)
+    prove scale.has_all(items) and @has_runs(items, before)
+    runs_are_weighed(self, scale, items, before)
+    prove run.starts(items[start..], before)
+  }
+
+  @add(edit items, run, edit tally, fetch, all, before)
+  proof if is_ready { runs_are_weighed(self, scale, items, before) }
 }
 
 // Joins the last group with those before it, across each boundary that's at least this deep.

@@ -347,7 +347,7 @@ fn find_ranks<T, E>(
 
 // Whether a stable sort puts the item at position a ahead of the one at b. It takes one comparison,
 // since the positions say who wins a tie.
-inline fn precedes<T, E>(items: [T], a: Int, b: Int, before: fn(T, T) -> Bool fails E) -> Bool
+pub inline fn precedes<T, E>(items: [T], a: Int, b: Int, before: fn(T, T) -> Bool fails E) -> Bool
     fails E {
   claim if succeeds and a != b { result == goes_first(items, a, b, before) }
 

@@ -169,7 +169,7 @@ spec fn rises_around<T: Exact>(
   }
 }
 
-pub proof fn run_is_ordered<T: Exact>(
+proof fn run_is_ordered<T: Exact>(
   rows: [T],
   is_falling: Bool,
   i: Int,

@@ -127,16 +127,17 @@ pub fn Table.settle<T: Copy, E>(edit self, before: fn(T, T) -> Bool fails E) -> 
   Settled { comparisons: tally.comparisons, moves: Moves.new(plan, proof_only(pending)) }
 }
 
-// Settles the table the other way round, with ties as they stood. The moves list every row. If
-// `before` fails, the table is as it was, in its old order.
+// Settles the table in a new order, with ties as they stood. The moves list every row. If `before`
+// fails, the table is as it was, in its old order.
 //
-// `before` is trusted to be the opposite of the table's comparison, and takes its place.
+// `before` takes the place of the table's comparison. It's trusted to reverse any number of that
+// one's leading keys, from none to all, and to leave the later keys as they were. With any other,
+// the order of the rows is unspecified.
 pub fn Table.turn<T: Copy, E>(edit self, before: fn(T, T) -> Bool fails E) -> ignorable Settled
     fails E {
   spec is_proper = (old self).is_valid()
-  spec is_ready = is_proper
-    and is_strict_weak_order(old @rows, before)
-    and (old self).is_in_order((a, b) => before(b, a))
+  spec is_ready =
+    is_proper and is_strict_weak_order(old @rows, before) and (old self).can_turn(before)
   spec pairs = max(old @rows.size - 1, 0)
 
   claim terminates
@@ -157,14 +158,12 @@ pub fn Table.turn<T: Copy, E>(edit self, before: fn(T, T) -> Bool fails E) -> ig
   claim if succeeds and is_one_run(old @rows, before) { result.comparisons <= pairs }
 
   var tally = Tally {}
-  pending = @marks.positions()
-  prove if is_ready { is_sorted_except(@rows, pending, (a, b) => before(b, a)) }
-  plan = turning.plan_for(@rows, pending, edit tally, before)
+  plan = turning.plan_for(@rows, @marks.flags, edit tally, before)
 
   // The comparisons are done, so nothing can fail from here on.
   plan.apply(edit @rows)
   proof if is_proper { stable.order_sorts(@rows, old @rows, plan.sources(), before) }
-  @marks.clear(pending)
+  @marks.clear(@marks.positions())
   moves = Moves.new(plan, proof_only(range_list(0, @rows.size)))
   Settled { comparisons: tally.comparisons, moves }
 }
@@ -259,6 +258,12 @@ pub spec fn Table.is_in_order(self, before: fn(T, T) -> Bool) -> Bool {
       @pending()[i] or @pending()[j] or not before(@rows[j], @rows[i])
     }
   }
+}
+
+// The rows that aren't pending make stairs, as src/stairs.stet defines them. That's so if they're
+// in order by some keys, and `before` reverses any number of the leading ones (proved.stet).
+pub spec fn Table.can_turn(self, before: fn(T, T) -> Bool) -> Bool {
+  are_stairs_except(@rows, @pending(), before)
 }
 
 // The size of the table that was settled.

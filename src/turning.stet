@@ -1,130 +1,263 @@
-// Plans how to settle a table the other way round. The rows are settled in their old order, and
-// then taken from the back. Tied rows are taken together, so that they stay as they stood.
+// Plans how to turn a table. If it's still in its old order, its rows make stairs. Otherwise just
+// the kept rows do, which are those that aren't pending. So the pending rows are sorted by
+// themselves, and placed among them. Only the new comparison is at hand for all this.
 
-import ./ranks { are_positions }
-import ./repair { Plan }
-import ./runs { Run, first_run }
+import ./moves
+import ./places { find_places }
+import ./powersort { Sorter }
+import ./ranks { are_positions, are_ranks, fit_between, woven }
+import ./repair { Plan, precedes }
+import ./scale { All, can_compare }
 import ./settling { is_run }
-import ./stable { goes_first, has_neighbors_in_order, is_order, is_sorted_except }
+import ./stable { goes_first, has_neighbors_in_order, is_order }
+import ./stairs { Stairs, are_stairs_except, first_stairs, is_run_at }
 import ./tally { Tally }
 
-// `before` is the opposite of the comparison that the rows which aren't `pending` are in order by.
-// The plan moves every row.
+// Pending rows that are this far apart are compared to see which way they're heading. It's about as
+// far as the sort can move a row cheaply.
+const sample_gap = 16
+
+// `pending` has a flag for each row. The plan moves every row.
 pub fn plan_for<T, E>(
   rows: [T],
-  pending: [Int],
+  pending: [Bool],
   edit tally: Tally,
   before: fn(T, T) -> Bool fails E,
 ) -> Plan fails E {
-  spec is_proper = are_positions(pending, rows.size)
-  spec is_ready = is_proper
-    and is_strict_weak_order(rows, before)
-    and is_sorted_except(rows, pending, (a, b) => before(b, a))
+  spec is_proper = pending.size == rows.size
+  spec is_ready = is_strict_weak_order(rows, before) and are_stairs_except(rows, pending, before)
   spec pairs = max(rows.size - 1, 0)
 
   claim if succeeds and is_proper { result.is_for(range_list(0, rows.size), rows.size) }
   claim if succeeds and is_ready { has_neighbors_in_order(result.sources(), rows, before) }
-  claim if succeeds and pending.is_empty() { tally.comparisons - old tally.comparisons <= pairs }
+  claim if succeeds and is_proper and not pending.has(true) {
+    tally.comparisons - old tally.comparisons <= pairs
+  }
+
   claim if succeeds and (is_run(rows, false, before) or is_run(rows, true, before)) {
     tally.comparisons - old tally.comparisons <= pairs
   }
 
-  // Rows that are one run needn't be settled first. With none pending, that's free anyway.
-  run = if pending.is_empty() {
-    Run { size: 0, is_falling: false }
-  } else {
-    first_run(rows, edit tally.comparisons, before)
+  all = List.filled_by(rows.size, position => position)
+  prove all == range_list(0, rows.size)
+  front = first_stairs(rows, pending, all, Stairs {}, edit tally.comparisons, before)
+  if front.size == rows.size {
+    proof if is_ready {
+      stairs.stairs_sort(front.starts, front.size, rows, all, before)
+    }
+
+    return moving_all(front.sorted(all))
   }
 
-  var order = List.filled_by(rows.size, position => position)
-  prove order == range_list(0, rows.size)
-  if run.size < rows.size {
-    plan = settling.plan_for(rows, pending, edit tally, (a, b) => before(b, a))
-    plan.apply(edit order)
-    prove if is_proper { order == plan.sources() }
-    order = reversed_but_for_ties(rows, order, run, edit tally.comparisons, before)
-  } else if run.is_falling {
-    order.reverse()
-    proof stable.reversed_range_is_order(rows.size)
+  proof if is_ready { stairs.front_is_true(front, rows, all, before) }
+  (kept, changed) = split(pending)
+  steps = first_stairs(rows, pending, kept, front, edit tally.comparisons, before)
+  proof if is_ready {
+    stairs.stairs_sort(steps.starts, steps.size, rows, kept, before)
   }
 
+  is_backward = mostly_fall(rows, changed, front, edit tally.comparisons, before)
+  others = sorted_positions(rows, pending, changed, front, is_backward, edit tally, before)
+  in_order = steps.sorted(kept)
+  prove is_permutation(in_order, kept)
+  proof if is_proper { permuted_range_is_order(in_order + others, rows.size) }
+  order = merged(rows, in_order, others, edit tally.comparisons, before)
+  proof if is_proper { permuted_range_is_order(order, rows.size) }
   moving_all(order)
 }
 
-// Turns the positions of the rows in their old order into those in the new.
-fn reversed_but_for_ties<T, E>(
-  rows: [T],
-  old_order: [Int],
-  known: Run,
-  edit comparisons: Int,
-  before: fn(T, T) -> Bool fails E,
-) -> List<Int> fails E {
-  spec is_ready = is_strict_weak_order(rows, before)
-    and known.starts(rows, before)
-    and (every position in old_order { 0 <= position < rows.size })
-    and has_neighbors_in_order(old_order, rows, (a, b) => before(b, a))
+// Returns the positions of the kept rows, and those of the pending ones.
+fn split(pending: [Bool]) -> (List<Int>, List<Int>) {
+  claim are_positions(result.0, pending.size) and are_positions(result.1, pending.size)
+  claim every position in result.0 { pending.get(position) == false }
+  claim is_permutation(result.0 + result.1, range_list(0, pending.size))
 
-  claim if succeeds { is_permutation(result, old_order) }
-  claim if succeeds and is_ready { has_neighbors_in_order(result, rows, before) }
-  claim if succeeds { comparisons - old comparisons <= max(old_order.size - 1, 0) }
+  var kept = List<Int>(), changed = List<Int>()
+  for position, is_pending in pending {
+    invariant are_positions(kept, position) and are_positions(changed, position)
+    invariant every other in kept { pending.get(other) == false }
+    invariant is_permutation(kept + changed, range_list(0, position))
 
-  var order = List<Int>(), end = old_order.size
-  for start in reverse 1..old_order.size {
-    invariant old_order.is_empty() or start <= end <= old_order.size
-    invariant is_permutation(order, old_order[end..])
-    invariant comparisons - old comparisons <= max(old_order.size - start, 0)
-    invariant if is_ready { has_neighbors_in_order(order, rows, before) }
-
-    // The rows from `start - 1` up to `end` are tied, and belong after those that were taken.
-    invariant if is_ready and not old_order.is_empty() {
-      has_neighbors_in_order(old_order[start - 1..end], rows, before)
-        and (order.is_empty() or before(rows[order[order.size - 1]], rows[old_order[start - 1]]))
-    }
-
-    invariant if is_ready and not old_order.is_empty() {
-      not before(rows[old_order[end - 1]], rows[old_order[start - 1]])
-        and not before(rows[old_order[start - 1]], rows[old_order[end - 1]])
-    }
-
-    if differ(rows, old_order[start - 1], old_order[start], known, edit comparisons, before) {
-      order.extend(old_order[start..end])
-      end = start
-    }
+    if is_pending { changed.push(position) } else { kept.push(position) }
   }
 
-  order.extend(old_order[..end])
+  (kept, changed)
+}
+
+// Returns the positions in the order of their rows. The sort is given stairs in place of runs, so
+// pending rows that are nearly in the old order are about as cheap to turn as to settle.
+//
+// `is_backward` only affects the cost. Rows that mostly fall are cheaper to sort backward.
+fn sorted_positions<T, E>(
+  rows: [T],
+  pending: [Bool],
+  positions: [Int],
+  known: Stairs,
+  is_backward: Bool,
+  edit tally: Tally,
+  before: fn(T, T) -> Bool fails E,
+) -> List<Int> fails E {
+  spec is_ready = are_positions(positions, rows.size)
+    and known.are_true(rows, before)
+    and is_strict_weak_order(rows, before)
+    and are_stairs_except(rows, pending, before)
+
+  claim if succeeds { is_permutation(result, positions) }
+  claim if succeeds and is_ready { has_neighbors_in_order(result, rows, before) }
+
+  all: All<Int> = proof_only(positions)
+  var order = copy positions, sorter = Sorter<Int>.new(), scanned = 0
+  proof if is_ready { ahead_is_consistent(rows, positions, is_backward, before) }
+
+  while sorter.end < order.size {
+    invariant sorter.end == order.size or (sorter.end < order.size and sorter.is_valid())
+    invariant is_permutation(order, positions) and scanned <= order.size
+    invariant moves.is_same_outside(order, positions, 0, sorter.end)
+    invariant if is_ready {
+      sorter.has_runs(order, (a, b) => is_ahead(rows, a, b, is_backward, before))
+    }
+
+    invariant if is_ready {
+      is_run_at(rows, positions, sorter.end, scanned, false, before)
+    }
+
+    decreases order.size - sorter.end
+
+    (start, rest) = (sorter.end, positions[sorter.end..])
+    proof if is_ready { stairs.falls_in_rest(rows, positions, start, before) }
+    steps =
+      first_stairs(rows, pending, rest, known, edit tally.comparisons, before, scanned - start)
+    scanned = start + steps.starts.size
+    proof if is_ready {
+      stairs.stairs_sort(steps.starts, steps.size, rows, rest, before)
+    }
+
+    prove if is_ready {
+      is_run_at(rows, positions, start + steps.size, scanned, false, before)
+    }
+
+    var run = steps.sorted(rest)
+    proof if is_ready { sorted_is_run(rows, run, is_backward, before) }
+    if is_backward { run.reverse() }
+    prove order[start..start + run.size] == rest[..steps.size]
+    prove is_permutation(run, order[start..start + run.size])
+    sorter.add_sorted(
+      edit order,
+      run,
+      edit tally,
+      position => rows.prefetch(position),
+      all,
+      (a, b) => is_ahead(rows, a, b, is_backward, before),
+    )
+  }
+
+  proof if is_ready { run_is_sorted(rows, order, positions, is_backward, before) }
+  if is_backward { order.reverse() }
   order
 }
 
-// Whether the rows at a and b, which the old order has one after the other, aren't tied. The rows
-// at the front are `known` to make a run, so they aren't compared again.
-inline fn differ<T, E>(
+// Guesses from a sample whether the rows at these positions mostly fall.
+fn mostly_fall<T, E>(
   rows: [T],
-  a: Int,
-  b: Int,
-  known: Run,
+  positions: [Int],
+  known: Stairs,
   edit comparisons: Int,
   before: fn(T, T) -> Bool fails E,
 ) -> Bool fails E {
-  spec is_ready = is_strict_weak_order(rows, before)
-    and known.starts(rows, before)
-    and goes_first(rows, a, b, (x, y) => before(y, x))
-
-  claim if succeeds and is_ready {
-    result == before(rows[b], rows[a]) and not before(rows[a], rows[b]) and (result or a < b)
+  var lead = 0
+  for at in sample_gap..positions.size by sample_gap {
+    (a, b) = (positions[at - sample_gap], positions[at])
+    lead += if stairs.falls(rows, a, b, known, edit comparisons, before) { 1 } else { -1 }
   }
 
-  claim comparisons - old comparisons <= 1
+  lead >= 0
+}
 
-  proof if is_ready and a < b < known.size {
-    settling.run_is_ordered(rows, known.is_falling, a, b, before)
+// Compares two positions by the stable order of their rows, or by its reverse.
+inline fn is_ahead<T, E>(
+  rows: [T],
+  a: Int,
+  b: Int,
+  is_backward: Bool,
+  before: fn(T, T) -> Bool fails E,
+) -> Bool fails E {
+  before(rows[max(a, b)], rows[min(a, b)]) == ((b < a) != is_backward) and a != b
+}
+
+// Merges two lists of positions, each of which is in the order of its rows.
+fn merged<T, E>(
+  rows: [T],
+  kept: [Int],
+  others: [Int],
+  edit comparisons: Int,
+  before: fn(T, T) -> Bool fails E,
+) -> List<Int> fails E {
+  spec is_ready = is_order(kept + others, rows.size)
+    and is_strict_weak_order(rows, before)
+    and has_neighbors_in_order(kept, rows, before)
+    and has_neighbors_in_order(others, rows, before)
+
+  claim if succeeds { is_permutation(result, kept + others) }
+  claim if succeeds and is_ready { has_neighbors_in_order(result, rows, before) }
+
+  proof if is_ready {
+    halves_are_apart(kept, others)
+    prove every rank in 0..kept.size {
+      every j in 0..others.size {
+        every i in 0..j {
+          if goes_first(rows, kept[rank], others[i], before) {
+            goes_first(rows, kept[rank], others[j], before)
+          }
+        }
+      }
+    } by {
+      stable.neighbors_suffice(others, rows, i, j, before)
+      stable.going_first_is_transitive(rows, kept[rank], others[i], others[j], before)
+    }
   }
 
-  if b < a { return true }  // Settling wouldn't have swapped a tie.
-  if b < known.size { return known.is_falling }
+  places = find_places(
+    others.size,
+    kept.size,
+    edit comparisons,
+    rank => {
+      rows.prefetch(kept[rank])
+      kept[rank]
+    },
+    (position, at) => precedes(rows, position, others[at], before),
+  )
 
-  comparisons += 1
-  before(rows[b], rows[a])
+  proof ranks.woven_has_all(kept, others, places)
+  proof if is_ready {
+    prove fit_between(kept, others, places, rows, before)
+    ranks.woven_is_in_order(kept, others, places, rows, before)
+  }
+
+  interleaved(kept, others, places)
+}
+
+// Sets each of the others behind as many kept positions as its place says.
+fn interleaved(kept: [Int], others: [Int], places: [Int]) -> List<Int> {
+  spec is_proper = places.size == others.size and are_ranks(places, kept.size)
+
+  claim if is_proper { result == woven(kept, others, places) }
+
+  var order = List<Int>(), taken = 0
+  for at, place in places {
+    invariant taken == if at == 0 { 0 } else { places[at - 1] }
+    invariant if is_proper {
+      every end in taken..kept.size + 1 {
+        order + kept[taken..end] == woven(kept[..end], others[..at], places[..at])
+      }
+    }
+
+    order.extend(kept[taken..place])
+    order.push(others[at])
+    taken = place
+  }
+
+  order.extend(kept[taken..])
+  order
 }
 
 // No row is kept, so the order can be any.
@@ -138,4 +271,61 @@ fn moving_all(take order: List<Int>) -> Plan {
   zeros = List.filled(order.size, 0)
   proof ranks.woven_places([], order, zeros)
   Plan { kept: 0, order, old_ranks: zeros, new_ranks: zeros }
+}
+
+// The rest is for the proofs above.
+
+proof fn ahead_is_consistent<T>(
+  rows: [T],
+  positions: [Int],
+  is_backward: Bool,
+  before: fn(T, T) -> Bool,
+) {
+  require are_positions(positions, rows.size), is_strict_weak_order(rows, before)
+  claim can_compare(positions, (a, b) => is_ahead(rows, a, b, is_backward, before))
+  claim is_strict_weak_order(positions, (a, b) => is_ahead(rows, a, b, is_backward, before))
+}
+
+proof fn sorted_is_run<T>(rows: [T], order: [Int], is_backward: Bool, before: fn(T, T) -> Bool) {
+  spec run = if is_backward { order.reversed() } else { order }
+
+  require is_strict_weak_order(rows, before), has_neighbors_in_order(order, rows, before)
+
+  claim is_run(run, false, (a, b) => is_ahead(rows, a, b, is_backward, before))
+}
+
+proof fn run_is_sorted<T>(
+  rows: [T],
+  order: [Int],
+  positions: [Int],
+  is_backward: Bool,
+  before: fn(T, T) -> Bool,
+) {
+  require are_positions(positions, rows.size), is_permutation(order, positions)
+  require is_strict_weak_order(rows, before)
+  require is_run(order, false, (a, b) => is_ahead(rows, a, b, is_backward, before))
+  claim has_neighbors_in_order(if is_backward { order.reversed() } else { order }, rows, before)
+
+  stairs.positions_rise(positions, rows.size)
+  permutation_distinct(order, positions, position => position)
+  prove every position in order { 0 <= position < rows.size }
+  prove every at in 1..order.size {
+    order[at - 1] != order[at] and goes_first(rows, order[at], order[at - 1], before) == is_backward
+  }
+}
+
+proof fn halves_are_apart(kept: [Int], others: [Int]) {
+  spec (both, size) = (kept + others, kept.size + others.size)
+
+  require is_order(both, size)
+
+  claim every position in kept { 0 <= position < size and not others.has(position) }
+  claim every position in others { 0 <= position < size }
+
+  stable.order_has_each_once(both)
+}
+
+proof fn permuted_range_is_order(order: [Int], size: Int) {
+  require size >= 0, is_permutation(order, range_list(0, size))
+  claim is_order(order, size)
 }

@@ -39,26 +39,41 @@ fn expect_costs(cards: [Card], pending: [Int]) {
     expect calls <= repairing + repairing / 2 + 3
   }
 
-  expect_turning_costs(cards, pending, settling: calls)
+  for width in widths { expect_turning_costs(cards, pending, width, settling: calls) }
 }
 
-// `settling` is what an ordinary settling of the same table costs.
-fn expect_turning_costs(cards: [Card], pending: [Int], settling: Int) {
+// A turn reverses the order of the bands of this many keys, and keeps the order within each. So the
+// first width gives the exact opposite, and the last reverses nothing.
+const widths = [1, 3, 20, 1_000_000]
+
+fn turned_key(card: Card, width: Int) -> (Int, Int) { (-((card.key + 600_000) / width), card.key) }
+
+// Checks the turn, and returns what it cost.
+fn turning_cost(cards: [Card], pending: [Int], width: Int) -> Int {
   var table = table_of(cards, pending), calls = 0
   result = table.turn((a, b) => {
     calls += 1
-    by_key(b, a)
+    turned_key(a, width) < turned_key(b, width)
   })
 
-  expect table.rows == scaled(plainly_sorted(scaled(cards, -1)), -1) and result.comparisons == calls
-  expect result.moves.list.map(move => table.rows[move.to]) == cards
+  expect table.rows == cards.sorted_by(card => turned_key(card, width))
+  expect result.moves.list.map(move => table.rows[move.to]) == cards and result.comparisons == calls
+  calls
+}
 
+// `settling` is what an ordinary settling of the same table costs.
+fn expect_turning_costs(cards: [Card], pending: [Int], width: Int, settling: Int) {
+  calls = turning_cost(cards, pending, width)
+  keys = cards.map(card => turned_key(card, width))
   pairs = max(cards.size - 1, 0)
-  rises = List.filled_by(pairs, at => by_key(cards[at], cards[at + 1])).count(does => does)
-  if pending.is_empty() or rises == 0 or rises == pairs {
+  falls = List.filled_by(pairs, at => keys[at + 1] < keys[at]).count(does => does)
+  if pending.is_empty() or falls == 0 or falls == pairs {
     expect calls <= pairs
+  } else if cards.is_sorted_by(card => card.key) {
+    expect calls <= pairs + settling
   } else {
-    expect calls <= cards.size + settling
+    // A turn hasn't the old comparison, so it can't make the very ones that settling does.
+    expect calls <= cards.size + settling + (if width == 1 { 5 } else { 7 }) * pending.size
   }
 }
 
@@ -115,5 +130,42 @@ test "sorted or descending rows settle within their costs, even if one at either
       expect_costs(cards_of(keys), all.filter(at => at % gap != 1 or at == stray))
       expect_costs(cards_of(keys), all.filter(at => at % gap == 1 or at == stray))
     }
+  }
+}
+
+// The turn costs one comparison for each row, and at most a fifth more than settling would.
+fn expect_usual_cost(cards: [Card], pending: [Int], width: Int) {
+  var table = table_of(cards, pending)
+  settling = table.settle(by_key).comparisons
+  expect turning_cost(cards, pending, width) <= cards.size + settling + settling / 5
+}
+
+const long = 3000
+
+test "scattered edits in a long table cost a turn what they'd cost a settling" {
+  var rng = random.new(each(1..4)), keys = List.filled_by(long, at => at / 2), pending = List<Int>()
+  one_in = each(2, 10, 100)
+  for at, edit key in keys {
+    if rng.below(one_in) == 0 {
+      key = rng.below(long / 2)
+      pending.push(at)
+    }
+  }
+
+  for width in widths { expect_usual_cost(cards_of(keys), pending, width) }
+}
+
+test "a new table with a few rows astray costs a turn what it would cost a settling" {
+  var rng = random.new(each(1..4)), keys = List.filled_by(long, at => at / 2)
+  for _ in 0..each(1, 5) { keys[rng.below(long)] = rng.below(long / 2) }
+  for width in widths {
+    expect_usual_cost(cards_of(keys), List.filled_by(long, at => at), width)
+  }
+}
+
+test "a new table of any shape costs a turn of all its keys, or of none, what settling would" {
+  cards = shaped(each(Shape.all), long, each(1..4))
+  for width in [1, 1_000_000] {
+    expect_usual_cost(cards, List.filled_by(long, at => at), width)
   }
 }
