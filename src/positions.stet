@@ -147,7 +147,7 @@ pub fn sort<P: Position, T, E>(
   proof if is_proper { ranking_is_order(ranking, items.size) }
   proof if is_ready { ranking_is_done(ranking, scale, items, before) }
   rearrange(edit items, ranking.into_order())
-  proof if is_proper { stable.order_sorts(items, old items, order, before) }
+  proof if is_ready { stable.order_sorts(items, old items, order, before) }
 }
 
 // Moves the item at order[i] to position i, for every i.

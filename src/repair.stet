@@ -48,7 +48,7 @@ pub fn repair<T: Copy, E>(
   claim if succeeds and is_ready { is_stable_sort(items, old items, before) }
 
   if changed.is_empty() {
-    proof if is_proper {
+    proof if is_ready {
       stable.order_sorts(items, old items, range_list(0, items.size), before)
     }
 
@@ -57,7 +57,7 @@ pub fn repair<T: Copy, E>(
 
   plan = plan_for(items, changed, Run { size: 0, is_falling: false }, edit tally, before)
   plan.apply(edit items)
-  proof if is_proper { stable.order_sorts(items, old items, plan.sources(), before) }
+  proof if is_ready { stable.order_sorts(items, old items, plan.sources(), before) }
 }
 
 // Plans the repair of at least one changed item. The first few may be `known` to make a run.
@@ -138,14 +138,12 @@ inline fn sorted_positions<T, E>(
   before: fn(T, T) -> Bool fails E,
 ) -> List<Int> fails E {
   spec is_proper = are_positions(changed, items.size)
+  spec is_ready = is_proper
+    and is_strict_weak_order(items, before)
+    and starts_changed(known, changed, items, before)
 
   claim if succeeds and is_proper { is_permutation(result, changed) }
-  claim if succeeds
-      and is_proper
-      and is_strict_weak_order(items, before)
-      and starts_changed(known, changed, items, before) {
-    has_neighbors_in_order(result, items, before)
-  }
+  claim if succeeds and is_ready { has_neighbors_in_order(result, items, before) }
 
   var order = copy changed
   for position in order { items.prefetch(position) }
@@ -155,7 +153,7 @@ inline fn sorted_positions<T, E>(
     edit tally.comparisons,
     (a, b) => is_before_at(items, a, b, before),
   )
-  proof if is_proper { positions_are_consistent(changed, items, before) }
+  proof if is_ready { positions_are_consistent(changed, items, before) }
   powersort.sort(
     edit order,
     first,
@@ -164,7 +162,7 @@ inline fn sorted_positions<T, E>(
     (a, b) => is_before_at(items, a, b, before),
   )
 
-  proof if is_proper { positions_in_order(order, changed, items, before) }
+  proof if is_ready { positions_in_order(order, changed, items, before) }
   order
 }
 

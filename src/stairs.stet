@@ -98,8 +98,8 @@ pub fn first_stairs<T, E>(
       return Stairs { size: start, starts }
     }
 
+    proof if is_ready { positions_rise(positions, rows.size) }
     proof if is_ready {
-      positions_rise(positions, rows.size)
       prove start == 0 or is_fall(rows, positions, above, end - 1, before)
       step_fits(starts, earlier, rows, positions, before)
     }

@@ -107,12 +107,16 @@ pub fn Table.settle<T: Copy, E>(edit self, before: fn(T, T) -> Bool fails E) -> 
       and are_set(result.moves.list.map(move => move.from), (old self).pending())
   }
 
-  claim if succeeds and is_ready { is_stable_sort(@rows, old @rows, before) }
-  claim if is_proper and waiting == 0 { succeeds and result.comparisons == 0 }
   claim if succeeds and is_proper and is_run(old @rows, false, before) {
     result.comparisons <= min(2 * waiting, pairs)
   }
 
+  // The lemma isn't provable for every comparison that might panic, so only this claim may see it.
+  claim if succeeds and is_ready { is_stable_sort(@rows, old @rows, before) } by {
+    stable.order_sorts(@rows, old @rows, result.moves.plan.sources(), before)
+  }
+
+  claim if is_proper and waiting == 0 { succeeds and result.comparisons == 0 }
   claim if succeeds and is_ready and is_run(old @rows, true, before) { result.comparisons <= pairs }
 
   var tally = Tally {}
@@ -122,7 +126,6 @@ pub fn Table.settle<T: Copy, E>(edit self, before: fn(T, T) -> Bool fails E) -> 
 
   // The comparisons are done, so nothing can fail from here on.
   plan.apply(edit @rows)
-  proof if is_proper { stable.order_sorts(@rows, old @rows, plan.sources(), before) }
   @marks.clear(pending)
   Settled { comparisons: tally.comparisons, moves: Moves.new(plan, proof_only(pending)) }
 }
@@ -150,7 +153,11 @@ pub fn Table.turn<T: Copy, E>(edit self, before: fn(T, T) -> Bool fails E) -> ig
       and result.moves.list.map(move => move.from) == range_list(0, @rows.size)
   }
 
-  claim if succeeds and is_ready { is_stable_sort(@rows, old @rows, before) }
+  // The lemma isn't provable for every comparison that might panic, so only this claim may see it.
+  claim if succeeds and is_ready { is_stable_sort(@rows, old @rows, before) } by {
+    stable.order_sorts(@rows, old @rows, result.moves.plan.sources(), before)
+  }
+
   claim if succeeds and is_proper and (old self).pending_count() == 0 {
     result.comparisons <= pairs
   }
@@ -162,7 +169,6 @@ pub fn Table.turn<T: Copy, E>(edit self, before: fn(T, T) -> Bool fails E) -> ig
 
   // The comparisons are done, so nothing can fail from here on.
   plan.apply(edit @rows)
-  proof if is_proper { stable.order_sorts(@rows, old @rows, plan.sources(), before) }
   @marks.clear(@marks.positions())
   moves = Moves.new(plan, proof_only(range_list(0, @rows.size)))
   Settled { comparisons: tally.comparisons, moves }

@@ -200,8 +200,23 @@ fn merged<T, E>(
   claim if succeeds { is_permutation(result, kept + others) }
   claim if succeeds and is_ready { has_neighbors_in_order(result, rows, before) }
 
+  places = find_places(
+    others.size,
+    kept.size,
+    edit comparisons,
+    rank => {
+      rows.prefetch(kept[rank])
+      kept[rank]
+    },
+    (position, at) => precedes(rows, position, others[at], before),
+  )
+
+  order = interleaved(kept, others, places)
+  proof ranks.woven_has_all(kept, others, places)
+
+  // These steps come last, so that what holds for any comparison can't rest on them.
+  proof if is_ready { halves_are_apart(kept, others) }
   proof if is_ready {
-    halves_are_apart(kept, others)
     prove every rank in 0..kept.size {
       every j in 0..others.size {
         every i in 0..j {
@@ -214,26 +229,12 @@ fn merged<T, E>(
       stable.neighbors_suffice(others, rows, i, j, before)
       stable.going_first_is_transitive(rows, kept[rank], others[i], others[j], before)
     }
-  }
 
-  places = find_places(
-    others.size,
-    kept.size,
-    edit comparisons,
-    rank => {
-      rows.prefetch(kept[rank])
-      kept[rank]
-    },
-    (position, at) => precedes(rows, position, others[at], before),
-  )
-
-  proof ranks.woven_has_all(kept, others, places)
-  proof if is_ready {
     prove fit_between(kept, others, places, rows, before)
     ranks.woven_is_in_order(kept, others, places, rows, before)
   }
 
-  interleaved(kept, others, places)
+  order
 }
 
 // Sets each of the others behind as many kept positions as its place says.
