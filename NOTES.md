@@ -14,8 +14,11 @@ None.
    that the items it isn't told about are in order.
 7. The measures of disorder are exact, and taking them doesn't change my list. Measuring a list of
    over 2^32 items may panic.
-8. I can release my program with any comparison, and need only prove the package's claims if my own
-   rely on them. So the package has no `proved require`. Write `claim if` instead.
+8. I can release my program with any comparison. My release proves the package's claims only for the
+   calls that a function with something to prove makes, directly or through helpers, but it does so
+   whether or not my claim relies on them. I avoid that by making the call in a function that has no
+   claim, and makes or changes no record that has one. So the package has no `proved require`. Write
+   `claim if` instead.
 9. The claims about order don't ask for a comparison that can't panic.
 10. Whatever edits I make to a table, settling leaves the rows just as a plain stable sort of them
     would. Rules 2, 3, 5 and 8 hold for settling too. To *turn* a table is to settle it in a new
@@ -39,6 +42,8 @@ None.
     rows are sorted or strictly descending in the new order. Otherwise pending rows add about what
     an ordinary settling of them would cost. Its moves list every row.
 18. Once a table is turned, I can edit and settle it in its new order as cheaply as before.
+19. I can release a claim that sorting, repairing, settling or turning loses no item, though my
+    comparison looks scores up in a list. So that proof mustn't rest on one about order.
 
 ## Other rules
 - Runs are split from the left, into the longest stretches that never fall or that strictly fall. So

@@ -225,17 +225,45 @@ If it's also consistent (a strict weak order, which `<=` isn't, nor `<` among fl
   is only tested.
 
 ### In your own proofs
-If a claim of yours relies on one of these, your release proves it again for your comparison, which
-can take a minute or two. **That proof can fail,** even if you only rely on no item being lost. It's
-likeliest to if the comparison might panic, as `scores[a] > scores[b]` might, but a long one can be
-too much for the prover too. Then simplify the comparison, or test your rule instead.
+If a function of yours has something to prove, your release goes through the claims of every call of
+this package that it makes, directly or through helpers. **It does so even if your claim doesn't rely
+on them.** For a call that takes a comparison, that can last from half a minute to several minutes,
+and it's done again whenever the comparison changes. A function has something to prove if it has a
+claim, or if it makes or changes a record that has one.
+
+To be released in seconds, call the package from a function that has nothing to prove, and pass the
+rows or the result to the one with the claim. Likewise, keep a table beside a record that has a
+claim, and not inside it.
+
+```stet
+import local/nearsort
+
+fn top_ten(rows: [Int]) -> List<Int> {
+  claim result.size <= 10
+
+  copy rows.first_items(10)
+}
+
+fn main() {
+  scores = Env.args().map(arg => arg.to_int() else 0)
+  games = scores.map(_ => 1)
+  var table = nearsort.Table.new(List.filled_by(scores.size, player => player))
+  table.turn((a, b) => scores[a] * games[b] > scores[b] * games[a])
+  Console.print("{top_ten(table.rows)}")
+}
+```
+
+You can rely on no item being lost even if your comparison might panic, as that one might. **A proof
+that relies on the order can fail,** though, where the comparison might panic or is long. Then
+simplify the comparison, or test your rule instead.
 
 ### Working on the proofs
 The proofs are done again for each program here, the benchmarks too, so `stet prove` is slow the
 first time. While you work, use `stet prove proved.stet`. To read them, start at src/scale.stet,
 which gives each item a weight, and defines the plain stable sort that the fast one is compared to.
 A helper's `is_proper` is what it expects of its caller, and its `is_ready` adds what it needs to
-put the items in order.
+put the items in order. Keep steps that call the comparison under `is_ready`, and after the others,
+since a user's release may have to do without them. Run slow/own_claims.sh when you change a proof.
 
 ## What's only tested
 
@@ -252,8 +280,10 @@ put the items in order.
 - That nothing panics. The sorts, `repair` and `measure` are tried on up to two million items, and
   a table on over a million, with consistent and inconsistent comparisons (test/large.stet). The
   wider positions for a list of over 2^32 items are only tried on short lists.
-- That your release proves none of the package's claims unless your own rely on them
+- That your release proves none of the package's claims if you keep your own apart from its calls
   (test/release.sh).
+- That you can release a claim that no item is lost, though your comparison might panic. That's
+  tried for a few comparisons (slow/own_claims.sh), and the prover could still fail on another.
 
 ## What's checked as it runs
 

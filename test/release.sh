@@ -10,6 +10,23 @@ stet new "$program" tool empty >/dev/null
 cd "$program"
 stet add "$package" local/nearsort
 
+# A proof that's done again for a user's comparison is slow, and may fail where the user can't mend
+# it. The summary only counts the program's own claims, so it doesn't show such a proof. But with no
+# cache, the long searches are saved in proofs/found/.
+release() {
+  summary=$(stet release --fresh 2>&1) || {
+    echo "$summary"
+    exit 1
+  }
+
+  if ! echo "$summary" | grep -q "^Proved  *$1," ||
+    [ -n "$(ls proofs/found 2>/dev/null)" ]; then
+    echo "$summary"
+    echo "A user's release has to prove the package's claims. See the rules in NOTES.md."
+    exit 1
+  fi
+}
+
 # It makes every call, and nothing proves that the indexes in its comparison are in range. Like most
 # programs, it has a claim, which isn't about sorting.
 cat >src/main.stet <<'END'
@@ -51,20 +68,50 @@ fn main() {
 }
 END
 
-summary=$(stet release 2>&1) || {
-  echo "$summary"
-  exit 1
-}
-
-# A proof that's done again for a user's comparison may fail, and the user can't mend it. So
-# whatever the comparison, the release must have just the program's own claim to prove.
-if ! echo "$summary" | grep -q '^Proved  *1 claim,'; then
-  echo "$summary"
-  echo "A user's release has to prove the package's claims. See the rules in NOTES.md."
-  exit 1
-fi
-
+release '1 claim'
 test "$(out/main 20 30 20 10)" = "[1, 0, 2, 3] [1, 0, 2, 3] [1, 0, 2, 3] [1, 0, 2, 3]
 2 1
 [1, 0, 0, 2, 3] 4 [1, 0, 0, 2, 3]
 [3, 0, 0, 2, 1]"
+
+# The README's way to keep a claim apart from a turn.
+sed -n '/^### In your own proofs/,/^```$/p' "$package/README.md" |
+  sed '1,/^```stet$/d; $d' >src/main.stet
+release '1 claim'
+test "$(out/main 20 30 20 10)" = "[1, 0, 2, 3]"
+
+# The same advice, for a record that has a claim, and for a claim about what a sort returns.
+cat >src/main.stet <<'END'
+import local/nearsort
+
+type Edits { count: Int }
+  claim @count >= 0
+
+type Board { table: nearsort.Table<Int>, edits: Edits }
+
+fn Board.turn(edit self, scores: [Int], games: [Int]) {
+  @table.turn((a, b) => scores[a] * games[b] > scores[b] * games[a])
+}
+
+fn Board.new(take table: nearsort.Table<Int>) -> Board {
+  Board { table, edits: Edits { count: 0 } }
+}
+
+fn cost_of(comparisons: Int) -> Int {
+  claim result >= 0
+
+  max(comparisons, 0)
+}
+
+fn main() {
+  scores = Env.args().map(arg => arg.to_int() else 0)
+  var players = List.filled_by(scores.size, player => player)
+  var board = Board.new(nearsort.Table.new(players))
+  board.turn(scores, scores.map(_ => 1))
+  cost = cost_of(nearsort.sort(edit players, (a, b) => scores[a] > scores[b]))
+  Console.print("{board.table.rows} {players} {cost > 0}")
+}
+END
+
+release '2 claims'
+test "$(out/main 20 30 20 10)" = "[1, 0, 2, 3] [1, 0, 2, 3] true"
