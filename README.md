@@ -52,6 +52,14 @@ a quarter of the positions or more.
 A row that you replace or insert is *pending* until you settle the table. Settling puts the rows in
 order and says where they went, so that a second column or a selected row can follow them.
 
+Settling trusts that the rows which aren't pending are still in order, so two things can leave a
+table out of order without warning:
+- **A NaN.** It makes `<` inconsistent, and the rows can stay out of order even after it's removed.
+  Keep NaNs out of the table, or make a new table once they're gone.
+- **Scores that change outside the table.** If your comparison reads other data, as
+  `scores[a] > scores[b]` does, the table can't see that change. Replace the row, even with itself,
+  whenever its score changes.
+
 ```stet
 import local/nearsort
 
