@@ -116,3 +116,17 @@ test "items that borrow can be sorted and repaired" {
   nearsort.repair(edit words, [0], (a, b) => a < b)
   expect words == ["fig", "pear", "quince"]
 }
+
+test "a slice is sorted and repaired by its own positions" {
+  var keys = [9, 4, 2, 3, 0]
+  nearsort.sort(edit keys[1..4], (a, b) => a < b)
+  expect keys == [9, 2, 3, 4, 0]
+
+  keys[1] = 8
+  expect nearsort.repair(edit keys[1..4], [3], (a, b) => a < b) fails NoSuchPosition(e)
+    and "{e}" == "there is no position 3 in a list of size 3"
+
+  expect keys == [9, 8, 3, 4, 0]
+  nearsort.repair(edit keys[1..4], [0], (a, b) => a < b)
+  expect keys == [9, 3, 4, 8, 0]
+}

@@ -289,3 +289,75 @@ test "a table's rows may borrow" {
   table.turn((a, b) => a > b)
   expect table.rows == ["quince", "pear", "fig"]
 }
+
+test "moves outlast later settlings" {
+  var table = Table.new(rows("30a 10b 20c")), column = "p q r".words().list()
+  first = table.settle(by_number).moves
+  table.replace(0, row("40x"))
+  second = table.settle(by_number).moves
+  expect table.rows == rows("20c 30a 40x")
+
+  first.rearrange(edit column)
+  expect column == ["q", "r", "p"]
+  second.rearrange(edit column)
+  expect column == ["r", "p", "q"] and first.destination(0) == 2
+}
+
+test "a copy has its own rows and pending marks" {
+  var table = settled("10a 20b 30c")
+  table.push(row("15x"))
+  var other = copy table
+  other.turn(highest_first)
+  expect other.rows == rows("30c 20b 15x 10a")
+
+  expect table.rows == rows("10a 20b 30c 15x") and table.pending_count() == 1
+  expect shown(table.settle(by_number).moves) == "3→1"
+  expect table.rows == rows("10a 15x 20b 30c")
+}
+
+test "a table of three keys is turned by two of them, and then by one" {
+  // Each row has a league, a score and a name.
+  var board = Table<(Int, Int, Text)>.new([
+    (1, 10, "Al"),
+    (1, 20, "Bo"),
+    (1, 20, "Di"),
+    (2, 10, "Ed"),
+    (2, 30, "Fi"),
+  ])
+  board.settle((a, b) => a < b)
+  board.push((1, 20, "Cy"))
+  moves = board.turn((a, b) => (b.0, b.1, a.2) < (a.0, a.1, b.2)).moves
+  expect board.rows.map(player => player.2).join(" ") == "Fi Ed Bo Cy Di Al"
+  expect shown(moves) == "0→5 1→2 2→4 3→1 4→0 5→3"
+
+  expect board.turn((a, b) => (a.0, b.1, a.2) < (b.0, a.1, b.2)).comparisons == 5
+  expect board.rows.map(player => player.2).join(" ") == "Bo Cy Di Al Fi Ed"
+}
+
+test "a table that has been emptied can be settled, and filled again" {
+  var table = settled("10a 20b"), column = List<Int>()
+  table.replace(1, row("5x"))
+  for _ in 0..2 { table.remove(0) }
+  result = table.settle(by_number)
+  expect result.comparisons == 0 and result.moves.list.is_empty()
+  expect result.moves.rearrange(edit column) succeeds
+  expect result.moves.destination(0) fails NoSuchPosition(e)
+    and "{e}" == "there is no position 0 in a list of size 0"
+
+  table.push(row("7y"))
+  table.push(row("3z"))
+  expect shown(table.settle(by_number).moves) == "0→1 1→0"
+  expect table.rows == rows("3z 7y")
+}
+
+test "a score that changes outside the table isn't seen until its row is replaced" {
+  var table = Table.new([0, 1, 2].list()), scores = [30, 20, 10]
+  table.settle((a, b) => scores[a] > scores[b])
+  scores[2] = 99
+  expect table.settle((a, b) => scores[a] > scores[b]).comparisons == 0
+  expect table.rows == [0, 1, 2]
+
+  table.replace(2, 2)
+  expect shown(table.settle((a, b) => scores[a] > scores[b]).moves) == "2→0"
+  expect table.rows == [2, 0, 1]
+}
