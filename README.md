@@ -180,7 +180,7 @@ The count of out-of-order pairs is an Int, so `measure` can panic on a list of o
 
 ## What's proved
 
-The claims are on the functions of nearsort.stet and src/tables.stet, and those about several calls
+The claims are on the functions of nearsort.stet and src/table/tables.stet, and those about several calls
 are in proved.stet.
 
 An edit of a table changes just the row that it names. A replaced or inserted row becomes pending,
@@ -267,7 +267,7 @@ simplify the comparison, or test your rule instead.
 
 ### Working on the proofs
 The proofs are done again for each program here, the benchmarks too, so `stet prove` is slow the
-first time. While you work, use `stet prove proved.stet`. To read them, start at src/scale.stet,
+first time. While you work, use `stet prove proved.stet`. To read them, start at src/spec/scale.stet,
 which gives each item a weight, and defines the plain stable sort that the fast one is compared to.
 A helper's `is_proper` is what it expects of its caller, and its `is_ready` adds what it needs to
 put the items in order. Keep steps that call the comparison under `is_ready`, and after the others,

@@ -6,22 +6,22 @@
 
 pub module
 
-part src/tables
+part src/table/tables
 
-import ./src/disorder { inverted_pairs, is_farthest }
-import ./src/marks { Marks, are_set }
-import ./src/measures { RunCounter }
-import ./src/positions { Ranking }
-import ./src/powersort
-import ./src/ranks { are_positions, came_from, kept_places, rise_except }
-import ./src/repair as repairs { Plan }
-import ./src/runs
-import ./src/settling { is_run }
-import ./src/stable { is_sorted_except, is_stable_sort }
-import ./src/stairs { are_stairs_except }
-import ./src/tally { Tally }
-import ./src/turning
-import ./src/turns { are_counts, falls_in, starts_run }
+import ./src/measure/measures { RunCounter }
+import ./src/plan/rank_lemmas { are_positions, came_from, kept_places, rise_except }
+import ./src/repair/repair as repairs { Plan }
+import ./src/sort/positions { Ranking }
+import ./src/sort/powersort
+import ./src/sort/runs
+import ./src/sort/tally { Tally }
+import ./src/spec/disorder { inverted_pairs, is_farthest }
+import ./src/spec/run_counts { are_counts, falls_in, starts_run }
+import ./src/spec/stable { is_sorted_except, is_stable_sort }
+import ./src/table/marks { Marks, are_set }
+import ./src/table/settle { is_run }
+import ./src/table/stairs { are_stairs_except }
+import ./src/table/turn
 
 pub data Sorted<T> { items: List<T>, comparisons: Int }
 
@@ -148,7 +148,7 @@ pub fn count_runs<T, E>(items: [T], before: fn(T, T) -> Bool fails E) -> Runs fa
   claim terminates
   claim if succeeds { are_runs_of(result, items, before) }
 
-  proof turns.none_counted(falls)
+  proof run_counts.none_counted(falls)
   var rising = 0, falling = 0, start = 0, comparisons = 0
   while start < items.size {
     invariant 0 <= start <= items.size
@@ -157,12 +157,19 @@ pub fn count_runs<T, E>(items: [T], before: fn(T, T) -> Bool fails E) -> Runs fa
 
     run = runs.first_run(items[start..], edit comparisons, before)
     proof {
-      turns.falls_are(items, before)
+      run_counts.falls_are(items, before)
       prove every at in start + 1..start + run.size { falls[at] == run.is_falling } by {
         prove before(items[start..][at - start], items[start..][at - start - 1]) == run.is_falling
       }
 
-      turns.run_counted(falls, start, start + run.size, run.is_falling, rising + falling, falling)
+      run_counts.run_counted(
+        falls,
+        start,
+        start + run.size,
+        run.is_falling,
+        rising + falling,
+        falling,
+      )
     }
 
     if run.is_falling { falling += 1 } else { rising += 1 }
@@ -183,7 +190,7 @@ pub fn measure<T, E>(items: [T], before: fn(T, T) -> Bool fails E) -> Disorder f
   }
 
   var counter = RunCounter {}, tally = Tally {}
-  proof turns.none_counted(falls_in(items, before))
+  proof run_counts.none_counted(falls_in(items, before))
   first = counter.run_at(items, 0, before)
   farthest_move = if first.size == items.size {
     proof disorder.one_run_measured(items, first.is_falling, before)
@@ -222,7 +229,7 @@ pub spec fn is_one_run<T: Exact>(items: [T], before: fn(T, T) -> Bool) -> Bool {
     or every at in 1..items.size { before(items[at], items[at - 1]) }
 }
 
-// These are the numbers of the list's runs, as src/turns.stet defines them.
+// These are the numbers of the list's runs, as src/spec/run_counts.stet defines them.
 pub spec fn are_runs_of<T: Exact>(counts: Runs, items: [T], before: fn(T, T) -> Bool) -> Bool {
   are_counts(falls_in(items, before), items.size, counts.rising + counts.falling, counts.falling)
 }

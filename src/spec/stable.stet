@@ -1,7 +1,7 @@
 // What it means to be the stable sort of a list, and how that follows from facts about neighbors.
 
 import ./scale { Weights, can_compare, consistent_order_fits, scale_for, weigh, weigh_all }
-import ./sorting { sorted_has_sources }
+import ./scale_lemmas { sorted_has_sources }
 
 // In order, with the same items, and with ties as they were. Only one list is all three, and it's
 // what the standard library claims of its own `sort_with`.
@@ -198,7 +198,7 @@ pub proof fn weights_order_neighbors<T: Exact>(
   }
 
   if scale.fit(before) and scale.has_all(original) {
-    sorting.sorted_is_run(scale, original)
+    scale_lemmas.sorted_is_run(scale, original)
     weigh_all(scale, items, before)
   }
 }

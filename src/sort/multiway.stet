@@ -5,12 +5,12 @@
 // ahead of the high ones. When the parts fit in the cache, they go through all their rounds at
 // once.
 
-part cutting
+part multiway_lemmas
 
-import ./groups { are_runs, are_sizes, offset }
+import ../spec/scale { All, Weights, scale_for, weigh_against }
+import ../spec/scale_lemmas
+import ./many_runs_lemmas { are_runs, are_sizes, offset }
 import ./merge { Merger, are_mingled }
-import ./scale { All, Weights, scale_for, weigh_against }
-import ./sorting
 import ./tally { Tally }
 
 // Merges runs of the given sizes, which lie end to end. An earlier one wins ties. `fetch` is told
@@ -37,7 +37,7 @@ pub fn merge_all<T: Plain, E>(
   decreases items.size + sizes.size
 
   if sizes.size < 2 {
-    proof if is_ready { groups.already_merged(scale, items, sizes) }
+    proof if is_ready { many_runs_lemmas.already_merged(scale, items, sizes) }
     return
   }
 
@@ -47,10 +47,10 @@ pub fn merge_all<T: Plain, E>(
     return
   }
 
-  proof if is_proper { groups.sizes_split(sizes, items.size, 1) }
+  proof if is_proper { many_runs_lemmas.sizes_split(sizes, items.size, 1) }
   if sizes.size == 2
       and not are_mingled(items[..sizes[0]], items[sizes[0]..], edit tally.comparisons, before) {
-    proof if is_ready { groups.two_runs(scale, items, sizes) }
+    proof if is_ready { many_runs_lemmas.two_runs(scale, items, sizes) }
     merger.merge_long(edit items, sizes[0], edit tally, fetch, all, before)
     return
   }
@@ -67,15 +67,15 @@ pub fn merge_all<T: Plain, E>(
       prove highs == highs_of(sizes, lows)
       parts_permute(old items, sizes, lows, sizes.size)
       prove identical(items[..low_total], both.lows) and identical(items[low_total..], both.highs)
-      groups.sizes_filtered(lows)
-      groups.sizes_filtered(highs)
+      many_runs_lemmas.sizes_filtered(lows)
+      many_runs_lemmas.sizes_filtered(highs)
     }
 
     proof if is_ready {
       both = parts(old items, sizes, lows, sizes.size)
       unfold is_clean_cut(scale, old items, sizes, lows)
-      groups.runs_fill(scale, both.lows, lows.filter(size => size > 0))
-      groups.runs_fill(scale, both.highs, highs.filter(size => size > 0))
+      many_runs_lemmas.runs_fill(scale, both.lows, lows.filter(size => size > 0))
+      many_runs_lemmas.runs_fill(scale, both.highs, highs.filter(size => size > 0))
     }
 
     // allow(deep-input): each level sheds a quarter of the items, or some of the few dozen runs.
@@ -100,13 +100,15 @@ pub fn merge_all<T: Plain, E>(
       before,
     )
 
-    proof if is_proper { groups.sides_permuted(items, separated, low_total) }
-    proof if is_ready { groups.sides_sorted(scale, items, separated, low_total) }
+    proof if is_proper { many_runs_lemmas.sides_permuted(items, separated, low_total) }
+    proof if is_ready {
+      many_runs_lemmas.sides_sorted(scale, items, separated, low_total)
+    }
   } else {
     // The runs are unalike, so cutting them gets nowhere.
     (count, middle) = halve(sizes, items.size)
-    proof if is_proper { groups.sizes_split(sizes, items.size, count) }
-    proof if is_ready { groups.runs_split(scale, items, sizes, count) }
+    proof if is_proper { many_runs_lemmas.sizes_split(sizes, items.size, count) }
+    proof if is_ready { many_runs_lemmas.runs_split(scale, items, sizes, count) }
     merge_all(
       edit items[..middle],
       sizes[..count],
@@ -128,8 +130,11 @@ pub fn merge_all<T: Plain, E>(
       before,
     )
 
-    proof if is_proper { groups.sides_permuted(items, old items, middle) }
-    proof if is_ready { groups.sides_sorted(scale, items, old items, middle) }
+    proof if is_proper { many_runs_lemmas.sides_permuted(items, old items, middle) }
+    proof if is_ready {
+      many_runs_lemmas.sides_sorted(scale, items, old items, middle)
+    }
+
     merger.merge_long(edit items, middle, edit tally, fetch, all, before)
   }
 }
@@ -154,20 +159,23 @@ fn merge_in_pairs<T: Plain, E>(
   decreases sizes.size
 
   if sizes.size < 2 {
-    proof if is_ready { groups.already_merged(scale, items, sizes) }
+    proof if is_ready { many_runs_lemmas.already_merged(scale, items, sizes) }
     return
   }
 
   (count, middle) = halve(sizes, items.size)
-  proof if is_proper { groups.sizes_split(sizes, items.size, count) }
-  proof if is_ready { groups.runs_split(scale, items, sizes, count) }
+  proof if is_proper { many_runs_lemmas.sizes_split(sizes, items.size, count) }
+  proof if is_ready { many_runs_lemmas.runs_split(scale, items, sizes, count) }
 
   // allow(deep-input): there are only a few dozen runs.
   merge_in_pairs(edit items[..middle], sizes[..count], edit merger, edit tally, all, before)
   merge_in_pairs(edit items[middle..], sizes[count..], edit merger, edit tally, all, before)
 
-  proof if is_proper { groups.sides_permuted(items, old items, middle) }
-  proof if is_ready { groups.sides_sorted(scale, items, old items, middle) }
+  proof if is_proper { many_runs_lemmas.sides_permuted(items, old items, middle) }
+  proof if is_ready {
+    many_runs_lemmas.sides_sorted(scale, items, old items, middle)
+  }
+
   merger.merge(edit items, middle, edit tally, all, before)
 }
 
@@ -200,7 +208,7 @@ fn halve(sizes: [Int], total: Size) -> (Int, Int) {
         other == count or offset(sizes, other) >= below + sizes[count]
       }
     } by {
-      groups.offsets_rise(sizes, total, min(other, count + 1), max(other, count - 1))
+      many_runs_lemmas.offsets_rise(sizes, total, min(other, count + 1), max(other, count - 1))
     }
   }
 
@@ -247,7 +255,7 @@ fn cut<T: Plain, E>(
       }
     }
 
-    proof if is_proper { groups.sizes_split(sizes, items.size, run) }
+    proof if is_proper { many_runs_lemmas.sizes_split(sizes, items.size, run) }
     searches.push(Search { low: start, high: start + size })
     start += size
   }
@@ -264,16 +272,16 @@ fn cut<T: Plain, E>(
         run == longest or middle < offset(sizes, run)
       }
     } by {
-      groups.sizes_split(sizes, items.size, min(run, longest))
+      many_runs_lemmas.sizes_split(sizes, items.size, min(run, longest))
       if run != longest {
-        groups.offsets_rise(sizes, items.size, min(run, longest) + 1, max(run, longest))
+        many_runs_lemmas.offsets_rise(sizes, items.size, min(run, longest) + 1, max(run, longest))
       }
     }
   }
 
   proof if is_ready {
-    groups.runs_fill(scale, items, sizes)
-    groups.run_at(scale, items, sizes, longest)
+    many_runs_lemmas.runs_fill(scale, items, sizes)
+    many_runs_lemmas.run_at(scale, items, sizes, longest)
     weigh_against(scale, pivot, items, before)
   }
 

@@ -5,7 +5,7 @@
 // renumber that list, so it only notes where the list stops being right. Settling reads the flags
 // from there on, which are no more than the rows that were shifted or added.
 
-import ./ranks { are_positions }
+import ../plan/rank_lemmas { are_positions }
 
 pub type Marks {
   pub readonly flags: List<Bool>,

@@ -1,14 +1,14 @@
 // Sorts a block of shuffled items without branches. Its size is a power of two, so each merge is of
 // two equal runs, and takes a known number of steps from each end.
 
-part blocking
+part blocks_lemmas
 
-import ./cuts { merge_at }
+import ../spec/scale { All, Weights, scale_for, weigh_against }
+import ../spec/scale_lemmas
 import ./merge { Merger }
-import ./moves { is_same_outside }
-import ./scale { All, Weights, scale_for, weigh_against }
-import ./sorting
+import ./slice_lemmas { is_same_outside }
 import ./tally { Calls, Tally, counted, no_calls }
+import ./two_runs_lemmas { merge_at }
 import ./weave { Rest, earned, is_dealing, is_merging, passes, take_both, take_first }
 
 // No block is longer than this.
@@ -101,9 +101,12 @@ inline fn sort_fours<T: Plain, E>(
 
     spec earlier = items
     inversions += sort_four(edit items[start..start + 4], edit calls, all, before)
-    proof if is_proper { moves.part_rearranged(items, earlier, start, start + 4) }
+    proof if is_proper {
+      slice_lemmas.part_rearranged(items, earlier, start, start + 4)
+    }
+
     proof if is_ready {
-      moves.part_sorted(scale, items, earlier, start, start + 4)
+      slice_lemmas.part_sorted(scale, items, earlier, start, start + 4)
       one_more_run(scale, items, earlier, 4, start)
     }
 
@@ -337,7 +340,7 @@ inline fn finish<T: Plain, E>(
   }
 
   proof if is_ready {
-    sorting.run_is_sorted(scale, rest.items(from))
+    scale_lemmas.run_is_sorted(scale, rest.items(from))
     weave.merged_all(scale, to, from, middle, pair, rest)
   }
 

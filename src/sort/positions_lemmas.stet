@@ -7,7 +7,7 @@ pub spec fn Ranking.is_valid(self, size: Int) -> Bool {
   @unsorted.size == size
     and (every at, position in @unsorted { position.index() == at })
     and is_permutation(@order, @unsorted)
-    and moves.is_same_outside(@order, @unsorted, 0, @sorter.end)
+    and slice_lemmas.is_same_outside(@order, @unsorted, 0, @sorter.end)
     and (@sorter.end == size or @sorter.is_valid())
 }
 
@@ -40,8 +40,8 @@ pub proof fn ranking_is_done<P: Position, T>(
       and scale.inversions(ranking.order) == 0
   }
 
-  moves.arrived(scale, ranking.order, ranking.unsorted)
-  indirect.positions_in_order(scale, ranking.order, ranking.unsorted, items, before)
+  slice_lemmas.arrived(scale, ranking.order, ranking.unsorted)
+  indirect_lemmas.positions_in_order(scale, ranking.order, ranking.unsorted, items, before)
 }
 
 // All the items of this position's stride are in place from the start, so it's passed over.

@@ -1,8 +1,8 @@
 // What the measures of disorder mean, and how they follow from a sort.
 
-import ./moves
+import ../sort/slice_lemmas
 import ./scale { Weights, can_compare, consistent_order_fits, scale_for, weigh_all }
-import ./sorting
+import ./scale_lemmas
 import ./stable { goes_first, has_neighbors_in_order, is_order, neighbors_suffice }
 
 pub spec fn is_inverted<T: Exact>(items: [T], i: Int, j: Int, before: fn(T, T) -> Bool) -> Bool {
@@ -150,13 +150,13 @@ pub proof fn one_run_measured<T>(items: [T], is_falling: Bool, before: fn(T, T) 
     weigh_all(scale, items, before)
     inversions_are_pairs(scale, items, items, size, before)
     if is_falling {
-      moves.falling_reversed(scale, items)
+      slice_lemmas.falling_reversed(scale, items)
       stable.reversed_range_is_order(size)
       prove range_list(0, size).reversed()[0] == size - 1
       farthest_travels(size - 1, range_list(0, size).reversed(), items, before)
     } else {
-      moves.rising_is_run(scale, items, size)
-      sorting.run_is_sorted(scale, items)
+      slice_lemmas.rising_is_run(scale, items, size)
+      scale_lemmas.run_is_sorted(scale, items)
       farthest_travels(0, range_list(0, size), items, before)
     }
   }

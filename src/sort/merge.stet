@@ -3,13 +3,13 @@
 // Only the positions decide when a loop ends, so a comparison that contradicts itself can't lose an
 // item. One that fails can, since some items are then only in the scratch list.
 
-import ./cuts { merge_at }
-import ./moves { is_same_outside, merged_more }
+import ../spec/scale { All, scale_for, weigh_against, weigh_all }
+import ../spec/scale_lemmas
 import ./places { find_places }
-import ./scale { All, scale_for, weigh_against, weigh_all }
 import ./search { Patience, bisect, leap_down, leap_up, scan_down, scan_up }
-import ./sorting
+import ./slice_lemmas { is_same_outside, merged_more }
 import ./tally { Tally }
+import ./two_runs_lemmas { merge_at }
 import ./weave { Rest, gaps_merged, weave }
 
 // What one merge passes on to the next.
@@ -93,13 +93,13 @@ inline fn Merger.merge_rest<T: Plain, E>(
   }
 
   if rest.left == rest.left_end or rest.right == rest.right_end {
-    proof if is_ready { sorting.run_is_sorted(scale, gap) }
+    proof if is_ready { scale_lemmas.run_is_sorted(scale, gap) }
     return
   }
 
   (start, end) = (rest.left + rest.right - middle, rest.left_end + rest.right_end - middle)
   @merge_by_turns(edit items[start..end], rest.left_end - rest.left, edit tally, all, before)
-  proof if is_proper { moves.part_rearranged(items, old items, start, end) }
+  proof if is_proper { slice_lemmas.part_rearranged(items, old items, start, end) }
 }
 
 // Merges runs that are too long for the cache, and aren't mingled. `fetch` is told of items that
@@ -131,7 +131,7 @@ pub fn Merger.merge_long<T: Plain, E>(
   }
 
   proof if is_ready {
-    cuts.whole_merge(scale, items, middle)
+    two_runs_lemmas.whole_merge(scale, items, middle)
     weigh_all(scale, items, before)
   }
 
@@ -165,8 +165,8 @@ pub fn Merger.merge_long<T: Plain, E>(
     }
 
     proof if is_ready {
-      cuts.lefts_win(merge, place, end, middle + item + 1)
-      cuts.rights_win(merge, place, middle + item, middle + item + 1)
+      two_runs_lemmas.lefts_win(merge, place, end, middle + item + 1)
+      two_runs_lemmas.rights_win(merge, place, middle + item, middle + item + 1)
     }
 
     spec (merged, passed) = (items[end + item + 1..], (old items)[place..end])
@@ -184,8 +184,8 @@ pub fn Merger.merge_long<T: Plain, E>(
   }
 
   prove identical((old items)[end..middle] + @scratch, (old items)[end..])
-  proof moves.part_rearranged(items, old items, end, items.size)
-  proof if is_ready { cuts.lefts_win(merge, 0, end, middle) }
+  proof slice_lemmas.part_rearranged(items, old items, end, items.size)
+  proof if is_ready { two_runs_lemmas.lefts_win(merge, 0, end, middle) }
 }
 
 // If the runs seem to take short turns, returns where each is when the left one is half merged.
@@ -207,7 +207,7 @@ fn cuts_for_weaving<T, E>(
   if not are_mingled(items[..middle], items[middle..], edit comparisons, before) { return none }
   left_cut = middle / 2
   proof if is_ready {
-    cuts.whole_merge(scale, items, middle)
+    two_runs_lemmas.whole_merge(scale, items, middle)
     weigh_against(scale, items[left_cut], items, before)
   }
 
@@ -256,7 +256,7 @@ pub fn Merger.merge_by_turns<T: Plain, E>(
   }
 
   proof if is_ready {
-    cuts.whole_merge(scale, items, middle)
+    two_runs_lemmas.whole_merge(scale, items, middle)
     weigh_against(scale, items[middle], items, before)
     if middle > 0 { weigh_against(scale, items[middle - 1], items, before) }
   }
@@ -266,8 +266,8 @@ pub fn Merger.merge_by_turns<T: Plain, E>(
   start = leap_down(0, middle, edit tally.comparisons, at => not before(items[middle], items[at]))
   if start == middle {
     proof if is_ready {
-      sorting.run_is_sorted(scale, items[start..middle])
-      cuts.overlap_merged(scale, items, items, start, middle, middle)
+      scale_lemmas.run_is_sorted(scale, items[start..middle])
+      two_runs_lemmas.overlap_merged(scale, items, items, start, middle, middle)
     }
 
     return
@@ -282,7 +282,7 @@ pub fn Merger.merge_by_turns<T: Plain, E>(
 
   spec overlap = items[start..end]
   proof if is_ready {
-    cuts.overlap_has_runs(scale, items, start, middle, end)
+    two_runs_lemmas.overlap_has_runs(scale, items, start, middle, end)
     prove scale.of(items[middle]) < scale.of(items[start])
     prove scale.of(items[end - 1]) < scale.of(items[middle - 1])
   }
@@ -299,9 +299,9 @@ pub fn Merger.merge_by_turns<T: Plain, E>(
     merge_down(edit items[start..end], @scratch, edit @patience, edit tally, all, before)
   }
 
-  proof moves.part_rearranged(items, old items, start, end)
+  proof slice_lemmas.part_rearranged(items, old items, start, end)
   proof if is_ready {
-    cuts.overlap_merged(scale, items, old items, start, middle, end)
+    two_runs_lemmas.overlap_merged(scale, items, old items, start, middle, end)
   }
 }
 
@@ -330,7 +330,7 @@ fn merge_up<T: Plain, E>(
     scale.sorts(items, runs, tally.inversions - old tally.inversions)
   }
 
-  proof if is_ready { cuts.whole_merge(scale, runs, left_run.size) }
+  proof if is_ready { two_runs_lemmas.whole_merge(scale, runs, left_run.size) }
 
   // The next item of each run, and the next place to fill.
   var left = 0, right = left_run.size, out = 0
@@ -358,7 +358,7 @@ fn merge_up<T: Plain, E>(
 
     prove identical(items[right_end - 1], runs[right_end - 1])
     prove if right_end < items.size { identical(items[right_end], runs[right_end]) }
-    proof if is_ready { cuts.rights_win(merge, left, right, right_end) }
+    proof if is_ready { two_runs_lemmas.rights_win(merge, left, right, right_end) }
     spec more_right = (old items)[right..right_end]
     items.copy_items(right, out, right_end - right)
     tally.add_passes(right_end - right, left_run.size - left)
@@ -377,7 +377,7 @@ fn merge_up<T: Plain, E>(
     prove if left_end < left_run.size { identical(left_run[left_end], runs[left_end]) }
     proof if is_ready {
       if right < items.size { weigh_against(scale, runs[right], runs, before) }
-      cuts.lefts_win(merge, left, left_end, right)
+      two_runs_lemmas.lefts_win(merge, left, left_end, right)
     }
 
     spec more_left = left_run[left..left_end]
@@ -392,7 +392,7 @@ fn merge_up<T: Plain, E>(
     }
   }
 
-  proof if is_ready { cuts.rights_win(merge, left, right, items.size) }
+  proof if is_ready { two_runs_lemmas.rights_win(merge, left, right, items.size) }
 }
 
 // The mirror image of merge_up. The items start as the left run, whose last item is known to come
@@ -419,7 +419,7 @@ fn merge_down<T: Plain, E>(
     scale.sorts(items, runs, tally.inversions - old tally.inversions)
   }
 
-  proof if is_ready { cuts.whole_merge(scale, runs, middle) }
+  proof if is_ready { two_runs_lemmas.whole_merge(scale, runs, middle) }
 
   // How much of each run remains, and where the filled part starts.
   var left = items.size - right_run.size, right = right_run.size, out = items.size
@@ -448,7 +448,10 @@ fn merge_down<T: Plain, E>(
 
     prove identical(items[left_start], runs[left_start])
     prove if left_start > 0 { identical(items[left_start - 1], runs[left_start - 1]) }
-    proof if is_ready { cuts.lefts_win(merge, left_start, left, middle + right) }
+    proof if is_ready {
+      two_runs_lemmas.lefts_win(merge, left_start, left, middle + right)
+    }
+
     spec more_left = left_run[left_start..left]
     items.copy_items(left_start, left_start + right, left - left_start)
     tally.add_passes(left - left_start, right)
@@ -470,7 +473,7 @@ fn merge_down<T: Plain, E>(
 
     proof if is_ready {
       if left > 0 { weigh_against(scale, runs[left - 1], runs, before) }
-      cuts.rights_win(merge, left, middle + right_start, middle + right)
+      two_runs_lemmas.rights_win(merge, left, middle + right_start, middle + right)
     }
 
     spec more_right = right_run[right_start..right]
@@ -485,5 +488,5 @@ fn merge_down<T: Plain, E>(
     }
   }
 
-  proof if is_ready { cuts.lefts_win(merge, 0, left, middle) }
+  proof if is_ready { two_runs_lemmas.lefts_win(merge, 0, left, middle) }
 }

@@ -53,7 +53,7 @@ proof fn parts_grow<T: Exact>(items: [T], sizes: [Int], lows: [Int], run: Int) {
     and has.passes == had.passes + lows[run] * had.highs.size
   claim if run == 0 { had.passes == 0 }
 
-  groups.sizes_split(sizes, items.size, run)
+  many_runs_lemmas.sizes_split(sizes, items.size, run)
   unfold parts(items, sizes, lows, run + 1)
   if run > 0 {
     parts_grow(items, sizes, lows, run - 1)
@@ -166,22 +166,22 @@ proof fn pivot_separates<T: Exact>(
     (low, high) = (items[start..cut], items[cut..end])
     pivot_separates(scale, items, sizes, lows, pivot, run)
     parts_grow(items, sizes, lows, run)
-    groups.run_at(scale, items, sizes, run)
+    many_runs_lemmas.run_at(scale, items, sizes, run)
     unfold scale.is_run(items, start, end)
     prove brackets(scale, items, pivot, start, cut, cut, end)
     prove every at in start..cut { is_low(scale, items, at, pivot) }
     prove every at in cut..end { not is_low(scale, items, at, pivot) }
 
     prove scale.is_run(low, 0, low.size) and scale.is_run(high, 0, high.size)
-    groups.one_run(scale, low)
-    groups.one_run(scale, high)
-    groups.runs_join(scale, had.lows, lows[..run], low, [low.size])
-    groups.runs_join(scale, had.highs, highs[..run], high, [high.size])
+    many_runs_lemmas.one_run(scale, low)
+    many_runs_lemmas.one_run(scale, high)
+    many_runs_lemmas.runs_join(scale, had.lows, lows[..run], low, [low.size])
+    many_runs_lemmas.runs_join(scale, had.highs, highs[..run], high, [high.size])
     prove lows[..runs] == lows[..run] + [low.size] and highs[..runs] == highs[..run] + [high.size]
 
     prove scale.must_lead(low, had.highs)
-    sorting.passing_advances(scale, had.lows, had.highs, low, high)
-    sorting.both_advance(scale, had.lows + had.highs, low + high, items[..start], low + high)
+    scale_lemmas.passing_advances(scale, had.lows, had.highs, low, high)
+    scale_lemmas.both_advance(scale, had.lows + had.highs, low + high, items[..start], low + high)
     prove identical(had.lows + (low + had.highs) + high, has.lows + has.highs)
     prove identical(had.lows + (had.highs + low) + high, (had.lows + had.highs) + (low + high))
     prove identical(items[..end], items[..start] + (low + high))
@@ -212,8 +212,8 @@ proof fn pivot_cuts_cleanly<T: Exact>(
 
   has = parts(items, sizes, lows, sizes.size)
   pivot_separates(scale, items, sizes, lows, pivot, sizes.size)
-  groups.runs_filtered(scale, has.lows, lows)
-  groups.runs_filtered(scale, has.highs, highs_of(sizes, lows))
+  many_runs_lemmas.runs_filtered(scale, has.lows, lows)
+  many_runs_lemmas.runs_filtered(scale, has.highs, highs_of(sizes, lows))
   unfold is_clean_cut(scale, items, sizes, lows)
 }
 

@@ -4,9 +4,9 @@
 // then those halfway between the ones that are placed, and so on. The searches of each such level
 // don't depend on each other, so they go in step, and wait at the same time.
 
-part placing
+part places_lemmas
 
-import ./ranks { are_ranks }
+import ../plan/rank_lemmas { are_ranks }
 import ./tally { counted, no_calls }
 
 // This many searches go in step.

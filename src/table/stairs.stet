@@ -4,8 +4,8 @@
 // wholly before the one that it follows, so the steps go down like *stairs*. To sort them, it's
 // enough to find where the rows fall, and take the steps from the back.
 
-import ./ranks { are_positions }
-import ./stable { has_neighbors_in_order }
+import ../plan/rank_lemmas { are_positions }
+import ../spec/stable { has_neighbors_in_order }
 
 // The first `size` rows of a list make stairs. If there are more, the next step doesn't fit.
 pub data Stairs {

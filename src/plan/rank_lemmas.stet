@@ -1,7 +1,7 @@
 // The words and lemmas for the proof of a repair, which sees a list as the kept items with some
 // others set among them. The rank of one of those is the number of kept items ahead of it.
 
-import ./stable { goes_first, has_neighbors_in_order, is_order, is_sorted_except }
+import ../spec/stable { goes_first, has_neighbors_in_order, is_order, is_sorted_except }
 
 pub spec fn are_ranks(ranks: [Int], kept: Int) -> Bool {
   every j in 0..ranks.size {

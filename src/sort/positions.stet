@@ -1,14 +1,14 @@
 // Sorts items of any type by way of their positions. Positions are cheap to merge however large the
 // items are, and the items stay where they were until the last comparison has been made.
 
-part rearranging
+part positions_lemmas
 
-import ./indirect { indexes, weighs_items }
-import ./moves
+import ../spec/scale { All, Weights, scale_for }
+import ../spec/stable { has_neighbors_in_order, is_order, is_stable_sort }
+import ./indirect_lemmas { indexes, weighs_items }
 import ./powersort { Sorter }
 import ./runs { Run, first_run }
-import ./scale { All, Weights, scale_for }
-import ./stable { has_neighbors_in_order, is_order, is_stable_sort }
+import ./slice_lemmas
 import ./tally { Tally }
 
 // How many steps ahead `rearrange` asks for the memory that it will need.
@@ -80,7 +80,7 @@ pub fn Ranking.add<P: Position, T, E>(
       and @sorter.has_sorted(scale, @order)
   }
 
-  proof if is_ready { indirect.positions_fit(@unsorted, items, before) }
+  proof if is_ready { indirect_lemmas.positions_fit(@unsorted, items, before) }
   prove if is_ready {
     run.starts(@order[@sorter.end..], (a, b) => is_before_at(items, a, b, before))
   }
@@ -117,7 +117,7 @@ pub fn sort<P: Position, T, E>(
   claim if fails { identical(items, old items) }
   claim if succeeds and is_ready { is_stable_sort(items, old items, before) }
 
-  proof if is_proper { indirect.positions_fit(unsorted, items, before) }
+  proof if is_proper { indirect_lemmas.positions_fit(unsorted, items, before) }
   proof if is_ready {
     powersort.sorter_starts(ranking.sorter, scale, ranking.order)
   }

@@ -1,11 +1,11 @@
 // Plans how to settle a table. That's a repair, which first looks whether the rows are one run
 // already. If they aren't, the pending rows that it has passed needn't be compared again.
 
-import ./ranks { are_positions, kept_places, place_of }
-import ./repair { Plan, starts_changed }
-import ./runs { Run, first_run }
-import ./stable { has_neighbors_in_order, is_sorted_except }
-import ./tally { Tally }
+import ../plan/rank_lemmas { are_positions, kept_places, place_of }
+import ../repair/repair { Plan, starts_changed }
+import ../sort/runs { Run, first_run }
+import ../sort/tally { Tally }
+import ../spec/stable { has_neighbors_in_order, is_sorted_except }
 
 // `pending` has the positions of the pending rows, in order and with no repeats.
 pub fn plan_for<T, E>(
@@ -115,8 +115,14 @@ fn staying(pending: [Int], size: Size) -> Plan {
   old_ranks = repair.ranks_of(pending)
   proof if is_proper {
     all = range_list(0, size)
-    ranks.positions_give_ranks(pending, old_ranks, size)
-    ranks.woven_gathers(all, all, kept_places(size - pending.size, old_ranks), pending, old_ranks)
+    rank_lemmas.positions_give_ranks(pending, old_ranks, size)
+    rank_lemmas.woven_gathers(
+      all,
+      all,
+      kept_places(size - pending.size, old_ranks),
+      pending,
+      old_ranks,
+    )
   }
 
   Plan { kept: size - pending.size, order: pending, old_ranks, new_ranks: old_ranks }
@@ -136,14 +142,14 @@ fn reversing(pending: [Int], size: Size) -> Plan {
   proof if is_proper {
     all = range_list(0, size)
     places = kept_places(kept, old_ranks)
-    ranks.positions_give_ranks(pending, old_ranks, size)
+    rank_lemmas.positions_give_ranks(pending, old_ranks, size)
     if kept == 1 {
       ahead = old_ranks.partition_point(rank => rank <= 0)
-      ranks.place_behind(0, old_ranks, kept, ahead)
-      ranks.place_behind(0, new_ranks, kept, pending.size - ahead)
+      rank_lemmas.place_behind(0, old_ranks, kept, ahead)
+      rank_lemmas.place_behind(0, new_ranks, kept, pending.size - ahead)
     }
 
-    ranks.woven_gathers(all.reversed(), all, places, pending.reversed(), new_ranks)
+    rank_lemmas.woven_gathers(all.reversed(), all, places, pending.reversed(), new_ranks)
     stable.reversed_range_is_order(size)
   }
 
@@ -194,7 +200,7 @@ proof fn few_are_kept<T>(rows: [T], pending: [Int], before: fn(T, T) -> Bool) {
 
   if kept >= 2 {
     old_ranks = range_list(0, pending.size).map(at => pending[at] - at)
-    ranks.kept_are_unchanged(pending, old_ranks, kept)
+    rank_lemmas.kept_are_unchanged(pending, old_ranks, kept)
     run_is_ordered(rows, true, place_of(0, old_ranks), place_of(1, old_ranks), before)
   }
 }

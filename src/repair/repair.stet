@@ -1,19 +1,19 @@
 // Puts a few changed items back among the others, which are still in order. Those are called the
 // kept items, and one's rank is the number of kept items that are ahead of it.
 
-import ./places { find_places }
-import ./powersort
-import ./ranks {
+import ../plan/rank_lemmas {
   are_positions, are_ranks, came_from, fit_between, kept_places, place_behind, place_of,
 }
-import ./runs { Run }
-import ./scale { can_compare }
-import ./search { bisect }
-import ./stable {
+import ../sort/places { find_places }
+import ../sort/powersort
+import ../sort/runs { Run }
+import ../sort/search { bisect }
+import ../sort/tally { Tally }
+import ../spec/scale { can_compare }
+import ../spec/stable {
   goes_first, has_neighbors_in_order, has_stable_neighbors, is_order, is_sorted_except,
   is_stable_sort,
 }
-import ./tally { Tally }
 
 // Up to this many are placed one by one, which takes nothing to set up.
 const few_changes = 16
@@ -79,8 +79,11 @@ pub fn plan_for<T, E>(
 
   kept = items.size - changed.size
   old_ranks = ranks_of(changed)
-  proof if is_proper { ranks.positions_give_ranks(changed, old_ranks, items.size) }
-  proof if is_proper { ranks.kept_are_unchanged(changed, old_ranks, kept) }
+  proof if is_proper {
+    rank_lemmas.positions_give_ranks(changed, old_ranks, items.size)
+  }
+
+  proof if is_proper { rank_lemmas.kept_are_unchanged(changed, old_ranks, kept) }
 
   order = sorted_positions(items, changed, known, edit tally, before)
   prove if is_proper {
@@ -94,13 +97,13 @@ pub fn plan_for<T, E>(
   }
 
   proof if is_proper {
-    ranks.rewoven_is_order(changed, order, old_ranks, new_ranks, kept)
+    rank_lemmas.rewoven_is_order(changed, order, old_ranks, new_ranks, kept)
   }
 
   // These steps call the comparison, so they're kept apart from those that hold for any.
   proof if is_ready {
-    ranks.kept_are_in_order(items, changed, old_ranks, before)
-    ranks.woven_is_in_order(kept_places(kept, old_ranks), order, new_ranks, items, before)
+    rank_lemmas.kept_are_in_order(items, changed, old_ranks, before)
+    rank_lemmas.woven_is_in_order(kept_places(kept, old_ranks), order, new_ranks, items, before)
   }
 
   Plan { kept, order, old_ranks, new_ranks }
@@ -124,7 +127,7 @@ pub fn Plan.apply<T: Copy>(self, edit items: [T]) {
 
   move_all(edit items, @order, @old_ranks, @new_ranks, @kept)
   proof if is_proper {
-    ranks.woven_gathers(items, old items, kept_places(@kept, @old_ranks), @order, @new_ranks)
+    rank_lemmas.woven_gathers(items, old items, kept_places(@kept, @old_ranks), @order, @new_ranks)
     stable.order_permutes(items, old items, @sources())
   }
 }
@@ -215,7 +218,7 @@ inline fn move_all<T: Copy>(
 
     proof if is_proper {
       prove every rank in 0..kept { place_of(rank, new_ranks) != new_ranks[at] + at } by {
-        ranks.places_differ(rank, new_ranks, kept, at)
+        rank_lemmas.places_differ(rank, new_ranks, kept, at)
       }
     }
 
@@ -544,7 +547,7 @@ pub spec fn starts_changed<T: Exact>(
 // For each position after the repair, the one that its item comes from.
 pub spec fn Plan.sources(self) -> [Int] {
   if @order.size != @new_ranks.size or not are_ranks(@new_ranks, max(@kept, 0)) { return [] }
-  ranks.woven(kept_places(@kept, @old_ranks), @order, @new_ranks)
+  rank_lemmas.woven(kept_places(@kept, @old_ranks), @order, @new_ranks)
 }
 
 // It rearranges a list of this size.

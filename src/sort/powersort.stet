@@ -4,15 +4,15 @@
 // the depth of the first cut that separates their midpoints, and deeper boundaries are merged
 // first. That keeps the merges balanced even when the runs have very different sizes.
 
-part grouping
+part powersort_lemmas
 
-import ./groups { are_runs, are_sizes, offset }
+import ../spec/scale { All, Weights, can_compare, consistent_order_fits, scale_for, weigh_all }
+import ../spec/stable { has_stable_neighbors }
+import ./many_runs_lemmas { are_runs, are_sizes, offset }
 import ./merge { Merger, are_mingled }
-import ./moves { is_same_outside }
 import ./multiway { merge_all }
 import ./runs { Run, first_run }
-import ./scale { All, Weights, can_compare, consistent_order_fits, scale_for, weigh_all }
-import ./stable { has_stable_neighbors }
+import ./slice_lemmas { is_same_outside }
 import ./stretches { Pace, sort_stretch }
 import ./tally { Tally }
 
@@ -77,10 +77,13 @@ pub fn Sorter.add<T: Plain, E>(
   }
 
   size = sort_stretch(edit items[@end..], run, edit @pace, edit @merger, edit tally, all, before)
-  proof if is_proper { moves.part_rearranged(items, old items, @end, items.size) }
+  proof if is_proper {
+    slice_lemmas.part_rearranged(items, old items, @end, items.size)
+  }
+
   proof if is_ready {
-    moves.part_advanced(scale, items, old items, @end, items.size)
-    moves.run_of_part(scale, items, @end, items.size, 0, size)
+    slice_lemmas.part_advanced(scale, items, old items, @end, items.size)
+    slice_lemmas.run_of_part(scale, items, @end, items.size, 0, size)
     prove identical(items[..@end], (old items)[..@end])
   }
 
@@ -91,7 +94,10 @@ pub fn Sorter.add<T: Plain, E>(
 
   spec stretched = items
   if @end > 0 {
-    proof if is_proper { groups.sizes_split(@sizes, @end, @sizes.size - @runs) }
+    proof if is_proper {
+      many_runs_lemmas.sizes_split(@sizes, @end, @sizes.size - @runs)
+    }
+
     depth = boundary_depth(@start, @end, @end + size, items.size)
     @merge_down_to(depth, edit items, edit tally, fetch, all, before)
     proof if is_proper {
@@ -117,7 +123,9 @@ pub fn Sorter.add<T: Plain, E>(
     @merge_down_to(0, edit items, edit tally, fetch, all, before)
     spec grouped = items
     merge_all(edit items, @sizes, @tuning.cacheful, edit @merger, edit tally, fetch, all, before)
-    proof if is_ready { moves.part_sorted(scale, items, grouped, 0, items.size) }
+    proof if is_ready {
+      slice_lemmas.part_sorted(scale, items, grouped, 0, items.size)
+    }
   }
 }
 
@@ -151,7 +159,7 @@ pub fn Sorter.add_sorted<T: Plain, E>(
 
   items[@end..@end + sorted.size].copy_from(sorted)
   run = Run { size: sorted.size, is_falling: false }
-  proof if is_proper { moves.part_rearranged(items, old items, start, end) }
+  proof if is_proper { slice_lemmas.part_rearranged(items, old items, start, end) }
   proof if is_ready {
     consistent_order_fits(all, before)
     prove scale.has_all(items) and @has_runs(items, before)
@@ -213,7 +221,7 @@ fn Sorter.merge_down_to<T: Plain, E>(
     others = @sizes.size - @runs
     spec (earlier, earlier_sizes) = (items, @sizes)
     proof if is_ready {
-      groups.runs_split(scale, items[..@end], @sizes, others)
+      many_runs_lemmas.runs_split(scale, items[..@end], @sizes, others)
       prove identical(items[..@end][@start..], items[@start..@end])
     }
 
@@ -242,9 +250,9 @@ fn Sorter.merge_down_to<T: Plain, E>(
         and @sizes == earlier_sizes[..others] + [@end - @start]
     }
 
-    proof if is_proper { moves.part_rearranged(items, earlier, @start, @end) }
+    proof if is_proper { slice_lemmas.part_rearranged(items, earlier, @start, @end) }
     proof if is_ready {
-      moves.part_sorted(scale, items, earlier, @start, @end)
+      slice_lemmas.part_sorted(scale, items, earlier, @start, @end)
       prove identical(items[..@start], earlier[..@end][..@start])
       run_added(scale, items, items, earlier_sizes[..others], @start, @end - @start)
     }
@@ -277,7 +285,7 @@ inline fn merge_group<T: Plain, E>(
     scale.sorts(group, old group, tally.inversions - old tally.inversions)
   }
 
-  proof if is_ready and sizes.size == 2 { groups.two_runs(scale, group, sizes) }
+  proof if is_ready and sizes.size == 2 { many_runs_lemmas.two_runs(scale, group, sizes) }
   if sizes.size > tuning.most_runs {
     merge_all(edit group, sizes, tuning.cacheful, edit merger, edit tally, fetch, all, before)
   } else if sizes.size > 2 {
@@ -334,7 +342,7 @@ pub fn sort<T: Plain, E>(
     run = first_run(items[sorter.end..], edit tally.comparisons, before)
   }
 
-  proof if is_ready { moves.arrived(scale, items, old items) }
+  proof if is_ready { slice_lemmas.arrived(scale, items, old items) }
   proof stable.weights_order_neighbors(scale, old items, before)
 }
 

@@ -122,7 +122,7 @@ pub fn Table.settle<T: Copy, E>(edit self, before: fn(T, T) -> Bool fails E) -> 
   var tally = Tally {}
   pending = @marks.positions()
   prove if is_ready { is_sorted_except(@rows, pending, before) }
-  plan = settling.plan_for(@rows, pending, edit tally, before)
+  plan = settle.plan_for(@rows, pending, edit tally, before)
 
   // The comparisons are done, so nothing can fail from here on.
   plan.apply(edit @rows)
@@ -165,7 +165,7 @@ pub fn Table.turn<T: Copy, E>(edit self, before: fn(T, T) -> Bool fails E) -> ig
   claim if succeeds and is_one_run(old @rows, before) { result.comparisons <= pairs }
 
   var tally = Tally {}
-  plan = turning.plan_for(@rows, @marks.flags, edit tally, before)
+  plan = turn.plan_for(@rows, @marks.flags, edit tally, before)
 
   // The comparisons are done, so nothing can fail from here on.
   plan.apply(edit @rows)
@@ -200,8 +200,8 @@ fn Moves.new(take plan: Plan, pending: ProofOnly<List<Int>>) -> Moves {
   list.sort_by_int(move => move.from)
   proof if is_proper {
     places = kept_places(plan.kept, plan.old_ranks)
-    ranks.woven_places(places, plan.order, plan.new_ranks)
-    ranks.woven_rises(places, plan.order, plan.new_ranks)
+    rank_lemmas.woven_places(places, plan.order, plan.new_ranks)
+    rank_lemmas.woven_rises(places, plan.order, plan.new_ranks)
     prove unsorted.map(move => move.from) == plan.order
     permutation_map(list, unsorted, move => move.from)
     listed = list.map(move => move.from)
@@ -242,8 +242,8 @@ pub fn Moves.destination(self, position: Int) -> Int fails NoSuchPosition {
   ahead = @list.partition_point(move => move.from < position)
   if @list.get(ahead) is some(move) and move.from == position { return move.to }
   proof if @is_valid() {
-    ranks.place_behind(position - ahead, @plan.old_ranks, @plan.kept, ahead)
-    ranks.woven_places(kept_places(@plan.kept, @plan.old_ranks), @plan.order, @plan.new_ranks)
+    rank_lemmas.place_behind(position - ahead, @plan.old_ranks, @plan.kept, ahead)
+    rank_lemmas.woven_places(kept_places(@plan.kept, @plan.old_ranks), @plan.order, @plan.new_ranks)
   }
 
   repairs.kept_position(position - ahead, @plan.new_ranks)
@@ -266,7 +266,7 @@ pub spec fn Table.is_in_order(self, before: fn(T, T) -> Bool) -> Bool {
   }
 }
 
-// The rows that aren't pending make stairs, as src/stairs.stet defines them. That's so if they're
+// The rows that aren't pending make stairs, as stairs.stet defines them. That's so if they're
 // in order by some keys, and `before` reverses any number of the leading ones (proved.stet).
 pub spec fn Table.can_turn(self, before: fn(T, T) -> Bool) -> Bool {
   are_stairs_except(@rows, @pending(), before)

@@ -1,9 +1,9 @@
 // Lemmas about merging two runs. A cut is a position in each run that the merge passes through: all
 // the items below it come out ahead of all those above it.
 
-import ./moves
-import ./scale { Weights }
-import ./sorting { passing_advances, run_is_sorted, sorted_apart }
+import ../spec/scale { Weights }
+import ../spec/scale_lemmas { passing_advances, run_is_sorted, sorted_apart }
+import ./slice_lemmas
 
 // The runs items[left..left_end] and items[right..right_end].
 pub spec data Merge<T: Exact> {
@@ -203,8 +203,8 @@ pub proof fn overlap_has_runs<T: Exact>(
   require merge_at(scale, items, middle).has_runs(), 0 <= start <= middle <= end <= items.size
   claim merge_at(scale, items[start..end], middle - start).has_runs()
 
-  moves.run_of_part(scale, items, start, end, 0, middle - start)
-  moves.run_of_part(scale, items, start, end, middle - start, end - start)
+  slice_lemmas.run_of_part(scale, items, start, end, 0, middle - start)
+  slice_lemmas.run_of_part(scale, items, start, end, middle - start, end - start)
 }
 
 // Only the part where the runs overlap has to be merged.
@@ -219,7 +219,7 @@ pub proof fn overlap_merged<T: Exact>(
   spec merge = merge_at(scale, earlier, middle)
 
   require merge.has_runs(), merge.is_cut(start, middle), merge.is_cut(middle, end)
-  require moves.is_same_outside(items, earlier, start, end)
+  require slice_lemmas.is_same_outside(items, earlier, start, end)
   require identical(items[start..end], scale.sorted(earlier[start..end]))
 
   claim scale.sorts(items, earlier, scale.inversions(earlier[start..end]))

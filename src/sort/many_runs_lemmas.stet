@@ -1,9 +1,9 @@
 // The words and lemmas for a group of runs that lie end to end, and are known by their sizes.
 
-import ./cuts { merge_at }
-import ./moves
-import ./scale { Weights }
-import ./sorting
+import ../spec/scale { Weights }
+import ../spec/scale_lemmas
+import ./slice_lemmas
+import ./two_runs_lemmas { merge_at }
 
 // The sizes are those of some stretches that make up a list of this size.
 pub spec fn are_sizes(sizes: [Int], total: Int) -> Bool {
@@ -61,7 +61,7 @@ pub proof fn already_merged<T: Exact>(scale: Weights<T>, items: [T], sizes: [Int
   claim scale.sorts(items, items, 0)
 
   runs_fill(scale, items, sizes)
-  sorting.run_is_sorted(scale, items)
+  scale_lemmas.run_is_sorted(scale, items)
 }
 
 pub proof fn one_run<T: Exact>(scale: Weights<T>, items: [T]) {
@@ -89,7 +89,7 @@ pub proof fn runs_join<T: Exact>(
     prove identical((a + b)[..a.size + earlier.size], a + earlier)
     prove (a_sizes + b_sizes)[..a_sizes.size + earlier_sizes.size] == a_sizes + earlier_sizes
     prove identical((a + b)[a.size..], b)
-    moves.run_of_part(scale, a + b, a.size, a.size + b.size, earlier.size, b.size)
+    slice_lemmas.run_of_part(scale, a + b, a.size, a.size + b.size, earlier.size, b.size)
     unfold are_runs(scale, a + b, a_sizes + b_sizes)
   } else {
     prove identical(a + b, a) and a_sizes + b_sizes == a_sizes
@@ -118,7 +118,7 @@ pub proof fn runs_split<T: Exact>(scale: Weights<T>, items: [T], sizes: [Int], c
       and sizes[..runs][count..] == sizes[count..][..runs - count]
     prove identical(items[..end][..middle], items[..middle])
     prove identical(items[..end][middle..], items[middle..][..end - middle])
-    moves.run_of_part(scale, items, middle, items.size, end - middle, items.size - middle)
+    slice_lemmas.run_of_part(scale, items, middle, items.size, end - middle, items.size - middle)
     unfold are_runs(scale, items[middle..], sizes[count..])
   }
 }
@@ -133,7 +133,7 @@ pub proof fn run_at<T: Exact>(scale: Weights<T>, items: [T], sizes: [Int], run: 
   prove end == offset(sizes, run + 1)
   runs_split(scale, items, sizes, run + 1)
   unfold are_runs(scale, items[..end], sizes[..run + 1])
-  moves.run_of_part(scale, items, 0, end, offset(sizes, run), end)
+  slice_lemmas.run_of_part(scale, items, 0, end, offset(sizes, run), end)
 }
 
 pub proof fn two_runs<T: Exact>(scale: Weights<T>, items: [T], sizes: [Int]) {
@@ -197,12 +197,12 @@ pub proof fn sides_sorted<T: Exact>(scale: Weights<T>, items: [T], earlier: [T],
   claim if scale.may_lead(low, high) { scale.sorts(items, earlier, passes) }
 
   prove identical(items, scale.sorted(low) + scale.sorted(high)) and identical(earlier, low + high)
-  sorting.sorting_advances(scale, low)
-  sorting.sorting_advances(scale, high)
-  sorting.both_advance(scale, scale.sorted(low), scale.sorted(high), low, high)
-  sorting.sorted_is_run(scale, low)
-  sorting.sorted_is_run(scale, high)
-  moves.run_of_part(scale, items, 0, middle, 0, middle)
-  moves.run_of_part(scale, items, middle, items.size, 0, items.size - middle)
-  if scale.may_lead(low, high) { sorting.sorted_apart(scale, low, high) }
+  scale_lemmas.sorting_advances(scale, low)
+  scale_lemmas.sorting_advances(scale, high)
+  scale_lemmas.both_advance(scale, scale.sorted(low), scale.sorted(high), low, high)
+  scale_lemmas.sorted_is_run(scale, low)
+  scale_lemmas.sorted_is_run(scale, high)
+  slice_lemmas.run_of_part(scale, items, 0, middle, 0, middle)
+  slice_lemmas.run_of_part(scale, items, middle, items.size, 0, items.size - middle)
+  if scale.may_lead(low, high) { scale_lemmas.sorted_apart(scale, low, high) }
 }

@@ -1,7 +1,7 @@
-// Lemmas about the moves that the sort makes, stated for a whole list and positions in it.
+// Lemmas about what changing a slice of a list, or inserting one item, does to the whole list.
 
-import ./scale { Weights }
-import ./sorting {
+import ../spec/scale { Weights }
+import ../spec/scale_lemmas {
   advancing_permutes, part_advances, passing_advances, run_is_sorted, sorted_is_run,
   sorting_advances, still_has_all,
 }

@@ -1,13 +1,13 @@
 // Measures of disorder that are taken along with a sort. The inversions are in its Tally.
 
-import ./disorder { inverted_pairs, is_farthest, is_farthest_in }
-import ./indirect { indexes }
-import ./positions { Position, Ranking, is_before_at }
-import ./powersort
-import ./runs { Run, first_run }
-import ./scale { scale_for }
-import ./tally { Tally }
-import ./turns { are_counts, falls_in, starts_run }
+import ../sort/indirect_lemmas { indexes }
+import ../sort/positions { Position, Ranking, is_before_at }
+import ../sort/powersort
+import ../sort/runs { Run, first_run }
+import ../sort/tally { Tally }
+import ../spec/disorder { inverted_pairs, is_farthest, is_farthest_in }
+import ../spec/run_counts { are_counts, falls_in, starts_run }
+import ../spec/scale { scale_for }
 
 // Sorts the items' positions, which fills the counter and the tally too, and returns the most
 // places that one of them moved.
@@ -36,7 +36,7 @@ pub fn farthest_move<P: Position, T, E>(
       and tally.inversions - old tally.inversions == inverted_pairs(items, items.size, before)
   }
 
-  proof if is_proper { indirect.positions_fit(unsorted, items, before) }
+  proof if is_proper { indirect_lemmas.positions_fit(unsorted, items, before) }
   proof if is_ready {
     powersort.sorter_starts(ranking.sorter, scale, ranking.order)
   }
@@ -121,7 +121,7 @@ pub fn RunCounter.run_at<T, E>(
   claim if succeeds { result.starts(items[start..], before) }
   claim if succeeds and was_right { @is_right(falls) }
 
-  proof turns.falls_are(items, before)
+  proof run_counts.falls_are(items, before)
 
   // The sort passes over short runs, whose ends a branch can't predict. `direction` is that of the
   // run which has the item at `at`: 1 if it rises, 2 if it falls, and 0 if it starts there.
@@ -135,7 +135,7 @@ pub fn RunCounter.run_at<T, E>(
     }
 
     proof if was_right {
-      turns.item_counted(falls, at - 1, @total + total, @falling + falling)
+      run_counts.item_counted(falls, at - 1, @total + total, @falling + falling)
     }
 
     step = Int(before(items[at], items[at - 1]))
@@ -148,7 +148,10 @@ pub fn RunCounter.run_at<T, E>(
   @total += total
   @falling += falling
   run = if start == items.size {
-    proof if was_right and @end < start { turns.item_counted(falls, start - 1, @total, @falling) }
+    proof if was_right and @end < start {
+      run_counts.item_counted(falls, start - 1, @total, @falling)
+    }
+
     if @end < start and direction == 0 { @total += 1 }
     Run { size: 0, is_falling: false }
   } else if direction == 0 {
@@ -159,7 +162,7 @@ pub fn RunCounter.run_at<T, E>(
         prove before(items[start..][at - start], items[start..][at - start - 1]) == found.is_falling
       }
 
-      turns.run_counted(falls, start, start + found.size, found.is_falling, @total, @falling)
+      run_counts.run_counted(falls, start, start + found.size, found.is_falling, @total, @falling)
     }
 
     @total += 1
@@ -174,7 +177,7 @@ pub fn RunCounter.run_at<T, E>(
       end += 1
     }
 
-    proof if was_right { turns.rest_counted(falls, start, end, @total, @falling) }
+    proof if was_right { run_counts.rest_counted(falls, start, end, @total, @falling) }
     Run { size: end - start, is_falling: direction == 2 }
   }
 

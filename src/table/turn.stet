@@ -2,16 +2,16 @@
 // the kept rows do, which are those that aren't pending. So the pending rows are sorted by
 // themselves, and placed among them. Only the new comparison is at hand for all this.
 
-import ./moves
-import ./places { find_places }
-import ./powersort { Sorter }
-import ./ranks { are_positions, are_ranks, fit_between, woven }
-import ./repair { Plan, precedes }
-import ./scale { All, can_compare }
-import ./settling { is_run }
-import ./stable { goes_first, has_neighbors_in_order, is_order }
+import ../plan/rank_lemmas { are_positions, are_ranks, fit_between, woven }
+import ../repair/repair { Plan, precedes }
+import ../sort/places { find_places }
+import ../sort/powersort { Sorter }
+import ../sort/slice_lemmas
+import ../sort/tally { Tally }
+import ../spec/scale { All, can_compare }
+import ../spec/stable { goes_first, has_neighbors_in_order, is_order }
+import ./settle { is_run }
 import ./stairs { Stairs, are_stairs_except, first_stairs, is_run_at }
-import ./tally { Tally }
 
 // Pending rows that are this far apart are compared to see which way they're heading. It's about as
 // far as the sort can move a row cheaply.
@@ -112,7 +112,7 @@ fn sorted_positions<T, E>(
   while sorter.end < order.size {
     invariant sorter.end == order.size or (sorter.end < order.size and sorter.is_valid())
     invariant is_permutation(order, positions) and scanned <= order.size
-    invariant moves.is_same_outside(order, positions, 0, sorter.end)
+    invariant slice_lemmas.is_same_outside(order, positions, 0, sorter.end)
     invariant if is_ready {
       sorter.has_runs(order, (a, b) => is_ahead(rows, a, b, is_backward, before))
     }
@@ -212,7 +212,7 @@ fn merged<T, E>(
   )
 
   order = interleaved(kept, others, places)
-  proof ranks.woven_has_all(kept, others, places)
+  proof rank_lemmas.woven_has_all(kept, others, places)
 
   // These steps come last, so that what holds for any comparison can't rest on them.
   proof if is_ready { halves_are_apart(kept, others) }
@@ -231,7 +231,7 @@ fn merged<T, E>(
     }
 
     prove fit_between(kept, others, places, rows, before)
-    ranks.woven_is_in_order(kept, others, places, rows, before)
+    rank_lemmas.woven_is_in_order(kept, others, places, rows, before)
   }
 
   order
@@ -270,7 +270,7 @@ fn moving_all(take order: List<Int>) -> Plan {
   }
 
   zeros = List.filled(order.size, 0)
-  proof ranks.woven_places([], order, zeros)
+  proof rank_lemmas.woven_places([], order, zeros)
   Plan { kept: 0, order, old_ranks: zeros, new_ranks: zeros }
 }
 

@@ -3,12 +3,12 @@
 // Insertion is best where items are near their places, and sorting a block is best where they're
 // shuffled. Lists seldom change their nature suddenly, so each stretch chooses for the next.
 
+import ../spec/scale { All, scale_for, weigh_against }
 import ./blocks { sort_block }
 import ./merge { Merger }
-import ./moves { is_same_outside }
 import ./runs { Run, shortest_run, sort_front }
-import ./scale { All, scale_for, weigh_against }
 import ./search { bisect }
+import ./slice_lemmas { is_same_outside }
 import ./tally { Tally, counted, no_calls }
 
 // Insertion ends with an item that goes back further than this.
@@ -53,13 +53,19 @@ pub fn sort_stretch<T: Plain, E>(
   earlier = tally.inversions
   size = if pace.block >= shortest_run {
     sort_block(edit items[..pace.block], edit merger, edit tally, all, before)
-    proof moves.part_rearranged(items, old items, 0, pace.block)
-    proof if is_ready { moves.part_sorted(scale, items, old items, 0, pace.block) }
+    proof slice_lemmas.part_rearranged(items, old items, 0, pace.block)
+    proof if is_ready {
+      slice_lemmas.part_sorted(scale, items, old items, 0, pace.block)
+    }
+
     pace.block
   } else {
     _ = sort_front(edit items[..run.size], run, edit tally, all, before)
-    proof moves.part_rearranged(items, old items, 0, run.size)
-    proof if is_ready { moves.part_advanced(scale, items, old items, 0, run.size) }
+    proof slice_lemmas.part_rearranged(items, old items, 0, run.size)
+    proof if is_ready {
+      slice_lemmas.part_advanced(scale, items, old items, 0, run.size)
+    }
+
     insert_nearby(edit items, run.size, edit tally, all, before)
   }
 
@@ -116,7 +122,10 @@ fn insert_nearby<T: Plain, E>(
     item = items[from]
     proof if is_ready { weigh_against(scale, item, items, before) }
     if not counted(before(item, items[from - 1]), edit calls) {
-      proof if is_ready { moves.insertion_advances(scale, items, items, from, from) }
+      proof if is_ready {
+        slice_lemmas.insertion_advances(scale, items, items, from, from)
+      }
+
       from += 1
       (last_stayed, stops) = (from, stops + 1)
       if from - last_moved == shortest_run { break }
@@ -152,17 +161,17 @@ fn insert_nearby<T: Plain, E>(
       items[place] = item
       tally.add_passes(1, to - place)
 
-      proof moves.insertion_permutes(items, earlier, from - 1, place)
+      proof slice_lemmas.insertion_permutes(items, earlier, from - 1, place)
       proof if is_ready {
-        moves.insertion_advances(scale, items, earlier, from - 1, place)
+        slice_lemmas.insertion_advances(scale, items, earlier, from - 1, place)
       }
 
       break
     }
 
-    proof moves.insertion_permutes(items, earlier, from - 1, to)
+    proof slice_lemmas.insertion_permutes(items, earlier, from - 1, to)
     proof if is_ready {
-      moves.insertion_advances(scale, items, earlier, from - 1, to)
+      slice_lemmas.insertion_advances(scale, items, earlier, from - 1, to)
     }
   }
 

@@ -104,10 +104,10 @@ proof fn four_runs<T: Exact>(scale: Weights<T>, items: [T], width: Int, start: I
   prove start % width == 0
   two_runs(scale, items, width, start)
   two_runs(scale, items, width, start + 2 * width)
-  moves.run_of_part(scale, items, start, end, 0, width)
-  moves.run_of_part(scale, items, start, end, width, 2 * width)
-  moves.run_of_part(scale, items, start, end, 2 * width, 3 * width)
-  moves.run_of_part(scale, items, start, end, 3 * width, 4 * width)
+  slice_lemmas.run_of_part(scale, items, start, end, 0, width)
+  slice_lemmas.run_of_part(scale, items, start, end, width, 2 * width)
+  slice_lemmas.run_of_part(scale, items, start, end, 2 * width, 3 * width)
+  slice_lemmas.run_of_part(scale, items, start, end, 3 * width, 4 * width)
 }
 
 proof fn level_permuted<T: Exact>(to: [T], earlier: [T], from: [T], start: Int, end: Int) {
@@ -152,18 +152,18 @@ proof fn level_advanced<T: Exact>(
   middle = start + 2 * width
   prove identical(to[..end], earlier[..start] + to[start..end])
   prove identical(from[..end], from[..start] + (low + high))
-  sorting.sorting_advances(scale, low)
-  sorting.sorting_advances(scale, high)
-  sorting.both_advance(scale, scale.sorted(low), scale.sorted(high), low, high)
-  sorting.both_advance(scale, earlier[..start], to[start..end], from[..start], low + high)
+  scale_lemmas.sorting_advances(scale, low)
+  scale_lemmas.sorting_advances(scale, high)
+  scale_lemmas.both_advance(scale, scale.sorted(low), scale.sorted(high), low, high)
+  scale_lemmas.both_advance(scale, earlier[..start], to[start..end], from[..start], low + high)
 
   prove scale.has_all(from[start..end])
-  sorting.sorted_is_run(scale, low)
-  sorting.sorted_is_run(scale, high)
+  scale_lemmas.sorted_is_run(scale, low)
+  scale_lemmas.sorted_is_run(scale, high)
   prove identical(to[start..middle], scale.sorted(low))
     and identical(to[middle..end], scale.sorted(high))
-  moves.run_of_part(scale, to, start, middle, 0, 2 * width)
-  moves.run_of_part(scale, to, middle, end, 0, 2 * width)
+  slice_lemmas.run_of_part(scale, to, start, middle, 0, 2 * width)
+  slice_lemmas.run_of_part(scale, to, middle, end, 0, 2 * width)
   runs_are_kept(scale, to, earlier, 2 * width, start)
   one_more_run(scale, to, to, 2 * width, start)
   one_more_run(scale, to, to, 2 * width, middle)
@@ -214,7 +214,7 @@ proof fn four_sorted<T: Exact>(scale: Weights<T>, items: [T], earlier: [T], orde
       + passes_by(scale, earlier[2], earlier[3])
 
   sources = scale.sources(earlier)
-  sorting.sorted_has_sources(scale, earlier)
+  scale_lemmas.sorted_has_sources(scale, earlier)
   permutation_distinct(sources, range_list(0, 4), at => at)
   prove sources[0] != sources[1] and sources[0] != sources[2] and sources[0] != sources[3]
   prove sources[1] != sources[2] and sources[1] != sources[3] and sources[2] != sources[3]

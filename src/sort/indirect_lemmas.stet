@@ -1,9 +1,9 @@
 // Lemmas about sorting some of a list's positions by the items that are there.
 
+import ../spec/scale { Weights, can_compare, consistent_order_fits, scale_for }
+import ../spec/scale_lemmas { sorted_has_sources }
+import ../spec/stable { has_neighbors_in_order }
 import ./positions { Position, is_before_at }
-import ./scale { Weights, can_compare, consistent_order_fits, scale_for }
-import ./sorting { sorted_has_sources }
-import ./stable { has_neighbors_in_order }
 
 pub spec fn indexes<P: Position>(positions: [P]) -> [Int] {
   claim result.size == positions.size

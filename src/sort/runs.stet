@@ -1,8 +1,8 @@
 // Finds the stretches of a list that are already in order, or in the opposite order.
 
-import ./moves { is_same_outside }
-import ./scale { All, scale_for, weigh, weigh_against }
+import ../spec/scale { All, scale_for, weigh, weigh_against }
 import ./search { bisect, leap_down }
+import ./slice_lemmas { is_same_outside }
 import ./tally { Tally, counted, no_calls }
 
 // A shorter run is lengthened by insertion, which is quicker than many tiny merges.
@@ -106,11 +106,11 @@ pub fn sort_front<T: Plain, E>(
     items[..run.size].reverse()
     tally.add_reversal(run.size)
     proof if is_ready {
-      moves.falling_reversed(scale, (old items)[..run.size])
-      moves.part_sorted(scale, items, old items, 0, run.size)
+      slice_lemmas.falling_reversed(scale, (old items)[..run.size])
+      slice_lemmas.part_sorted(scale, items, old items, 0, run.size)
     }
   } else {
-    proof if is_ready { moves.rising_is_run(scale, items, run.size) }
+    proof if is_ready { slice_lemmas.rising_is_run(scale, items, run.size) }
   }
 
   if run.size >= min(shortest_run, items.size) { return run.size }
@@ -118,8 +118,8 @@ pub fn sort_front<T: Plain, E>(
   size = min(shortest_run, items.size)
   spec earlier = items
   insert_rest(edit items[..size], run.size, edit tally, all, before)
-  proof moves.part_rearranged(items, earlier, 0, size)
-  proof if is_ready { moves.part_advanced(scale, items, earlier, 0, size) }
+  proof slice_lemmas.part_rearranged(items, earlier, 0, size)
+  proof if is_ready { slice_lemmas.part_advanced(scale, items, earlier, 0, size) }
   size
 }
 
@@ -165,7 +165,9 @@ fn insert_rest<T: Plain, E>(
     tally.add_passes(1, from - to)
     was_nearby = from - to <= nearby
 
-    proof moves.insertion_permutes(items, earlier, from, to)
-    proof if is_ready { moves.insertion_advances(scale, items, earlier, from, to) }
+    proof slice_lemmas.insertion_permutes(items, earlier, from, to)
+    proof if is_ready {
+      slice_lemmas.insertion_advances(scale, items, earlier, from, to)
+    }
   }
 }

@@ -327,9 +327,9 @@ proof fn front_merges<T: Exact>(
   unfold credit(merge, was)
   prove merge.is_cut(now.left, now.right)
   if now.left > was.left {
-    cuts.lefts_win(merge, was.left, now.left, was.right)
+    two_runs_lemmas.lefts_win(merge, was.left, now.left, was.right)
   } else {
-    cuts.rights_win(merge, was.left, was.right, now.right)
+    two_runs_lemmas.rights_win(merge, was.left, was.right, now.right)
   }
 
   prove identical(merge.merged()[merge.place(was.left, was.right)], from[source(was, now)])
@@ -363,9 +363,9 @@ proof fn back_merges<T: Exact>(
   unfold credit(merge, was)
   prove merge.is_cut(now.left_end, now.right_end)
   if now.left_end < was.left_end {
-    cuts.lefts_win(merge, now.left_end, was.left_end, was.right_end)
+    two_runs_lemmas.lefts_win(merge, now.left_end, was.left_end, was.right_end)
   } else {
-    cuts.rights_win(merge, was.left_end, now.right_end, was.right_end)
+    two_runs_lemmas.rights_win(merge, was.left_end, now.right_end, was.right_end)
   }
 
   prove identical(merge.merged()[merge.place(now.left_end, now.right_end)], from[source(was, now)])
@@ -385,7 +385,7 @@ pub proof fn merged_so_far<T: Exact>(done: [T], merge: Merge<T>, rest: Rest) {
   unfold are_merged(done, merge, rest)
   unfold credit(merge, rest)
   prove rest.left <= rest.left_end and rest.right <= rest.right_end
-  cuts.between(merge, rest.left, rest.left_end, rest.right, rest.right_end)
+  two_runs_lemmas.between(merge, rest.left, rest.left_end, rest.right, rest.right_end)
 }
 
 // So a round's inversions are just what `passes` says.
@@ -496,7 +496,7 @@ pub proof fn merged_all<T: Exact>(
     (to[whole.start(middle)..rest.start(middle)], to[rest.end(middle)..whole.end(middle)])
   unfold done(to, middle, whole, rest)
   unfold are_merged(done(to, middle, whole, rest), merge, rest)
-  cuts.between(merge, rest.left, rest.left_end, rest.right, rest.right_end)
+  two_runs_lemmas.between(merge, rest.left, rest.left_end, rest.right, rest.right_end)
   prove identical(done(to, middle, whole, rest)[..front.size], front)
   prove identical(done(to, middle, whole, rest)[front.size..], back)
   prove identical(front, merge.merged()[..front.size])
@@ -621,7 +621,7 @@ proof fn half_merged<T: Exact>(
     (to[whole.start(middle)..rest.start(middle)], to[rest.end(middle)..whole.end(middle)])
   unfold done(to, middle, whole, rest)
   unfold are_merged(done(to, middle, whole, rest), merge, rest)
-  cuts.between(merge, rest.left, rest.left_end, rest.right, rest.right_end)
+  two_runs_lemmas.between(merge, rest.left, rest.left_end, rest.right, rest.right_end)
   prove identical(done(to, middle, whole, rest)[..front.size], front)
   prove identical(done(to, middle, whole, rest)[front.size..], back)
   prove identical(front, merge.merged()[..front.size])
@@ -663,7 +663,7 @@ proof fn halves_merged<T: Exact>(
   )
 
   prove identical(both(from, 0, middle, middle, from.size), from)
-  cuts.split(merge, upper.left, upper.right)
+  two_runs_lemmas.split(merge, upper.left, upper.right)
   half_merged(scale, earlier, scale.sorted(from), from, middle, lower, low)
   half_merged(scale, to, scale.sorted(from), from, middle, upper, high)
   prove identical(low.gap(to, middle), low.gap(earlier, middle))

@@ -5,13 +5,13 @@
 // The runs are read from a copy, `from`, in which the right one starts at `middle`. If they've got
 // to the positions l and r there, the next item goes to l + r - middle.
 
-part weaving
+part weave_lemmas
 
-import ./cuts { Merge, both, merge_at }
-import ./moves { is_same_outside }
-import ./scale { All, Weights, scale_for, weigh }
-import ./sorting
+import ../spec/scale { All, Weights, scale_for, weigh }
+import ../spec/scale_lemmas
+import ./slice_lemmas { is_same_outside }
 import ./tally { Calls, Tally, counted, no_calls }
+import ./two_runs_lemmas { Merge, both, merge_at }
 
 // After this many steps at each end, we look at whether one run has won them all.
 const round = 32

@@ -56,7 +56,7 @@ proof fn runs_are_weighed<T: Plain>(
   if sorter.end < items.size {
     runs_rise(scale, items[..sorter.end], sorter.sizes)
   } else if sorter.has_runs(items, before) {
-    moves.rising_is_run(scale, items, items.size)
+    slice_lemmas.rising_is_run(scale, items, items.size)
   }
 }
 
@@ -74,11 +74,11 @@ proof fn runs_rise<T: Exact>(scale: Weights<T>, items: [T], sizes: [Int]) {
   unfold are_runs(scale, items, sizes)
   if sizes.last() is some(last) {
     start = items.size - last
-    groups.sizes_split(sizes, items.size, sizes.size - 1)
+    many_runs_lemmas.sizes_split(sizes, items.size, sizes.size - 1)
     runs_rise(scale, items[..start], sizes[..sizes.size - 1])
     if do_rise {
-      moves.rising_is_run(scale, items[start..], last)
-      moves.run_of_part(scale, items, start, items.size, 0, last)
+      slice_lemmas.rising_is_run(scale, items[start..], last)
+      slice_lemmas.run_of_part(scale, items, start, items.size, 0, last)
     }
   }
 }
@@ -99,7 +99,7 @@ pub proof fn sorter_starts<T: Plain>(sorter: Sorter<T>, scale: Weights<T>, items
   require sorter.is_valid(), sorter.end == 0, scale.has_all(items)
   claim sorter.has_sorted(scale, items)
 
-  groups.sizes_split(sorter.sizes, 0, 0)
+  many_runs_lemmas.sizes_split(sorter.sizes, 0, 0)
   unfold are_runs(scale, items[..0], sorter.sizes)
 }
 
@@ -134,7 +134,7 @@ proof fn groups_join(pending: [Pending], sizes: [Int], runs: Int, end: Int) {
 
   unfold are_groups(pending, sizes[..sizes.size - runs])
   prove sizes[..sizes.size - runs][..others] == sizes[..others]
-  groups.sizes_split(sizes, end, others)
+  many_runs_lemmas.sizes_split(sizes, end, others)
 }
 
 // The stretch at `start` is one more run, if it's as it was when it was sorted.
@@ -153,8 +153,8 @@ proof fn run_added<T: Exact>(
 
   claim are_runs(scale, items[..end], sizes + [size])
 
-  moves.run_of_part(scale, earlier, start, end, 0, size)
-  groups.one_run(scale, items[start..end])
-  groups.runs_join(scale, items[..start], sizes, items[start..end], [size])
+  slice_lemmas.run_of_part(scale, earlier, start, end, 0, size)
+  many_runs_lemmas.one_run(scale, items[start..end])
+  many_runs_lemmas.runs_join(scale, items[..start], sizes, items[start..end], [size])
   prove identical(items[..end], items[..start] + items[start..end])
 }
