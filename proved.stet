@@ -4,39 +4,40 @@ import ./nearsort { Table }
 
 pub data Row { id: Int, name: Text }
 
-// Any comparison that always gives the same answer for the same rows can be written as a table.
-pub fn is_listed(table: Set<(Int, Int)>, a: Row, b: Row) -> Bool { table.has((a.id, b.id)) }
+// Any comparison that always gives the same answer for the same rows can be written as an `order`,
+// which lists the pairs of ids that it says yes to.
+pub fn is_listed(order: Set<(Int, Int)>, a: Row, b: Row) -> Bool { order.has((a.id, b.id)) }
 
-// If the table is consistent, the result is the one that the standard library's stable sort gives.
-pub fn sort_both_ways(rows: [Row], table: Set<(Int, Int)>) -> (List<Row>, List<Row>) {
+// If the order is consistent, the result is the one that the standard library's stable sort gives.
+pub fn sort_both_ways(rows: [Row], order: Set<(Int, Int)>) -> (List<Row>, List<Row>) {
   claim result.0.size == rows.size
-  claim if is_strict_weak_order(rows, (a, b) => is_listed(table, a, b)) {
+  claim if is_strict_weak_order(rows, (a, b) => is_listed(order, a, b)) {
     identical(result.0, result.1)
   }
 
-  ours = nearsort.sorted(copy rows, (a, b) => is_listed(table, a, b)).items
+  ours = nearsort.sorted(copy rows, (a, b) => is_listed(order, a, b)).items
   var standard = copy rows
-  standard.sort_with((a, b) => is_listed(table, a, b))
-  proof if is_strict_weak_order(rows, (a, b) => is_listed(table, a, b)) {
-    stable_sorts_agree(ours, standard, rows, (a, b) => is_listed(table, a, b))
+  standard.sort_with((a, b) => is_listed(order, a, b))
+  proof if is_strict_weak_order(rows, (a, b) => is_listed(order, a, b)) {
+    stable_sorts_agree(ours, standard, rows, (a, b) => is_listed(order, a, b))
   }
 
   (ours, standard)
 }
 
-// The next three need no claims. Making the calls is what has the callees' claims proved for a
-// table.
-pub fn sort_plain_by_table(edit numbers: [Int], table: Set<(Int, Int)>) {
-  nearsort.sort_plain(edit numbers, (a, b) => table.has((a, b)))
+// The next three need no claims. Making the calls is what has the callees' claims proved for any
+// order.
+pub fn sort_plain_by_order(edit numbers: [Int], order: Set<(Int, Int)>) {
+  nearsort.sort_plain(edit numbers, (a, b) => order.has((a, b)))
 }
 
-pub fn repair_by_table(edit rows: [Row], changed: [Int], table: Set<(Int, Int)>) {
-  nearsort.repair(edit rows, changed, (a, b) => is_listed(table, a, b))
+pub fn repair_by_order(edit rows: [Row], changed: [Int], order: Set<(Int, Int)>) {
+  nearsort.repair(edit rows, changed, (a, b) => is_listed(order, a, b))
 }
 
-pub fn measure_by_table(rows: [Row], table: Set<(Int, Int)>) -> (nearsort.Runs, nearsort.Disorder) {
-  runs = nearsort.count_runs(rows, (a, b) => is_listed(table, a, b))
-  (runs, nearsort.measure(rows, (a, b) => is_listed(table, a, b)))
+pub fn measure_by_order(rows: [Row], order: Set<(Int, Int)>) -> (nearsort.Runs, nearsort.Disorder) {
+  runs = nearsort.count_runs(rows, (a, b) => is_listed(order, a, b))
+  (runs, nearsort.measure(rows, (a, b) => is_listed(order, a, b)))
 }
 
 pub data OutOfAnswers {}

@@ -172,10 +172,10 @@ test "a long run is merged once, even if the merges of the short ones are put of
 }
 
 test "a merge leaps over a long stretch from either run" {
-  // Two runs take turns, in stretches of 500 keys from one and a few or many from the other.
-  turn = 500 + each(1, 500)
-  keys = List.filled_by(turn * 10, at => at)
-  (a, b) = (keys.filter(key => key % turn < 500), keys.filter(key => key % turn >= 500))
+  // Two runs alternate, in streaks of 500 keys from one and a few or many from the other.
+  period = 500 + each(1, 500)
+  keys = List.filled_by(period * 10, at => at)
+  (a, b) = (keys.filter(key => key % period < 500), keys.filter(key => key % period >= 500))
   for list in [a + b, b + a] {
     result = nearsort.sorted(list, (x, y) => x < y)
     expect result.items == keys
@@ -183,8 +183,8 @@ test "a merge leaps over a long stretch from either run" {
   }
 }
 
-test "a merge still leaps when short turns give way to long ones" {
-  // The runs alternate in the middle of the keys, and take turns of 1,000 on either side.
+test "a merge still leaps when short streaks give way to long ones" {
+  // The runs alternate in the middle of the keys, and have streaks of 1,000 on either side.
   keys = List.filled_by(21_000, at => at)
   in_first =
     keys.map(key => if 10_000 <= key < 11_000 { key % 2 == 0 } else { key / 1000 % 2 == 0 })

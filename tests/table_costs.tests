@@ -1,6 +1,6 @@
 import nearsort { Table }
 import random
-import ./helpers { Card, ListSize, Shape, by_key, cards_of, plainly_sorted, scaled, shaped }
+import ./helpers { Card, ListSize, Shape, by_key, cards_of, plainly_sorted, shaped }
 
 // Makes a table of these cards, in which just the given positions are pending. They must rise, and
 // the other cards must be in order.

@@ -8,7 +8,6 @@ import ../spec/scale_lemmas
 import ./merge { Merger }
 import ./slice_lemmas { is_same_outside }
 import ./tally { Calls, Tally, counted, no_calls }
-import ./two_runs_lemmas { merge_at }
 import ./weave { Rest, earned, is_dealing, is_merging, passes, take_both, take_first }
 
 // No block is longer than this.

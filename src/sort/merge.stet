@@ -15,11 +15,11 @@ import ./weave { Rest, gaps_merged, weave }
 // What one merge passes on to the next.
 pub data Merger<T: Plain> { scratch: List<T> = [], patience: Patience = 7 }
 
-// Shorter runs are always merged by turns.
+// A streak is the items that one run wins in a row. Shorter runs than this are merged by streaks.
 const shortest_woven = 32
 
-// So are runs whose turns are this long.
-const long_turn = 15
+// So are runs whose streaks are this long.
+const long_streak = 15
 
 // Fewer items than this aren't worth placing by searches that go in step.
 const fewest_placed = 16
@@ -49,7 +49,7 @@ pub fn Merger.merge<T: Plain, E>(
     all,
     before,
   ) else {
-    @merge_by_turns(edit items, middle, edit tally, all, before)
+    @merge_by_streaks(edit items, middle, edit tally, all, before)
     return
   }
 
@@ -98,7 +98,7 @@ inline fn Merger.merge_rest<T: Plain, E>(
   }
 
   (start, end) = (rest.left + rest.right - middle, rest.left_end + rest.right_end - middle)
-  @merge_by_turns(edit items[start..end], rest.left_end - rest.left, edit tally, all, before)
+  @merge_by_streaks(edit items[start..end], rest.left_end - rest.left, edit tally, all, before)
   proof if is_proper { slice_lemmas.part_rearranged(items, old items, start, end) }
 }
 
@@ -126,7 +126,7 @@ pub fn Merger.merge_long<T: Plain, E>(
   // A right run that's much the shorter, as appended items are, is placed item by item.
   count = items.size - middle
   if count < fewest_placed or count >= middle / 8 {
-    @merge_by_turns(edit items, middle, edit tally, all, before)
+    @merge_by_streaks(edit items, middle, edit tally, all, before)
     return
   }
 
@@ -188,7 +188,7 @@ pub fn Merger.merge_long<T: Plain, E>(
   proof if is_ready { two_runs_lemmas.lefts_win(merge, 0, end, middle) }
 }
 
-// If the runs seem to take short turns, returns where each is when the left one is half merged.
+// If the streaks seem to be short, returns where each is when the left one is half merged.
 fn cuts_for_weaving<T, E>(
   items: [T],
   middle: Size,
@@ -215,7 +215,7 @@ fn cuts_for_weaving<T, E>(
   if right_cut == items.size { return none }
 
   comparisons += 1
-  if before(items[right_cut], items[left_cut + long_turn]) { (left_cut, right_cut) } else { none }
+  if before(items[right_cut], items[left_cut + long_streak]) { (left_cut, right_cut) } else { none }
 }
 
 // Guesses whether two runs overlap for most of their length: they're of similar sizes, and each has
@@ -237,8 +237,8 @@ pub fn are_mingled<T, E>(
   not before(right[right.size / 2], left[left.size / 4])
 }
 
-// Merges by turns, which is quickest if the runs barely overlap or if the turns are long.
-pub fn Merger.merge_by_turns<T: Plain, E>(
+// Merges a streak at a time, which is quickest if the runs barely overlap or the streaks are long.
+pub fn Merger.merge_by_streaks<T: Plain, E>(
   edit self,
   edit items: [T],
   middle: Int,
@@ -308,8 +308,8 @@ pub fn Merger.merge_by_turns<T: Plain, E>(
 // Fills the items from the front. They start as a gap of the left run's size, and then the right
 // run, whose first item is known to come first.
 //
-// The runs take turns. A turn ends at an item that loses, so the other run's next item begins its
-// turn with no comparison.
+// A streak ends at an item that loses, so the other run's next item begins a streak with no
+// comparison.
 fn merge_up<T: Plain, E>(
   edit items: [T],
   left_run: [T],

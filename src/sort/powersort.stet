@@ -18,7 +18,7 @@ import ./tally { Tally }
 
 // A group of runs that waits to be merged with the next group, across a boundary of this depth. A
 // group is one run, unless some of its merges have been put off to be done together.
-data Pending { start: Int, runs: Int, depth: Int }
+data Group { start: Int, runs: Int, depth: Int }
 
 // These only affect the speed. Tests make them small, to reach every path with short lists.
 pub data Tuning {
@@ -33,7 +33,7 @@ pub type Sorter<T: Plain> {
   tuning: Tuning,
   merger: Merger<T> = Merger {},
   pace: Pace = Pace {},
-  pending: List<Pending> = [],
+  waiting: List<Group> = [],
   sizes: List<Int> = [],       // The sizes of all the runs below `end`.
   start: Size = 0,             // The last group starts here,
   runs: Int = 0,               // and has this many runs.
@@ -101,13 +101,13 @@ pub fn Sorter.add<T: Plain, E>(
     depth = boundary_depth(@start, @end, @end + size, items.size)
     @merge_down_to(depth, edit items, edit tally, fetch, all, before)
     proof if is_proper {
-      group_waits(@pending, @sizes, Pending { start: @start, runs: @runs, depth })
+      group_waits(@waiting, @sizes, Group { start: @start, runs: @runs, depth })
     }
 
-    @pending.push(Pending { start: @start, runs: @runs, depth })
+    @waiting.push(Group { start: @start, runs: @runs, depth })
   }
 
-  prove if is_proper { are_groups(@pending, @sizes) }
+  prove if is_proper { are_groups(@waiting, @sizes) }
   proof if is_ready {
     prove identical(items[@end..@end + size], stretched[@end..@end + size])
     run_added(scale, items, stretched, @sizes, @end, size)
@@ -198,7 +198,7 @@ fn Sorter.merge_down_to<T: Plain, E>(
       and are_runs(scale, items[..@end], @sizes)
   }
 
-  while @pending.last() is some(left) and left.depth >= depth {
+  while @waiting.last() is some(left) and left.depth >= depth {
     invariant @end == old @end
     invariant if is_proper { @is_valid() }
     invariant if is_proper {
@@ -211,12 +211,12 @@ fn Sorter.merge_down_to<T: Plain, E>(
         and are_runs(scale, items[..@end], @sizes)
     }
 
-    decreases @pending.size
+    decreases @waiting.size
 
-    proof if is_proper { groups_join(@pending, @sizes, @runs, @end) }
+    proof if is_proper { groups_join(@waiting, @sizes, @runs, @end) }
     middle = @start - left.start
     (@start, @runs) = (left.start, left.runs + @runs)
-    @pending.pop()
+    @waiting.pop()
 
     others = @sizes.size - @runs
     spec (earlier, earlier_sizes) = (items, @sizes)

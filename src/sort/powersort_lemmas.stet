@@ -2,14 +2,14 @@
 
 part of powersort
 
-// The runs fill the list up to `end`. The last few are the last group, and the pending groups have
+// The runs fill the list up to `end`. The last few are the last group, and the waiting groups have
 // the others.
 pub spec fn Sorter.is_valid(self) -> Bool {
   others = @sizes.size - @runs
   are_sizes(@sizes, @end)
     and min(@sizes.size, 1) <= @runs <= @sizes.size
     and @start == offset(@sizes, others)
-    and are_groups(@pending, @sizes[..others])
+    and are_groups(@waiting, @sizes[..others])
 }
 
 // The runs are in order, and at the end of the list there's only one.
@@ -84,15 +84,15 @@ proof fn runs_rise<T: Exact>(scale: Weights<T>, items: [T], sizes: [Int]) {
 }
 
 // These groups have just these runs.
-spec fn are_groups(pending: [Pending], sizes: [Int]) -> Bool {
+spec fn are_groups(waiting: [Group], sizes: [Int]) -> Bool {
   opaque
 
-  decreases pending.size
+  decreases waiting.size
 
-  last = pending.last() else return sizes.is_empty()
+  last = waiting.last() else return sizes.is_empty()
   0 < last.runs <= sizes.size
     and last.start == offset(sizes, sizes.size - last.runs)
-    and are_groups(pending[..pending.size - 1], sizes[..sizes.size - last.runs])
+    and are_groups(waiting[..waiting.size - 1], sizes[..sizes.size - last.runs])
 }
 
 pub proof fn sorter_starts<T: Plain>(sorter: Sorter<T>, scale: Weights<T>, items: [T]) {
@@ -103,36 +103,36 @@ pub proof fn sorter_starts<T: Plain>(sorter: Sorter<T>, scale: Weights<T>, items
   unfold are_runs(scale, items[..0], sorter.sizes)
 }
 
-proof fn group_waits(pending: [Pending], sizes: [Int], last: Pending) {
+proof fn group_waits(waiting: [Group], sizes: [Int], last: Group) {
   require 0 < last.runs <= sizes.size, last.start == offset(sizes, sizes.size - last.runs)
-  require are_groups(pending, sizes[..sizes.size - last.runs])
-  claim are_groups(pending + [last], sizes)
+  require are_groups(waiting, sizes[..sizes.size - last.runs])
+  claim are_groups(waiting + [last], sizes)
 
-  prove (pending + [last])[..pending.size] == pending
+  prove (waiting + [last])[..waiting.size] == waiting
 
-  unfold are_groups(pending + [last], sizes)
+  unfold are_groups(waiting + [last], sizes)
 }
 
-// The last pending group takes in the one after it, which has this many runs.
-proof fn groups_join(pending: [Pending], sizes: [Int], runs: Int, end: Int) {
-  spec left = pending[pending.size - 1]
+// The last waiting group takes in the one after it, which has this many runs.
+proof fn groups_join(waiting: [Group], sizes: [Int], runs: Int, end: Int) {
+  spec left = waiting[waiting.size - 1]
   spec others = sizes.size - runs - left.runs
 
-  require pending.size > 0, are_sizes(sizes, end), 0 < runs <= sizes.size
-  require are_groups(pending, sizes[..sizes.size - runs])
+  require waiting.size > 0, are_sizes(sizes, end), 0 < runs <= sizes.size
+  require are_groups(waiting, sizes[..sizes.size - runs])
 
   claim left.runs > 0
     and others >= 0
     and left.start == offset(sizes, others)
     and 0 <= left.start < end
-    and are_groups(pending[..pending.size - 1], sizes[..others])
+    and are_groups(waiting[..waiting.size - 1], sizes[..others])
     and are_sizes(sizes[..others], left.start)
     and are_sizes(sizes[others..], end - left.start)
   claim if left.runs == 1 {
     offset(sizes, sizes.size - runs) - left.start == sizes[others]
   }
 
-  unfold are_groups(pending, sizes[..sizes.size - runs])
+  unfold are_groups(waiting, sizes[..sizes.size - runs])
   prove sizes[..sizes.size - runs][..others] == sizes[..others]
   many_runs_lemmas.sizes_split(sizes, end, others)
 }

@@ -1,4 +1,4 @@
-// Merges two runs that take turns every few items, where a branch would be mispredicted half of the
+// Merges two runs that alternate every few items, where a branch would be mispredicted half of the
 // time. So each step chooses its item by arithmetic. A step has to wait for the one before it, so
 // the merge is cut in halves, and both are filled from both ends at once.
 //
@@ -8,7 +8,6 @@
 part weave_lemmas
 
 import ../spec/scale { All, Weights, scale_for, weigh }
-import ../spec/scale_lemmas
 import ./slice_lemmas { is_same_outside }
 import ./tally { Calls, Tally, counted, no_calls }
 import ./two_runs_lemmas { Merge, both, merge_at }

@@ -280,7 +280,8 @@ pub spec fn Moves.carry(self, from: Int, to: Int) -> Bool {
   0 <= to < @plan.sources().size and @plan.sources()[to] == from
 }
 
-// They turn the one list into the other.
+// They rearrange the one list into the other. That has nothing to do with turning a table, but the
+// name has to stay, since users' claims mention it.
 pub spec fn Moves.turn<T: Exact>(self, original: [T], items: [T]) -> Bool {
   original.size == items.size == @size() == @plan.sources().size
     and every at in 0..items.size { came_from(items, at, original, @plan.sources()[at]) }
