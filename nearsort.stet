@@ -9,8 +9,9 @@ pub module
 part src/table/tables
 
 import ./src/measure/measures { RunCounter }
+import ./src/plan/plan { Plan, kept_position }
 import ./src/plan/rank_lemmas { are_positions, came_from, kept_places, rise_except }
-import ./src/repair/repair as repairs { Plan }
+import ./src/repair/repair as repairs
 import ./src/sort/positions { Ranking }
 import ./src/sort/powersort
 import ./src/sort/runs

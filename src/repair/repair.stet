@@ -1,9 +1,8 @@
-// Puts a few changed items back among the others, which are still in order. Those are called the
-// kept items, and one's rank is the number of kept items that are ahead of it.
+// Puts a few changed items back among the kept ones, which are still in order. It sorts the changed
+// items and finds their new ranks, which make a plan (src/plan/plan.stet).
 
-import ../plan/rank_lemmas {
-  are_positions, are_ranks, came_from, fit_between, kept_places, place_behind, place_of,
-}
+import ../plan/plan { Plan, kept_position, ranks_of }
+import ../plan/rank_lemmas { are_positions, are_ranks, fit_between, kept_places, place_of }
 import ../sort/places { find_places }
 import ../sort/powersort
 import ../sort/runs { Run }
@@ -11,25 +10,11 @@ import ../sort/search { bisect }
 import ../sort/tally { Tally }
 import ../spec/scale { can_compare }
 import ../spec/stable {
-  goes_first, has_neighbors_in_order, has_stable_neighbors, is_order, is_sorted_except,
-  is_stable_sort,
+  goes_first, has_neighbors_in_order, has_stable_neighbors, is_sorted_except, is_stable_sort,
 }
 
 // Up to this many are placed one by one, which takes nothing to set up.
 const few_changes = 16
-
-// Kept items that are neighbors both before and after the repair.
-data Block { from: Int, to: Int, size: Int }
-
-// Where a repair puts each item. Making one takes all of the comparisons, and moves nothing.
-pub data Plan {
-  kept: Int,
-  order: List<Int>,      // The changed positions, in the order of their items.
-  old_ranks: List<Int>,  // How many kept items are ahead of each changed one now,
-  new_ranks: List<Int>,  // and how many will be ahead of each one in `order`.
-}
-
-pub fn Plan.size(self) -> Int { @kept + @order.size }
 
 // `changed` has the positions of the changed items, in order and with no repeats.
 pub fn repair<T: Copy, E>(
@@ -109,29 +94,6 @@ pub fn plan_for<T, E>(
   Plan { kept, order, old_ranks, new_ranks }
 }
 
-// How many kept items are ahead of each changed one.
-pub fn ranks_of(changed: [Int]) -> List<Int> {
-  claim result.size == changed.size and every at, rank in result { rank == changed[at] - at }
-
-  List.filled_by(changed.size, at => changed[at] - at)
-}
-
-// Rearranges the list that the plan was made for, or any other of that size.
-pub fn Plan.apply<T: Copy>(self, edit items: [T]) {
-  spec is_proper = @is_valid(items.size)
-
-  claim if is_proper { is_permutation(items, old items) }
-  claim if is_proper {
-    every at in 0..items.size { came_from(items, at, old items, @sources()[at]) }
-  }
-
-  move_all(edit items, @order, @old_ranks, @new_ranks, @kept)
-  proof if is_proper {
-    rank_lemmas.woven_gathers(items, old items, kept_places(@kept, @old_ranks), @order, @new_ranks)
-    stable.order_permutes(items, old items, @sources())
-  }
-}
-
 // Returns the changed positions in the order of their items.
 inline fn sorted_positions<T, E>(
   items: [T],
@@ -172,58 +134,6 @@ inline fn sorted_positions<T, E>(
 fn is_before_at<T, E>(items: [T], a: Int, b: Int, before: fn(T, T) -> Bool fails E) -> Bool
     fails E {
   before(items[a], items[b])
-}
-
-// Moves the kept items to their new places, and puts the changed ones in the gaps.
-inline fn move_all<T: Copy>(
-  edit items: [T],
-  order: [Int],
-  old_ranks: [Int],
-  new_ranks: [Int],
-  kept: Int,
-) {
-  spec places = kept_places(kept, old_ranks)
-  spec is_proper = kept >= 0
-    and are_ranks(old_ranks, kept)
-    and are_ranks(new_ranks, kept)
-    and items.size == kept + order.size
-    and old_ranks.size == order.size
-    and new_ranks.size == order.size
-    and every position in order { 0 <= position < items.size }
-
-  claim if is_proper {
-    every rank in 0..kept {
-      came_from(items, place_of(rank, new_ranks), old items, places[rank])
-    }
-  }
-
-  claim if is_proper {
-    every at in 0..order.size { came_from(items, new_ranks[at] + at, old items, order[at]) }
-  }
-
-  set_aside = order.map(position => copy items[position])
-  shift(edit items, blocks(old_ranks, new_ranks, kept))
-  for at, item in take set_aside {
-    invariant if is_proper {
-      every rank in 0..kept {
-        came_from(items, place_of(rank, new_ranks), old items, places[rank])
-      }
-    }
-
-    invariant if is_proper {
-      every done in 0..at {
-        came_from(items, new_ranks[done] + done, old items, order[done])
-      }
-    }
-
-    proof if is_proper {
-      prove every rank in 0..kept { place_of(rank, new_ranks) != new_ranks[at] + at } by {
-        rank_lemmas.places_differ(rank, new_ranks, kept, at)
-      }
-    }
-
-    items[new_ranks[at] + at] = item
-  }
 }
 
 // Finds how many kept items belong ahead of each changed one. Each search starts where the last one
@@ -280,13 +190,6 @@ fn find_few_ranks<T, E>(
   }
 
   found
-}
-
-// The position of the kept item with this rank, if the changed items have the given ranks.
-pub inline fn kept_position(rank: Int, changed_ranks: [Int]) -> Int {
-  claim if changed_ranks.sorted((a, b) => a < b) { result == place_of(rank, changed_ranks) }
-
-  rank + changed_ranks.partition_point(changed_rank => changed_rank <= rank)
 }
 
 // Finds the same ranks as `find_few_ranks`, by searches that go in step.
@@ -405,131 +308,6 @@ inline fn RankIndex.position_of(self, rank: Int) -> Int {
   start + kept_position(rank, @changed_ranks[start..end])
 }
 
-// Cuts the kept items wherever a changed item leaves or arrives.
-fn blocks(old_ranks: [Int], new_ranks: [Int], kept: Int) -> List<Block> {
-  spec is_proper = kept >= 0 and are_ranks(old_ranks, kept) and are_ranks(new_ranks, kept)
-
-  claim if is_proper {
-    are_apart(result, kept + old_ranks.size, kept + new_ranks.size)
-  }
-
-  claim if is_proper {
-    every rank in 0..kept {
-      carries(result, place_of(rank, old_ranks), place_of(rank, new_ranks))
-    }
-  }
-
-  var found = List<Block>(), start = 0, left = 0, arrived = 0
-  while start < kept {
-    // The blocks so far take each kept item below `start` from its old place to its new one.
-    invariant if is_proper {
-      every rank in 0..start {
-        carries(found, place_of(rank, old_ranks), place_of(rank, new_ranks))
-      }
-    }
-
-    invariant if is_proper {
-      (left == 0 or old_ranks[left - 1] <= start)
-        and (arrived == 0 or new_ranks[arrived - 1] <= start)
-    }
-
-    while left < old_ranks.size and old_ranks[left] <= start { left += 1 }
-    while arrived < new_ranks.size and new_ranks[arrived] <= start { arrived += 1 }
-    end = min(old_ranks.get(left) else kept, new_ranks.get(arrived) else kept)
-    found.push(Block { from: start + left, to: start + arrived, size: end - start })
-    proof if is_proper {
-      prove every rank in start..end {
-        found[found.size - 1].carries(place_of(rank, old_ranks), place_of(rank, new_ranks))
-      } by {
-        place_behind(rank, old_ranks, kept, left)
-        place_behind(rank, new_ranks, kept, arrived)
-      }
-    }
-
-    start = end
-  }
-
-  found
-}
-
-// Moves each block to its place, and doesn't touch one that's already there. Each pass goes against
-// the way that its blocks move, so only changed items are ever in the way.
-fn shift<T>(edit items: [T], blocks: [Block]) {
-  spec is_proper = are_apart(blocks, items.size, items.size)
-
-  claim if is_proper {
-    every block in blocks { block.is_at(block.to, items, old items) }
-  }
-
-  for done, block in blocks {
-    invariant if is_proper {
-      every at, other in blocks {
-        other.is_at(
-          if at < done { min(other.from, other.to) } else { other.from },
-          items,
-          old items,
-        )
-      }
-    }
-
-    if block.to < block.from { move_down(edit items, block) }
-  }
-
-  for left, block in reverse blocks {
-    invariant if is_proper {
-      every at, other in blocks {
-        other.is_at(if at < left { min(other.from, other.to) } else { other.to }, items, old items)
-      }
-    }
-
-    if block.to > block.from { move_up(edit items, block) }
-  }
-}
-
-fn move_down<T>(edit items: [T], block: Block) {
-  spec is_proper = 0 <= block.to < block.from and 0 <= block.size <= items.size - block.from
-
-  claim if is_proper { block.is_at(block.to, items, old items) }
-  claim if is_proper {
-    is_same_outside(items, old items, block.to, block.from + block.size)
-  }
-
-  for done in 0..block.size {
-    // The first items have arrived, and those still to move are untouched.
-    invariant if is_proper {
-      every at in 0..done { came_from(items, block.to + at, old items, block.from + at) }
-    }
-
-    invariant if is_proper {
-      is_same_outside(items, old items, block.to, block.from + done)
-    }
-
-    items.swap(block.to + done, block.from + done)
-  }
-}
-
-fn move_up<T>(edit items: [T], block: Block) {
-  spec is_proper = 0 <= block.from < block.to and 0 <= block.size <= items.size - block.to
-
-  claim if is_proper { block.is_at(block.to, items, old items) }
-  claim if is_proper {
-    is_same_outside(items, old items, block.from, block.to + block.size)
-  }
-
-  for left in reverse 0..block.size {
-    // The last items have arrived, and those still to move are untouched.
-    invariant if is_proper {
-      every at in left..block.size { came_from(items, block.to + at, old items, block.from + at) }
-    }
-
-    invariant if is_proper {
-      is_same_outside(items, old items, block.from + left, block.to + block.size)
-    }
-
-    items.swap(block.to + left, block.from + left)
-  }
-}
-
 // The rest is for the proofs above.
 
 // The first few changed items make this run, if the kept ones between them are left out.
@@ -542,29 +320,6 @@ pub spec fn starts_changed<T: Exact>(
   are_positions(changed, items.size) and run.size <= changed.size and every at in 1..run.size {
     before(items[changed[at]], items[changed[at - 1]]) == run.is_falling
   }
-}
-
-// For each position after the repair, the one that its item comes from.
-pub spec fn Plan.sources(self) -> [Int] {
-  if @order.size != @new_ranks.size or not are_ranks(@new_ranks, max(@kept, 0)) { return [] }
-  rank_lemmas.woven(kept_places(@kept, @old_ranks), @order, @new_ranks)
-}
-
-// It rearranges a list of this size.
-pub spec fn Plan.is_valid(self, size: Int) -> Bool {
-  0 <= @kept == size - @order.size
-    and @old_ranks.size == @new_ranks.size == @order.size
-    and are_ranks(@old_ranks, @kept)
-    and are_ranks(@new_ranks, @kept)
-    and (every position in @order { 0 <= position < size })
-    and is_order(@sources(), size)
-}
-
-pub spec fn Plan.is_for(self, changed: [Int], size: Int) -> Bool {
-  @is_valid(size)
-    and is_permutation(@order, changed)
-    and @old_ranks.size == changed.size
-    and every at, rank in @old_ranks { rank == changed[at] - at }
 }
 
 proof fn positions_are_consistent<T>(changed: [Int], items: [T], before: fn(T, T) -> Bool) {
@@ -631,32 +386,4 @@ proof fn lowest_are_below(ranks: [Int], shift: Int, stretch: Int) {
   }
 
   if not ranks.is_empty() { lowest_are_below(ranks[..ranks.size - 1], shift, stretch) }
-}
-
-// The blocks are in order, don't overlap, and end by the given positions, before and after moving.
-spec fn are_apart(blocks: [Block], from_end: Int, to_end: Int) -> Bool {
-  every j, block in blocks {
-    0 <= block.from <= block.from + block.size <= from_end
-      and 0 <= block.to <= block.to + block.size <= to_end
-      and every i in 0..j {
-        blocks[i].from + blocks[i].size <= block.from and blocks[i].to + blocks[i].size <= block.to
-      }
-  }
-}
-
-spec fn Block.carries(self, from: Int, to: Int) -> Bool {
-  @from <= from < @from + @size and to - @to == from - @from
-}
-
-spec fn carries(blocks: [Block], from: Int, to: Int) -> Bool {
-  any block in blocks { block.carries(from, to) }
-}
-
-// The items that the block had in the original list now start at this position.
-spec fn Block.is_at<T: Exact>(self, start: Int, items: [T], original: [T]) -> Bool {
-  every at in 0..@size { came_from(items, start + at, original, @from + at) }
-}
-
-spec fn is_same_outside<T: Exact>(items: [T], original: [T], from: Int, to: Int) -> Bool {
-  every at in 0..items.size { from <= at < to or came_from(items, at, original, at) }
 }

@@ -1,8 +1,9 @@
 // Plans how to settle a table. That's a repair, which first looks whether the rows are one run
 // already. If they aren't, the pending rows that it has passed needn't be compared again.
 
+import ../plan/plan { Plan, ranks_of }
 import ../plan/rank_lemmas { are_positions, kept_places, place_of }
-import ../repair/repair { Plan, starts_changed }
+import ../repair/repair { starts_changed }
 import ../sort/runs { Run, first_run }
 import ../sort/tally { Tally }
 import ../spec/stable { has_neighbors_in_order, is_sorted_except }
@@ -112,7 +113,7 @@ fn staying(pending: [Int], size: Size) -> Plan {
     result.is_for(pending, size) and result.sources() == range_list(0, size)
   }
 
-  old_ranks = repair.ranks_of(pending)
+  old_ranks = ranks_of(pending)
   proof if is_proper {
     all = range_list(0, size)
     rank_lemmas.positions_give_ranks(pending, old_ranks, size)
@@ -137,7 +138,7 @@ fn reversing(pending: [Int], size: Size) -> Plan {
   }
 
   kept = size - pending.size
-  old_ranks = repair.ranks_of(pending)
+  old_ranks = ranks_of(pending)
   new_ranks = old_ranks.reversed().map(rank => kept - rank)
   proof if is_proper {
     all = range_list(0, size)

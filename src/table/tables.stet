@@ -246,7 +246,7 @@ pub fn Moves.destination(self, position: Int) -> Int fails NoSuchPosition {
     rank_lemmas.woven_places(kept_places(@plan.kept, @plan.old_ranks), @plan.order, @plan.new_ranks)
   }
 
-  repairs.kept_position(position - ahead, @plan.new_ranks)
+  kept_position(position - ahead, @plan.new_ranks)
 }
 
 // The rest are the words for the claims above.

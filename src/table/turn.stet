@@ -2,8 +2,9 @@
 // the kept rows do, which are those that aren't pending. So the pending rows are sorted by
 // themselves, and placed among them. Only the new comparison is at hand for all this.
 
+import ../plan/plan { Plan }
 import ../plan/rank_lemmas { are_positions, are_ranks, fit_between, woven }
-import ../repair/repair { Plan, precedes }
+import ../repair/repair { precedes }
 import ../sort/places { find_places }
 import ../sort/powersort { Sorter }
 import ../sort/slice_lemmas
