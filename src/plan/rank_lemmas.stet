@@ -1,4 +1,4 @@
-// The words and lemmas for the proof of a repair, which sees a list as the kept items with some
+// The words and lemmas for the proofs about plans, which see a list as the kept items with some
 // others set among them. The rank of one of those is the number of kept items ahead of it.
 
 import ../spec/stable { goes_first, has_neighbors_in_order, is_order, is_sorted_except }

@@ -3,7 +3,8 @@
 
 import ../plan/plan { Plan, ranks_of }
 import ../plan/rank_lemmas { are_positions, kept_places, place_of }
-import ../repair/repair { starts_changed }
+import ../repair/changes { starts_changed }
+import ../repair/repair
 import ../sort/runs { Run, first_run }
 import ../sort/tally { Tally }
 import ../spec/stable { has_neighbors_in_order, is_sorted_except }

@@ -4,7 +4,7 @@
 
 import ../plan/plan { Plan }
 import ../plan/rank_lemmas { are_positions, are_ranks, fit_between, woven }
-import ../repair/repair { precedes }
+import ../repair/rank_search { precedes }
 import ../sort/places { find_places }
 import ../sort/powersort { Sorter }
 import ../sort/slice_lemmas
