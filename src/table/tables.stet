@@ -266,8 +266,8 @@ pub spec fn Table.is_in_order(self, before: fn(T, T) -> Bool) -> Bool {
   }
 }
 
-// The rows that aren't pending make stairs, as stairs.stet defines them. That's so if they're
-// in order by some keys, and `before` reverses any number of the leading ones (proved.stet).
+// The rows that aren't pending make stairs (stairs.stet). That's so if they're in order by some
+// keys, and `before` reverses any number of the leading ones (proved.stet).
 pub spec fn Table.can_turn(self, before: fn(T, T) -> Bool) -> Bool {
   are_stairs_except(@rows, @pending(), before)
 }

@@ -2,6 +2,8 @@
 // the kept rows do, which are those that aren't pending. So the pending rows are sorted by
 // themselves, and placed among them. Only the new comparison is at hand for all this.
 
+part turn_lemmas
+
 import ../plan/plan { Plan }
 import ../plan/rank_lemmas { are_positions, are_ranks, fit_between, woven }
 import ../repair/rank_search { precedes }
@@ -273,61 +275,4 @@ fn moving_all(take order: List<Int>) -> Plan {
   zeros = List.filled(order.size, 0)
   proof rank_lemmas.woven_places([], order, zeros)
   Plan { kept: 0, order, old_ranks: zeros, new_ranks: zeros }
-}
-
-// The rest is for the proofs above.
-
-proof fn ahead_is_consistent<T>(
-  rows: [T],
-  positions: [Int],
-  is_backward: Bool,
-  before: fn(T, T) -> Bool,
-) {
-  require are_positions(positions, rows.size), is_strict_weak_order(rows, before)
-  claim can_compare(positions, (a, b) => is_ahead(rows, a, b, is_backward, before))
-  claim is_strict_weak_order(positions, (a, b) => is_ahead(rows, a, b, is_backward, before))
-}
-
-proof fn sorted_is_run<T>(rows: [T], order: [Int], is_backward: Bool, before: fn(T, T) -> Bool) {
-  spec run = if is_backward { order.reversed() } else { order }
-
-  require is_strict_weak_order(rows, before), has_neighbors_in_order(order, rows, before)
-
-  claim is_run(run, false, (a, b) => is_ahead(rows, a, b, is_backward, before))
-}
-
-proof fn run_is_sorted<T>(
-  rows: [T],
-  order: [Int],
-  positions: [Int],
-  is_backward: Bool,
-  before: fn(T, T) -> Bool,
-) {
-  require are_positions(positions, rows.size), is_permutation(order, positions)
-  require is_strict_weak_order(rows, before)
-  require is_run(order, false, (a, b) => is_ahead(rows, a, b, is_backward, before))
-  claim has_neighbors_in_order(if is_backward { order.reversed() } else { order }, rows, before)
-
-  stairs.positions_rise(positions, rows.size)
-  permutation_distinct(order, positions, position => position)
-  prove every position in order { 0 <= position < rows.size }
-  prove every at in 1..order.size {
-    order[at - 1] != order[at] and goes_first(rows, order[at], order[at - 1], before) == is_backward
-  }
-}
-
-proof fn halves_are_apart(kept: [Int], others: [Int]) {
-  spec (both, size) = (kept + others, kept.size + others.size)
-
-  require is_order(both, size)
-
-  claim every position in kept { 0 <= position < size and not others.has(position) }
-  claim every position in others { 0 <= position < size }
-
-  stable.order_has_each_once(both)
-}
-
-proof fn permuted_range_is_order(order: [Int], size: Int) {
-  require size >= 0, is_permutation(order, range_list(0, size))
-  claim is_order(order, size)
 }
