@@ -17,10 +17,10 @@ import ./src/sort/powersort
 import ./src/sort/runs
 import ./src/sort/tally { Tally }
 import ./src/spec/disorder { inverted_pairs, is_farthest }
-import ./src/spec/run_counts { are_counts, falls_in, starts_run }
+import ./src/spec/run_counts { always_falls, are_counts, falls_in, never_falls, starts_run }
 import ./src/spec/stable { is_sorted_except, is_stable_sort }
 import ./src/table/marks { Marks, are_set }
-import ./src/table/settle { is_run }
+import ./src/table/settle
 import ./src/table/stairs { are_stairs_except }
 import ./src/table/turn
 
@@ -226,8 +226,7 @@ pub fn measure<T, E>(items: [T], before: fn(T, T) -> Bool fails E) -> Disorder f
 
 // The items are sorted, or strictly descending.
 pub spec fn is_one_run<T: Exact>(items: [T], before: fn(T, T) -> Bool) -> Bool {
-  (every at in 1..items.size { not before(items[at], items[at - 1]) })
-    or every at in 1..items.size { before(items[at], items[at - 1]) }
+  never_falls(items, before) or always_falls(items, before)
 }
 
 // These are the numbers of the list's runs, as src/spec/run_counts.stet defines them.

@@ -2,6 +2,7 @@
 
 part spans_lemmas
 
+import ../sort/slice_lemmas { is_same_outside }
 import ./rank_lemmas { are_ranks, came_from, place_behind, place_of }
 
 // Kept items that are neighbors both before and after the plan is applied.

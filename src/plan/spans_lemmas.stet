@@ -25,7 +25,3 @@ spec fn carries(spans: [Span], from: Int, to: Int) -> Bool {
 spec fn Span.is_at<T: Exact>(self, start: Int, items: [T], original: [T]) -> Bool {
   every at in 0..@size { came_from(items, start + at, original, @from + at) }
 }
-
-spec fn is_same_outside<T: Exact>(items: [T], original: [T], from: Int, to: Int) -> Bool {
-  every at in 0..items.size { from <= at < to or came_from(items, at, original, at) }
-}

@@ -3,6 +3,7 @@
 part changes_lemmas
 
 import ../plan/rank_lemmas { are_positions }
+import ../sort/positions { is_before_at }
 import ../sort/powersort
 import ../sort/runs { Run }
 import ../sort/tally { Tally }
@@ -44,9 +45,4 @@ pub inline fn sorted_changes<T, E>(
 
   proof if is_ready { changes_in_order(order, changed, items, before) }
   order
-}
-
-fn is_before_at<T, E>(items: [T], a: Int, b: Int, before: fn(T, T) -> Bool fails E) -> Bool
-    fails E {
-  before(items[a], items[b])
 }

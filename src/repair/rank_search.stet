@@ -4,6 +4,7 @@
 import ../plan/plan { kept_position }
 import ../plan/rank_lemmas { are_ranks, fit_between, kept_places }
 import ../sort/places { find_places }
+import ../sort/positions { precedes }
 import ../sort/search { bisect }
 import ../spec/stable { goes_first, has_neighbors_in_order }
 import ./rank_index { RankIndex }
@@ -93,21 +94,7 @@ pub fn find_ranks<T, E>(
     every rank in 0..kept { index.position_of(rank) == places[rank] }
   }
 
-  proof if is_proper {
-    prove every rank in 0..kept {
-      every j in 0..order.size {
-        every i in 0..j {
-          if is_ready and goes_first(items, places[rank], order[i], before) {
-            goes_first(items, places[rank], order[j], before)
-          }
-        }
-      }
-    } by {
-      stable.neighbors_suffice(order, items, i, j, before)
-      stable.going_first_is_transitive(items, places[rank], order[i], order[j], before)
-    }
-  }
-
+  proof if is_ready { stable.ahead_of_later_ones(places, order, items, before) }
   find_places(
     order.size,
     kept,
@@ -119,13 +106,4 @@ pub fn find_ranks<T, E>(
     },
     (position, at) => precedes(items, position, order[at], before),
   )
-}
-
-// Whether a stable sort puts the item at position a ahead of the one at b. It takes one comparison,
-// since the positions say who wins a tie.
-pub inline fn precedes<T, E>(items: [T], a: Int, b: Int, before: fn(T, T) -> Bool fails E) -> Bool
-    fails E {
-  claim if succeeds and a != b { result == goes_first(items, a, b, before) }
-
-  before(items[max(a, b)], items[min(a, b)]) == (b < a)
 }

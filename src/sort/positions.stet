@@ -4,7 +4,7 @@
 part positions_lemmas
 
 import ../spec/scale { All, Weights, scale_for }
-import ../spec/stable { has_neighbors_in_order, is_order, is_stable_sort }
+import ../spec/stable { goes_first, has_neighbors_in_order, is_order, is_stable_sort }
 import ./indirect_lemmas { indexes, weighs_items }
 import ./powersort { Sorter }
 import ./runs { Run, first_run }
@@ -55,6 +55,15 @@ pub inline fn is_before_at<P: Position, T, E>(
   before: fn(T, T) -> Bool fails E,
 ) -> Bool fails E {
   before(items[a.index()], items[b.index()])
+}
+
+// Whether a stable sort puts the item at position a ahead of the one at b. It takes one comparison,
+// since the positions say who wins a tie.
+pub inline fn precedes<T, E>(items: [T], a: Int, b: Int, before: fn(T, T) -> Bool fails E) -> Bool
+    fails E {
+  claim if succeeds and a != b { result == goes_first(items, a, b, before) }
+
+  before(items[max(a, b)], items[min(a, b)]) == (b < a)
 }
 
 // Takes in the run of items that starts at `sorter.end`.

@@ -1,5 +1,15 @@
 // What a list's runs are, in terms of which of its steps fall, and lemmas for counting them.
 
+// The whole list is one rising run, which may have ties.
+pub spec fn never_falls<T: Exact>(items: [T], before: fn(T, T) -> Bool) -> Bool {
+  every at in 1..items.size { not before(items[at], items[at - 1]) }
+}
+
+// The whole list is one falling run.
+pub spec fn always_falls<T: Exact>(items: [T], before: fn(T, T) -> Bool) -> Bool {
+  every at in 1..items.size { before(items[at], items[at - 1]) }
+}
+
 // For each item, whether it belongs before the one on its left.
 pub spec fn falls_in<T: Exact>(items: [T], before: fn(T, T) -> Bool) -> [Bool] {
   opaque

@@ -83,6 +83,28 @@ pub proof fn neighbors_suffice<T: Exact>(
   }
 }
 
+// A kept item that goes ahead of one in the order goes ahead of the later ones too.
+pub proof fn ahead_of_later_ones<T: Exact>(
+  kept: [Int],
+  order: [Int],
+  items: [T],
+  before: fn(T, T) -> Bool,
+) {
+  require is_strict_weak_order(items, before), has_neighbors_in_order(order, items, before)
+  claim every rank in 0..kept.size {
+    every j in 0..order.size {
+      every i in 0..j {
+        if goes_first(items, kept[rank], order[i], before) {
+          goes_first(items, kept[rank], order[j], before)
+        }
+      }
+    }
+  } by {
+    neighbors_suffice(order, items, i, j, before)
+    going_first_is_transitive(items, kept[rank], order[i], order[j], before)
+  }
+}
+
 // Taking the original's items in such an order sorts them.
 pub proof fn order_sorts<T: Exact>(
   items: [T],

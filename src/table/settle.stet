@@ -9,6 +9,7 @@ import ../repair/changes { starts_changed }
 import ../repair/repair
 import ../sort/runs { Run, first_run }
 import ../sort/tally { Tally }
+import ../spec/run_counts { always_falls, never_falls }
 import ../spec/stable { has_neighbors_in_order, is_sorted_except }
 
 // `pending` has the positions of the pending rows, in order and with no repeats.
@@ -26,15 +27,15 @@ pub fn plan_for<T, E>(
   claim if succeeds and is_proper { result.is_for(pending, rows.size) }
   claim if succeeds and is_ready { has_neighbors_in_order(result.sources(), rows, before) }
   claim if pending.is_empty() { succeeds and tally.comparisons == old tally.comparisons }
-  claim if succeeds and is_proper and is_run(rows, false, before) {
+  claim if succeeds and is_proper and never_falls(rows, before) {
     tally.comparisons - old tally.comparisons <= min(2 * pending.size, pairs)
   }
 
-  claim if succeeds and is_ready and is_run(rows, true, before) {
+  claim if succeeds and is_ready and always_falls(rows, before) {
     tally.comparisons - old tally.comparisons <= pairs
   }
 
-  proof if is_ready and is_run(rows, true, before) { few_are_kept(rows, pending, before) }
+  proof if is_ready and always_falls(rows, before) { few_are_kept(rows, pending, before) }
 
   // Rows that aren't pending are in order, so with two of those the table can't strictly descend.
   run = if rows.size - pending.size < 2 {

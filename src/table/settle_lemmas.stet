@@ -2,11 +2,6 @@
 
 part of settle
 
-// All the rows strictly fall, or else none does.
-pub spec fn is_run<T: Exact>(rows: [T], is_falling: Bool, before: fn(T, T) -> Bool) -> Bool {
-  every at in 1..rows.size { before(rows[at], rows[at - 1]) == is_falling }
-}
-
 // Below `end`, the rows don't fall on either side of a pending one.
 spec fn rises_around<T: Exact>(
   rows: [T],
@@ -38,7 +33,7 @@ proof fn few_are_kept<T>(rows: [T], pending: [Int], before: fn(T, T) -> Bool) {
   spec kept = rows.size - pending.size
 
   require are_positions(pending, rows.size), is_sorted_except(rows, pending, before)
-  require is_strict_weak_order(rows, before), is_run(rows, true, before)
+  require is_strict_weak_order(rows, before), always_falls(rows, before)
 
   claim kept < 2
 

@@ -107,7 +107,7 @@ pub fn Table.settle<T: Copy, E>(edit self, before: fn(T, T) -> Bool fails E) -> 
       and are_set(result.moves.list.map(move => move.from), (old self).pending())
   }
 
-  claim if succeeds and is_proper and is_run(old @rows, false, before) {
+  claim if succeeds and is_proper and never_falls(old @rows, before) {
     result.comparisons <= min(2 * waiting, pairs)
   }
 
@@ -117,7 +117,7 @@ pub fn Table.settle<T: Copy, E>(edit self, before: fn(T, T) -> Bool fails E) -> 
   }
 
   claim if is_proper and waiting == 0 { succeeds and result.comparisons == 0 }
-  claim if succeeds and is_ready and is_run(old @rows, true, before) { result.comparisons <= pairs }
+  claim if succeeds and is_ready and always_falls(old @rows, before) { result.comparisons <= pairs }
 
   var tally = Tally {}
   pending = @marks.positions()

@@ -6,14 +6,14 @@ part turn_lemmas
 
 import ../plan/plan { Plan }
 import ../plan/rank_lemmas { are_positions, are_ranks, fit_between, woven }
-import ../repair/rank_search { precedes }
 import ../sort/places { find_places }
+import ../sort/positions { precedes }
 import ../sort/powersort { Sorter }
-import ../sort/slice_lemmas
+import ../sort/slice_lemmas { is_same_outside }
 import ../sort/tally { Tally }
+import ../spec/run_counts { always_falls, never_falls }
 import ../spec/scale { All, can_compare }
 import ../spec/stable { goes_first, has_neighbors_in_order, is_order }
-import ./settle { is_run }
 import ./stairs { Stairs, are_stairs_except, first_stairs, is_run_at }
 
 // Pending rows that are this far apart are compared to see which way they're heading. It's about as
@@ -37,7 +37,7 @@ pub fn plan_for<T, E>(
     tally.comparisons - old tally.comparisons <= pairs
   }
 
-  claim if succeeds and (is_run(rows, false, before) or is_run(rows, true, before)) {
+  claim if succeeds and (never_falls(rows, before) or always_falls(rows, before)) {
     tally.comparisons - old tally.comparisons <= pairs
   }
 
@@ -115,7 +115,7 @@ fn sorted_positions<T, E>(
   while sorter.end < order.size {
     invariant sorter.end == order.size or (sorter.end < order.size and sorter.is_valid())
     invariant is_permutation(order, positions) and scanned <= order.size
-    invariant slice_lemmas.is_same_outside(order, positions, 0, sorter.end)
+    invariant is_same_outside(order, positions, 0, sorter.end)
     invariant if is_ready {
       sorter.has_runs(order, (a, b) => is_ahead(rows, a, b, is_backward, before))
     }
@@ -140,7 +140,7 @@ fn sorted_positions<T, E>(
     }
 
     var run = steps.sorted(rest)
-    proof if is_ready { sorted_is_run(rows, run, is_backward, before) }
+    proof if is_ready { row_order_gives_run(rows, run, is_backward, before) }
     if is_backward { run.reverse() }
     prove order[start..start + run.size] == rest[..steps.size]
     prove is_permutation(run, order[start..start + run.size])
@@ -154,7 +154,10 @@ fn sorted_positions<T, E>(
     )
   }
 
-  proof if is_ready { run_is_sorted(rows, order, positions, is_backward, before) }
+  proof if is_ready {
+    run_gives_row_order(rows, order, positions, is_backward, before)
+  }
+
   if is_backward { order.reverse() }
   order
 }
@@ -184,7 +187,7 @@ inline fn is_ahead<T, E>(
   is_backward: Bool,
   before: fn(T, T) -> Bool fails E,
 ) -> Bool fails E {
-  before(rows[max(a, b)], rows[min(a, b)]) == ((b < a) != is_backward) and a != b
+  precedes(rows, a, b, before) != is_backward and a != b
 }
 
 // Merges two lists of positions, each of which is in the order of its rows.
@@ -220,19 +223,7 @@ fn merged<T, E>(
   // These steps come last, so that what holds for any comparison can't rest on them.
   proof if is_ready { halves_are_apart(kept, others) }
   proof if is_ready {
-    prove every rank in 0..kept.size {
-      every j in 0..others.size {
-        every i in 0..j {
-          if goes_first(rows, kept[rank], others[i], before) {
-            goes_first(rows, kept[rank], others[j], before)
-          }
-        }
-      }
-    } by {
-      stable.neighbors_suffice(others, rows, i, j, before)
-      stable.going_first_is_transitive(rows, kept[rank], others[i], others[j], before)
-    }
-
+    stable.ahead_of_later_ones(kept, others, rows, before)
     prove fit_between(kept, others, places, rows, before)
     rank_lemmas.woven_is_in_order(kept, others, places, rows, before)
   }

@@ -13,15 +13,20 @@ proof fn ahead_is_consistent<T>(
   claim is_strict_weak_order(positions, (a, b) => is_ahead(rows, a, b, is_backward, before))
 }
 
-proof fn sorted_is_run<T>(rows: [T], order: [Int], is_backward: Bool, before: fn(T, T) -> Bool) {
+proof fn row_order_gives_run<T>(
+  rows: [T],
+  order: [Int],
+  is_backward: Bool,
+  before: fn(T, T) -> Bool,
+) {
   spec run = if is_backward { order.reversed() } else { order }
 
   require is_strict_weak_order(rows, before), has_neighbors_in_order(order, rows, before)
 
-  claim is_run(run, false, (a, b) => is_ahead(rows, a, b, is_backward, before))
+  claim never_falls(run, (a, b) => is_ahead(rows, a, b, is_backward, before))
 }
 
-proof fn run_is_sorted<T>(
+proof fn run_gives_row_order<T>(
   rows: [T],
   order: [Int],
   positions: [Int],
@@ -30,7 +35,7 @@ proof fn run_is_sorted<T>(
 ) {
   require are_positions(positions, rows.size), is_permutation(order, positions)
   require is_strict_weak_order(rows, before)
-  require is_run(order, false, (a, b) => is_ahead(rows, a, b, is_backward, before))
+  require never_falls(order, (a, b) => is_ahead(rows, a, b, is_backward, before))
   claim has_neighbors_in_order(if is_backward { order.reversed() } else { order }, rows, before)
 
   stairs.positions_rise(positions, rows.size)
