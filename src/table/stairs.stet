@@ -16,28 +16,30 @@ pub data Stairs {
   starts: List<Int> = [],
 }
 
-// Finds the stairs at the front of the rows at these positions. Rows that aren't `pending` are
-// trusted to make stairs with each other.
-//
-// It doesn't ask again what's `known` from the stairs at the front of the whole table, or whether
-// the first `rising` of these rows are in order.
+// What a turn knows about a table's rows without comparing them.
+pub data Known {
+  pending: [Bool],            // The rows that aren't are trusted to make stairs with each other.
+  front: Stairs = Stairs {},  // The stairs at the front of the whole table, once they're found.
+}
+
+// Finds the stairs at the front of the rows at these positions. It doesn't ask what's `known`, or
+// whether the first `rising` of these rows are in order.
 pub fn first_stairs<T, E>(
   rows: [T],
-  pending: [Bool],
   positions: [Int],
-  known: Stairs,
+  known: Known,
   edit comparisons: Int,
   before: fn(T, T) -> Bool fails E,
   rising: Int = 0,
 ) -> Stairs fails E {
-  spec are_trusted = every position in positions { pending.get(position) == false }
-  spec is_informed = are_positions(positions, rows.size) and known.are_true(rows, before)
+  spec are_trusted = every position in positions { known.pending.get(position) == false }
+  spec is_informed = are_positions(positions, rows.size) and known.front.are_true(rows, before)
   spec never_fall = is_informed and is_run_at(rows, positions, 0, positions.size, false, before)
   spec always_fall =
     is_informed and rising == 0 and is_run_at(rows, positions, 0, positions.size, true, before)
   spec is_ready = is_informed
     and is_strict_weak_order(rows, before)
-    and are_stairs_except(rows, pending, before)
+    and are_stairs_except(rows, known.pending, before)
     and is_run_at(rows, positions, 0, rising, false, before)
   spec pairs = max(positions.size - 1, 0)
 
@@ -84,19 +86,28 @@ pub fn first_stairs<T, E>(
 
     spec earlier = starts
     (above, start) = (starts.last() else 0, starts.size)
-    end = next_fall(rows, positions, max(start + 1, rising), known, edit comparisons, before)
+    end = next_fall(rows, positions, max(start + 1, rising), known.front, edit comparisons, before)
     starts.grow_to(end, start)
 
-    // The step fits if its last row belongs before the first of the step above. If each has just
-    // one row, the fall between them has shown that.
+    // The step fits if its last row belongs before the first of the step above. The rows fall where
+    // the two steps meet, which decides it if each has just one row. It also does if the four rows
+    // at the steps' ends aren't pending: those make stairs, so if the inner two fall, so do the
+    // outer two. The rows inside a step don't matter, since they're in order between its ends.
     is_in_doubt = start > 0
       and end - above > 2
-      and (pending[positions[above]]
-        or pending[positions[start - 1]]
-        or pending[positions[start]]
-        or pending[positions[end - 1]])
+      and (known.pending[positions[above]]
+        or known.pending[positions[start - 1]]
+        or known.pending[positions[start]]
+        or known.pending[positions[end - 1]])
     if is_in_doubt
-        and not falls(rows, positions[above], positions[end - 1], known, edit comparisons, before) {
+        and not falls(
+          rows,
+          positions[above],
+          positions[end - 1],
+          known.front,
+          edit comparisons,
+          before,
+        ) {
       return Stairs { size: start, starts }
     }
 
@@ -115,11 +126,11 @@ inline fn next_fall<T, E>(
   rows: [T],
   positions: [Int],
   from: Int,
-  known: Stairs,
+  front: Stairs,
   edit comparisons: Int,
   before: fn(T, T) -> Bool fails E,
 ) -> Int fails E {
-  spec is_informed = are_positions(positions, rows.size) and known.are_true(rows, before)
+  spec is_informed = are_positions(positions, rows.size) and front.are_true(rows, before)
 
   require 0 < from <= positions.size
   claim if succeeds {
@@ -136,29 +147,29 @@ inline fn next_fall<T, E>(
     invariant comparisons - old comparisons <= at - from
     invariant if is_informed { is_run_at(rows, positions, from - 1, at, false, before) }
 
-    if falls(rows, positions[at - 1], positions[at], known, edit comparisons, before) { return at }
+    if falls(rows, positions[at - 1], positions[at], front, edit comparisons, before) { return at }
   }
 
   positions.size
 }
 
 // Whether the row at b belongs before the earlier one at a. They're only compared if that isn't
-// `known` from the stairs at the front of the table.
+// known from the stairs at the `front` of the table.
 pub inline fn falls<T, E>(
   rows: [T],
   a: Int,
   b: Int,
-  known: Stairs,
+  front: Stairs,
   edit comparisons: Int,
   before: fn(T, T) -> Bool fails E,
 ) -> Bool fails E {
   claim comparisons - old comparisons <= 1
-  claim if succeeds and 0 <= a < b < rows.size and known.are_true(rows, before) {
+  claim if succeeds and 0 <= a < b < rows.size and front.are_true(rows, before) {
     result == before(rows[b], rows[a])
   }
 
-  if known.starts.get(b) is some(start) and (b < known.size or a >= start) { return a < start }
-  if b == a + 1 and (b == known.size or b == known.starts.size) { return true }
+  if front.starts.get(b) is some(start) and (b < front.size or a >= start) { return a < start }
+  if b == a + 1 and (b == front.size or b == front.starts.size) { return true }
 
   comparisons += 1
   before(rows[b], rows[a])

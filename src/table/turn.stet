@@ -14,7 +14,7 @@ import ../sort/tally { Tally }
 import ../spec/run_counts { always_falls, never_falls }
 import ../spec/scale { All, can_compare }
 import ../spec/stable { goes_first, has_neighbors_in_order, is_order }
-import ./stairs { Stairs, are_stairs_except, first_stairs, is_run_at }
+import ./stairs { Known, Stairs, are_stairs_except, first_stairs, is_run_at }
 
 // Pending rows that are this far apart are compared to see which way they're heading. It's about as
 // far as the sort can move a row cheaply.
@@ -43,7 +43,7 @@ pub fn plan_for<T, E>(
 
   all = List.filled_by(rows.size, position => position)
   prove all == range_list(0, rows.size)
-  front = first_stairs(rows, pending, all, Stairs {}, edit tally.comparisons, before)
+  front = first_stairs(rows, all, Known { pending }, edit tally.comparisons, before)
   if front.size == rows.size {
     proof if is_ready {
       stairs.stairs_sort(front.starts, front.size, rows, all, before)
@@ -54,13 +54,14 @@ pub fn plan_for<T, E>(
 
   proof if is_ready { stairs.front_is_true(front, rows, all, before) }
   (kept, changed) = split(pending)
-  steps = first_stairs(rows, pending, kept, front, edit tally.comparisons, before)
+  known = Known { pending, front }
+  steps = first_stairs(rows, kept, known, edit tally.comparisons, before)
   proof if is_ready {
     stairs.stairs_sort(steps.starts, steps.size, rows, kept, before)
   }
 
-  is_backward = mostly_fall(rows, changed, front, edit tally.comparisons, before)
-  others = sorted_positions(rows, pending, changed, front, is_backward, edit tally, before)
+  is_backward = mostly_fall(rows, changed, known.front, edit tally.comparisons, before)
+  others = sorted_positions(rows, changed, known, is_backward, edit tally, before)
   in_order = steps.sorted(kept)
   prove is_permutation(in_order, kept)
   proof if is_proper { permuted_range_is_order(in_order + others, rows.size) }
@@ -93,25 +94,27 @@ fn split(pending: [Bool]) -> (List<Int>, List<Int>) {
 // `is_backward` only affects the cost. Rows that mostly fall are cheaper to sort backward.
 fn sorted_positions<T, E>(
   rows: [T],
-  pending: [Bool],
   positions: [Int],
-  known: Stairs,
+  known: Known,
   is_backward: Bool,
   edit tally: Tally,
   before: fn(T, T) -> Bool fails E,
 ) -> List<Int> fails E {
   spec is_ready = are_positions(positions, rows.size)
-    and known.are_true(rows, before)
+    and known.front.are_true(rows, before)
     and is_strict_weak_order(rows, before)
-    and are_stairs_except(rows, pending, before)
+    and are_stairs_except(rows, known.pending, before)
 
   claim if succeeds { is_permutation(result, positions) }
   claim if succeeds and is_ready { has_neighbors_in_order(result, rows, before) }
 
   all: All<Int> = proof_only(positions)
-  var order = copy positions, sorter = Sorter<Int>.new(), scanned = 0
+  var order = copy positions, sorter = Sorter<Int>.new()
   proof if is_ready { ahead_is_consistent(rows, positions, is_backward, before) }
 
+  // Stairs end at a step that doesn't fit, but only once all of that step has been compared. It
+  // begins the next stairs, so we note where it ends, and don't compare its rows again.
+  var scanned = 0
   while sorter.end < order.size {
     invariant sorter.end == order.size or (sorter.end < order.size and sorter.is_valid())
     invariant is_permutation(order, positions) and scanned <= order.size
@@ -128,8 +131,7 @@ fn sorted_positions<T, E>(
 
     (start, rest) = (sorter.end, positions[sorter.end..])
     proof if is_ready { stairs.falls_in_rest(rows, positions, start, before) }
-    steps =
-      first_stairs(rows, pending, rest, known, edit tally.comparisons, before, scanned - start)
+    steps = first_stairs(rows, rest, known, edit tally.comparisons, before, scanned - start)
     scanned = start + steps.starts.size
     proof if is_ready {
       stairs.stairs_sort(steps.starts, steps.size, rows, rest, before)
@@ -166,14 +168,14 @@ fn sorted_positions<T, E>(
 fn mostly_fall<T, E>(
   rows: [T],
   positions: [Int],
-  known: Stairs,
+  front: Stairs,
   edit comparisons: Int,
   before: fn(T, T) -> Bool fails E,
 ) -> Bool fails E {
   var lead = 0
   for at in sample_gap..positions.size by sample_gap {
     (a, b) = (positions[at - sample_gap], positions[at])
-    lead += if stairs.falls(rows, a, b, known, edit comparisons, before) { 1 } else { -1 }
+    lead += if stairs.falls(rows, a, b, front, edit comparisons, before) { 1 } else { -1 }
   }
 
   lead >= 0
