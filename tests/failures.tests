@@ -1,9 +1,7 @@
 // No claim says that a comparison's failure reaches the caller. For the calls that edit a list,
 // that's tested along with what they leave in it.
 import nearsort
-import ./helpers { Card, Shape, by_key, shaped }
-
-data Refused { call: Int }
+import ./helpers { Card, Refused, Shape, by_key, refusing, shaped }
 
 type Call = sorted | count_runs | measure
 
@@ -12,24 +10,19 @@ type Call = sorted | count_runs | measure
 fn Call.make(self, cards: [Card], limit: Int) -> Int {
   var calls = 0
   match self {
-    :sorted => _ = nearsort.sorted(copy cards, (a, b) => answer(a, b, limit, edit calls))
-    :count_runs => _ = nearsort.count_runs(cards, (a, b) => answer(a, b, limit, edit calls))
-    :measure => _ = nearsort.measure(cards, (a, b) => answer(a, b, limit, edit calls))
+    :sorted => _ = nearsort.sorted(copy cards, (a, b) => refusing(limit, by_key(a, b), edit calls))
+    :count_runs =>
+      _ = nearsort.count_runs(cards, (a, b) => refusing(limit, by_key(a, b), edit calls))
+    :measure => _ = nearsort.measure(cards, (a, b) => refusing(limit, by_key(a, b), edit calls))
   }
 
   calls
-}
-
-fn answer(a: Card, b: Card, limit: Int, edit calls: Int) -> Bool {
-  calls += 1
-  if calls == limit + 1 { fail Refused { call: calls } }
-  by_key(a, b)
 }
 
 test "a comparison's failure is passed on, whenever it comes" {
   call = each(Call.all)
   cards = shaped(each(Shape.shuffled, Shape.jittered, Shape.long_runs), 100, 1)
   for limit in 0..call.make(cards, -1) {
-    expect call.make(cards, limit) fails Refused(e) and e.call == limit + 1
+    expect call.make(cards, limit) fails Refused(e) and e.after == limit
   }
 }

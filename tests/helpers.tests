@@ -1,4 +1,4 @@
-// A plain sort to compare with, and lists to try. Nothing here calls the package.
+// A plain sort to compare with, and lists and comparisons to try. Nothing here calls the package.
 import random
 
 // Cards are ordered by key alone, so their ids show what happened to ties.
@@ -79,16 +79,33 @@ pub fn shaped(shape: Shape, size: Int, seed: Int) -> List<Card> {
   }))
 }
 
+// Passes on a comparison's answer, and counts the call.
+pub fn counted(answer: Bool, edit calls: Int) -> Bool {
+  calls += 1
+  answer
+}
+
+pub data Refused { after: Int }
+
+// Does the same, but fails once, after `limit` answers.
+pub fn refusing(limit: Int, answer: Bool, edit calls: Int) -> Bool {
+  calls += 1
+  if calls == limit + 1 { fail Refused { after: limit } }
+  answer
+}
+
 // Ways for a comparison to be inconsistent.
 pub type Liar = always_true | or_equal | in_a_circle | coin_toss | seldom_wrong | streaky
 
-pub fn Liar.answer(self, a: Card, b: Card, call: Int, edit rng: random.Rng) -> Bool {
+// This counts the call too.
+pub fn Liar.answer(self, a: Card, b: Card, edit calls: Int, edit rng: random.Rng) -> Bool {
+  calls += 1
   match self {
     :always_true => true
     :or_equal => a.key <= b.key
     :in_a_circle => (b.key - a.key).floor_mod(3) == 1
     :coin_toss => rng.below(2) == 0
     :seldom_wrong => (a.key < b.key) != (rng.below(20) == 0)
-    :streaky => call / 11 % 2 == 0
+    :streaky => calls / 11 % 2 == 0
   }
 }

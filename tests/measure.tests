@@ -1,6 +1,6 @@
 import nearsort { Disorder, Runs }
 import random
-import ./helpers { Card, Liar, ListSize, Shape, by_key, plainly_sorted, shaped }
+import ./helpers { Card, Liar, ListSize, Shape, by_key, counted, plainly_sorted, shaped }
 
 fn measured(keys: [Int]) -> (Int, Int, Int, Int) {
   disorder = nearsort.measure(keys, (a, b) => a < b)
@@ -62,10 +62,7 @@ test "so are the measures of longer lists" (shape: Shape, size: ListSize, seed: 
 
 test "counting runs compares each neighboring pair once" (shape: Shape, size: ListSize, seed: u32) {
   var calls = 0
-  _ = nearsort.count_runs(shaped(shape, size, seed), (a, b) => {
-    calls += 1
-    by_key(a, b)
-  })
+  _ = nearsort.count_runs(shaped(shape, size, seed), (a, b) => counted(by_key(a, b), edit calls))
 
   expect calls == max(size - 1, 0)
 }
@@ -89,10 +86,8 @@ test "so it does in a list that's long enough for merges to be put off" {
 
 fn expect_possible_measures(liar: Liar, shape: Shape, size: Int, seed: Int) {
   var rng = random.new(seed), calls = 0
-  disorder = nearsort.measure(shaped(shape, size, seed), (a, b) => {
-    calls += 1
-    liar.answer(a, b, calls, edit rng)
-  })
+  disorder =
+    nearsort.measure(shaped(shape, size, seed), (a, b) => liar.answer(a, b, edit calls, edit rng))
 
   expect min(size, 1) <= disorder.runs.total() <= size.ceil_div(2)
   expect 0 <= disorder.farthest_move <= max(size - 1, 0)

@@ -1,6 +1,8 @@
 import nearsort { NoSuchPosition }
 import random
-import ./helpers { Card, Liar, ListSize, by_key, cards_of, plainly_sorted }
+import ./helpers {
+  Card, Liar, ListSize, Refused, by_key, cards_of, counted, plainly_sorted, refusing,
+}
 
 test "edited, inserted and appended items go back in order" {
   var names: List<Text> = ["ant", "bee", "cat", "dog", "eel"]
@@ -60,10 +62,7 @@ test "a repair of a longer list gives the plain stable sort" (
   for ties in [1, 4, 100] {
     (original, changed) = edited(size, edits, ties, seed)
     var cards = copy original, calls = 0
-    comparisons = nearsort.repair(edit cards, changed, (a, b) => {
-      calls += 1
-      by_key(a, b)
-    })
+    comparisons = nearsort.repair(edit cards, changed, (a, b) => counted(by_key(a, b), edit calls))
 
     expect cards == plainly_sorted(original)
     expect comparisons == calls
@@ -82,28 +81,24 @@ test "an inconsistent comparison loses and repeats nothing" (size: ListSize, edi
   (original, changed) = edited(size, edits, 1, seed)
   for liar in Liar.all {
     var cards = copy original, rng = random.new(seed), calls = 0
-    comparisons = nearsort.repair(edit cards, changed, (a, b) => {
-      calls += 1
-      liar.answer(a, b, calls, edit rng)
-    })
+    comparisons =
+      nearsort.repair(edit cards, changed, (a, b) => liar.answer(a, b, edit calls, edit rng))
 
     expect helpers.has_same_cards(cards, original)
     expect comparisons == calls
   }
 }
 
-data Refused {}
-
 test "a comparison that fails leaves the list as it was" {
   (original, changed) = edited(70, 8, 1, 6)
   var repaired = copy original
   for limit in 0..nearsort.repair(edit repaired, changed, by_key) {
     var cards = copy original, calls = 0
-    expect nearsort.repair(edit cards, changed, (a, b) => {
-      if calls == limit { fail Refused {} }
-      calls += 1
-      by_key(a, b)
-    }) fails Refused {}
+    expect nearsort.repair(
+      edit cards,
+      changed,
+      (a, b) => refusing(limit, by_key(a, b), edit calls),
+    ) fails Refused(e) and e.after == limit
 
     expect cards == original
   }

@@ -1,6 +1,8 @@
 import nearsort
 import random
-import ./helpers { Card, Liar, ListSize, Shape, by_key, cards_of, plainly_sorted, shaped }
+import ./helpers {
+  Card, Liar, ListSize, Refused, Shape, by_key, cards_of, counted, plainly_sorted, refusing, shaped,
+}
 
 test "it returns the sorted list and the comparisons spent" {
   result = nearsort.sorted<Text>(["ant", "bee", "cat", "dog"], (a, b) => a > b)
@@ -26,10 +28,7 @@ test "longer lists end up as a plain stable sort leaves them" (size: ListSize, s
 test "the comparisons that it reports are the calls that it made" (size: ListSize, seed: u32) {
   for shape in Shape.all {
     var calls = 0
-    result = nearsort.sorted(shaped(shape, size, seed), (a, b) => {
-      calls += 1
-      by_key(a, b)
-    })
+    result = nearsort.sorted(shaped(shape, size, seed), (a, b) => counted(by_key(a, b), edit calls))
 
     expect result.comparisons == calls
   }
@@ -40,15 +39,11 @@ test "a sorted or strictly descending list costs one comparison for each neighbo
   rising = List.filled_by(size, at => at)
   for keys in [rising, rising.reversed(), rising.map(key => key / 3), rising.map(_ => 7)] {
     var cards = cards_of(keys), calls = 0, plain_calls = 0
-    expect nearsort.sorted(cards, (a, b) => counting(a, b, edit calls)).comparisons == calls
-    expect nearsort.sort_plain(edit cards, (a, b) => counting(a, b, edit plain_calls)) == calls
+    expect nearsort.sorted(cards, (a, b) => counted(by_key(a, b), edit calls)).comparisons == calls
+    expect nearsort.sort_plain(edit cards, (a, b) => counted(by_key(a, b), edit plain_calls))
+      == calls
     expect calls == max(size - 1, 0) and plain_calls == calls
   }
-}
-
-fn counting(a: Card, b: Card, edit calls: Int) -> Bool {
-  calls += 1
-  by_key(a, b)
 }
 
 test "an inconsistent comparison loses and repeats nothing" (
@@ -59,10 +54,7 @@ test "an inconsistent comparison loses and repeats nothing" (
   cards = shaped(shape, size, seed)
   for liar in Liar.all {
     var rng = random.new(seed), calls = 0
-    result = nearsort.sorted(cards, (a, b) => {
-      calls += 1
-      liar.answer(a, b, calls, edit rng)
-    })
+    result = nearsort.sorted(cards, (a, b) => liar.answer(a, b, edit calls, edit rng))
 
     expect helpers.has_same_cards(result.items, cards)
     expect result.comparisons == calls
@@ -87,44 +79,32 @@ test "an inconsistent comparison loses and repeats nothing in sort_plain" (
   original = shaped(shape, size, seed)
   for liar in Liar.all {
     var cards = copy original, rng = random.new(seed), calls = 0
-    comparisons = nearsort.sort_plain(edit cards, (a, b) => {
-      calls += 1
-      liar.answer(a, b, calls, edit rng)
-    })
+    comparisons = nearsort.sort_plain(edit cards, (a, b) => liar.answer(a, b, edit calls, edit rng))
 
     expect helpers.has_same_cards(cards, original)
     expect comparisons == calls
   }
 }
 
-data Refused {}
-
-test "a comparison that fails leaves the list as it was" {
-  original = shaped(:shuffled, 70, 1)
-  for limit in 0..nearsort.sorted(original, by_key).comparisons {
+// The comparison fails at every `step`th call, one sort for each.
+fn expect_failures_harmless(original: [Card], step: Int) {
+  for limit in 0..nearsort.sorted(copy original, by_key).comparisons by step {
     var cards = copy original, calls = 0
-    expect nearsort.sort(edit cards, (a, b) => {
-      if calls == limit { fail Refused {} }
-      calls += 1
-      by_key(a, b)
-    }) fails Refused {}
+    expect nearsort.sort(
+      edit cards,
+      (a, b) => refusing(limit, by_key(a, b), edit calls),
+    ) fails Refused(e) and e.after == limit
 
     expect cards == original
   }
 }
 
-test "so does one that fails in a long list" {
-  original = shaped(each(Shape.all), 600, 1)
-  for limit in 0..nearsort.sorted(original, by_key).comparisons by 97 {
-    var cards = copy original, calls = 0
-    expect nearsort.sort(edit cards, (a, b) => {
-      if calls == limit { fail Refused {} }
-      calls += 1
-      by_key(a, b)
-    }) fails Refused {}
+test "a comparison that fails leaves the list as it was" {
+  expect_failures_harmless(shaped(:shuffled, 70, 1), step: 1)
+}
 
-    expect cards == original
-  }
+test "so does one that fails in a long list" {
+  expect_failures_harmless(shaped(each(Shape.all), 600, 1), step: 97)
 }
 
 unique type Ticket { number: Int }

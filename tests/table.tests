@@ -1,4 +1,5 @@
 import nearsort { Moves, NoSuchPosition, Table, WrongSize }
+import ./helpers { Refused, refusing }
 
 // Rows are compared by their number alone, and the letter tells ties apart.
 data Row { number: Int, letter: Text }
@@ -137,15 +138,9 @@ test "a row is pending once however often it's replaced, and not once it's remov
   expect table.rows == rows("10a 30c 1x")
 }
 
-data Refused {}
-
 test "if the comparison fails, the table is as it was, and can be settled again" {
   var table = edited(), calls = 0
-  expect table.settle((a, b) => {
-    calls += 1
-    if calls == 2 { fail Refused {} }
-    by_number(a, b)
-  }) fails Refused {}
+  expect table.settle((a, b) => refusing(1, by_number(a, b), edit calls)) fails Refused(_)
 
   expect table.rows == rows("45y 10a 30c 5x 50e 30z") and table.pending_count() == 3
   expect shown(table.settle(by_number).moves) == "0→4 3→0 5→3"
@@ -195,11 +190,7 @@ test "turning puts the pending rows in their places, and lists every row's move"
 
 test "if a turn's comparison fails, the table is as it was, in its old order" {
   var table = with_two_pending(), calls = 0
-  expect table.turn((a, b) => {
-    calls += 1
-    if calls == 2 { fail Refused {} }
-    highest_first(a, b)
-  }) fails Refused {}
+  expect table.turn((a, b) => refusing(1, highest_first(a, b), edit calls)) fails Refused(_)
 
   expect table.rows == rows("35y 10a 45x 30c 40d 50e") and table.pending_count() == 2
   expect shown(table.settle(by_number).moves) == "0→2 2→4"
@@ -262,11 +253,7 @@ test "a turn of just the first key leaves ties as they stood, and changes nothin
   var board = leaderboard(), calls = 0
   board.replace(2, Player { name: "Cy", score: 50 })
   board.insert(0, Player { name: "Ed", score: 20 })
-  expect board.turn((a, b) => {
-    calls += 1
-    if calls == 3 { fail Refused {} }
-    high_scores_first(a, b)
-  }) fails Refused {}
+  expect board.turn((a, b) => refusing(2, high_scores_first(a, b), edit calls)) fails Refused(_)
 
   expect names(board) == "Ed Al Bo Cy Ed Fi" and board.pending_count() == 2
   expect shown(board.turn(high_scores_first).moves) == "0→3 1→5 2→2 3→0 4→4 5→1"

@@ -1,6 +1,6 @@
 import nearsort { Table }
 import random
-import ./helpers { Card, ListSize, Shape, by_key, cards_of, plainly_sorted, shaped }
+import ./helpers { Card, ListSize, Shape, by_key, cards_of, counted, plainly_sorted, shaped }
 
 // Makes a table of these cards, in which just the given positions are pending. They must rise, and
 // the other cards must be in order.
@@ -16,10 +16,7 @@ fn table_of(cards: [Card], pending: [Int]) -> Table<Card> {
 
 fn expect_costs(cards: [Card], pending: [Int]) {
   var table = table_of(cards, pending), repaired = copy cards, calls = 0
-  result = table.settle((a, b) => {
-    calls += 1
-    by_key(a, b)
-  })
+  result = table.settle((a, b) => counted(by_key(a, b), edit calls))
 
   expect table.rows == plainly_sorted(cards) and result.comparisons == calls
   expect result.moves.list.map(move => move.from) == pending
@@ -51,10 +48,7 @@ fn turned_key(card: Card, width: Int) -> (Int, Int) { (-((card.key + 600_000) / 
 // Checks the turn, and returns what it cost.
 fn turning_cost(cards: [Card], pending: [Int], width: Int) -> Int {
   var table = table_of(cards, pending), calls = 0
-  result = table.turn((a, b) => {
-    calls += 1
-    turned_key(a, width) < turned_key(b, width)
-  })
+  result = table.turn((a, b) => counted(turned_key(a, width) < turned_key(b, width), edit calls))
 
   expect table.rows == cards.sorted_by(card => turned_key(card, width))
   expect result.moves.list.map(move => table.rows[move.to]) == cards and result.comparisons == calls

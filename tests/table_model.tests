@@ -1,7 +1,9 @@
 // Makes the same edits in a table and in a plain list with a flag for each row.
 import nearsort { Move, Moves, Table }
 import random
-import ./helpers { Card, Liar, ListSize, Shape, by_key, plainly_sorted, scaled, shaped }
+import ./helpers {
+  Card, Liar, ListSize, Refused, Shape, by_key, counted, plainly_sorted, refusing, scaled, shaped,
+}
 
 type Edit = replace | annotate | insert | push | remove
 
@@ -44,10 +46,7 @@ fn Model.expect_same(self, table: Table<Card>) {
 // Checks the count and the moves, which must be true whatever the comparison says.
 fn Model.settle(edit self, edit table: Table<Card>, before: fn(Card, Card) -> Bool) {
   var calls = 0
-  result = table.settle((a, b) => {
-    calls += 1
-    before(a, b)
-  })
+  result = table.settle((a, b) => counted(before(a, b), edit calls))
 
   expect result.comparisons == calls
   @follow(result.moves, table)
@@ -56,10 +55,7 @@ fn Model.settle(edit self, edit table: Table<Card>, before: fn(Card, Card) -> Bo
 // A turn's moves list every row, as if all were pending.
 fn Model.turn(edit self, edit table: Table<Card>, before: fn(Card, Card) -> Bool) {
   var calls = 0
-  result = table.turn((a, b) => {
-    calls += 1
-    before(a, b)
-  })
+  result = table.turn((a, b) => counted(before(a, b), edit calls))
 
   expect result.comparisons == calls
   if not @pending.has(true) { expect calls <= max(@cards.size - 1, 0) }
@@ -121,10 +117,7 @@ test "an inconsistent comparison loses no row, and the moves are still true" (
         model.make(Edit.all[rng.below(Edit.all.size)], edit table, edit rng)
       }
 
-      model.settle(edit table, (a, b) => {
-        calls += 1
-        liar.answer(a, b, calls, edit rng)
-      })
+      model.settle(edit table, (a, b) => liar.answer(a, b, edit calls, edit rng))
     }
   }
 }
@@ -199,15 +192,10 @@ test "a turn by an inconsistent comparison loses no row, and the moves are still
         model.make(Edit.all[rng.below(Edit.all.size)], edit table, edit rng)
       }
 
-      model.turn(edit table, (a, b) => {
-        calls += 1
-        liar.answer(a, b, calls, edit rng)
-      })
+      model.turn(edit table, (a, b) => liar.answer(a, b, edit calls, edit rng))
     }
   }
 }
-
-data Refused { call: Int }
 
 test "whenever the comparison fails, the table is as it was" {
   cards = shaped(:shuffled, 70, 1)
@@ -220,11 +208,8 @@ test "whenever the comparison fails, the table is as it was" {
     var trial = copy table
     for limit in 0..trial.settle(by_key).comparisons {
       var calls = 0
-      expect table.settle((a, b) => {
-        if calls == limit { fail Refused { call: calls } }
-        calls += 1
-        by_key(a, b)
-      }) fails Refused(e) and e.call == limit
+      expect table.settle((a, b) => refusing(limit, by_key(a, b), edit calls)) fails Refused(e)
+        and e.after == limit
 
       model.expect_same(table)
     }
@@ -245,11 +230,8 @@ test "whenever a turn's comparison fails, the table is as it was" {
     var trial = copy table
     for limit in 0..trial.turn((a, b) => by_key(b, a)).comparisons {
       var calls = 0
-      expect table.turn((a, b) => {
-        if calls == limit { fail Refused { call: calls } }
-        calls += 1
-        by_key(b, a)
-      }) fails Refused(e) and e.call == limit
+      expect table.turn((a, b) => refusing(limit, by_key(b, a), edit calls)) fails Refused(e)
+        and e.after == limit
 
       model.expect_same(table)
     }

@@ -1,4 +1,5 @@
 import random
+import /tests/helpers
 
 test "each item is placed behind all the smaller ones of the run" (count: u8, size: u8, seed: u32) {
   var rng = random.new(seed), comparisons = 0, calls = 0
@@ -9,10 +10,7 @@ test "each item is placed behind all the smaller ones of the run" (count: u8, si
     run.size,
     edit comparisons,
     at => run[at],
-    (key, item) => {
-      calls += 1
-      key < items[item]
-    },
+    (key, item) => helpers.counted(key < items[item], edit calls),
   )
 
   expect places == items.map(item => run.count(key => key < item))

@@ -1,6 +1,6 @@
 // The public calls only put merges off in lists of many thousands. These tests do so in short ones.
 import random
-import /tests/helpers { Card, Liar, Shape, by_key, plain_inversions, shaped }
+import /tests/helpers { Card, Liar, Shape, by_key, counted, plain_inversions, shaped }
 
 type LongerSize = Int where 0 <= it <= 1500
 
@@ -20,10 +20,7 @@ fn sort_tuned(edit cards: [Card], seed: Int, before: fn(Card, Card) -> Bool) -> 
 test "any tuning gives the stable sort, and exact counts" (size: LongerSize, seed: u32) {
   original = shaped(each(Shape.all), size, seed)
   var cards = copy original, calls = 0
-  tally = sort_tuned(edit cards, seed, (a, b) => {
-    calls += 1
-    by_key(a, b)
-  })
+  tally = sort_tuned(edit cards, seed, (a, b) => counted(by_key(a, b), edit calls))
 
   expect cards == original.sorted_by(card => card.key)
   expect tally
@@ -38,10 +35,7 @@ test "with any tuning, an inconsistent comparison loses nothing" (
   liar = each(Liar.all)
   original = shaped(shape, size, seed)
   var cards = copy original, rng = random.new(seed), calls = 0
-  tally = sort_tuned(edit cards, seed, (a, b) => {
-    calls += 1
-    liar.answer(a, b, calls, edit rng)
-  })
+  tally = sort_tuned(edit cards, seed, (a, b) => liar.answer(a, b, edit calls, edit rng))
 
   expect helpers.has_same_cards(cards, original)
   expect tally
