@@ -10,11 +10,6 @@ pub fn cards_of(keys: [Int]) -> List<Card> {
   List.filled_by(keys.size, id => Card { key: keys[id], id })
 }
 
-// With a factor of -1, sorting these puts the highest of the given cards first.
-pub fn scaled(cards: [Card], factor: Int) -> List<Card> {
-  cards.map(card => Card { ..card, key: factor * card.key })
-}
-
 // Puts each card in turn behind all the earlier ones whose keys aren't larger.
 pub fn plainly_sorted(cards: [Card]) -> List<Card> {
   var out = List<Card>()

@@ -1,8 +1,8 @@
 // Makes the same edits in a table and in a plain list with a flag for each row.
-import nearsort { Move, Moves, Table }
+import nearsort { Move, Moves, Settled, Table }
 import random
 import ./helpers {
-  Card, Liar, ListSize, Refused, Shape, by_key, counted, plainly_sorted, refusing, scaled, shaped,
+  Card, Liar, ListSize, Refused, Shape, by_key, counted, plainly_sorted, refusing, shaped,
 }
 
 type Edit = replace | annotate | insert | push | remove
@@ -38,28 +38,37 @@ fn Model.make(edit self, change: Edit, edit table: Table<Card>, edit rng: random
   @expect_same(table)
 }
 
+fn Model.make_random(edit self, count: Int, edit table: Table<Card>, edit rng: random.Rng) {
+  for _ in 0..count {
+    @make(Edit.all[rng.below(Edit.all.size)], edit table, edit rng)
+  }
+}
+
 fn Model.expect_same(self, table: Table<Card>) {
   expect table.rows == @cards and table.size() == @cards.size
   expect table.pending_count() == @pending.count(is_pending => is_pending)
 }
 
-// Checks the count and the moves, which must be true whatever the comparison says.
-fn Model.settle(edit self, edit table: Table<Card>, before: fn(Card, Card) -> Bool) {
-  var calls = 0
-  result = table.settle((a, b) => counted(before(a, b), edit calls))
+type Call = settle | turn
 
-  expect result.comparisons == calls
-  @follow(result.moves, table)
+fn Call.make<E>(self, edit table: Table<Card>, before: fn(Card, Card) -> Bool fails E) -> Settled
+    fails E {
+  match self {
+    :settle => table.settle(before)
+    :turn => table.turn(before)
+  }
 }
 
-// A turn's moves list every row, as if all were pending.
-fn Model.turn(edit self, edit table: Table<Card>, before: fn(Card, Card) -> Bool) {
+// Checks the count and the moves, which must be true whatever the comparison says.
+fn Model.reorder(edit self, call: Call, edit table: Table<Card>, before: fn(Card, Card) -> Bool) {
   var calls = 0
-  result = table.turn((a, b) => counted(before(a, b), edit calls))
-
+  result = call.make(edit table, (a, b) => counted(before(a, b), edit calls))
   expect result.comparisons == calls
-  if not @pending.has(true) { expect calls <= max(@cards.size - 1, 0) }
-  @pending.fill(true)
+  if call is :turn {
+    if not @pending.has(true) { expect calls <= max(@cards.size - 1, 0) }
+    @pending.fill(true)  // A turn's moves list every row, as if all were pending.
+  }
+
   @follow(result.moves, table)
 }
 
@@ -87,19 +96,44 @@ fn Model.expect_moves(self, moves: Moves, settled: [Card]) {
   expect column == settled
 }
 
-test "whatever the edits, settling gives the plain stable sort and true moves" (
+// Splits a card's key into three, each of which rises or falls as its sign says. They're weighted
+// so that each only breaks the ties of those ahead of it.
+fn signed_key(card: Card, signs: [Int]) -> Int {
+  100 * signs[0] * (card.key / 12) + 3 * signs[1] * (card.key / 2 % 6) + signs[2] * (card.key % 2)
+}
+
+// How many of those three keys a turn reverses.
+type Leading = Int where 0 <= it <= 3
+
+// Some edits, and then a turn, or a settling if there's none.
+data Round { edits: List<Edit>, turn: Leading? }
+
+fn expect_stable_sorts(cards: [Card], rounds: [Round], seed: Int) {
+  var table = Table.new(copy cards), model = Model.new(cards), rng = random.new(seed)
+  var signs = [1, 1, 1]
+  for round in rounds {
+    for change in round.edits { model.make(change, edit table, edit rng) }
+    for edit sign in signs[..round.turn else 0] { sign = -sign }
+    expected =
+      plainly_sorted(model.cards.map(card => Card { ..card, key: signed_key(card, signs) }))
+    call: Call = if round.turn is none { :settle } else { :turn }
+    model.reorder(call, edit table, (a, b) => signed_key(a, signs) < signed_key(b, signs))
+    expect table.rows.map(card => card.id) == expected.map(card => card.id)
+  }
+}
+
+test "whatever the edits, each settling or turn gives the plain stable sort and true moves" (
   shape: Shape,
   size: ListSize,
-  rounds: List<List<Edit>>,
+  rounds: List<Round>,
   seed: u32,
 ) {
-  for cards in [shaped(shape, size, seed), shaped(shape, size % 5, seed)] {
-    var table = Table.new(cards), model = Model.new(cards), rng = random.new(seed)
-    for edits in rounds {
-      for change in edits { model.make(change, edit table, edit rng) }
-      expected = plainly_sorted(model.cards)
-      model.settle(edit table, by_key)
-      expect table.rows == expected
+  // Most tables are never turned, or only by all their keys, but few drawn ones would be.
+  unturned = rounds.map(round => Round { ..round, turn: none })
+  opposite = rounds.map(round => Round { ..round, turn: if round.turn is none { none } else { 3 } })
+  for life in [rounds, unturned, opposite] {
+    for rows in [size, size % 5, size % 8] {
+      expect_stable_sorts(shaped(shape, rows, seed), life, seed)
     }
   }
 }
@@ -110,134 +144,36 @@ test "an inconsistent comparison loses no row, and the moves are still true" (
   seed: u32,
 ) {
   cards = shaped(:few_edits, size, seed)
-  for liar in Liar.all {
-    var table = Table.new(cards), model = Model.new(cards), rng = random.new(seed), calls = 0
-    for count in [0, Int(edits), 3] {
-      for _ in 0..count {
-        model.make(Edit.all[rng.below(Edit.all.size)], edit table, edit rng)
+  for call in Call.all {
+    for liar in Liar.all {
+      var table = Table.new(cards), model = Model.new(cards), rng = random.new(seed), calls = 0
+      for count in [0, Int(edits), 0, 3] {
+        model.make_random(count, edit table, edit rng)
+        model.reorder(call, edit table, (a, b) => liar.answer(a, b, edit calls, edit rng))
       }
-
-      model.settle(edit table, (a, b) => liar.answer(a, b, edit calls, edit rng))
     }
   }
 }
 
-data Round { edits: List<Edit>, turns: Bool }
-
-test "whatever the edits and turns, each settling gives the plain stable sort and true moves" (
-  shape: Shape,
-  size: ListSize,
-  rounds: List<Round>,
-  seed: u32,
-) {
-  for cards in [shaped(shape, size, seed), shaped(shape, size % 5, seed)] {
-    var table = Table.new(cards), model = Model.new(cards), rng = random.new(seed), sign = 1
-    for round in rounds {
-      for change in round.edits { model.make(change, edit table, edit rng) }
-      if round.turns { sign = -sign }
-      expected = scaled(plainly_sorted(scaled(model.cards, sign)), sign)
-      if round.turns {
-        model.turn(edit table, (a, b) => sign * a.key < sign * b.key)
-      } else {
-        model.settle(edit table, (a, b) => sign * a.key < sign * b.key)
-      }
-
-      expect table.rows == expected
-    }
-  }
-}
-
-// How many of a table's three keys a turn reverses.
-type Leading = Int where 0 <= it <= 3
-
-// Splits a card's key into three, each of which rises or falls as its sign says.
-fn keys_of(card: Card, signs: [Int]) -> (Int, Int, Int) {
-  (signs[0] * (card.key / 12), signs[1] * (card.key / 2 % 6), signs[2] * (card.key % 2))
-}
-
-test "however many leading keys each turn reverses, it gives the stable sort and true moves" (
-  shape: Shape,
-  size: ListSize,
-  rounds: List<(List<Edit>, Leading?)>,
-  seed: u32,
-) {
-  for cards in [shaped(shape, size, seed), shaped(shape, size % 8, seed)] {
-    var table = Table.new(cards), model = Model.new(cards), rng = random.new(seed)
-    var signs = [1, 1, 1]
-    for (edits, leading) in rounds {
-      for change in edits { model.make(change, edit table, edit rng) }
-      for edit sign in signs[..leading else 0] { sign = -sign }
-      expected = model.cards.sorted_by(card => keys_of(card, signs))
-      if leading is none {
-        model.settle(edit table, (a, b) => keys_of(a, signs) < keys_of(b, signs))
-      } else {
-        model.turn(edit table, (a, b) => keys_of(a, signs) < keys_of(b, signs))
-      }
-
-      expect table.rows == expected
-    }
-  }
-}
-
-test "a turn by an inconsistent comparison loses no row, and the moves are still true" (
-  size: ListSize,
-  edits: u8,
-  seed: u32,
-) {
-  cards = shaped(:few_edits, size, seed)
-  for liar in Liar.all {
-    var table = Table.new(cards), model = Model.new(cards), rng = random.new(seed), calls = 0
-    for count in [0, Int(edits), 0, 3] {
-      for _ in 0..count {
-        model.make(Edit.all[rng.below(Edit.all.size)], edit table, edit rng)
-      }
-
-      model.turn(edit table, (a, b) => liar.answer(a, b, edit calls, edit rng))
-    }
-  }
-}
-
-test "whenever the comparison fails, the table is as it was" {
-  cards = shaped(:shuffled, 70, 1)
-  var table = Table.new(cards), model = Model.new(cards), rng = random.new(2)
-  for count in [0, 8, 40] {
-    for _ in 0..count {
-      model.make(Edit.all[rng.below(Edit.all.size)], edit table, edit rng)
-    }
-
-    var trial = copy table
-    for limit in 0..trial.settle(by_key).comparisons {
-      var calls = 0
-      expect table.settle((a, b) => refusing(limit, by_key(a, b), edit calls)) fails Refused(e)
-        and e.after == limit
-
-      model.expect_same(table)
-    }
-
-    model.settle(edit table, by_key)
-    expect table.rows == trial.rows
-  }
-}
-
-test "whenever a turn's comparison fails, the table is as it was" {
+test "whenever the comparison fails, the table is as it was, in its old order" {
+  (call, sign) = each((Call.settle, 1), (Call.turn, -1))
   cards = shaped(:shuffled, 70, 1)
   var table = Table.new(cards), model = Model.new(cards), rng = random.new(2)
   for count in [0, 0, 8, 40] {
-    for _ in 0..count {
-      model.make(Edit.all[rng.below(Edit.all.size)], edit table, edit rng)
-    }
-
+    model.make_random(count, edit table, edit rng)
     var trial = copy table
-    for limit in 0..trial.turn((a, b) => by_key(b, a)).comparisons {
+    for limit in 0..call.make(edit trial, (a, b) => sign * a.key < sign * b.key).comparisons {
       var calls = 0
-      expect table.turn((a, b) => refusing(limit, by_key(b, a), edit calls)) fails Refused(e)
-        and e.after == limit
+      expect call.make(
+        edit table,
+        (a, b) => refusing(limit, sign * a.key < sign * b.key, edit calls),
+      ) fails Refused(e) and e.after == limit
 
       model.expect_same(table)
     }
 
     expected = plainly_sorted(model.cards)
-    model.settle(edit table, by_key)
+    model.reorder(:settle, edit table, by_key)
     expect table.rows == expected
   }
 }
