@@ -1,6 +1,6 @@
 // Runs each call on lists of two million items, and tables of one million, which is too many for
 // the ordinary tests.
-import nearsort { Table }
+import nearsort { Settled, Table }
 import random
 
 const size = 2_000_000
@@ -8,6 +8,12 @@ const size = 2_000_000
 data Card { key: Int, id: Int }
 
 fn by_key(a: Card, b: Card) -> Bool { a.key < b.key }
+
+fn highest_first(a: Card, b: Card) -> Bool { a.key > b.key }
+
+fn has_same_cards(a: [Card], b: [Card]) -> Bool {
+  a.sorted_by(card => card.id) == b.sorted_by(card => card.id)
+}
 
 fn insist(holds: Bool, what: Str) {
   if not holds { panic("not so: {what}") }
@@ -96,6 +102,55 @@ fn key_for(shape: Shape, at: Int, edit rng: random.Rng) -> Int {
   }
 }
 
+fn check_shapes(edit rng: random.Rng) {
+  for shape in Shape.all {
+    shaped = List.filled_by(size, id => Card { key: key_for(shape, id, edit rng), id })
+    for one_in in [1000, 100_000] { check_misled_measure(shaped, one_in, edit rng) }
+    for ties in [1, 100] {
+      check_sorts(shaped.map(card => Card { ..card, key: card.key / ties }))
+    }
+  }
+}
+
+fn check_shuffled(edit rng: random.Rng) {
+  shuffled = List.filled_by(size, id => Card { key: rng.below(size / 4), id })
+  check_sorts(shuffled)
+  check_sorts(shuffled.map(card => Card { ..card, key: card.key % 5 }))
+  for one_in in [2, 1000, 100_000] { check_misled_measure(shuffled, one_in, edit rng) }
+  check_misled_sorts(shuffled, edit rng)
+}
+
+fn check_misled_sorts(cards: [Card], edit rng: random.Rng) {
+  tossed = nearsort.sorted(copy cards, (_, _) => rng.below(2) == 0).items
+  insist(has_same_cards(tossed, cards), "a random comparison keeps every item")
+
+  // One that's seldom wrong gets as far as the long merges.
+  var misled = copy cards
+  nearsort.sort_plain(edit misled, (a, b) => by_key(a, b) != (rng.below(1000) == 0))
+  changed = List.filled_by(20_000, _ => rng.below(size))
+  nearsort.repair(edit misled, changed, (_, _) => rng.below(2) == 0)
+  insist(has_same_cards(misled, cards), "so do sort_plain and repair")
+}
+
+fn check_single_runs() {
+  var rising = List.filled_by(size, id => Card { key: id / 3, id })
+  insist(nearsort.sort(edit rising, by_key) == size - 1, "a sorted list is only scanned")
+
+  disorder = nearsort.measure(List.filled_by(size, id => Card { key: -id, id }), by_key)
+  insist(disorder.inversions == size * (size - 1) / 2, "every pair of a reversed list is counted")
+  insist(disorder.farthest_move == size - 1, "its first item goes to the end")
+}
+
+fn check_repair(edit rng: random.Rng) {
+  var cards = List.filled_by(size, id => Card { key: id / 3, id })
+  changed = List.filled_by(20_000, _ => rng.below(size))
+  for at in changed { cards[at].key = rng.below(size / 3) }
+  check_sorts(cards)
+  expected = cards.sorted_by(card => card.key)
+  nearsort.repair(edit cards, changed, by_key)
+  insist(cards == expected, "a repair is a stable sort")
+}
+
 const table_size = 1_000_000
 
 // A settled table whose keys are 0, 10, 20 and so on.
@@ -105,62 +160,124 @@ fn tens() -> Table<Card> {
   table
 }
 
-fn check_table_counts(edit rng: random.Rng) {
-  var table = tens()
-  for (gap, most) in [(100, 20_000), (2, 999_999)] {
-    for at in 0..table_size by gap { table.replace(at, table.rows[at]) }
-    result = table.settle(by_key)
-    insist(result.comparisons <= most, "rows that are still in order are cheap to settle")
-    insist(result.moves.list.size == table_size / gap, "each pending row has a move")
-    insist(result.moves.list.all(move => move.from == move.to), "no row has moved")
-  }
-
-  for id in 0..10 {
-    table.replace(rng.below(table_size), Card { key: rng.below(10 * table_size), id })
-  }
-
-  expected = table.rows.sorted_by(card => card.key)
-  insist(table.settle(by_key).comparisons < 300, "ten edits are cheap to settle")
-  insist(table.rows == expected, "ten edits settle as a stable sort")
-}
-
-fn check_many_edits(is_consistent: Bool, edit rng: random.Rng) {
+// The same table, with random keys in some rows and in some new ones.
+fn edited(replaced: Int, appended: Int, edit rng: random.Rng) -> Table<Card> {
   var table = tens()
   start = Clock.monotonic()
-  for _ in 0..100_000 {
+  for _ in 0..replaced {
     id = rng.below(table_size)
     table.replace(id, Card { key: rng.below(10 * table_size), id })
   }
 
-  for _ in 0..100_000 {
+  for _ in 0..appended {
     table.push(Card { key: rng.below(10 * table_size), id: table.size() })
   }
 
-  unsettled = copy table.rows
-  moves = table.settle((a, b) => if is_consistent { by_key(a, b) } else { rng.below(2) == 0 }).moves
-  var ids = unsettled.map(card => card.id)
-  moves.rearrange(edit ids)
-  places = List.filled_by(table.size(), position => moves.destination(position))
-  insist(Clock.monotonic() - start < 5s, "many edits are quick to make, settle and follow")
+  insist(Clock.monotonic() - start < 1s, "many edits are quick to make")
+  table
+}
 
-  insist(table.rows.sorted_by(card => card.id) == unsettled, "settling keeps every row")
+type Call = settle | turn
+
+// Makes the call, and checks what must hold whatever the comparison says.
+fn Call.check_moves(self, edit table: Table<Card>, before: fn(Card, Card) -> Bool) -> Settled {
+  earlier = copy table.rows
+  listed = if self is :turn { table.size() } else { table.pending_count() }
+  var ids = earlier.map(card => card.id)
+
+  start = Clock.monotonic()
+  result = if self is :turn { table.turn(before) } else { table.settle(before) }
+  result.moves.rearrange(edit ids)
+  places = List.filled_by(table.size(), position => result.moves.destination(position))
+  insist(Clock.monotonic() - start < 4s, "a table is quick to {@name} and follow")
+
+  insist(has_same_cards(table.rows, earlier), "{@name} keeps every row")
   insist(ids == table.rows.map(card => card.id), "a column follows its rows")
-  insist(places.map(place => table.rows[place]) == unsettled, "so do the positions")
-  if is_consistent {
-    insist(table.rows == unsettled.sorted_by(card => card.key), "settling is a stable sort")
+  insist(places.map(place => table.rows[place]) == earlier, "so do the positions")
+  insist(result.moves.list.size == listed, "each pending or turned row has a move")
+  insist(result.moves.list.all(move => places[move.from] == move.to), "the listed moves are true")
+  for at in 1..listed {
+    insist(result.moves.list[at - 1].from < result.moves.list[at].from, "they're in order")
+  }
+
+  result
+}
+
+// Checks the call with a coin toss and with this comparison. Returns what the latter costs.
+fn Call.check(self, take table: Table<Card>, before: fn(Card, Card) -> Bool) -> ignorable Int {
+  var tossed = copy table, expected = copy table.rows, rng = random.new(2)
+  _ = @check_moves(edit tossed, (_, _) => rng.below(2) == 0)
+
+  expected.sort_with(before)
+  result = @check_moves(edit table, before)
+  insist(table.rows == expected, "{@name} is a stable sort")
+  result.comparisons
+}
+
+fn check_rows_in_order() {
+  var table = tens()
+  for (gap, most) in [(100, 20_000), (2, 999_999)] {
+    for at in 0..table_size by gap { table.replace(at, table.rows[at]) }
+    result = Call.settle.check_moves(edit table, by_key)
+    insist(result.comparisons <= most, "rows that are still in order are cheap to settle")
+    insist(result.moves.list.all(move => move.from == move.to), "no row has moved")
+  }
+
+  insist(Call.turn.check(table, highest_first) < table_size, "a turn compares just the neighbors")
+}
+
+fn check_pending_rows(edit rng: random.Rng) {
+  few = edited(10, 0, edit rng)
+  insist(Call.settle.check(few, by_key) < 300, "ten edits are cheap to settle")
+  insist(Call.turn.check(few, highest_first) < 1_001_000, "they add little to a turn")
+
+  many = edited(100_000, 100_000, edit rng)
+  all = Table.new(List.filled_by(table_size, id => Card { key: rng.below(table_size), id }))
+  for table in [many, all] {
+    Call.settle.check(table, by_key)
+    Call.turn.check(table, highest_first)
   }
 }
 
-// This would take minutes if an edit went over every row or every pending one, or a settling did.
-fn check_table_speed(edit rng: random.Rng) {
-  var table = tens()
+// In a leaderboard, many players have the same score. The ids are their numbers.
+fn check_tied_rows() {
+  var board = Table.new(List.filled_by(table_size, id => Card { key: id / 3, id }))
+  board.settle(by_key)
+  insist(Call.turn.check(board, highest_first) < table_size, "ties cost a turn no more")
+
+  board = Table.new(List.filled_by(table_size, id => Card { key: id % 100_000, id }))
+  board.settle(by_key)  // The numbers rise already, so this is by score and then number.
+  for id in 500_000..500_010 {
+    position = board.rows.find_where(card => card.id == id) else panic("every player has a row")
+    board.replace(position, Card { key: id - 450_000, id })
+  }
+
+  cost = Call.turn.check(board, (a, b) => (b.key, a.id) < (a.key, b.id))
+  insist(cost < 1_001_000, "a turn of just the scores takes about a comparison a row")
+}
+
+// This would take minutes if a settling went over every row.
+fn check_settling_speed(
+  edit table: Table<Card>,
+  before: fn(Card, Card) -> Bool,
+  edit rng: random.Rng,
+) {
   start = Clock.monotonic()
   for _ in 0..200_000 {
     at = rng.below(table_size - 2)
     table.replace(at, table.rows[at + 2])
-    table.settle(by_key)
+    insist(table.settle(before).comparisons < 30, "one edit is cheap to settle")
   }
 
+  insist(Clock.monotonic() - start < 5s, "a long table is quick to settle again")
+  for at in 1..table_size {
+    insist(not before(table.rows[at], table.rows[at - 1]), "it stays in order")
+  }
+}
+
+// This would take minutes if an edit went over every row, or every pending one.
+fn check_editing_speed(edit table: Table<Card>) {
+  start = Clock.monotonic()
   for at in reverse 0..table_size {
     table.replace(at, table.rows[at])
     insist(table.pending_count() == table_size - at, "each replaced row is pending")
@@ -172,127 +289,26 @@ fn check_table_speed(edit rng: random.Rng) {
     table.remove(table.size() - 2)
   }
 
-  insist(Clock.monotonic() - start < 10s, "small changes to a long table are quick")
+  insist(Clock.monotonic() - start < 5s, "a long table is quick to edit")
 }
 
-fn highest_first(a: Card, b: Card) -> Bool { a.key > b.key }
-
-// Returns the comparisons spent. Each card's id must be its position.
-fn check_turn(edit table: Table<Card>, before: fn(Card, Card) -> Bool) -> Int {
-  unturned = copy table.rows
-  var ids = unturned.map(card => card.id)
-  start = Clock.monotonic()
-  result = table.turn(before)
-  result.moves.rearrange(edit ids)
-  insist(Clock.monotonic() - start < 5s, "a table is quick to turn and follow")
-
-  insist(table.rows.sorted_by(card => card.id) == unturned, "turning keeps every row")
-  insist(ids == table.rows.map(card => card.id), "a column follows its turned rows")
-  insist(result.moves.list.map(move => table.rows[move.to]) == unturned, "every row has its move")
-  result.comparisons
-}
-
-fn check_turns(edit rng: random.Rng) {
-  for (edits, most) in [(0, 999_999), (10, 1_000_999)] {
-    var table = tens()
-    for tenth in 0..edits {
-      id = rng.below(table_size)
-      table.replace(id, Card { key: tenth * table_size + 10 * rng.below(table_size / 10) + 5, id })
-    }
-
-    var tossed = copy table
-    _ = check_turn(edit tossed, (_, _) => rng.below(2) == 0)
-
-    expected = table.rows.sorted_by(card => -card.key)
-    insist(check_turn(edit table, highest_first) <= most, "a turn takes about a comparison a row")
-    insist(table.rows == expected, "the turned rows are highest first")
-  }
-
-  // A leaderboard, where many players have the same score.
-  players = List.filled_by(table_size, id => Card { key: id / 3, id })
-  var board = Table.new(players)
-  board.settle(by_key)
-  insist(check_turn(edit board, highest_first) < table_size, "ties cost a turn no more")
-  insist(board.rows == players.sorted_by(card => -card.key), "a turn leaves ties as they stood")
-
-  shuffled = List.filled_by(table_size, id => Card { key: rng.below(table_size), id })
-  var unsettled = Table.new(shuffled), tossed = Table.new(shuffled)
-  _ = check_turn(edit unsettled, highest_first)
-  insist(unsettled.rows == shuffled.sorted_by(card => -card.key), "a new table can be turned")
-  _ = check_turn(edit tossed, (_, _) => rng.below(2) == 0)
-}
-
-// The turn reverses the scores, and leaves the players' numbers rising within each.
-fn check_turn_of_first_key() {
-  var board = Table.new(List.filled_by(table_size, id => Card { key: id % 100_000, id }))
-  board.settle(by_key)  // The numbers rise already, so this is by score and then number.
-  for id in 500_000..500_010 {
-    position = board.rows.find_where(card => card.id == id) else panic("every player has a row")
-    board.replace(position, Card { key: id - 450_000, id })
-  }
-
-  expected = board.rows.sorted_by(card => (-card.key, card.id))
-  result = board.turn((a, b) => (b.key, a.id) < (a.key, b.id))
-  insist(board.rows == expected, "a turn of the first key is a stable sort")
-  insist(result.comparisons < 1_001_000, "it takes about a comparison a row")
-}
-
-// This would take minutes if settling a turned table went over every row.
-fn check_turned_speed(edit rng: random.Rng) {
-  var table = tens()
-  table.turn(highest_first)
-  start = Clock.monotonic()
-  for _ in 0..200_000 {
-    at = rng.below(table_size - 2)
-    table.replace(at, table.rows[at + 2])
-    insist(table.settle(highest_first).comparisons < 30, "a turned table is cheap to settle")
-  }
-
-  insist(Clock.monotonic() - start < 10s, "small changes to a turned table are quick")
-  insist(table.rows.is_sorted_by(card => -card.key), "it stays highest first")
+fn check_table_speed(edit rng: random.Rng) {
+  var table = tens(), turned = tens()
+  check_settling_speed(edit table, by_key, edit rng)
+  check_editing_speed(edit table)
+  turned.turn(highest_first)
+  check_settling_speed(edit turned, highest_first, edit rng)
 }
 
 fn main() {
   var rng = random.new(1)
-  shuffled = List.filled_by(size, id => Card { key: rng.below(size / 4), id })
-  check_sorts(shuffled)
-  check_sorts(shuffled.map(card => Card { ..card, key: card.key % 5 }))
-  for one_in in [2, 1000, 100_000] { check_misled_measure(shuffled, one_in, edit rng) }
-  for shape in Shape.all {
-    shaped = List.filled_by(size, id => Card { key: key_for(shape, id, edit rng), id })
-    for one_in in [1000, 100_000] { check_misled_measure(shaped, one_in, edit rng) }
-    for ties in [1, 100] {
-      check_sorts(List.filled_by(size, id => Card { key: key_for(shape, id, edit rng) / ties, id }))
-    }
-  }
+  check_shuffled(edit rng)
+  check_shapes(edit rng)
+  check_single_runs()
+  check_repair(edit rng)
 
-  var cards = List.filled_by(size, id => Card { key: id / 3, id })
-  insist(nearsort.sort(edit cards, by_key) == size - 1, "a sorted list is only scanned")
-
-  changed = List.filled_by(20_000, _ => rng.below(size))
-  for at in changed { cards[at].key = rng.below(size / 3) }
-  check_sorts(cards)
-  expected = cards.sorted_by(card => card.key)
-  nearsort.repair(edit cards, changed, by_key)
-  insist(cards == expected, "a repair is a stable sort")
-
-  disorder = nearsort.measure(List.filled_by(size, id => Card { key: -id, id }), by_key)
-  insist(disorder.inversions == size * (size - 1) / 2, "every pair of a reversed list is counted")
-  insist(disorder.farthest_move == size - 1, "its first item goes to the end")
-
-  tossed = nearsort.sorted(shuffled, (_, _) => rng.below(2) == 0).items
-  insist(tossed.sorted_by(card => card.id) == shuffled, "a random comparison keeps every item")
-
-  // One that's seldom wrong gets as far as the long merges.
-  var misled = copy shuffled
-  nearsort.sort_plain(edit misled, (a, b) => by_key(a, b) != (rng.below(1000) == 0))
-  nearsort.repair(edit misled, changed, (_, _) => rng.below(2) == 0)
-  insist(misled.sorted_by(card => card.id) == shuffled, "so do sort_plain and repair")
-
-  check_table_counts(edit rng)
-  for is_consistent in [true, false] { check_many_edits(is_consistent, edit rng) }
+  check_rows_in_order()
+  check_pending_rows(edit rng)
+  check_tied_rows()
   check_table_speed(edit rng)
-  check_turns(edit rng)
-  check_turn_of_first_key()
-  check_turned_speed(edit rng)
 }
