@@ -5,59 +5,11 @@
 // for each call, in milliseconds.
 import nearsort
 import random
-
-type Shape =
-  | sorted
-  | reversed
-  | ten_edited
-  | some_edited
-  | some_nudged
-  | some_appended
-  | all_near
-  | sixteen_batches
-  | shuffled
-
-// Where each item belongs, and the positions that changed, if they're known.
-data Arrival { ranks: List<Int>, changed: List<Int>? = none }
+import ./shapes { Arrival, Shape, arrival }
+import ./timing { best_time, print_row }
 
 data Score { points: Int, id: Int }
 data Part { name: Text, price: Int, stock: Int }
-
-fn arrival(shape: Shape, size: Int) -> Arrival {
-  var ranks = List.filled_by(size, at => at), rng = random.new(1)
-  some_count = size / 100
-  match shape {
-    :sorted => {}
-    :reversed => ranks.reverse()
-    :ten_edited | :some_edited => {
-      changed =
-        List.filled_by(if shape is :ten_edited { 10 } else { some_count }, _ => rng.below(size))
-      for at in changed { ranks[at] = rng.below(size) }
-      return Arrival { ranks, changed }
-    }
-    :some_nudged => {
-      changed = List.filled_by(some_count, _ => rng.below(size))
-      for at in changed { ranks[at] = (at + rng.below(17) - 8).clamp(0, size - 1) }
-      return Arrival { ranks, changed }
-    }
-    :some_appended => {
-      changed = List.filled_by(some_count, at => size - some_count + at)
-      for at in changed { ranks[at] = rng.below(size) }
-      return Arrival { ranks, changed }
-    }
-    :all_near => {
-      keys = ranks.map(rank => rank + rng.below(11))
-      ranks.sort_by_int(rank => keys[rank])
-    }
-    :sixteen_batches => {
-      rng.shuffle(edit ranks)
-      for batch in 0..16 { ranks[size * batch / 16..size * (batch + 1) / 16].sort() }
-    }
-    :shuffled => rng.shuffle(edit ranks)
-  }
-
-  Arrival { ranks }
-}
 
 // Returns this many names in order, each of 6 to 21 letters.
 fn sorted_names(size: Int) -> List<Text> {
@@ -69,27 +21,6 @@ fn sorted_names(size: Int) -> List<Text> {
   })
 
   names.sorted()
-}
-
-// Does the work on new copies of the items, which must end up as expected. Returns its best time in
-// milliseconds, and its answer.
-fn best_time<T: Copy + Equal, R, E>(
-  items: [T],
-  expected: [T],
-  rounds: Int,
-  work: fn(edit [T]) -> R fails E,
-) -> (F64, R) fails E {
-  var best = F64.infinity(), done = 0
-  loop {
-    var table = copy items
-    start = Clock.monotonic()
-    answer = work(edit table)
-    best = min(best, 1000.0 * (Clock.monotonic() - start).float_seconds())
-    if table != expected { panic("a call left the wrong list") }
-
-    done += 1
-    if done == rounds { return (best, answer) }
-  }
 }
 
 // Prints the times for one kind of table, and returns their sum. Only some items suit `sort_plain`.
@@ -137,10 +68,6 @@ fn time_table<T: Copy + Equal>(
   }
 
   total
-}
-
-fn print_row<Cell: Shown>(title: Str, cells: [Cell]) {
-  Console.print("{title.pad_end(20)}{cells.map(cell => "{cell}".pad_start(13)).join("")}")
 }
 
 fn main() -> u8 {

@@ -1,84 +1,66 @@
-// Times the package beside the standard library's sort, and checks that their answers agree.
+// Times the package beside the standard library's sort, and checks that their answers agree. It
+// shows the best time for each call, in milliseconds.
+//
 // The only argument is the number of items, which is a million by default.
 import nearsort
-import random
+import ./shapes { Shape, arrival, edited }
+import ./timing { best_time, print_row }
 
-type Shape = sorted | reversed | ten_edits | one_percent_edited | jittered | shuffled
+const rounds = 3
 
 data Row { name: Text, price: Int, stock: Int }
 
-fn keys_for(shape: Shape, size: Int) -> List<Int> {
-  var keys = List.filled_by(size, at => at), rng = random.new(1)
-  match shape {
-    :sorted => {}
-    :reversed => keys.reverse()
-    :ten_edits => for _ in 0..10 { keys[rng.below(size)] = rng.below(size) }
-    :one_percent_edited => for _ in 0..size / 100 { keys[rng.below(size)] = rng.below(size) }
-    :jittered => for edit key in keys { key += rng.below(10) }
-    :shuffled => rng.shuffle(edit keys)
-  }
-
-  keys
-}
-
 fn row_for(key: Int) -> Row { Row { name: "part {key.zero_pad(9)}", price: key, stock: 0 } }
 
-// Returns how long the work takes, as a column of the table.
-fn time<E>(work: fn() fails E) -> Text fails E {
-  start = Clock.monotonic()
-  work()
-  "{(Clock.monotonic() - start).ms()} ms".pad_start(12)
-}
+fn by_name(a: Row, b: Row) -> Bool { a.name < b.name }
 
 // Returns the columns for the two sorts that take any item.
-fn compare<T: Copy + Equal>(items: [T], before: fn(T, T) -> Bool) -> Text {
-  var expected = copy items, actual = copy items, comparisons = 0
-  standard = time(() => expected.sort_with(before))
-  ours = time(() => comparisons = nearsort.sort(edit actual, before))
-  if actual != expected { panic("sort gave another answer") }
-
-  per_item = (F64(comparisons) / F64(items.size)).to_fixed(2)
-  "{per_item.pad_start(12)}{standard}{ours}"
-}
-
-fn print_heading(title: Str, columns: [Str]) {
-  Console.print("\n{title.pad_end(20)}{columns.map(name => name.pad_start(12)).join("")}")
+fn compare<T: Copy + Equal>(items: [T], expected: [T], before: fn(T, T) -> Bool) -> List<Text> {
+  (standard, _) = best_time(items, expected, rounds, (edit list) => list.sort_with(before))
+  (ours, calls) =
+    best_time(items, expected, rounds, (edit list) => nearsort.sort(edit list, before))
+  [F64(calls) / F64(items.size), standard, ours].map(figure => figure.to_fixed(2))
 }
 
 fn time_numbers(size: Int) {
-  print_heading("Numbers", ["calls/item", "sort_with", "sort", "sort_plain"])
+  print_row("Numbers", ["calls/item", "sort_with", "sort", "sort_plain"])
   for shape in Shape.all {
-    keys = keys_for(shape, size)
-    var actual = copy keys
-    plain = time(() => nearsort.sort_plain(edit actual, (a, b) => a < b))
-    if actual != keys.sorted() { panic("sort_plain gave another answer") }
-    Console.print("{shape.name.pad_end(20)}{compare(keys, (a, b) => a < b)}{plain}")
+    keys = arrival(shape, size).ranks
+    expected = keys.sorted()
+    (plain, _) = best_time(
+      keys,
+      expected,
+      rounds,
+      (edit list) => nearsort.sort_plain(edit list, (a, b) => a < b),
+    )
+    print_row("  {shape.name}", compare(keys, expected, (a, b) => a < b) + [plain.to_fixed(2)])
   }
 }
 
 fn time_rows(size: Int) {
-  print_heading("Rows by name", ["calls/item", "sort_with", "sort"])
+  print_row("Rows by name", ["calls/item", "sort_with", "sort"])
   for shape in Shape.all {
-    rows = keys_for(shape, size).map(row_for)
-    Console.print("{shape.name.pad_end(20)}{compare(rows, (a, b) => a.name < b.name)}")
+    keys = arrival(shape, size).ranks
+    print_row("  {shape.name}", compare(keys.map(row_for), keys.sorted().map(row_for), by_name))
   }
 }
 
 fn time_repairs(size: Int) {
-  print_heading("Rows edited", ["repair calls", "sort calls", "repair", "sort"])
+  print_row("Rows edited", ["repair calls", "sort calls", "repair", "sort"])
   for edits in [1, 10, 1000, 100_000] {
-    var rows = List.filled_by(size, row_for), rng = random.new(1)
-    changed = List.filled_by(edits, _ => rng.below(size))
-    for at in changed { rows[at] = row_for(rng.below(size)) }
-
-    var expected = copy rows, repair_calls = 0, sort_calls = 0
-    repair =
-      time(() => repair_calls = nearsort.repair(edit rows, changed, (a, b) => a.name < b.name))
-    sort = time(() => sort_calls = nearsort.sort(edit expected, (a, b) => a.name < b.name))
-    if rows != expected { panic("repair gave another answer") }
-
-    calls = [repair_calls, sort_calls].map(count => count.with_commas().pad_start(12)).join("")
-    Console.print("{edits.with_commas().pad_end(20)}{calls}{repair}{sort}")
+    keys = edited(size, edits)
+    changed = keys.changed else panic("an edited list has its changed positions")
+    (rows, expected) = (keys.ranks.map(row_for), keys.ranks.sorted().map(row_for))
+    (repairing, repair_calls) =
+      best_time(rows, expected, rounds, (edit list) => nearsort.repair(edit list, changed, by_name))
+    (sorting, sort_calls) =
+      best_time(rows, expected, rounds, (edit list) => nearsort.sort(edit list, by_name))
+    print_row("  {edits.with_commas()}", [
+      repair_calls.with_commas(),
+      sort_calls.with_commas(),
+      repairing.to_fixed(2),
+      sorting.to_fixed(2),
+    ])
   }
 }
 
