@@ -10,7 +10,9 @@ import ./slice_lemmas { is_same_outside }
 import ./tally { Calls, Tally, counted, no_calls }
 import ./weave { Rest, earned, is_dealing, is_merging, passes, take_both, take_first }
 
-// No block is longer than this.
+// The longest block that `sort_block` is proved for. The proof goes through the sizes one by one,
+// so this must match `is_block_size`. The longest that's used is `largest_block`, in
+// stretches.stet.
 const widest = 1024
 
 pub fn sort_block<T: Plain, E>(

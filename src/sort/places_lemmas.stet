@@ -7,6 +7,9 @@ part of places
 pub spec fn cannot_fail<T>(_function: fn(T, T) -> Bool) -> Bool { true }
 
 // The run's item at this index is ahead of the given one.
+//
+// A spec's numbers have no limit, but `locate` and `is_ahead` are code, so their arguments must fit
+// an Int. No list has over 2^56 items, so these bounds leave out no real index.
 spec fn is_passed(
   at: Int,
   item: Int,

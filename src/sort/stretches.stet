@@ -17,6 +17,8 @@ const reach = 12
 // It also ends when this many items in a row have gone back, since they may all be passing a stray.
 const longest_streak = 20
 
+// Blocks stop doubling at this size. It's a choice of speed, and can be tuned without touching the
+// proofs as long as it's within their limit, which is `widest` in blocks.stet.
 const largest_block = 512
 
 // The next short run is sorted in a block of this size, or by insertion if it's below shortest_run.

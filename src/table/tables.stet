@@ -107,6 +107,9 @@ pub fn Table.settle<T: Copy, E>(edit self, before: fn(T, T) -> Bool fails E) -> 
       and are_set(result.moves.list.map(move => move.from), (old self).pending())
   }
 
+  // Keep this above the claim of a stable sort, though the other costs are below it. When it was
+  // down there, the last release in slow/own_claims.sh failed with "Stet can't say why". We don't
+  // know the cause, so run that script if you reorder any of these claims.
   claim if succeeds and is_proper and never_falls(old @rows, before) {
     result.comparisons <= min(2 * waiting, pairs)
   }
