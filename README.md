@@ -1,11 +1,31 @@
 # nearsort
 
-A Stet package for lists that are already almost in order, such as yesterday's table with a few rows
-edited. It has a stable merge sort that exploits the order that's there, measures of how disordered
-a list is, a cheap repair for when you know which items changed, and a table that remembers that for
-you.
+This is a Stet package for sorting lists that are already almost in order, such as yesterday's table
+with a few rows edited. It uses the order that's there to save comparisons and time. Its sorts are
+stable, which means that tied items stay in the order that they had.
 
-Add it with `stet add PATH/TO/THIS/FOLDER local/nearsort`, and then:
+It's proved that a consistent comparison gives the stable sort, and that no comparison can make it
+lose an item or run forever. That it's fast, and that it never panics, is only tested.
+[What's proved](#whats-proved) and [What's only tested](#whats-only-tested) have the details.
+
+## Which call to use
+
+| Your job | The call |
+|-|-|
+| You want a list sorted, and don't know what's out of place. | `sort` works in place, and `sorted` returns the list. |
+| The same, and your items are numbers or small records. | `sort_plain` is faster. |
+| You know which positions of a sorted list have changed. | `repair` places just those. |
+| You keep editing a sorted list, or other data has to follow its rows. | A `Table` remembers the edits, and `settle` puts them in order. |
+| You want a table the other way up, such as highest first. | `turn` takes about one comparison for each row. |
+| You want to know how disordered a list is. | `measure` says in three ways, and `count_runs` is cheaper. |
+
+For plain numbers with little order in them, the standard library's `sort_with` is faster.
+
+## Sorting a list
+
+In your program's folder, run `stet add PATH/TO/THIS/FOLDER local/nearsort`. If you have no program
+yet, `stet new NAME tool empty` makes one. Put this in src/main.stet, and run it with
+`stet run src/main.stet`. The comments in each example show what it prints.
 
 ```stet
 import local/nearsort
@@ -13,33 +33,34 @@ import local/nearsort
 fn main() {
   scores = [10, 20, 35, 30, 40, 50]
 
-  disorder = nearsort.measure(scores, (a, b) => a < b)
-  Console.print("{disorder.runs.total()} runs, {disorder.inversions} pair out of order")  // 2 and 1
-
   result = nearsort.sorted(scores, (a, b) => a < b)
-  Console.print("{result.items} took {result.comparisons} comparisons")
+  Console.print("{result.items}")  // [10, 20, 30, 35, 40, 50]
+  Console.print("{result.comparisons} comparisons")  // 7 comparisons
 
-  var table = result.items
-  table[0] = 45
-  nearsort.repair(edit table, [0], (a, b) => a < b)
-  Console.print("{table}")  // [20, 30, 35, 40, 45, 50]
+  disorder = nearsort.measure(scores, (a, b) => a < b)
+  Console.print("{disorder.runs.total()} runs")  // 2 runs
+  Console.print("{disorder.inversions} pair out of order")  // 1 pair out of order
+
+  var edited = result.items
+  edited[0] = 45
+  nearsort.repair(edit edited, [0], (a, b) => a < b)
+  Console.print("{edited}")  // [20, 30, 35, 40, 45, 50]
 }
 ```
 
-demo/main.stet is a longer example. Build it with `stet build demo/main.stet -o tmp/demo`.
+For a longer example, run `stet run demo/main.stet` in this folder.
 
-## Calls
-
-`before(a, b)` says whether `a` belongs strictly before `b`. Write it with `<` or `>`, and not with
-`<=` or `>=`. It may fail, except in `sort_plain`, and the failure is passed on to you.
+Each call takes your comparison, `before(a, b)`, which says whether `a` belongs strictly before `b`.
+Write it with `<` or `>`, and not with `<=` or `>=`. It may fail, except in `sort_plain`, and the
+failure is passed on to you.
 
 | Call | What it does |
 |-|-|
 | `sorted(items, before)` | Returns the sorted `items` and the `comparisons` spent. It takes the list, so if `before` may fail and you need the items back, use `sort`. |
 | `sort(edit items, before)` | Sorts in place, and returns the comparisons spent. It copies no item. |
-| `sort_plain(edit items, before)` | The same, but faster, for numbers and small records that own no memory. |
+| `sort_plain(edit items, before)` | Does the same, but faster, for numbers and small records that own no memory. |
 | `repair(edit items, changed, before)` | Sorts a list in which only the positions in `changed` may be out of order, and returns the comparisons spent. It copies just those items. It fails with `NoSuchPosition` if one isn't in the list. |
-| `count_runs(items, before)` | Counts the `rising` runs, which may have ties, and the strictly `falling` ones. |
+| `count_runs(items, before)` | Counts the *runs*, which are the stretches that already go one way. The `rising` ones may have ties, and the `falling` ones may not. |
 | `measure(items, before)` | Returns the `runs`, the pairs that are out of order (`inversions`), and the most places that sorting would move an item (`farthest_move`). |
 
 For `repair`, list the positions as they are now, after any inserts and removals. A removal needs no
@@ -168,9 +189,8 @@ ones a cacheful at a time. These times are from bench/main.stet, for a million i
 | All within ten places | 2.20 | 83 ms | 24 ms | 5 ms | 15 ms | 10 ms |
 | Shuffled | 19.17 | 249 ms | 190 ms | 8 ms | 58 ms | 23 ms |
 
-So for plain numbers with little order in them, use `sort_with`. Repairing the ten edited rows takes
-about 200 comparisons and 2 ms. bench/daily.stet times all the calls, `measure` too, on three kinds
-of table in nine shapes.
+Repairing the ten edited rows takes about 200 comparisons and 2 ms. bench/daily.stet times all the
+calls on lists, `measure` too, for three kinds of item in nine shapes.
 
 `sort` needs room for 8 bytes an item, and `measure` for about 6, or twice that in a list of over
 2^32 items. `sort_plain` usually needs room for about half of the items, but for some lists it
@@ -180,14 +200,11 @@ The count of out-of-order pairs is an Int, so `measure` can panic on a list of o
 
 ## What's proved
 
-The claims are on the functions of nearsort.stet and src/table/tables.stet, and those about several calls
-are in proved.stet.
-
 An edit of a table changes just the row that it names. A replaced or inserted row becomes pending,
 and every other row stays pending or not, as it was. An edit fails exactly when its position is
 outside, and then changes nothing.
 
-With any comparison, even one that answers at random:
+These hold with any comparison, even one that answers at random:
 - `sort`, `sort_plain`, `repair`, `settle` and `turn` lose no item and repeat none. Nor does
   `sorted`, if it succeeds.
 - Every call ends, as long as the comparison does.
@@ -203,7 +220,7 @@ With any comparison, even one that answers at random:
 - `rearrange` fails exactly when the list is of another size, and then leaves it as it was.
   `destination` fails exactly when the position is outside.
 
-With a comparison that has no side effects and can't fail:
+These hold with a comparison that has no side effects and can't fail:
 - `count_runs` and `measure` count each kind of run exactly.
 - `sort`, `sorted` and `sort_plain` report one comparison for each neighboring pair of a sorted or
   strictly descending list.
@@ -212,7 +229,8 @@ With a comparison that has no side effects and can't fail:
 - For rows that are sorted or strictly descending in the new order, `turn` reports at most one
   comparison for each neighboring pair.
 
-If it's also consistent (a strict weak order, which `<=` isn't, nor `<` among floats with a NaN):
+These hold if it's also consistent. That means a strict weak order, which `<=` isn't, and nor is `<`
+among floats with a NaN.
 - `sort`, `sorted` and `sort_plain` give the stable sort: in order, with ties as they were.
 - So does `repair`, if the unchanged items are in order.
 - So does `settle`, if the rows that aren't pending are in order. If the table strictly descends, it
@@ -232,7 +250,30 @@ If it's also consistent (a strict weak order, which `<=` isn't, nor `<` among fl
 - The bounds on comparisons are about the number that's reported. That it's the number of calls made
   is only tested.
 
-### In your own proofs
+## What's only tested
+
+- The reported number of comparisons is the number of calls, and it's the same for `sort` and
+  `sort_plain`.
+- A comparison's failure is passed on to you.
+- Merges are balanced, in long lists too, and leaps and repairs save comparisons.
+- Settling rows that are out of order costs about what a repair would. Turning them costs about
+  what settling would, and one more for each row.
+- A table's edits, settlings and turns are quick.
+- A table's rows can only be changed by its own calls.
+- A shuffled list of a few hundred items or more takes fewer than n log2 n comparisons. A shorter
+  one can take more.
+- Nothing panics. The sorts, `repair` and `measure` are tried on up to two million items, and a
+  table on over a million, with consistent and inconsistent comparisons. The code for lists of over
+  2^32 items is only tried on short ones.
+- Your release proves none of the package's claims if you keep your own apart from its calls, as the
+  next section shows.
+- You can release a claim that no item is lost, though your comparison might panic. That's tried for
+  a few comparisons, and the prover could still fail on another.
+
+About 190 indexes, sums and preconditions aren't proved safe by a build. They're checked on every
+call, and one that failed would panic. `stet add` tells you of them.
+
+## In your own proofs
 If a function of yours has something to prove, your release goes through the claims of every call of
 this package that it makes, directly or through helpers. **It does so even if your claim doesn't rely
 on them.** For a call that takes a comparison, that can last from half a minute to several minutes,
@@ -241,7 +282,7 @@ claim, or if it makes or changes a record that has one.
 
 To be released in seconds, call the package from a function that has nothing to prove, and pass the
 rows or the result to the one with the claim. Likewise, keep a table beside a record that has a
-claim, and not inside it.
+claim, and not inside it. Run this example with the arguments `20 30 20 10`.
 
 ```stet
 import local/nearsort
@@ -257,7 +298,7 @@ fn main() {
   games = scores.map(_ => 1)
   var table = nearsort.Table.new(List.filled_by(scores.size, player => player))
   table.turn((a, b) => scores[a] * games[b] > scores[b] * games[a])
-  Console.print("{top_ten(table.rows)}")
+  Console.print("{top_ten(table.rows)}")  // [1, 0, 2, 3]
 }
 ```
 
@@ -265,35 +306,38 @@ You can rely on no item being lost even if your comparison might panic, as that 
 that relies on the order can fail,** though, where the comparison might panic or is long. Then
 simplify the comparison, or test your rule instead.
 
-### Working on the proofs
+## Working on the package
+
+The rest of this page is only for the package's programmer. NOTES.md has the rules that a change
+must keep.
+
+### A map of the source
+A file whose name ends in `_lemmas` has only definitions and lemmas for proofs, and so does all of
+src/spec/. The other files have the code, with its claims.
+
+| Where | What's there |
+|-|-|
+| nearsort.stet | The public calls on lists are here, with their claims. |
+| proved.stet | It has those claims proved for any comparison, and adds some about several calls. |
+| src/spec/ | It says what a stable sort, a run and the measures are. |
+| src/sort/ | This is the merge sort. Start at powersort.stet, which chooses the order of the merges. positions.stet sorts any type of item by way of it. |
+| src/measure/ | It takes the measures during a sort. |
+| src/plan/ | A `Plan` says where each item goes, and moves it there. Repairing, settling and turning each make one. |
+| src/repair/ | repair.stet sorts the changed items, and searches for their places among the others. |
+| src/table/ | tables.stet has the public `Table` and `Moves`, and marks.stet remembers the pending rows. settle.stet and turn.stet make their plans, and stairs.stet finds the order that a turn can reuse. |
+| tests/ | These test the public calls against plain models. A private module's tests are beside it. |
+| test/ | These scripts try the largest inputs, this page's examples, misuses and a user's release. |
+| slow/ | own_claims.sh releases programs whose claims rely on the package's. |
+| bench/ | main.stet and daily.stet are the benchmarks. Build one with `stet build bench/main.stet -o tmp/bench`. |
+
+### Checking a change
+Run `stet test` as you work. A change must pass `stet prove --thorough`, and then
+`stet test --thorough --scripts`. If it touches a claim or a proof, run slow/own_claims.sh too,
+which takes about twenty minutes.
+
 The proofs are done again for each program here, the benchmarks too, so `stet prove` is slow the
-first time. While you work, use `stet prove proved.stet`. To read them, start at src/spec/scale.stet,
-which gives each item a weight, and defines the plain stable sort that the fast one is compared to.
-A helper's `is_proper` is what it expects of its caller, and its `is_ready` adds what it needs to
-put the items in order. Keep steps that call the comparison under `is_ready`, and after the others,
-since a user's release may have to do without them. Run slow/own_claims.sh when you change a proof.
-
-## What's only tested
-
-- That the reported number of comparisons is the number of calls.
-- That a comparison's failure is passed on to you.
-- That merges are balanced, in long lists too, and that leaps and repairs save comparisons.
-- That settling other rows costs about what a repair would, and that a table's edits are quick.
-- That turning other rows costs about what settling them would and one more for each row, and that
-  a turn is quick.
-- That a table's rows can't be changed in any other way (test/readonly.sh).
-- That a shuffled list of a few hundred items or more takes fewer than n log2 n comparisons. A
-  shorter one can take more.
-- That `sort` and `sort_plain` make as many comparisons as each other.
-- That nothing panics. The sorts, `repair` and `measure` are tried on up to two million items, and
-  a table on over a million, with consistent and inconsistent comparisons (test/large.stet). The
-  wider positions for a list of over 2^32 items are only tried on short lists.
-- That your release proves none of the package's claims if you keep your own apart from its calls
-  (test/release.sh).
-- That you can release a claim that no item is lost, though your comparison might panic. That's
-  tried for a few comparisons (slow/own_claims.sh), and the prover could still fail on another.
-
-## What's checked as it runs
-
-About 180 indexes, sums and preconditions aren't proved safe by a build. They're checked on every
-call, and one that failed would panic. `stet add` tells you of them.
+first time. While you work on one, use `stet prove proved.stet`. To read them, start at
+src/spec/scale.stet, which gives each item a weight, and defines the plain stable sort that the fast
+one is compared to. A helper's `is_proper` is what it expects of its caller, and its `is_ready` adds
+what it needs to put the items in order. Keep steps that call the comparison under `is_ready`, and
+after the others, since a user's release may have to do without them.

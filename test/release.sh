@@ -75,7 +75,7 @@ test "$(out/main 20 30 20 10)" = "[1, 0, 2, 3] [1, 0, 2, 3] [1, 0, 2, 3] [1, 0, 
 [3, 0, 0, 2, 1]"
 
 # The README's way to keep a claim apart from a turn.
-sed -n '/^### In your own proofs/,/^```$/p' "$package/README.md" |
+sed -n '/^## In your own proofs/,/^```$/p' "$package/README.md" |
   sed '1,/^```stet$/d; $d' >src/main.stet
 release '1 claim'
 test "$(out/main 20 30 20 10)" = "[1, 0, 2, 3]"
