@@ -184,10 +184,10 @@ ones a cacheful at a time. These times are from bench/main.stet, for a million i
 | List | Comparisons per item | Rows by name: `sort_with` | `sort` | Numbers: `sort_with` | `sort` | `sort_plain` |
 |-|-:|-:|-:|-:|-:|-:|
 | Sorted | 1.00 | 2 ms | 2 ms | <1 ms | <1 ms | <1 ms |
-| Ten edits | 1.00 | 32 ms | 8 ms | 4 ms | 2 ms | <1 ms |
-| 1% edited | 1.67 | 87 ms | 27 ms | 7 ms | 7 ms | 5 ms |
-| All within ten places | 2.20 | 83 ms | 24 ms | 5 ms | 15 ms | 10 ms |
-| Shuffled | 19.17 | 249 ms | 190 ms | 8 ms | 58 ms | 23 ms |
+| Ten edits | 1.00 | 26 ms | 7 ms | 4 ms | 2 ms | <1 ms |
+| 1% edited | 1.67 | 86 ms | 30 ms | 8 ms | 7 ms | 5 ms |
+| All within ten places | 2.36 | 79 ms | 25 ms | 6 ms | 16 ms | 9 ms |
+| Shuffled | 19.17 | 250 ms | 199 ms | 8 ms | 50 ms | 22 ms |
 
 Repairing the ten edited rows takes about 200 comparisons and 2 ms. bench/daily.stet times all the
 calls on lists, `measure` too, for three kinds of item in nine shapes.
