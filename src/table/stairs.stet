@@ -18,7 +18,7 @@ pub data Stairs {
 
 // What a turn knows about a table's rows without comparing them.
 pub data Known {
-  pending: [Bool],            // The rows that aren't are trusted to make stairs with each other.
+  pending: [Bool],            // The rows that aren't pending are trusted to make stairs.
   front: Stairs = Stairs {},  // The stairs at the front of the whole table, once they're found.
 }
 
@@ -93,21 +93,14 @@ pub fn first_stairs<T, E>(
     // the two steps meet, which decides it if each has just one row. It also does if the four rows
     // at the steps' ends aren't pending: those make stairs, so if the inner two fall, so do the
     // outer two. The rows inside a step don't matter, since they're in order between its ends.
+    (first, last) = (positions[above], positions[end - 1])
     is_in_doubt = start > 0
       and end - above > 2
-      and (known.pending[positions[above]]
+      and (known.pending[first]
         or known.pending[positions[start - 1]]
         or known.pending[positions[start]]
-        or known.pending[positions[end - 1]])
-    if is_in_doubt
-        and not falls(
-          rows,
-          positions[above],
-          positions[end - 1],
-          known.front,
-          edit comparisons,
-          before,
-        ) {
+        or known.pending[last])
+    if is_in_doubt and not falls(rows, first, last, known.front, edit comparisons, before) {
       return Stairs { size: start, starts }
     }
 
