@@ -100,6 +100,7 @@ pub proof fn ahead_of_later_ones<T: Exact>(
       }
     }
   } by {
+    // The kept item goes ahead of i, which goes ahead of j.
     neighbors_suffice(order, items, i, j, before)
     going_first_is_transitive(items, kept[rank], order[i], order[j], before)
   }
